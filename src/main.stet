@@ -5,18 +5,23 @@ import system
 import time { Date }
 import ./histories
 import ./input
+import ./model
 import ./orders
 import ./report
 
 // Finds the customers who have drifted away, and chooses who should get a reminder.
 data Options {
-  as_of: Date,  // the last day that the order file covers
+  cutoff: Date,  // the last day whose orders the model is fitted to
+  as_of: Date,   // the last day that the order file covers
   command: Command,
+} where cutoff <= as_of, "--cutoff is after --as-of"
+
+Options is cli.Cli {
+  cutoff as "--cutoff DATE", as_of as "--as-of DATE", command as "COMMAND"
 }
 
-Options is cli.Cli { as_of as "--as-of DATE", command as "COMMAND" }
-
 type Command =
+  | check(orders: cli.File)  // fit the model
   | score(orders: cli.File)  // list every customer's history
 
 // Each case holds the message for the user.
@@ -27,10 +32,20 @@ fn read_file<T: Owned>(file: cli.File, parse: fn(Str) -> T fails input.InvalidRo
   parse(text) catch e { fail Failure.bad_data("{file.text()}: {e}") }
 }
 
+fn fit(ledger: orders.Ledger, cutoff: time.DayNumber) -> model.Model {
+  model.fit(ledger.orders, cutoff) catch e { fail Failure.bad_data(e.message) }
+}
+
 fn run(options: Options) {
-  :score(file) = options.command
-  ledger = read_file(file, orders.parse)
-  output = report.scores(ledger.names, histories.through(ledger.orders, options.as_of.day_number()))
+  (cutoff, today) = (options.cutoff.day_number(), options.as_of.day_number())
+  output = match options.command {
+    :check(file) => report.fitted(fit(read_file(file, orders.parse), cutoff), cutoff)
+    :score(file) => {
+      ledger = read_file(file, orders.parse)
+      report.scores(ledger.names, histories.through(ledger.orders, today))
+    }
+  }
+
   io.with_stdout(add => add(output)) catch e { fail Failure.write_failed("{e}") }
 }
 

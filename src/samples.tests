@@ -1,4 +1,7 @@
 // Inputs that several modules' tests share.
+import random
+import ./input { SignedMoney }
+import ./orders { Order }
 import ./rhythm { Pattern, Rhythm }
 
 // Each parameter is a power of 2, from 1/16 to 256.
@@ -15,4 +18,33 @@ pub fn pattern_of(repeats: u8, gap: u8, silence: u8) -> Pattern {
 
 pub fn is_close(found: F64, expected: F64, tolerance: F64) -> Bool {
   (found - expected).abs() <= tolerance * (1.0 + expected.abs())
+}
+
+// The shop that `simulated_orders` acts out. Its mean purchase is 30.
+pub const true_rhythm = Rhythm { r: 2.0, alpha: 40.0, a: 1.0, b: 6.0 }
+
+// Customers arrive during the first 200 days, and buy until they drop out or `last_day` has passed.
+pub fn simulated_orders(seed: Int, customers: Size, last_day: Int) -> List<Order> {
+  var rng = random.new(seed), orders = List<Order>()
+  for customer in 0..customers {
+    rate = gamma(edit rng, true_rhythm.r) / true_rhythm.alpha
+    (leaves, stays) = (gamma(edit rng, true_rhythm.a), gamma(edit rng, true_rhythm.b))
+    usual_cents = 1000 + rng.below(4001)
+    var moment = F64(rng.below(200)) + 0.5
+    while moment.floor().to_int() is some(day) and day <= last_day {
+      amount = SignedMoney.units(usual_cents + rng.between(-500, 500))
+      orders.push(Order { customer, day, amount })
+      if rng.chance(leaves / (leaves + stays)) { break }
+      moment += gamma(edit rng, 1.0) / rate
+    }
+  }
+
+  orders
+}
+
+// Draws from a gamma distribution whose shape is a whole number.
+fn gamma(edit rng: random.Rng, shape: F64) -> F64 {
+  var sum = 0.0
+  for _ in 0..shape.to_int_clamped() { sum -= (1.0 - rng.float()).ln() }
+  sum
 }

@@ -19,10 +19,10 @@ expect_text() {
 }
 
 printf 'customer,date,amount\nann,2026-01-01,10\nann,2026-02-01,10\n' > orders.csv
-expect_exit 0 "$PROGRAM" score orders.csv --as-of 2026-03-31
+expect_exit 0 "$PROGRAM" score orders.csv --cutoff 2026-03-01 --as-of 2026-03-31
 expect_text out 'ann,2,2026-01-01,2026-02-01'
 
-expect_exit 2 "$PROGRAM" score missing --as-of 2026-03-31
+expect_exit 2 "$PROGRAM" score missing --cutoff 2026-03-01 --as-of 2026-03-31
 expect_text err 'no such file or folder'
 
 expect_exit 0 "$PROGRAM" --help

@@ -1,0 +1,83 @@
+// Fits the model to the orders up to a cutoff.
+import arrays
+import time { DayNumber }
+import ./histories
+import ./likelihood { Sample }
+import ./minimize { Reading, Vector }
+import ./orders { Order }
+import ./rhythm { Pattern, Rhythm, max_parameter }
+
+pub data Model { rhythm: Rhythm, mean_purchase: F64, customers: Size, log_likelihood: F64 }
+
+pub table Unfit | message: Str {
+  no_repeats    | "nobody had bought on two different days by the cutoff, so there's nothing to fit"
+  unsettled     | "the fit didn't settle"
+}
+
+pub fn fit(orders: [Order], cutoff: DayNumber) -> Model {
+  fit_known(orders.filter(order => order.day <= cutoff), cutoff)
+}
+
+pub proof fn later_orders_never_influence_the_fit(
+  some_orders: [Order],
+  others: [Order],
+  cutoff: DayNumber,
+) {
+  require some_orders.filter(order => order.day <= cutoff)
+    == others.filter(order => order.day <= cutoff)
+
+  claim if fit(some_orders, cutoff) returns model { identical(fit(others, cutoff), model) }
+  claim if fit(some_orders, cutoff) fails reason { fit(others, cutoff) fails reason }
+}
+
+fn fit_known(take orders: List<Order>, cutoff: DayNumber) -> Model {
+  known = histories.reduce(orders)
+  if known.all(history => history.purchases == 1) { fail Unfit.no_repeats }
+
+  sample = Sample.of(known.map(history => Pattern.of(history, cutoff)))
+  best = minimize.minimum(guess(), at => misfit(sample, known.size, at)) else fail Unfit.unsettled
+  cents = known.sum(history => history.cents)
+  Model {
+    rhythm: rhythm_at(best),
+    mean_purchase: F64(cents) / 100.0 / F64(known.sum(history => history.purchases)),
+    customers: known.size,
+    log_likelihood: sample.log_likelihood(rhythm_at(best)).value,
+  }
+}
+
+// The search starts at a purchase a month, and one chance in four of dropping out.
+fn guess() -> Vector { [0.0, F64(30.0).ln(), 0.0, F64(3.0).ln()] }
+
+// A weak pull toward the guess settles whatever the data leaves open, as in a tiny shop, or one
+// whose customers are all alike. It's a normal prior with this variance on each coordinate.
+const prior_variance = 4.0
+
+// The number to minimize, which is per customer so that its scale doesn't depend on the shop's.
+fn misfit(sample: Sample, customers: Size, at: Vector) -> Reading {
+  reading = sample.log_likelihood(rhythm_at(at))
+  var value = -reading.value, gradient = [0.0; 4]
+  for i, offset in minimize.plus(at, -1.0, guess()) {
+    value += offset * offset / (2.0 * prior_variance)
+    gradient[i] = offset / prior_variance - reading.gradient[i] * parameter_slope(at[i])
+  }
+
+  Reading {
+    value: value / F64(customers),
+    gradient: arrays.map(gradient, slope => slope / F64(customers)),
+  }
+}
+
+fn rhythm_at(at: Vector) -> Rhythm {
+  [r, alpha, a, b] = arrays.map(at, parameter)
+  Rhythm { r, alpha, a, b }
+}
+
+// A coordinate is close to its parameter's logarithm, but levels off just inside a Parameter's
+// range, so the search can go anywhere.
+const max_log = max_parameter.ln() - 0.001
+
+fn parameter(coordinate: F64) -> F64 { (max_log * (coordinate / max_log).tanh()).exp() }
+
+fn parameter_slope(coordinate: F64) -> F64 {
+  parameter(coordinate) * (1.0 - (coordinate / max_log).tanh().powi(2))
+}

@@ -1,0 +1,65 @@
+import random
+import ./input { Money }
+import ./samples { is_close, simulated_orders, true_rhythm }
+
+test "recovers the model that made the orders" {
+  model = fit(simulated_orders(1, 4000, 900), 900)
+  Rhythm { r, alpha, a, b } = model.rhythm
+
+  // Counting each day once makes the fastest customers look a little slower.
+  expect 0.9 < r / alpha / (true_rhythm.r / true_rhythm.alpha) < 1.05
+  expect 0.8 < r / true_rhythm.r < 1.25
+  expect 0.8 < a / true_rhythm.a < 1.25
+  expect 0.9 < a / (a + b) * 7.0 < 1.1
+  expect is_close(model.mean_purchase, 30.0, 0.03)
+}
+
+test "no nearby model fits better" (seed: u8) {
+  orders = simulated_orders(seed, 40, 400)
+  known = histories.through(orders, 400)
+  sample = Sample.of(known.map(history => Pattern.of(history, 400)))
+  best = minimize.minimum(guess(), at => misfit(sample, known.size, at)) else panic("it settles")
+  for i in 0..4 {
+    for step in [-1e-4, 1e-4] {
+      var near = copy best
+      near[i] += step
+      expect misfit(sample, known.size, near).value > misfit(sample, known.size, best).value
+    }
+  }
+}
+
+test "later orders change no bit of the fit, even if they renumber the customers" (seed: u8) {
+  all = simulated_orders(seed, 40, 400)
+  earlier = all.filter(order => order.day <= 150)
+  var mixed = all.map(order => Order { ..order, customer: 40 - order.customer })
+  var rng = random.new(seed)
+  mixed.push(Order { customer: 0, day: 151, amount: 1_000_000 })
+  rng.shuffle(edit mixed)
+  expect fit(mixed, 150) == fit(earlier, 150)
+}
+
+test "an order on the day of the cutoff counts" {
+  orders = [0, 0, 10].map(day => Order { customer: 0, day, amount: 4 })
+  expect fit(orders, 10).mean_purchase == 6.0
+  expect fit(orders, 9) fails :no_repeats
+  expect fit(orders, -1) fails :no_repeats
+}
+
+type Customer = Int where 0 <= it < 4
+
+test "any orders with a repeat purchase can be fitted" (rows: [(Customer, i16, Money)]) {
+  orders = (rows + [(0, 0, 1), (0, 1, 1)]).map(((customer, day, amount)) => Order {
+    customer,
+    day,
+    amount,
+  })
+
+  expect fit(orders, 40_000).log_likelihood.is_finite()
+}
+
+test "subscribers who all buy every 30 days are fitted at that rate" {
+  orders = List.filled_by(20_000, i => Order { customer: i / 20, day: i % 20 * 30, amount: 9 })
+  rhythm = fit(orders, 570).rhythm
+  expect is_close(rhythm.alpha / rhythm.r, 30.0, 0.001)
+  expect rhythm.a / rhythm.b < 0.001
+}
