@@ -33,16 +33,21 @@ pub const zeros: Row = [0.0; lanes]
 
 pub data PatternRow { repeats: Row, span: Row, silence: Row }
 
-// Any lanes that are left over hold a customer who has only just arrived.
+// A lane that's never set holds a customer who has only just arrived.
+pub fn PatternRow.empty() -> PatternRow {
+  PatternRow { repeats: zeros, span: zeros, silence: zeros }
+}
+
+pub fn PatternRow.set(edit self, lane: Size, pattern: Pattern) {
+  @repeats[lane] = F64(pattern.repeats)
+  @span[lane] = F64(pattern.span)
+  @silence[lane] = F64(pattern.silence)
+}
+
 pub fn PatternRow.of(patterns: [Pattern]) -> PatternRow {
   require patterns.size <= lanes
 
-  var row = PatternRow { repeats: zeros, span: zeros, silence: zeros }
-  for k, pattern in patterns {
-    row.repeats[k] = F64(pattern.repeats)
-    row.span[k] = F64(pattern.span)
-    row.silence[k] = F64(pattern.silence)
-  }
-
+  var row = PatternRow.empty()
+  for lane, pattern in patterns { row.set(lane, pattern) }
   row
 }
