@@ -3,11 +3,13 @@ import cli
 import io
 import system
 import time { Date }
+import ./forecast
 import ./histories
 import ./input
 import ./model
 import ./orders
 import ./report
+import ./rhythm { Days }
 
 // Finds the customers who have drifted away, and chooses who should get a reminder.
 data Options {
@@ -21,8 +23,17 @@ Options is cli.Cli {
 }
 
 type Command =
-  | check(orders: cli.File)  // fit the model
-  | score(orders: cli.File)  // list every customer's history
+  | check(orders: cli.File)         // fit the model
+  | score(orders: cli.File, Score)  // list every customer's chance of being active
+
+type Horizon = Days where it >= 1
+const default_horizon = 180
+
+data Score {
+  horizon: Horizon = default_horizon,  // how many days ahead to forecast
+}
+
+Score is cli.Cli { horizon as "--horizon DAYS" }
 
 // Each case holds the message for the user.
 type Failure = bad_data(Text) | read_failed(Text) | write_failed(Text)
@@ -40,9 +51,11 @@ fn run(options: Options) {
   (cutoff, today) = (options.cutoff.day_number(), options.as_of.day_number())
   output = match options.command {
     :check(file) => report.fitted(fit(read_file(file, orders.parse), cutoff), cutoff)
-    :score(file) => {
+    :score(file, score) => {
       ledger = read_file(file, orders.parse)
-      report.scores(ledger.names, histories.through(ledger.orders, today))
+      known = histories.through(ledger.orders, today)
+      forecasts = forecast.ahead(fit(ledger, cutoff), known, today, score.horizon)
+      report.scores(ledger.names, known, forecasts)
     }
   }
 

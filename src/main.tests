@@ -1,4 +1,5 @@
 // These tests run the real main on a simulated machine.
+import csv
 import server/scenarios { CommandResult, run_command, write_file }
 
 const few_orders = """
@@ -14,13 +15,33 @@ fn with_tool(scene: fn()) {
   scenarios.run(main, autostart: false, files: [("few.csv", few_orders)], scene)
 }
 
+// Returns the rows that a command prints, without the header.
+fn printed_rows(arguments: Str) -> List<List<Text>> {
+  ran = run_command(arguments)
+  expect ran.exit_code == 0
+  copy csv.rows(ran.stdout, ',')[1..]
+}
+
+fn number(cell: Str) -> F64 { cell.to_float() else panic("it's a number") }
+
 test "score lists each customer's history" with scenarios {
   with_tool(() => {
-    expect run_command("score few.csv --cutoff 2026-03-01 --as-of 2026-03-31").stdout.lines() == [
-      "customer,purchases,first,latest",
-      "ann,2,2026-01-01,2026-03-01",
-      "\"Bo, Jr\",1,2026-02-01,2026-02-01",
-    ]
+    rows = printed_rows("score few.csv --cutoff 2026-03-01 --as-of 2026-03-31")
+    expect rows.map(row => row[..4].join("|"))
+      == ["ann|2|2026-01-01|2026-03-01", "Bo, Jr|1|2026-02-01|2026-02-01"]
+  })
+}
+
+test "the chances fall as time passes, and a longer horizon only adds spending" with scenarios {
+  with_tool(() => {
+    april = printed_rows("score few.csv --cutoff 2026-03-01 --as-of 2026-04-01")
+    may = printed_rows("score few.csv --cutoff 2026-03-01 --as-of 2026-05-01")
+    year = printed_rows("score few.csv --cutoff 2026-03-01 --as-of 2026-05-01 --horizon 365")
+    for i in 0..2 {
+      expect number(may[i][5]) < number(april[i][5])
+      expect year[i][..6] == may[i][..6]
+      expect number(year[i][7]) > number(may[i][7])
+    }
   })
 }
 
