@@ -5,6 +5,7 @@ import system
 import time { Date }
 import ./forecast
 import ./histories
+import ./holdout
 import ./input
 import ./model
 import ./orders
@@ -16,14 +17,16 @@ data Options {
   cutoff: Date,  // the last day whose orders the model is fitted to
   as_of: Date,   // the last day that the order file covers
   command: Command,
-} where cutoff <= as_of, "--cutoff is after --as-of"
+}
+  where cutoff <= as_of, "--cutoff is after --as-of",
+    cutoff < as_of or command is not :check(_), "check needs --as-of to be after --cutoff"
 
 Options is cli.Cli {
   cutoff as "--cutoff DATE", as_of as "--as-of DATE", command as "COMMAND"
 }
 
 type Command =
-  | check(orders: cli.File)         // fit the model
+  | check(orders: cli.File)         // compare the forecast with the months after the cutoff
   | score(orders: cli.File, Score)  // list every customer's chance of being active
 
 type Horizon = Days where it >= 1
@@ -50,7 +53,12 @@ fn fit(ledger: orders.Ledger, cutoff: time.DayNumber) -> model.Model {
 fn run(options: Options) {
   (cutoff, today) = (options.cutoff.day_number(), options.as_of.day_number())
   output = match options.command {
-    :check(file) => report.fitted(fit(read_file(file, orders.parse), cutoff), cutoff)
+    :check(file) => {
+      ledger = read_file(file, orders.parse)
+      fitted = fit(ledger, cutoff)
+      checked = holdout.check(fitted, ledger.orders, cutoff, today)
+      "{report.fitted(fitted, cutoff)}\n{report.held_back(checked)}"
+    }
     :score(file, score) => {
       ledger = read_file(file, orders.parse)
       known = histories.through(ledger.orders, today)

@@ -66,3 +66,11 @@ test "check needs a repeat purchase by the cutoff" with scenarios {
       == CommandResult { exit_code: 1, stderr: "drift: {model.Unfit.no_repeats.message}\n" }
   })
 }
+
+test "the dates have to be in order, and check needs a day to hold back" with scenarios {
+  with_tool(() => {
+    expect run_command("score few.csv --cutoff 2026-03-02 --as-of 2026-03-01").exit_code == 2
+    expect run_command("check few.csv --cutoff 2026-03-01 --as-of 2026-03-01").exit_code == 2
+    expect run_command("score few.csv --cutoff 2026-03-01 --as-of 2026-03-01").exit_code == 0
+  })
+}

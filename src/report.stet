@@ -1,8 +1,10 @@
 // Formats what the commands print.
 import csv
 import time { Date, DayNumber }
+import unicode
 import ./forecast { Forecast }
 import ./histories { History }
+import ./holdout { Check, Totals, band_count }
 import ./model { Model }
 
 pub fn fitted(model: Model, cutoff: DayNumber) -> Text {
@@ -15,6 +17,51 @@ pub fn fitted(model: Model, cutoff: DayNumber) -> Text {
       log-likelihood  {model.log_likelihood.to_fixed(2)}
 
     """
+}
+
+pub fn held_back(check: Check) -> Text {
+  var months: List<List<Text>> = [["Held back"] + totals_columns]
+  for month in check.months {
+    months.push(["{month.first} to {month.last}"] + totals_cells(month.totals))
+  }
+
+  months.push(["all"] + totals_cells(check.totals))
+
+  var bands: List<List<Text>> = [["Chance active", "customers", "came back"] + totals_columns]
+  for i, band in check.bands {
+    name = "{100 * i / band_count}% to {100 * (i + 1) / band_count}%"
+    bands.push([name, "{band.customers}", "{band.returned}"] + totals_cells(band.totals))
+  }
+
+  """
+    {aligned(months)}
+    {aligned(bands)}
+    Error in a customer's purchases (root mean square)
+      with this model         {check.model_error.to_fixed(3)}
+      if each kept their pace {check.same_pace_error.to_fixed(3)}
+    Left out: {check.newcomers.with_noun("customer", "customers")} who first bought after the cutoff
+
+    """
+}
+
+const totals_columns: List<Text> = ["purchases", "forecast", "spending", "forecast"]
+
+fn totals_cells(totals: Totals) -> List<Text> {
+  [
+    "{totals.purchases}",
+    totals.forecast_purchases.to_fixed(1),
+    "{totals.cents / 100}.{Int(totals.cents % 100).zero_pad(2)}",
+    totals.forecast_spending.to_fixed(2),
+  ]
+}
+
+// Lines up a column of labels, and columns of numbers after it.
+fn aligned(rows: [List<Text>]) -> Text {
+  unicode.format_table(rows, List.filled_by(rows[0].size, i => if i == 0 {
+    unicode.Align.left
+  } else {
+    :right
+  }))
 }
 
 pub fn scores(names: [Text], histories: [History], forecasts: [Forecast]) -> Text {
