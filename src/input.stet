@@ -12,6 +12,7 @@ pub type Problem =
   | blank_customer
   | bad_date
   | bad_amount
+  | not_yes_or_no
 
 fn Problem.message(self) -> Text {
   match self {
@@ -20,6 +21,7 @@ fn Problem.message(self) -> Text {
     :blank_customer => "the customer is blank"
     :bad_date => "expected a date such as 2026-03-31"
     :bad_amount => "expected an amount such as 12.50, in whole cents and not negative"
+    :not_yes_or_no => "expected yes or no"
   }
 }
 
@@ -64,4 +66,12 @@ pub fn date(cell: Str) -> Date { Date.parse(cell) else fail Problem.bad_date }
 pub fn amount(cell: Str) -> Money {
   value = SignedMoney.read(cell) else fail Problem.bad_amount
   Money.of(value) else fail Problem.bad_amount
+}
+
+pub fn yes_or_no(cell: Str) -> Bool {
+  match cell.lower_ascii() {
+    "yes" | "true" | "1" => true
+    "no" | "false" | "0" => false
+    else => fail Problem.not_yes_or_no
+  }
 }
