@@ -1,3 +1,4 @@
+import ./rhythm { max_days }
 import ./samples { Exponent, is_close, pattern_of, rhythm_of }
 
 // Today is day 0, and they've spent 10 on each purchase.
@@ -94,7 +95,7 @@ fn chances(patterns: [Pattern], rhythm: Rhythm) -> List<F64> {
 
 fn expect_silence_never_helps(rhythm: Rhythm, start: Pattern) {
   // Time passes with no purchase.
-  waits = range(start.silence, min(start.silence + 64, 1 << 22))
+  waits = range(start.silence, min(start.silence + 64, max_days + 1))
   expect never_rises(chances(waits.map(silence => Pattern { ..start, silence }), rhythm))
 
   // Their latest purchase was longer ago, in a history of the same length.

@@ -2,15 +2,18 @@
 import cli
 import io
 import system
-import time { Date }
+import time { Date, DayNumber }
+import ./contacts
+import ./drift
 import ./forecast
 import ./histories
 import ./holdout
-import ./input
+import ./input { Money }
 import ./model
-import ./orders
+import ./orders { Ledger }
+import ./reminders { Policy }
 import ./report
-import ./rhythm { Days }
+import ./rhythm { max_days }
 
 // Finds the customers who have drifted away, and chooses who should get a reminder.
 data Options {
@@ -26,10 +29,11 @@ Options is cli.Cli {
 }
 
 type Command =
-  | check(orders: cli.File)         // compare the forecast with the months after the cutoff
-  | score(orders: cli.File, Score)  // list every customer's chance of being active
+  | check(orders: cli.File)           // compare the forecast with the months after the cutoff
+  | score(orders: cli.File, Score)    // list every customer's chance of being active
+  | remind(orders: cli.File, Remind)  // list who should get a reminder
 
-type Horizon = Days where it >= 1
+type Horizon = Int where 1 <= it <= max_days
 const default_horizon = 180
 
 data Score {
@@ -37,6 +41,25 @@ data Score {
 }
 
 Score is cli.Cli { horizon as "--horizon DAYS" }
+
+type Chance = F64 where 0.0 <= it <= 1.0
+
+data Remind {
+  contacts: cli.File,  // who has opted out, and when each customer was contacted
+  budget: Money,  // the most that the reminders may cost in all
+  cost: Money,  // what one reminder costs
+  rest: Size = 30,  // the fewest days between two contacts
+  active_below: Chance = 0.5,  // a customer may have drifted once their chance is below this
+  horizon: Horizon = default_horizon,  // how many days of spending are at risk
+}
+
+Remind is cli.Cli {
+  budget as "--budget AMOUNT"
+  cost as "--cost AMOUNT"
+  rest as "--rest DAYS"
+  active_below as "--active-below CHANCE"
+  horizon as "--horizon DAYS"
+}
 
 // Each case holds the message for the user.
 type Failure = bad_data(Text) | read_failed(Text) | write_failed(Text)
@@ -46,25 +69,46 @@ fn read_file<T: Owned>(file: cli.File, parse: fn(Str) -> T fails input.InvalidRo
   parse(text) catch e { fail Failure.bad_data("{file.text()}: {e}") }
 }
 
-fn fit(ledger: orders.Ledger, cutoff: time.DayNumber) -> model.Model {
+fn fit(ledger: Ledger, cutoff: DayNumber) -> model.Model {
   model.fit(ledger.orders, cutoff) catch e { fail Failure.bad_data(e.message) }
+}
+
+fn check(ledger: Ledger, cutoff: DayNumber, today: DayNumber) -> Text {
+  fitted = fit(ledger, cutoff)
+  checked = holdout.check(fitted, ledger.orders, cutoff, today)
+  "{report.fitted(fitted, cutoff)}\n{report.held_back(checked)}"
+}
+
+fn score(ledger: Ledger, cutoff: DayNumber, today: DayNumber, options: Score) -> Text {
+  known = histories.through(ledger.orders, today)
+  forecasts = forecast.ahead(fit(ledger, cutoff), known, today, options.horizon)
+  report.scores(ledger.names, known, forecasts)
+}
+
+fn remind(ledger: Ledger, cutoff: DayNumber, today: DayNumber, options: Remind) -> Text {
+  contacted = read_file(options.contacts, contacts.parse)
+  policy = Policy { today, budget: options.budget, cost: options.cost, rest_days: options.rest }
+  known = histories.through(ledger.orders, today)
+  forecasts = forecast.ahead(fit(ledger, cutoff), known, today, options.horizon)
+  candidates = drift.candidates(ledger.names, known, forecasts, options.active_below, policy)
+  list = reminders.choose(candidates, contacted, policy)
+
+  io.print_error(report.campaign(known.size, candidates.size, list.size, policy))
+  report.scores(
+    ledger.names,
+    list.map(chosen => known[chosen.position]),
+    list.map(chosen => forecasts[chosen.position]),
+  )
 }
 
 fn run(options: Options) {
   (cutoff, today) = (options.cutoff.day_number(), options.as_of.day_number())
+  :check(file) | :score(file, _) | :remind(file, _) = options.command
+  ledger = read_file(file, orders.parse)
   output = match options.command {
-    :check(file) => {
-      ledger = read_file(file, orders.parse)
-      fitted = fit(ledger, cutoff)
-      checked = holdout.check(fitted, ledger.orders, cutoff, today)
-      "{report.fitted(fitted, cutoff)}\n{report.held_back(checked)}"
-    }
-    :score(file, score) => {
-      ledger = read_file(file, orders.parse)
-      known = histories.through(ledger.orders, today)
-      forecasts = forecast.ahead(fit(ledger, cutoff), known, today, score.horizon)
-      report.scores(ledger.names, known, forecasts)
-    }
+    :check(_) => check(ledger, cutoff, today)
+    :score(_, given) => score(ledger, cutoff, today, given)
+    :remind(_, given) => remind(ledger, cutoff, today, given)
   }
 
   io.with_stdout(add => add(output)) catch e { fail Failure.write_failed("{e}") }

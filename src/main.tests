@@ -1,5 +1,6 @@
 // These tests run the real main on a simulated machine.
 import csv
+import time
 import server/scenarios { CommandResult, run_command, write_file }
 
 const few_orders = """
@@ -11,8 +12,18 @@ const few_orders = """
   ann,2026-04-01,10
   """
 
+const sample_orders: Str = embed "../sample/orders.csv"
+const sample_contacts: Str = embed "../sample/contacts.csv"
+const dates = "--cutoff 2026-06-30 --as-of 2026-12-31"
+const remind_sample = "remind orders.csv {dates} --contacts contacts.csv"
+
 fn with_tool(scene: fn()) {
-  scenarios.run(main, autostart: false, files: [("few.csv", few_orders)], scene)
+  files = [
+    ("few.csv", few_orders),
+    ("orders.csv", sample_orders),
+    ("contacts.csv", sample_contacts),
+  ]
+  scenarios.run(main, autostart: false, files: files.map(x => (x.0, x.1.bytes)), scene)
 }
 
 // Returns the rows that a command prints, without the header.
@@ -72,5 +83,62 @@ test "the dates have to be in order, and check needs a day to hold back" with sc
     expect run_command("score few.csv --cutoff 2026-03-02 --as-of 2026-03-01").exit_code == 2
     expect run_command("check few.csv --cutoff 2026-03-01 --as-of 2026-03-01").exit_code == 2
     expect run_command("score few.csv --cutoff 2026-03-01 --as-of 2026-03-01").exit_code == 0
+  })
+}
+
+test "orders after the cutoff change the check, but not the fit or the forecast" with scenarios {
+  with_tool(() => {
+    write_file("more.csv", sample_orders.replace("amount\n", "amount\nC0099,2026-07-01,9000\n"))
+    before = run_command("check orders.csv {dates}").stdout.lines().map(line => copy line)
+    after = run_command("check more.csv {dates}").stdout.lines().map(line => copy line)
+    expect before[0] == "Fitted to 93 customers, with orders through 2026-06-30"
+    expect after[..5] == before[..5] and after != before
+
+    at_cutoff = "--cutoff 2026-06-30 --as-of 2026-06-30"
+    expect printed_rows("score more.csv {at_cutoff}").sorted()
+      == printed_rows("score orders.csv {at_cutoff}").sorted()
+  })
+}
+
+// Works the list out from what `score` prints. The last day that's long enough ago is `rested_by`.
+fn plain_list(rested_by: Str, active_below: F64, cost: F64) -> List<List<Text>> {
+  barred = csv.rows(sample_contacts, ',')
+    .filter(row => row[1] == "yes" or row[2] > rested_by)
+    .map(row => row[0])
+  printed_rows("score orders.csv {dates}")
+    .filter(row => {
+      latest = Date.parse(row[3]) else panic("it's a date")
+      silence = time.days_between(latest, Date { year: 2026, month: 12, day: 31 })
+      F64(silence) > number(row[4])
+        and number(row[5]) < active_below
+        and number(row[8]) > cost
+        and not barred.has(row[0])
+    })
+    .sorted_by(row => -number(row[8]))
+}
+
+test "remind lists those with most at risk who may be contacted, as far as the budget goes"
+    with scenarios {
+  with_tool(() => {
+    all = plain_list("2026-12-01", 0.5, 0.85)
+    expect printed_rows("{remind_sample} --cost 0.85 --budget 1000") == all
+    expect printed_rows("{remind_sample} --cost 0.85 --budget 8.50") == all[..10]
+    expect printed_rows("{remind_sample} --cost 0.85 --budget 8.49") == all[..9]
+    expect printed_rows("{remind_sample} --cost 0.85 --budget 0").is_empty()
+    expect printed_rows("{remind_sample} --cost 40 --budget 9000 --rest 90 --active-below 0.8")
+      == plain_list("2026-10-02", 0.8, 40.0)
+  })
+}
+
+test "no list is written without a sound contact file, budget and cost" with scenarios {
+  with_tool(() => {
+    expect run_command("remind orders.csv {dates} --cost 1 --budget 5").exit_code == 2
+    for money in ["--cost 1 --budget -5", "--cost -1 --budget 5", "--cost 0.005 --budget 5"] {
+      expect run_command("{remind_sample} {money}").exit_code == 2
+    }
+
+    write_file("contacts.csv", "customer,opted_out,last_contacted\nC0001,maybe,\n")
+    expect run_command("{remind_sample} --cost 1 --budget 5")
+      == CommandResult { exit_code: 1, stderr: "drift: contacts.csv: line 2: expected yes or no\n" }
   })
 }

@@ -6,6 +6,7 @@ import ./forecast { Forecast }
 import ./histories { History }
 import ./holdout { Check, Totals, band_count }
 import ./model { Model }
+import ./reminders { Policy }
 
 pub fn fitted(model: Model, cutoff: DayNumber) -> Text {
   rhythm = model.rhythm
@@ -62,6 +63,11 @@ fn aligned(rows: [List<Text>]) -> Text {
   } else {
     :right
   }))
+}
+
+pub fn campaign(customers: Size, candidates: Size, listed: Size, policy: Policy) -> Text {
+  "customers: {customers}, drifted and worth a reminder: {candidates}, listed: {listed}, "
+    + "cost: {policy.cost * listed} of {policy.budget}"
 }
 
 pub fn scores(names: [Text], histories: [History], forecasts: [Forecast]) -> Text {

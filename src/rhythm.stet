@@ -11,8 +11,8 @@ pub data Rhythm { r: Parameter, alpha: Parameter, a: Parameter, b: Parameter }
 pub const max_parameter = 1e6
 pub type Parameter = F64 where 1e-6 <= it <= max_parameter
 
-// Up to the length of the calendar.
-pub type Days = Int where 0 <= it < 1 << 22
+pub const max_days = 3_652_424  // From the first day of the year 0 to the last of 9999.
+pub type Days = Int where 0 <= it <= max_days
 
 // All that the model knows of a customer. `span` is the days from their first purchase to their
 // latest, and `silence` is the days since then.
