@@ -17,15 +17,16 @@ import ./rhythm { max_days }
 
 // Finds the customers who have drifted away, and chooses who should get a reminder.
 data Options {
-  cutoff: Date,  // the last day whose orders the model is fitted to
-  as_of: Date,   // the last day that the order file covers
+  cutoff: Date,    // the last day whose orders the model is fitted to
+  as_of: Date,     // the last day that the order file covers
+  out: cli.File?,  // save the result here instead of printing it
   command: Command,
 }
   where cutoff <= as_of, "--cutoff is after --as-of",
     cutoff < as_of or command is not :check(_), "check needs --as-of to be after --cutoff"
 
 Options is cli.Cli {
-  cutoff as "--cutoff DATE", as_of as "--as-of DATE", command as "COMMAND"
+  cutoff as "--cutoff DATE", as_of as "--as-of DATE", out as "-o --out FILE", command as "COMMAND"
 }
 
 type Command =
@@ -62,11 +63,18 @@ Remind is cli.Cli {
 }
 
 // Each case holds the message for the user.
-type Failure = bad_data(Text) | read_failed(Text) | write_failed(Text)
+type Failure = bad_data(Text) | bad_files(Text) | write_failed(Text)
 
 fn read_file<T: Owned>(file: cli.File, parse: fn(Str) -> T fails input.InvalidRow) -> T {
-  text = io.read_text(file.path()) catch e { fail Failure.read_failed("{e}") }
+  text = io.read_text(file.path()) catch e { fail Failure.bad_files("{e}") }
   parse(text) catch e { fail Failure.bad_data("{file.text()}: {e}") }
+}
+
+fn refuse_to_replace(source: cli.File, out: cli.File) {
+  is_same = io.is_same_file(source.path(), out.path()) catch e { fail Failure.bad_files("{e}") }
+  if is_same {
+    fail Failure.bad_files("--out would replace {source.text()}, which is an input")
+  }
 }
 
 fn fit(ledger: Ledger, cutoff: DayNumber) -> model.Model {
@@ -104,6 +112,11 @@ fn remind(ledger: Ledger, cutoff: DayNumber, today: DayNumber, options: Remind) 
 fn run(options: Options) {
   (cutoff, today) = (options.cutoff.day_number(), options.as_of.day_number())
   :check(file) | :score(file, _) | :remind(file, _) = options.command
+  if options.out is some(out) {
+    refuse_to_replace(file, out)
+    if options.command is :remind(_, given) { refuse_to_replace(given.contacts, out) }
+  }
+
   ledger = read_file(file, orders.parse)
   output = match options.command {
     :check(_) => check(ledger, cutoff, today)
@@ -111,7 +124,9 @@ fn run(options: Options) {
     :remind(_, given) => remind(ledger, cutoff, today, given)
   }
 
-  io.with_stdout(add => add(output)) catch e { fail Failure.write_failed("{e}") }
+  io.save_or_print(options.out?.path(), add => add(output)) catch e {
+    fail Failure.write_failed("{e}")
+  }
 }
 
 fn report_error(exit_code: u8, message: Str) -> u8 {
@@ -123,7 +138,7 @@ fn main() -> u8 {
   run(options) catch failure {
     return match failure {
       :bad_data(message) => report_error(1, message)
-      :read_failed(message) => report_error(2, message)
+      :bad_files(message) => report_error(2, message)
       :write_failed(message) => report_error(3, message)
     }
   }

@@ -1,7 +1,7 @@
 // These tests run the real main on a simulated machine.
 import csv
 import time
-import server/scenarios { CommandResult, run_command, write_file }
+import server/scenarios { CommandResult, check_all_or_nothing, run_command, write_file }
 
 const few_orders = """
   customer,date,amount
@@ -140,5 +140,28 @@ test "no list is written without a sound contact file, budget and cost" with sce
     write_file("contacts.csv", "customer,opted_out,last_contacted\nC0001,maybe,\n")
     expect run_command("{remind_sample} --cost 1 --budget 5")
       == CommandResult { exit_code: 1, stderr: "drift: contacts.csv: line 2: expected yes or no\n" }
+  })
+}
+
+const small_campaign = "remind few.csv {dates} --contacts contacts.csv --cost 0.01 --budget 5"
+
+test "--out saves what would be printed, and never over an input" with scenarios {
+  with_tool(() => {
+    printed = run_command(small_campaign)
+    expect run_command("{small_campaign} --out list.csv") == CommandResult { ..printed, stdout: "" }
+    expect scenarios.read_file("list.csv") == printed.stdout
+
+    expect run_command("{small_campaign} --out ./few.csv").exit_code == 2
+    expect run_command("{small_campaign} --out contacts.csv").exit_code == 2
+    expect scenarios.read_file("few.csv") == few_orders
+      and scenarios.read_file("contacts.csv") == sample_contacts
+    expect run_command("{small_campaign} --out nowhere/list.csv").exit_code == 3
+  })
+}
+
+test "whatever fails, the saved list is the old one or the new one" with scenarios {
+  with_tool(() => {
+    write_file("list.csv", "an old list")
+    check_all_or_nothing("{small_campaign} --out list.csv")
   })
 }
