@@ -14,6 +14,7 @@ import ./orders { Ledger }
 import ./reminders { Policy }
 import ./report
 import ./rhythm { max_days }
+import ./warnings
 
 // Finds the customers who have drifted away, and chooses who should get a reminder.
 data Options {
@@ -77,6 +78,10 @@ fn refuse_to_replace(source: cli.File, out: cli.File) {
   }
 }
 
+fn warn(warning: Text?) {
+  if warning is some(message) { io.print_error("drift: warning: {message}") }
+}
+
 fn fit(ledger: Ledger, cutoff: DayNumber) -> model.Model {
   model.fit(ledger.orders, cutoff) catch e { fail Failure.bad_data(e.message) }
 }
@@ -101,6 +106,7 @@ fn remind(ledger: Ledger, cutoff: DayNumber, today: DayNumber, options: Remind) 
   candidates = drift.candidates(ledger.names, known, forecasts, options.active_below, policy)
   list = reminders.choose(candidates, contacted, policy)
 
+  warn(warnings.about_contacts(contacted, ledger.names))
   io.print_error(report.campaign(known.size, candidates.size, list.size, policy))
   report.scores(
     ledger.names,
@@ -118,6 +124,7 @@ fn run(options: Options) {
   }
 
   ledger = read_file(file, orders.parse)
+  warn(warnings.about_dates(ledger.orders, today))
   output = match options.command {
     :check(_) => check(ledger, cutoff, today)
     :score(_, given) => score(ledger, cutoff, today, given)

@@ -73,7 +73,7 @@ test "check needs a repeat purchase by the cutoff" with scenarios {
   with_tool(() => {
     expect run_command("check few.csv --cutoff 2026-03-01 --as-of 2026-04-30").stdout
       .starts_with("Fitted to 2 customers, with orders through 2026-03-01\n")
-    expect run_command("check few.csv --cutoff 2026-02-28 --as-of 2026-04-30")
+    expect run_command("check few.csv --cutoff 2026-02-28 --as-of 2026-04-01")
       == CommandResult { exit_code: 1, stderr: "drift: {model.Unfit.no_repeats.message}\n" }
   })
 }
@@ -163,5 +163,16 @@ test "whatever fails, the saved list is the old one or the new one" with scenari
   with_tool(() => {
     write_file("list.csv", "an old list")
     check_all_or_nothing("{small_campaign} --out list.csv")
+  })
+}
+
+test "remind sums up the list, and warns of files that don't match" with scenarios {
+  with_tool(() => {
+    expect run_command("{remind_sample} --cost 0.85 --budget 10").stderr
+      == "customers: 100, drifted and worth a reminder: 49, listed: 11, cost: 9.35 of 10.00\n"
+    expect run_command(small_campaign).stderr.lines()[..2] == [
+      "drift: warning: the newest order is from 2026-04-01, over a week before --as-of",
+      "drift: warning: the contact file has 39 customers with no orders",
+    ]
   })
 }
