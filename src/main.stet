@@ -95,7 +95,7 @@ fn check(ledger: Ledger, cutoff: DayNumber, today: DayNumber) -> Text {
 fn score(ledger: Ledger, cutoff: DayNumber, today: DayNumber, options: Score) -> Text {
   known = histories.through(ledger.orders, today)
   forecasts = forecast.ahead(fit(ledger, cutoff), known, today, options.horizon)
-  report.scores(ledger.names, known, forecasts)
+  report.scores(report.by_name(ledger.names, known), ledger.names, known, forecasts)
 }
 
 fn remind(ledger: Ledger, cutoff: DayNumber, today: DayNumber, options: Remind) -> Text {
@@ -108,11 +108,7 @@ fn remind(ledger: Ledger, cutoff: DayNumber, today: DayNumber, options: Remind) 
 
   warn(warnings.about_contacts(contacted, ledger.names))
   io.print_error(report.campaign(known.size, candidates.size, list.size, policy))
-  report.scores(
-    ledger.names,
-    list.map(chosen => known[chosen.position]),
-    list.map(chosen => forecasts[chosen.position]),
-  )
+  report.scores(list.map(chosen => chosen.position), ledger.names, known, forecasts)
 }
 
 fn run(options: Options) {

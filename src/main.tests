@@ -35,11 +35,11 @@ fn printed_rows(arguments: Str) -> List<List<Text>> {
 
 fn number(cell: Str) -> F64 { cell.to_float() else panic("it's a number") }
 
-test "score lists each customer's history" with scenarios {
+test "score lists each customer's history, in order of their names" with scenarios {
   with_tool(() => {
     rows = printed_rows("score few.csv --cutoff 2026-03-01 --as-of 2026-03-31")
     expect rows.map(row => row[..4].join("|"))
-      == ["ann|2|2026-01-01|2026-03-01", "Bo, Jr|1|2026-02-01|2026-02-01"]
+      == ["Bo, Jr|1|2026-02-01|2026-02-01", "ann|2|2026-01-01|2026-03-01"]
   })
 }
 
@@ -95,8 +95,8 @@ test "orders after the cutoff change the check, but not the fit or the forecast"
     expect after[..5] == before[..5] and after != before
 
     at_cutoff = "--cutoff 2026-06-30 --as-of 2026-06-30"
-    expect printed_rows("score more.csv {at_cutoff}").sorted()
-      == printed_rows("score orders.csv {at_cutoff}").sorted()
+    expect printed_rows("score more.csv {at_cutoff}")
+      == printed_rows("score orders.csv {at_cutoff}")
   })
 }
 

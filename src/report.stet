@@ -1,5 +1,6 @@
 // Formats what the commands print.
 import csv
+import parallel
 import time { Date, DayNumber }
 import unicode
 import ./forecast { Forecast }
@@ -70,16 +71,34 @@ pub fn campaign(customers: Size, candidates: Size, listed: Size, policy: Policy)
     + "cost: {policy.cost * listed} of {policy.budget}"
 }
 
-pub fn scores(names: [Text], histories: [History], forecasts: [Forecast]) -> Text {
+const rows_per_job = 4096
+
+// Returns CSV, with a row for each of `positions`, which are in `histories` and `forecasts`.
+pub fn scores(
+  positions: [Size],
+  names: [Text],
+  histories: [History],
+  forecasts: [Forecast],
+) -> Text {
   require histories.size == forecasts.size
 
-  var out = csv.Writer.for_programs(',', line_ending: :lf)
-  out.write_row(score_columns)
-  for i, history in histories {
-    write_score(edit out, names[history.customer], history, forecasts[i])
-  }
+  parts = parallel.map(positions.chunks(rows_per_job).list(), job => {
+    var out = csv.Writer.for_programs(',', line_ending: :lf)
+    for i in job {
+      write_score(edit out, names[histories[i].customer], histories[i], forecasts[i])
+    }
 
-  out.take_text()
+    out.take_text()
+  })
+
+  ([score_columns.join(",") + "\n"] + parts).join("")
+}
+
+// Returns every position in `histories`, in order of the customers' names.
+pub fn by_name(names: [Text], histories: [History]) -> List<Size> {
+  var rows = List.filled_by(histories.size, i => (names[histories[i].customer][..], Size(i)))
+  parallel.sort_owned(edit rows, (one, other) => one.0 < other.0)
+  rows.map(row => row.1)
 }
 
 const score_columns: List<Text> = [
