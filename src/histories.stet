@@ -1,6 +1,6 @@
 // Reduces orders to the few facts about each customer that the model needs.
 import time { DayNumber }
-import ./orders { Order }
+import ./orders { Order, sort }
 
 // A purchase is a day on which the customer ordered, since a split basket says nothing new about
 // their rhythm.
@@ -14,8 +14,7 @@ pub data History {
 
 // Returns a history for each customer who has an order, in order of their numbers.
 pub fn reduce(take orders: List<Order>) -> List<History> {
-  // A day number is less than 2^22 away from any other.
-  orders.sort_by_int(order => order.customer * (1 << 22) + order.day)
+  sort(edit orders)
 
   var histories = List<History>()
   for order in orders {

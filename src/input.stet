@@ -1,7 +1,9 @@
 // Reads the rows and cells of the CSV files that analysts supply.
 import csv
+import parallel
 import time { Date }
 import unicode
+import csv/split
 
 pub type SignedMoney = Decimal(2)
 pub type Money = SignedMoney where it >= 0
@@ -31,8 +33,45 @@ pub InvalidRow is Shown {
   fn text(self) -> Text { "line {@line}: {@problem.message()}" }
 }
 
-// Passes each row's cells in the three named columns to `handle`, without surrounding spaces.
-pub fn each_row(text: Str, columns: [Str; 3], handle: fn(Str, Str, Str) fails Problem) {
+pub const default_piece_bytes = 1 << 22
+
+// Cuts the text into pieces, reads them on all cores, and returns what `add` made of each piece, in
+// order. It's given each row's cells in the three named columns, without surrounding spaces.
+pub fn fold_pieces<T: Owned + Copy>(
+  text: Str,
+  columns: [Str; 3],
+  piece_bytes: Size,
+  empty: T,
+  add: pure fn(edit T, Str, Str, Str) fails Problem,
+) -> List<T> {
+  require piece_bytes > 0
+
+  (width, at) = read_header(text, columns)
+  bounds = piece_bounds(text, piece_bytes)
+  parallel.filled_by(bounds.size - 1, i => {
+    var reader = csv.reader(text[bounds[i]..bounds[i + 1]], ','), made = empty
+    {
+      if i == 0 { _ = reader.next() }  // The header.
+      while reader.next() {
+        row = reader.row
+        if row.size != width { fail Problem.not_csv(:wrong_cell_count) }
+        add(edit made, unicode.trim(row[at[0]]), unicode.trim(row[at[1]]), unicode.trim(row[at[2]]))
+      }
+    } catch e {
+      lines_before = text.bytes[..bounds[i]].count(byte => byte == '\n')
+      fail match e {
+        csv.ParseError(error) =>
+          invalid_csv(csv.ParseError { ..error, line: lines_before + error.line })
+        Problem(problem) => InvalidRow { line: lines_before + reader.line, problem }
+      }
+    }
+
+    made
+  })
+}
+
+// Returns the number of columns, and the positions of the named ones.
+fn read_header(text: Str, columns: [Str; 3]) -> (Size, List<Int>) {
   var reader = csv.named_reader(text, ',') catch e { fail invalid_csv(e) }
   reader.rename_columns(name => unicode.name_key(name)) catch e { fail invalid_csv(e) }
   at = columns.map(name => {
@@ -40,16 +79,16 @@ pub fn each_row(text: Str, columns: [Str; 3], handle: fn(Str, Str, Str) fails Pr
       else fail InvalidRow { line: reader.line, problem: :missing_column(name) }
   })
 
-  while reader.next() catch e { fail invalid_csv(e) } {
-    row = reader.row
-    handle(
-      unicode.trim(row[at[0]]),
-      unicode.trim(row[at[1]]),
-      unicode.trim(row[at[2]]),
-    ) catch problem {
-      fail InvalidRow { line: reader.line, problem }
-    }
-  }
+  (reader.names.size, at)
+}
+
+// The first piece has the header, however many blank lines come before it.
+fn piece_bounds(text: Str, piece_bytes: Size) -> List<Int> {
+  require piece_bytes > 0
+
+  header_start = text.size - text.trim_prefix("\u{feff}").trim_start().size
+  cuts = split.split_offsets(text.bytes, piece_bytes).filter(cut => cut > header_start)
+  [0] + cuts.map(cut => Int(cut)) + [text.size]
 }
 
 fn invalid_csv(error: csv.ParseError) -> InvalidRow {

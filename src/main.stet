@@ -119,7 +119,7 @@ fn run(options: Options) {
     if options.command is :remind(_, given) { refuse_to_replace(given.contacts, out) }
   }
 
-  ledger = read_file(file, orders.parse)
+  ledger = read_file(file, text => orders.parse(text))
   warn(warnings.about_dates(ledger.orders, today))
   output = match options.command {
     :check(_) => check(ledger, cutoff, today)

@@ -1,3 +1,4 @@
+import time
 import ./input { InvalidRow }
 
 test "columns are found by name, and cells may be quoted or padded" {
@@ -6,12 +7,44 @@ test "columns are found by name, and cells may be quoted or padded" {
       + "0,,1970-01-01,\"Bo, Jr\"\r\n 20 ,,1970-01-02,ann"
   )
 
-  expect ledger.names == ["ann", "Bo, Jr"]
-  expect ledger.orders == [
-    Order { customer: 0, day: 2, amount: 1.50 },
-    Order { customer: 1, day: 0, amount: 0 },
-    Order { customer: 0, day: 1, amount: 20 },
-  ]
+  expect ledger.names.sorted() == ["Bo, Jr", "ann"]
+  expect listed(ledger) == [("Bo, Jr", 0, 0), ("ann", 1, 2000), ("ann", 2, 150)]
+}
+
+// Each order's customer, day and cents, sorted.
+fn listed(ledger: Ledger) -> List<(Text, Int, Int)> {
+  ledger.orders
+    .map(order => (ledger.names[order.customer], Int(order.day), order.amount.units))
+    .sorted()
+}
+
+type PieceBytes = Int where 1 <= it <= 200
+type Rows = List<(u8, u8, u16)> where it.size <= 40
+
+test "wherever the text is cut, each row is read once, and a mistake has the right line" (
+  rows: Rows,
+  piece_bytes: PieceBytes,
+) {
+  var text = "\u{feff}\n\r\ncustomer,date,amount\n", expected = List<(Text, Int, Int)>()
+  for (number, day, amount) in rows {
+    name = "é,\n{number}"
+    text.add("\"{name}\",{time.Date.from_day_number(day)},{amount}\n")
+    expected.push((name, day, Int(amount) * 100))
+  }
+
+  ledger = parse(text, piece_bytes)
+  expect listed(ledger) == expected.sorted()
+  expect ledger.names.sorted() == Set.of(expected.map(row => row.0)).keys().sorted()
+
+  line = 4 + 2 * rows.size
+  for (row, problem) in [("bo,,1", input.Problem.bad_date), ("b\"o,,1", :not_csv(:bare_quote))] {
+    found = parse("{text}{row}\nbo,2026-01-01,x\n", piece_bytes) catch e {
+      expect e == InvalidRow { line, problem }
+      continue
+    }
+
+    panic("it read {found.orders.size} orders")
+  }
 }
 
 fn with_third_line(row: Str) -> Ledger { parse("customer,date,amount\nann,2026-01-01,1\n{row}\n") }
