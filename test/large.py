@@ -1,0 +1,74 @@
+#!/usr/bin/env python3
+"""Runs each command of $PROGRAM on a large made-up shop, and checks the rules on what it writes.
+
+The one optional argument is the number of customers.
+"""
+import csv
+import os
+import re
+import subprocess
+import sys
+import time
+
+sys.dont_write_bytecode = True
+import shop
+
+CUTOFF, AS_OF = "2026-06-30", "2026-12-31"
+
+
+def run(command, orders, *options, as_of=AS_OF):
+    start = time.monotonic()
+    words = [os.environ["PROGRAM"], command, orders, "--cutoff", CUTOFF, "--as-of", as_of, *options]
+    output = subprocess.run(words, check=True, stdout=subprocess.PIPE, text=True).stdout
+    print(f"{command} took {time.monotonic() - start:.2f} s")
+    return output.splitlines()
+
+
+def is_near(found, expected, tolerance):
+    return abs(float(found) / float(expected) - 1) < tolerance
+
+
+customers = int(sys.argv[1]) if len(sys.argv) > 1 else 150_000
+shop.write(customers, "orders.csv", "contacts.csv")
+days = {}
+with open("orders.csv") as orders, open("earlier.csv", "w") as earlier:
+    earlier.write(next(orders))
+    for line in orders:
+        name, date, _ = line.split(",")
+        days.setdefault(name, set()).add(date)
+        if date <= CUTOFF:
+            earlier.write(line)
+
+# The fit finds the shop's own parameters, and forecasts the held-back months. Counting each day
+# once hides a few purchases, which moves the parameters by up to a tenth.
+report = run("check", "orders.csv")
+fitted = re.findall(r"\b(?:r|alpha|a|b) ([\d.]+)", "\n".join(report[:5]))
+for found, true in zip(fitted, [shop.R, shop.ALPHA, shop.A, shop.B], strict=True):
+    assert is_near(found, true, 0.15), report
+total = next(line for line in report if line.startswith("all ")).split()
+assert is_near(total[2], total[1], 0.02) and is_near(total[4], total[3], 0.02), total
+assert run("check", "earlier.csv")[:5] == report[:5]
+
+# Every history is right, and nobody's chance is higher after another day of silence.
+scores = list(csv.reader(run("score", "orders.csv")[1:]))
+assert [row[:4] for row in scores] == [
+    [name, str(len(own)), min(own), max(own)] for name, own in sorted(days.items())
+]
+next_day = csv.reader(run("score", "orders.csv", as_of="2027-01-01")[1:])
+for before, after in zip(scores, next_day, strict=True):
+    assert float(after[5]) <= float(before[5]), (before, after)
+
+# The budget is a cent short of one more reminder.
+wanted = customers // 10
+cents = (wanted + 1) * 85 - 1
+money = ["--cost", "0.85", "--budget", f"{cents // 100}.{cents % 100:02}"]
+run("remind", "orders.csv", "--contacts", "contacts.csv", "--out", "list.csv", *money)
+with open("list.csv") as saved, open("contacts.csv") as contacts:
+    listed = [row["customer"] for row in csv.DictReader(saved)]
+    barred = {
+        row["customer"]
+        for row in csv.DictReader(contacts)
+        if row["opted_out"] == "yes" or row["last_contacted"] > "2026-12-01"
+    }
+assert len(listed) == len(set(listed)) == wanted
+assert barred.isdisjoint(listed)
