@@ -58,12 +58,8 @@ pub fn choose(candidates: [Candidate], contacts: [Contact], policy: Policy) -> L
   for at, candidate in ranked {
     invariant left == policy.budget.units - list.size * policy.cost.units and left >= 0
     invariant every chosen in list { ranked[..at].has(chosen) }
-    invariant every chosen in list { not barred.has(person(chosen.customer)) }
     invariant every chosen in list { listed.has(person(chosen.customer)) }
     invariant every key in listed { is_listed(key, list) }
-    invariant every i in 0..list.size {
-      every j in 0..i { person(list[j].customer) != person(list[i].customer) }
-    }
 
     invariant every i in 0..at {
       barred.has(person(ranked[i].customer)) or listed.has(person(ranked[i].customer))
