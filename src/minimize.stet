@@ -1,5 +1,4 @@
 // Finds a local minimum of a smooth function by BFGS, with a backtracking line search.
-import arrays
 import math
 
 const dimensions = 4
@@ -19,7 +18,7 @@ pub fn minimum(start: Vector, f: fn(Vector) -> Reading) -> Vector? {
 
   for _ in 0..max_steps {
     if largest(here.gradient) <= flat_slope { return at }
-    direction = arrays.map(inverse_hessian, row => -math.dot(row, here.gradient))
+    direction = map_axes(inverse_hessian, row => -math.dot(row, here.gradient))
     if line_search(at, here, direction, f) is some((next, there)) {
       update(edit inverse_hessian, plus(next, -1.0, at), plus(there.gradient, -1.0, here.gradient))
       (at, here) = (next, there)
@@ -57,7 +56,7 @@ fn update(edit inverse_hessian: Matrix, step: Vector, change: Vector) {
   curvature = math.dot(step, change)
   if curvature <= 0.0 { return }  // The update would let a later step point uphill.
 
-  expected = arrays.map(inverse_hessian, row => math.dot(row, change))
+  expected = map_axes(inverse_hessian, row => math.dot(row, change))
   gain = 1.0 + math.dot(change, expected) / curvature
   for i in 0..dimensions {
     for j in 0..dimensions {
@@ -72,6 +71,12 @@ fn identity() -> Matrix {
   var matrix = [[0.0; dimensions]; dimensions]
   for i in 0..dimensions { matrix[i][i] = 1.0 }
   matrix
+}
+
+pub fn map_axes<T>(items: [T; dimensions], f: fn(T) -> F64) -> Vector {
+  var mapped = [0.0; dimensions]
+  for i, item in items { mapped[i] = f(item) }
+  mapped
 }
 
 // Returns `base + factor * other`.

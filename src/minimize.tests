@@ -12,7 +12,7 @@ fn valley(at: Vector) -> Reading {
 }
 
 test "follows a curved valley to its lowest point" (start: [i8; 4]) {
-  found = minimum(arrays.map(start, x => F64(x) / 32.0), valley) else panic("there's a minimum")
+  found = minimum(map_axes(start, x => F64(x) / 32.0), valley) else panic("there's a minimum")
   expect found.all(x => (x - 1.0).abs() < 1e-6)
 }
 

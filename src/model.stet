@@ -1,9 +1,8 @@
 // Fits the model to the orders up to a cutoff.
-import arrays
 import time { DayNumber }
 import ./histories
 import ./likelihood { Sample }
-import ./minimize { Reading, Vector }
+import ./minimize { Reading, Vector, map_axes }
 import ./orders { Order }
 import ./rhythm { Pattern, Rhythm, max_parameter }
 
@@ -63,12 +62,12 @@ fn misfit(sample: Sample, customers: Size, at: Vector) -> Reading {
 
   Reading {
     value: value / F64(customers),
-    gradient: arrays.map(gradient, slope => slope / F64(customers)),
+    gradient: map_axes(gradient, slope => slope / F64(customers)),
   }
 }
 
 fn rhythm_at(at: Vector) -> Rhythm {
-  [r, alpha, a, b] = arrays.map(at, parameter)
+  [r, alpha, a, b] = map_axes(at, parameter)
   Rhythm { r, alpha, a, b }
 }
 
