@@ -15,3 +15,24 @@
 4. Nobody who opted out is on the list.
 5. Nobody who was contacted too recently is on the list, and nobody is on it twice.
 6. A row that can't be read stops the run. It's never skipped or guessed at.
+
+## Other rules that a user would notice
+- A purchase is a day on which the customer ordered. That day's amounts are added up, and an order
+  for 0.00 counts.
+- Orders on the cutoff day are in the fit. Orders after `--as-of` are left out, with a warning.
+- Rule 2 holds under one fit. Moving the cutoff fits a new model, which can move anyone's chance.
+- There's no fit unless somebody bought on two different days by the cutoff.
+- Spaces around a cell, and the case of a column's name, are ignored.
+- In the order file, `Ann` and `ann` are two customers. For opt-outs, earlier contacts and "nobody
+  twice" they're one person, since a missed reminder does less harm than a missed opt-out.
+- A customer may have many rows in the contact file. One opt-out stands whatever the others say, and
+  a contact dated after `--as-of` is too recent. Someone with no row may be contacted.
+- `opted_out` may also be true, false, 1 or 0, in any case. A blank one is refused.
+- `score` lists customers by the bytes of their names, and that order breaks a tie on the list.
+- Names are written as they were read, for a mailing program. A spreadsheet would run one that
+  starts with `=` as a formula.
+- `check` leaves out, and counts, those who first bought after the cutoff. It needs at least one
+  held-back day, and a poor forecast doesn't change its exit code or stop `remind`.
+- There's a warning if the newest order is over a week before `--as-of`, or if the contact file
+  names customers who have no orders. Warnings and the list's summary go to standard error.
+- `--out` saves all of a result or none of it, and never replaces an input.
