@@ -1,0 +1,260 @@
+// A hash table from names to a few bytes each, for millions of names.
+//
+// Nearly every lookup in such a table misses the cache. So a name and its bytes are stored side by
+// side, and names are looked up in batches, which lets many misses overlap.
+import masks
+import random
+
+// A name is read as one vector, so its text needs this many bytes to spare before and after it.
+pub const margin = 64
+
+// The names are divided among this many tables by their hashes, so that cores can share the work.
+pub const shard_count = 16
+
+// The name is `text[start..start + size]`, in a text that's passed beside the row.
+pub data Row<T> { start: Size, size: Size, hash: u32, value: T }
+
+pub fn shard_of(hash: u32) -> Size { (Int(hash) * shard_count) >> 32 }
+
+pub type Hasher { keys: [u64; 8] }
+
+pub fn Hasher.new(seed: Int) -> Hasher {
+  var rng = random.new(seed), keys = [u64(0); 8]
+  for edit key in keys {
+    key = u64(rng.below(1 << 32)) << 32 | u64(rng.below(1 << 32))
+  }
+
+  Hasher { keys }
+}
+
+const kept_bytes: List<u8> = List.filled(64, u8(255)) + List.filled(64, u8(0))
+
+pub inline fn Hasher.hash(self, text: [u8], start: Size, size: Size) -> u32 {
+  var hash = u64(size), at = start, left = size
+  while left > 64 {
+    hash = @with_block(hash, text[at..at + 64], 64)
+    (at, left) = (at + 64, left - 64)
+  }
+
+  u32(@with_block(hash, text[at..at + 64], left) >> 32)
+}
+
+// Mixes in the block's first `size` bytes. As in UMAC, it adds up the products of keyed pairs.
+inline fn Hasher.with_block(self, hash: u64, block: [u8], size: Size) -> u64 {
+  require block.size == 64, size <= 64
+
+  kept = kept_bytes[64 - size..128 - size]
+  var words = [u64(0); 8], sum: u64 = 0
+  for k in 0..8 {
+    words[k] = (block.load_le64(8 * k) & kept.load_le64(8 * k)) ^ @keys[k]
+  }
+
+  for k in 0..8 { words[k] = (words[k] & 0xffff_ffff) * (words[k] >> 32) }
+  for k in 0..8 { sum +%= words[k] }
+  sum +%= hash
+  (sum ^ (sum >> 32)) *% 0x9e37_79b9_7f4a_7c15
+}
+
+// Where a name's record starts, in units of `unit` bytes. No record starts at `nowhere`.
+pub type Place = u32
+pub const nowhere: Place = 0
+const unit = 4
+
+// A name that's at least this long has its size in 8 more bytes.
+const long_name = 255
+
+const bucket_slots = 16
+
+// Each record has `n` bytes for the caller, one for the name's size, and then the name.
+pub type Table<n> {
+  hasher: Hasher,
+  pub readonly count: Size = 0,
+  records: List<u8> = List.filled(unit + 2 * margin, u8(0)),
+  end: Size = unit,  // Of the last record. Only zeros follow, at least `margin` of them.
+
+  // A slot is 0, or has a place in the bits of `place_mask` and some of the hash in the others.
+  // A name is in the first bucket that had room, starting from the one that its hash picks.
+  slots: List<u32> = List.filled(2 * bucket_slots, u32(0)),
+  place_mask: u32 = 255,
+}
+
+pub fn Table.new<n>(hasher: Hasher) -> Table<n> { Table { hasher } }
+
+// The caller's bytes, which start as zeros.
+pub inline fn Table.value<n>(self, place: Place) -> edit [u8] {
+  @records[unit * Int(place)..unit * Int(place) + n]
+}
+
+// Returns where the name starts in `text()`, and its size.
+pub inline fn Table.name_span<n>(self, place: Place) -> (Size, Size) {
+  at = unit * Int(place) + n
+  size = Int(@records[at])
+  if size < long_name { (at + 1, size) } else { (at + 9, Size(@records.load_le64(at + 1))) }
+}
+
+pub inline fn Table.text<n>(self) -> [u8] { @records[..] }
+
+pub inline fn Table.name<n>(self, place: Place) -> [u8] {
+  (start, size) = @name_span(place)
+  @records[start..start + size]
+}
+
+// Visits the names in the order in which they were added.
+pub inline fn Table.each<n>(self, visit: fn(Place)) {
+  var place: Place = 1
+  while unit * Int(place) < @end {
+    visit(place)
+    (start, size) = @name_span(place)
+    place = u32((start + size + unit - 1) / unit)
+  }
+}
+
+pub inline fn Table.prefetch<n>(self, place: Place) {
+  @records.prefetch(unit * Int(place))
+  @records.prefetch(unit * Int(place) + 63)
+}
+
+// Frees the memory that only lookups need. Nothing can be looked up or added after this.
+pub fn Table.drop_index<n>(edit self) { @slots = [] }
+
+// Sets `places` to each row's place, or to `nowhere` if its name isn't here.
+pub inline fn Table.find_all<n, T>(self, text: [u8], rows: [Row<T>], edit places: List<Place>) {
+  @guess_all(text, rows, edit places)
+  for i, row in rows {
+    if places[i] == nowhere {
+      places[i] = @find(text[row.start..row.start + row.size], row.hash)
+    }
+  }
+}
+
+// Calls `update` for each row in turn, after adding its name if that's new. `places` is scratch.
+pub inline fn Table.update_all<n, T, E>(
+  edit self,
+  text: [u8],
+  rows: [Row<T>],
+  edit places: List<Place>,
+  update: fn(T, Place, edit [u8]) fails E,
+) {
+  @guess_all(text, rows, edit places)
+  for i, row in rows {
+    var place = places[i]
+    if place == nowhere {
+      place = @find_or_add(text[row.start..row.start + row.size], row.hash)
+    }
+
+    update(row.value, place, edit @value(place))
+  }
+}
+
+// How many rows ahead each load is started.
+const lead = 24
+
+// Finds nearly all of the names that are short enough to compare as one vector, and gives the
+// rest `nowhere`. Three rows are under way in each pass: one's bucket is requested, one's record is
+// requested, and one's name is compared.
+simd fn Table.guess_all<n, T>(self, text: [u8], rows: [Row<T>], edit places: List<Place>) {
+  places.grow_to(rows.size, nowhere)
+  edit guesses = places[..rows.size]
+  for i in 0..rows.size + 2 * lead {
+    if rows.get(i) is some(row) { @slots.prefetch(@home(row.hash)) }
+
+    if rows.get(i - lead) is some(row) {
+      home = @home(row.hash)
+      (bucket, tag) = (@slots[home..home + bucket_slots], @tag(row.hash))
+      var least = u32.max_value()
+      for k in 0..bucket_slots { least = min(least, bucket[k] ^ tag) }
+      guess = if least <= @place_mask { least } else { nowhere }
+      guesses[i - lead] = guess
+      @prefetch(guess)
+      text.prefetch(row.start - (n + 1))
+      text.prefetch(row.start - (n + 1) + 63)
+    }
+
+    if rows.get(i - 2 * lead) is some(row) {
+      at = unit * Int(guesses[i - 2 * lead])
+      (stored, wanted) =
+        (@records[at..at + 64], text[row.start - (n + 1)..row.start - (n + 1) + 64])
+      differences = masks.bitmask_x64(k => stored[k] != wanted[k]) >> (n + 1) | 1 << (63 - n)
+      if Int(stored[n]) != row.size or differences.trailing_zeros() < row.size {
+        guesses[i - 2 * lead] = nowhere
+      }
+    }
+  }
+}
+
+inline fn Table.home<n>(self, hash: u32) -> Size { (Int(hash) * bucket_slots) & (@slots.size - 1) }
+
+// The hash's top bits are left out, since they're the same throughout a shard.
+inline fn Table.tag<n>(self, hash: u32) -> u32 { (hash *% shard_count) & ~@place_mask }
+
+simd fn Table.find<n>(self, name: [u8], hash: u32) -> Place {
+  var at = @home(hash)
+  tag = @tag(hash)
+  loop {
+    bucket = @slots[at..at + bucket_slots]
+    empty = masks.bitmask_x16(k => bucket[k] == 0)
+    var matches = masks.bitmask_x16(k => bucket[k] ^ tag <= @place_mask) & ~empty
+    while matches != 0 {
+      place = bucket[matches.trailing_zeros()] & @place_mask
+      if @name(place) == name { return place }
+      matches &= matches - 1
+    }
+
+    if empty != 0 { return nowhere }
+    at = (at + bucket_slots) & (@slots.size - 1)
+  }
+}
+
+simd fn Table.find_or_add<n>(edit self, name: [u8], hash: u32) -> Place {
+  found = @find(name, hash)
+  if found != nowhere { return found }
+
+  if 5 * @count >= 4 * @slots.size { @grow_index() }
+  place = @append(name)
+  while place > @place_mask {
+    for edit slot in @slots { slot &= ~(@place_mask + 1) }
+    @place_mask = 2 * @place_mask + 1
+  }
+
+  @add_slot(hash, place)
+  place
+}
+
+inline fn Table.append<n>(edit self, name: [u8]) -> Place {
+  at = @end
+  start = at + n + (if name.size < long_name { 1 } else { 9 })
+  @end = (start + name.size).round_up(unit)
+  if @end + margin > @records.size { @records.grow_to(@end + margin + min(@end, 4096), 0) }
+  @records[at + n] = u8(min(name.size, long_name))
+  if name.size >= long_name { @records.store_le64(at + n + 1, u64(name.size)) }
+  @records[start..start + name.size].copy_from(name)
+  @count += 1
+  u32(at / unit)
+}
+
+inline fn Table.add_slot<n>(edit self, hash: u32, place: Place) {
+  var at = @home(hash)
+  loop {
+    bucket = @slots[at..at + bucket_slots]
+    empty = masks.bitmask_x16(k => bucket[k] == 0)
+    if empty != 0 {
+      @slots[at + empty.trailing_zeros()] = @tag(hash) | place
+      return
+    }
+
+    at = (at + bucket_slots) & (@slots.size - 1)
+  }
+}
+
+// Every name has to be hashed again, so the index grows faster while its memory doesn't matter.
+simd fn Table.grow_index<n>(edit self) {
+  var entries = List<(u32, Place)>()
+  entries.reserve(@count)
+  @each(place => {
+    (start, size) = @name_span(place)
+    entries.push((@hasher.hash(@records, start, size), place))
+  })
+
+  @slots = List.filled(@slots.size * (if @slots.size < 1 << 16 { 4 } else { 2 }), 0)
+  for (hash, place) in entries { @add_slot(hash, place) }
+}
