@@ -4,6 +4,7 @@ import parallel
 import time { Date }
 import unicode
 import csv/split
+import ./cells { Layout }
 
 pub type SignedMoney = Decimal(2)
 pub type Money = SignedMoney where it >= 0
@@ -46,7 +47,8 @@ pub fn fold_pieces<T: Owned + Copy>(
 ) -> List<T> {
   require piece_bytes > 0
 
-  (width, at) = read_header(text, columns)
+  layout = read_header(text, columns)
+  (width, at) = (layout.width, layout.columns)
   bounds = piece_bounds(text, piece_bytes)
   parallel.filled_by(bounds.size - 1, i => {
     var reader = csv.reader(text[bounds[i]..bounds[i + 1]], ','), made = empty
@@ -70,8 +72,26 @@ pub fn fold_pieces<T: Owned + Copy>(
   })
 }
 
-// Returns the number of columns, and the positions of the named ones.
-fn read_header(text: Str, columns: [Str; 3]) -> (Size, List<Int>) {
+// Reads rows with the csv library, and passes on their wanted cells without surrounding spaces.
+pub fn each_row(text: Str, layout: Layout, handle: fn(Str, Str, Str) fails Problem) {
+  var reader = csv.reader(text, ',')
+  [first, second, third] = layout.columns
+  {
+    while reader.next() {
+      row = reader.row
+      if row.size != layout.width { fail Problem.not_csv(:wrong_cell_count) }
+      handle(unicode.trim(row[first]), unicode.trim(row[second]), unicode.trim(row[third]))
+    }
+  } catch e {
+    fail match e {
+      csv.ParseError(error) => invalid_csv(error)
+      Problem(problem) => InvalidRow { line: reader.line, problem }
+    }
+  }
+}
+
+// Finds the named columns in the text's first row.
+pub fn read_header(text: Str, columns: [Str; 3]) -> Layout {
   var reader = csv.named_reader(text, ',') catch e { fail invalid_csv(e) }
   reader.rename_columns(name => unicode.name_key(name)) catch e { fail invalid_csv(e) }
   at = columns.map(name => {
@@ -79,7 +99,7 @@ fn read_header(text: Str, columns: [Str; 3]) -> (Size, List<Int>) {
       else fail InvalidRow { line: reader.line, problem: :missing_column(name) }
   })
 
-  (reader.names.size, at)
+  Layout { width: reader.names.size, columns: [at[0], at[1], at[2]] }
 }
 
 // The first piece has the header, however many blank lines come before it.
