@@ -1,7 +1,7 @@
 // Decides who has drifted away, and is worth the cost of a reminder.
 import time { DayNumber }
 import ./forecast { Forecast }
-import ./histories { History }
+import ./ledger { History }
 import ./reminders { Candidate, Policy }
 
 // A newcomer's chance can be low on the very day that they buy, in a shop where most never come
@@ -24,7 +24,7 @@ pub fn candidates(
   for position, history in histories {
     at_risk = forecasts[position].at_risk
     if has_drifted(history, forecasts[position], policy.today, active_below) and at_risk > cost {
-      found.push(Candidate { customer: names[history.customer], at_risk, position })
+      found.push(Candidate { customer: names[position], at_risk, position })
     }
   }
 

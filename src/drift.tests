@@ -1,6 +1,6 @@
 // The customer usually buys every 20 days, and a reminder costs 2.
 fn is_candidate(silence: Int, active: F64, at_risk: F64) -> Bool {
-  history = History { customer: 0, purchases: 3, first: -40, latest: 0, cents: 100 }
+  history = History { purchases: 3, first: -40, latest: 0, cents: 100 }
   forecast = Forecast { usual_gap: 20.0, active, purchases: 0.0, spending: 0.0, at_risk }
   policy = Policy { today: silence, budget: 10, cost: 2, rest_days: 30 }
   candidates(["ann"], [history], [forecast], 0.5, policy).size == 1

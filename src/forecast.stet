@@ -1,6 +1,6 @@
 // Each customer's chance of being active, and what they can be expected to spend.
 import time { DayNumber }
-import ./histories { History }
+import ./ledger { History }
 import ./model { Model }
 import ./rhythm { Days, Pattern, PatternRow, Rhythm, Row, lanes, zeros }
 

@@ -5,7 +5,7 @@ import ./samples { Exponent, is_close, pattern_of, rhythm_of }
 fn history_of(pattern: Pattern) -> History {
   purchases = pattern.repeats + 1
   latest = -pattern.silence
-  History { customer: 0, purchases, first: latest - pattern.span, latest, cents: 1000 * purchases }
+  History { purchases, first: latest - pattern.span, latest, cents: 1000 * purchases }
 }
 
 fn model_of(rhythm: Rhythm) -> Model {

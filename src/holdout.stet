@@ -2,9 +2,8 @@
 import math
 import time { Date, DayNumber }
 import ./forecast { Forecast }
-import ./histories { History }
+import ./ledger { History, Ledger, Sales }
 import ./model { Model }
-import ./orders { Order }
 
 pub data Totals {
   forecast_purchases: F64 = 0.0,
@@ -29,27 +28,17 @@ pub data Check {
   same_pace_error: F64,  // The same, if each was expected to keep up their average pace so far.
 }
 
-pub fn check(model: Model, orders: [Order], cutoff: DayNumber, end: DayNumber) -> Check {
-  require cutoff < end
+pub fn check(model: Model, ledger: Ledger) -> Check {
+  require ledger.dates.cutoff < ledger.dates.today
 
-  known = histories.through(orders, cutoff)
-  held_back = orders.filter(order => cutoff < order.day <= end)
-  var positions = List<Size?>()
-  for position, history in known {
-    positions.grow_to(history.customer, none)
-    positions.push(position)
-  }
-
-  // From here on, a customer's number is their position in `known`.
-  returns = held_back.filter_map(order => {
-    position = try positions.get(order.customer)
-    Order { ..order, customer: try position }
-  })
-
-  later = histories.reduce(returns)
-  var purchases = List.filled(known.size, 0), cents = List.filled(known.size, i128(0))
-  for history in later {
-    (purchases[history.customer], cents[history.customer]) = (history.purchases, history.cents)
+  (cutoff, end) = (ledger.dates.cutoff, ledger.dates.today)
+  var known = List<History>(), purchases = List<Int>(), cents = List<i128>()
+  for shard in ledger.shards {
+    shard.each_at_cutoff((history, later) => {
+      known.push(history)
+      purchases.push(later.purchases)
+      cents.push(later.cents)
+    })
   }
 
   var bands = [Band {}; band_count], totals = Totals {}, model_squares = 0.0, pace_squares = 0.0
@@ -64,10 +53,10 @@ pub fn check(model: Model, orders: [Order], cutoff: DayNumber, end: DayNumber) -
   }
 
   Check {
-    months: by_month(model, known, returns, cutoff, end),
+    months: by_month(model, known, ledger, cutoff, end),
     bands,
     totals,
-    newcomers: histories.reduce(held_back).size - later.size,
+    newcomers: ledger.shards.sum(shard => shard.books.newcomers),
     model_error: (model_squares / F64(known.size)).sqrt(),
     same_pace_error: (pace_squares / F64(known.size)).sqrt(),
   }
@@ -93,7 +82,7 @@ fn pace(history: History, today: DayNumber) -> F64 {
 fn by_month(
   model: Model,
   known: [History],
-  returns: [Order],
+  ledger: Ledger,
   cutoff: DayNumber,
   end: DayNumber,
 ) -> List<Month> {
@@ -101,15 +90,15 @@ fn by_month(
   while done < end {
     first = Date.from_day_number(done + 1)
     last = min(first.year_month().last_day().day_number(), end)
-    actual = histories.reduce(returns.filter(order => done < order.day <= last))
+    actual = sales_between(ledger, done + 1, last)
     so_far = forecast.ahead(model, known, cutoff, last - cutoff)
     purchases = math.sum_of(so_far, expected => expected.purchases)
     spending = math.sum_of(so_far, expected => expected.spending)
     totals = Totals {
       forecast_purchases: purchases - purchases_before,
-      purchases: actual.sum(history => history.purchases),
+      purchases: actual.purchases,
       forecast_spending: spending - spending_before,
-      cents: actual.sum(history => history.cents),
+      cents: actual.cents,
     }
 
     months.push(Month { first, last: Date.from_day_number(last), totals })
@@ -117,4 +106,15 @@ fn by_month(
   }
 
   months
+}
+
+fn sales_between(ledger: Ledger, first: DayNumber, last: DayNumber) -> Sales {
+  var total = Sales {}
+  for shard in ledger.shards {
+    for day in first..=last {
+      if shard.books.held_back.get(day) is some(sales) { total.add(sales) }
+    }
+  }
+
+  total
 }

@@ -1,4 +1,5 @@
-import ./samples { is_close, simulated_orders, true_rhythm }
+import ./plain { Order }
+import ./samples { is_close, ledger_of, simulated_orders, true_rhythm }
 
 test "only known customers' orders in the held-back days are counted" {
   // Day 0 is 1970-01-01. Customers 0 and 4 are new, and customer 3 doesn't come back.
@@ -17,9 +18,9 @@ test "only known customers' orders in the held-back days are counted" {
     (0, 26),
     (4, 40),
     (5, 61),
-  ].map(((customer, day)) => Order { customer, day, amount: 1 })
+  ].map(((customer, day)) => Order { customer: "{customer}", day, amount: 1 })
   model = Model { rhythm: true_rhythm, mean_purchase: 1.0, customers: 3, log_likelihood: 0.0 }
-  found = check(model, orders, 20, 60)
+  found = check(model, ledger_of(orders, 20, 60))
 
   expect found.months.map(m => "{m.first} {m.last} {m.totals.purchases} {m.totals.cents}")
     == ["1970-01-22 1970-01-31 2 300", "1970-02-01 1970-02-28 1 100", "1970-03-01 1970-03-02 1 100"]
@@ -32,8 +33,8 @@ test "only known customers' orders in the held-back days are counted" {
 }
 
 test "the forecast for a simulated shop is close, and beats keeping the same pace" {
-  orders = simulated_orders(2, 4000, 545)
-  found = check(model.fit(orders, 364), orders, 364, 545)
+  ledger = ledger_of(simulated_orders(2, 4000, 545), 364, 545)
+  found = check(model.fit(ledger), ledger)
 
   Totals { forecast_purchases, purchases, forecast_spending, cents } = found.totals
   expect is_close(forecast_purchases, F64(purchases), 0.08)

@@ -2,15 +2,16 @@
 import cli
 import io
 import system
-import time { Date, DayNumber }
+import time { Date }
 import ./contacts
 import ./drift
 import ./forecast
-import ./histories
 import ./holdout
 import ./input { Money }
 import ./model
-import ./orders { Ledger }
+import ./ledger { Dates, History, Ledger }
+import ./orders
+import ./pieces
 import ./reminders { Policy }
 import ./report
 import ./rhythm { max_days }
@@ -71,6 +72,51 @@ fn read_file<T: Owned>(file: cli.File, parse: fn(Str) -> T fails input.InvalidRo
   parse(text) catch e { fail Failure.bad_data("{file.text()}: {e}") }
 }
 
+fn read_ledger(source: cli.File, dates: Dates) -> Ledger {
+  {
+    if open_if_large(source.path()) is some(file) and stream_ledger(file, dates) is some(ledger) {
+      return ledger
+    }
+
+    bytes = io.read_text(source.path()).into_bytes()
+    orders.read_ledger(
+      bytes.size,
+      (at, edit into) => into.copy_from(bytes[at..at + into.size]),
+      dates,
+    )
+  } catch e {
+    fail match e {
+      io.Error(error) => Failure.bad_files("{error}")
+      input.InvalidRow(row) => Failure.bad_data("{source.text()}: {row}")
+      pieces.Unreadable(_) => panic("the text is UTF-8, and doesn't change")
+    }
+  }
+}
+
+// A pipe can't be read out of order, and a small file's size may be made up, as it is in /proc.
+fn open_if_large(path: Path) -> io.File? {
+  stat = try (io.stat(path) catch _ { none })  // Reading it whole will say what's wrong.
+  if stat.kind is :file and stat.size > pieces.default_piece_bytes { io.open(path) } else { none }
+}
+
+// Returns none if the file changed meanwhile.
+fn stream_ledger(file: io.File, dates: Dates) -> Ledger? {
+  file.fail_if_changed(
+    () => orders.read_ledger(
+      file.size(),
+      (at, edit into) => if file.read_at(at, edit into) < into.size { fail file.error(:changed) },
+      dates,
+    )
+  ) catch e {
+    match e {
+      io.Error(io.Error { reason: :changed, .. }) | pieces.Unreadable(:changed) => return none
+      pieces.Unreadable(:not_utf8) => fail file.error(:not_utf8)
+      io.Error(error) => fail error
+      input.InvalidRow(row) => fail row
+    }
+  }
+}
+
 fn refuse_to_replace(source: cli.File, out: cli.File) {
   is_same = io.is_same_file(source.path(), out.path()) catch e { fail Failure.bad_files("{e}") }
   if is_same {
@@ -82,49 +128,62 @@ fn warn(warning: Text?) {
   if warning is some(message) { io.print_error("drift: warning: {message}") }
 }
 
-fn fit(ledger: Ledger, cutoff: DayNumber) -> model.Model {
-  model.fit(ledger.orders, cutoff) catch e { fail Failure.bad_data(e.message) }
+fn fit(ledger: Ledger) -> model.Model {
+  model.fit(ledger) catch e { fail Failure.bad_data(e.message) }
 }
 
-fn check(ledger: Ledger, cutoff: DayNumber, today: DayNumber) -> Text {
-  fitted = fit(ledger, cutoff)
-  checked = holdout.check(fitted, ledger.orders, cutoff, today)
-  "{report.fitted(fitted, cutoff)}\n{report.held_back(checked)}"
+fn check(ledger: Ledger) -> Text {
+  fitted = fit(ledger)
+  "{report.fitted(fitted, ledger.dates.cutoff)}\n{report.held_back(holdout.check(fitted, ledger))}"
 }
 
-fn score(ledger: Ledger, cutoff: DayNumber, today: DayNumber, options: Score) -> Text {
-  known = histories.through(ledger.orders, today)
-  forecasts = forecast.ahead(fit(ledger, cutoff), known, today, options.horizon)
-  report.scores(report.by_name(ledger.names, known), ledger.names, known, forecasts)
+// Returns the name and the history of each customer who has one.
+fn customers(ledger: Ledger) -> (List<Text>, List<History>) {
+  var names = List<Text>(), known = List<History>()
+  for shard in ledger.shards {
+    shard.each(place => {
+      names.push(shard.names.name(place).utf8_lossy())
+      known.push(shard.history(place))
+    })
+  }
+
+  (names, known)
 }
 
-fn remind(ledger: Ledger, cutoff: DayNumber, today: DayNumber, options: Remind) -> Text {
+fn score(ledger: Ledger, options: Score) -> Text {
+  (names, known) = customers(ledger)
+  forecasts = forecast.ahead(fit(ledger), known, ledger.dates.today, options.horizon)
+  report.scores(report.by_name(names), names, known, forecasts)
+}
+
+fn remind(ledger: Ledger, options: Remind) -> Text {
   contacted = read_file(options.contacts, contacts.parse)
+  today = ledger.dates.today
   policy = Policy { today, budget: options.budget, cost: options.cost, rest_days: options.rest }
-  known = histories.through(ledger.orders, today)
-  forecasts = forecast.ahead(fit(ledger, cutoff), known, today, options.horizon)
-  candidates = drift.candidates(ledger.names, known, forecasts, options.active_below, policy)
+  (names, known) = customers(ledger)
+  forecasts = forecast.ahead(fit(ledger), known, today, options.horizon)
+  candidates = drift.candidates(names, known, forecasts, options.active_below, policy)
   list = reminders.choose(candidates, contacted, policy)
 
-  warn(warnings.about_contacts(contacted, ledger.names))
+  warn(warnings.about_contacts(contacted, ledger))
   io.print_error(report.campaign(known.size, candidates.size, list.size, policy))
-  report.scores(list.map(chosen => chosen.position), ledger.names, known, forecasts)
+  report.scores(list.map(chosen => chosen.position), names, known, forecasts)
 }
 
 fn run(options: Options) {
-  (cutoff, today) = (options.cutoff.day_number(), options.as_of.day_number())
+  dates = Dates { cutoff: options.cutoff.day_number(), today: options.as_of.day_number() }
   :check(file) | :score(file, _) | :remind(file, _) = options.command
   if options.out is some(out) {
     refuse_to_replace(file, out)
     if options.command is :remind(_, given) { refuse_to_replace(given.contacts, out) }
   }
 
-  ledger = read_file(file, text => orders.parse(text))
-  warn(warnings.about_dates(ledger.orders, today))
+  ledger = read_ledger(file, dates)
+  warn(warnings.about_dates(ledger))
   output = match options.command {
-    :check(_) => check(ledger, cutoff, today)
-    :score(_, given) => score(ledger, cutoff, today, given)
-    :remind(_, given) => remind(ledger, cutoff, today, given)
+    :check(_) => check(ledger)
+    :score(_, given) => score(ledger, given)
+    :remind(_, given) => remind(ledger, given)
   }
 
   io.save_or_print(options.out?.path(), add => add(output)) catch e {

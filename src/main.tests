@@ -176,3 +176,27 @@ test "remind sums up the list, and warns of files that don't match" with scenari
     ]
   })
 }
+
+// Returns the sample's orders, with a spare column that makes them too large to be read whole.
+fn padded_orders() -> Text {
+  note = "x".repeat(pieces.default_piece_bytes / 400)
+  sample_orders.replace("\n", ",{note}\n")
+}
+
+test "a large file gives the same answers, and the same mistakes" with scenarios {
+  with_tool(() => {
+    write_file("large.csv", padded_orders())
+    expect run_command("score large.csv {dates}") == run_command("score orders.csv {dates}")
+
+    write_file("large.csv", "{padded_orders()}ann,soon,1,\n")
+    expect run_command("score large.csv {dates}") == CommandResult {
+      exit_code: 1,
+      stderr: "drift: large.csv: line 830: expected a date such as 2026-03-31\n",
+    }
+
+    write_file("large.csv", concat([padded_orders(), [0xff]]))
+    streamed = run_command("score large.csv {dates}")
+    write_file("large.csv", concat([sample_orders, [0xff]]))
+    expect streamed == run_command("score large.csv {dates}") and streamed.exit_code == 2
+  })
+}

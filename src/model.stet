@@ -1,9 +1,7 @@
 // Fits the model to the orders up to a cutoff.
-import time { DayNumber }
-import ./histories
+import ./ledger { History, Ledger }
 import ./likelihood { Sample }
 import ./minimize { Reading, Vector, map_axes }
-import ./orders { Order }
 import ./rhythm { Pattern, Rhythm, max_parameter }
 
 pub data Model { rhythm: Rhythm, mean_purchase: F64, customers: Size, log_likelihood: F64 }
@@ -13,27 +11,12 @@ pub table Unfit | message: Str {
   unsettled     | "the fit didn't settle"
 }
 
-pub fn fit(orders: [Order], cutoff: DayNumber) -> Model {
-  fit_known(orders.filter(order => order.day <= cutoff), cutoff)
-}
-
-pub proof fn later_orders_never_influence_the_fit(
-  some_orders: [Order],
-  others: [Order],
-  cutoff: DayNumber,
-) {
-  require some_orders.filter(order => order.day <= cutoff)
-    == others.filter(order => order.day <= cutoff)
-
-  claim if fit(some_orders, cutoff) returns model { identical(fit(others, cutoff), model) }
-  claim if fit(some_orders, cutoff) fails reason { fit(others, cutoff) fails reason }
-}
-
-fn fit_known(take orders: List<Order>, cutoff: DayNumber) -> Model {
-  known = histories.reduce(orders)
+pub fn fit(ledger: Ledger) -> Model {
+  var known = List<History>()
+  for shard in ledger.shards { shard.each_at_cutoff((history, _) => known.push(history)) }
   if known.all(history => history.purchases == 1) { fail Unfit.no_repeats }
 
-  sample = Sample.of(known.map(history => Pattern.of(history, cutoff)))
+  sample = Sample.of(known.map(history => Pattern.of(history, ledger.dates.cutoff)))
   best = minimize.minimum(guess(), at => misfit(sample, known.size, at)) else fail Unfit.unsettled
   cents = known.sum(history => history.cents)
   Model {

@@ -1,9 +1,12 @@
 import random
 import ./input { Money }
-import ./samples { is_close, simulated_orders, true_rhythm }
+import ./plain { Order }
+import ./samples { is_close, ledger_of, simulated_orders, true_rhythm }
+
+fn fit_through(orders: [Order], cutoff: Int) -> Model { fit(ledger_of(orders, cutoff, 50_000)) }
 
 test "recovers the model that made the orders" {
-  model = fit(simulated_orders(1, 4000, 900), 900)
+  model = fit_through(simulated_orders(1, 4000, 900), 900)
   Rhythm { r, alpha, a, b } = model.rhythm
 
   // Counting each day once makes the fastest customers look a little slower.
@@ -16,7 +19,7 @@ test "recovers the model that made the orders" {
 
 test "no nearby model fits better" (seed: u8) {
   orders = simulated_orders(seed, 40, 400)
-  known = histories.through(orders, 400)
+  known = plain.histories(orders, 400).values()
   sample = Sample.of(known.map(history => Pattern.of(history, 400)))
   best = minimize.minimum(guess(), at => misfit(sample, known.size, at)) else panic("it settles")
   for i in 0..4 {
@@ -28,38 +31,39 @@ test "no nearby model fits better" (seed: u8) {
   }
 }
 
-test "later orders change no bit of the fit, even if they renumber the customers" (seed: u8) {
+test "later orders change no bit of the fit, even if they reorder the customers" (seed: u8) {
   all = simulated_orders(seed, 40, 400)
   earlier = all.filter(order => order.day <= 150)
-  var mixed = all.map(order => Order { ..order, customer: 40 - order.customer })
+  var mixed = all.map(order => Order { ..order, customer: "x{order.customer}" })
   var rng = random.new(seed)
-  mixed.push(Order { customer: 0, day: 151, amount: 1_000_000 })
+  mixed.push(Order { customer: "x0", day: 151, amount: 1_000_000 })
+  expect fit_through(mixed.sorted_by(order => order.day), 150) == fit_through(earlier, 150)
   rng.shuffle(edit mixed)
-  expect fit(mixed, 150) == fit(earlier, 150)
+  expect fit_through(mixed, 150) == fit_through(earlier, 150)
 }
 
 test "an order on the day of the cutoff counts" {
-  orders = [0, 0, 10].map(day => Order { customer: 0, day, amount: 4 })
-  expect fit(orders, 10).mean_purchase == 6.0
-  expect fit(orders, 9) fails :no_repeats
-  expect fit(orders, -1) fails :no_repeats
+  orders = [0, 0, 10].map(day => Order { customer: "x0", day, amount: 4 })
+  expect fit_through(orders, 10).mean_purchase == 6.0
+  expect fit_through(orders, 9) fails :no_repeats
+  expect fit_through(orders, -1) fails :no_repeats
 }
 
 type Customer = Int where 0 <= it < 4
 
 test "any orders with a repeat purchase can be fitted" (rows: [(Customer, i16, Money)]) {
   orders = (rows + [(0, 0, 1), (0, 1, 1)]).map(((customer, day, amount)) => Order {
-    customer,
+    customer: "{customer}",
     day,
     amount,
   })
 
-  expect fit(orders, 40_000).log_likelihood.is_finite()
+  expect fit_through(orders, 40_000).log_likelihood.is_finite()
 }
 
 test "subscribers who all buy every 30 days are fitted at that rate" {
-  orders = List.filled_by(20_000, i => Order { customer: i / 20, day: i % 20 * 30, amount: 9 })
-  rhythm = fit(orders, 570).rhythm
+  orders = List.filled_by(20_000, i => Order { customer: "{i / 20}", day: i % 20 * 30, amount: 9 })
+  rhythm = fit_through(orders, 570).rhythm
   expect is_close(rhythm.alpha / rhythm.r, 30.0, 0.001)
   expect rhythm.a / rhythm.b < 0.001
 }

@@ -16,6 +16,30 @@ pub data Row<T> { start: Size, size: Size, hash: u32, value: T }
 
 pub fn shard_of(hash: u32) -> Size { (Int(hash) * shard_count) >> 32 }
 
+// Rows that have been dealt out by shard.
+pub type Batches<T> { by_shard: List<List<Row<T>>>, undealt: List<Row<T>> = [] }
+
+pub fn Batches.new<T: Plain>() -> Batches<T> { Batches { by_shard: List.filled(shard_count, []) } }
+
+pub fn Batches.clear<T>(edit self) {
+  for edit rows in @by_shard { rows.clear() }
+  @undealt.clear()
+}
+
+// Dealing a row at once would hold up the next one's work until this one's hash was known.
+pub inline fn Batches.add<T: Plain>(edit self, row: Row<T>) {
+  @undealt.push(row)
+  if @undealt.size == 64 { @flush() }
+}
+
+// Call it after the last `add`.
+pub simd fn Batches.flush<T: Plain>(edit self) {
+  for row in @undealt { @by_shard[shard_of(row.hash)].push(row) }
+  @undealt.clear()
+}
+
+pub fn Batches.of<T>(self, shard: Size) -> [Row<T>] { @by_shard[shard] }
+
 pub type Hasher { keys: [u64; 8] }
 
 pub fn Hasher.new(seed: Int) -> Hasher {

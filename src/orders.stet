@@ -1,78 +1,140 @@
 // The order file: who bought, when, and for how much.
-import fnv
-import parallel
-import time { DayNumber }
-import ./input { Money }
+import time { Date, DayNumber }
+import ./cells { Layout, Span }
+import ./input { Problem }
+import ./ledger { Dates, Ledger, Method, Order, OutOfOrder, Shard }
+import ./names { Batches, Hasher, Row, shard_count }
+import ./pieces { Plan }
 
-// `customer` is a position in the ledger's `names`.
-pub data Order { customer: Size, day: DayNumber, amount: Money }
-
-pub data Ledger { names: List<Text>, orders: List<Order> }
-
-// One table of a million names would miss the cache on nearly every row. So the rows are dealt into
-// shards by a hash of the name, and each shard numbers its own customers with a small table.
-const shard_count = 256
-
-// One piece's rows for one shard. Their names are stored end to end.
-data Batch { names: Text = "", rows: List<Row> = [] }
-data Row { name_end: Size, day: DayNumber, amount: Money }
-
-// The orders come out sorted, and the customers are numbered in no useful order.
-pub fn parse(text: Str, piece_bytes: Size = input.default_piece_bytes) -> Ledger {
-  require piece_bytes > 0
-
-  empty = List.filled(shard_count, Batch {})
-  pieces = input.fold_pieces(text, ["customer", "date", "amount"], piece_bytes, empty, deal)
-  join(parallel.filled_by(shard_count, shard => shard_ledger(pieces, shard)))
+port Shards {
+  add(shard: Int, text: [u8], rows: [Row<Order>]) fails OutOfOrder
 }
 
-fn deal(edit batches: List<Batch>, customer: Str, date: Str, amount: Str) {
-  edit batch = batches[fnv.hash_32(input.customer(customer)) % shard_count]
-  batch.names.add(customer)
-  batch.rows.push(Row {
-    name_end: batch.names.size,
-    day: input.date(date).day_number(),
-    amount: input.amount(amount),
+locked type LockedShard { shard: Shard }
+
+LockedShard is Shards {
+  fn add(edit self, _shard: Int, text: [u8], rows: [Row<Order>]) fails OutOfOrder {
+    @shard.add(text, rows)
+  }
+}
+
+// `read` fills a buffer from an offset in the file.
+pub fn read_ledger<E: Copy>(
+  file_bytes: Size,
+  read: concurrent fn(Size, edit [u8]) fails E,
+  dates: Dates,
+  piece_bytes: Size = pieces.default_piece_bytes,
+) -> Ledger {
+  plan = Plan { file_bytes, columns: ["customer", "date", "amount"], piece_bytes }
+  read_by(:as_they_come, plan, read, dates) catch OutOfOrder {} {
+    read_by(:sort_first, plan, read, dates) catch OutOfOrder {} { panic("any order will do") }
+  }
+}
+
+fn read_by<E: Copy>(
+  method: Method,
+  plan: Plan,
+  read: concurrent fn(Size, edit [u8]) fails E,
+  dates: Dates,
+) -> Ledger {
+  // Whoever chooses a name can't know the file's size, so can't choose names whose hashes collide.
+  // And unlike a random seed, it has the same file give the same order of customers in every run.
+  hasher = Hasher.new(plan.file_bytes)
+  var open =
+    List.filled_by(shard_count, _ => LockedShard { shard: Shard.new(hasher, dates, method) })
+  with Shards = edit open {
+    pieces.read_all(
+      plan,
+      read,
+      Batches<Order>.new(),
+      (edit batches, edit text, rows, layout) => parse(
+        edit batches,
+        edit text,
+        rows,
+        layout,
+        hasher,
+      ),
+      (edit batches, text, shard) => Shards.add(shard, text, batches.of(shard)),
+      check_cells,
+    )
+  }
+
+  var shards = List<Shard>()
+  for one in take open { shards.push(take one.shard) }
+  shards.parallel_each((_, edit shard) => shard.close())
+  Ledger { shards, dates }
+}
+
+fn check_cells(customer: Str, date: Str, amount: Str) {
+  _ = (input.customer(customer), input.date(date), input.amount(amount))
+}
+
+simd fn parse(
+  edit batches: Batches<Order>,
+  edit text: [u8],
+  rows: Span,
+  layout: Layout,
+  hasher: Hasher,
+) {
+  batches.clear()
+  var last_date = LastDate.new()
+  cells.each_row(edit text, rows, layout, (edit bytes, customer, date, amount) => {
+    name = cells.contents(edit bytes, customer)
+    if name.size() == 0 { fail Problem.blank_customer }
+    batches.add(Row {
+      start: name.start,
+      size: name.size(),
+      hash: hasher.hash(bytes, name.start, name.size()),
+      value: Order { day: last_date.day_in(edit bytes, date), cents: cents_in(edit bytes, amount) },
+    })
   })
+
+  batches.flush()
 }
 
-fn shard_ledger(pieces: [List<Batch>], shard: Size) -> Ledger {
-  var names = Map<Text, ()>(), orders = List<Order>()
-  orders.reserve(pieces.sum(batches => batches[shard].rows.size))
-  for batches in pieces {
-    batch = batches[shard]
-    var name_start = 0
-    for row in batch.rows {
-      customer = names.position_or_insert(batch.names[name_start..row.name_end], ())
-      orders.push(Order { customer, day: row.day, amount: row.amount })
-      name_start = row.name_end
-    }
+// Most rows have the same date as the one before. Its ten bytes are kept as two numbers.
+data LastDate { head: u64, tail: u16, day: DayNumber }
+
+fn LastDate.new() -> LastDate {
+  LastDate.of("1970-01-01") catch _ { panic("it's a date") }
+}
+
+fn LastDate.of(cell: [u8]) -> LastDate {
+  date = Date.parse(cell) else fail Problem.bad_date
+  LastDate { head: cell.load_le64(0), tail: cell.load_le16(8), day: date.day_number() }
+}
+
+inline fn LastDate.day_in(edit self, edit text: [u8], cell: Span) -> DayNumber {
+  window = text[cell.start..cell.start + 10]
+  if cell.size() != 10 or window.load_le64(0) != @head or window.load_le16(8) != @tail {
+    date = cells.contents(edit text, cell)
+    self = LastDate.of(text[date.start..date.end])
   }
 
-  sort(edit orders)
-  Ledger { names: names.keys(), orders }
+  @day
 }
 
-// No customer may be in two of the parts.
-fn join(take parts: List<Ledger>) -> Ledger {
-  var names = List<Text>(), orders = List<Order>()
-  orders.reserve(parts.sum(part => part.orders.size))
-  for part in take parts {
-    for order in part.orders {
-      orders.push(Order { ..order, customer: names.size + order.customer })
-    }
-
-    names.append(take part.names)
-  }
-
-  Ledger { names, orders }
+inline fn cents_in(edit text: [u8], cell: Span) -> Int {
+  usual_cents(text, cell) else unusual_cents(edit text, cell)
 }
 
-// Sorts by customer, and then by day. It's quick if they're sorted already.
-pub fn sort(edit orders: [Order]) {
-  if every i in 1..orders.size { sort_key(orders[i - 1]) <= sort_key(orders[i]) } { return }
-  orders.sort_by_int(sort_key)
+fn unusual_cents(edit text: [u8], cell: Span) -> Int {
+  amount = cells.contents(edit text, cell)
+  usual_cents(text, amount) else input.amount(cells.as_str(text, amount)).units
 }
 
-// A day number is less than 2^22 away from any other.
-fn sort_key(order: Order) -> Int { order.customer * (1 << 22) + order.day }
+// Reads an amount that has one to five digits, a point and two more digits, all at once.
+inline fn usual_cents(text: [u8], cell: Span) -> Int? {
+  if not (4 <= cell.size() <= 8) { return none }
+
+  // Each byte becomes its digit, and the point and whatever is before the cell become 0.
+  digits = (text.load_le64(cell.end - 8) ^ 0x3030_2e30_3030_3030)
+    & (u64.max_value() <<% (64 - 8 * cell.size()))
+  if ((digits +% 0x7676_7f76_7676_7676) | digits) & 0x8080_8080_8080_8080 != 0 { return none }
+
+  // The gap that the point left is closed, and then neighbors are joined, in three rounds.
+  ones = (digits & 0xffff_0000_0000_0000) | ((digits & 0xff_ffff_ffff) << 8)
+  twos = ((ones *% (10 * 256 + 1)) >> 8) & 0x00ff_00ff_00ff_00ff
+  fours = ((twos *% (100 * 65_536 + 1)) >> 16) & 0x0000_ffff_0000_ffff
+  Int((fours *% ((10_000 << 32) + 1)) >> 32)
+}

@@ -1,21 +1,26 @@
+import sim
 import time
 import ./input { InvalidRow }
+import ./ledger { History }
+import ./plain
+import ./samples { histories_in, read_text }
+
+const all_days = Dates { cutoff: 100, today: 2_932_896 }
+
+fn histories(text: Str, piece_bytes: Size = 1000) -> Map<Text, History> {
+  histories_in(read_text(text, all_days, piece_bytes))
+}
 
 test "columns are found by name, and cells may be quoted or padded" {
-  ledger = parse(
+  found = histories(
     "\u{feff}Amount,note, Date ,customer\r\n1.50,\"a,\nb\",1970-01-03, ann \r\n\r\n"
       + "0,,1970-01-01,\"Bo, Jr\"\r\n 20 ,,1970-01-02,ann"
   )
 
-  expect ledger.names.sorted() == ["Bo, Jr", "ann"]
-  expect listed(ledger) == [("Bo, Jr", 0, 0), ("ann", 1, 2000), ("ann", 2, 150)]
-}
-
-// Each order's customer, day and cents, sorted.
-fn listed(ledger: Ledger) -> List<(Text, Int, Int)> {
-  ledger.orders
-    .map(order => (ledger.names[order.customer], Int(order.day), order.amount.units))
-    .sorted()
+  expect found == Map.of_pairs([
+    ("Bo, Jr", History { purchases: 1, first: 0, latest: 0, cents: 0 }),
+    ("ann", History { purchases: 2, first: 1, latest: 2, cents: 2150 }),
+  ])
 }
 
 type PieceBytes = Int where 1 <= it <= 200
@@ -25,29 +30,29 @@ test "wherever the text is cut, each row is read once, and a mistake has the rig
   rows: Rows,
   piece_bytes: PieceBytes,
 ) {
-  var text = "\u{feff}\n\r\ncustomer,date,amount\n", expected = List<(Text, Int, Int)>()
+  var text = "\u{feff}\n\r\ncustomer,date,amount\n", expected = List<plain.Order>()
   for (number, day, amount) in rows {
     name = "é,\n{number}"
     text.add("\"{name}\",{time.Date.from_day_number(day)},{amount}\n")
-    expected.push((name, day, Int(amount) * 100))
+    expected.push(plain.Order { customer: name, day, amount: input.amount("{amount}") })
   }
 
-  ledger = parse(text, piece_bytes)
-  expect listed(ledger) == expected.sorted()
-  expect ledger.names.sorted() == Set.of(expected.map(row => row.0)).keys().sorted()
+  expect histories(text, piece_bytes) == plain.histories(expected, all_days.today)
 
   line = 4 + 2 * rows.size
   for (row, problem) in [("bo,,1", input.Problem.bad_date), ("b\"o,,1", :not_csv(:bare_quote))] {
-    found = parse("{text}{row}\nbo,2026-01-01,x\n", piece_bytes) catch e {
+    found = histories("{text}{row}\nbo,2026-01-01,x\n", piece_bytes) catch InvalidRow(e) {
       expect e == InvalidRow { line, problem }
       continue
     }
 
-    panic("it read {found.orders.size} orders")
+    panic("it read {found.size} customers")
   }
 }
 
-fn with_third_line(row: Str) -> Ledger { parse("customer,date,amount\nann,2026-01-01,1\n{row}\n") }
+fn with_third_line(row: Str) -> Map<Text, History> {
+  histories("customer,date,amount\nann,2026-01-01,1\n{row}\n")
+}
 
 test "a row that can't be read is refused with its line" {
   expect with_third_line(" ,2026-01-01,1") fails InvalidRow { line: 3, problem: :blank_customer }
@@ -68,7 +73,56 @@ test "a row that can't be read is refused with its line" {
 }
 
 test "the header has to name each column once" {
-  expect parse("") fails InvalidRow { line: 1, problem: :missing_column("customer") }
-  expect parse("customer,date\n") fails InvalidRow { line: 1, problem: :missing_column("amount") }
-  expect parse("customer,date,amount,Date\n") fails InvalidRow { problem: :not_csv(_), .. }
+  expect histories("") fails InvalidRow { line: 1, problem: :missing_column("customer") }
+  expect histories("customer,date\n") fails InvalidRow {
+    line: 1,
+    problem: :missing_column("amount"),
+  }
+
+  expect histories("customer,date,amount,Date\n") fails InvalidRow { problem: :not_csv(_), .. }
+}
+
+// Most cells are sound. The rest have one character changed, which may or may not spoil them.
+fn any_cell(sound: [Text]) -> Text {
+  var cell = sim.one_of(sound).char_list()
+  if Sim.below(30) == 0 {
+    cell[Sim.below(cell.size)] = sim.one_of("09/:.-+e, \"\ré".char_list())
+  }
+
+  text = cell.map(char => "{char}").join("")
+  sim.one_of([text, text, text, " {text}\u{a0}", "\"{text.replace("\"", "\"\"")}\""])
+}
+
+test "reads or refuses a file just as the plain reader does" (rows: u8, piece_bytes: PieceBytes) {
+  var text = "customer,date,amount\n"
+  for _ in 0..rows % 12 {
+    name = any_cell(["ann", "Ann", "zoë", "a.long.name@example.com".repeat(3)])
+    date = any_cell(["1970-01-01", "1970-01-11", "2026-01-01", "2024-02-29", "0000-01-01"])
+    amount = any_cell(["0.00", "12.50", "99999.99", "100000.00", ".50", "7", "1.5", "1e2"])
+    text.add("{name},{date},{amount}{sim.one_of(["\n", "\r\n"])}")
+  }
+
+  expected = plain.orders_in(text) catch mistake {
+    found = histories(text, piece_bytes) catch InvalidRow(e) {
+      expect e == mistake
+      return
+    }
+
+    panic("it read {found.size} customers")
+  }
+
+  expect histories(text, piece_bytes) == plain.histories(expected, all_days.today)
+}
+
+test "a usual amount is read as the library reads it, whatever comes before it" (
+  whole: u32,
+  cents: u8,
+  before: [u8; 8],
+  spoiled: (u8, u8)?,
+) {
+  var cell = "{whole % 200_000}.{Int(cents % 100).zero_pad(2)}".into_bytes()
+  if spoiled is some((at, byte)) { cell[at % cell.size] = byte }
+  found = usual_cents(concat([before, cell]), Span { start: 8, end: 8 + cell.size })
+  expect found is not none or spoiled is not none or cell.size > 8
+  if found is some(units) { expect input.amount(cell.utf8_lossy()).units == units }
 }

@@ -4,7 +4,7 @@ import parallel
 import time { Date, DayNumber }
 import unicode
 import ./forecast { Forecast }
-import ./histories { History }
+import ./ledger { History }
 import ./holdout { Check, Totals, band_count }
 import ./model { Model }
 import ./reminders { Policy }
@@ -84,9 +84,7 @@ pub fn scores(
 
   parts = parallel.map(positions.chunks(rows_per_job).list(), job => {
     var out = csv.Writer.for_programs(',', line_ending: :lf)
-    for i in job {
-      write_score(edit out, names[histories[i].customer], histories[i], forecasts[i])
-    }
+    for i in job { write_score(edit out, names[i], histories[i], forecasts[i]) }
 
     out.take_text()
   })
@@ -94,9 +92,9 @@ pub fn scores(
   ([score_columns.join(",") + "\n"] + parts).join("")
 }
 
-// Returns every position in `histories`, in order of the customers' names.
-pub fn by_name(names: [Text], histories: [History]) -> List<Size> {
-  var rows = List.filled_by(histories.size, i => (names[histories[i].customer][..], Size(i)))
+// Returns every position in `names`, in their order.
+pub fn by_name(names: [Text]) -> List<Size> {
+  var rows = List.filled_by(names.size, i => (names[i][..], Size(i)))
   parallel.sort_owned(edit rows, (one, other) => one.0 < other.0)
   rows.map(row => row.1)
 }

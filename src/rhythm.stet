@@ -2,7 +2,7 @@
 // (2007). While they're active, each customer buys at random at a daily rate of their own. After
 // each purchase, including the first, they drop out for good with a chance of their own.
 import time { DayNumber }
-import ./histories { History }
+import ./ledger { History }
 
 // The rates have a gamma distribution with shape `r` and mean `r / alpha`, and the chances of
 // dropping out have a beta distribution with mean `a / (a + b)`.

@@ -1,8 +1,38 @@
 // Inputs that several modules' tests share.
 import random
+import time { Date, DayNumber }
 import ./input { SignedMoney }
-import ./orders { Order }
+import ./ledger { Dates, History, Ledger }
+import ./orders
+import ./plain { Order }
 import ./rhythm { Pattern, Rhythm }
+
+pub fn read_text(text: Str, dates: Dates, piece_bytes: Size = 1 << 16) -> Ledger {
+  orders.read_ledger(
+    text.size,
+    (at, edit into) => into.copy_from(text.bytes[at..at + into.size]),
+    dates,
+    piece_bytes,
+  )
+}
+
+pub fn ledger_of(rows: [Order], cutoff: DayNumber, today: DayNumber) -> Ledger {
+  lines = rows.map(order => "{order.customer},{Date.from_day_number(order.day)},{order.amount}\n")
+  read_text("customer,date,amount\n" + lines.join(""), Dates { cutoff, today })
+}
+
+pub fn histories_in(ledger: Ledger) -> Map<Text, History> {
+  var found = Map<Text, History>()
+  for shard in ledger.shards {
+    shard.each(place => {
+      name = shard.names.name(place).utf8_lossy()
+      expect not found.has(name)
+      found[name] = shard.history(place)
+    })
+  }
+
+  found
+}
 
 // Each parameter is a power of 2, from 1/16 to 256.
 pub type Exponent = Int where -4 <= it <= 8
@@ -25,7 +55,7 @@ pub const true_rhythm = Rhythm { r: 2.0, alpha: 40.0, a: 1.0, b: 6.0 }
 
 // Customers arrive during the first 200 days, and buy until they drop out or `last_day` has passed.
 pub fn simulated_orders(seed: Int, customers: Size, last_day: Int) -> List<Order> {
-  var rng = random.new(seed), orders = List<Order>()
+  var rng = random.new(seed), made = List<Order>()
   for customer in 0..customers {
     rate = gamma(edit rng, true_rhythm.r) / true_rhythm.alpha
     (leaves, stays) = (gamma(edit rng, true_rhythm.a), gamma(edit rng, true_rhythm.b))
@@ -33,13 +63,13 @@ pub fn simulated_orders(seed: Int, customers: Size, last_day: Int) -> List<Order
     var moment = F64(rng.below(200)) + 0.5
     while moment.floor().to_int() is some(day) and day <= last_day {
       amount = SignedMoney.units(usual_cents + rng.between(-500, 500))
-      orders.push(Order { customer, day, amount })
+      made.push(Order { customer: "{customer}", day, amount })
       if rng.chance(leaves / (leaves + stays)) { break }
       moment += gamma(edit rng, 1.0) / rate
     }
   }
 
-  orders
+  made
 }
 
 // Draws from a gamma distribution whose shape is a whole number.

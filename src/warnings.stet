@@ -1,17 +1,17 @@
 // Signs that the files and the dates don't belong together. None of them is sure to be a mistake,
 // but each could send reminders to the wrong people.
-import time { Date, DayNumber }
+import time { Date }
 import ./contacts { Contact }
-import ./orders { Order }
+import ./ledger { Ledger }
 import ./reminders { person }
 
 // An export that's out of date makes everyone look silent, and an early date hides who came back.
-pub fn about_dates(orders: [Order], today: DayNumber) -> Text? {
-  newest = (try orders.max_by(order => order.day)).day
-  if newest > today {
-    later = orders.count(order => order.day > today)
+pub fn about_dates(ledger: Ledger) -> Text? {
+  later = ledger.shards.sum(shard => shard.books.later_orders)
+  newest = try ledger.shards.map(shard => shard.books.newest).max()
+  if later > 0 {
     "left out {later.with_noun("order", "orders")} from after --as-of"
-  } else if today - newest > 7 {
+  } else if ledger.customers() > 0 and ledger.dates.today - newest > 7 {
     "the newest order is from {Date.from_day_number(newest)}, over a week before --as-of"
   } else {
     none
@@ -19,9 +19,14 @@ pub fn about_dates(orders: [Order], today: DayNumber) -> Text? {
 }
 
 // An opt-out can't work if a spreadsheet has turned customer 007 into 7.
-pub fn about_contacts(contacts: [Contact], names: [Text]) -> Text? {
+pub fn about_contacts(contacts: [Contact], ledger: Ledger) -> Text? {
   var unmatched = Set.of(contacts.map(contact => person(contact.customer)))
-  for name in names { unmatched.swap_remove(person(name)) }
+  for shard in ledger.shards {
+    shard.names.each(place => {
+      unmatched.swap_remove(person(shard.names.name(place).utf8_lossy()))
+    })
+  }
+
   if unmatched.is_empty() { return none }
   "the contact file has {unmatched.size.with_noun("customer", "customers")} with no orders"
 }
