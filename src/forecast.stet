@@ -1,4 +1,5 @@
 // Each customer's chance of being active, and what they can be expected to spend.
+import parallel
 import time { DayNumber }
 import ./ledger { History }
 import ./model { Model }
@@ -17,68 +18,131 @@ pub data Forecast {
 
 // Returns a forecast for each history, of the `days` that follow `today`.
 pub fn ahead(model: Model, histories: [History], today: DayNumber, days: Days) -> List<Forecast> {
-  blank = Forecast { usual_gap: 0.0, active: 0.0, purchases: 0.0, spending: 0.0, at_risk: 0.0 }
-  var forecasts = List.filled(histories.size, blank)
-  forecasts.parallel_chunks(customers_per_job, (start, edit part) => {
-    fill(edit part, histories[start..start + part.size], model, today, F64(days))
-  })
-
-  forecasts
+  parallel
+    .map(histories.chunks(customers_per_job).list(), job => of_batch(model, job, today, days))
+    .flatten()
 }
 
-simd fn fill(
-  edit out: [Forecast],
-  histories: [History],
+// The same, on one core. A batch of a few thousand is quickest.
+pub simd fn of_batch(
   model: Model,
+  histories: [History],
   today: DayNumber,
-  days: F64,
-) {
-  require out.size == histories.size
-
+  days: Days,
+) -> List<Forecast> {
   Rhythm { r, alpha, .. } = model.rhythm
-  for start in 0..out.size by lanes {
-    count = min(lanes, out.size - start)
-    var row = PatternRow.empty(), spent = zeros
-    for k, history in histories[start..start + count] {
-      row.set(k, Pattern.of(history, today))
-      spent[k] = F64(history.cents) / 100.0
-    }
-
-    active = chances_active(row, model.rhythm)
-    visits = purchases_if_active(row, model.rhythm, days)
-    var usual_gap = zeros, if_active = zeros
+  rows = pattern_rows(histories, today)
+  var outlooks = List<Outlook>()
+  outlooks.reserve(rows.size * lanes)
+  for row in rows {
+    var future_part = zeros
     for k in 0..lanes {
-      usual_gap[k] = (alpha + row.span[k]) / (r + row.repeats[k])
-
-      // Their own purchases are averaged with one typical one, since a single basket says little.
-      if_active[k] = visits[k] * (spent[k] + model.mean_purchase) / (row.repeats[k] + 2.0)
+      future_part[k] = F64(days) / (alpha + row.span[k] + row.silence[k] + F64(days))
     }
 
-    for k in 0..count {
-      out[start + k] = Forecast {
-        usual_gap: usual_gap[k],
-        active: active[k],
-        purchases: active[k] * visits[k],
-        spending: active[k] * if_active[k],
-        at_risk: (1.0 - active[k]) * if_active[k],
-      }
+    for k in 0..lanes {
+      outlooks.push(Outlook { repeats: row.repeats[k], future_part: future_part[k] })
     }
   }
+
+  visits = purchases_if_active(outlooks[..histories.size], model.rhythm)
+  active = chances_active(rows, model.rhythm)
+  List.filled_by(histories.size, i => {
+    History { purchases, first, latest, .. } = histories[i]
+    repeats = F64(purchases - 1)
+
+    // Their own purchases are averaged with one typical one, since a single basket says little.
+    if_active = visits[i] * (spent(histories[i]) + model.mean_purchase) / (repeats + 2.0)
+    Forecast {
+      usual_gap: (alpha + F64(latest - first)) / (r + repeats),
+      active: active[i],
+      purchases: active[i] * visits[i],
+      spending: active[i] * if_active,
+      at_risk: (1.0 - active[i]) * if_active,
+    }
+  })
+}
+
+// An Int is much quicker to convert than an i128.
+inline fn spent(history: History) -> F64 {
+  (if Int.of(history.cents) is some(cents) { F64(cents) } else { F64(history.cents) }) / 100.0
+}
+
+inline fn pattern_rows(histories: [History], today: DayNumber) -> List<PatternRow> {
+  var rows = List.filled(histories.size.ceil_div(lanes), PatternRow.empty())
+  for i, history in histories { rows[i / lanes].set(i % lanes, Pattern.of(history, today)) }
+  rows
 }
 
 // The silence appears only once here, and each step after it moves one way, so that rounding can't
 // let the chance rise. Within a Parameter's range, one more day changes the results of `ln` and
 // `exp` by far more than their error. An overflow gives a chance of 0, as it should.
-inline fn chances_active(row: PatternRow, model: Rhythm) -> Row {
+simd fn chances_active(rows: [PatternRow], model: Rhythm) -> List<F64> {
   Rhythm { r, alpha, a, b } = model
-  var chances = zeros
-  for k in 0..lanes {
-    x = row.repeats[k]
-    surprise = ((r + x) * (1.0 + row.silence[k] / (alpha + row.span[k])).ln()).exp()
-    chances[k] = 1.0 / (1.0 + a / (b + x) * surprise)
+  var chances = List.filled(rows.size * lanes, 0.0)
+  for i, row in rows {
+    edit log_surprise = chances.chunk(i, lanes)
+    for k in 0..lanes {
+      log_surprise[k] = (r + row.repeats[k]) * (1.0 + row.silence[k] / (alpha + row.span[k])).ln()
+    }
+  }
+
+  // In two short loops, the processor can work on several rows at once.
+  for i, row in rows {
+    edit chance = chances.chunk(i, lanes)
+    for k in 0..lanes {
+      chance[k] = 1.0 / (1.0 + a / (b + row.repeats[k]) * chance[k].exp())
+    }
   }
 
   chances
+}
+
+// All that decides how often an active customer will buy. `future_part` is the share that the days
+// ahead have of alpha, the days since their first purchase, and the days ahead.
+data Outlook { repeats: F64, future_part: F64 }
+
+// Each term of the series waits for a division in the last, so many customers are run side by side.
+const series_lanes = 32
+type SeriesRow = [F64; series_lanes]
+
+// A row takes as long as its longest series, so each gets customers whose series are alike.
+simd fn purchases_if_active(outlooks: [Outlook], model: Rhythm) -> List<F64> {
+  order = by_series_length(outlooks, model.r)
+  var visits = List.filled(outlooks.size, 0.0)
+  for group in order.chunks(series_lanes) {
+    var repeats = [0.0; series_lanes], future_part = [0.0; series_lanes]
+    for k, i in group {
+      (repeats[k], future_part[k]) = (outlooks[i].repeats, outlooks[i].future_part)
+    }
+
+    means = sum_series(repeats, future_part, model)
+    for k, i in group { visits[i] = means[k] }
+  }
+
+  visits
+}
+
+// Returns the positions, sorted by a rough count of the terms that each will need.
+inline fn by_series_length(outlooks: [Outlook], r: F64) -> List<Size> {
+  var classes = List.filled(outlooks.size, u8(0)), starts = [Size(0); 257]
+  for i, outlook in outlooks {
+    (shape, z) = (F32(r + outlook.repeats), F32(outlook.future_part))
+    terms = 8.0 + (shape * z + 8.0 * (shape * z).sqrt() + 25.0 * z) / (1.0 - z)
+
+    // A float's top bits are nearly its logarithm, here with 8 steps for each doubling.
+    classes[i] = u8.wrap(terms.bits() >> 20)
+  }
+
+  for class in classes { starts[Int(class) + 1] += 1 }
+  for class in 0..256 { starts[class + 1] += starts[class] }
+  var order = List.filled(outlooks.size, Size(0))
+  for i, class in classes {
+    order[starts[class]] = i
+    starts[class] += 1
+  }
+
+  order
 }
 
 // A count that's less likely than this, compared with all smaller ones, ends the series.
@@ -89,21 +153,16 @@ const negligible = 1e-15
 //
 // The paper's closed form divides by a - 1 and overflows for frequent shoppers. A running mean has
 // neither problem, as every number in it is a chance or a count.
-inline fn purchases_if_active(row: PatternRow, model: Rhythm, days: F64) -> Row {
-  Rhythm { r, alpha, a, b } = model
-  var future_part = zeros
-  for k in 0..lanes {
-    future_part[k] = days / (alpha + row.span[k] + row.silence[k] + days)
-  }
-
-  var mean = zeros
-  var share = [1.0; lanes]    // The chance of exactly n, given at most n.
-  var staying = [1.0; lanes]  // The chance that they're still active after n more purchases.
-  var stayed_for = zeros      // The sum of `staying` for the counts below n.
+inline fn sum_series(repeats: SeriesRow, future_part: SeriesRow, model: Rhythm) -> SeriesRow {
+  Rhythm { r, a, b, .. } = model
+  var mean = [0.0; series_lanes]
+  var share = [1.0; series_lanes]  // The chance of exactly n, given at most n.
+  var staying = [1.0; series_lanes]  // The chance that they're still active after n more purchases.
+  var stayed_for = [0.0; series_lanes]  // The sum of `staying` for the counts below n.
   var n = 0.0
   loop {
-    for k in 0..lanes {
-      count = row.repeats[k] + n
+    for k in 0..series_lanes {
+      count = repeats[k] + n
       odds = share[k] * future_part[k] * (r + count)
       next = odds / (odds + n + 1.0)
 
@@ -114,8 +173,12 @@ inline fn purchases_if_active(row: PatternRow, model: Rhythm, days: F64) -> Row 
       mean[k] += share[k] * (stayed_for[k] - mean[k])
     }
 
-    var unfinished = 0
-    for k in 0..lanes { unfinished |= Int(share[k] > 0.0) }
+    var shares = zeros, unfinished = 0
+    for row in 0..series_lanes / lanes {
+      for k in 0..lanes { shares[k] += share[row * lanes + k] }
+    }
+
+    for k in 0..lanes { unfinished |= Int(shares[k] > 0.0) }
     if unfinished == 0 { return mean }
     n += 1.0
   }

@@ -1,3 +1,4 @@
+import ./plain
 import ./rhythm { max_days }
 import ./samples { Exponent, is_close, pattern_of, rhythm_of }
 
@@ -55,6 +56,22 @@ test "the vector loops give the paper's closed forms" (
   }
 }
 
+test "and the plain loop's answers, to the last bit" (
+  customers: [(u8, u8, u8, u32)],
+  exponents: [Exponent; 4],
+  days: u8,
+) {
+  drawn = rhythm_of(exponents)
+  model = model_of(Rhythm { ..drawn, alpha: drawn.alpha + 10.1 })
+  histories = customers.map(((repeats, gap, silence, cents)) => History {
+    ..history_of(pattern_of(repeats, gap, silence)),
+    cents: i128(cents) * i128(cents) * 7,
+  })
+
+  expect of_batch(model, histories, 0, days)
+    == histories.map(history => plain.forecast(model, history, 0, days))
+}
+
 const typical = Rhythm { r: 0.8, alpha: 30.0, a: 1.0, b: 4.0 }
 
 test "the forecast is right where the closed form breaks down" {
@@ -83,14 +100,8 @@ test "a customer's forecast doesn't depend on who else is in the shop" {
 }
 
 fn chances(patterns: [Pattern], rhythm: Rhythm) -> List<F64> {
-  patterns.chunks(lanes)
-    .list()
-    .flat_map(
-      some_patterns => copy chances_active(
-        PatternRow.of(some_patterns),
-        rhythm,
-      )[..some_patterns.size]
-    )
+  rows = patterns.chunks(lanes).map(some_patterns => PatternRow.of(some_patterns))
+  copy chances_active(rows, rhythm)[..patterns.size]
 }
 
 fn expect_silence_never_helps(rhythm: Rhythm, start: Pattern) {

@@ -2,8 +2,11 @@
 import csv
 import time { DayNumber }
 import unicode
+import ./forecast { Forecast }
 import ./input { InvalidRow, Money }
 import ./ledger { History }
+import ./model { Model }
+import ./rhythm { Rhythm }
 
 pub data Order { customer: Text, day: DayNumber, amount: Money }
 
@@ -46,4 +49,32 @@ pub fn histories(orders: [Order], day: DayNumber) -> Map<Text, History> {
   }
 
   found
+}
+
+pub fn forecast(model: Model, history: History, today: DayNumber, days: Int) -> Forecast {
+  Rhythm { r, alpha, a, b } = model.rhythm
+  x = F64(history.purchases - 1)
+  (span, silence) = (F64(history.latest - history.first), F64(today - history.latest))
+  active = 1.0 / (1.0 + a / (b + x) * ((r + x) * (1.0 + silence / (alpha + span)).ln()).exp())
+
+  future_part = F64(days) / (alpha + span + silence + F64(days))
+  var visits = 0.0, share = 1.0, staying = 1.0, stayed_for = 0.0, n = 0.0
+  loop {
+    odds = share * future_part * (r + (x + n))
+    share = odds / (odds + n + 1.0)
+    if share <= 1e-15 { break }
+    stayed_for += staying
+    staying *= (b + (x + n) + 1.0) / (a + b + (x + n) + 1.0)
+    visits += share * (stayed_for - visits)
+    n += 1.0
+  }
+
+  if_active = visits * (F64(history.cents) / 100.0 + model.mean_purchase) / (x + 2.0)
+  Forecast {
+    usual_gap: (alpha + span) / (r + x),
+    active,
+    purchases: active * visits,
+    spending: active * if_active,
+    at_risk: (1.0 - active) * if_active,
+  }
 }
