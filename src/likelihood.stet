@@ -9,34 +9,76 @@
 // does the other two.
 import math
 import parallel
+import sorted/numbers
 import ./minimize { Reading }
-import ./rhythm { Pattern, PatternRow, Rhythm, Row, lanes, zeros }
+import ./rhythm { Pattern, Rhythm, lanes, zeros }
 
 const rows_per_job = 512
 
+// Patterns, grouped by their repeats. The rest of each is one number, with the span on top.
+pub type Patterns { by_repeats: List<List<u64>> = [] }
+
+const day_bits = 22
+
+pub fn Patterns.new() -> Patterns { Patterns {} }
+
+pub inline fn Patterns.add(edit self, pattern: Pattern) {
+  if pattern.repeats >= @by_repeats.size { @by_repeats.grow_to(pattern.repeats + 1, []) }
+  @by_repeats[pattern.repeats].push(u64((pattern.span << day_bits) | pattern.silence))
+}
+
 // Each distinct pattern takes one lane, whose weight is the number of customers who share it.
-data WeightedRow { patterns: PatternRow, weights: Row }
+type Counts = [u32; lanes]
+data WeightedRow { repeats: Counts, span: Counts, silence: Counts, weights: Counts }
 
 // The patterns are sorted, so that not even rounding depends on the order in which they came.
 pub type Sample { rows: List<WeightedRow>, customers_by_repeats: List<Size> }
 
-pub fn Sample.of(take patterns: List<Pattern>) -> Sample {
-  parallel.sort_by(edit patterns, pattern => (pattern.repeats, pattern.span, pattern.silence))
-
-  var customers_by_repeats = List<Size>()
-  for pattern in patterns {
-    customers_by_repeats.grow_to(pattern.repeats + 1, 0)
-    customers_by_repeats[pattern.repeats] += 1
+pub fn Sample.of(take parts: List<Patterns>) -> Sample {
+  var groups = List<Group>()
+  for part in take parts {
+    groups.grow_to(part.by_repeats.size, Group {})
+    for repeats, timings in take part.by_repeats { groups[repeats].parts.push(timings) }
   }
 
-  var rows = List<WeightedRow>()
-  for groups in patterns.chunks_by(pattern => pattern).chunks(lanes) {
-    var weights = zeros
-    for k, group in groups { weights[k] = F64(group.size) }
-    rows.push(WeightedRow { patterns: PatternRow.of(groups.map(group => group[0])), weights })
+  customers_by_repeats = groups.map(group => group.customers())
+  groups.parallel_each((_, edit group) => group.count())
+
+  nobody: Counts = [0; lanes]
+  blank = WeightedRow { repeats: nobody, span: nobody, silence: nobody, weights: nobody }
+  var rows = List.filled(groups.sum(group => group.distinct.size).ceil_div(lanes), blank), at = 0
+  for repeats, group in take groups {
+    for timing in group.distinct {
+      edit row = rows[at / lanes]
+      k = at % lanes
+      (row.repeats[k], row.weights[k]) = (u32(repeats), timing.customers)
+      (row.span[k], row.silence[k]) = (timing.span, timing.silence)
+      at += 1
+    }
   }
 
   Sample { rows, customers_by_repeats }
+}
+
+// The customers with one count of repeats. `count` moves them from `parts` to `distinct`.
+data Group { parts: List<List<u64>> = [], distinct: List<Timing> = [] }
+data Timing { span: u32, silence: u32, customers: u32 }
+
+fn Group.customers(self) -> Size { @parts.sum(part => part.size) }
+
+fn Group.count(edit self) {
+  var timings = @parts.take().flatten(), start = 0
+  numbers.sort_u64s(edit timings)
+  for i, timing in timings {
+    if timings.get(i + 1) == timing { continue }
+    @distinct.push(Timing {
+      span: u32(timing >> day_bits),
+      silence: u32(timing % (1 << day_bits)),
+      customers: u32(i + 1 - start),
+    })
+
+    start = i + 1
+  }
 }
 
 // Returns the logarithm of the likelihood, and its gradient in r, alpha, a and b.
@@ -66,29 +108,55 @@ fn count_terms(customers_by_repeats: [Size], model: Rhythm) -> Reading {
   Reading { value, gradient: [by_r, by_alpha, by_a, by_b] }
 }
 
+// Each step has a loop of its own over a few rows, so that the processor can overlap the rows.
+const rows_per_step = 16
+
 simd fn timing_terms(rows: [WeightedRow], model: Rhythm) -> Reading {
   Rhythm { r, alpha, a, b } = model
   var value = zeros, by_r = zeros, by_alpha = zeros, by_a = zeros, by_b = zeros
-  for row in rows {
-    for k in 0..lanes {
-      x = row.patterns.repeats[k]
-      span = row.patterns.span[k]
-      silence = row.patterns.silence[k]
-      weight = row.weights[k]
+  var span_growth = [zeros; rows_per_step], log_span = [zeros; rows_per_step]
+  var log_silence = [zeros; rows_per_step], log_either = [zeros; rows_per_step]
+  var quiet = [zeros; rows_per_step]  // The chance of this silence, if they're active.
+  for batch in rows.chunks(rows_per_step) {
+    for i, row in batch {
+      for k in 0..lanes {
+        span_growth[i][k] = F64(row.span[k]) / alpha
+        log_span[i][k] = (1.0 + span_growth[i][k]).ln()
+      }
+    }
 
-      (span_growth, silence_growth) = (span / alpha, silence / (alpha + span))
-      (log_span, log_silence) = ((1.0 + span_growth).ln(), (1.0 + silence_growth).ln())
-      quiet = (-(r + x) * log_silence).exp()  // The chance of this silence, if they're active.
-      either = a + (b + x) * quiet
-      share = weight / either
-      active = share * (b + x) * quiet
+    for i, row in batch {
+      for k in 0..lanes {
+        log_silence[i][k] = (1.0 + F64(row.silence[k]) / (alpha + F64(row.span[k]))).ln()
+      }
+    }
 
-      value[k] += weight * (either.ln() - (r + x) * log_span)
-      by_r[k] -= weight * log_span + active * log_silence
-      by_alpha[k] += (r + x) / (alpha + span)
-        * (weight * span_growth + active * silence / (alpha + span + silence))
-      by_a[k] += share
-      by_b[k] += share * quiet
+    for i, row in batch {
+      for k in 0..lanes {
+        quiet[i][k] = (-(r + F64(row.repeats[k])) * log_silence[i][k]).exp()
+      }
+    }
+
+    for i, row in batch {
+      for k in 0..lanes {
+        log_either[i][k] = (a + (b + F64(row.repeats[k])) * quiet[i][k]).ln()
+      }
+    }
+
+    for i, row in batch {
+      for k in 0..lanes {
+        (x, weight) = (F64(row.repeats[k]), F64(row.weights[k]))
+        (span, silence) = (F64(row.span[k]), F64(row.silence[k]))
+        share = weight / (a + (b + x) * quiet[i][k])
+        active = share * (b + x) * quiet[i][k]
+
+        value[k] += weight * (log_either[i][k] - (r + x) * log_span[i][k])
+        by_r[k] -= weight * log_span[i][k] + active * log_silence[i][k]
+        by_alpha[k] += (r + x) / (alpha + span)
+          * (weight * span_growth[i][k] + active * silence / (alpha + span + silence))
+        by_a[k] += share
+        by_b[k] += share * quiet[i][k]
+      }
     }
   }
 

@@ -1,4 +1,4 @@
-import ./samples { Exponent, is_close, pattern_of, rhythm_of }
+import ./samples { Exponent, is_close, pattern_of, rhythm_of, sample_of }
 
 // The likelihood as the paper writes it, with gamma and beta functions.
 fn plain_log_likelihood(patterns: [Pattern], parameters: [F64; 4]) -> F64 {
@@ -16,7 +16,7 @@ fn plain_log_likelihood(patterns: [Pattern], parameters: [F64; 4]) -> F64 {
 fn ln_beta(a: F64, b: F64) -> F64 { a.ln_gamma() + b.ln_gamma() - (a + b).ln_gamma() }
 
 fn expect_plain_answers(patterns: [Pattern], model: Rhythm) {
-  found = Sample.of(patterns).log_likelihood(model)
+  found = sample_of(patterns).log_likelihood(model)
   parameters: [F64; 4] = [model.r, model.alpha, model.a, model.b]
   expect is_close(found.value, plain_log_likelihood(patterns, parameters), 1e-10)
 

@@ -1,6 +1,8 @@
 // Fits the model to the orders up to a cutoff.
-import ./ledger { History, Ledger }
-import ./likelihood { Sample }
+import parallel
+import time { DayNumber }
+import ./ledger { Ledger, Sales, Shard }
+import ./likelihood { Patterns, Sample }
 import ./minimize { Reading, Vector, map_axes }
 import ./rhythm { Pattern, Rhythm, max_parameter }
 
@@ -12,19 +14,37 @@ pub table Unfit | message: Str {
 }
 
 pub fn fit(ledger: Ledger) -> Model {
-  var known = List<History>()
-  for shard in ledger.shards { shard.each_at_cutoff((history, _) => known.push(history)) }
-  if known.all(history => history.purchases == 1) { fail Unfit.no_repeats }
+  var parts = List<Patterns>(), customers = 0, sales = Sales {}
+  for part in take parallel.map(ledger.shards, shard => known_in(shard, ledger.dates.cutoff)) {
+    customers += part.customers
+    sales.add(part.sales)
+    parts.push(take part.patterns)
+  }
 
-  sample = Sample.of(known.map(history => Pattern.of(history, ledger.dates.cutoff)))
-  best = minimize.minimum(guess(), at => misfit(sample, known.size, at)) else fail Unfit.unsettled
-  cents = known.sum(history => history.cents)
+  if sales.purchases == customers { fail Unfit.no_repeats }
+
+  sample = Sample.of(parts)
+  best = minimize.minimum(guess(), at => misfit(sample, customers, at)) else fail Unfit.unsettled
   Model {
     rhythm: rhythm_at(best),
-    mean_purchase: F64(cents) / 100.0 / F64(known.sum(history => history.purchases)),
-    customers: known.size,
+    mean_purchase: F64(sales.cents) / 100.0 / F64(sales.purchases),
+    customers,
     log_likelihood: sample.log_likelihood(rhythm_at(best)).value,
   }
+}
+
+// All that the fit is given about one shard's customers.
+data Known { patterns: Patterns, customers: Size, sales: Sales }
+
+fn known_in(shard: Shard, cutoff: DayNumber) -> Known {
+  var patterns = Patterns.new(), customers: Size = 0, sales = Sales {}
+  shard.each_at_cutoff((history, _) => {
+    patterns.add(Pattern.of(history, cutoff))
+    customers += 1
+    sales.add(Sales { purchases: history.purchases, cents: history.cents })
+  })
+
+  Known { patterns, customers, sales }
 }
 
 // The search starts at a purchase a month, and one chance in four of dropping out.

@@ -1,7 +1,7 @@
 import random
 import ./input { Money }
 import ./plain { Order }
-import ./samples { is_close, ledger_of, simulated_orders, true_rhythm }
+import ./samples { is_close, ledger_of, sample_of, simulated_orders, true_rhythm }
 
 fn fit_through(orders: [Order], cutoff: Int) -> Model { fit(ledger_of(orders, cutoff, 50_000)) }
 
@@ -20,7 +20,7 @@ test "recovers the model that made the orders" {
 test "no nearby model fits better" (seed: u8) {
   orders = simulated_orders(seed, 40, 400)
   known = plain.histories(orders, 400).values()
-  sample = Sample.of(known.map(history => Pattern.of(history, 400)))
+  sample = sample_of(known.map(history => Pattern.of(history, 400)))
   best = minimize.minimum(guess(), at => misfit(sample, known.size, at)) else panic("it settles")
   for i in 0..4 {
     for step in [-1e-4, 1e-4] {

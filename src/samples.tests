@@ -3,6 +3,7 @@ import random
 import time { Date, DayNumber }
 import ./input { SignedMoney }
 import ./ledger { Dates, History, Ledger }
+import ./likelihood { Patterns, Sample }
 import ./orders
 import ./plain { Order }
 import ./rhythm { Pattern, Rhythm }
@@ -44,6 +45,13 @@ pub fn rhythm_of(exponents: [Exponent; 4]) -> Rhythm {
 
 pub fn pattern_of(repeats: u8, gap: u8, silence: u8) -> Pattern {
   Pattern { repeats, span: Int(repeats) * (1 + gap / 16), silence }
+}
+
+// They're dealt into three parts, as if from three shards.
+pub fn sample_of(patterns: [Pattern]) -> Sample {
+  var parts = List.filled(3, Patterns.new())
+  for i, pattern in patterns { parts[i % 3].add(pattern) }
+  Sample.of(parts)
 }
 
 pub fn is_close(found: F64, expected: F64, tolerance: F64) -> Bool {
