@@ -5,7 +5,8 @@ import ./ledger { History }
 import ./model { Model }
 import ./rhythm { Days, Pattern, PatternRow, Rhythm, Row, lanes, zeros }
 
-const customers_per_job = 4096
+// A batch of this size stays in the cache, and has enough similar customers to fill the lanes.
+pub const batch_size = 4096
 
 // The last three are totals for the days that were asked about.
 pub data Forecast {
@@ -19,11 +20,11 @@ pub data Forecast {
 // Returns a forecast for each history, of the `days` that follow `today`.
 pub fn ahead(model: Model, histories: [History], today: DayNumber, days: Days) -> List<Forecast> {
   parallel
-    .map(histories.chunks(customers_per_job).list(), job => of_batch(model, job, today, days))
+    .map(histories.chunks(batch_size).list(), job => of_batch(model, job, today, days))
     .flatten()
 }
 
-// The same, on one core. A batch of a few thousand is quickest.
+// The same, on one core.
 pub simd fn of_batch(
   model: Model,
   histories: [History],
@@ -50,9 +51,7 @@ pub simd fn of_batch(
   List.filled_by(histories.size, i => {
     History { purchases, first, latest, .. } = histories[i]
     repeats = F64(purchases - 1)
-
-    // Their own purchases are averaged with one typical one, since a single basket says little.
-    if_active = visits[i] * (spent(histories[i]) + model.mean_purchase) / (repeats + 2.0)
+    if_active = spending_on(visits[i], histories[i], model)
     Forecast {
       usual_gap: (alpha + F64(latest - first)) / (r + repeats),
       active: active[i],
@@ -63,9 +62,11 @@ pub simd fn of_batch(
   })
 }
 
-// An Int is much quicker to convert than an i128.
-inline fn spent(history: History) -> F64 {
-  (if Int.of(history.cents) is some(cents) { F64(cents) } else { F64(history.cents) }) / 100.0
+// Their own purchases are averaged with one typical one, since a single basket says little.
+pub inline fn spending_on(visits: F64, history: History, model: Model) -> F64 {
+  // An Int is much quicker to convert than an i128.
+  cents = if Int.of(history.cents) is some(small) { F64(small) } else { F64(history.cents) }
+  visits * (cents / 100.0 + model.mean_purchase) / F64(history.purchases + 1)
 }
 
 inline fn pattern_rows(histories: [History], today: DayNumber) -> List<PatternRow> {
@@ -100,14 +101,18 @@ simd fn chances_active(rows: [PatternRow], model: Rhythm) -> List<F64> {
 
 // All that decides how often an active customer will buy. `future_part` is the share that the days
 // ahead have of alpha, the days since their first purchase, and the days ahead.
-data Outlook { repeats: F64, future_part: F64 }
+pub type Outlook { repeats: F64, future_part: F64 }
+
+pub inline fn Outlook.of(repeats: Days, age: Days, days: Days, model: Rhythm) -> Outlook {
+  Outlook { repeats: F64(repeats), future_part: F64(days) / (model.alpha + F64(age) + F64(days)) }
+}
 
 // Each term of the series waits for a division in the last, so many customers are run side by side.
 const series_lanes = 32
 type SeriesRow = [F64; series_lanes]
 
 // A row takes as long as its longest series, so each gets customers whose series are alike.
-simd fn purchases_if_active(outlooks: [Outlook], model: Rhythm) -> List<F64> {
+pub simd fn purchases_if_active(outlooks: [Outlook], model: Rhythm) -> List<F64> {
   order = by_series_length(outlooks, model.r)
   var visits = List.filled(outlooks.size, 0.0)
   for group in order.chunks(series_lanes) {

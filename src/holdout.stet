@@ -1,9 +1,12 @@
 // Compares the forecast that was made at the cutoff with what the same customers then did.
+import cores
 import math
+import parallel
 import time { Date, DayNumber }
-import ./forecast { Forecast }
-import ./ledger { History, Ledger, Sales }
+import ./forecast { Outlook }
+import ./ledger { Dates, History, Ledger, Sales, Shard }
 import ./model { Model }
+import ./rhythm { Days }
 
 pub data Totals {
   forecast_purchases: F64 = 0.0,
@@ -31,42 +34,110 @@ pub data Check {
 pub fn check(model: Model, ledger: Ledger) -> Check {
   require ledger.dates.cutoff < ledger.dates.today
 
-  (cutoff, end) = (ledger.dates.cutoff, ledger.dates.today)
-  var known = List<History>(), purchases = List<Int>(), cents = List<i128>()
-  for shard in ledger.shards {
-    shard.each_at_cutoff((history, later) => {
-      known.push(history)
-      purchases.push(later.purchases)
-      cents.push(later.cents)
-    })
-  }
+  (found, cohorts) = cores.fold(
+    ledger.shards,
+    :in_order,
+    (Comparison {}, Cohorts {}),
+    shard => compare(model, shard, ledger.dates),
+    (edit whole, take part) => {
+      whole.0.add(part.0)
+      whole.1.add(part.1)
+    },
+  )
 
-  var bands = [Band {}; band_count], totals = Totals {}, model_squares = 0.0, pace_squares = 0.0
-  for i, expected in forecast.ahead(model, known, cutoff, end - cutoff) {
-    edit band = bands[band_of(expected.active)]
-    band.customers += 1
-    band.returned += Int(purchases[i] > 0)
-    band.totals.add(expected, purchases[i], cents[i])
-    totals.add(expected, purchases[i], cents[i])
-    model_squares += (expected.purchases - F64(purchases[i])).powi(2)
-    pace_squares += (pace(known[i], cutoff) * F64(end - cutoff) - F64(purchases[i])).powi(2)
-  }
-
+  var totals = Totals {}
+  for band in found.bands { totals.add(band.totals) }
+  customers = F64(found.bands.sum(band => band.customers))
   Check {
-    months: by_month(model, known, ledger, cutoff, end),
-    bands,
+    months: by_month(model, cohorts.list(), ledger),
+    bands: found.bands,
     totals,
     newcomers: ledger.shards.sum(shard => shard.books.newcomers),
-    model_error: (model_squares / F64(known.size)).sqrt(),
-    same_pace_error: (pace_squares / F64(known.size)).sqrt(),
+    model_error: (found.model_squares / customers).sqrt(),
+    same_pace_error: (found.pace_squares / customers).sqrt(),
   }
 }
 
-fn Totals.add(edit self, expected: Forecast, purchases: Int, cents: i128) {
-  @forecast_purchases += expected.purchases
-  @purchases += purchases
-  @forecast_spending += expected.spending
-  @cents += cents
+// Sums over some of the customers, for all of the held-back days together.
+data Comparison {
+  bands: [Band; band_count] = [Band {}; band_count],
+  model_squares: F64 = 0.0,
+  pace_squares: F64 = 0.0,
+}
+
+fn Comparison.add(edit self, more: Comparison) {
+  for i, edit band in @bands { band.add(more.bands[i]) }
+  @model_squares += more.model_squares
+  @pace_squares += more.pace_squares
+}
+
+inline fn Band.add(edit self, more: Band) {
+  @customers += more.customers
+  @returned += more.returned
+  @totals.add(more.totals)
+}
+
+inline fn Totals.add(edit self, more: Totals) {
+  @forecast_purchases += more.forecast_purchases
+  @purchases += more.purchases
+  @forecast_spending += more.forecast_spending
+  @cents += more.cents
+}
+
+// Also returns a cohort of one for each customer.
+fn compare(model: Model, shard: Shard, dates: Dates) -> (Comparison, List<Cohort>) {
+  var found = Comparison {}, cohorts = List<Cohort>()
+  var histories = List<History>(), later = List<Sales>()
+  cohorts.reserve_exact(shard.books.customers - shard.books.newcomers)
+  shard.each_at_cutoff((history, sales) => {
+    histories.push(history)
+    later.push(sales)
+    if histories.size == forecast.batch_size {
+      found.add(compare_batch(model, histories, later, dates, edit cohorts))
+      histories.clear()
+      later.clear()
+    }
+  })
+
+  found.add(compare_batch(model, histories, later, dates, edit cohorts))
+  (found, cohorts)
+}
+
+simd fn compare_batch(
+  model: Model,
+  histories: [History],
+  later: [Sales],
+  dates: Dates,
+  edit cohorts: List<Cohort>,
+) -> Comparison {
+  require histories.size == later.size
+
+  days = dates.today - dates.cutoff
+  var found = Comparison {}
+  for i, expected in forecast.of_batch(model, histories, dates.cutoff, days) {
+    (history, Sales { purchases, cents }) = (histories[i], later[i])
+    found.bands[band_of(expected.active)].add(Band {
+      customers: 1,
+      returned: Int(purchases > 0),
+      totals: Totals {
+        forecast_purchases: expected.purchases,
+        purchases,
+        forecast_spending: expected.spending,
+        cents,
+      },
+    })
+
+    found.model_squares += (expected.purchases - F64(purchases)).powi(2)
+    found.pace_squares += (pace(history, dates.cutoff) * F64(days) - F64(purchases)).powi(2)
+    cohorts.push(Cohort {
+      age: u32(dates.cutoff - history.first),
+      repeats: u32(history.purchases - 1),
+      active: expected.active,
+      baskets: forecast.spending_on(expected.active, history, model),
+    })
+  }
+
+  found
 }
 
 // A chance of exactly 1 goes in the top band.
@@ -79,21 +150,69 @@ fn pace(history: History, today: DayNumber) -> F64 {
   if history.purchases == 1 { 0.0 } else { F64(history.purchases - 1) / F64(today - history.first) }
 }
 
-fn by_month(
-  model: Model,
-  known: [History],
-  ledger: Ledger,
-  cutoff: DayNumber,
-  end: DayNumber,
-) -> List<Month> {
+// Customers who first bought on the same day, and have bought as often, can be expected to buy
+// equally often if they're active. So the months are forecast for cohorts, which are far fewer.
+data Cohort {
+  age: u32,  // Days from their first purchase to the cutoff.
+  repeats: u32,
+  active: F64,   // The sum of their chances of being active.
+  baskets: F64,  // The sum of each one's chance times their next basket.
+}
+
+// Each age has the sums of `active` and `baskets` for each count of repeats.
+type Cohorts { by_age: Map<u32, List<(F64, F64)>> = Map() }
+
+fn Cohorts.add(edit self, more: [Cohort]) {
+  var at = 0
+  while at < more.size {
+    age = more[at].age
+    edit sums = @by_age.get_or_insert(age, [])
+    while more.get(at) is some(cohort) and cohort.age == age {
+      if Int(cohort.repeats) >= sums.size { sums.grow_to(Int(cohort.repeats) + 1, (0.0, 0.0)) }
+      sums[cohort.repeats].0 += cohort.active
+      sums[cohort.repeats].1 += cohort.baskets
+      at += 1
+    }
+  }
+}
+
+fn Cohorts.list(self) -> List<Cohort> {
+  var found = List<Cohort>()
+  for age, sums in @by_age {
+    for repeats, (active, baskets) in sums {
+      if active > 0.0 {
+        found.push(Cohort { age, repeats: u32(repeats), active, baskets })
+      }
+    }
+  }
+
+  found
+}
+
+// Returns the purchases and the spending that are expected in the `days` after the cutoff.
+fn expected_within(days: Days, model: Model, cohorts: [Cohort]) -> (F64, F64) {
+  sums = parallel.map(cohorts.chunks(forecast.batch_size).list(), batch => {
+    outlooks = batch.map(cohort => Outlook.of(cohort.repeats, cohort.age, days, model.rhythm))
+    var purchases = 0.0, spending = 0.0
+    for i, visits in forecast.purchases_if_active(outlooks, model.rhythm) {
+      purchases += visits * batch[i].active
+      spending += visits * batch[i].baskets
+    }
+
+    (purchases, spending)
+  })
+
+  (math.sum_of(sums, sum => sum.0), math.sum_of(sums, sum => sum.1))
+}
+
+fn by_month(model: Model, cohorts: [Cohort], ledger: Ledger) -> List<Month> {
+  (cutoff, end) = (ledger.dates.cutoff, ledger.dates.today)
   var months = List<Month>(), done = cutoff, purchases_before = 0.0, spending_before = 0.0
   while done < end {
     first = Date.from_day_number(done + 1)
     last = min(first.year_month().last_day().day_number(), end)
     actual = sales_between(ledger, done + 1, last)
-    so_far = forecast.ahead(model, known, cutoff, last - cutoff)
-    purchases = math.sum_of(so_far, expected => expected.purchases)
-    spending = math.sum_of(so_far, expected => expected.spending)
+    (purchases, spending) = expected_within(last - cutoff, model, cohorts)
     totals = Totals {
       forecast_purchases: purchases - purchases_before,
       purchases: actual.purchases,
