@@ -153,7 +153,7 @@ fn customers(ledger: Ledger) -> (List<Text>, List<History>) {
 fn score(ledger: Ledger, options: Score) -> Text {
   (names, known) = customers(ledger)
   forecasts = forecast.ahead(fit(ledger), known, ledger.dates.today, options.horizon)
-  report.scores(report.by_name(names), names, known, forecasts)
+  report.score_rows(report.by_name(names), names, known, forecasts, ledger.dates.today)
 }
 
 fn remind(ledger: Ledger, options: Remind) -> Text {
@@ -167,7 +167,7 @@ fn remind(ledger: Ledger, options: Remind) -> Text {
 
   warn(warnings.about_contacts(contacted, ledger))
   io.print_error(report.campaign(known.size, candidates.size, list.size, policy))
-  report.scores(list.map(chosen => chosen.position), names, known, forecasts)
+  report.score_rows(list.map(chosen => chosen.position), names, known, forecasts, today)
 }
 
 fn run(options: Options) {

@@ -1,6 +1,6 @@
 // Slow and obvious versions of the program's parts, for the tests to compare the fast ones with.
 import csv
-import time { DayNumber }
+import time { Date, DayNumber }
 import unicode
 import ./forecast { Forecast }
 import ./input { InvalidRow, Money }
@@ -77,4 +77,18 @@ pub fn forecast(model: Model, history: History, today: DayNumber, days: Int) -> 
     spending: active * if_active,
     at_risk: (1.0 - active) * if_active,
   }
+}
+
+pub fn score_row(name: Str, history: History, forecast: Forecast) -> Text {
+  var out = csv.Writer.for_programs(',', line_ending: :lf)
+  out.write_cell(name)
+  out.write_cell("{history.purchases}")
+  out.write_cell("{Date.from_day_number(history.first)}")
+  out.write_cell("{Date.from_day_number(history.latest)}")
+  out.write_cell(forecast.usual_gap.to_fixed(1))
+  out.write_cell(forecast.active.to_fixed(4))
+  out.write_cell(forecast.purchases.to_fixed(3))
+  out.write_cell(forecast.spending.to_fixed(2))
+  out.write_cell(forecast.at_risk.to_fixed(2))
+  out.take_text()
 }

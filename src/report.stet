@@ -1,5 +1,4 @@
 // Formats what the commands print.
-import csv
 import parallel
 import time { Date, DayNumber }
 import unicode
@@ -8,6 +7,7 @@ import ./ledger { History }
 import ./holdout { Check, Totals, band_count }
 import ./model { Model }
 import ./reminders { Policy }
+import ./scores { Calendar, Page }
 
 pub fn fitted(model: Model, cutoff: DayNumber) -> Text {
   rhythm = model.rhythm
@@ -74,22 +74,26 @@ pub fn campaign(customers: Size, candidates: Size, listed: Size, policy: Policy)
 const rows_per_job = 4096
 
 // Returns CSV, with a row for each of `positions`, which are in `histories` and `forecasts`.
-pub fn scores(
+pub fn score_rows(
   positions: [Size],
   names: [Text],
   histories: [History],
   forecasts: [Forecast],
+  today: DayNumber,
 ) -> Text {
   require histories.size == forecasts.size
 
-  parts = parallel.map(positions.chunks(rows_per_job).list(), job => {
-    var out = csv.Writer.for_programs(',', line_ending: :lf)
-    for i in job { write_score(edit out, names[i], histories[i], forecasts[i]) }
+  calendar = Calendar.of(histories.map(history => history.first).min() else today, today)
+  pages = parallel.map(positions.chunks(rows_per_job).list(), job => {
+    var page = Page.new()
+    for i in job {
+      page.add(concat([names[i], [0; 64]]), names[i].size, histories[i], forecasts[i], calendar)
+    }
 
-    out.take_text()
+    page.bytes().utf8_lossy()
   })
 
-  ([score_columns.join(",") + "\n"] + parts).join("")
+  ([scores.header] + pages).join("")
 }
 
 // Returns every position in `names`, in their order.
@@ -97,22 +101,4 @@ pub fn by_name(names: [Text]) -> List<Size> {
   var rows = List.filled_by(names.size, i => (names[i][..], Size(i)))
   parallel.sort_owned(edit rows, (one, other) => one.0 < other.0)
   rows.map(row => row.1)
-}
-
-const score_columns: List<Text> = [
-  "customer", "purchases", "first", "latest", "usual_gap_days", "chance_active",
-  "expected_purchases", "expected_spending", "spending_at_risk",
-]
-
-fn write_score(edit out: csv.Writer, name: Str, history: History, forecast: Forecast) {
-  out.write_cell(name)
-  out.write_cell("{history.purchases}")
-  out.write_cell("{Date.from_day_number(history.first)}")
-  out.write_cell("{Date.from_day_number(history.latest)}")
-  out.write_cell(forecast.usual_gap.to_fixed(1))
-  out.write_cell(forecast.active.to_fixed(4))
-  out.write_cell(forecast.purchases.to_fixed(3))
-  out.write_cell(forecast.spending.to_fixed(2))
-  out.write_cell(forecast.at_risk.to_fixed(2))
-  out.end_row()
 }
