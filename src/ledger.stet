@@ -63,7 +63,8 @@ pub type Books {
   pub readonly customers: Size = 0,     // With a purchase by today.
   pub readonly newcomers: Size = 0,     // Those of them with none by the cutoff.
   pub readonly later_orders: Size = 0,  // From after today.
-  pub readonly newest: Int = no_day,    // The last day with an order, through today.
+  pub readonly newest: Int = no_day,    // The last and first days with an order, through today.
+  pub readonly oldest: Int = Int.max_value(),
   snapshots: List<Snapshot> = [],
   high_cents: Map<Place, i128> = Map(),
 
@@ -141,7 +142,7 @@ inline fn Books.enter(edit self, order: Order, place: Place, edit packed: [u8]) 
 fn Books.open(edit self, day: DayNumber) {
   @close_day()
   @open_day = day
-  if day <= @dates.today { @newest = max(@newest, day) }
+  if day <= @dates.today { (@oldest, @newest) = (min(@oldest, day), max(@newest, day)) }
   @usual_from = 1
     + if day > @dates.today { day } else if day > @dates.cutoff { @dates.cutoff } else { no_day }
 }
@@ -218,3 +219,13 @@ pub inline fn Shard.each_at_cutoff(self, visit: fn(History, Sales)) {
 pub data Ledger { shards: List<Shard>, dates: Dates }
 
 pub fn Ledger.customers(self) -> Size { @shards.sum(shard => shard.books.customers) }
+
+pub data Customer { shard: u8, place: Place }
+
+pub inline fn Ledger.name(self, customer: Customer) -> [u8] {
+  @shards[customer.shard].names.name(customer.place)
+}
+
+pub inline fn Ledger.history(self, customer: Customer) -> History {
+  @shards[customer.shard].history(customer.place)
+}

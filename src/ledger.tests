@@ -39,11 +39,11 @@ fn sales_of(history: History?) -> Sales {
   if history is some(own) { Sales { purchases: own.purchases, cents: own.cents } } else { Sales {} }
 }
 
-type Customer = Int where 0 <= it < 3
+type Number = Int where 0 <= it < 3
 type Day = Int where -3 <= it <= 3
 
 test "agrees with a count of each customer's days, whether or not they come in order" (
-  rows: [(Customer, Day, Money)],
+  rows: [(Number, Day, Money)],
   one: Day,
   other: Day,
 ) {

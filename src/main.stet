@@ -3,18 +3,20 @@ import cli
 import io
 import system
 import time { Date }
+import ./by_name
 import ./contacts
 import ./drift
 import ./forecast
 import ./holdout
 import ./input { Money }
 import ./model
-import ./ledger { Dates, History, Ledger }
+import ./ledger { Customer, Dates, Ledger }
 import ./orders
 import ./pieces
 import ./reminders { Policy }
 import ./report
 import ./rhythm { max_days }
+import ./scores
 import ./warnings
 
 // Finds the customers who have drifted away, and chooses who should get a reminder.
@@ -132,42 +134,58 @@ fn fit(ledger: Ledger) -> model.Model {
   model.fit(ledger) catch e { fail Failure.bad_data(e.message) }
 }
 
-fn check(ledger: Ledger) -> Text {
+fn write(out: cli.File?, fill: fn(fn([u8]) fails io.Error) fails io.Error) {
+  io.save_or_print(out?.path(), fill) catch e { fail Failure.write_failed("{e}") }
+}
+
+fn check(ledger: Ledger, out: cli.File?) {
   fitted = fit(ledger)
-  "{report.fitted(fitted, ledger.dates.cutoff)}\n{report.held_back(holdout.check(fitted, ledger))}"
+  checked = holdout.check(fitted, ledger)
+  write(
+    out,
+    add => add("{report.fitted(fitted, ledger.dates.cutoff)}\n{report.held_back(checked)}"),
+  )
 }
 
-// Returns the name and the history of each customer who has one.
-fn customers(ledger: Ledger) -> (List<Text>, List<History>) {
-  var names = List<Text>(), known = List<History>()
-  for shard in ledger.shards {
-    shard.each(place => {
-      names.push(shard.names.name(place).utf8_lossy())
-      known.push(shard.history(place))
-    })
-  }
-
-  (names, known)
+fn score(ledger: Ledger, options: Score, out: cli.File?) {
+  fitted = fit(ledger)
+  runs = by_name.Runs.of(ledger, forecast.batch_size)
+  write(
+    out,
+    add => scores.write(
+      ledger,
+      fitted,
+      options.horizon,
+      runs.count,
+      run => runs.customers(run, ledger),
+      add,
+    ),
+  )
 }
 
-fn score(ledger: Ledger, options: Score) -> Text {
-  (names, known) = customers(ledger)
-  forecasts = forecast.ahead(fit(ledger), known, ledger.dates.today, options.horizon)
-  report.score_rows(report.by_name(names), names, known, forecasts, ledger.dates.today)
-}
-
-fn remind(ledger: Ledger, options: Remind) -> Text {
+fn remind(ledger: Ledger, options: Remind, out: cli.File?) {
   contacted = read_file(options.contacts, contacts.parse)
   today = ledger.dates.today
   policy = Policy { today, budget: options.budget, cost: options.cost, rest_days: options.rest }
-  (names, known) = customers(ledger)
-  forecasts = forecast.ahead(fit(ledger), known, today, options.horizon)
+  var customers = List<Customer>()
+  for number, shard in ledger.shards {
+    shard.each(place => customers.push(Customer { shard: u8(number), place }))
+  }
+
+  names = customers.map(customer => ledger.name(customer).utf8_lossy())
+  known = customers.map(customer => ledger.history(customer))
+  fitted = fit(ledger)
+  forecasts = forecast.ahead(fitted, known, today, options.horizon)
   candidates = drift.candidates(names, known, forecasts, options.active_below, policy)
-  list = reminders.choose(candidates, contacted, policy)
+  list = reminders.choose(candidates, contacted, policy).map(chosen => customers[chosen.position])
 
   warn(warnings.about_contacts(contacted, ledger))
   io.print_error(report.campaign(known.size, candidates.size, list.size, policy))
-  report.score_rows(list.map(chosen => chosen.position), names, known, forecasts, today)
+  pages = list.chunks(forecast.batch_size).list()
+  write(
+    out,
+    add => scores.write(ledger, fitted, options.horizon, pages.size, page => copy pages[page], add),
+  )
 }
 
 fn run(options: Options) {
@@ -180,14 +198,10 @@ fn run(options: Options) {
 
   ledger = read_ledger(file, dates)
   warn(warnings.about_dates(ledger))
-  output = match options.command {
-    :check(_) => check(ledger)
-    :score(_, given) => score(ledger, given)
-    :remind(_, given) => remind(ledger, given)
-  }
-
-  io.save_or_print(options.out?.path(), add => add(output)) catch e {
-    fail Failure.write_failed("{e}")
+  match options.command {
+    :check(_) => check(ledger, options.out)
+    :score(_, given) => score(ledger, given, options.out)
+    :remind(_, given) => remind(ledger, given, options.out)
   }
 }
 

@@ -1,13 +1,9 @@
 // Formats what the commands print.
-import parallel
 import time { Date, DayNumber }
 import unicode
-import ./forecast { Forecast }
-import ./ledger { History }
 import ./holdout { Check, Totals, band_count }
 import ./model { Model }
 import ./reminders { Policy }
-import ./scores { Calendar, Page }
 
 pub fn fitted(model: Model, cutoff: DayNumber) -> Text {
   rhythm = model.rhythm
@@ -69,36 +65,4 @@ fn aligned(rows: [List<Text>]) -> Text {
 pub fn campaign(customers: Size, candidates: Size, listed: Size, policy: Policy) -> Text {
   "customers: {customers}, drifted and worth a reminder: {candidates}, listed: {listed}, "
     + "cost: {policy.cost * listed} of {policy.budget}"
-}
-
-const rows_per_job = 4096
-
-// Returns CSV, with a row for each of `positions`, which are in `histories` and `forecasts`.
-pub fn score_rows(
-  positions: [Size],
-  names: [Text],
-  histories: [History],
-  forecasts: [Forecast],
-  today: DayNumber,
-) -> Text {
-  require histories.size == forecasts.size
-
-  calendar = Calendar.of(histories.map(history => history.first).min() else today, today)
-  pages = parallel.map(positions.chunks(rows_per_job).list(), job => {
-    var page = Page.new()
-    for i in job {
-      page.add(concat([names[i], [0; 64]]), names[i].size, histories[i], forecasts[i], calendar)
-    }
-
-    page.bytes().utf8_lossy()
-  })
-
-  ([scores.header] + pages).join("")
-}
-
-// Returns every position in `names`, in their order.
-pub fn by_name(names: [Text]) -> List<Size> {
-  var rows = List.filled_by(names.size, i => (names[i][..], Size(i)))
-  parallel.sort_owned(edit rows, (one, other) => one.0 < other.0)
-  rows.map(row => row.1)
 }

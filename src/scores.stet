@@ -1,20 +1,76 @@
 // Writes the CSV that has a row for each customer, straight into a buffer of bytes.
+import cores
 import csv
 import masks
+import tasks
 import time { Date, DayNumber }
 import ./forecast { Forecast }
-import ./ledger { History }
+import ./ledger { Customer, History, Ledger }
+import ./model { Model }
+import ./rhythm { Days }
 
-pub const header = "customer,purchases,first,latest,usual_gap_days,chance_active,"
+const header = "customer,purchases,first,latest,usual_gap_days,chance_active,"
   + "expected_purchases,expected_spending,spending_at_risk\n"
 
+// Passes the header and the rows to `add`, a page at a time. `customers_on` gives each page's
+// customers. Pages are made on all cores, while the ones before them are being written.
+pub fn write<E>(
+  ledger: Ledger,
+  model: Model,
+  horizon: Days,
+  page_count: Size,
+  customers_on: pure fn(Size) -> List<Customer>,
+  add: fn([u8]) fails E,
+) {
+  today = ledger.dates.today
+  calendar = Calendar.of(ledger.shards.map(shard => shard.books.oldest).min() else today, today)
+  numbers = List.filled_by(page_count, number => Size(number))
+  var ready = List<Page>()
+  add(header)
+  for wave in numbers.chunks(4 * cores.count()) {
+    (_, next) = tasks.all(
+      () => {
+        _ = tasks.sleep(0s)  // A write holds up this core, so let the other task start its threads.
+        for page in ready { add(page.bytes()) }
+      },
+      () => cores.map(
+        wave,
+        number => Page.of(customers_on(number), ledger, model, horizon, calendar),
+      ),
+    )
+
+    ready = next
+  }
+
+  for page in ready { add(page.bytes()) }
+}
+
+simd fn Page.of(
+  customers: [Customer],
+  ledger: Ledger,
+  model: Model,
+  horizon: Days,
+  calendar: Calendar,
+) -> Page {
+  var page = Page {}
+  page.buffer.reserve(customers.size * 100)
+  histories = customers.map(customer => ledger.history(customer))
+  for i, expected in forecast.of_batch(model, histories, ledger.dates.today, horizon) {
+    names = ledger.shards[customers[i].shard].names
+    (start, size) = names.name_span(customers[i].place)
+    page.add(names.text()[start..], size, histories[i], expected, calendar)
+  }
+
+  page
+}
+
 // The dates of the last 20 years or so, spelled out once for all rows.
-pub type Calendar { first: Int, dates: List<u8> }
+type Calendar { first: Int, dates: List<u8> }
 
 const date_bytes = 10
 const calendar_days = 8000
 
-pub fn Calendar.of(first: DayNumber, last: DayNumber) -> Calendar {
+fn Calendar.of(first: DayNumber, last: DayNumber) -> Calendar {
   start = max(first, last - calendar_days)
   var dates = ""
   for day in start..=last { dates.add("{Date.from_day_number(day)}") }
@@ -23,19 +79,15 @@ pub fn Calendar.of(first: DayNumber, last: DayNumber) -> Calendar {
 
 // Rows that have been written. Each cell is stored whole words at a time, so more bytes follow
 // them.
-pub type Page { buffer: List<u8> = [], size: Size = 0 }
+type Page { buffer: List<u8> = [], size: Size = 0 }
 
-pub fn Page.new() -> Page { Page {} }
-
-pub fn Page.bytes(self) -> [u8] { @buffer[..@size] }
-
-pub fn Page.clear(edit self) { @size = 0 }
+fn Page.bytes(self) -> [u8] { @buffer[..@size] }
 
 // A usual row takes less than this, with a name of up to 64 bytes and the last word's overhang.
 const usual_row_bytes = 192
 
 // `name` is the first `name_size` bytes of `padded_name`, which has at least 64.
-pub inline fn Page.add(
+inline fn Page.add(
   edit self,
   padded_name: [u8],
   name_size: Size,

@@ -4,7 +4,7 @@ import ./plain
 const calendar = Calendar.of(-20_000, 100)
 
 fn expect_plain_rows(rows: [(Text, History, Forecast)]) {
-  var page = Page.new(), expected = ""
+  var page = Page {}, expected = ""
   for (name, history, forecast) in rows {
     page.add(
       concat([name, sim.one_of(["x", ","]).repeat(64)]),

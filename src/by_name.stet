@@ -1,0 +1,154 @@
+// Puts the customers in order of their names. They're first divided into runs of neighboring names,
+// and each run is sorted when it's wanted, by the core that's about to write it.
+import parallel
+import sorted/numbers
+import ./ledger { Customer, Ledger, Shard }
+import ./names { Place }
+
+// One shard's customers. Those in run `k` are at `places[starts[k]..starts[k + 1]]`.
+data Dealt { places: List<Place>, starts: List<Size> }
+
+pub type Runs { pub readonly count: Size, by_shard: List<Dealt> }
+
+const samples_per_run = 16
+
+// A run has at most `run_size` customers on average.
+pub fn Runs.of(ledger: Ledger, run_size: Size) -> Runs {
+  require run_size > 0
+
+  var count = 1
+  while count * run_size < ledger.customers() { count *= 2 }
+  var by_shard = parallel.map(ledger.shards, shard => {
+    var places = List<Place>()
+    places.reserve_exact(shard.books.customers)
+    shard.each(place => places.push(place))
+    Dealt { places, starts: [0, places.size] }
+  })
+
+  if count > 1 {
+    bounds = Bounds.of(ledger, by_shard, count)
+    by_shard.parallel_each((i, edit dealt) => {
+      dealt = bounds.deal(ledger.shards[i], dealt.places)
+    })
+  }
+
+  Runs { count, by_shard }
+}
+
+// The last name of each run but the last, and the first 8 bytes of each as a number.
+data Bounds { names: List<List<u8>>, keys: List<u64> }
+
+fn Bounds.of(ledger: Ledger, by_shard: [Dealt], count: Size) -> Bounds {
+  step = max(ledger.customers() / (count * samples_per_run), 1)
+  var sample = List<Customer>()
+  for shard, dealt in by_shard {
+    for i in 0..dealt.places.size by step {
+      sample.push(Customer { shard: u8(shard), place: dealt.places[i] })
+    }
+  }
+
+  sort(edit sample, ledger)
+  chosen = List.filled_by(count - 1, k => sample[(k + 1) * sample.size / count])
+  Bounds {
+    names: chosen.map(customer => copy ledger.name(customer)),
+    keys: chosen.map(customer => key_of(ledger.shards[customer.shard], customer.place, 0)),
+  }
+}
+
+// The name's 8 bytes from `depth` on, filled out with zeros. Their order is that of the names.
+inline fn key_of(shard: Shard, place: Place, depth: Size) -> u64 {
+  (start, size) = shard.names.name_span(place)
+  kept = (size - depth).clamp(0, 8)
+  shard.names.text().load_be64(start + min(depth, size))
+    & ~(u64.max_value() >> (4 * kept) >> (4 * kept))
+}
+
+simd fn Bounds.deal(self, shard: Shard, places: [Place]) -> Dealt {
+  runs = places.map(place => u32(@run_of(shard, place)))
+  var starts = List.filled(@keys.size + 2, Size(0)), dealt = List.filled(places.size, names.nowhere)
+  for run in runs { starts[run] += 1 }
+  for run in 1..starts.size { starts[run] += starts[run - 1] }
+  for i, run in reverse runs {
+    starts[run] -= 1
+    dealt[starts[run]] = places[i]
+  }
+
+  Dealt { places: dealt, starts }
+}
+
+// A binary search with no branch to guess, since the number of runs is a power of two.
+inline fn Bounds.run_of(self, shard: Shard, place: Place) -> Size {
+  key = key_of(shard, place, 0)
+  var run: Size = 0, step = (@keys.size + 1) / 2
+  while step > 0 {
+    run += step * Int(@keys[run + step - 1] < key)
+    step /= 2
+  }
+
+  if @keys.get(run) != key { return run }
+  name = shard.names.name(place)
+  if not @names[run].less(name) { return run }
+  if @keys.get(run + 1) != key { return run + 1 }
+  @names.partition_point(bound => bound.less(name))
+}
+
+// Returns the run's customers, sorted.
+pub fn Runs.customers(self, run: Size, ledger: Ledger) -> List<Customer> {
+  var found = List<Customer>()
+  for shard, dealt in @by_shard {
+    for place in dealt.places[dealt.starts[run]..dealt.starts[run + 1]] {
+      ledger.shards[shard].names.prefetch(place)
+      found.push(Customer { shard: u8(shard), place })
+    }
+  }
+
+  sort(edit found, ledger)
+  found
+}
+
+// Customers whose names agree, as far as `depth`, if short ones are filled out with zeros.
+data Tie { start: Size, end: Size, depth: Size }
+
+// A tie of no more than this many is settled by comparing whole names.
+const few = 6
+
+// Sorts numbers that have the next few bytes of a name above its position, and then does the same
+// for each tie that's left.
+fn sort(edit customers: [Customer], ledger: Ledger) {
+  var ties: List<Tie> = [Tie { start: 0, end: customers.size, depth: 0 }], keys = List<u64>()
+  var unsorted = List<Customer>()
+  while ties.pop() is some(tie) {
+    edit tied = customers[tie.start..tie.end]
+    if tied.size <= few or tied.all(customer => ledger.name(customer).size <= tie.depth) {
+      tied.sort_with((one, other) => ledger.name(one).less(ledger.name(other)))
+      continue
+    }
+
+    position_bytes = u64(tied.size).bit_width().ceil_div(8)
+    positions = (u64(1) << (8 * position_bytes)) - 1
+    keys.clear()
+    for i, customer in tied {
+      keys.push(
+        (key_of(ledger.shards[customer.shard], customer.place, tie.depth) & ~positions) | u64(i)
+      )
+    }
+
+    numbers.sort_u64s(edit keys)
+    unsorted.clear()
+    unsorted.extend(tied)
+    var start = 0
+    for i, key in keys {
+      tied[i] = unsorted[Int(key & positions)]
+      if i + 1 < keys.size and key ^ keys[i + 1] <= positions { continue }
+      if i > start {
+        ties.push(Tie {
+          start: tie.start + start,
+          end: tie.start + i + 1,
+          depth: tie.depth + 8 - position_bytes,
+        })
+      }
+
+      start = i + 1
+    }
+  }
+}
