@@ -114,7 +114,7 @@ const few = 6
 
 // Sorts numbers that have the next few bytes of a name above its position, and then does the same
 // for each tie that's left.
-fn sort(edit customers: [Customer], ledger: Ledger) {
+pub fn sort(edit customers: [Customer], ledger: Ledger) {
   var ties: List<Tie> = [Tie { start: 0, end: customers.size, depth: 0 }], keys = List<u64>()
   var unsorted = List<Customer>()
   while ties.pop() is some(tie) {

@@ -1,20 +1,177 @@
 // The contact file: who has opted out, and when each customer was contacted.
+import parallel
 import time { DayNumber }
-import ./input
+import sorted/numbers
+import ./cells { Layout, Span }
+import ./input { Problem }
+import ./ledger { Customer, Ledger, Shard }
+import ./names { Hasher, Place, Row, Table, shard_count }
+import ./people { People }
+import ./pieces { Source }
 
-// A customer may have any number of these.
-pub data Contact { customer: Text, opted_out: Bool, day: DayNumber? }
+// What one row says of a person, or what all of their rows say together.
+pub data Standing { opted_out: Bool = false, last_contacted: DayNumber? = none }
 
-const columns: [Str; 3] = ["customer", "opted_out", "last_contacted"]
+// One opt-out stands whatever the other rows say, and so does the latest contact.
+fn Standing.merged(self, other: Standing) -> Standing {
+  claim result.opted_out == (@opted_out or other.opted_out)
+  claim result.last_contacted == @last_contacted or result.last_contacted == other.last_contacted
+  claim every row in [self, other] {
+    if row.last_contacted is some(day) { result.last_contacted is some(last) and last >= day }
+  }
 
-pub fn parse(text: Str) -> List<Contact> {
-  input.fold_pieces(text, columns, input.default_piece_bytes, List<Contact>(), add_contact).join([])
+  is_later = other.last_contacted is some(day) and (@last_contacted else day) <= day
+  Standing {
+    opted_out: @opted_out or other.opted_out,
+    last_contacted: if is_later { other.last_contacted } else { @last_contacted },
+  }
 }
 
-fn add_contact(edit contacts: List<Contact>, customer: Str, opted_out: Str, date: Str) {
-  contacts.push(Contact {
-    customer: input.customer(customer),
-    opted_out: input.yes_or_no(opted_out),
-    day: if date.is_empty() { none } else { input.date(date).day_number() },
+// A standing is packed into one number, which is 0 for someone with no row.
+const standing_bytes = 4
+const no_day = -719_529
+
+fn Standing.packed(self) -> u32 {
+  claim Standing.unpack(result) == self
+
+  u32(2 * ((@last_contacted else no_day) - no_day) + Int(@opted_out))
+}
+
+fn Standing.unpack(packed: u32) -> Standing {
+  Standing { opted_out: packed % 2 == 1, last_contacted: DayNumber.of(Int(packed / 2) + no_day) }
+}
+
+// Everyone's standing, by their key.
+pub type Contacts { hasher: Hasher, tables: List<Table<standing_bytes>> }
+
+port Tables {
+  add(shard: Int, keys: [u8], rows: [Row<Standing>])
+}
+
+locked type LockedTable { table: Table<standing_bytes>, places: List<Place> = [] }
+
+LockedTable is Tables {
+  fn add(edit self, _shard: Int, keys: [u8], rows: [Row<Standing>]) {
+    @table.update_all(keys, rows, edit @places, (row, _, edit packed) => {
+      packed.store_le32(0, Standing.unpack(packed.load_le32(0)).merged(row).packed())
+    })
+  }
+}
+
+pub fn read_contacts(file: any Source) -> Contacts {
+  hasher = Hasher.new(file.size())
+  var open = List.filled_by(shard_count, _ => LockedTable { table: Table.new(hasher) })
+  with Tables = edit open {
+    pieces.read_all(
+      file,
+      ["customer", "opted_out", "last_contacted"],
+      pieces.default_piece_bytes / 4,
+      People<Standing>.new(),
+      (edit people, edit text, rows, layout) => parse(edit people, edit text, rows, layout, hasher),
+      (edit people, _, shard) => Tables.add(shard, people.keys, people.rows.of(shard)),
+      (customer, opted_out, date) => {
+        _ = (input.customer(customer), standing_in(opted_out, date))
+      },
+    )
+  }
+
+  var tables = List<Table<standing_bytes>>()
+  for one in take open { tables.push(take one.table) }
+  Contacts { hasher, tables }
+}
+
+simd fn parse(
+  edit people: People<Standing>,
+  edit text: [u8],
+  rows: Span,
+  layout: Layout,
+  hasher: Hasher,
+) {
+  people.clear()
+  cells.each_row(edit text, rows, layout, (edit bytes, customer, opted_out, last_contacted) => {
+    name = cells.contents(edit bytes, customer)
+    answer = cells.contents(edit bytes, opted_out)
+    date = cells.contents(edit bytes, last_contacted)
+    if name.size() == 0 { fail Problem.blank_customer }
+    standing = standing_in(bytes[answer.start..answer.end], bytes[date.start..date.end])
+    people.add(bytes, name.start, name.size(), hasher, standing)
   })
+
+  people.flush()
+}
+
+inline fn standing_in(answer: [u8], date: [u8]) -> Standing {
+  Standing {
+    opted_out: input.yes_or_no(answer),
+    last_contacted: if date.is_empty() { none } else { input.date(date).day_number() },
+  }
+}
+
+// One person, among all whom one Contacts has been asked about.
+pub type Person = Int
+
+// Returns who each customer is, and their standing. Those with no row are added.
+pub simd fn Contacts.identify(
+  edit self,
+  customers: [Customer],
+  ledger: Ledger,
+) -> List<(Person, Standing)> {
+  var people = People<Size>.new()
+  for i, customer in customers {
+    if customers.get(i + 16) is some(soon) { ledger.shards[soon.shard].names.prefetch(soon.place) }
+    table = ledger.shards[customer.shard].names
+    (start, size) = table.name_span(customer.place)
+    people.add(table.text(), start, size, @hasher, i)
+  }
+
+  people.flush()
+  var found = List.filled(customers.size, (0, Standing {})), places = List<Place>()
+  for shard, edit table in @tables {
+    table.update_all(people.keys, people.rows.of(shard), edit places, (i, place, edit packed) => {
+      found[i] = (Int(place) * shard_count + shard, Standing.unpack(packed.load_le32(0)))
+    })
+  }
+
+  found
+}
+
+// Counts the people who aren't anywhere in the order file.
+pub fn Contacts.strangers(self, ledger: Ledger) -> Size {
+  matches = parallel.map(ledger.shards, shard => @matches_in(shard))
+  matched = parallel.filled_by(shard_count, shard => {
+    var places = matches.flat_map(by_table => by_table[shard])
+    numbers.sort_u32s(edit places)
+    places.dedup()
+    places.size
+  })
+
+  @tables.sum(table => table.count) - matched.sum()
+}
+
+const people_per_batch = 4096
+
+// Returns the places of the shard's customers in each table.
+simd fn Contacts.matches_in(self, shard: Shard) -> List<List<Place>> {
+  var matches = List.filled(shard_count, List<Place>()), people = People<()>.new(), waiting = 0
+  shard.names.each(place => {
+    (start, size) = shard.names.name_span(place)
+    people.add(shard.names.text(), start, size, @hasher, ())
+    waiting += 1
+    if waiting % people_per_batch == 0 { @find_matches(edit people, edit matches) }
+  })
+
+  @find_matches(edit people, edit matches)
+  matches
+}
+
+fn Contacts.find_matches(self, edit people: People<()>, edit matches: [List<Place>]) {
+  people.flush()
+  var places = List<Place>()
+  for shard, table in @tables {
+    rows = people.rows.of(shard)
+    table.find_all(people.keys, rows, edit places)
+    matches[shard].append(places[..rows.size].filter(place => place != names.nowhere))
+  }
+
+  people.clear()
 }

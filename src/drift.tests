@@ -1,9 +1,15 @@
+import sim
+import time { Date }
+import ./input { SignedMoney }
+import ./plain { Contact, Order }
+import ./samples { contacts_of, ledger_of, true_rhythm }
+
 // The customer usually buys every 20 days, and a reminder costs 2.
 fn is_candidate(silence: Int, active: F64, at_risk: F64) -> Bool {
   history = History { purchases: 3, first: -40, latest: 0, cents: 100 }
   forecast = Forecast { usual_gap: 20.0, active, purchases: 0.0, spending: 0.0, at_risk }
   policy = Policy { today: silence, budget: 10, cost: 2, rest_days: 30 }
-  candidates(["ann"], [history], [forecast], 0.5, policy).size == 1
+  qualifies(history, forecast, Campaign { policy, active_below: 0.5, horizon: 180 })
 }
 
 test is_candidate {
@@ -12,4 +18,40 @@ test is_candidate {
   21, 0.5, 2.01  => false
   21, 0.49, 2.0  => false
   0, 0.01, 500.0 => false
+}
+
+const fitted = Model { rhythm: true_rhythm, mean_purchase: 30.0, customers: 0, log_likelihood: 0.0 }
+
+fn any_spelling() -> Text { "{sim.one_of(["c", "C", "é", "E\u{301}"])}{Sim.below(60)}" }
+
+// There are many ties, many people have two spellings, and sometimes most are off limits.
+test "the list is the plain one, however far down the ranking it has to go" (rows: u8) {
+  orders = List.filled_by(300, _ => Order {
+    customer: any_spelling(),
+    day: 40 * Sim.below(4),
+    amount: sim.one_of([SignedMoney.units(100), SignedMoney.units(9000)]),
+  })
+
+  contacted = List.filled_by(2 * Int(rows), _ => Contact {
+    customer: any_spelling(),
+    opted_out: Sim.below(3) == 0,
+    day: sim.one_of([0, 370, 371]),
+  })
+
+  lines = contacted.map(row => "{row.customer},{row.opted_out},{Date.from_day_number(row.day)}\n")
+  ledger = ledger_of(orders, 100, 400)
+  for _ in 0..4 {
+    budget = SignedMoney.units(Sim.below(sim.one_of([500, 2000, 20_000])))
+    policy = Policy { today: 400, budget, cost: sim.one_of([0, 0.85, 0.85]), rest_days: 30 }
+    campaign = Campaign { policy, active_below: sim.one_of([0.1, 0.5]), horizon: 180 }
+    candidates = plain.histories(orders, 400).filter_map((name, history) => {
+      expected = plain.forecast(fitted, history, 400, campaign.horizon)
+      if qualifies(history, expected, campaign) { (name, expected.at_risk) } else { none }
+    })
+
+    found = plan(ledger, fitted, contacts_of(lines.join("")), campaign)
+    expect found.qualified == candidates.size
+    expect found.list.map(customer => ledger.name(customer).utf8_lossy())
+      == plain.contact_list(candidates, contacted, policy)
+  }
 }

@@ -1,5 +1,4 @@
 // Each customer's chance of being active, and what they can be expected to spend.
-import parallel
 import time { DayNumber }
 import ./ledger { History }
 import ./model { Model }
@@ -18,13 +17,6 @@ pub data Forecast {
 }
 
 // Returns a forecast for each history, of the `days` that follow `today`.
-pub fn ahead(model: Model, histories: [History], today: DayNumber, days: Days) -> List<Forecast> {
-  parallel
-    .map(histories.chunks(batch_size).list(), job => of_batch(model, job, today, days))
-    .flatten()
-}
-
-// The same, on one core.
 pub simd fn of_batch(
   model: Model,
   histories: [History],

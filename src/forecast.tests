@@ -14,7 +14,7 @@ fn model_of(rhythm: Rhythm) -> Model {
 }
 
 fn forecast_of(pattern: Pattern, rhythm: Rhythm, days: Days) -> Forecast {
-  ahead(model_of(rhythm), [history_of(pattern)], 0, days)[0]
+  of_batch(model_of(rhythm), [history_of(pattern)], 0, days)[0]
 }
 
 // Gauss's hypergeometric series.
@@ -38,7 +38,7 @@ test "the vector loops give the paper's closed forms" (
   drawn = rhythm_of(exponents)
   (r, alpha, a, b) = (drawn.r / 16.0, drawn.alpha + 30.0, drawn.a * 1.1, drawn.b)
   patterns = customers.map(((repeats, gap, silence)) => pattern_of(repeats, gap, silence))
-  found = ahead(model_of(Rhythm { r, alpha, a, b }), patterns.map(history_of), 0, days)
+  found = of_batch(model_of(Rhythm { r, alpha, a, b }), patterns.map(history_of), 0, days)
 
   for i, pattern in patterns {
     (x, latest, t) = (F64(pattern.repeats), F64(pattern.span), F64(days))
@@ -95,7 +95,7 @@ test "three quiet months mean little for a yearly shopper and a lot for a weekly
 
 test "a customer's forecast doesn't depend on who else is in the shop" {
   patterns = List.filled_by(4107, i => pattern_of(u8(i % 7), u8(i % 100), u8(i % 251)))
-  together = ahead(model_of(typical), patterns.map(history_of), 0, 60)
+  together = of_batch(model_of(typical), patterns.map(history_of), 0, 60)
   expect together == patterns.map(pattern => forecast_of(pattern, typical, 60))
 }
 

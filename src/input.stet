@@ -1,9 +1,7 @@
-// Reads the rows and cells of the CSV files that analysts supply.
+// What the cells of the analysts' CSV files mean, and what can be wrong with a row.
 import csv
-import parallel
 import time { Date }
 import unicode
-import csv/split
 import ./cells { Layout }
 
 pub type SignedMoney = Decimal(2)
@@ -32,44 +30,6 @@ pub data InvalidRow { line: Int, problem: Problem }
 
 pub InvalidRow is Shown {
   fn text(self) -> Text { "line {@line}: {@problem.message()}" }
-}
-
-pub const default_piece_bytes = 1 << 22
-
-// Cuts the text into pieces, reads them on all cores, and returns what `add` made of each piece, in
-// order. It's given each row's cells in the three named columns, without surrounding spaces.
-pub fn fold_pieces<T: Owned + Copy>(
-  text: Str,
-  columns: [Str; 3],
-  piece_bytes: Size,
-  empty: T,
-  add: pure fn(edit T, Str, Str, Str) fails Problem,
-) -> List<T> {
-  require piece_bytes > 0
-
-  layout = read_header(text, columns)
-  (width, at) = (layout.width, layout.columns)
-  bounds = piece_bounds(text, piece_bytes)
-  parallel.filled_by(bounds.size - 1, i => {
-    var reader = csv.reader(text[bounds[i]..bounds[i + 1]], ','), made = empty
-    {
-      if i == 0 { _ = reader.next() }  // The header.
-      while reader.next() {
-        row = reader.row
-        if row.size != width { fail Problem.not_csv(:wrong_cell_count) }
-        add(edit made, unicode.trim(row[at[0]]), unicode.trim(row[at[1]]), unicode.trim(row[at[2]]))
-      }
-    } catch e {
-      lines_before = text.bytes[..bounds[i]].count(byte => byte == '\n')
-      fail match e {
-        csv.ParseError(error) =>
-          invalid_csv(csv.ParseError { ..error, line: lines_before + error.line })
-        Problem(problem) => InvalidRow { line: lines_before + reader.line, problem }
-      }
-    }
-
-    made
-  })
 }
 
 // Reads rows with the csv library, and passes on their wanted cells without surrounding spaces.
@@ -102,15 +62,6 @@ pub fn read_header(text: Str, columns: [Str; 3]) -> Layout {
   Layout { width: reader.names.size, columns: [at[0], at[1], at[2]] }
 }
 
-// The first piece has the header, however many blank lines come before it.
-fn piece_bounds(text: Str, piece_bytes: Size) -> List<Int> {
-  require piece_bytes > 0
-
-  header_start = text.size - text.trim_prefix("\u{feff}").trim_start().size
-  cuts = split.split_offsets(text.bytes, piece_bytes).filter(cut => cut > header_start)
-  [0] + cuts.map(cut => Int(cut)) + [text.size]
-}
-
 fn invalid_csv(error: csv.ParseError) -> InvalidRow {
   InvalidRow { line: error.line, problem: :not_csv(error.kind) }
 }
@@ -120,17 +71,19 @@ pub fn customer(cell: Str) -> Str {
   cell
 }
 
-pub fn date(cell: Str) -> Date { Date.parse(cell) else fail Problem.bad_date }
+pub fn date(cell: [u8]) -> Date { Date.parse(cell) else fail Problem.bad_date }
 
 pub fn amount(cell: Str) -> Money {
   value = SignedMoney.read(cell) else fail Problem.bad_amount
   Money.of(value) else fail Problem.bad_amount
 }
 
-pub fn yes_or_no(cell: Str) -> Bool {
-  match cell.lower_ascii() {
-    "yes" | "true" | "1" => true
-    "no" | "false" | "0" => false
-    else => fail Problem.not_yes_or_no
-  }
+pub fn yes_or_no(cell: [u8]) -> Bool {
+  if is_one_of(cell, ["no", "false", "0"]) { return false }
+  if is_one_of(cell, ["yes", "true", "1"]) { return true }
+  fail Problem.not_yes_or_no
+}
+
+inline fn is_one_of(cell: [u8], words: [Str; 3]) -> Bool {
+  words.any(word => cell.equals_no_case_ascii(word))
 }

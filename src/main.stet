@@ -5,14 +5,14 @@ import system
 import time { Date }
 import ./by_name
 import ./contacts
-import ./drift
+import ./drift { Campaign, Outcome }
 import ./forecast
 import ./holdout
-import ./input { Money }
+import ./input { InvalidRow, Money }
 import ./model
-import ./ledger { Customer, Dates, Ledger }
+import ./ledger { Dates, Ledger }
 import ./orders
-import ./pieces
+import ./pieces { Source, Unreadable }
 import ./reminders { Policy }
 import ./report
 import ./rhythm { max_days }
@@ -69,52 +69,59 @@ Remind is cli.Cli {
 // Each case holds the message for the user.
 type Failure = bad_data(Text) | bad_files(Text) | write_failed(Text)
 
-fn read_file<T: Owned>(file: cli.File, parse: fn(Str) -> T fails input.InvalidRow) -> T {
-  text = io.read_text(file.path()) catch e { fail Failure.bad_files("{e}") }
-  parse(text) catch e { fail Failure.bad_data("{file.text()}: {e}") }
+type Input = on_disk(read io.File, Size) | in_memory([u8])
+
+Input is Source {
+  fn size(self) -> Size {
+    match self {
+      :on_disk(_, size) => size
+      :in_memory(bytes) => bytes.size
+    }
+  }
+
+  fn read(self, at: Size, edit into: [u8]) fails io.Error {
+    match self {
+      :on_disk(file, _) => if file.read_at(at, edit into) < into.size { fail file.error(:changed) }
+      :in_memory(bytes) => into.copy_from(bytes[at..at + into.size])
+    }
+  }
 }
 
-fn read_ledger(source: cli.File, dates: Dates) -> Ledger {
+// A large file is read a piece at a time. If it changes meanwhile, it's read again whole.
+fn read_file<T: Owned>(
+  source: cli.File,
+  parse: fn(Input) -> T fails io.Error | InvalidRow | Unreadable,
+) -> T {
+  path = source.path()
   {
-    if open_if_large(source.path()) is some(file) and stream_ledger(file, dates) is some(ledger) {
-      return ledger
-    }
-
-    bytes = io.read_text(source.path()).into_bytes()
-    orders.read_ledger(
-      bytes.size,
-      (at, edit into) => into.copy_from(bytes[at..at + into.size]),
-      dates,
-    )
+    if is_large_file(path) and stream(io.open(path), parse) is some(parsed) { return parsed }
+    parse(:in_memory(io.read_text(path)))
   } catch e {
     fail match e {
       io.Error(error) => Failure.bad_files("{error}")
-      input.InvalidRow(row) => Failure.bad_data("{source.text()}: {row}")
-      pieces.Unreadable(_) => panic("the text is UTF-8, and doesn't change")
+      InvalidRow(row) => Failure.bad_data("{source.text()}: {row}")
+      Unreadable(_) => panic("the text is UTF-8, and doesn't change")
     }
   }
 }
 
 // A pipe can't be read out of order, and a small file's size may be made up, as it is in /proc.
-fn open_if_large(path: Path) -> io.File? {
-  stat = try (io.stat(path) catch _ { none })  // Reading it whole will say what's wrong.
-  if stat.kind is :file and stat.size > pieces.default_piece_bytes { io.open(path) } else { none }
+fn is_large_file(path: Path) -> Bool {
+  found = io.stat(path) catch _ { none }  // Reading it whole will say what's wrong.
+  found is some(stat) and stat.kind is :file and stat.size > pieces.default_piece_bytes
 }
 
 // Returns none if the file changed meanwhile.
-fn stream_ledger(file: io.File, dates: Dates) -> Ledger? {
-  file.fail_if_changed(
-    () => orders.read_ledger(
-      file.size(),
-      (at, edit into) => if file.read_at(at, edit into) < into.size { fail file.error(:changed) },
-      dates,
-    )
-  ) catch e {
+fn stream<T: Owned>(
+  file: io.File,
+  parse: fn(Input) -> T fails io.Error | InvalidRow | Unreadable,
+) -> T? {
+  file.fail_if_changed(() => parse(:on_disk(file, file.size()))) catch e {
     match e {
-      io.Error(io.Error { reason: :changed, .. }) | pieces.Unreadable(:changed) => return none
-      pieces.Unreadable(:not_utf8) => fail file.error(:not_utf8)
+      io.Error(io.Error { reason: :changed, .. }) | Unreadable(:changed) => return none
+      Unreadable(:not_utf8) => fail file.error(:not_utf8)
       io.Error(error) => fail error
-      input.InvalidRow(row) => fail row
+      InvalidRow(row) => fail row
     }
   }
 }
@@ -164,23 +171,20 @@ fn score(ledger: Ledger, options: Score, out: cli.File?) {
 }
 
 fn remind(ledger: Ledger, options: Remind, out: cli.File?) {
-  contacted = read_file(options.contacts, contacts.parse)
-  today = ledger.dates.today
-  policy = Policy { today, budget: options.budget, cost: options.cost, rest_days: options.rest }
-  var customers = List<Customer>()
-  for number, shard in ledger.shards {
-    shard.each(place => customers.push(Customer { shard: u8(number), place }))
+  // The fit comes first so that its memory is free again, but a bad file is the thing to report.
+  fitted = fit(ledger) catch failure {
+    _ = read_file(options.contacts, contacts.read_contacts)
+    fail failure
   }
 
-  names = customers.map(customer => ledger.name(customer).utf8_lossy())
-  known = customers.map(customer => ledger.history(customer))
-  fitted = fit(ledger)
-  forecasts = forecast.ahead(fitted, known, today, options.horizon)
-  candidates = drift.candidates(names, known, forecasts, options.active_below, policy)
-  list = reminders.choose(candidates, contacted, policy).map(chosen => customers[chosen.position])
-
+  contacted = read_file(options.contacts, contacts.read_contacts)
   warn(warnings.about_contacts(contacted, ledger))
-  io.print_error(report.campaign(known.size, candidates.size, list.size, policy))
+
+  Remind { budget, cost, rest, active_below, horizon, .. } = options
+  policy = Policy { today: ledger.dates.today, budget, cost, rest_days: rest }
+  Outcome { list, qualified } =
+    drift.plan(ledger, fitted, contacted, Campaign { policy, active_below, horizon })
+  io.print_error(report.campaign(ledger.customers(), qualified, list.size, policy))
   pages = list.chunks(forecast.batch_size).list()
   write(
     out,
@@ -196,7 +200,7 @@ fn run(options: Options) {
     if options.command is :remind(_, given) { refuse_to_replace(given.contacts, out) }
   }
 
-  ledger = read_ledger(file, dates)
+  ledger = read_file(file, opened => orders.read_ledger(opened, dates))
   warn(warnings.about_dates(ledger))
   match options.command {
     :check(_) => check(ledger, options.out)

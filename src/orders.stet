@@ -4,7 +4,7 @@ import ./cells { Layout, Span }
 import ./input { Problem }
 import ./ledger { Dates, Ledger, Method, Order, OutOfOrder, Shard }
 import ./names { Batches, Hasher, Row, shard_count }
-import ./pieces { Plan }
+import ./pieces { Source }
 
 port Shards {
   add(shard: Int, text: [u8], rows: [Row<Order>]) fails OutOfOrder
@@ -18,34 +18,29 @@ LockedShard is Shards {
   }
 }
 
-// `read` fills a buffer from an offset in the file.
-pub fn read_ledger<E: Copy>(
-  file_bytes: Size,
-  read: concurrent fn(Size, edit [u8]) fails E,
+pub fn read_ledger(
+  file: any Source,
   dates: Dates,
   piece_bytes: Size = pieces.default_piece_bytes,
 ) -> Ledger {
-  plan = Plan { file_bytes, columns: ["customer", "date", "amount"], piece_bytes }
-  read_by(:as_they_come, plan, read, dates) catch OutOfOrder {} {
-    read_by(:sort_first, plan, read, dates) catch OutOfOrder {} { panic("any order will do") }
+  read_by(:as_they_come, file, dates, piece_bytes) catch OutOfOrder {} {
+    read_by(:sort_first, file, dates, piece_bytes) catch OutOfOrder {} {
+      panic("any order will do")
+    }
   }
 }
 
-fn read_by<E: Copy>(
-  method: Method,
-  plan: Plan,
-  read: concurrent fn(Size, edit [u8]) fails E,
-  dates: Dates,
-) -> Ledger {
+fn read_by(method: Method, file: any Source, dates: Dates, piece_bytes: Size) -> Ledger {
   // Whoever chooses a name can't know the file's size, so can't choose names whose hashes collide.
   // And unlike a random seed, it has the same file give the same order of customers in every run.
-  hasher = Hasher.new(plan.file_bytes)
+  hasher = Hasher.new(file.size())
   var open =
     List.filled_by(shard_count, _ => LockedShard { shard: Shard.new(hasher, dates, method) })
   with Shards = edit open {
     pieces.read_all(
-      plan,
-      read,
+      file,
+      ["customer", "date", "amount"],
+      piece_bytes,
       Batches<Order>.new(),
       (edit batches, edit text, rows, layout) => parse(
         edit batches,

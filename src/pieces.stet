@@ -3,6 +3,7 @@
 // A core parses its piece by itself, and then hands the rows to each shard in turn. A shard takes
 // the pieces in the file's order, so the result doesn't depend on the cores or their timing.
 import cores
+import io
 import masks
 import tasks
 import ./cells { Layout, Malformed, Span }
@@ -12,27 +13,33 @@ import ./names { margin, shard_count }
 // A piece and its parsed rows fit in a core's own cache.
 pub const default_piece_bytes = 1 << 19
 
-pub data Plan { file_bytes: Size, columns: [Str; 3], piece_bytes: Size where it > 0 }
+pub trait Source {
+  size(self) -> Size
+  concurrent read(self, at: Size, edit into: [u8]) fails io.Error  // Fills all of `into`.
+}
 
 pub type Unreadable = not_utf8 | changed
 
 // The rows in this part of the file can't all be read.
 data BadRows { rows: Span }
 
-// `read` fills a buffer from an offset in the file. Each core has a copy of `blank`, which `parse`
+// Each core has a copy of `blank`, which `parse`
 // fills from a piece's text and `deliver` then gives to one shard at a time. If `parse` refuses a
 // piece, `check_cells` has to refuse one of its rows, and say why.
 pub fn read_all<S: Copy + Owned, E: Copy>(
-  plan: Plan,
-  read: concurrent fn(Size, edit [u8]) fails E,
+  file: any Source,
+  columns: [Str; 3],
+  piece_bytes: Size,
   blank: S,
   parse: concurrent fn(edit S, edit [u8], Span, Layout) fails Malformed | Problem,
   deliver: concurrent fn(edit S, [u8], Size) fails E,
   check_cells: fn(Str, Str, Str) fails Problem,
 ) {
+  require piece_bytes > 0
+
   {
-    (layout, body_start) = read_header(plan, read)
-    piece_count = (plan.file_bytes - body_start).ceil_div(plan.piece_bytes)
+    (layout, body_start) = read_header(file, columns)
+    piece_count = (file.size() - body_start).ceil_div(piece_bytes)
     var gates = List.filled_by(gate_count, _ => Gate {})
     with Gates = edit gates, Tickets = Counter {} {
       cores.each(piece_count.clamp(1, cores.count()), _ => {
@@ -40,7 +47,7 @@ pub fn read_all<S: Copy + Owned, E: Copy>(
         loop {
           number = Tickets.next()
           if number >= piece_count { return }
-          rows = buffer.load_piece(plan, body_start, number, read) else return
+          rows = buffer.load_piece(file, body_start, piece_bytes, number) else return
           parse(edit parsed, edit buffer.bytes, rows, layout) catch _ {
             // An earlier piece may have a bad row too, and that's the one to report.
             if wait_for_turn(0, number) is none { return }
@@ -56,7 +63,7 @@ pub fn read_all<S: Copy + Owned, E: Copy>(
       })
     }
   } catch BadRows { rows } {
-    fail first_mistake(plan, rows, read, check_cells)
+    fail first_mistake(file, columns, rows, check_cells)
   }
 }
 
@@ -115,32 +122,21 @@ type Buffer { bytes: List<u8> = [], offset: Size = 0, end: Size = margin }
 // How much is read past the end of a piece, in the hope that its last row ends there.
 const overrun = 512
 
-fn Buffer.load<E>(
-  edit self,
-  plan: Plan,
-  offset: Size,
-  size: Size,
-  read: fn(Size, edit [u8]) fails E,
-) {
+fn Buffer.load(edit self, file: any Source, offset: Size, size: Size) {
   (@offset, @end) = (offset, margin)
-  _ = @load_more(plan, size, read)
+  _ = @load_more(file, size)
 }
 
 // Returns false if there's no more.
-fn Buffer.load_more<E>(
-  edit self,
-  plan: Plan,
-  size: Size,
-  read: fn(Size, edit [u8]) fails E,
-) -> Bool {
+fn Buffer.load_more(edit self, file: any Source, size: Size) -> Bool {
   at = @offset + @end - margin
-  if at > plan.file_bytes { return false }
+  if at > file.size() { return false }
 
-  count = min(size, plan.file_bytes - at)
+  count = min(size, file.size() - at)
   @bytes.grow_to(@end + count + 2 + margin, 0)
-  read(at, edit @bytes[@end..@end + count])
+  file.read(at, edit @bytes[@end..@end + count])
   @end += count
-  if at + count == plan.file_bytes {
+  if at + count == file.size() {
     @bytes[@end..@end + 2].copy_from("\r\n")
     @end += 2
   }
@@ -154,16 +150,9 @@ fn Buffer.in_file(self, span: Span) -> Span {
 
 // Returns where the row that has the byte at `from` ends, and loads that much. `is_quoted` is about
 // the text before that byte. It gives up at `limit`, or if a quote is never closed.
-fn Buffer.row_end<E>(
-  edit self,
-  plan: Plan,
-  from: Size,
-  is_quoted: Bool,
-  limit: Size,
-  read: fn(Size, edit [u8]) fails E,
-) -> Size {
+fn Buffer.row_end(edit self, file: any Source, from: Size, is_quoted: Bool, limit: Size) -> Size {
   var at = from, is_inside = is_quoted
-  while at < limit and (at < @end or @load_more(plan, max(at - from, overrun), read)) {
+  while at < limit and (at < @end or @load_more(file, max(at - from, overrun))) {
     at += 1
     if @bytes[at - 1] == '"' { is_inside = not is_inside }
     if @bytes[at - 1] == '\n' and not is_inside { break }
@@ -174,25 +163,25 @@ fn Buffer.row_end<E>(
 
 // A piece has the rows that start in its share of the file. Returns none if another core has
 // failed.
-fn Buffer.load_piece<E>(
+fn Buffer.load_piece(
   edit self,
-  plan: Plan,
+  file: any Source,
   body_start: Size,
+  piece_bytes: Size,
   number: Size,
-  read: fn(Size, edit [u8]) fails E,
 ) -> Span? {
   // A row starts after an LF, so the search for one starts a byte early.
-  offset = body_start + number * plan.piece_bytes - 1
-  share = min(plan.piece_bytes, plan.file_bytes - 1 - offset)
-  @load(plan, offset, share + overrun, read)
+  offset = body_start + number * piece_bytes - 1
+  share = min(piece_bytes, file.size() - 1 - offset)
+  @load(file, offset, share + overrun)
   has_odd_quotes = count_quotes(@bytes[margin..margin + share]) % 2 == 1
   starts_quoted = try wait_for_turn(quote_gate, number)
   ends_quoted = starts_quoted != has_odd_quotes
   Gates.pass(quote_gate, ends_quoted)
 
-  start = @row_end(plan, margin, starts_quoted, margin + share + 1, read)
+  start = @row_end(file, margin, starts_quoted, margin + share + 1)
   if start > margin + share { return Span { start, end: start } }
-  Span { start, end: @row_end(plan, margin + share, ends_quoted, Size.largest(), read) }
+  Span { start, end: @row_end(file, margin + share, ends_quoted, Size.largest()) }
 }
 
 simd fn count_quotes(text: [u8]) -> Size {
@@ -206,21 +195,21 @@ simd fn count_quotes(text: [u8]) -> Size {
 }
 
 // Returns the layout that the header gives, and where the rows after it start.
-fn read_header<E>(plan: Plan, read: fn(Size, edit [u8]) fails E) -> (Layout, Size) {
+fn read_header(file: any Source, columns: [Str; 3]) -> (Layout, Size) {
   var buffer = Buffer {}, start = margin
-  buffer.load(plan, 0, overrun, read)
+  buffer.load(file, 0, overrun)
   if buffer.bytes[margin..buffer.end].starts_with("\u{feff}") { start += 3 }
   loop {
-    end = buffer.row_end(plan, start, false, Size.largest(), read)
+    end = buffer.row_end(file, start, false, Size.largest())
     if start < end and (buffer.bytes[start..end] == "\n" or buffer.bytes[start..end] == "\r\n") {
       start = end
       continue
     }
 
-    size = min(end - margin, plan.file_bytes)
+    size = min(end - margin, file.size())
     text = buffer.bytes[margin..margin + size].utf8() else fail Unreadable.not_utf8
-    layout = input.read_header(text, plan.columns) catch e {
-      _ = lines_before(plan, 0, read)
+    layout = input.read_header(text, columns) catch e {
+      _ = lines_before(file, 0)
       fail e
     }
 
@@ -229,18 +218,18 @@ fn read_header<E>(plan: Plan, read: fn(Size, edit [u8]) fails E) -> (Layout, Siz
 }
 
 // Reads the rows again with the csv library, to find out what's wrong with them.
-fn first_mistake<E>(
-  plan: Plan,
+fn first_mistake(
+  file: any Source,
+  columns: [Str; 3],
   rows: Span,
-  read: fn(Size, edit [u8]) fails E,
   check_cells: fn(Str, Str, Str) fails Problem,
 ) -> InvalidRow {
-  lines = lines_before(plan, rows.start - 1, read)
-  (layout, _) = read_header(plan, read)
+  lines = lines_before(file, rows.start - 1)
+  (layout, _) = read_header(file, columns)
 
   // With the LF before them, a first row that starts with U+FEFF doesn't lose it.
-  var bytes = List.filled(min(rows.end, plan.file_bytes) - (rows.start - 1), u8(0))
-  read(rows.start - 1, edit bytes)
+  var bytes = List.filled(min(rows.end, file.size()) - (rows.start - 1), u8(0))
+  file.read(rows.start - 1, edit bytes)
   text = bytes.utf8() else fail Unreadable.changed
   input.each_row(text, layout, check_cells) catch e {
     return InvalidRow { ..e, line: lines + e.line }
@@ -250,12 +239,12 @@ fn first_mistake<E>(
 }
 
 // It reads on to the end, since a file that isn't UTF-8 is refused as that, whatever its rows say.
-fn lines_before<E>(plan: Plan, end: Size, read: fn(Size, edit [u8]) fails E) -> Size {
-  var buffer = List.filled(min(plan.file_bytes, default_piece_bytes), u8(0)), at = 0, lines = 0
-  while at < plan.file_bytes {
-    size = min(buffer.size, plan.file_bytes - at)
-    read(at, edit buffer[..size])
-    whole = if at + size < plan.file_bytes {
+fn lines_before(file: any Source, end: Size) -> Size {
+  var buffer = List.filled(min(file.size(), default_piece_bytes), u8(0)), at = 0, lines = 0
+  while at < file.size() {
+    size = min(buffer.size, file.size() - at)
+    file.read(at, edit buffer[..size])
+    whole = if at + size < file.size() {
       buffer[..size].trim_partial_char()
     } else {
       buffer[..size]

@@ -19,15 +19,25 @@ fn parse_names(edit found: List<Text>, edit text: [u8], rows: Span, layout: Layo
   })
 }
 
-// Returns each row's first cell. Reads take a while, so that the cores overtake each other.
+// Some reads take a while, so that the cores overtake each other.
+type SlowFile { bytes: [u8] }
+
+SlowFile is Source {
+  fn size(self) -> Size { @bytes.size }
+
+  fn read(self, at: Size, edit into: [u8]) {
+    if at % 3 == 0 { _ = tasks.sleep(30us) }
+    into.copy_from(@bytes[at..at + into.size])
+  }
+}
+
+// Returns each row's first cell.
 fn names_in(file: [u8], piece_bytes: PieceBytes) -> List<Text> {
   with Delivered = Notes {} {
     read_all(
-      Plan { file_bytes: file.size, columns: ["a", "b", "c"], piece_bytes },
-      (at, edit into) => {
-        if at % 3 == 0 { _ = tasks.sleep(30us) }
-        into.copy_from(file[at..at + into.size])
-      },
+      SlowFile { bytes: file },
+      ["a", "b", "c"],
+      piece_bytes,
       List<Text>(),
       parse_names,
       (edit found, _, shard) => Delivered.add(shard, found),

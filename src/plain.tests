@@ -6,6 +6,7 @@ import ./forecast { Forecast }
 import ./input { InvalidRow, Money }
 import ./ledger { History }
 import ./model { Model }
+import ./reminders { Policy }
 import ./rhythm { Rhythm }
 
 pub data Order { customer: Text, day: DayNumber, amount: Money }
@@ -91,4 +92,18 @@ pub fn score_row(name: Str, history: History, forecast: Forecast) -> Text {
   out.write_cell(forecast.spending.to_fixed(2))
   out.write_cell(forecast.at_risk.to_fixed(2))
   out.take_text()
+}
+
+pub data Contact { customer: Text, opted_out: Bool, day: DayNumber }
+
+// Each candidate is a name and an amount at risk.
+pub fn contact_list(candidates: [(Text, F64)], contacts: [Contact], policy: Policy) -> List<Text> {
+  barring = contacts.filter(row => row.opted_out or policy.today - row.day < policy.rest_days)
+  var passed_over = Set.of(barring.map(row => unicode.name_key(row.customer))), list = List<Text>()
+  for (name, _) in candidates.sorted_by(candidate => (-candidate.1, candidate.0[..])) {
+    if (list.size + 1) * policy.cost.units > policy.budget.units { break }
+    if passed_over.add(unicode.name_key(name)) { list.push(name) }
+  }
+
+  list
 }

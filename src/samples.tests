@@ -1,20 +1,33 @@
 // Inputs that several modules' tests share.
 import random
 import time { Date, DayNumber }
+import ./contacts { Contacts }
 import ./input { SignedMoney }
 import ./ledger { Dates, History, Ledger }
 import ./likelihood { Patterns, Sample }
 import ./orders
+import ./pieces { Source }
 import ./plain { Order }
 import ./rhythm { Pattern, Rhythm }
 
+pub data TextFile { text: Str }
+
+pub TextFile is Source {
+  fn size(self) -> Size { @text.size }
+  fn read(self, at: Size, edit into: [u8]) { into.copy_from(@text.bytes[at..at + into.size]) }
+}
+
 pub fn read_text(text: Str, dates: Dates, piece_bytes: Size = 1 << 16) -> Ledger {
-  orders.read_ledger(
-    text.size,
-    (at, edit into) => into.copy_from(text.bytes[at..at + into.size]),
-    dates,
-    piece_bytes,
-  )
+  orders.read_ledger(TextFile { text }, dates, piece_bytes)
+}
+
+pub fn contacts_of(rows: Str) -> Contacts {
+  contacts.read_contacts(TextFile { text: "customer,opted_out,last_contacted\n{rows}" })
+}
+
+// A shop in which each of these has bought once.
+pub fn shop_of(customers: [Str]) -> Ledger {
+  ledger_of(customers.map(customer => Order { customer, day: 0, amount: 1 }), 0, 0)
 }
 
 pub fn ledger_of(rows: [Order], cutoff: DayNumber, today: DayNumber) -> Ledger {

@@ -1,9 +1,8 @@
 // Signs that the files and the dates don't belong together. None of them is sure to be a mistake,
 // but each could send reminders to the wrong people.
 import time { Date }
-import ./contacts { Contact }
+import ./contacts { Contacts }
 import ./ledger { Ledger }
-import ./reminders { person }
 
 // An export that's out of date makes everyone look silent, and an early date hides who came back.
 pub fn about_dates(ledger: Ledger) -> Text? {
@@ -19,14 +18,8 @@ pub fn about_dates(ledger: Ledger) -> Text? {
 }
 
 // An opt-out can't work if a spreadsheet has turned customer 007 into 7.
-pub fn about_contacts(contacts: [Contact], ledger: Ledger) -> Text? {
-  var unmatched = Set.of(contacts.map(contact => person(contact.customer)))
-  for shard in ledger.shards {
-    shard.names.each(place => {
-      unmatched.swap_remove(person(shard.names.name(place).utf8_lossy()))
-    })
-  }
-
-  if unmatched.is_empty() { return none }
-  "the contact file has {unmatched.size.with_noun("customer", "customers")} with no orders"
+pub fn about_contacts(contacts: Contacts, ledger: Ledger) -> Text? {
+  strangers = contacts.strangers(ledger)
+  if strangers == 0 { return none }
+  "the contact file has {strangers.with_noun("customer", "customers")} with no orders"
 }

@@ -1,9 +1,5 @@
 import ./plain { Order }
-import ./samples { ledger_of }
-
-fn shop_of(customers: [Str]) -> Ledger {
-  ledger_of(customers.map(customer => Order { customer, day: 5, amount: 1 }), 0, 0)
-}
+import ./samples { contacts_of, ledger_of, shop_of }
 
 test "orders that end too early or too late" {
   orders = [3, 10, 0].map(day => Order { customer: "ann", day, amount: 1 })
@@ -15,8 +11,14 @@ test "orders that end too early or too late" {
 }
 
 test "contacts that match nobody" {
-  contacts = ["ANN", "7", "7"].map(customer => Contact { customer, opted_out: true, day: none })
+  contacts = contacts_of("ANN,yes,\n7,yes,\n7,yes,\n")
   expect about_contacts(contacts, shop_of(["ann", "007"]))
     == "the contact file has 1 customer with no orders"
   expect about_contacts(contacts, shop_of(["ann", "7", "bo"])) is none
+  expect about_contacts(contacts, shop_of(["ann", "Ann"]))
+    == "the contact file has 1 customer with no orders"
+
+  // An order from after --as-of is still an order.
+  later = ["ann", "7"].map(customer => Order { customer, day: 5, amount: 1 })
+  expect about_contacts(contacts, ledger_of(later, 0, 0)) is none
 }
