@@ -5,10 +5,17 @@ import unicode
 
 // A row has `width` cells, and three of them are wanted.
 pub data Layout { width: Size, columns: [Size; 3] }
+  where columns[0] < width and columns[1] < width and columns[2] < width
 
-pub data Span { start: Size, end: Size }
+// An offset in a text. The range leaves room to add to a Size with no check.
+pub type Offset = Int where 0 <= it <= 1 << 57
 
-pub inline fn Span.size(self) -> Size { @end - @start }
+pub data Span { start: Offset, end: Offset }
+
+pub inline fn Span.size(self) -> Int { @end - @start }
+
+// A row's wanted cells, as they're written.
+pub type Cells = [Span; 3]
 
 pub data Malformed {}
 
@@ -27,45 +34,53 @@ data Quoting {
 // `ends[..count]` are the offsets of the commas, CRs and LFs that are outside quotes.
 type Scanner { at: Size, end: Size, ends: List<Size>, count: Size, commas: Size = 0 }
 
-// Calls `handle` with the text and each row's wanted cells, as they're written. The rows have to
-// end with an LF, and be followed by a block's worth of other bytes.
-pub inline fn each_row<E>(
+// Calls `handle` with the text and some of its rows at a time. The rows have to end with an LF, and
+// be followed by a block's worth of other bytes.
+pub inline fn each_batch<E>(
   edit text: [u8],
   rows: Span,
   layout: Layout,
-  handle: fn(edit [u8], Span, Span, Span) fails E,
+  handle: fn(edit [u8], [Cells]) fails E,
 ) fails E | Malformed {
   require 0 < rows.start
 
-  Layout { width, columns: [first, second, third] } = layout
   var scanner = Scanner { at: rows.start, end: rows.end, ends: [rows.start - 1], count: 1 }
-  var quoting = Quoting {}, row_count = 0
+  var quoting = Quoting {}, batch = List<Cells>(), row_count = 0
   while scanner.at < scanner.end {
     scanner.scan_window(text, edit quoting)
-    ends = scanner.ends[..scanner.count]
-    var done = 0
-    while done + width < ends.size {
-      row = ends[done..done + width + 1]
-      if text[row[1]] != ',' {
-        pass_blank_line(text, row[0], row[1])
-        done += 1
-        continue
-      }
-
-      if text[row[width]] != '\n' { check_crlf(text, row[width]) }
-      handle(edit text, cell(row, first), cell(row, second), cell(row, third))
-      done += width
-      row_count += 1
-    }
-
-    scanner.ends.copy_items(done, 0, scanner.count - done)
-    scanner.count -= done
+    batch.grow_to(scanner.count / layout.width, [Span { start: 0, end: 0 }; 3])
+    (found, used) = find_rows(text, scanner.ends[..scanner.count], layout, edit batch)
+    handle(edit text, batch[..found])
+    row_count += found
+    scanner.ends.copy_items(used, 0, scanner.count - used)
+    scanner.count -= used
   }
 
   for i in 1..scanner.count { pass_blank_line(text, scanner.ends[i - 1], scanner.ends[i]) }
 
   // No row had too many cells, so with this many commas, none had too few.
-  if scanner.commas != row_count * (width - 1) or quoting.inside != 0 { fail Malformed {} }
+  if scanner.commas != row_count * (layout.width - 1) or quoting.inside != 0 { fail Malformed {} }
+}
+
+// Returns how many whole rows there are, and the position in `ends` of the last one's end.
+simd fn find_rows(text: [u8], ends: [Size], layout: Layout, edit batch: [Cells]) -> (Int, Int) {
+  Layout { width, columns: [first, second, third] } = layout
+  var used = 0, found = 0
+  while used + width < ends.size {
+    row = ends[used..used + width + 1]
+    if text[row[1]] != ',' {
+      pass_blank_line(text, row[0], row[1])
+      used += 1
+      continue
+    }
+
+    if text[row[width]] != '\n' { check_crlf(text, row[width]) }
+    batch[found] = [cell(row, first), cell(row, second), cell(row, third)]
+    used += width
+    found += 1
+  }
+
+  (found, used)
 }
 
 inline fn cell(row: [Size], column: Size) -> Span {
@@ -173,9 +188,7 @@ pub inline fn contents(edit text: [u8], cell: Span) -> Span {
 
 // It may be false of a cell that has nothing to remove.
 inline fn is_bare(text: [u8], cell: Span) -> Bool {
-  (cell.start < cell.end)
-    & (i8.wrap(text[cell.start]) > 0x22)
-    & (i8.wrap(text[cell.end - 1]) > 0x22)
+  cell.start < cell.end and i8.wrap(text[cell.start]) > 0x22 and i8.wrap(text[cell.end - 1]) > 0x22
 }
 
 fn unwrap(edit text: [u8], cell: Span) -> Span {

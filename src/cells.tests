@@ -5,14 +5,16 @@ import sim
 fn found_rows(body: [u8]) -> List<List<Text>>? {
   var text = concat(["\n", body, "\r\n", "\",é\n".repeat(20)]), rows = List<List<Text>>()
   layout = Layout { width: 4, columns: [0, 1, 3] }
-  each_row(edit text, Span { start: 1, end: body.size + 3 }, layout, (edit bytes, a, b, c) => {
-    var row = List<Text>()
-    for span in [a, b, c] {
-      said = contents(edit bytes, span)
-      row.push(as_str(bytes, said))
-    }
+  each_batch(edit text, Span { start: 1, end: body.size + 3 }, layout, (edit bytes, batch) => {
+    for spans in batch {
+      var row = List<Text>()
+      for span in spans {
+        said = contents(edit bytes, span)
+        row.push(as_str(bytes, said))
+      }
 
-    rows.push(row)
+      rows.push(row)
+    }
   }) catch _ {
     return none
   }

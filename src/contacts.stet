@@ -48,14 +48,18 @@ port Tables {
   add(shard: Int, keys: [u8], rows: [Row<Standing>])
 }
 
-locked type LockedTable { table: Table<standing_bytes>, places: List<Place> = [] }
+locked type LockedTable { table: Table<standing_bytes> }
 
 LockedTable is Tables {
   fn add(edit self, _shard: Int, keys: [u8], rows: [Row<Standing>]) {
-    @table.update_all(keys, rows, edit @places, (row, _, edit packed) => {
-      packed.store_le32(0, Standing.unpack(packed.load_le32(0)).merged(row).packed())
-    })
+    merge_all(edit @table, keys, rows)
   }
+}
+
+simd fn merge_all(edit table: Table<standing_bytes>, keys: [u8], rows: [Row<Standing>]) {
+  table.update_all(keys, rows, (row, _, edit packed) => {
+    packed.store_le32(0, Standing.unpack(packed.load_le32(0)).merged(row).packed())
+  })
 }
 
 pub fn read_contacts(file: any Source) -> Contacts {
@@ -65,7 +69,7 @@ pub fn read_contacts(file: any Source) -> Contacts {
     pieces.read_all(
       file,
       ["customer", "opted_out", "last_contacted"],
-      pieces.default_piece_bytes / 4,
+      pieces.default_piece_bytes / 8,
       People<Standing>.new(),
       (edit people, edit text, rows, layout) => parse(edit people, edit text, rows, layout, hasher),
       (edit people, _, shard) => Tables.add(shard, people.keys, people.rows.of(shard)),
@@ -88,13 +92,15 @@ simd fn parse(
   hasher: Hasher,
 ) {
   people.clear()
-  cells.each_row(edit text, rows, layout, (edit bytes, customer, opted_out, last_contacted) => {
-    name = cells.contents(edit bytes, customer)
-    answer = cells.contents(edit bytes, opted_out)
-    date = cells.contents(edit bytes, last_contacted)
-    if name.size() == 0 { fail Problem.blank_customer }
-    standing = standing_in(bytes[answer.start..answer.end], bytes[date.start..date.end])
-    people.add(bytes, name.start, name.size(), hasher, standing)
+  cells.each_batch(edit text, rows, layout, (edit bytes, batch) => {
+    for [customer, opted_out, last_contacted] in batch {
+      name = cells.contents(edit bytes, customer)
+      answer = cells.contents(edit bytes, opted_out)
+      date = cells.contents(edit bytes, last_contacted)
+      if name.size() == 0 { fail Problem.blank_customer }
+      standing = standing_in(bytes[answer.start..answer.end], bytes[date.start..date.end])
+      people.add(bytes, name.start, name.size(), hasher, standing)
+    }
   })
 
   people.flush()
@@ -125,9 +131,9 @@ pub simd fn Contacts.identify(
   }
 
   people.flush()
-  var found = List.filled(customers.size, (0, Standing {})), places = List<Place>()
+  var found = List.filled(customers.size, (0, Standing {}))
   for shard, edit table in @tables {
-    table.update_all(people.keys, people.rows.of(shard), edit places, (i, place, edit packed) => {
+    table.update_all(people.keys, people.rows.of(shard), (i, place, edit packed) => {
       found[i] = (Int(place) * shard_count + shard, Standing.unpack(packed.load_le32(0)))
     })
   }
@@ -164,13 +170,10 @@ simd fn Contacts.matches_in(self, shard: Shard) -> List<List<Place>> {
   matches
 }
 
-fn Contacts.find_matches(self, edit people: People<()>, edit matches: [List<Place>]) {
+simd fn Contacts.find_matches(self, edit people: People<()>, edit matches: [List<Place>]) {
   people.flush()
-  var places = List<Place>()
   for shard, table in @tables {
-    rows = people.rows.of(shard)
-    table.find_all(people.keys, rows, edit places)
-    matches[shard].append(places[..rows.size].filter(place => place != names.nowhere))
+    table.find_all(people.keys, people.rows.of(shard), (_, place) => matches[shard].push(place))
   }
 
   people.clear()

@@ -25,7 +25,8 @@ pub data Order { day: DayNumber, cents: Int where it >= 0 }
 
 // A history is packed into 14 bytes, as little-endian numbers: 3 for the latest day, 5 for the low
 // bits of the cents, 3 for the purchases and 3 for the first day. A day is stored as its distance
-// from `no_day`, so all zeros is a customer with no purchase yet.
+// from `no_day`, so all zeros is a customer with no purchase yet. The bytes are always read and
+// written in the same three parts, since a load that spans two recent stores has to wait for them.
 const history_bytes = 14
 const no_day = -719_529
 const low_24_bits = (1 << 24) - 1
@@ -34,7 +35,10 @@ const cents_limit = 1 << 40
 inline fn latest_in(packed: [u8]) -> Int { Int(packed.load_le32(0) & low_24_bits) + no_day }
 inline fn cents_in(packed: [u8]) -> Int { Int(packed.load_le64(0) >> 24) }
 inline fn purchases_in(packed: [u8]) -> Int { Int(packed.load_le32(8) & low_24_bits) }
-inline fn first_in(packed: [u8]) -> Int { Int(packed.load_le32(10) >> 8) + no_day }
+
+inline fn first_in(packed: [u8]) -> Int {
+  Int(packed.load_le32(8) >> 24) + (Int(packed.load_le16(12)) << 8) + no_day
+}
 
 // What a customer's history was at the cutoff, if they've bought since.
 data Snapshot { place: Place, latest: i32, purchases: u32, cents: i128 }
@@ -54,7 +58,6 @@ pub type Shard {
   pub readonly books: Books,
   method: Method,
   pending: List<Pending> = [],
-  places: List<Place> = [],  // Scratch space.
 }
 
 // All that isn't in the packed histories.
@@ -75,7 +78,7 @@ pub type Books {
   open_day: Int = no_day,
   open_sales: Sales = Sales {},
 
-  // An order on the open day takes the usual path if the customer's latest is no earlier than this.
+  // An order on the open day is usual only if the customer's latest is no earlier than this.
   usual_from: Int = no_day,
 }
 
@@ -87,10 +90,10 @@ pub simd fn Shard.add(edit self, text: [u8], rows: [Row<Order>]) {
   edit books = @books
   edit pending = @pending
   match @method {
-    :as_they_come => @names.update_all(text, rows, edit @places, (order, place, edit packed) => {
+    :as_they_come => @names.update_all(text, rows, (order, place, edit packed) => {
       books.enter(order, place, edit packed)
     })
-    :sort_first => @names.update_all(text, rows, edit @places, (order, place, _) => {
+    :sort_first => @names.update_all(text, rows, (order, place, _) => {
       pending.push(Pending { place, day: i32(order.day), cents: order.cents })
     })
   }
@@ -135,8 +138,9 @@ inline fn Books.enter(edit self, order: Order, place: Place, edit packed: [u8]) 
     @open_sales.add(Sales { purchases: is_known * is_purchase, cents: is_known * order.cents })
   }
 
+  purchases = packed.load_le32(8) + u32(is_purchase)
   packed.store_le64(0, (cents << 24) | u64(order.day - no_day))
-  packed.store_le32(8, packed.load_le32(8) + u32(is_purchase))
+  packed.store_le32(8, purchases)
 }
 
 fn Books.open(edit self, day: DayNumber) {
@@ -162,7 +166,8 @@ fn Books.prepare(edit self, day: DayNumber, place: Place, edit packed: [u8]) -> 
 
   if day < latest_in(packed) { fail OutOfOrder {} }
   if purchases_in(packed) == 0 {
-    packed.store_le32(10, u32(day - no_day) << 8)
+    packed.store_le32(8, u32(day - no_day) <<% 24)
+    packed.store_le16(12, u16((day - no_day) >> 8))
     @customers += 1
     @newcomers += Int(day > @dates.cutoff)
   } else {

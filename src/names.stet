@@ -11,31 +11,23 @@ pub const margin = 64
 // The names are divided among this many tables by their hashes, so that cores can share the work.
 pub const shard_count = 16
 
-// The name is `text[start..start + size]`, in a text that's passed beside the row.
+// The name is `text[start..start + size]`, in a text that's passed beside the row. It isn't empty.
 pub data Row<T> { start: Size, size: Size, hash: u32, value: T }
 
 pub fn shard_of(hash: u32) -> Size { (Int(hash) * shard_count) >> 32 }
 
 // Rows that have been dealt out by shard.
-pub type Batches<T> { by_shard: List<List<Row<T>>>, undealt: List<Row<T>> = [] }
+pub type Batches<T> { by_shard: List<List<Row<T>>> }
 
 pub fn Batches.new<T: Plain>() -> Batches<T> { Batches { by_shard: List.filled(shard_count, []) } }
 
 pub fn Batches.clear<T>(edit self) {
   for edit rows in @by_shard { rows.clear() }
-  @undealt.clear()
 }
 
-// Dealing a row at once would hold up the next one's work until this one's hash was known.
-pub inline fn Batches.add<T: Plain>(edit self, row: Row<T>) {
-  @undealt.push(row)
-  if @undealt.size == 64 { @flush() }
-}
-
-// Call it after the last `add`.
-pub simd fn Batches.flush<T: Plain>(edit self) {
-  for row in @undealt { @by_shard[shard_of(row.hash)].push(row) }
-  @undealt.clear()
+// Dealing each row as it's made would hold up the next one's work until its hash was known.
+pub simd fn Batches.deal<T: Plain>(edit self, rows: [Row<T>]) {
+  for row in rows { @by_shard[shard_of(row.hash)].push(row) }
 }
 
 pub fn Batches.of<T>(self, shard: Size) -> [Row<T>] { @by_shard[shard] }
@@ -79,7 +71,7 @@ inline fn Hasher.with_block(self, hash: u64, block: [u8], size: Size) -> u64 {
   (sum ^ (sum >> 32)) *% 0x9e37_79b9_7f4a_7c15
 }
 
-// Where a name's record starts, in units of `unit` bytes. No record starts at `nowhere`.
+// Where a name's record starts, in units of `unit` bytes. There are only zeros at `nowhere`.
 pub type Place = u32
 pub const nowhere: Place = 0
 const unit = 4
@@ -93,8 +85,8 @@ const bucket_slots = 16
 pub type Table<n> {
   hasher: Hasher,
   pub readonly count: Size = 0,
-  records: List<u8> = List.filled(unit + 2 * margin, u8(0)),
-  end: Size = unit,  // Of the last record. Only zeros follow, at least `margin` of them.
+  records: List<u8> = List.filled(2 * margin, u8(0)),
+  end: Size = margin,  // Of the last record. Only zeros follow, at least `margin` of them.
 
   // A slot is 0, or has a place in the bits of `place_mask` and some of the hash in the others.
   // A name is in the first bucket that had room, starting from the one that its hash picks.
@@ -125,7 +117,7 @@ pub inline fn Table.name<n>(self, place: Place) -> [u8] {
 
 // Visits the names in the order in which they were added.
 pub inline fn Table.each<n>(self, visit: fn(Place)) {
-  var place: Place = 1
+  var place: Place = margin / unit
   while unit * Int(place) < @end {
     visit(place)
     (start, size) = @name_span(place)
@@ -141,69 +133,101 @@ pub inline fn Table.prefetch<n>(self, place: Place) {
 // Frees the memory that only lookups need. Nothing can be looked up or added after this.
 pub fn Table.drop_index<n>(edit self) { @slots = [] }
 
-// Sets `places` to each row's place, or to `nowhere` if its name isn't here.
-pub inline fn Table.find_all<n, T>(self, text: [u8], rows: [Row<T>], edit places: List<Place>) {
-  @guess_all(text, rows, edit places)
-  for i, row in rows {
-    if places[i] == nowhere {
-      places[i] = @find(text[row.start..row.start + row.size], row.hash)
+// Calls `found` for each row whose name is here.
+pub inline fn Table.find_all<n, T>(self, text: [u8], rows: [Row<T>], found: fn(T, Place)) {
+  var guesses = @start_loads(text, rows)
+  for start in 0..rows.size by group_rows {
+    @look_ahead(text, rows, start + lead, edit guesses)
+    for k, row in rows[start..].first_items(group_rows) {
+      var place = guesses[(start + k) % guesses.size]
+      if not @is_at(place, text, row) {
+        place = @find(text[row.start..row.start + row.size], row.hash)
+      }
+
+      if place != nowhere { found(row.value, place) }
     }
   }
 }
 
-// Calls `update` for each row in turn, after adding its name if that's new. `places` is scratch.
+// Calls `update` for each row, after adding its name if that's new. Each name's rows are in order.
 pub inline fn Table.update_all<n, T, E>(
   edit self,
   text: [u8],
   rows: [Row<T>],
-  edit places: List<Place>,
   update: fn(T, Place, edit [u8]) fails E,
 ) {
-  @guess_all(text, rows, edit places)
-  for i, row in rows {
-    var place = places[i]
-    if place == nowhere {
-      place = @find_or_add(text[row.start..row.start + row.size], row.hash)
+  var guesses = @start_loads(text, rows), missed = List<Size>()
+  missed.reserve(rows.size)
+  for start in 0..rows.size by group_rows {
+    @look_ahead(text, rows, start + lead, edit guesses)
+    for k, row in rows[start..].first_items(group_rows) {
+      place = guesses[(start + k) % guesses.size]
+      if @is_at(place, text, row) {
+        update(row.value, place, edit @value(place))
+      } else {
+        missed.push(start + k)
+      }
     }
+  }
 
+  // No name was added above, so a name that was missed was missed in all of its rows.
+  for i in missed {
+    row = rows[i]
+    place = @find_or_add(text[row.start..row.start + row.size], row.hash)
     update(row.value, place, edit @value(place))
   }
 }
 
-// How many rows ahead each load is started.
-const lead = 24
+// Loads are started in bursts, for this many rows, since each holds up what follows it until its
+// address has been translated.
+const group_rows = 16
 
-// Finds nearly all of the names that are short enough to compare as one vector, and gives the
-// rest `nowhere`. Three rows are under way in each pass: one's bucket is requested, one's record is
-// requested, and one's name is compared.
-simd fn Table.guess_all<n, T>(self, text: [u8], rows: [Row<T>], edit places: List<Place>) {
-  places.grow_to(rows.size, nowhere)
-  edit guesses = places[..rows.size]
-  for i in 0..rows.size + 2 * lead {
-    if rows.get(i) is some(row) { @slots.prefetch(@home(row.hash)) }
+// A row's bucket is requested this many rows before its record, and that as many before it's used.
+const lead = 2 * group_rows
 
-    if rows.get(i - lead) is some(row) {
-      home = @home(row.hash)
-      (bucket, tag) = (@slots[home..home + bucket_slots], @tag(row.hash))
-      var least = u32.max_value()
-      for k in 0..bucket_slots { least = min(least, bucket[k] ^ tag) }
-      guess = if least <= @place_mask { least } else { nowhere }
-      guesses[i - lead] = guess
-      @prefetch(guess)
-      text.prefetch(row.start - (n + 1))
-      text.prefetch(row.start - (n + 1) + 63)
-    }
+// A ring, with the place that each row's bucket points to. That's nearly always its name's.
+type Guesses = [Place; 2 * lead]
 
-    if rows.get(i - 2 * lead) is some(row) {
-      at = unit * Int(guesses[i - 2 * lead])
-      (stored, wanted) =
-        (@records[at..at + 64], text[row.start - (n + 1)..row.start - (n + 1) + 64])
-      differences = masks.bitmask_x64(k => stored[k] != wanted[k]) >> (n + 1) | 1 << (63 - n)
-      if Int(stored[n]) != row.size or differences.trailing_zeros() < row.size {
-        guesses[i - 2 * lead] = nowhere
-      }
-    }
+inline fn Table.start_loads<n, T>(self, text: [u8], rows: [Row<T>]) -> Guesses {
+  var guesses = [nowhere; 2 * lead]
+  for row in rows.first_items(lead) { @slots.prefetch(@home(row.hash)) }
+  for start in 0..lead by group_rows { @look_ahead(text, rows, start, edit guesses) }
+  guesses
+}
+
+inline fn Table.look_ahead<n, T>(
+  self,
+  text: [u8],
+  rows: [Row<T>],
+  start: Size,
+  edit guesses: Guesses,
+) {
+  if start >= rows.size { return }
+
+  edit found = guesses.chunk(start % guesses.size / group_rows, group_rows)
+  for k, row in rows[start..].first_items(group_rows) {
+    home = @home(row.hash)
+    (bucket, tag) = (@slots[home..home + bucket_slots], @tag(row.hash))
+    var least = u32.max_value()
+    for j in 0..bucket_slots { least = min(least, bucket[j] ^ tag) }
+    found[k] = if least <= @place_mask { least } else { nowhere }
+    text.prefetch(row.start - (n + 1))
+    text.prefetch(row.start - (n + 1) + 63)
   }
+
+  for row in rows[min(start + lead, rows.size)..].first_items(group_rows) {
+    @slots.prefetch(@home(row.hash))
+  }
+
+  for guess in found { @prefetch(guess) }
+}
+
+// It's also false of a name that's too long to compare as one vector.
+inline fn Table.is_at<n, T>(self, place: Place, text: [u8], row: Row<T>) -> Bool {
+  stored = @records[unit * Int(place)..unit * Int(place) + 64]
+  wanted = text[row.start - (n + 1)..row.start - (n + 1) + 64]
+  differences = (masks.bitmask_x64(k => stored[k] != wanted[k]) >> (n + 1)) | (1 << (63 - n))
+  Int(stored[n]) == row.size and differences.trailing_zeros() >= row.size
 }
 
 inline fn Table.home<n>(self, hash: u32) -> Size { (Int(hash) * bucket_slots) & (@slots.size - 1) }

@@ -15,16 +15,19 @@ fn batch_of(names: [Text], hasher: Hasher) -> (List<u8>, List<Row<Int>>) {
 
 // Counts the names in a Table and in a Map, a batch at a time, and compares the two.
 fn expect_same_as_map(batches: [List<Text>], hasher: Hasher) {
-  var counts = Table<3>.new(hasher), plain = Map<Text, Int>(), places = List<Place>()
+  var counts = Table<3>.new(hasher), plain = Map<Text, Int>()
   for names in batches {
     (text, rows) = batch_of(names, hasher)
-    counts.find_all(text, rows, edit places)
+    var places = List.filled(names.size, nowhere), latest = Map<Text, Int>()
+    counts.find_all(text, rows, (i, place) => { places[i] = place })
     for i, name in names {
       expect (places[i] != nowhere) == plain.has(name)
       expect places[i] == nowhere or counts.name(places[i]) == name.bytes
     }
 
-    counts.update_all(text, rows, edit places, (i, _, edit value) => {
+    counts.update_all(text, rows, (i, _, edit value) => {
+      expect (latest.get(names[i]) else -1) < i
+      latest[names[i]] = i
       plain.increment(names[i])
       value.store_le16(1, value.load_le16(1) + 1)
     })

@@ -1,6 +1,6 @@
 // The order file: who bought, when, and for how much.
 import time { Date, DayNumber }
-import ./cells { Layout, Span }
+import ./cells { Cells, Layout, Span }
 import ./input { Problem }
 import ./ledger { Dates, Ledger, Method, Order, OutOfOrder, Shard }
 import ./names { Batches, Hasher, Row, shard_count }
@@ -72,19 +72,47 @@ simd fn parse(
   hasher: Hasher,
 ) {
   batches.clear()
-  var last_date = LastDate.new()
-  cells.each_row(edit text, rows, layout, (edit bytes, customer, date, amount) => {
-    name = cells.contents(edit bytes, customer)
-    if name.size() == 0 { fail Problem.blank_customer }
-    batches.add(Row {
-      start: name.start,
-      size: name.size(),
-      hash: hasher.hash(bytes, name.start, name.size()),
-      value: Order { day: last_date.day_in(edit bytes, date), cents: cents_in(edit bytes, amount) },
+  var last_date = LastDate.new(), parsed = List<Row<Order>>()
+  cells.each_batch(edit text, rows, layout, (edit bytes, batch) => {
+    parsed.grow_to(batch.size, Row {
+      start: 0,
+      size: 0,
+      hash: 0,
+      value: Order { day: 0, cents: 0 },
     })
-  })
 
-  batches.flush()
+    // A short loop for each column keeps its values in registers.
+    edit out = parsed[..batch.size]
+    read_names(edit bytes, batch, hasher, edit out)
+    read_dates(edit bytes, batch, edit last_date, edit out)
+    read_amounts(edit bytes, batch, edit out)
+    batches.deal(out)
+  })
+}
+
+simd fn read_names(edit text: [u8], batch: [Cells], hasher: Hasher, edit out: [Row<Order>]) {
+  require out.size == batch.size
+
+  for i, row in batch {
+    name = cells.contents(edit text, row[0])
+    if name.size() <= 0 { fail Problem.blank_customer }
+    (out[i].start, out[i].size) = (name.start, name.size())
+    out[i].hash = hasher.hash(text, name.start, name.size())
+  }
+}
+
+simd fn read_dates(edit text: [u8], batch: [Cells], edit last: LastDate, edit out: [Row<Order>]) {
+  require out.size == batch.size
+
+  for i, row in batch { out[i].value.day = last.day_in(edit text, row[1]) }
+}
+
+simd fn read_amounts(edit text: [u8], batch: [Cells], edit out: [Row<Order>]) {
+  require out.size == batch.size
+
+  for i, row in batch {
+    out[i].value.cents = usual_cents(text, row[2]) else unusual_cents(edit text, row[2])
+  }
 }
 
 // Most rows have the same date as the one before. Its ten bytes are kept as two numbers.
@@ -107,10 +135,6 @@ inline fn LastDate.day_in(edit self, edit text: [u8], cell: Span) -> DayNumber {
   }
 
   @day
-}
-
-inline fn cents_in(edit text: [u8], cell: Span) -> Int {
-  usual_cents(text, cell) else unusual_cents(edit text, cell)
 }
 
 fn unusual_cents(edit text: [u8], cell: Span) -> Int {

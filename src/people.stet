@@ -8,6 +8,7 @@ import ./names { Batches, Hasher, Row, margin }
 pub type People<T> {
   pub readonly keys: List<u8> = [],
   pub readonly rows: Batches<T>,
+  undealt: List<Row<T>> = [],
   end: Size = margin,  // Of the last key.
 }
 
@@ -15,11 +16,15 @@ pub fn People.new<T: Plain>() -> People<T> { People { rows: Batches.new() } }
 
 pub fn People.clear<T>(edit self) {
   @rows.clear()
+  @undealt.clear()
   @end = margin
 }
 
 // Call it after the last `add`.
-pub fn People.flush<T: Plain>(edit self) { @rows.flush() }
+pub fn People.flush<T: Plain>(edit self) {
+  @rows.deal(@undealt)
+  @undealt.clear()
+}
 
 // The name is `text[start..start + size]`, which has been trimmed, and has a margin after it.
 pub inline fn People.add<T: Plain>(
@@ -40,7 +45,13 @@ pub inline fn People.add<T: Plain>(
     key_size = @write_any_key(text[start..start + size])
   }
 
-  @rows.add(Row { start: @end, size: key_size, hash: hasher.hash(@keys, @end, key_size), value })
+  @undealt.push(Row {
+    start: @end,
+    size: key_size,
+    hash: hasher.hash(@keys, @end, key_size),
+    value,
+  })
+
   @end += key_size
 }
 

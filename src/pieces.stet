@@ -10,8 +10,8 @@ import ./cells { Layout, Malformed, Span }
 import ./input { InvalidRow, Problem }
 import ./names { margin, shard_count }
 
-// A piece and its parsed rows fit in a core's own cache.
-pub const default_piece_bytes = 1 << 19
+// A piece stays in the cache while it's parsed, and still gives each shard a long run of rows.
+pub const default_piece_bytes = 1 << 20
 
 pub trait Source {
   size(self) -> Size

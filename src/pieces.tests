@@ -13,9 +13,11 @@ fn refuse_blanks(customer: Str, _: Str, _: Str) { _ = input.customer(customer) }
 
 fn parse_names(edit found: List<Text>, edit text: [u8], rows: Span, layout: Layout) {
   found.clear()
-  cells.each_row(edit text, rows, layout, (edit bytes, name, _, _) => {
-    said = cells.contents(edit bytes, name)
-    found.push(input.customer(cells.as_str(bytes, said)))
+  cells.each_batch(edit text, rows, layout, (edit bytes, batch) => {
+    for row in batch {
+      said = cells.contents(edit bytes, row[0])
+      found.push(input.customer(cells.as_str(bytes, said)))
+    }
   })
 }
 
