@@ -64,7 +64,10 @@ inline fn key_of(shard: Shard, place: Place, depth: Size) -> u64 {
 }
 
 simd fn Bounds.deal(self, shard: Shard, places: [Place]) -> Dealt {
-  runs = places.map(place => u32(@run_of(shard, place)))
+  var runs = List<u32>()
+  runs.reserve_exact(places.size)
+  for group in places.chunks(searches) { runs.extend(@runs_of(shard, group)[..group.size]) }
+
   var starts = List.filled(@keys.size + 2, Size(0)), dealt = List.filled(places.size, names.nowhere)
   for run in runs { starts[run] += 1 }
   for run in 1..starts.size { starts[run] += starts[run - 1] }
@@ -76,20 +79,36 @@ simd fn Bounds.deal(self, shard: Shard, places: [Place]) -> Dealt {
   Dealt { places: dealt, starts }
 }
 
-// A binary search with no branch to guess, since the number of runs is a power of two.
-inline fn Bounds.run_of(self, shard: Shard, place: Place) -> Size {
-  key = key_of(shard, place, 0)
-  var run: Size = 0, step = (@keys.size + 1) / 2
+// Each step of a binary search waits for the last, so this many are run side by side.
+const searches = 64
+
+// There's no branch to guess in a step, since the number of runs is a power of two.
+inline fn Bounds.runs_of(self, shard: Shard, places: [Place]) -> [u32; searches] {
+  require places.size <= searches
+
+  var keys = [u64(0); searches], runs = [u32(0); searches], step = u32((@keys.size + 1) / 2)
+  for k, place in places { keys[k] = key_of(shard, place, 0) }
   while step > 0 {
-    run += step * Int(@keys[run + step - 1] < key)
+    for k in 0..places.size {
+      runs[k] += step * u32(Int(@keys[runs[k] + step - 1] < keys[k]))
+    }
+
     step /= 2
   }
 
-  if @keys.get(run) != key { return run }
-  name = shard.names.name(place)
-  if not @names[run].less(name) { return run }
-  if @keys.get(run + 1) != key { return run + 1 }
-  @names.partition_point(bound => bound.less(name))
+  for k, place in places {
+    if @keys.get(runs[k]) == keys[k] {
+      runs[k] = u32(@run_after_tie(runs[k], shard.names.name(place)))
+    }
+  }
+
+  runs
+}
+
+// The name's key is that of the bound of run `first`, and perhaps of later ones.
+fn Bounds.run_after_tie(self, first: Size, name: [u8]) -> Size {
+  end = if @keys.get(first + 1) == @keys[first] { @keys.size } else { first + 1 }
+  first + @names[first..end].partition_point(bound => bound.less(name))
 }
 
 // Returns the run's customers, sorted.
@@ -97,7 +116,6 @@ pub fn Runs.customers(self, run: Size, ledger: Ledger) -> List<Customer> {
   var found = List<Customer>()
   for shard, dealt in @by_shard {
     for place in dealt.places[dealt.starts[run]..dealt.starts[run + 1]] {
-      ledger.shards[shard].names.prefetch(place)
       found.push(Customer { shard: u8(shard), place })
     }
   }
@@ -128,6 +146,7 @@ pub fn sort(edit customers: [Customer], ledger: Ledger) {
     positions = (u64(1) << (8 * position_bytes)) - 1
     keys.clear()
     for i, customer in tied {
+      if tie.depth == 0 { ledger.prefetch(tied, i + 32) }
       keys.push(
         (key_of(ledger.shards[customer.shard], customer.place, tie.depth) & ~positions) | u64(i)
       )

@@ -124,7 +124,7 @@ pub simd fn Contacts.identify(
 ) -> List<(Person, Standing)> {
   var people = People<Size>.new()
   for i, customer in customers {
-    if customers.get(i + 16) is some(soon) { ledger.shards[soon.shard].names.prefetch(soon.place) }
+    ledger.prefetch(customers, i + 32)
     table = ledger.shards[customer.shard].names
     (start, size) = table.name_span(customer.place)
     people.add(table.text(), start, size, @hasher, i)

@@ -234,3 +234,10 @@ pub inline fn Ledger.name(self, customer: Customer) -> [u8] {
 pub inline fn Ledger.history(self, customer: Customer) -> History {
   @shards[customer.shard].history(customer.place)
 }
+
+// Starts loading a customer's record, if there's one at `i`.
+pub inline fn Ledger.prefetch(self, customers: [Customer], i: Int) {
+  if customers.get(i) is some(customer) {
+    @shards[customer.shard].names.prefetch_name(customer.place)
+  }
+}

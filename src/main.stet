@@ -1,6 +1,8 @@
 // The command line, and all reading and writing of files.
 import cli
+import cores
 import io
+import parallel
 import system
 import time { Date }
 import ./by_name
@@ -16,7 +18,7 @@ import ./pieces { Source, Unreadable }
 import ./reminders { Policy }
 import ./report
 import ./rhythm { max_days }
-import ./scores
+import ./scores { Sheet }
 import ./warnings
 
 // Finds the customers who have drifted away, and chooses who should get a reminder.
@@ -154,20 +156,32 @@ fn check(ledger: Ledger, out: cli.File?) {
   )
 }
 
+// Pages are made on all cores. A printed one is written by whichever core is free, but only this
+// one can add to a save, so there the making and the writing take turns.
+fn write_scores(out: cli.File?, page_count: Size, make_page: pure fn(Size) -> List<u8>) {
+  numbers = List.filled_by(page_count, number => Size(number))
+  write(out, add => {
+    add(scores.header)
+    if out is none {
+      _ = cores.fold(
+        numbers,
+        :in_order,
+        (),
+        make_page,
+        (_, take page) => io.with_stdout(print => print(page)),
+      )
+    } else {
+      for wave in numbers.chunks(4 * cores.count()) {
+        for page in parallel.map(wave, make_page) { add(page) }
+      }
+    }
+  })
+}
+
 fn score(ledger: Ledger, options: Score, out: cli.File?) {
-  fitted = fit(ledger)
+  sheet = Sheet.new(ledger, fit(ledger), options.horizon)
   runs = by_name.Runs.of(ledger, forecast.batch_size)
-  write(
-    out,
-    add => scores.write(
-      ledger,
-      fitted,
-      options.horizon,
-      runs.count,
-      run => runs.customers(run, ledger),
-      add,
-    ),
-  )
+  write_scores(out, runs.count, run => sheet.page(runs.customers(run, ledger)))
 }
 
 fn remind(ledger: Ledger, options: Remind, out: cli.File?) {
@@ -185,11 +199,9 @@ fn remind(ledger: Ledger, options: Remind, out: cli.File?) {
   Outcome { list, qualified } =
     drift.plan(ledger, fitted, contacted, Campaign { policy, active_below, horizon })
   io.print_error(report.campaign(ledger.customers(), qualified, list.size, policy))
+  sheet = Sheet.new(ledger, fitted, horizon)
   pages = list.chunks(forecast.batch_size).list()
-  write(
-    out,
-    add => scores.write(ledger, fitted, options.horizon, pages.size, page => copy pages[page], add),
-  )
+  write_scores(out, pages.size, number => sheet.page(pages[number]))
 }
 
 fn run(options: Options) {

@@ -130,6 +130,12 @@ pub inline fn Table.prefetch<n>(self, place: Place) {
   @records.prefetch(unit * Int(place) + 63)
 }
 
+// For a name that's about to be read as a whole vector.
+pub inline fn Table.prefetch_name<n>(self, place: Place) {
+  @prefetch(place)
+  @records.prefetch(unit * Int(place) + n + 64)
+}
+
 // Frees the memory that only lookups need. Nothing can be looked up or added after this.
 pub fn Table.drop_index<n>(edit self) { @slots = [] }
 

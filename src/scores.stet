@@ -1,67 +1,42 @@
 // Writes the CSV that has a row for each customer, straight into a buffer of bytes.
-import cores
 import csv
 import masks
-import tasks
 import time { Date, DayNumber }
 import ./forecast { Forecast }
 import ./ledger { Customer, History, Ledger }
 import ./model { Model }
 import ./rhythm { Days }
 
-const header = "customer,purchases,first,latest,usual_gap_days,chance_active,"
+pub const header = "customer,purchases,first,latest,usual_gap_days,chance_active,"
   + "expected_purchases,expected_spending,spending_at_risk\n"
 
-// Passes the header and the rows to `add`, a page at a time. `customers_on` gives each page's
-// customers. Pages are made on all cores, while the ones before them are being written.
-pub fn write<E>(
-  ledger: Ledger,
-  model: Model,
-  horizon: Days,
-  page_count: Size,
-  customers_on: pure fn(Size) -> List<Customer>,
-  add: fn([u8]) fails E,
-) {
+// What all the pages of one result have in common.
+pub type Sheet { ledger: read Ledger, model: Model, horizon: Days, calendar: Calendar }
+
+pub fn Sheet.new(ledger: Ledger, model: Model, horizon: Days) -> Sheet {
   today = ledger.dates.today
-  calendar = Calendar.of(ledger.shards.map(shard => shard.books.oldest).min() else today, today)
-  numbers = List.filled_by(page_count, number => Size(number))
-  var ready = List<Page>()
-  add(header)
-  for wave in numbers.chunks(4 * cores.count()) {
-    (_, next) = tasks.all(
-      () => {
-        _ = tasks.sleep(0s)  // A write holds up this core, so let the other task start its threads.
-        for page in ready { add(page.bytes()) }
-      },
-      () => cores.map(
-        wave,
-        number => Page.of(customers_on(number), ledger, model, horizon, calendar),
-      ),
-    )
-
-    ready = next
-  }
-
-  for page in ready { add(page.bytes()) }
+  oldest = ledger.shards.map(shard => shard.books.oldest).min() else today
+  Sheet { ledger, model, horizon, calendar: Calendar.of(min(oldest, today), today) }
 }
 
-simd fn Page.of(
-  customers: [Customer],
-  ledger: Ledger,
-  model: Model,
-  horizon: Days,
-  calendar: Calendar,
-) -> Page {
+// Returns a row for each of the customers.
+pub simd fn Sheet.page(self, customers: [Customer]) -> List<u8> {
+  ledger = @ledger
   var page = Page {}
   page.buffer.reserve(customers.size * 100)
-  histories = customers.map(customer => ledger.history(customer))
-  for i, expected in forecast.of_batch(model, histories, ledger.dates.today, horizon) {
+  histories = List.filled_by(customers.size, i => {
+    ledger.prefetch(customers, i + 32)
+    ledger.history(customers[i])
+  })
+
+  forecasts = forecast.of_batch(@model, histories, ledger.dates.today, @horizon)
+  for i, digits in spell_all(forecasts) {
     names = ledger.shards[customers[i].shard].names
     (start, size) = names.name_span(customers[i].place)
-    page.add(names.text()[start..], size, histories[i], expected, calendar)
+    page.add(names.text()[start..], size, histories[i], forecasts[i], digits, @calendar)
   }
 
-  page
+  page.into_bytes()
 }
 
 // The dates of the last 20 years or so, spelled out once for all rows.
@@ -81,7 +56,11 @@ fn Calendar.of(first: DayNumber, last: DayNumber) -> Calendar {
 // them.
 type Page { buffer: List<u8> = [], size: Size = 0 }
 
-fn Page.bytes(self) -> [u8] { @buffer[..@size] }
+fn Page.into_bytes(take self) -> List<u8> {
+  var bytes = take @buffer
+  bytes.truncate(@size)
+  bytes
+}
 
 // A usual row takes less than this, with a name of up to 64 bytes and the last word's overhang.
 const usual_row_bytes = 192
@@ -93,12 +72,12 @@ inline fn Page.add(
   name_size: Size,
   history: History,
   forecast: Forecast,
+  digits: Digits,
   calendar: Calendar,
 ) {
   if @size + usual_row_bytes > @buffer.size { @buffer.grow_to(@size + 100 * usual_row_bytes, 0) }
   edit out = @buffer[@size..@size + usual_row_bytes]
-  if write_usual(edit out, padded_name[..64], name_size, history, forecast, calendar)
-      is some(size) {
+  if write_usual(edit out, padded_name[..64], name_size, history, digits, calendar) is some(size) {
     @size += size
   } else {
     @add_any(padded_name[..name_size], history, forecast)
@@ -131,7 +110,7 @@ inline fn write_usual(
   name: [u8],
   name_size: Size,
   history: History,
-  forecast: Forecast,
+  digits: Digits,
   calendar: Calendar,
 ) -> Size? {
   require out.size == usual_row_bytes, name.size == 64
@@ -144,13 +123,10 @@ inline fn write_usual(
     return none
   }
 
-  purchases = digits_of(history.purchases)
-  usual_gap = digits_of(try rounded(forecast.usual_gap, 10.0))
-  active = digits_of(try rounded(forecast.active, 10_000.0))
-  expected = digits_of(try rounded(forecast.purchases, 1000.0))
-  spending = digits_of(try rounded(forecast.spending, 100.0))
-  at_risk = digits_of(try rounded(forecast.at_risk, 100.0))
+  [usual_gap, active, expected, spending, at_risk] = digits
+  if (usual_gap | active | expected | spending | at_risk) & unusual != 0 { return none }
 
+  purchases = digits_of(u32(history.purchases))
   out[..64].copy_from(name)
   var at = write_number(edit out, name_size, purchases, 0)
   at = write_date(edit out, at, history.first, calendar)
@@ -164,24 +140,47 @@ inline fn write_usual(
   at + 1
 }
 
-// Returns `value * scale` to the nearest whole number. It's none if that has over 8 digits, or is
-// so near a tie that the product's own rounding, which is under 1e-8, might have decided it.
-inline fn rounded(value: F64, scale: F64) -> Int? {
-  raised = value * scale + 0.5
-  whole = raised.floor()
-  if not ((value >= 0.0) & (whole < 1e8) & ((raised - whole - 0.5).abs() < 0.5 - 1e-6)) {
-    return none
+// A forecast's numbers, in the order of their columns, as `digits_of` gives them or else `unusual`.
+type Digits = [u64; 5]
+const unusual: u64 = 1 << 63
+
+// The numbers are laid end to end, so that one vector loop can spell them all.
+simd fn spell_all(forecasts: [Forecast]) -> List<Digits> {
+  var scaled = List.filled(5 * forecasts.size, 0.0)
+  for i, one in forecasts {
+    scaled.chunk(i, 5).copy_from([
+      one.usual_gap * 10.0,
+      one.active * 10_000.0,
+      one.purchases * 1000.0,
+      one.spending * 100.0,
+      one.at_risk * 100.0,
+    ])
   }
 
-  whole.to_int()
+  digits = scaled.map(number => spell(number))
+  List.filled_by(forecasts.size, i => {
+    own = digits.chunk(i, 5)
+    [own[0], own[1], own[2], own[3], own[4]]
+  })
 }
 
-// Returns a number's 8 digits, one in each byte, with the first in the lowest.
-inline fn digits_of(number: Int) -> u64 {
-  require 0 <= number < 100_000_000
+// Spells the nearest whole number. It's unusual if that has over 8 digits, or is so near a tie that
+// the rounding in its scaling, which is under 1e-8, might have decided it.
+inline fn spell(number: F64) -> u64 {
+  raised = number + 0.5
+  whole = raised.floor()
+  is_usual = (number >= 0.0) & (whole < 1e8) & ((raised - whole - 0.5).abs() < 0.5 - 1e-6)
 
+  // Adding 2^52 leaves a whole number in the float's low bits.
+  digits = digits_of(u32.wrap((whole + F64(1 << 52)).bits()))
+  if is_usual { digits } else { unusual }
+}
+
+// Returns the 8 digits of a number below 10^8, one in each byte, with the first in the lowest.
+inline fn digits_of(number: u32) -> u64 {
   // Each round halves every group of digits at once, and divides by multiplying.
-  fours = u64(number / 10_000) | (u64(number % 10_000) << 32)
+  myriads = (u64(number) * 109_951_163) >> 40
+  fours = myriads | ((u64(number) -% 10_000 *% myriads) <<% 32)
   hundreds = ((fours *% 10_486) >> 20) & 0x0000_007f_0000_007f
   twos = hundreds | ((fours -% 100 *% hundreds) <<% 16)
   tens = ((twos *% 103) >> 10) & 0x000f_000f_000f_000f

@@ -11,12 +11,13 @@ fn expect_plain_rows(rows: [(Text, History, Forecast)]) {
       name.size,
       history,
       forecast,
+      spell_all([forecast])[0],
       calendar,
     )
     expected.add(plain.score_row(name, history, forecast))
   }
 
-  expect page.bytes().utf8() == expected
+  expect page.into_bytes().utf8() == expected
 }
 
 // Most are at or beside a tie, or a number that gains a digit, for some count of places.
@@ -69,7 +70,10 @@ test "and does so for any number, and for the longest usual row" (number: F64) {
 
 test "each group of four digits is spelled right, in either half" {
   for group in 0..10_000 {
-    number = group * 10_000 + (9999 - group)
-    expect (digits_of(number) | 0x3030_3030_3030_3030).le_bytes()[..] == number.zero_pad(8).bytes
+    for low in [0, 9999 - group, 9999] {
+      number = group * 10_000 + low
+      expect (digits_of(u32(number)) | 0x3030_3030_3030_3030).le_bytes()[..]
+        == number.zero_pad(8).bytes
+    }
   }
 }
