@@ -113,6 +113,8 @@ inline fn standing_in(answer: [u8], date: [u8]) -> Standing {
   }
 }
 
+const people_per_batch = 4096
+
 // One person, among all whom one Contacts has been asked about.
 pub type Person = Int
 
@@ -122,20 +124,22 @@ pub simd fn Contacts.identify(
   customers: [Customer],
   ledger: Ledger,
 ) -> List<(Person, Standing)> {
-  var people = People<Size>.new()
-  for i, customer in customers {
-    ledger.prefetch(customers, i + 32)
-    table = ledger.shards[customer.shard].names
-    (start, size) = table.name_span(customer.place)
-    people.add(table.text(), start, size, @hasher, i)
-  }
+  var found = List.filled(customers.size, (0, Standing {})), people = People<Size>.new()
+  for first in 0..customers.size by people_per_batch {
+    people.clear()
+    for i in first..min(first + people_per_batch, customers.size) {
+      ledger.prefetch(customers, i + 32)
+      table = ledger.shards[customers[i].shard].names
+      (start, size) = table.name_span(customers[i].place)
+      people.add(table.text(), start, size, @hasher, i)
+    }
 
-  people.flush()
-  var found = List.filled(customers.size, (0, Standing {}))
-  for shard, edit table in @tables {
-    table.update_all(people.keys, people.rows.of(shard), (i, place, edit packed) => {
-      found[i] = (Int(place) * shard_count + shard, Standing.unpack(packed.load_le32(0)))
-    })
+    people.flush()
+    for shard, edit table in @tables {
+      table.update_all(people.keys, people.rows.of(shard), (i, place, edit packed) => {
+        found[i] = (Int(place) * shard_count + shard, Standing.unpack(packed.load_le32(0)))
+      })
+    }
   }
 
   found
@@ -153,8 +157,6 @@ pub fn Contacts.strangers(self, ledger: Ledger) -> Size {
 
   @tables.sum(table => table.count) - matched.sum()
 }
-
-const people_per_batch = 4096
 
 // Returns the places of the shard's customers in each table.
 simd fn Contacts.matches_in(self, shard: Shard) -> List<List<Place>> {

@@ -241,3 +241,8 @@ pub inline fn Ledger.prefetch(self, customers: [Customer], i: Int) {
     @shards[customer.shard].names.prefetch_name(customer.place)
   }
 }
+
+// Frees what only `each_at_cutoff` needs, which can't be called after this.
+pub fn Ledger.drop_snapshots(edit self) {
+  for edit shard in @shards { shard.books.snapshots = [] }
+}

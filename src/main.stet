@@ -178,19 +178,22 @@ fn write_scores(out: cli.File?, page_count: Size, make_page: pure fn(Size) -> Li
   })
 }
 
-fn score(ledger: Ledger, options: Score, out: cli.File?) {
-  sheet = Sheet.new(ledger, fit(ledger), options.horizon)
+fn score(take ledger: Ledger, options: Score, out: cli.File?) {
+  fitted = fit(ledger)
+  ledger.drop_snapshots()
+  sheet = Sheet.new(ledger, fitted, options.horizon)
   runs = by_name.Runs.of(ledger, forecast.batch_size)
   write_scores(out, runs.count, run => sheet.page(runs.customers(run, ledger)))
 }
 
-fn remind(ledger: Ledger, options: Remind, out: cli.File?) {
+fn remind(take ledger: Ledger, options: Remind, out: cli.File?) {
   // The fit comes first so that its memory is free again, but a bad file is the thing to report.
   fitted = fit(ledger) catch failure {
     _ = read_file(options.contacts, contacts.read_contacts)
     fail failure
   }
 
+  ledger.drop_snapshots()
   contacted = read_file(options.contacts, contacts.read_contacts)
   warn(warnings.about_contacts(contacted, ledger))
 
