@@ -148,14 +148,18 @@ fn Buffer.in_file(self, span: Span) -> Span {
   Span { start: @offset + span.start - margin, end: @offset + span.end - margin }
 }
 
+const quote_or_lf = ascii_set("\"\n")
+
 // Returns where the row that has the byte at `from` ends, and loads that much. `is_quoted` is about
 // the text before that byte. It gives up at `limit`, or if a quote is never closed.
 fn Buffer.row_end(edit self, file: any Source, from: Size, is_quoted: Bool, limit: Size) -> Size {
   var at = from, is_inside = is_quoted
   while at < limit and (at < @end or @load_more(file, max(at - from, overrun))) {
-    at += 1
-    if @bytes[at - 1] == '"' { is_inside = not is_inside }
-    if @bytes[at - 1] == '\n' and not is_inside { break }
+    rest = @bytes[at..min(@end, limit)]
+    skipped = if is_inside { rest.find_or_end('"') } else { rest.find_in_or_end(quote_or_lf) }
+    at += min(skipped + 1, rest.size)
+    if rest.get(skipped) == '\n' { break }
+    if rest.get(skipped) == '"' { is_inside = not is_inside }
   }
 
   at
