@@ -100,7 +100,8 @@ test "a customer's forecast doesn't depend on who else is in the shop" {
 }
 
 fn chances(patterns: [Pattern], rhythm: Rhythm) -> List<F64> {
-  rows = patterns.chunks(lanes).map(some_patterns => PatternRow.of(some_patterns))
+  var rows = List.filled(patterns.size.ceil_div(lanes), PatternRow.empty())
+  for i, pattern in patterns { rows[i / lanes].set(i % lanes, pattern) }
   copy chances_active(rows, rhythm)[..patterns.size]
 }
 

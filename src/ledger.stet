@@ -25,8 +25,8 @@ pub data Order { day: DayNumber, cents: Int where it >= 0 }
 
 // A history is packed into 14 bytes, as little-endian numbers: 3 for the latest day, 5 for the low
 // bits of the cents, 3 for the purchases and 3 for the first day. A day is stored as its distance
-// from `no_day`, so all zeros is a customer with no purchase yet. The bytes are always read and
-// written in the same three parts, since a load that spans two recent stores has to wait for them.
+// from `no_day`, so all zeros is a customer with no purchase yet. They're written in parts of 8, 4
+// and 2 bytes, and no load spans two parts, since it would have to wait for both stores.
 const history_bytes = 14
 const no_day = -719_529
 const low_24_bits = (1 << 24) - 1

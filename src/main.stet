@@ -11,8 +11,8 @@ import ./drift { Campaign, Outcome }
 import ./forecast
 import ./holdout
 import ./input { InvalidRow, Money }
-import ./model
 import ./ledger { Dates, Ledger }
+import ./model
 import ./orders
 import ./pieces { Source, Unreadable }
 import ./reminders { Policy }

@@ -71,7 +71,8 @@ inline fn Hasher.with_block(self, hash: u64, block: [u8], size: Size) -> u64 {
   (sum ^ (sum >> 32)) *% 0x9e37_79b9_7f4a_7c15
 }
 
-// Where a name's record starts, in units of `unit` bytes. There are only zeros at `nowhere`.
+// Where a name's record starts, in units of `unit` bytes, which is room for 16 GB in each table.
+// There are only zeros at `nowhere`.
 pub type Place = u32
 pub const nowhere: Place = 0
 const unit = 4

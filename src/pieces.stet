@@ -23,9 +23,9 @@ pub type Unreadable = not_utf8 | changed
 // The rows in this part of the file can't all be read.
 data BadRows { rows: Span }
 
-// Each core has a copy of `blank`, which `parse`
-// fills from a piece's text and `deliver` then gives to one shard at a time. If `parse` refuses a
-// piece, `check_cells` has to refuse one of its rows, and say why.
+// Each core has a copy of `blank`, which `parse` fills from a piece's text and `deliver` then gives
+// to one shard at a time. If `parse` refuses a piece, `check_cells` has to refuse one of its rows,
+// and say why.
 pub fn read_all<S: Copy + Owned, E: Copy>(
   file: any Source,
   columns: [Str; 3],

@@ -43,11 +43,3 @@ pub fn PatternRow.set(edit self, lane: Size, pattern: Pattern) {
   @span[lane] = F64(pattern.span)
   @silence[lane] = F64(pattern.silence)
 }
-
-pub fn PatternRow.of(patterns: [Pattern]) -> PatternRow {
-  require patterns.size <= lanes
-
-  var row = PatternRow.empty()
-  for lane, pattern in patterns { row.set(lane, pattern) }
-  row
-}
