@@ -100,6 +100,19 @@ test "the first mistake is reported, with its line" (rows: u8) {
   panic("it read {names}")
 }
 
+test "however the cores take turns, the rows stay in order, and the first mistake is reported" {
+  simulate(only: [], () => {
+    expect names_in("a,b,c\nw,,\n\"x\n,,\nx\",,\ny,,\nz,,", 4) == ["w", "x\n,,\nx", "y", "z"]
+  })
+
+  simulate(only: [], () => {
+    expect names_in("a,b,c\nw,,\n ,,\nxy,\nz,,\n", 4) fails InvalidRow {
+      line: 3,
+      problem: :blank_customer,
+    }
+  })
+}
+
 test "a file that isn't UTF-8 is refused as that, even after another mistake" {
   for start in ["", "a,b\n", "a,b,c\n", "a,b,c\n,\n", "a,b,c\nx,,\n"] {
     expect names_in(concat([start, "x,,\n".repeat(5), [0xc3]]), 7) fails Unreadable.not_utf8

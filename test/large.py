@@ -5,6 +5,7 @@ The one optional argument is the number of customers.
 """
 import csv
 import os
+import random
 import re
 import subprocess
 import sys
@@ -16,10 +17,10 @@ import shop
 CUTOFF, AS_OF = "2026-06-30", "2026-12-31"
 
 
-def run(command, orders, *options, as_of=AS_OF):
+def run(command, orders, *options, as_of=AS_OF, **process):
     start = time.monotonic()
     words = [os.environ["PROGRAM"], command, orders, "--cutoff", CUTOFF, "--as-of", as_of, *options]
-    output = subprocess.run(words, check=True, stdout=subprocess.PIPE, text=True).stdout
+    output = subprocess.run(words, check=True, stdout=subprocess.PIPE, text=True, **process).stdout
     print(f"{command} took {time.monotonic() - start:.2f} s")
     return output.splitlines()
 
@@ -72,3 +73,29 @@ with open("list.csv") as saved, open("contacts.csv") as contacts:
     }
 assert len(listed) == len(set(listed)) == wanted
 assert barred.isdisjoint(listed)
+
+
+# Every answer is the same on one core or many, from a pipe, and with the rows in any order.
+def answers(orders, **process):
+    return [
+        run("check", orders, **process),
+        run("score", orders, **process),
+        run("remind", orders, "--contacts", "contacts.csv", *money, **process),
+    ]
+
+
+usual = answers("orders.csv")
+for cores in ["1", "7"]:
+    assert answers("orders.csv", env={**os.environ, "STET_CORES": cores}) == usual
+
+with open("orders.csv") as orders:
+    header, *rows = orders
+assert answers("/dev/stdin", input=header + "".join(rows)) == usual
+
+# In the first of these, the only order that's out of place is in the very last row.
+regular = next(row for row in rows if len(days[row.split(",")[0]]) > 1)
+one_late = [row for row in rows if row is not regular] + [regular]
+for moved in [one_late, rows[::-1], random.Random(1).sample(rows, len(rows))]:
+    with open("moved.csv", "w") as orders:
+        orders.writelines([header, *moved])
+    assert answers("moved.csv") == usual
