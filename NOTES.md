@@ -33,6 +33,8 @@
   starts with `=` as a formula.
 - `check` leaves out, and counts, those who first bought after the cutoff. It needs at least one
   held-back day, and a poor forecast doesn't change its exit code or stop `remind`.
+- `check` adds up its forecasts as floats, in no set order. So the last cent of a total in the
+  billions can differ between two files that have the same orders.
 - There's a warning if the newest order is over a week before `--as-of`, or if the contact file
   names customers who have no orders. Warnings and the list's summary go to standard error.
 - `--out` saves all of a result or none of it, and never replaces an input.

@@ -49,29 +49,50 @@ good after any purchase. It's fitted by maximum likelihood, with a weak prior th
 shops. A customer's next basket is taken to be the average of their own and one typical one. The
 model knows nothing of seasons or price changes, or of whether a reminder works.
 
-The likelihood and the forecasts are vector loops that run on all cores. On four cores, each command
-takes 2 to 3 seconds and about 1.2 GB for 12 million orders from 1.5 million customers. Forecasts of
-many years take longer.
+## Speed
+
+Reading the files, the likelihood and the forecasts are vector loops that run on all cores. The
+order file is read a piece at a time, and only each customer's running history is kept. On four
+cores, each command takes about 0.35 seconds and under 120 MB for 22 million orders (1.3 GB, already
+in the system's cache) from 1.5 million customers.
+
+These take longer, or more memory:
+
+- A file in which some customer's orders aren't in date order. It's read a second time, and sorted,
+  which takes about 16 more bytes for each order.
+- A pipe, or a file that changes while it's being read. It's read whole into memory.
+- Forecasts of many years.
+
+`slow/compare.py FOLDER PROGRAM...` makes up a shop of that size, times builds on it, and checks
+that they print the same. `src/main.counts` tells the compiler which branches are usual, and saves
+about 5%. After rewriting the busiest code, take it again with `stet build --profile`, on a script
+that runs all three commands, and reads some quoted and unsorted files too.
 
 ## What's proved and what's tested
 
-Proved, for the orders, contacts and candidates as they were read and worked out:
+The list is chosen from a shortlist of those with the most at risk, each with what the contact file
+was found to say of them. For that shortlist, it's proved that:
 
-- Adding, changing or removing orders after the cutoff changes nothing in the fit.
 - The list costs no more than the budget, to the cent.
-- Nobody on it has opted out or was contacted too recently, and nobody is on it twice.
-- Anyone else who qualifies is left off only because the money ran out on people with at least as
-  much at risk.
+- Nobody on it was found to have opted out or to have been contacted too recently, and nobody is on
+  it twice.
+- Anyone else on the shortlist is left off only for one of those reasons, or because the money ran
+  out on people with at least as much at risk.
+
+It's also proved that when two of a person's rows in the contact file are combined, an opt-out and
+the later contact both stand, and that packing the result for storage loses nothing.
 
 Only tested:
 
+- Adding, changing or removing orders after the cutoff changes no bit of the fit.
 - Longer silence never raises a customer's chance of being active, under one fit. This is tried on
   generated models and at the ends of every range.
+- Finding all of a person's rows in the contact file, and matching two spellings of a customer.
+- Deciding who qualifies, and that the shortlist is the top of the ranking and is long enough. The
+  list is compared with one that's made plainly from every customer.
 - The vector loops agree with the published formulas, and the fit recovers a simulated shop's
   parameters and forecasts its held-back months. It hasn't been tried on a real shop's orders.
-- Reading the files and refusing bad rows, matching two spellings of a customer, deciding who
-  qualifies, and writing the results.
-- Later orders can change how the reader numbers the customers. The proof doesn't cover that, but
-  tests show that the fit stays the same to the last bit.
+- Reading the files and refusing bad rows, keeping the histories, and writing the results. Each is
+  compared with a plain version, and a large shop gets the same answers on one core or many.
 
 Indexes, sums and ranges that the compiler can't prove safe are checked as the program runs.
