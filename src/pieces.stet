@@ -50,12 +50,12 @@ pub fn read_all<S: Copy + Owned, E: Copy>(
           rows = buffer.load_piece(file, body_start, piece_bytes, number) else return
           parse(edit parsed, edit buffer.bytes, rows, layout) catch _ {
             // An earlier piece may have a bad row too, and that's the one to report.
-            if wait_for_turn(0, number) is none { return }
+            if wait_for_turn(0, number, piece_bytes) is none { return }
             fail BadRows { rows: buffer.in_file(rows) }
           }
 
           for shard in 0..shard_count {
-            if wait_for_turn(shard, number) is none { return }
+            if wait_for_turn(shard, number, piece_bytes) is none { return }
             deliver(edit parsed, buffer.bytes, shard)
             Gates.pass(shard, false)
           }
@@ -99,12 +99,13 @@ Gate is Gates {
   }
 }
 
-// A turn usually comes sooner than a sleeping core could be woken.
+// A turn usually comes sooner than a sleeping core could be woken. With a test's tiny pieces there
+// are fewer tries, which lets a simulation explore many more orders of the cores.
 const tries_before_sleeping = 4000
 
 // Returns none if another core has failed.
-fn wait_for_turn(gate: Size, piece: Size) -> Bool? {
-  for _ in 0..tries_before_sleeping {
+fn wait_for_turn(gate: Size, piece: Size, piece_bytes: Size) -> Bool? {
+  for _ in 0..min(tries_before_sleeping, piece_bytes) {
     if Gates.turn(gate, piece) is some(is_quoted) { return is_quoted }
   }
 
@@ -179,7 +180,7 @@ fn Buffer.load_piece(
   share = min(piece_bytes, file.size() - 1 - offset)
   @load(file, offset, share + overrun)
   has_odd_quotes = count_quotes(@bytes[margin..margin + share]) % 2 == 1
-  starts_quoted = try wait_for_turn(quote_gate, number)
+  starts_quoted = try wait_for_turn(quote_gate, number, piece_bytes)
   ends_quoted = starts_quoted != has_odd_quotes
   Gates.pass(quote_gate, ends_quoted)
 
