@@ -57,9 +57,16 @@ LockedTable is Tables {
 }
 
 simd fn merge_all(edit table: Table<standing_bytes>, keys: [u8], rows: [Row<Standing>]) {
-  table.update_all(keys, rows, (row, _, edit packed) => {
-    packed.store_le32(0, Standing.unpack(packed.load_le32(0)).merged(row).packed())
-  })
+  var guesses = table.start_loads(keys, rows)
+  for i, row in rows {
+    place = table.place_of(keys, rows, i, edit guesses)
+    packed = standing_at(table, place).merged(row.value).packed()
+    table.edit_value(place, (edit bytes) => bytes.store_le32(0, packed))
+  }
+}
+
+inline fn standing_at(table: Table<standing_bytes>, place: Place) -> Standing {
+  Standing.unpack(table.value(place).load_le32(0))
 }
 
 pub fn read_contacts(file: any Source) -> Contacts {
@@ -136,9 +143,12 @@ pub simd fn Contacts.identify(
 
     people.flush()
     for shard, edit table in @tables {
-      table.update_all(people.keys, people.rows.of(shard), (i, place, edit packed) => {
-        found[i] = (Int(place) * shard_count + shard, Standing.unpack(packed.load_le32(0)))
-      })
+      rows = people.rows.of(shard)
+      var guesses = table.start_loads(people.keys, rows)
+      for i, row in rows {
+        place = table.place_of(people.keys, rows, i, edit guesses)
+        found[row.value] = (Int(place) * shard_count + shard, standing_at(table, place))
+      }
     }
   }
 

@@ -25,19 +25,53 @@ pub data Order { day: DayNumber, cents: Int where it >= 0 }
 
 // A history is packed into 14 bytes, as little-endian numbers: 3 for the latest day, 5 for the low
 // bits of the cents, 3 for the purchases and 3 for the first day. A day is stored as its distance
-// from `no_day`, so all zeros is a customer with no purchase yet. They're written in parts of 8, 4
-// and 2 bytes, and no load spans two parts, since it would have to wait for both stores.
+// from `no_day`, so all zeros is a customer with no purchase yet.
 const history_bytes = 14
 const no_day = -719_529
 const low_24_bits = (1 << 24) - 1
 const cents_limit = 1 << 40
 
-inline fn latest_in(packed: [u8]) -> Int { Int(packed.load_le32(0) & low_24_bits) + no_day }
-inline fn cents_in(packed: [u8]) -> Int { Int(packed.load_le64(0) >> 24) }
-inline fn purchases_in(packed: [u8]) -> Int { Int(packed.load_le32(8) & low_24_bits) }
+// It's read and written in these parts, since a load that spans two stores has to wait for both.
+data Packed { latest_and_cents: u64, purchases_and_first: u32, rest_of_first: u16 }
 
-inline fn first_in(packed: [u8]) -> Int {
-  Int(packed.load_le32(8) >> 24) + (Int(packed.load_le16(12)) << 8) + no_day
+inline fn Packed.read(bytes: [u8]) -> Packed {
+  Packed {
+    latest_and_cents: bytes.load_le64(0),
+    purchases_and_first: bytes.load_le32(8),
+    rest_of_first: bytes.load_le16(12),
+  }
+}
+
+inline fn Packed.write(self, edit bytes: [u8]) {
+  bytes.store_le64(0, @latest_and_cents)
+  bytes.store_le32(8, @purchases_and_first)
+  bytes.store_le16(12, @rest_of_first)
+}
+
+inline fn Packed.latest(self) -> Int { Int(@latest_and_cents & low_24_bits) + no_day }
+inline fn Packed.cents(self) -> Int { Int(@latest_and_cents >> 24) }
+inline fn Packed.purchases(self) -> Int { Int(@purchases_and_first & low_24_bits) }
+
+inline fn Packed.first(self) -> Int {
+  Int(@purchases_and_first >> 24) + (Int(@rest_of_first) << 8) + no_day
+}
+
+// Has the first day, and nothing else yet.
+inline fn Packed.starting(day: DayNumber) -> Packed {
+  Packed {
+    latest_and_cents: 0,
+    purchases_and_first: u32(day - no_day) <<% 24,
+    rest_of_first: u16((day - no_day) >> 8),
+  }
+}
+
+// Has this latest day, which is one more purchase if it's a new one, and these cents in all.
+inline fn Packed.updated(self, day: DayNumber, cents: u64) -> Packed {
+  Packed {
+    latest_and_cents: (cents << 24) | u64(day - no_day),
+    purchases_and_first: @purchases_and_first + u32(Int(day != @latest())),
+    rest_of_first: @rest_of_first,
+  }
 }
 
 // What a customer's history was at the cutoff, if they've bought since.
@@ -87,15 +121,14 @@ pub fn Shard.new(hasher: Hasher, dates: Dates, method: Method) -> Shard {
 }
 
 pub simd fn Shard.add(edit self, text: [u8], rows: [Row<Order>]) {
-  edit books = @books
-  edit pending = @pending
-  match @method {
-    :as_they_come => @names.update_all(text, rows, (order, place, edit packed) => {
-      books.enter(order, place, edit packed)
-    })
-    :sort_first => @names.update_all(text, rows, (order, place, _) => {
-      pending.push(Pending { place, day: i32(order.day), cents: order.cents })
-    })
+  var guesses = @names.start_loads(text, rows)
+  for i, row in rows {
+    place = @names.place_of(text, rows, i, edit guesses)
+    match @method {
+      :as_they_come => @enter(row.value, place)
+      :sort_first =>
+        @pending.push(Pending { place, day: i32(row.value.day), cents: row.value.cents })
+    }
   }
 }
 
@@ -105,11 +138,7 @@ pub fn Shard.close(edit self) {
   var pending = @pending.take()
   pending.sort_by_int(order => order.day)
   for order in pending {
-    @books.enter(
-      Order { day: order.day, cents: order.cents },
-      order.place,
-      edit @names.value(order.place),
-    ) catch _ {
+    @enter(Order { day: order.day, cents: order.cents }, order.place) catch _ {
       panic("they're sorted")
     }
   }
@@ -117,30 +146,35 @@ pub fn Shard.close(edit self) {
   @books.close_day()
 }
 
-inline fn Books.enter(edit self, order: Order, place: Place, edit packed: [u8]) {
-  require packed.size == history_bytes
+inline fn Shard.enter(edit self, order: Order, place: Place) {
+  packed = @books.enter(order, place, @packed(place))
+  @names.edit_value(place, (edit bytes) => packed.write(edit bytes))
+}
 
+inline fn Shard.packed(self, place: Place) -> Packed { Packed.read(@names.value(place)) }
+
+// Returns the customer's history with the order added.
+inline fn Books.enter(edit self, order: Order, place: Place, before: Packed) -> Packed {
   if order.day != @open_day { @open(order.day) }
-  latest = latest_in(packed)
-  if not (@usual_from <= latest <= order.day) and not @prepare(order.day, place, edit packed) {
-    return
+  var packed = before
+  if not (@usual_from <= before.latest() <= order.day) {
+    if not @prepare(order.day, place, before) { return before }
+    if before.purchases() == 0 { packed = Packed.starting(order.day) }
   }
 
-  var cents = u64(cents_in(packed)) + u64(order.cents)
+  var cents = u64(packed.cents()) + u64(order.cents)
   if cents >= cents_limit {
     @high_cents.get_or_insert(place, 0) += i128(cents.round_down(cents_limit))
     cents %= cents_limit
   }
 
-  is_purchase = Int(order.day != latest)
   if order.day > @dates.cutoff {
-    is_known = Int(first_in(packed) <= @dates.cutoff)
+    (is_known, is_purchase) =
+      (Int(packed.first() <= @dates.cutoff), Int(order.day != packed.latest()))
     @open_sales.add(Sales { purchases: is_known * is_purchase, cents: is_known * order.cents })
   }
 
-  purchases = packed.load_le32(8) + u32(is_purchase)
-  packed.store_le64(0, (cents << 24) | u64(order.day - no_day))
-  packed.store_le32(8, purchases)
+  packed.updated(order.day, cents)
 }
 
 fn Books.open(edit self, day: DayNumber) {
@@ -158,16 +192,14 @@ fn Books.close_day(edit self) {
 
 // Handles a customer's first order, and their first after the cutoff. Returns false if the order
 // is to be left out.
-fn Books.prepare(edit self, day: DayNumber, place: Place, edit packed: [u8]) -> Bool {
+fn Books.prepare(edit self, day: DayNumber, place: Place, packed: Packed) -> Bool {
   if day > @dates.today {
     @later_orders += 1
     return false
   }
 
-  if day < latest_in(packed) { fail OutOfOrder {} }
-  if purchases_in(packed) == 0 {
-    packed.store_le32(8, u32(day - no_day) <<% 24)
-    packed.store_le16(12, u16((day - no_day) >> 8))
+  if day < packed.latest() { fail OutOfOrder {} }
+  if packed.purchases() == 0 {
     @customers += 1
     @newcomers += Int(day > @dates.cutoff)
   } else {
@@ -178,24 +210,22 @@ fn Books.prepare(edit self, day: DayNumber, place: Place, edit packed: [u8]) -> 
   true
 }
 
-inline fn Books.unpack(self, place: Place, packed: [u8]) -> History {
+inline fn Books.unpack(self, place: Place, packed: Packed) -> History {
   high = if @high_cents.is_empty() { 0 } else { @high_cents.get(place) else 0 }
   History {
-    purchases: purchases_in(packed),
-    first: first_in(packed),
-    latest: latest_in(packed),
-    cents: high + cents_in(packed),
+    purchases: packed.purchases(),
+    first: packed.first(),
+    latest: packed.latest(),
+    cents: high + packed.cents(),
   }
 }
 
 // The history as it stood at the end of today, of a customer who had one.
-pub inline fn Shard.history(self, place: Place) -> History {
-  @books.unpack(place, @names.value(place))
-}
+pub inline fn Shard.history(self, place: Place) -> History { @books.unpack(place, @packed(place)) }
 
 // Visits each customer who has a history.
 pub inline fn Shard.each(self, visit: fn(Place)) {
-  @names.each(place => if purchases_in(@names.value(place)) > 0 { visit(place) })
+  @names.each(place => if @packed(place).purchases() > 0 { visit(place) })
 }
 
 // Visits each history as it stood at the cutoff, with what the customer bought in the held-back

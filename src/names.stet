@@ -4,6 +4,7 @@
 // side, and names are looked up in batches, which lets many misses overlap.
 import masks
 import random
+import cpu/simd512
 
 // A name is read as one vector, so its text needs this many bytes to spare before and after it.
 pub const margin = 64
@@ -98,8 +99,12 @@ pub type Table<n> {
 pub fn Table.new<n>(hasher: Hasher) -> Table<n> { Table { hasher } }
 
 // The caller's bytes, which start as zeros.
-pub inline fn Table.value<n>(self, place: Place) -> edit [u8] {
+pub inline fn Table.value<n>(self, place: Place) -> [u8] {
   @records[unit * Int(place)..unit * Int(place) + n]
+}
+
+pub inline fn Table.edit_value<n>(edit self, place: Place, change: fn(edit [u8])) {
+  change(edit @records[unit * Int(place)..unit * Int(place) + n])
 }
 
 // Returns where the name starts in `text()`, and its size.
@@ -156,33 +161,19 @@ pub inline fn Table.find_all<n, T>(self, text: [u8], rows: [Row<T>], found: fn(T
   }
 }
 
-// Calls `update` for each row, after adding its name if that's new. Each name's rows are in order.
-pub inline fn Table.update_all<n, T, E>(
+// Returns the place of the name in `rows[i]`, after adding it if it's new. It's quick if the rows
+// are taken in order, with the guesses that `start_loads` gave for them.
+pub inline fn Table.place_of<n, T>(
   edit self,
   text: [u8],
   rows: [Row<T>],
-  update: fn(T, Place, edit [u8]) fails E,
-) {
-  var guesses = @start_loads(text, rows), missed = List<Size>()
-  missed.reserve(rows.size)
-  for start in 0..rows.size by group_rows {
-    @look_ahead(text, rows, start + lead, edit guesses)
-    for k, row in rows[start..].first_items(group_rows) {
-      place = guesses[(start + k) % guesses.size]
-      if @is_at(place, text, row) {
-        update(row.value, place, edit @value(place))
-      } else {
-        missed.push(start + k)
-      }
-    }
-  }
-
-  // No name was added above, so a name that was missed was missed in all of its rows.
-  for i in missed {
-    row = rows[i]
-    place = @find_or_add(text[row.start..row.start + row.size], row.hash)
-    update(row.value, place, edit @value(place))
-  }
+  i: Size,
+  edit guesses: Guesses,
+) -> Place {
+  if i % group_rows == 0 { @look_ahead(text, rows, i + lead, edit guesses) }
+  (row, guess) = (rows[i], guesses[i % guesses.size])
+  if @is_at(guess, text, row) { return guess }
+  @find_or_add(text[row.start..row.start + row.size], row.hash)
 }
 
 // Loads are started in bursts, for this many rows, since each holds up what follows it until its
@@ -193,9 +184,10 @@ const group_rows = 16
 const lead = 2 * group_rows
 
 // A ring, with the place that each row's bucket points to. That's nearly always its name's.
-type Guesses = [Place; 2 * lead]
+pub type Guesses = [Place; 2 * lead]
 
-inline fn Table.start_loads<n, T>(self, text: [u8], rows: [Row<T>]) -> Guesses {
+pub inline fn Table.start_loads<n, T>(self, text: [u8], rows: [Row<T>]) -> Guesses {
+  simd512.enable()
   var guesses = [nowhere; 2 * lead]
   for row in rows.first_items(lead) { @slots.prefetch(@home(row.hash)) }
   for start in 0..lead by group_rows { @look_ahead(text, rows, start, edit guesses) }

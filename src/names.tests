@@ -18,19 +18,20 @@ fn expect_same_as_map(batches: [List<Text>], hasher: Hasher) {
   var counts = Table<3>.new(hasher), plain = Map<Text, Int>()
   for names in batches {
     (text, rows) = batch_of(names, hasher)
-    var places = List.filled(names.size, nowhere), latest = Map<Text, Int>()
+    var places = List.filled(names.size, nowhere)
     counts.find_all(text, rows, (i, place) => { places[i] = place })
     for i, name in names {
       expect (places[i] != nowhere) == plain.has(name)
       expect places[i] == nowhere or counts.name(places[i]) == name.bytes
     }
 
-    counts.update_all(text, rows, (i, _, edit value) => {
-      expect (latest.get(names[i]) else -1) < i
-      latest[names[i]] = i
-      plain.increment(names[i])
-      value.store_le16(1, value.load_le16(1) + 1)
-    })
+    var guesses = counts.start_loads(text, rows)
+    for i, name in names {
+      place = counts.place_of(text, rows, i, edit guesses)
+      expect counts.name(place) == name.bytes
+      plain.increment(name)
+      counts.edit_value(place, (edit value) => value.store_le16(1, value.load_le16(1) + 1))
+    }
   }
 
   var found = List<(Text, Int)>()
