@@ -6,6 +6,8 @@ import masks
 import random
 import cpu/simd512
 
+part proofs/names
+
 // A name is read as one vector, so its text needs this many bytes to spare before and after it.
 pub const margin = 64
 
@@ -47,8 +49,16 @@ pub fn Hasher.new(seed: Int) -> Hasher {
 const kept_bytes: List<u8> = List.filled(64, u8(255)) + List.filled(64, u8(0))
 
 pub inline fn Hasher.hash(self, text: [u8], start: Size, size: Size) -> u32 {
+  // The bytes around a name don't count.
+  claim start + size <= text.size and result == @hash_of(text[start..start + size])
+
   var hash = u64(size), at = start, left = size
   while left > 64 {
+    invariant at + left == start + size and start <= at
+    invariant if start + size <= text.size {
+      @mixed(hash, text[at..at + left]) == @mixed(u64(size), text[start..start + size])
+    }
+
     hash = @with_block(hash, text[at..at + 64], 64)
     (at, left) = (at + 64, left - 64)
   }
@@ -56,16 +66,35 @@ pub inline fn Hasher.hash(self, text: [u8], start: Size, size: Size) -> u32 {
   u32(@with_block(hash, text[at..at + 64], left) >> 32)
 }
 
-// Mixes in the block's first `size` bytes. As in UMAC, it adds up the products of keyed pairs.
+pub spec fn Hasher.hash_of(self, name: [u8]) -> u32 {
+  opaque
+  u32(@mixed(u64.wrap(name.size), name) >> 32)
+}
+
+// Mixes in the block's first `size` bytes.
 inline fn Hasher.with_block(self, hash: u64, block: [u8], size: Size) -> u64 {
   require block.size == 64, size <= 64
+  claim result == @with_words(hash, words_of(block[..size]))
 
   kept = kept_bytes[64 - size..128 - size]
-  var words = [u64(0); 8], sum: u64 = 0
+  var words = [u64(0); 8]
   for k in 0..8 {
-    words[k] = (block.load_le64(8 * k) & kept.load_le64(8 * k)) ^ @keys[k]
+    invariant every j in 0..k { words[j] == word_of(block[..size], j) }
+
+    proof masked_word(block, kept, size, k)
+    words[k] = block.load_le64(8 * k) & kept.load_le64(8 * k)
   }
 
+  prove words == words_of(block[..size])
+  @with_words(hash, words)
+}
+
+// As in UMAC, it adds up the products of keyed pairs.
+inline fn Hasher.with_words(self, hash: u64, block: [u64; 8]) -> u64 {
+  claim never panics
+
+  var words = block, sum: u64 = 0
+  for k in 0..8 { words[k] ^= @keys[k] }
   for k in 0..8 { words[k] = (words[k] & 0xffff_ffff) * (words[k] >> 32) }
   for k in 0..8 { sum +%= words[k] }
   sum +%= hash
