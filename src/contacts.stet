@@ -71,7 +71,7 @@ inline fn standing_at(table: Table<standing_bytes>, place: Place) -> Standing {
 
 pub fn read_contacts(file: any Source) -> Contacts {
   hasher = Hasher.new(file.size())
-  var open = List.filled_by(shard_count, _ => LockedTable { table: Table.new(hasher) })
+  var open = List.filled_by(shard_count, shard => LockedTable { table: Table.new(hasher, shard) })
   with Tables = edit open {
     pieces.read_all(
       file,
@@ -171,12 +171,12 @@ pub fn Contacts.strangers(self, ledger: Ledger) -> Size {
 // Returns the places of the shard's customers in each table.
 simd fn Contacts.matches_in(self, shard: Shard) -> List<List<Place>> {
   var matches = List.filled(shard_count, List<Place>()), people = People<()>.new(), waiting = 0
-  shard.names.each(place => {
+  for place in shard.names.places() {
     (start, size) = shard.names.name_span(place)
     people.add(shard.names.text(), start, size, @hasher, ())
     waiting += 1
     if waiting % people_per_batch == 0 { @find_matches(edit people, edit matches) }
-  })
+  }
 
   @find_matches(edit people, edit matches)
   matches

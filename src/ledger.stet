@@ -93,6 +93,7 @@ pub type Shard {
   method: Method,
   pending: List<Pending> = [],
 }
+  claim every order in @pending { @names.known.has(order.place) }
 
 // All that isn't in the packed histories.
 pub type Books {
@@ -116,8 +117,8 @@ pub type Books {
   usual_from: Int = no_day,
 }
 
-pub fn Shard.new(hasher: Hasher, dates: Dates, method: Method) -> Shard {
-  Shard { names: Table.new(hasher), books: Books { dates }, method }
+pub fn Shard.new(hasher: Hasher, number: Size, dates: Dates, method: Method) -> Shard {
+  Shard { names: Table.new(hasher, number), books: Books { dates }, method }
 }
 
 pub simd fn Shard.add(edit self, text: [u8], rows: [Row<Order>]) {
@@ -147,6 +148,9 @@ pub fn Shard.close(edit self) {
 }
 
 inline fn Shard.enter(edit self, order: Order, place: Place) {
+  proved require @names.known.has(place)
+  claim @names.has_same_names(old @names)
+
   packed = @books.enter(order, place, @packed(place))
   @names.edit_value(place, (edit bytes) => packed.write(edit bytes))
 }
@@ -225,7 +229,9 @@ pub inline fn Shard.history(self, place: Place) -> History { @books.unpack(place
 
 // Visits each customer who has a history.
 pub inline fn Shard.each(self, visit: fn(Place)) {
-  @names.each(place => if @packed(place).purchases() > 0 { visit(place) })
+  for place in @names.places() {
+    if @packed(place).purchases() > 0 { visit(place) }
+  }
 }
 
 // Visits each history as it stood at the cutoff, with what the customer bought in the held-back

@@ -13,10 +13,15 @@ fn batch_of(names: [Text], hasher: Hasher) -> (List<u8>, List<Row<Int>>) {
   (text, rows)
 }
 
-// Counts the names in a Table and in a Map, a batch at a time, and compares the two.
-fn expect_same_as_map(batches: [List<Text>], hasher: Hasher) {
-  var counts = Table<3>.new(hasher), plain = Map<Text, Int>()
-  for names in batches {
+fn of_shard(names: [Text], hasher: Hasher, shard: Size) -> List<Text> {
+  batch_of(names, hasher).1.filter(row => shard_of(row.hash) == shard).map(row => names[row.value])
+}
+
+// Counts the shard's names in a Table and in a Map, a batch at a time, and compares the two.
+fn expect_same_as_map(batches: [List<Text>], hasher: Hasher, shard: Size) {
+  var counts = Table<3>.new(hasher, shard), plain = Map<Text, Int>()
+  for batch in batches {
+    names = of_shard(batch, hasher, shard)
     (text, rows) = batch_of(names, hasher)
     var places = List.filled(names.size, nowhere)
     counts.find_all(text, rows, (i, place) => { places[i] = place })
@@ -35,9 +40,9 @@ fn expect_same_as_map(batches: [List<Text>], hasher: Hasher) {
   }
 
   var found = List<(Text, Int)>()
-  counts.each(place => {
+  for place in counts.places() {
     found.push((counts.name(place).utf8_lossy(), counts.value(place).load_le16(1)))
-  })
+  }
 
   expect found == plain.map((name, count) => (name, count))
   expect counts.count == plain.size
@@ -54,13 +59,17 @@ type Sizes = List<u8> where it.size <= 4
 
 test "agrees with a Map, even if every name's hash is the same" (sizes: Sizes, seed: u8) {
   batches = sizes.map(size => List.filled_by(size, _ => similar_name()))
-  expect_same_as_map(batches, Hasher.new(seed))
-  expect_same_as_map(batches, Hasher { keys: [0; 8] })
+  for shard in 0..shard_count {
+    expect_same_as_map(batches, Hasher.new(seed), shard)
+    expect_same_as_map(batches, Hasher { keys: [0; 8] }, shard)
+  }
 }
 
 test "and does so as it grows" {
-  batches = List.filled_by(30, day => List.filled_by(500, i => "c{(i * i + 7 * day) % 9001}@x.org"))
-  expect_same_as_map(batches, Hasher.new(1))
+  hasher = Hasher.new(1)
+  names = of_shard(List.filled_by(150_000, i => "c{i}@x.org"), hasher, 0)
+  batches = List.filled_by(30, day => List.filled_by(500, i => names[(i * i + 7 * day) % 9001]))
+  expect_same_as_map(batches, hasher, 0)
 }
 
 test "names that are much alike are spread over the shards" {

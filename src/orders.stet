@@ -34,8 +34,10 @@ fn read_by(method: Method, file: any Source, dates: Dates, piece_bytes: Size) ->
   // Whoever chooses a name can't know the file's size, so can't choose names whose hashes collide.
   // And unlike a random seed, it has the same file give the same order of customers in every run.
   hasher = Hasher.new(file.size())
-  var open =
-    List.filled_by(shard_count, _ => LockedShard { shard: Shard.new(hasher, dates, method) })
+  var open = List.filled_by(shard_count, number => LockedShard {
+    shard: Shard.new(hasher, number, dates, method),
+  })
+
   with Shards = edit open {
     pieces.read_all(
       file,
