@@ -1,6 +1,9 @@
 // Each customer's history, which is kept up as their orders come in. The orders aren't stored.
 import time { DayNumber }
+import ./accounts { Placed, Summary, placed_by, through }
 import ./names { Hasher, Place, Row, Table }
+
+part proofs/ledger
 
 // A purchase is a day on which the customer ordered, since a split basket says nothing new about
 // their rhythm.
@@ -9,6 +12,10 @@ pub data History {
   first: DayNumber,
   latest: DayNumber,
   cents: i128,  // All that they've spent.
+}
+
+pub spec fn History.summary(self) -> Summary {
+  Summary { purchases: @purchases, first: @first, latest: @latest, cents: @cents }
 }
 
 pub data Sales { purchases: Int = 0, cents: i128 = 0 }
@@ -43,6 +50,8 @@ inline fn Packed.read(bytes: [u8]) -> Packed {
 }
 
 inline fn Packed.write(self, edit bytes: [u8]) {
+  claim Packed.read(bytes) == self
+
   bytes.store_le64(0, @latest_and_cents)
   bytes.store_le32(8, @purchases_and_first)
   bytes.store_le16(12, @rest_of_first)
@@ -58,6 +67,8 @@ inline fn Packed.first(self) -> Int {
 
 // Has the first day, and nothing else yet.
 inline fn Packed.starting(day: DayNumber) -> Packed {
+  claim result.is_blank() and result.first() == day
+
   Packed {
     latest_and_cents: 0,
     purchases_and_first: u32(day - no_day) <<% 24,
@@ -67,6 +78,10 @@ inline fn Packed.starting(day: DayNumber) -> Packed {
 
 // Has this latest day, which is one more purchase if it's a new one, and these cents in all.
 inline fn Packed.updated(self, day: DayNumber, cents: u64) -> Packed {
+  proved require cents < cents_limit and @purchases() < low_24_bits
+  claim result.latest() == day and result.cents() == cents and result.first() == @first()
+  claim result.purchases() == @purchases() + Int(day != @latest())
+
   Packed {
     latest_and_cents: (cents << 24) | u64(day - no_day),
     purchases_and_first: @purchases_and_first + u32(Int(day != @latest())),
@@ -78,7 +93,9 @@ inline fn Packed.updated(self, day: DayNumber, cents: u64) -> Packed {
 data Snapshot { place: Place, latest: i32, purchases: u32, cents: i128 }
 
 // An order that's waiting to be sorted.
-data Pending { place: Place, day: i32, cents: Int }
+data Pending { place: Place, day: i32, cents: Int, customer: ProofOnly<List<u8>> }
+
+spec fn Pending.placed(self) -> Placed { Placed { customer: @customer, day: @day, cents: @cents } }
 
 // Purchases can only be counted as they come if each customer's orders are in date order. They
 // usually are, so that's tried first. Otherwise the orders are kept, and sorted at the end.
@@ -92,18 +109,28 @@ pub type Shard {
   pub readonly books: Books,
   method: Method,
   pending: List<Pending> = [],
+  entered: ProofOnly<List<Placed>> = proof_only([]),
 }
-  claim every order in @pending { @names.known.has(order.place) }
+  // Each customer's history is that of their orders through today. If they've bought both by the
+  // cutoff and since, they have one snapshot, which is that of their orders through the cutoff.
+  claim are_histories_kept(@names, @books, @entered)
+  claim @books.are_snapshots_dropped or are_snapshots_kept(@names, @books, @entered)
+  claim every order in @pending { @names.known.get(order.place) == order.customer }
+  claim @method is :sort_first or @pending.is_empty()
+
+// All the orders that the shard has been given.
+pub spec fn Shard.orders(self) -> [Placed] { @entered + @pending.map(order => order.placed()) }
 
 // All that isn't in the packed histories.
 pub type Books {
-  dates: Dates,
+  pub readonly dates: Dates,
   pub readonly customers: Size = 0,     // With a purchase by today.
   pub readonly newcomers: Size = 0,     // Those of them with none by the cutoff.
   pub readonly later_orders: Size = 0,  // From after today.
   pub readonly newest: Int = no_day,    // The last and first days with an order, through today.
   pub readonly oldest: Int = Int.max_value(),
   snapshots: List<Snapshot> = [],
+  are_snapshots_dropped: Bool = false,
   high_cents: Map<Place, i128> = Map(),
 
   // What was bought on each held-back day, by those who had bought by the cutoff.
@@ -116,49 +143,112 @@ pub type Books {
   // An order on the open day is usual only if the customer's latest is no earlier than this.
   usual_from: Int = no_day,
 }
+  claim @open_day == no_day or @usual_from == earliest_usual(@open_day, @dates)
+  claim every _, high in @high_cents { high >= 0 }
 
 pub fn Shard.new(hasher: Hasher, number: Size, dates: Dates, method: Method) -> Shard {
+  claim result.orders().is_empty()
+
   Shard { names: Table.new(hasher, number), books: Books { dates }, method }
 }
 
 pub simd fn Shard.add(edit self, text: [u8], rows: [Row<Order>]) {
+  // Each row counts once, for the customer that it names.
+  claim if succeeds {
+    @orders() == (old self).orders() + rows.map(row => placed(row, text))
+  }
+
   var guesses = @names.start_loads(text, rows)
   for i, row in rows {
+    invariant @names.could_have(guesses)
+    invariant @orders() == (old self).orders() + rows[..i].map(done => placed(done, text))
+
+    spec names = @names
     place = @names.place_of(text, rows, i, edit guesses)
+    proof name_added(names, @names, @books, @entered, place, row.name_in(text))
+    spec orders = @orders()
     match @method {
       :as_they_come => @enter(row.value, place)
-      :sort_first =>
-        @pending.push(Pending { place, day: i32(row.value.day), cents: row.value.cents })
+      :sort_first => @set_aside(row.value, place)
     }
+
+    prove @orders() == orders + [placed(row, text)]
   }
+}
+
+spec fn placed(row: Row<Order>, text: [u8]) -> Placed {
+  Placed { customer: row.name_in(text), day: row.value.day, cents: row.value.cents }
+}
+
+inline fn Shard.set_aside(edit self, order: Order, place: Place) {
+  proved require @names.known.has(place) and @method is :sort_first
+  claim identical(@names, old @names)
+  claim @orders() == (old self).orders() + [placed_at(@names, place, order)]
+
+  @pending.push(Pending {
+    place,
+    day: i32(order.day),
+    cents: order.cents,
+    customer: proof_only(@names.known[place]),
+  })
 }
 
 // Call it after the last `add`.
 pub fn Shard.close(edit self) {
+  claim @pending.is_empty() and is_permutation(@orders(), (old self).orders())
+
+  spec names = @names
   @names.drop_index()
+  proof nothing_changed(names, @books, @names, @books, @entered)
   var pending = @pending.take()
   pending.sort_by_int(order => order.day)
-  for order in pending {
+  proof permutation_map(pending, old @pending, order => order.placed())
+  for i, order in pending {
+    invariant @pending.is_empty() and identical(@names.known, names.known)
+    invariant @entered == old @entered + pending[..i].map(done => done.placed())
+
     @enter(Order { day: order.day, cents: order.cents }, order.place) catch _ {
       panic("they're sorted")
     }
   }
 
+  spec books = @books
   @books.close_day()
+  proof nothing_changed(@names, books, @names, @books, @entered)
 }
 
 inline fn Shard.enter(edit self, order: Order, place: Place) {
   proved require @names.known.has(place)
-  claim @names.has_same_names(old @names)
+  claim @names.has_same_names(old @names) and identical(@pending, old @pending)
+  claim if succeeds {
+    @entered == old @entered + [placed_at(old @names, place, order)]
+  }
 
-  packed = @books.enter(order, place, @packed(place))
+  spec (names, books) = (@names, @books)
+  proof is_in_range(names, books, @entered, place)
+  packed = @books.enter(order, place, @packed(place)) catch e {
+    proof nothing_changed(names, books, names, @books, @entered)
+    fail e
+  }
+
   @names.edit_value(place, (edit bytes) => packed.write(edit bytes))
+  prove packed_at(@names, place) == packed
+  proof order_entered(names, books, @names, @books, @entered, place, order)
+  @entered = proof_only(@entered + [placed_at(names, place, order)])
 }
 
-inline fn Shard.packed(self, place: Place) -> Packed { Packed.read(@names.value(place)) }
+inline fn Shard.packed(self, place: Place) -> Packed {
+  claim result == packed_at(@names, place)
+
+  Packed.read(@names.value(place))
+}
 
 // Returns the customer's history with the order added.
 inline fn Books.enter(edit self, order: Order, place: Place, before: Packed) -> Packed {
+  proved require is_possible(@summary(place, before))
+  claim if fails { @has_same_histories(old self) }
+  claim if succeeds { @is_after(old self, order, place, before, result) }
+
   if order.day != @open_day { @open(order.day) }
   var packed = before
   if not (@usual_from <= before.latest() <= order.day) {
@@ -182,6 +272,8 @@ inline fn Books.enter(edit self, order: Order, place: Place, before: Packed) -> 
 }
 
 fn Books.open(edit self, day: DayNumber) {
+  claim @has_same_histories(old self) and @open_day == day
+
   @close_day()
   @open_day = day
   if day <= @dates.today { (@oldest, @newest) = (min(@oldest, day), max(@newest, day)) }
@@ -190,6 +282,8 @@ fn Books.open(edit self, day: DayNumber) {
 }
 
 fn Books.close_day(edit self) {
+  claim @has_same_histories(old self)
+
   if @open_sales == Sales {} { return }
   @held_back.get_or_insert(@open_day, Sales {}).add(replace(edit @open_sales, Sales {}))
 }
@@ -215,6 +309,8 @@ fn Books.prepare(edit self, day: DayNumber, place: Place, packed: Packed) -> Boo
 }
 
 inline fn Books.unpack(self, place: Place, packed: Packed) -> History {
+  claim result.summary() == @summary(place, packed)
+
   high = if @high_cents.is_empty() { 0 } else { @high_cents.get(place) else 0 }
   History {
     purchases: packed.purchases(),
@@ -280,5 +376,11 @@ pub inline fn Ledger.prefetch(self, customers: [Customer], i: Int) {
 
 // Frees what only `each_at_cutoff` needs, which can't be called after this.
 pub fn Ledger.drop_snapshots(edit self) {
-  for edit shard in @shards { shard.books.snapshots = [] }
+  for edit shard in @shards { shard.drop_snapshots() }
+}
+
+fn Shard.drop_snapshots(edit self) {
+  spec books = @books
+  (@books.snapshots, @books.are_snapshots_dropped) = ([], true)
+  proof nothing_changed(@names, books, @names, @books, @entered)
 }

@@ -1,0 +1,122 @@
+// What a customer's history has to be, given their orders. Only claims use this module.
+
+// A row of the order file.
+pub spec data Placed { customer: List<u8>, day: Int, cents: Int }
+
+// A History, with no limits on its numbers.
+pub spec data Summary { purchases: Int, first: Int, latest: Int, cents: Int }
+
+pub spec fn through(orders: [Placed], day: Int) -> [Placed] {
+  orders.filter(order => order.day <= day)
+}
+
+pub spec fn placed_by(orders: [Placed], customer: [u8]) -> [Placed] {
+  orders.filter(order => order.customer == customer)
+}
+
+// It doesn't matter what order they're in, but there has to be at least one.
+pub spec fn Summary.sums_up(self, orders: [Placed]) -> Bool {
+  opaque
+
+  claim if result { orders.size > 0 and 0 < @purchases <= @latest - @first + 1 }
+
+  has_day(orders, @first)
+    and has_day(orders, @latest)
+    and (every order in orders { @first <= order.day <= @latest })
+    and @purchases == days_with_orders(orders, @first, @latest)
+    and @cents == orders.sum(order => order.cents)
+}
+
+spec fn has_day(orders: [Placed], day: Int) -> Bool {
+  any order in orders { order.day == day }
+}
+
+spec fn days_with_orders(orders: [Placed], first: Int, last: Int) -> Int {
+  decreases last - first + 1
+  claim 0 <= result <= max(last - first + 1, 0)
+  claim if first <= last and has_day(orders, last) { result > 0 }
+
+  if last < first { return 0 }
+  days_with_orders(orders, first, last - 1) + if has_day(orders, last) { 1 } else { 0 }
+}
+
+pub spec fn Summary.of(order: Placed) -> Summary {
+  Summary { purchases: 1, first: order.day, latest: order.day, cents: order.cents }
+}
+
+pub spec fn Summary.followed_by(self, order: Placed) -> Summary {
+  Summary {
+    purchases: @purchases + if order.day == @latest { 0 } else { 1 },
+    first: @first,
+    latest: order.day,
+    cents: @cents + order.cents,
+  }
+}
+
+pub proof fn first_order(order: Placed) {
+  claim Summary.of(order).sums_up([order])
+
+  unfold Summary.of(order).sums_up([order])
+}
+
+pub proof fn next_order(summary: Summary, orders: [Placed], order: Placed) {
+  require summary.sums_up(orders), summary.latest <= order.day
+  claim summary.followed_by(order).sums_up(orders + [order])
+
+  unfold summary.sums_up(orders)
+  unfold summary.followed_by(order).sums_up(orders + [order])
+  prove has_day(orders + [order], order.day)
+  same_days(orders, orders + [order], summary.first, order.day - 1)
+  if summary.latest < order.day {
+    no_more_days(orders, summary.first, summary.latest, order.day - 1)
+  }
+}
+
+proof fn same_days(a: [Placed], b: [Placed], first: Int, last: Int) {
+  require every day in first..last + 1 { has_day(a, day) == has_day(b, day) }
+  decreases last - first + 1
+  claim days_with_orders(a, first, last) == days_with_orders(b, first, last)
+
+  if first <= last { same_days(a, b, first, last - 1) }
+}
+
+proof fn no_more_days(orders: [Placed], first: Int, latest: Int, last: Int) {
+  require first <= latest <= last, every order in orders { order.day <= latest }
+  decreases last - latest
+  claim days_with_orders(orders, first, last) == days_with_orders(orders, first, latest)
+
+  if latest < last { no_more_days(orders, first, latest, last - 1) }
+}
+
+// The cutoff changes nothing for a customer who hasn't ordered since, and a newcomer has no orders
+// by then.
+pub proof fn as_of_cutoff(
+  summary: Summary,
+  orders: [Placed],
+  customer: [u8],
+  cutoff: Int,
+  today: Int,
+) {
+  require cutoff <= today, summary.sums_up(placed_by(through(orders, today), customer))
+
+  spec then = placed_by(through(orders, cutoff), customer)
+  claim if summary.latest <= cutoff { summary.sums_up(then) }
+  claim (summary.first <= cutoff) == (then.size > 0)
+
+  now = placed_by(through(orders, today), customer)
+  unfold summary.sums_up(now)
+  earlier_part(orders, customer, cutoff, today)
+  prove if summary.latest <= cutoff { then == now }
+}
+
+pub proof fn earlier_part(orders: [Placed], customer: [u8], cutoff: Int, today: Int) {
+  require cutoff <= today
+  claim placed_by(through(orders, cutoff), customer)
+    == through(placed_by(through(orders, today), customer), cutoff)
+}
+
+pub proof fn one_more(orders: [Placed], order: Placed, customer: [u8], day: Int) {
+  claim placed_by(through(orders + [order], day), customer)
+    == placed_by(through(orders, day), customer)
+      + if order.customer == customer and order.day <= day { [order] } else { [] }
+}
