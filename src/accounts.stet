@@ -40,6 +40,20 @@ spec fn days_with_orders(orders: [Placed], first: Int, last: Int) -> Int {
   days_with_orders(orders, first, last - 1) + if has_day(orders, last) { 1 } else { 0 }
 }
 
+pub spec data Account { customer: List<u8>, summary: Summary }
+
+// Each customer who has an order has one account, which sums up all of their orders.
+pub spec fn are_accounts_of(accounts: [Account], orders: [Placed]) -> Bool {
+  opaque
+  accounts.all_distinct(account => account.customer)
+    and (every account in accounts { account.summary.sums_up(placed_by(orders, account.customer)) })
+    and every order in orders { has_account(accounts, order.customer) }
+}
+
+pub spec fn has_account(accounts: [Account], customer: [u8]) -> Bool {
+  any account in accounts { account.customer == customer }
+}
+
 pub spec fn Summary.of(order: Placed) -> Summary {
   Summary { purchases: 1, first: order.day, latest: order.day, cents: order.cents }
 }
@@ -119,4 +133,48 @@ pub proof fn one_more(orders: [Placed], order: Placed, customer: [u8], day: Int)
   claim placed_by(through(orders + [order], day), customer)
     == placed_by(through(orders, day), customer)
       + if order.customer == customer and order.day <= day { [order] } else { [] }
+}
+
+// Two lists that share out the customers make a whole one.
+pub proof fn two_kinds(a: [Account], b: [Account], orders: [Placed]) {
+  require a.all_distinct(account => account.customer), b.all_distinct(account => account.customer)
+  require every account in a { not has_account(b, account.customer) }
+  require every account in a { account.summary.sums_up(placed_by(orders, account.customer)) }
+  require every account in b { account.summary.sums_up(placed_by(orders, account.customer)) }
+  require every order in orders {
+    has_account(a, order.customer) or has_account(b, order.customer)
+  }
+
+  claim are_accounts_of(a + b, orders)
+
+  unfold are_accounts_of(a + b, orders)
+}
+
+pub proof fn two_shops(a: [Account], a_orders: [Placed], b: [Account], b_orders: [Placed]) {
+  require are_accounts_of(a, a_orders), are_accounts_of(b, b_orders)
+  require every one in a_orders {
+    every other in b_orders { one.customer != other.customer }
+  }
+
+  claim are_accounts_of(a + b, a_orders + b_orders)
+
+  unfold are_accounts_of(a, a_orders)
+  unfold are_accounts_of(b, b_orders)
+  prove every account in a { placed_by(b_orders, account.customer).is_empty() } by {
+    prove any order in a_orders { order.customer == account.customer }
+  }
+
+  prove every account in b { placed_by(a_orders, account.customer).is_empty() } by {
+    prove any order in b_orders { order.customer == account.customer }
+  }
+
+  prove every account in a {
+    placed_by(a_orders + b_orders, account.customer) == placed_by(a_orders, account.customer)
+  }
+
+  prove every account in b {
+    placed_by(a_orders + b_orders, account.customer) == placed_by(b_orders, account.customer)
+  }
+
+  two_kinds(a, b, a_orders + b_orders)
 }

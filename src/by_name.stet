@@ -19,9 +19,7 @@ pub fn Runs.of(ledger: Ledger, run_size: Size) -> Runs {
   var count = 1
   while count * run_size < ledger.customers() { count *= 2 }
   var by_shard = parallel.map(ledger.shards, shard => {
-    var places = List<Place>()
-    places.reserve_exact(shard.books.customers)
-    shard.each(place => places.push(place))
+    places = shard.customers()
     Dealt { places, starts: [0, places.size] }
   })
 

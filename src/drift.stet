@@ -7,7 +7,6 @@ import ./contacts { Contacts }
 import ./forecast { Forecast }
 import ./ledger { Customer, History, Ledger }
 import ./model { Model }
-import ./names { Place }
 import ./reminders { Candidate, Policy }
 import ./rhythm { Days }
 
@@ -98,10 +97,9 @@ fn rank(edit prospects: [Prospect], ledger: Ledger) {
 
 fn prospects_in(ledger: Ledger, number: u8, model: Model, campaign: Campaign) -> List<Prospect> {
   shard = ledger.shards[number]
-  var found = List<Prospect>(), places = List<Place>()
+  var found = List<Prospect>()
   found.reserve_exact(shard.books.customers)
-  places.reserve_exact(shard.books.customers)
-  shard.each(place => places.push(place))
+  places = shard.customers()
   for batch in places.chunks(forecast.batch_size) {
     histories = batch.map(place => shard.history(place))
     for i, expected in forecast.of_batch(

@@ -89,7 +89,7 @@ fn compare(model: Model, shard: Shard, dates: Dates) -> (Comparison, List<Cohort
   var found = Comparison {}, cohorts = List<Cohort>()
   var histories = List<History>(), later = List<Sales>()
   cohorts.reserve_exact(shard.books.customers - shard.books.newcomers)
-  shard.each_at_cutoff((history, sales) => {
+  for (history, sales) in shard.at_cutoff() {
     histories.push(history)
     later.push(sales)
     if histories.size == forecast.batch_size {
@@ -97,7 +97,7 @@ fn compare(model: Model, shard: Shard, dates: Dates) -> (Comparison, List<Cohort
       histories.clear()
       later.clear()
     }
-  })
+  }
 
   found.add(compare_batch(model, histories, later, dates, edit cohorts))
   (found, cohorts)

@@ -1,7 +1,7 @@
 // Each customer's history, which is kept up as their orders come in. The orders aren't stored.
 import time { DayNumber }
-import ./accounts { Placed, Summary, placed_by, through }
-import ./names { Hasher, Place, Row, Table }
+import ./accounts { Account, Placed, Summary, are_accounts_of, placed_by, through }
+import ./names { Hasher, Place, Places, Row, Table, shard_count }
 
 part proofs/ledger
 
@@ -193,8 +193,8 @@ inline fn Shard.set_aside(edit self, order: Order, place: Place) {
   })
 }
 
-// Call it after the last `add`.
-pub fn Shard.close(edit self) {
+fn Shard.close(edit self) {
+  claim @names.has_same_names(old @names) and @books.dates == old @books.dates
   claim @pending.is_empty() and is_permutation(@orders(), (old self).orders())
 
   spec names = @names
@@ -204,7 +204,9 @@ pub fn Shard.close(edit self) {
   pending.sort_by_int(order => order.day)
   proof permutation_map(pending, old @pending, order => order.placed())
   for i, order in pending {
-    invariant @pending.is_empty() and identical(@names.known, names.known)
+    invariant @pending.is_empty()
+      and @names.has_same_names(names)
+      and @books.dates == old @books.dates
     invariant @entered == old @entered + pending[..i].map(done => done.placed())
 
     @enter(Order { day: order.day, cents: order.cents }, order.place) catch _ {
@@ -220,6 +222,7 @@ pub fn Shard.close(edit self) {
 inline fn Shard.enter(edit self, order: Order, place: Place) {
   proved require @names.known.has(place)
   claim @names.has_same_names(old @names) and identical(@pending, old @pending)
+  claim @books.dates == old @books.dates
   claim if succeeds {
     @entered == old @entered + [placed_at(old @names, place, order)]
   }
@@ -321,27 +324,69 @@ inline fn Books.unpack(self, place: Place, packed: Packed) -> History {
 }
 
 // The history as it stood at the end of today, of a customer who had one.
-pub inline fn Shard.history(self, place: Place) -> History { @books.unpack(place, @packed(place)) }
+pub inline fn Shard.history(self, place: Place) -> History {
+  claim result.summary() == summary_at(@names, @books, place)
 
-// Visits each customer who has a history.
-pub inline fn Shard.each(self, visit: fn(Place)) {
-  for place in @names.places() {
-    if @packed(place).purchases() > 0 { visit(place) }
-  }
+  @books.unpack(place, @packed(place))
 }
 
-// Visits each history as it stood at the cutoff, with what the customer bought in the held-back
-// days.
-pub inline fn Shard.each_at_cutoff(self, visit: fn(History, Sales)) {
-  @each(place => {
-    history = @history(place)
-    if history.latest <= @books.dates.cutoff { visit(history, Sales {}) }
-  })
+// Returns the place of each customer who has a history.
+pub fn Shard.customers(self) -> List<Place> {
+  var found = List<Place>()
+  found.reserve_exact(@books.customers)
+  for place in @names.places() {
+    if @packed(place).purchases() > 0 { found.push(place) }
+  }
 
-  for i, then in @books.snapshots {
-    if @books.snapshots.get(i + 16) is some(soon) { @names.prefetch(soon.place) }
-    now = @history(then.place)
-    visit(
+  found
+}
+
+// Goes through the histories as they stood at the cutoff, each with what the customer bought in the
+// held-back days.
+pub inline fn Shard.at_cutoff(self) -> AtCutoff {
+  require not @books.are_snapshots_dropped
+  claim result.remaining() == @accounts().map(account => account.summary)
+
+  AtCutoff { shard: self, places: @names.places(), next_snapshot: 0 }
+}
+
+// First come those who haven't bought since the cutoff, and then the snapshots.
+pub type AtCutoff { shard: read Shard, places: Places<history_bytes>, next_snapshot: Size }
+  claim @next_snapshot <= @shard.books.snapshots.size
+
+pub spec fn AtCutoff.remaining(self) -> [Summary] {
+  quiet_summaries(@shard, @places.remaining())
+    + snapshot_summaries(@shard, @shard.books.snapshots[@next_snapshot..])
+}
+
+pub AtCutoff is Iterator {
+  inline fn next(edit self) -> (History, Sales)? {
+    claim (old self).remaining()
+      == if result is some((history, _)) { [history.summary()] + @remaining() } else { [] }
+    claim if result is none { @remaining().is_empty() }
+
+    shard = @shard
+    loop {
+      invariant quiet_summaries(shard, @places.remaining())
+        == quiet_summaries(shard, (old @places).remaining())
+
+      spec left = @places.remaining()
+      place = @places.next() else break
+      proof first_place(shard, left)
+      packed = shard.packed(place)
+      if packed.purchases() > 0 and packed.latest() <= shard.books.dates.cutoff {
+        return (shard.history(place), Sales {})
+      }
+    }
+
+    then = try shard.books.snapshots.get(@next_snapshot)
+    if shard.books.snapshots.get(@next_snapshot + 16) is some(soon) {
+      shard.names.prefetch(soon.place)
+    }
+
+    @next_snapshot += 1
+    now = shard.history(then.place)
+    (
       History {
         purchases: then.purchases,
         first: now.first,
@@ -353,7 +398,55 @@ pub inline fn Shard.each_at_cutoff(self, visit: fn(History, Sales)) {
   }
 }
 
-pub data Ledger { shards: List<Shard>, dates: Dates }
+pub type Ledger { pub readonly shards: List<Shard>, pub readonly dates: Dates }
+  claim @shards.size == shard_count
+  claim every i, shard in @shards {
+    shard.is_part(i, @shards[0].names.hasher, @dates) and shard.pending.is_empty()
+  }
+
+// The shards of one ledger share a hasher, so no customer is in two of them.
+fn Shard.is_part(self, number: Int, hasher: Hasher, dates: Dates) -> Bool {
+  @names.shard == number and @names.hasher == hasher and @books.dates == dates
+}
+
+// Call it after the last `add`.
+pub fn Ledger.of(take shards: List<Shard>, dates: Dates) -> Ledger {
+  require shards.size == shard_count
+  require every i, shard in shards { shard.is_part(i, shards[0].names.hasher, dates) }
+  claim result.dates == dates
+  claim is_permutation(result.orders(), shards.flat_map(shard => shard.orders()))
+
+  spec open = shards
+  shards.parallel_each((_, edit shard) => shard.close())
+  proof permutation_flat_map(shards, open, shard => shard.orders())
+  Ledger { shards, dates }
+}
+
+// All the orders that were read.
+pub spec fn Ledger.orders(self) -> [Placed] { @shards.flat_map(shard => shard.orders()) }
+
+pub spec fn Ledger.has_snapshots(self) -> Bool {
+  every shard in @shards { shard.has_snapshots() }
+}
+
+pub spec fn Shard.has_snapshots(self) -> Bool { not @books.are_snapshots_dropped }
+
+// What `at_cutoff` goes through, with each customer's name.
+pub spec fn Shard.accounts(self) -> [Account] {
+  opaque
+  quiet_accounts(self, @names.order) + snapshot_accounts(self, @books.snapshots)
+}
+
+pub spec fn Ledger.accounts(self) -> [Account] { @shards.flat_map(shard => shard.accounts()) }
+
+// There's one for each customer who had ordered by the cutoff, and it has just those orders.
+pub proof fn accounts_stop_at_the_cutoff(ledger: Ledger) {
+  require ledger.has_snapshots()
+  claim are_accounts_of(ledger.accounts(), through(ledger.orders(), ledger.dates.cutoff))
+
+  first_shards_accounts(ledger, shard_count)
+  prove ledger.shards[..shard_count] == ledger.shards
+}
 
 pub fn Ledger.customers(self) -> Size { @shards.sum(shard => shard.books.customers) }
 
@@ -374,7 +467,7 @@ pub inline fn Ledger.prefetch(self, customers: [Customer], i: Int) {
   }
 }
 
-// Frees what only `each_at_cutoff` needs, which can't be called after this.
+// Frees what only `at_cutoff` needs, which can't be called after this.
 pub fn Ledger.drop_snapshots(edit self) {
   for edit shard in @shards { shard.drop_snapshots() }
 }

@@ -16,7 +16,7 @@ fn expect_plain_answers(orders: [plain.Order], cutoff: DayNumber, today: DayNumb
   var expected = Map<(History, Sales), Int>(), found = Map<(History, Sales), Int>()
   for customer, history in then { expected.increment((history, sales_of(later.get(customer)))) }
   for shard in ledger.shards {
-    shard.each_at_cutoff((history, sales) => found.increment((history, sales)))
+    for known in shard.at_cutoff() { found.increment(known) }
   }
 
   expect found == expected

@@ -38,11 +38,11 @@ data Known { patterns: Patterns, customers: Size, sales: Sales }
 
 fn known_in(shard: Shard, cutoff: DayNumber) -> Known {
   var patterns = Patterns.new(), customers: Size = 0, sales = Sales {}
-  shard.each_at_cutoff((history, _) => {
+  for (history, _) in shard.at_cutoff() {
     patterns.add(Pattern.of(history, cutoff))
     customers += 1
     sales.add(Sales { purchases: history.purchases, cents: history.cents })
-  })
+  }
 
   Known { patterns, customers, sales }
 }

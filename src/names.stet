@@ -76,6 +76,8 @@ pub spec fn Hasher.hash_of(self, name: [u8]) -> u32 {
   u32(@mixed(u64.wrap(name.size), name) >> 32)
 }
 
+pub spec fn Hasher.shard_for(self, name: [u8]) -> Int { shard_of(@hash_of(name)) }
+
 // Mixes in the block's first `size` bytes.
 inline fn Hasher.with_block(self, hash: u64, block: [u8], size: Size) -> u64 {
   require block.size == 64, size <= 64

@@ -58,8 +58,7 @@ fn read_by(method: Method, file: any Source, dates: Dates, piece_bytes: Size) ->
 
   var shards = List<Shard>()
   for one in take open { shards.push(take one.shard) }
-  shards.parallel_each((_, edit shard) => shard.close())
-  Ledger { shards, dates }
+  Ledger.of(shards, dates)
 }
 
 fn check_cells(customer: Str, date: Str, amount: Str) {

@@ -38,11 +38,11 @@ pub fn ledger_of(rows: [Order], cutoff: DayNumber, today: DayNumber) -> Ledger {
 pub fn histories_in(ledger: Ledger) -> Map<Text, History> {
   var found = Map<Text, History>()
   for shard in ledger.shards {
-    shard.each(place => {
+    for place in shard.customers() {
       name = shard.names.name(place).utf8_lossy()
       expect not found.has(name)
       found[name] = shard.history(place)
-    })
+    }
   }
 
   found

@@ -397,3 +397,198 @@ proof fn order_entered(
     unfold are_snapshots_kept(names, books, entered + [new])
   }
 }
+
+// The customer had bought by the cutoff, and hasn't since.
+spec fn is_quiet(shard: Shard, place: Place) -> Bool {
+  summary = summary_at(shard.names, shard.books, place)
+  summary.purchases > 0 and summary.latest <= shard.books.dates.cutoff
+}
+
+spec fn quiet_account(shard: Shard, place: Place) -> Account {
+  Account {
+    customer: shard.names.known.get(place) else [],
+    summary: summary_at(shard.names, shard.books, place),
+  }
+}
+
+spec fn snapshot_account(shard: Shard, then: Snapshot) -> Account {
+  Account {
+    customer: shard.names.known.get(then.place) else [],
+    summary: then.summary(summary_at(shard.names, shard.books, then.place).first),
+  }
+}
+
+spec fn quiet_accounts(shard: Shard, places: [Place]) -> [Account] {
+  places.filter(place => is_quiet(shard, place)).map(place => quiet_account(shard, place))
+}
+
+spec fn snapshot_accounts(shard: Shard, snapshots: [Snapshot]) -> [Account] {
+  snapshots.map(then => snapshot_account(shard, then))
+}
+
+spec fn quiet_summaries(shard: Shard, places: [Place]) -> [Summary] {
+  quiet_accounts(shard, places).map(account => account.summary)
+}
+
+spec fn snapshot_summaries(shard: Shard, snapshots: [Snapshot]) -> [Summary] {
+  snapshot_accounts(shard, snapshots).map(account => account.summary)
+}
+
+proof fn first_place(shard: Shard, places: [Place]) {
+  require places.size > 0
+
+  spec summary = summary_at(shard.names, shard.books, places[0])
+  claim summary == shard.books.summary(places[0], packed_at(shard.names, places[0]))
+  claim quiet_summaries(shard, places)
+    == (if is_quiet(shard, places[0]) { [summary] } else { [] })
+      + quiet_summaries(shard, places[1..])
+
+  prove places == [places[0]] + places[1..]
+}
+
+// What the shard's claims say of one customer at the cutoff.
+proof fn customer_at_cutoff(shard: Shard, place: Place) {
+  require shard.has_snapshots(), shard.names.known.has(place)
+
+  spec own = placed_by(through(shard.entered, shard.books.dates.cutoff), shard.names.known[place])
+  claim if is_quiet(shard, place) { summary_at(shard.names, shard.books, place).sums_up(own) }
+  claim own.is_empty() or is_quiet(shard, place) or has_snapshot(shard.books.snapshots, place)
+
+  (summary, name) = (summary_at(shard.names, shard.books, place), shard.names.known[place])
+  Dates { cutoff, today } = shard.books.dates
+  unfold are_histories_kept(shard.names, shard.books, shard.entered)
+  unfold are_snapshots_kept(shard.names, shard.books, shard.entered)
+  unfold is_history(summary, shard.entered, name, today)
+  accounts.earlier_part(shard.entered, name, cutoff, today)
+  if summary.purchases > 0 {
+    accounts.as_of_cutoff(summary, shard.entered, name, cutoff, today)
+  }
+}
+
+proof fn quiet_accounts_are_right(shard: Shard, places: [Place]) {
+  require shard.has_snapshots(), places.all_distinct(place => place)
+  require every place in places { shard.names.known.has(place) }
+  decreases places.size
+
+  spec found = quiet_accounts(shard, places)
+  claim found.all_distinct(account => account.customer)
+  claim every account in found {
+    any place in places {
+      is_quiet(shard, place) and account == quiet_account(shard, place)
+    }
+  }
+
+  claim every place in places {
+    if is_quiet(shard, place) { accounts.has_account(found, shard.names.known[place]) }
+  }
+
+  if places.last() is some(place) {
+    earlier = places[..places.size - 1]
+    quiet_accounts_are_right(shard, earlier)
+    prove places == earlier + [place]
+    if is_quiet(shard, place) {
+      prove found == quiet_accounts(shard, earlier) + [quiet_account(shard, place)]
+      distinct_push(
+        quiet_accounts(shard, earlier),
+        quiet_account(shard, place),
+        account => account.customer,
+      )
+    } else {
+      prove found == quiet_accounts(shard, earlier)
+    }
+  }
+}
+
+proof fn snapshot_accounts_are_right(shard: Shard) {
+  require shard.has_snapshots()
+
+  spec found = snapshot_accounts(shard, shard.books.snapshots)
+  spec orders = through(shard.entered, shard.books.dates.cutoff)
+  claim found.all_distinct(account => account.customer)
+  claim every account in found { account.summary.sums_up(placed_by(orders, account.customer)) }
+  claim every then in shard.books.snapshots {
+    shard.names.known.has(then.place) and not is_quiet(shard, then.place)
+  }
+
+  unfold are_snapshots_kept(shard.names, shard.books, shard.entered)
+  prove every then in shard.books.snapshots {
+    account = snapshot_account(shard, then)
+    not is_quiet(shard, then.place) and account.summary.sums_up(placed_by(orders, account.customer))
+  } by {
+    unfold is_snapshot(
+      then,
+      summary_at(shard.names, shard.books, then.place),
+      shard.entered,
+      shard.names.known[then.place],
+      shard.books.dates.cutoff,
+    )
+  }
+}
+
+proof fn shard_accounts(shard: Shard) {
+  require shard.has_snapshots(), shard.pending.is_empty()
+
+  spec orders = through(shard.orders(), shard.books.dates.cutoff)
+  claim are_accounts_of(shard.accounts(), orders)
+  claim every order in orders {
+    shard.names.hasher.shard_for(order.customer) == shard.names.shard
+  }
+
+  (quiet, returned) =
+    (quiet_accounts(shard, shard.names.order), snapshot_accounts(shard, shard.books.snapshots))
+  prove shard.orders() == shard.entered
+  prove every order in orders { is_known(shard.names.known, order.customer) } by {
+    unfold are_histories_kept(shard.names, shard.books, shard.entered)
+  }
+
+  quiet_accounts_are_right(shard, shard.names.order)
+  snapshot_accounts_are_right(shard)
+  prove every place, name in shard.names.known {
+    if is_quiet(shard, place) {
+      summary_at(shard.names, shard.books, place).sums_up(placed_by(orders, name))
+    }
+  } by {
+    customer_at_cutoff(shard, place)
+  }
+
+  prove every place, name in shard.names.known {
+    placed_by(orders, name).is_empty()
+      or accounts.has_account(quiet, name)
+      or accounts.has_account(returned, name)
+  } by {
+    customer_at_cutoff(shard, place)
+  }
+
+  prove every account in quiet { account.summary.sums_up(placed_by(orders, account.customer)) }
+  prove every account in quiet { not accounts.has_account(returned, account.customer) }
+  prove every order in orders { not placed_by(orders, order.customer).is_empty() }
+  accounts.two_kinds(quiet, returned, orders)
+  unfold shard.accounts()
+}
+
+proof fn first_shards_accounts(ledger: Ledger, count: Int) {
+  require ledger.has_snapshots(), 0 <= count <= shard_count
+  decreases count
+
+  spec orders =
+    through(ledger.shards[..count].flat_map(shard => shard.orders()), ledger.dates.cutoff)
+  claim are_accounts_of(ledger.shards[..count].flat_map(shard => shard.accounts()), orders)
+  claim every order in orders {
+    ledger.shards[0].names.hasher.shard_for(order.customer) < count
+  }
+
+  if count > 0 {
+    (earlier, newest) = (ledger.shards[..count - 1], ledger.shards[count - 1])
+    first_shards_accounts(ledger, count - 1)
+    shard_accounts(newest)
+    prove ledger.shards[..count] == earlier + [newest]
+    earlier_orders = through(earlier.flat_map(shard => shard.orders()), ledger.dates.cutoff)
+    prove orders == earlier_orders + through(newest.orders(), ledger.dates.cutoff)
+    accounts.two_shops(
+      earlier.flat_map(shard => shard.accounts()),
+      earlier_orders,
+      newest.accounts(),
+      through(newest.orders(), ledger.dates.cutoff),
+    )
+  }
+}

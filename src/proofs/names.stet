@@ -62,7 +62,7 @@ spec fn are_distinct(known: Names) -> Bool {
 }
 
 spec fn belong_to(known: Names, hasher: Hasher, shard: Int) -> Bool {
-  every _, name in known { shard_of(hasher.hash_of(name)) == shard }
+  every _, name in known { hasher.shard_for(name) == shard }
 }
 
 spec fn is_index_of(spots: SpecMap<Place, Spot>, known: Names, hasher: Hasher) -> Bool {
