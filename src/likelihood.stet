@@ -9,39 +9,22 @@
 // does the other two.
 import math
 import parallel
-import sorted/numbers
 import ./minimize { Reading }
-import ./rhythm { Pattern, Rhythm, lanes, zeros }
+import ./patterns { Sorted, day_bits }
+import ./rhythm { Rhythm, lanes, zeros }
 
 const rows_per_job = 512
-
-// Patterns, grouped by their repeats. The rest of each is one number, with the span on top.
-pub type Patterns { by_repeats: List<List<u64>> = [] }
-
-const day_bits = 22
-
-pub fn Patterns.new() -> Patterns { Patterns {} }
-
-pub inline fn Patterns.add(edit self, pattern: Pattern) {
-  if pattern.repeats >= @by_repeats.size { @by_repeats.grow_to(pattern.repeats + 1, []) }
-  @by_repeats[pattern.repeats].push(u64((pattern.span << day_bits) | pattern.silence))
-}
 
 // Each distinct pattern takes one lane, whose weight is the number of customers who share it.
 type Counts = [u32; lanes]
 data WeightedRow { repeats: Counts, span: Counts, silence: Counts, weights: Counts }
 
-// The patterns are sorted, so that not even rounding depends on the order in which they came.
 pub type Sample { rows: List<WeightedRow>, customers_by_repeats: List<Size> }
 
-pub fn Sample.of(take parts: List<Patterns>) -> Sample {
+pub fn Sample.of(take patterns: Sorted) -> Sample {
   var groups = List<Group>()
-  for part in take parts {
-    groups.grow_to(part.by_repeats.size, Group {})
-    for repeats, timings in take part.by_repeats { groups[repeats].parts.push(timings) }
-  }
-
-  customers_by_repeats = groups.map(group => group.customers())
+  for timings in take patterns.into_groups() { groups.push(Group { timings }) }
+  customers_by_repeats: List<Size> = groups.map(group => group.timings.size)
   groups.parallel_each((_, edit group) => group.count())
 
   nobody: Counts = [0; lanes]
@@ -60,15 +43,13 @@ pub fn Sample.of(take parts: List<Patterns>) -> Sample {
   Sample { rows, customers_by_repeats }
 }
 
-// The customers with one count of repeats. `count` moves them from `parts` to `distinct`.
-data Group { parts: List<List<u64>> = [], distinct: List<Timing> = [] }
+// The customers with one count of repeats. `count` moves them from `timings` to `distinct`.
+data Group { timings: List<u64>, distinct: List<Timing> = [] }
 data Timing { span: u32, silence: u32, customers: u32 }
 
-fn Group.customers(self) -> Size { @parts.sum(part => part.size) }
-
 fn Group.count(edit self) {
-  var timings = @parts.take().flatten(), start = 0
-  numbers.sort_u64s(edit timings)
+  timings = @timings.take()
+  var start = 0
   for i, timing in timings {
     if timings.get(i + 1) == timing { continue }
     @distinct.push(Timing {

@@ -1,3 +1,4 @@
+import ./rhythm { Pattern }
 import ./samples { Exponent, is_close, pattern_of, rhythm_of, sample_of }
 
 // The likelihood as the paper writes it, with gamma and beta functions.

@@ -2,7 +2,8 @@
 import parallel
 import time { DayNumber }
 import ./ledger { Ledger, Sales, Shard }
-import ./likelihood { Patterns, Sample }
+import ./likelihood { Sample }
+import ./patterns { Patterns, Sorted }
 import ./minimize { Reading, Vector, map_axes }
 import ./rhythm { Pattern, Rhythm, max_parameter }
 
@@ -23,7 +24,7 @@ pub fn fit(ledger: Ledger) -> Model {
 
   if sales.purchases == customers { fail Unfit.no_repeats }
 
-  sample = Sample.of(parts)
+  sample = Sample.of(Sorted.of(parts))
   best = minimize.minimum(guess(), at => misfit(sample, customers, at)) else fail Unfit.unsettled
   Model {
     rhythm: rhythm_at(best),

@@ -4,7 +4,8 @@ import time { Date, DayNumber }
 import ./contacts { Contacts }
 import ./input { SignedMoney }
 import ./ledger { Dates, History, Ledger }
-import ./likelihood { Patterns, Sample }
+import ./likelihood { Sample }
+import ./patterns { Patterns, Sorted }
 import ./orders
 import ./pieces { Source }
 import ./plain { Order }
@@ -64,7 +65,7 @@ pub fn pattern_of(repeats: u8, gap: u8, silence: u8) -> Pattern {
 pub fn sample_of(patterns: [Pattern]) -> Sample {
   var parts = List.filled(3, Patterns.new())
   for i, pattern in patterns { parts[i % 3].add(pattern) }
-  Sample.of(parts)
+  Sample.of(Sorted.of(parts))
 }
 
 pub fn is_close(found: F64, expected: F64, tolerance: F64) -> Bool {
