@@ -178,3 +178,68 @@ pub proof fn two_shops(a: [Account], a_orders: [Placed], b: [Account], b_orders:
 
   two_kinds(a, b, a_orders + b_orders)
 }
+
+proof fn same_orders_same_summary(a: Summary, a_orders: [Placed], b: Summary, b_orders: [Placed]) {
+  require a.sums_up(a_orders), b.sums_up(b_orders), is_permutation(a_orders, b_orders)
+  claim a == b
+
+  unfold a.sums_up(a_orders)
+  unfold b.sums_up(b_orders)
+  permutation_has_same_items(a_orders, b_orders)
+  prove a.first == b.first and a.latest == b.latest
+  same_days(a_orders, b_orders, a.first, a.latest)
+  permutation_sum(a_orders, b_orders, order => order.cents)
+}
+
+proof fn account_is_in_both(
+  a: [Account],
+  a_orders: [Placed],
+  b: [Account],
+  b_orders: [Placed],
+  account: Account,
+) {
+  require are_accounts_of(a, a_orders),
+    are_accounts_of(b, b_orders),
+    is_permutation(a_orders, b_orders)
+  require a.has(account)
+  claim b.has(account)
+
+  unfold are_accounts_of(a, a_orders)
+  unfold are_accounts_of(b, b_orders)
+  (a_own, b_own) = (placed_by(a_orders, account.customer), placed_by(b_orders, account.customer))
+  permutation_filter(a_orders, b_orders, order => order.customer == account.customer)
+  prove account.summary.sums_up(a_own) and b_own.size > 0
+  prove any order in b_orders { order.customer == account.customer }
+  if b.first_where(other => other.customer == account.customer) is some(other) {
+    same_orders_same_summary(account.summary, a_own, other.summary, b_own)
+  }
+}
+
+proof fn is_there_once(accounts: [Account], account: Account) {
+  require accounts.all_distinct(one => one.customer)
+  decreases accounts.size
+  claim accounts.count_of(account) == if accounts.has(account) { 1 } else { 0 }
+
+  if accounts.size > 0 { is_there_once(accounts[..accounts.size - 1], account) }
+}
+
+pub proof fn same_orders_same_accounts(
+  a: [Account],
+  a_orders: [Placed],
+  b: [Account],
+  b_orders: [Placed],
+) {
+  require are_accounts_of(a, a_orders),
+    are_accounts_of(b, b_orders),
+    is_permutation(a_orders, b_orders)
+  claim is_permutation(a, b)
+
+  unfold are_accounts_of(a, a_orders)
+  unfold are_accounts_of(b, b_orders)
+  prove every account in a + b { a.count_of(account) == b.count_of(account) } by {
+    is_there_once(a, account)
+    is_there_once(b, account)
+    if a.has(account) { account_is_in_both(a, a_orders, b, b_orders, account) }
+    if b.has(account) { account_is_in_both(b, b_orders, a, a_orders, account) }
+  }
+}

@@ -1,11 +1,14 @@
 // Fits the model to the orders up to a cutoff.
 import parallel
 import time { DayNumber }
+import ./accounts { Account, Summary, through }
 import ./ledger { Ledger, Sales, Shard }
 import ./likelihood { Sample }
 import ./patterns { Patterns, Sorted }
 import ./minimize { Reading, Vector, map_axes }
-import ./rhythm { Pattern, Rhythm, max_parameter }
+import ./rhythm { Days, Pattern, Rhythm, max_days, max_parameter }
+
+part proofs/model
 
 pub data Model { rhythm: Rhythm, mean_purchase: F64, customers: Size, log_likelihood: F64 }
 
@@ -14,17 +17,87 @@ pub table Unfit | message: Str {
   unsettled     | "the fit didn't settle"
 }
 
-pub fn fit(ledger: Ledger) -> Model {
-  var parts = List<Patterns>(), customers = 0, sales = Sales {}
-  for part in take parallel.map(ledger.shards, shard => known_in(shard, ledger.dates.cutoff)) {
+pub fn fit(ledger: Ledger) -> Model { fit_to(gather(ledger)) }
+
+// Two ledgers with the same orders through the cutoff get the same fit, to the last bit. It doesn't
+// matter what else is in them, in what order the rows came, or how the names were hashed.
+// - That a ledger is given each row of its file is only tested.
+pub proof fn later_orders_never_influence_the_fit(one: Ledger, other: Ledger) {
+  spec cutoff = one.dates.cutoff
+
+  require other.dates.cutoff == cutoff, one.has_snapshots(), other.has_snapshots()
+  require is_permutation(through(one.orders(), cutoff), through(other.orders(), cutoff))
+
+  claim if fit(one) returns model and fit(other) returns other_model {
+    identical(model, other_model)
+  }
+
+  claim if fit(one) fails reason and gather(other) returns _ { fit(other) fails reason }
+
+  ledger.accounts_stop_at_the_cutoff(one)
+  ledger.accounts_stop_at_the_cutoff(other)
+  accounts.same_orders_same_accounts(
+    one.accounts(),
+    through(one.orders(), cutoff),
+    other.accounts(),
+    through(other.orders(), cutoff),
+  )
+  same_evidence(gather(one), one.accounts(), gather(other), other.accounts(), cutoff)
+}
+
+// All that the fit is given.
+data Evidence { patterns: Sorted, customers: Size, sales: Sales }
+
+fn gather(ledger: Ledger) -> Evidence {
+  claim result.is_from(summaries(ledger.accounts()), ledger.dates.cutoff)
+
+  cutoff = ledger.dates.cutoff
+  found = parallel.filled_by(ledger.shards.size, i => known_in(ledger.shards[i], cutoff))
+  spec all = found
+  prove every i, part in all { part.is_from(summaries(ledger.shards[i].accounts()), cutoff) }
+  var parts = List<Patterns>(), customers: Size = 0, sales = Sales {}
+  for i, part in take found {
+    spec done = first_summaries(ledger, i)
+
+    invariant parts.flat_map(one => one.added) == patterns_of(done, cutoff)
+    invariant are_totals(customers, sales, done)
+
+    proof next_summaries(ledger, i)
     customers += part.customers
     sales.add(part.sales)
     parts.push(take part.patterns)
   }
 
+  prove ledger.shards[..ledger.shards.size] == ledger.shards
+  Evidence { patterns: Sorted.of(parts), customers, sales }
+}
+
+// The same, of one shard's customers.
+data Known { patterns: Patterns, customers: Size, sales: Sales }
+
+fn known_in(shard: Shard, cutoff: DayNumber) -> Known {
+  claim result.is_from(summaries(shard.accounts()), cutoff)
+
+  var patterns = Patterns.new(), customers: Size = 0, sales = Sales {}
+  spec var done: List<Summary> = []
+  for (history, _) in shard.at_cutoff() {
+    invariant done + _rest.remaining() == summaries(shard.accounts())
+    invariant patterns.added == patterns_of(done, cutoff) and are_totals(customers, sales, done)
+
+    patterns.add(Pattern.of(history, cutoff))
+    customers += 1
+    sales.add(Sales { purchases: history.purchases, cents: history.cents })
+    spec done = done + [history.summary()]
+  }
+
+  Known { patterns, customers, sales }
+}
+
+fn fit_to(take evidence: Evidence) -> Model {
+  Evidence { patterns, customers, sales } = take evidence
   if sales.purchases == customers { fail Unfit.no_repeats }
 
-  sample = Sample.of(Sorted.of(parts))
+  sample = Sample.of(patterns)
   best = minimize.minimum(guess(), at => misfit(sample, customers, at)) else fail Unfit.unsettled
   Model {
     rhythm: rhythm_at(best),
@@ -32,20 +105,6 @@ pub fn fit(ledger: Ledger) -> Model {
     customers,
     log_likelihood: sample.log_likelihood(rhythm_at(best)).value,
   }
-}
-
-// All that the fit is given about one shard's customers.
-data Known { patterns: Patterns, customers: Size, sales: Sales }
-
-fn known_in(shard: Shard, cutoff: DayNumber) -> Known {
-  var patterns = Patterns.new(), customers: Size = 0, sales = Sales {}
-  for (history, _) in shard.at_cutoff() {
-    patterns.add(Pattern.of(history, cutoff))
-    customers += 1
-    sales.add(Sales { purchases: history.purchases, cents: history.cents })
-  }
-
-  Known { patterns, customers, sales }
 }
 
 // The search starts at a purchase a month, and one chance in four of dropping out.

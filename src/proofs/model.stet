@@ -1,0 +1,80 @@
+// Why the same accounts, in any order, give the fit the same evidence.
+part of model
+
+spec fn summaries(known: [Account]) -> [Summary] { known.map(account => account.summary) }
+
+spec fn patterns_of(known: [Summary], cutoff: Int) -> [Pattern] {
+  known.map(summary => pattern_of(summary, cutoff))
+}
+
+spec fn pattern_of(summary: Summary, cutoff: Int) -> Pattern {
+  Pattern {
+    repeats: days(summary.purchases - 1),
+    span: days(summary.latest - summary.first),
+    silence: days(cutoff - summary.latest),
+  }
+}
+
+// The code stops at a number that's out of range, so it doesn't matter what this gives for one.
+spec fn days(count: Int) -> Days {
+  if 0 <= count <= max_days { count } else { 0 }
+}
+
+spec fn are_totals(customers: Int, sales: Sales, known: [Summary]) -> Bool {
+  customers == known.size
+    and sales.purchases == known.sum(summary => summary.purchases)
+    and sales.cents == known.sum(summary => summary.cents)
+}
+
+spec fn Evidence.is_from(self, known: [Summary], cutoff: Int) -> Bool {
+  @patterns.has_just(patterns_of(known, cutoff)) and are_totals(@customers, @sales, known)
+}
+
+proof fn same_evidence(
+  a: Evidence,
+  a_known: [Account],
+  b: Evidence,
+  b_known: [Account],
+  cutoff: Int,
+) {
+  require a.is_from(summaries(a_known), cutoff), b.is_from(summaries(b_known), cutoff)
+  require is_permutation(a_known, b_known)
+  claim identical(a, b)
+
+  (one, other) = (summaries(a_known), summaries(b_known))
+  permutation_map(a_known, b_known, account => account.summary)
+  permutation_map(one, other, summary => pattern_of(summary, cutoff))
+  permutation_size(one, other)
+  permutation_sum(one, other, summary => summary.purchases)
+  permutation_sum(one, other, summary => summary.cents)
+  patterns.order_is_ignored(
+    a.patterns,
+    patterns_of(one, cutoff),
+    b.patterns,
+    patterns_of(other, cutoff),
+  )
+}
+
+spec fn Known.is_from(self, known: [Summary], cutoff: Int) -> Bool {
+  @patterns.added == patterns_of(known, cutoff) and are_totals(@customers, @sales, known)
+}
+
+// Those of the first `count` shards.
+spec fn first_summaries(ledger: Ledger, count: Int) -> [Summary] {
+  opaque
+
+  claim if count <= 0 { result.is_empty() }
+  claim if count == ledger.shards.size { result == summaries(ledger.accounts()) }
+
+  summaries(ledger.shards[..count.clamp(0, ledger.shards.size)].flat_map(shard => shard.accounts()))
+}
+
+proof fn next_summaries(ledger: Ledger, i: Int) {
+  require 0 <= i < ledger.shards.size
+  claim first_summaries(ledger, i + 1)
+    == first_summaries(ledger, i) + summaries(ledger.shards[i].accounts())
+
+  unfold first_summaries(ledger, i + 1)
+  unfold first_summaries(ledger, i)
+  prove ledger.shards[..i + 1] == ledger.shards[..i] + [ledger.shards[i]]
+}
