@@ -6,7 +6,7 @@ import ./cells { Layout, Span }
 import ./input { Problem }
 import ./ledger { Customer, Ledger, Shard }
 import ./names { Hasher, Place, Row, Table, shard_count }
-import ./people { People }
+import ./people { Entry, People }
 import ./pieces { Source }
 
 // What one row says of a person, or what all of their rows say together.
@@ -45,22 +45,22 @@ fn Standing.unpack(packed: u32) -> Standing {
 pub type Contacts { hasher: Hasher, tables: List<Table<standing_bytes>> }
 
 port Tables {
-  add(shard: Int, keys: [u8], rows: [Row<Standing>])
+  add(shard: Int, keys: [u8], rows: [Row<Entry<Standing>>])
 }
 
 locked type LockedTable { table: Table<standing_bytes> }
 
 LockedTable is Tables {
-  fn add(edit self, _shard: Int, keys: [u8], rows: [Row<Standing>]) {
+  fn add(edit self, _shard: Int, keys: [u8], rows: [Row<Entry<Standing>>]) {
     merge_all(edit @table, keys, rows)
   }
 }
 
-simd fn merge_all(edit table: Table<standing_bytes>, keys: [u8], rows: [Row<Standing>]) {
+simd fn merge_all(edit table: Table<standing_bytes>, keys: [u8], rows: [Row<Entry<Standing>>]) {
   var guesses = table.start_loads(keys, rows)
   for i, row in rows {
     place = table.place_of(keys, rows, i, edit guesses)
-    packed = standing_at(table, place).merged(row.value).packed()
+    packed = standing_at(table, place).merged(row.value.value).packed()
     table.edit_value(place, (edit bytes) => bytes.store_le32(0, packed))
   }
 }
@@ -79,7 +79,7 @@ pub fn read_contacts(file: any Source) -> Contacts {
       pieces.default_piece_bytes / 8,
       People<Standing>.new(),
       (edit people, edit text, rows, layout) => parse(edit people, edit text, rows, layout, hasher),
-      (edit people, _, shard) => Tables.add(shard, people.keys, people.rows.of(shard)),
+      (edit people, _, shard) => Tables.add(shard, people.keys, people.of(shard)),
       (customer, opted_out, date) => {
         _ = (input.customer(customer), standing_in(opted_out, date))
       },
@@ -143,11 +143,11 @@ pub simd fn Contacts.identify(
 
     people.flush()
     for shard, edit table in @tables {
-      rows = people.rows.of(shard)
+      rows = people.of(shard)
       var guesses = table.start_loads(people.keys, rows)
       for i, row in rows {
         place = table.place_of(people.keys, rows, i, edit guesses)
-        found[row.value] = (Int(place) * shard_count + shard, standing_at(table, place))
+        found[row.value.value] = (Int(place) * shard_count + shard, standing_at(table, place))
       }
     }
   }
@@ -185,7 +185,7 @@ simd fn Contacts.matches_in(self, shard: Shard) -> List<List<Place>> {
 simd fn Contacts.find_matches(self, edit people: People<()>, edit matches: [List<Place>]) {
   people.flush()
   for shard, table in @tables {
-    table.find_all(people.keys, people.rows.of(shard), (_, place) => matches[shard].push(place))
+    table.find_all(people.keys, people.of(shard), (_, place) => matches[shard].push(place))
   }
 
   people.clear()

@@ -25,20 +25,51 @@ pub spec fn Row.name_in<T>(self, text: [u8]) -> [u8] {
 pub fn shard_of(hash: u32) -> Size { (Int(hash) * shard_count) >> 32 }
 
 // Rows that have been dealt out by shard.
-pub type Batches<T> { by_shard: List<List<Row<T>>> }
+pub type Batches<T> {
+  by_shard: List<List<Row<T>>>,
+  pub readonly dealt: ProofOnly<List<Row<T>>> = proof_only([]),
+}
+  claim @by_shard.size == shard_count
+  claim every shard, rows in @by_shard { rows == rows_for(shard, @dealt) }
 
-pub fn Batches.new<T: Plain>() -> Batches<T> { Batches { by_shard: List.filled(shard_count, []) } }
+pub spec fn rows_for<T>(shard: Int, rows: [Row<T>]) -> [Row<T>] {
+  rows.filter(row => shard_of(row.hash) == shard)
+}
+
+pub fn Batches.new<T: Plain>() -> Batches<T> {
+  claim result.dealt.is_empty()
+
+  Batches { by_shard: List.filled(shard_count, []) }
+}
 
 pub fn Batches.clear<T>(edit self) {
+  claim @dealt.is_empty()
+
   for edit rows in @by_shard { rows.clear() }
+  @dealt = proof_only([])
 }
 
 // Dealing each row as it's made would hold up the next one's work until its hash was known.
 pub simd fn Batches.deal<T: Plain>(edit self, rows: [Row<T>]) {
-  for row in rows { @by_shard[shard_of(row.hash)].push(row) }
+  claim @dealt == old @dealt + rows
+
+  for i, row in rows {
+    invariant @by_shard.size == shard_count
+    invariant every shard, own in @by_shard {
+      own == rows_for(shard, @dealt) + rows_for(shard, rows[..i])
+    }
+
+    @by_shard[shard_of(row.hash)].push(row)
+  }
+
+  @dealt = proof_only(@dealt + rows)
 }
 
-pub fn Batches.of<T>(self, shard: Size) -> [Row<T>] { @by_shard[shard] }
+pub fn Batches.of<T>(self, shard: Size) -> [Row<T>] {
+  claim result == rows_for(shard, @dealt)
+
+  @by_shard[shard]
+}
 
 pub type Hasher { keys: [u64; 8] }
 

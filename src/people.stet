@@ -2,19 +2,47 @@
 // So spellings that differ only in case or in spaces at the ends are taken for one person.
 import masks
 import unicode
-import ./names { Batches, Hasher, Row, margin }
+import ./names { Batches, Hasher, Row, margin, rows_for }
 
-// A batch of people to look up, each by the key that all of their spellings share.
+// The key that all of a person's spellings share, given one that has been trimmed.
+// - That the first case agrees with the unicode library is only tested.
+pub spec fn person(name: [u8]) -> [u8] {
+  opaque
+  if name.size <= 64 and (every byte in name { byte < 128 }) {
+    name.map(byte => byte.lower_ascii())
+  } else if name.size <= Size.max_items() and unicode_key(name) is some(key) {
+    key.bytes
+  } else {
+    []
+  }
+}
+
+fn unicode_key(name: [u8]) -> Text? { unicode.name_key(try name.utf8()) }
+
+pub data Entry<T> { spelling: ProofOnly<List<u8>>, value: T }
+
+// A batch of people to look up, each by their key.
 pub type People<T> {
   pub readonly keys: List<u8> = [],
-  pub readonly rows: Batches<T>,
-  undealt: List<Row<T>> = [],
+  pub readonly rows: Batches<Entry<T>>,
+  undealt: List<Row<Entry<T>>> = [],
   end: Size = margin,  // Of the last key.
 }
+  claim have_keys(@rows.dealt + @undealt, @keys, @end)
+
+spec fn have_keys<T>(rows: [Row<Entry<T>>], keys: [u8], end: Int) -> Bool {
+  every row in rows {
+    row.start + row.size <= min(end, keys.size) and row.name_in(keys) == person(row.value.spelling)
+  }
+}
+
+pub spec fn People.entries<T>(self) -> [Entry<T>] { (@rows.dealt + @undealt).map(row => row.value) }
 
 pub fn People.new<T: Plain>() -> People<T> { People { rows: Batches.new() } }
 
 pub fn People.clear<T>(edit self) {
+  claim @entries().is_empty()
+
   @rows.clear()
   @undealt.clear()
   @end = margin
@@ -22,8 +50,18 @@ pub fn People.clear<T>(edit self) {
 
 // Call it after the last `add`.
 pub fn People.flush<T: Plain>(edit self) {
+  claim @rows.dealt.map(row => row.value) == (old self).entries()
+
   @rows.deal(@undealt)
   @undealt.clear()
+}
+
+// Returns the rows that were dealt to the shard.
+pub fn People.of<T>(self, shard: Size) -> [Row<Entry<T>>] {
+  claim result == rows_for(shard, @rows.dealt)
+  claim every row in result { row.name_in(@keys) == person(row.value.spelling) }
+
+  @rows.of(shard)
 }
 
 // The name is `text[start..start + size]`, which has been trimmed, and has a margin after it.
@@ -35,29 +73,63 @@ pub inline fn People.add<T: Plain>(
   hasher: Hasher,
   value: T,
 ) {
-  if @end + 64 + margin > @keys.size { @keys.grow_to(@end + 4096, 0) }
-  block = text[start..start + 64]
-  var key_size = size
-  if masks.bitmask_x64(k => block[k] >= 128).trailing_zeros() >= size {
-    edit key = @keys[@end..@end + 64]
-    for k in 0..64 { key[k] = block[k].lower_ascii() }
-  } else {
-    key_size = @write_any_key(text[start..start + size])
-  }
+  claim start + size <= text.size
+    and @entries() == (old self).entries() + [Entry { spelling: text[start..start + size], value }]
 
+  spec keys = @keys
+  key_size = write_key(edit @keys, @end, text, start, size)
+  proof keys_kept(@rows.dealt + @undealt, keys, @keys, @end)
   @undealt.push(Row {
     start: @end,
     size: key_size,
     hash: hasher.hash(@keys, @end, key_size),
-    value,
+    value: Entry { spelling: proof_only(text[start..start + size]), value },
   })
 
   @end += key_size
 }
 
-fn People.write_any_key<T>(edit self, name: [u8]) -> Size {
-  key = unicode.name_key(name.utf8() else panic("the reader has checked that it's UTF-8"))
-  @keys.grow_to(@end + key.size + margin, 0)
-  @keys[@end..@end + key.size].copy_from(key)
+// Writes the name's key at `at`, with a margin after it, and returns its size.
+inline fn write_key(edit keys: List<u8>, at: Size, text: [u8], start: Size, size: Size) -> Size {
+  claim start + size <= text.size
+    and at + result <= keys.size
+    and keys[at..at + result] == person(text[start..start + size])
+  claim starts_the_same(old keys, keys, at)
+
+  if at + 64 + margin > keys.size { keys.grow_to(at + 4096, 0) }
+  block = text[start..start + 64]
+  ascii = masks.bitmask_x64(k => block[k] >= 128).trailing_zeros()
+  prove (every k in 0..ascii { text[start + k] < 128 })
+    and (ascii == 64 or text[start + ascii] >= 128)
+  if ascii < size {
+    return write_any_key(edit keys, at, text[start..start + size])
+  }
+
+  edit key = keys[at..at + 64]
+  for k in 0..64 { key[k] = block[k].lower_ascii() }
+  proof unfold person(text[start..start + size])
+  size
+}
+
+fn write_any_key(edit keys: List<u8>, at: Size, name: [u8]) -> Size {
+  proved require name.size > 64 or any byte in name { byte >= 128 }
+  claim at + result <= keys.size and keys[at..at + result] == person(name)
+  claim starts_the_same(old keys, keys, at)
+
+  key = unicode_key(name) else panic("the reader has checked that it's UTF-8")
+  keys.grow_to(at + key.size + margin, 0)
+  keys[at..at + key.size].copy_from(key)
+  proof unfold person(name)
   key.size
+}
+
+spec fn starts_the_same(before: [u8], keys: [u8], end: Int) -> Bool {
+  before.size <= keys.size and every i, byte in before { i >= end or keys[i] == byte }
+}
+
+proof fn keys_kept<T>(rows: [Row<Entry<T>>], before: [u8], keys: [u8], end: Int) {
+  require have_keys(rows, before, end), starts_the_same(before, keys, end)
+  claim have_keys(rows, keys, end)
+
+  prove every row in rows { row.name_in(keys) == row.name_in(before) }
 }

@@ -8,8 +8,8 @@ fn expect_library_keys(spellings: [Text]) {
 
   people.flush()
   for shard in 0..shard_count {
-    for row in people.rows.of(shard) {
-      found[row.value] = people.keys[row.start..row.start + row.size].utf8_lossy()
+    for row in people.of(shard) {
+      found[row.value.value] = people.keys[row.start..row.start + row.size].utf8_lossy()
     }
   }
 
