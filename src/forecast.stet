@@ -2,7 +2,10 @@
 import time { DayNumber }
 import ./ledger { History }
 import ./model { Model }
-import ./rhythm { Days, Pattern, PatternRow, Rhythm, Row, lanes, zeros }
+import ./power { Fraction }
+import ./rhythm { Days, Parameter, Pattern, Rhythm, lanes, max_days, zeros }
+
+part proofs/forecast
 
 // A batch of this size stays in the cache, and has enough similar customers to fill the lanes.
 pub const batch_size = 4096
@@ -23,23 +26,21 @@ pub simd fn of_batch(
   today: DayNumber,
   days: Days,
 ) -> List<Forecast> {
-  Rhythm { r, alpha, .. } = model.rhythm
-  rows = pattern_rows(histories, today)
-  var outlooks = List<Outlook>()
-  outlooks.reserve(rows.size * lanes)
-  for row in rows {
-    var future_part = zeros
-    for k in 0..lanes {
-      future_part[k] = F64(days) / (alpha + row.span[k] + row.silence[k] + F64(days))
-    }
-
-    for k in 0..lanes {
-      outlooks.push(Outlook { repeats: row.repeats[k], future_part: future_part[k] })
-    }
+  claim result.size == histories.size
+  claim every i, history in histories {
+    has_pattern(history, today)
+      and identical(result[i].active, chance(pattern_for(history, today), model.rhythm))
   }
 
-  visits = purchases_if_active(outlooks[..histories.size], model.rhythm)
-  active = chances_active(rows, model.rhythm)
+  Rhythm { r, alpha, .. } = model.rhythm
+  patterns = histories.map(history => Pattern.of(history, today))
+  outlooks = patterns.map(pattern => Outlook {
+    repeats: F64(pattern.repeats),
+    future_part: F64(days) / (alpha + F64(pattern.span) + F64(pattern.silence) + F64(days)),
+  })
+
+  visits = purchases_if_active(outlooks, model.rhythm)
+  active = chances_active(patterns, model.rhythm)
   List.filled_by(histories.size, i => {
     History { purchases, first, latest, .. } = histories[i]
     repeats = F64(purchases - 1)
@@ -61,34 +62,56 @@ pub inline fn spending_on(visits: F64, history: History, model: Model) -> F64 {
   visits * (cents / 100.0 + model.mean_purchase) / F64(history.purchases + 1)
 }
 
-inline fn pattern_rows(histories: [History], today: DayNumber) -> List<PatternRow> {
-  var rows = List.filled(histories.size.ceil_div(lanes), PatternRow.empty())
-  for i, history in histories { rows[i / lanes].set(i % lanes, Pattern.of(history, today)) }
-  rows
+// Under one model, take two customers with as many purchases. If one has been silent for longer,
+// and took no longer to make those purchases, their chance is no higher. That covers the same
+// customer on a later day, and one whose latest purchase is moved back.
+pub proof fn longer_silence_never_raises_the_chance(
+  model: Model,
+  days: Days,
+  histories: [History],
+  i: Size,
+  today: DayNumber,
+  quieter: [History],
+  j: Size,
+  later: DayNumber,
+) {
+  require i < histories.size, j < quieter.size, quieter[j].purchases == histories[i].purchases
+  require later - quieter[j].latest > today - histories[i].latest
+  require quieter[j].latest - quieter[j].first <= histories[i].latest - histories[i].first
+
+  claim if of_batch(model, histories, today, days) returns before
+      and of_batch(model, quieter, later, days) returns after {
+    0.0 <= after[j].active <= before[i].active <= 1.0
+  }
+
+  chance_falls(pattern_for(histories[i], today), pattern_for(quieter[j], later), model.rhythm)
 }
 
-// The silence appears only once here, and each step after it moves one way, so that rounding can't
-// let the chance rise. Within a Parameter's range, one more day changes the results of `ln` and
-// `exp` by far more than their error. An overflow gives a chance of 0, as it should.
-simd fn chances_active(rows: [PatternRow], model: Rhythm) -> List<F64> {
-  Rhythm { r, alpha, a, b } = model
-  var chances = List.filled(rows.size * lanes, 0.0)
-  for i, row in rows {
-    edit log_surprise = chances.chunk(i, lanes)
-    for k in 0..lanes {
-      log_surprise[k] = (r + row.repeats[k]) * (1.0 + row.silence[k] / (alpha + row.span[k])).ln()
-    }
-  }
+// The odds that they've left are a / (b + x) * (1 + silence / (alpha + span)) ^ (r + x).
+simd fn chances_active(patterns: [Pattern], model: Rhythm) -> List<F64> {
+  claim result.size == patterns.size
+  claim every i, pattern in patterns { identical(result[i], chance(pattern, model)) }
 
-  // In two short loops, the processor can work on several rows at once.
-  for i, row in rows {
-    edit chance = chances.chunk(i, lanes)
-    for k in 0..lanes {
-      chance[k] = 1.0 / (1.0 + a / (b + row.repeats[k]) * chance[k].exp())
-    }
-  }
+  whole = whole_part(model.r)
+  surprises = power.raise_all(
+    patterns.map(pattern => growth(pattern.span, pattern.silence, model.alpha)),
+    patterns.map(pattern => Size(whole + pattern.repeats)),
+    Fraction.of(model.r),
+  )
 
-  chances
+  List.filled_by(patterns.size, i => chance_given(surprises[i], patterns[i].repeats, model))
+}
+
+fn whole_part(r: Parameter) -> Days { r.floor().to_int_clamped(0, max_days) }
+
+inline fn growth(span: Days, silence: Days, alpha: Parameter) -> F64 {
+  1.0 + F64(silence) / (alpha + F64(span))
+}
+
+// A surprise that's too great to work out leaves a chance of under 1e-16.
+inline fn chance_given(surprise: F64, repeats: Days, model: Rhythm) -> F64 {
+  chance = 1.0 / (1.0 + model.a / (model.b + F64(repeats)) * surprise)
+  if surprise < power.max_power { chance } else { 0.0 }
 }
 
 // All that decides how often an active customer will buy. `future_part` is the share that the days

@@ -1,5 +1,4 @@
 import ./plain
-import ./rhythm { max_days }
 import ./samples { Exponent, is_close, pattern_of, rhythm_of }
 
 // Today is day 0, and they've spent 10 on each purchase.
@@ -99,21 +98,15 @@ test "a customer's forecast doesn't depend on who else is in the shop" {
   expect together == patterns.map(pattern => forecast_of(pattern, typical, 60))
 }
 
-fn chances(patterns: [Pattern], rhythm: Rhythm) -> List<F64> {
-  var rows = List.filled(patterns.size.ceil_div(lanes), PatternRow.empty())
-  for i, pattern in patterns { rows[i / lanes].set(i % lanes, pattern) }
-  copy chances_active(rows, rhythm)[..patterns.size]
-}
-
 fn expect_silence_never_helps(rhythm: Rhythm, start: Pattern) {
   // Time passes with no purchase.
   waits = range(start.silence, min(start.silence + 64, max_days + 1))
-  expect never_rises(chances(waits.map(silence => Pattern { ..start, silence }), rhythm))
+  expect never_rises(chances_active(waits.map(silence => Pattern { ..start, silence }), rhythm))
 
   // Their latest purchase was longer ago, in a history of the same length.
   shifts = range(0, min(waits.size, start.span + 1))
   earlier = shifts.map(n => Pattern { ..start, span: start.span - n, silence: start.silence + n })
-  expect never_rises(chances(earlier, rhythm))
+  expect never_rises(chances_active(earlier, rhythm))
 }
 
 fn range(from: Int, to: Int) -> List<Int> { List.filled_by(to - from, i => from + i) }

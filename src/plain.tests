@@ -56,7 +56,8 @@ pub fn forecast(model: Model, history: History, today: DayNumber, days: Int) -> 
   Rhythm { r, alpha, a, b } = model.rhythm
   x = F64(history.purchases - 1)
   (span, silence) = (F64(history.latest - history.first), F64(today - history.latest))
-  active = 1.0 / (1.0 + a / (b + x) * ((r + x) * (1.0 + silence / (alpha + span)).ln()).exp())
+  surprise = raise(1.0 + silence / (alpha + span), r, history.purchases - 1)
+  active = if surprise < 1e29 { 1.0 / (1.0 + a / (b + x) * surprise) } else { 0.0 }
 
   future_part = F64(days) / (alpha + span + silence + F64(days))
   var visits = 0.0, share = 1.0, staying = 1.0, stayed_for = 0.0, n = 0.0
@@ -78,6 +79,28 @@ pub fn forecast(model: Model, history: History, today: DayNumber, days: Int) -> 
     spending: active * if_active,
     at_risk: (1.0 - active) * if_active,
   }
+}
+
+// Returns base ^ (r + repeats), by roots and a series for r's fraction, and then by squaring.
+fn raise(base: F64, r: F64, repeats: Int) -> F64 {
+  var power = 1.0, root = base, rest = r - r.floor()
+  for _ in 0..8 {
+    (root, rest) = (root.sqrt(), 2.0 * rest)
+    if rest >= 1.0 { (power, rest) = (power * root, rest - 1.0) }
+  }
+
+  var terms: List<F64> = [1.0], sum = 0.0
+  for n in 0..16 { terms.push(terms[n] * (rest + F64(n)) / F64(n + 1)) }
+  for term in reverse terms { sum = sum * (1.0 - 1.0 / root) + term }
+  power *= sum
+
+  var square = base, whole = repeats + r.floor().to_int_clamped()
+  while whole > 0 {
+    if whole % 2 == 1 { power *= square }
+    (square, whole) = (square * square, whole / 2)
+  }
+
+  power
 }
 
 pub fn score_row(name: Str, history: History, forecast: Forecast) -> Text {

@@ -30,16 +30,3 @@ pub fn Pattern.of(history: History, today: DayNumber) -> Pattern {
 pub const lanes = 8
 pub type Row = [F64; lanes]
 pub const zeros: Row = [0.0; lanes]
-
-pub data PatternRow { repeats: Row, span: Row, silence: Row }
-
-// A lane that's never set holds a customer who has only just arrived.
-pub fn PatternRow.empty() -> PatternRow {
-  PatternRow { repeats: zeros, span: zeros, silence: zeros }
-}
-
-pub fn PatternRow.set(edit self, lane: Size, pattern: Pattern) {
-  @repeats[lane] = F64(pattern.repeats)
-  @span[lane] = F64(pattern.span)
-  @silence[lane] = F64(pattern.silence)
-}

@@ -1,0 +1,69 @@
+// One customer's forecast, apart from any batch, and why silence can't raise their chance.
+part of forecast
+
+spec fn has_pattern(history: History, today: Int) -> Bool {
+  0 <= history.purchases - 1 <= max_days
+    and 0 <= history.latest - history.first <= max_days
+    and 0 <= today - history.latest <= max_days
+}
+
+spec fn pattern_for(history: History, today: Int) -> Pattern {
+  if not has_pattern(history, today) { return Pattern { repeats: 0, span: 0, silence: 0 } }
+  Pattern {
+    repeats: history.purchases - 1,
+    span: history.latest - history.first,
+    silence: today - history.latest,
+  }
+}
+
+spec fn surprise(pattern: Pattern, model: Rhythm) -> F64 {
+  power.raised(
+    growth(pattern.span, pattern.silence, model.alpha),
+    whole_part(model.r) + pattern.repeats,
+    Fraction.of(model.r),
+  )
+}
+
+spec fn chance(pattern: Pattern, model: Rhythm) -> F64 {
+  opaque
+  chance_given(surprise(pattern, model), pattern.repeats, model)
+}
+
+proof fn growth_is_in_range(span: Days, silence: Days, alpha: Parameter) {
+  claim 1.0 <= growth(span, silence, alpha) <= power.max_base
+}
+
+// One more day of silence is far more than rounding can hide.
+proof fn growth_rises(span: Days, silence: Days, shorter: Days, longer: Days, alpha: Parameter) {
+  require shorter <= span, silence < longer
+  claim growth(span, silence, alpha) * 1.000_000_1 <= growth(shorter, longer, alpha)
+
+  prove growth(span, longer, alpha) <= growth(shorter, longer, alpha)
+  prove growth(span, silence, alpha) * 1.000_000_1 <= growth(span, longer, alpha)
+}
+
+proof fn chance_given_falls(low: F64, high: F64, repeats: Days, model: Rhythm) {
+  require power.is_rise(low, high)
+  claim 0.0 <= chance_given(high, repeats, model) <= chance_given(low, repeats, model) <= 1.0
+}
+
+proof fn chance_falls(one: Pattern, other: Pattern, model: Rhythm) {
+  claim if other.repeats == one.repeats and other.span <= one.span and other.silence > one.silence {
+    0.0 <= chance(other, model) <= chance(one, model) <= 1.0
+  }
+
+  if other.repeats == one.repeats and other.span <= one.span and other.silence > one.silence {
+    growth_is_in_range(one.span, one.silence, model.alpha)
+    growth_is_in_range(other.span, other.silence, model.alpha)
+    growth_rises(one.span, one.silence, other.span, other.silence, model.alpha)
+    power.never_falls(
+      growth(one.span, one.silence, model.alpha),
+      growth(other.span, other.silence, model.alpha),
+      whole_part(model.r) + one.repeats,
+      Fraction.of(model.r),
+    )
+    chance_given_falls(surprise(one, model), surprise(other, model), one.repeats, model)
+    unfold chance(one, model)
+    unfold chance(other, model)
+  }
+}
