@@ -27,32 +27,40 @@ pub simd fn of_batch(
   days: Days,
 ) -> List<Forecast> {
   claim result.size == histories.size
+
+  // Nobody's forecast depends on who else is in the batch.
   claim every i, history in histories {
-    has_pattern(history, today)
-      and identical(result[i].active, chance(pattern_for(history, today), model.rhythm))
+    has_pattern(history, today) and identical(result[i], of_one(model, history, today, days))
   }
 
-  Rhythm { r, alpha, .. } = model.rhythm
   patterns = histories.map(history => Pattern.of(history, today))
-  outlooks = patterns.map(pattern => Outlook {
-    repeats: F64(pattern.repeats),
-    future_part: F64(days) / (alpha + F64(pattern.span) + F64(pattern.silence) + F64(days)),
-  })
-
+  outlooks = patterns.map(pattern => Outlook.after(pattern, days, model.rhythm))
   visits = purchases_if_active(outlooks, model.rhythm)
   active = chances_active(patterns, model.rhythm)
-  List.filled_by(histories.size, i => {
-    History { purchases, first, latest, .. } = histories[i]
-    repeats = F64(purchases - 1)
-    if_active = spending_on(visits[i], histories[i], model)
-    Forecast {
-      usual_gap: (alpha + F64(latest - first)) / (r + repeats),
-      active: active[i],
-      purchases: active[i] * visits[i],
-      spending: active[i] * if_active,
-      at_risk: (1.0 - active[i]) * if_active,
-    }
-  })
+  prove every i, history in histories {
+    has_pattern(history, today) and patterns[i] == pattern_for(history, today)
+  }
+
+  List.filled_by(histories.size, i => Forecast.of(histories[i], active[i], visits[i], model))
+}
+
+pub spec fn of_one(model: Model, history: History, today: DayNumber, days: Days) -> Forecast {
+  opaque
+  pattern = pattern_for(history, today)
+  outlook = Outlook.after(pattern, days, model.rhythm)
+  Forecast.of(history, chance(pattern, model.rhythm), visits_for(outlook, model.rhythm), model)
+}
+
+inline fn Forecast.of(history: History, active: F64, visits: F64, model: Model) -> Forecast {
+  History { purchases, first, latest, .. } = history
+  if_active = spending_on(visits, history, model)
+  Forecast {
+    usual_gap: (model.rhythm.alpha + F64(latest - first)) / (model.rhythm.r + F64(purchases - 1)),
+    active,
+    purchases: active * visits,
+    spending: active * if_active,
+    at_risk: (1.0 - active) * if_active,
+  }
 }
 
 // Their own purchases are averaged with one typical one, since a single basket says little.
@@ -84,6 +92,8 @@ pub proof fn longer_silence_never_raises_the_chance(
     0.0 <= after[j].active <= before[i].active <= 1.0
   }
 
+  unfold of_one(model, histories[i], today, days)
+  unfold of_one(model, quieter[j], later, days)
   chance_falls(pattern_for(histories[i], today), pattern_for(quieter[j], later), model.rhythm)
 }
 
@@ -122,22 +132,57 @@ pub inline fn Outlook.of(repeats: Days, age: Days, days: Days, model: Rhythm) ->
   Outlook { repeats: F64(repeats), future_part: F64(days) / (model.alpha + F64(age) + F64(days)) }
 }
 
+inline fn Outlook.after(pattern: Pattern, days: Days, model: Rhythm) -> Outlook {
+  Outlook {
+    repeats: F64(pattern.repeats),
+    future_part: F64(days) / (model.alpha + F64(pattern.span) + F64(pattern.silence) + F64(days)),
+  }
+}
+
 // Each term of the series waits for a division in the last, so many customers are run side by side.
 const series_lanes = 32
 type SeriesRow = [F64; series_lanes]
+type Lane = Int where 0 <= it < series_lanes
+
+data OutlookRow {
+  repeats: SeriesRow = [0.0; series_lanes],
+  future_part: SeriesRow = [0.0; series_lanes],
+}
+
+inline fn OutlookRow.lane(self, k: Lane) -> Outlook {
+  Outlook { repeats: @repeats[k], future_part: @future_part[k] }
+}
 
 // A row takes as long as its longest series, so each gets customers whose series are alike.
 pub simd fn purchases_if_active(outlooks: [Outlook], model: Rhythm) -> List<F64> {
+  claim result.size == outlooks.size
+  claim every i, outlook in outlooks { identical(result[i], visits_for(outlook, model)) }
+
   order = by_series_length(outlooks, model.r)
   var visits = List.filled(outlooks.size, 0.0)
-  for group in order.chunks(series_lanes) {
-    var repeats = [0.0; series_lanes], future_part = [0.0; series_lanes]
+  for start in 0..order.size by series_lanes {
+    invariant visits.size == outlooks.size
+    invariant every j in 0..min(start, order.size) { has_visits(visits, outlooks, order[j], model) }
+
+    group = order[start..].first_items(series_lanes)
+    var row = OutlookRow {}
     for k, i in group {
-      (repeats[k], future_part[k]) = (outlooks[i].repeats, outlooks[i].future_part)
+      invariant every j in 0..k { identical(outlooks.get(group[j]), some(row.lane(j))) }
+
+      (row.repeats[k], row.future_part[k]) = (outlooks[i].repeats, outlooks[i].future_part)
     }
 
-    means = sum_series(repeats, future_part, model)
-    for k, i in group { visits[i] = means[k] }
+    means = sum_series(row, model)
+    for k, i in group {
+      invariant visits.size == outlooks.size
+      invariant every j in 0..start + k { has_visits(visits, outlooks, order[j], model) }
+
+      visits[i] = means[k]
+    }
+
+    prove if start + series_lanes >= order.size {
+      every i in order { has_visits(visits, outlooks, i, model) }
+    }
   }
 
   visits
@@ -145,7 +190,9 @@ pub simd fn purchases_if_active(outlooks: [Outlook], model: Rhythm) -> List<F64>
 
 // Returns the positions, sorted by a rough count of the terms that each will need.
 inline fn by_series_length(outlooks: [Outlook], r: F64) -> List<Size> {
-  var classes = List.filled(outlooks.size, u8(0)), starts = [Size(0); 257]
+  claim every i in 0..outlooks.size { result.has(i) }
+
+  var classes = List.filled(outlooks.size, u8(0))
   for i, outlook in outlooks {
     (shape, z) = (F32(r + outlook.repeats), F32(outlook.future_part))
     terms = 8.0 + (shape * z + 8.0 * (shape * z).sqrt() + 25.0 * z) / (1.0 - z)
@@ -154,12 +201,48 @@ inline fn by_series_length(outlooks: [Outlook], r: F64) -> List<Size> {
     classes[i] = u8.wrap(terms.bits() >> 20)
   }
 
-  for class in classes { starts[Int(class) + 1] += 1 }
-  for class in 0..256 { starts[class + 1] += starts[class] }
-  var order = List.filled(outlooks.size, Size(0))
+  by_class(classes)
+}
+
+// A counting sort.
+inline fn by_class(classes: [u8]) -> List<Size> {
+  claim every i in 0..classes.size { result.has(i) }
+
+  var starts = [Size(0); 257]
   for i, class in classes {
+    invariant starts[0] == 0
+      and every other in 0..256 { starts[other + 1] == count_at(classes[..i], other) }
+
+    starts[Int(class) + 1] += 1
+  }
+
+  for class in 0..256 {
+    invariant every other in 0..class + 1 { starts[other] == count_below(classes, other) }
+    invariant every other in class..256 { starts[other + 1] == count_at(classes, other) }
+
+    proof next_class(classes, class)
+    starts[class + 1] += starts[class]
+  }
+
+  var order = List.filled(classes.size, Size(0))
+  for i, class in classes {
+    invariant every other in 0..256 {
+      starts[other] == count_below(classes, other) + count_at(classes[..i], other)
+    }
+
+    invariant every j in 0..i { order.get(position(classes, j)) == j }
+
+    prove starts[class] == position(classes, i)
+    prove every j in 0..i { position(classes, j) != position(classes, i) } by {
+      positions_differ(classes, j, i)
+    }
+
     order[starts[class]] = i
     starts[class] += 1
+  }
+
+  prove every j in 0..classes.size { order.has(j) } by {
+    prove order.get(position(classes, j)) == j
   }
 
   order
@@ -173,33 +256,74 @@ const negligible = 1e-15
 //
 // The paper's closed form divides by a - 1 and overflows for frequent shoppers. A running mean has
 // neither problem, as every number in it is a chance or a count.
-inline fn sum_series(repeats: SeriesRow, future_part: SeriesRow, model: Rhythm) -> SeriesRow {
-  Rhythm { r, a, b, .. } = model
-  var mean = [0.0; series_lanes]
-  var share = [1.0; series_lanes]  // The chance of exactly n, given at most n.
-  var staying = [1.0; series_lanes]  // The chance that they're still active after n more purchases.
-  var stayed_for = [0.0; series_lanes]  // The sum of `staying` for the counts below n.
-  var n = 0.0
-  loop {
+inline fn sum_series(outlooks: OutlookRow, model: Rhythm) -> SeriesRow {
+  claim every k in 0..series_lanes { identical(result[k], visits_for(outlooks.lane(k), model)) }
+
+  var terms = TermRow {}
+  for n in 0..max_terms {
+    invariant every k in 0..series_lanes { is_on_course(terms.lane(k), n, outlooks.lane(k), model) }
+
     for k in 0..series_lanes {
-      count = repeats[k] + n
-      odds = share[k] * future_part[k] * (r + count)
-      next = odds / (odds + n + 1.0)
+      invariant every j in 0..series_lanes {
+        is_on_course(terms.lane(j), if j < k { n + 1 } else { n }, outlooks.lane(j), model)
+      }
 
-      // A lane that has ended stays as it is, so no customer's result depends on their neighbors.
-      share[k] = if next > negligible { next } else { 0.0 }
-      stayed_for[k] += staying[k]
-      staying[k] *= (b + count + 1.0) / (a + b + count + 1.0)
-      mean[k] += share[k] * (stayed_for[k] - mean[k])
+      proof stays_on_course(terms.lane(k), n, outlooks.lane(k), model)
+      terms.set(k, terms.lane(k).next(F64(n), outlooks.lane(k), model))
     }
 
-    var shares = zeros, unfinished = 0
-    for row in 0..series_lanes / lanes {
-      for k in 0..lanes { shares[k] += share[row * lanes + k] }
+    var unfinished = false
+    for k in 0..series_lanes {
+      invariant unfinished or every j in 0..k { not (terms.share[j] > 0.0) }
+
+      unfinished |= terms.share[k] > 0.0
     }
 
-    for k in 0..lanes { unfinished |= Int(shares[k] > 0.0) }
-    if unfinished == 0 { return mean }
-    n += 1.0
+    if not unfinished { return terms.mean }
+  }
+
+  panic("a series ends long before a float stops counting")
+}
+
+const max_terms = 1 << 53
+
+// One customer's series, as far as some count n.
+data Term {
+  mean: F64 = 0.0,
+  share: F64 = 1.0,  // The chance of exactly n, given at most n. It's 0 once the series has ended.
+  staying: F64 = 1.0,  // The chance that they're still active after n more purchases.
+  stayed_for: F64 = 0.0,  // The sum of `staying` for the counts below n.
+}
+
+data TermRow {
+  mean: SeriesRow = [0.0; series_lanes],
+  share: SeriesRow = [1.0; series_lanes],
+  staying: SeriesRow = [1.0; series_lanes],
+  stayed_for: SeriesRow = [0.0; series_lanes],
+}
+
+inline fn TermRow.lane(self, k: Lane) -> Term {
+  Term { mean: @mean[k], share: @share[k], staying: @staying[k], stayed_for: @stayed_for[k] }
+}
+
+inline fn TermRow.set(edit self, k: Lane, term: Term) {
+  (@mean[k], @share[k]) = (term.mean, term.share)
+  (@staying[k], @stayed_for[k]) = (term.staying, term.stayed_for)
+}
+
+// The mean of a series that has ended stays as it is, while its neighbors go on.
+inline fn Term.next(self, n: F64, outlook: Outlook, model: Rhythm) -> Term {
+  Rhythm { r, a, b, .. } = model
+  count = outlook.repeats + n
+  odds = @share * outlook.future_part * (r + count)
+  share = odds / (odds + n + 1.0)
+  goes_on = (@share > 0.0) & (share > negligible)
+  stayed_for = @stayed_for + @staying
+  mean = @mean + share * (stayed_for - @mean)
+  Term {
+    mean: if goes_on { mean } else { @mean },
+    share: if goes_on { share } else { 0.0 },
+    staying: @staying * ((b + count + 1.0) / (a + b + count + 1.0)),
+    stayed_for,
   }
 }

@@ -67,3 +67,65 @@ proof fn chance_falls(one: Pattern, other: Pattern, model: Rhythm) {
     unfold chance(other, model)
   }
 }
+
+spec fn visits_for(outlook: Outlook, model: Rhythm) -> F64 {
+  final_mean(Term {}, 0, outlook, model)
+}
+
+spec fn final_mean(term: Term, n: Int, outlook: Outlook, model: Rhythm) -> F64 {
+  decreases max_terms - n
+
+  if not (0 <= n < max_terms and term.share > 0.0) { return term.mean }
+  final_mean(term.next(F64(n), outlook, model), n + 1, outlook, model)
+}
+
+spec fn is_on_course(term: Term, n: Int, outlook: Outlook, model: Rhythm) -> Bool {
+  opaque
+
+  claim if result and not (term.share > 0.0) { identical(term.mean, visits_for(outlook, model)) }
+
+  identical(final_mean(term, n, outlook, model), visits_for(outlook, model))
+}
+
+proof fn stays_on_course(term: Term, n: Int, outlook: Outlook, model: Rhythm) {
+  require 0 <= n < max_terms, is_on_course(term, n, outlook, model)
+  claim is_on_course(term.next(F64(n), outlook, model), n + 1, outlook, model)
+}
+
+spec fn has_visits(visits: [F64], outlooks: [Outlook], i: Size, model: Rhythm) -> Bool {
+  i < visits.size and i < outlooks.size and identical(visits[i], visits_for(outlooks[i], model))
+}
+
+spec fn count_at(classes: [u8], class: Int) -> Int { classes.count(other => other == class) }
+spec fn count_below(classes: [u8], class: Int) -> Int { classes.count(other => other < class) }
+
+// Where a counting sort puts the item.
+spec fn position(classes: [u8], i: Int) -> Int {
+  if 0 <= i < classes.size {
+    count_below(classes, classes[i]) + count_at(classes[..i], classes[i])
+  } else {
+    0
+  }
+}
+
+proof fn next_class(classes: [u8], class: Int) {
+  claim count_below(classes, class + 1) == count_below(classes, class) + count_at(classes, class)
+}
+
+proof fn lower_class(classes: [u8], low: Int, high: Int) {
+  require low < high
+  claim count_below(classes, low) + count_at(classes, low) <= count_below(classes, high)
+}
+
+proof fn positions_differ(classes: [u8], j: Int, i: Int) {
+  require 0 <= j < i < classes.size
+  claim position(classes, j) != position(classes, i)
+
+  prove count_at(classes[..j], classes[j])
+    < count_at(classes[..i], classes[j])
+    <= count_at(classes, classes[j])
+  prove count_at(classes[..i], classes[i]) < count_at(classes, classes[i])
+
+  if classes[j] < classes[i] { lower_class(classes, classes[j], classes[i]) }
+  if classes[i] < classes[j] { lower_class(classes, classes[i], classes[j]) }
+}
