@@ -131,9 +131,13 @@ const few = 6
 // Sorts numbers that have the next few bytes of a name above its position, and then does the same
 // for each tie that's left.
 pub fn sort(edit customers: [Customer], ledger: Ledger) {
+  claim is_permutation(customers, old customers)
+
   var ties: List<Tie> = [Tie { start: 0, end: customers.size, depth: 0 }], keys = List<u64>()
   var unsorted = List<Customer>()
   while ties.pop() is some(tie) {
+    invariant is_permutation(customers, old customers)
+
     edit tied = customers[tie.start..tie.end]
     if tied.size <= few or tied.all(customer => ledger.name(customer).size <= tie.depth) {
       tied.sort_with((one, other) => ledger.name(one).less(ledger.name(other)))
@@ -142,20 +146,12 @@ pub fn sort(edit customers: [Customer], ledger: Ledger) {
 
     position_bytes = u64(tied.size).bit_width().ceil_div(8)
     positions = (u64(1) << (8 * position_bytes)) - 1
-    keys.clear()
-    for i, customer in tied {
-      if tie.depth == 0 { ledger.prefetch(tied, i + 32) }
-      keys.push(
-        (key_of(ledger.shards[customer.shard], customer.place, tie.depth) & ~positions) | u64(i)
-      )
-    }
-
-    numbers.sort_u64s(edit keys)
     unsorted.clear()
     unsorted.extend(tied)
+    make_keys(edit keys, unsorted, tie.depth, positions, ledger)
+    sort_by_keys(edit tied, unsorted, edit keys, positions)
     var start = 0
     for i, key in keys {
-      tied[i] = unsorted[Int(key & positions)]
       if i + 1 < keys.size and key ^ keys[i + 1] <= positions { continue }
       if i > start {
         ties.push(Tie {
@@ -168,4 +164,54 @@ pub fn sort(edit customers: [Customer], ledger: Ledger) {
       start = i + 1
     }
   }
+}
+
+// Each key has its customer's position in the bits of `positions`.
+inline fn make_keys(
+  edit keys: List<u64>,
+  customers: [Customer],
+  depth: Size,
+  positions: u64,
+  ledger: Ledger,
+) {
+  require customers.size <= positions, positions & (positions +% 1) == 0
+  claim keys.size == customers.size and every i, key in keys { key & positions == i }
+
+  keys.clear()
+  for i, customer in customers {
+    invariant keys.size == i and every j, key in keys { key & positions == j }
+
+    if depth == 0 { ledger.prefetch(customers, i + 32) }
+    keys.push(
+      with_position(key_of(ledger.shards[customer.shard], customer.place, depth), u64(i), positions)
+    )
+  }
+}
+
+inline fn with_position(key: u64, position: u64, positions: u64) -> u64 {
+  proved require position <= positions and positions & (positions +% 1) == 0
+  claim result & positions == position by bits
+
+  (key & ~positions) | position
+}
+
+inline fn sort_by_keys(
+  edit sorted: [Customer],
+  customers: [Customer],
+  edit keys: [u64],
+  positions: u64,
+) {
+  proved require keys.size == customers.size and sorted.size == customers.size
+  proved require every i, key in keys { key & positions == i }
+  claim is_permutation(sorted, customers)
+
+  numbers.sort_u64s(edit keys)
+  for i, key in keys { sorted[i] = customers[Int(key & positions)] }
+  proof permutation_map(keys, old keys, key => customer_at(customers, key & positions))
+  prove sorted == keys.map(key => customer_at(customers, key & positions))
+  prove customers == (old keys).map(key => customer_at(customers, key & positions))
+}
+
+spec fn customer_at(customers: [Customer], position: Int) -> Customer {
+  customers.get(position) else Customer { shard: 0, place: 0 }
 }

@@ -10,6 +10,8 @@ import ./model { Model }
 import ./reminders { Candidate, Policy }
 import ./rhythm { Days }
 
+part proofs/drift
+
 pub data Campaign { policy: Policy, active_below: F64, horizon: Days }
 
 // A newcomer's chance can be low on the very day that they buy, in a shop where most never come
@@ -18,6 +20,30 @@ inline fn qualifies(history: History, forecast: Forecast, campaign: Campaign) ->
   (forecast.active < campaign.active_below)
     & (F64(campaign.policy.today - history.latest) > forecast.usual_gap)
     & (forecast.at_risk > F64(campaign.policy.cost.units) / 100.0)
+}
+
+// The customer qualifies, by their own history and its forecast.
+spec fn is_prospect(customer: Customer, ledger: Ledger, model: Model, campaign: Campaign) -> Bool {
+  opaque
+
+  claim if result { ledger.is_customer(customer) }
+
+  history = ledger.history_of(customer)
+  ledger.is_customer(customer)
+    and qualifies(
+      history,
+      forecast.of_one(model, history, campaign.policy.today, campaign.horizon),
+      campaign,
+    )
+}
+
+spec fn at_risk(customer: Customer, ledger: Ledger, model: Model, campaign: Campaign) -> F64 {
+  forecast.of_one(
+    model,
+    ledger.history_of(customer),
+    campaign.policy.today,
+    campaign.horizon,
+  ).at_risk
 }
 
 pub data Outcome { list: List<Customer>, qualified: Size }
@@ -48,7 +74,10 @@ pub fn plan(ledger: Ledger, model: Model, take contacts: Contacts, campaign: Cam
 }
 
 // A customer who qualifies.
-data Prospect { customer: Customer, at_risk: F64 }
+data Prospect { customer: Customer, at_risk: F64 where it > 0.0 }
+
+// No less than this is at risk with those who are kept.
+type Floor = F64 where it >= 0.0
 
 // Returns the start of the ranking, with about `per_shard` from each shard, and its whole length.
 fn top_prospects(
@@ -57,59 +86,130 @@ fn top_prospects(
   campaign: Campaign,
   per_shard: Size,
 ) -> (List<Prospect>, Size) {
-  parts = parallel.filled_by(ledger.shards.size, shard => {
-    all = prospects_in(ledger, u8(shard), model, campaign)
-    floor = least_of_top(all, per_shard)
-    (all.filter(prospect => prospect.at_risk >= floor), floor, all.size)
-  })
+  claim every prospect in result.0 { prospect.is_right(ledger, model, campaign) }
+  claim every customer: Customer {
+    if is_prospect(customer, ledger, model, campaign) and not is_among(customer, result.0) {
+      result.0.size < result.1 and every prospect in result.0 {
+        prospect.at_risk >= at_risk(customer, ledger, model, campaign)
+      }
+    }
+  }
+
+  parts = parallel.filled_by(
+    ledger.shards.size,
+    shard => top_of_shard(ledger, u8(shard), model, campaign, per_shard),
+  )
+  prove every shard, part in parts { part.is_top_of(u8(shard), ledger, model, campaign) }
 
   // Below the highest floor, some shard has left people out.
-  floor = parts.map(part => part.1).max() else 0.0
-  var top = parts.flat_map(part => part.0.filter(prospect => prospect.at_risk >= floor))
+  floor = parts.map(part => part.floor).max() else 0.0
+  var top = parts.flat_map(part => above(part.top, floor))
+  qualified = parts.sum(part => part.qualified)
+  prove every part in parts { part.floor <= floor }
+  proof tops_joined(parts, floor, ledger, model, campaign)
+  spec unranked = top
   rank(edit top, ledger)
-  (top, parts.sum(part => part.2))
+  proof permutation_has_same_items(top, unranked)
+  (top, qualified)
+}
+
+// One shard's prospects from some floor up, and the number that it has in all.
+data Part { top: List<Prospect>, floor: Floor, qualified: Size }
+
+fn top_of_shard(ledger: Ledger, shard: u8, model: Model, campaign: Campaign, count: Size) -> Part {
+  claim result.is_top_of(shard, ledger, model, campaign)
+
+  all = prospects_in(ledger, shard, model, campaign)
+  floor = least_of_top(all, count)
+  Part { top: above(all, floor), floor, qualified: all.size }
+}
+
+fn above(prospects: [Prospect], floor: F64) -> List<Prospect> {
+  claim result == those_above(prospects, floor)
+
+  prospects.filter(prospect => prospect.at_risk >= floor)
 }
 
 // Returns the least at risk among the `count` with the most, or 0 if that's all of them.
-fn least_of_top(prospects: [Prospect], count: Size) -> F64 {
+fn least_of_top(prospects: [Prospect], count: Size) -> Floor {
   if prospects.size <= count { return 0.0 }
-  var amounts = prospects.map(prospect => prospect.at_risk)
+  var amounts: List<F64> = prospects.map(prospect => prospect.at_risk)
   numbers.sort_floats(edit amounts)
   amounts[amounts.size - count]
 }
 
 // A tie goes by name, so that the order of a file's rows doesn't decide it.
 fn rank(edit prospects: [Prospect], ledger: Ledger) {
+  claim is_permutation(prospects, old prospects)
+
   // Positive floats are in the order of their bits.
   parallel.sort_by_int(edit prospects, prospect => -Int(prospect.at_risk.bits()))
   var start = 0
-  for end in 1..=prospects.size {
-    if prospects.get(end)?.at_risk == prospects[start].at_risk { continue }
-    if end - start > 1 {
-      var tied = prospects[start..end].map(prospect => prospect.customer)
-      by_name.sort(edit tied, ledger)
-      for i, customer in tied { prospects[start + i].customer = customer }
+  for end in 1..prospects.size + 1 {
+    invariant is_permutation(prospects, old prospects) and 0 <= start < end
+    invariant every i in start..min(end, prospects.size) {
+      prospects[i].at_risk == prospects[start].at_risk
     }
 
+    if prospects.get(end)?.at_risk == prospects[start].at_risk { continue }
+    if end - start > 1 { settle_tie(edit prospects[start..end], ledger) }
     start = end
   }
 }
 
+fn settle_tie(edit tied: [Prospect], ledger: Ledger) {
+  proved require tied.size > 0 and every prospect in tied { prospect.at_risk == tied[0].at_risk }
+  claim is_permutation(tied, old tied)
+
+  var customers = tied.map(prospect => prospect.customer)
+  spec (unsorted, amount) = (customers, tied[0].at_risk)
+  by_name.sort(edit customers, ledger)
+  for i, customer in customers { tied[i].customer = customer }
+  proof permutation_map(customers, unsorted, customer => Prospect { customer, at_risk: amount })
+  prove identical(old tied, unsorted.map(customer => Prospect { customer, at_risk: amount }))
+  prove identical(tied, customers.map(customer => Prospect { customer, at_risk: amount }))
+}
+
+// Returns all of the shard's customers who qualify.
 fn prospects_in(ledger: Ledger, number: u8, model: Model, campaign: Campaign) -> List<Prospect> {
+  claim every prospect in result { prospect.is_right(ledger, model, campaign) }
+  claim every customer: Customer {
+    if customer.shard == number and is_prospect(customer, ledger, model, campaign) {
+      is_among(customer, result)
+    }
+  }
+
   shard = ledger.shards[number]
   var found = List<Prospect>()
   found.reserve_exact(shard.books.customers)
   places = shard.customers()
-  for batch in places.chunks(forecast.batch_size) {
+  for start in 0..places.size by forecast.batch_size {
+    invariant every prospect in found { prospect.is_right(ledger, model, campaign) }
+    invariant every j in 0..min(start, places.size) {
+      is_covered(Customer { shard: number, place: places[j] }, found, ledger, model, campaign)
+    }
+
+    batch = places[start..].first_items(forecast.batch_size)
     histories = batch.map(place => shard.history(place))
     for i, expected in forecast.of_batch(
       model, histories, campaign.policy.today, campaign.horizon,
     ) {
+      invariant every prospect in found { prospect.is_right(ledger, model, campaign) }
+      invariant every j in 0..start + i {
+        is_covered(Customer { shard: number, place: places[j] }, found, ledger, model, campaign)
+      }
+
+      customer = Customer { shard: number, place: batch[i] }
+      prove ledger.is_customer(customer) and histories[i] == ledger.history_of(customer)
+      proof unfold is_prospect(customer, ledger, model, campaign)
       if qualifies(histories[i], expected, campaign) {
-        found.push(Prospect {
-          customer: Customer { shard: number, place: batch[i] },
-          at_risk: expected.at_risk,
-        })
+        found.push(Prospect { customer, at_risk: expected.at_risk })
+      }
+    }
+
+    prove if start + forecast.batch_size >= places.size {
+      every place in places {
+        is_covered(Customer { shard: number, place }, found, ledger, model, campaign)
       }
     }
   }

@@ -325,16 +325,39 @@ inline fn Books.unpack(self, place: Place, packed: Packed) -> History {
 
 // The history as it stood at the end of today, of a customer who had one.
 pub inline fn Shard.history(self, place: Place) -> History {
-  claim result.summary() == summary_at(@names, @books, place)
+  claim result.summary() == summary_at(@names, @books, place) and result == @history_at(place)
 
   @books.unpack(place, @packed(place))
 }
 
+pub spec fn Shard.has_history(self, place: Place) -> Bool {
+  @names.known.has(place) and summary_at(@names, @books, place).purchases > 0
+}
+
+// The code stops at a number that's out of range, so it doesn't matter what this gives for one.
+pub spec fn Shard.history_at(self, place: Place) -> History {
+  opaque
+  Summary { purchases, first, latest, cents } = summary_at(@names, @books, place)
+  History {
+    purchases: Size.of(purchases) else 0,
+    first: DayNumber.of(first) else 0,
+    latest: DayNumber.of(latest) else 0,
+    cents: i128.of(cents) else 0,
+  }
+}
+
 // Returns the place of each customer who has a history.
 pub fn Shard.customers(self) -> List<Place> {
+  claim every place: Place { result.has(place) == @has_history(place) }
+
   var found = List<Place>()
   found.reserve_exact(@books.customers)
   for place in @names.places() {
+    invariant found + _rest.remaining().filter(one => @has_history(one))
+      == @names.order.filter(one => @has_history(one))
+    invariant every one in _rest.remaining() { @names.known.has(one) }
+
+    proof unfold summary_at(@names, @books, place)
     if @packed(place).purchases() > 0 { found.push(place) }
   }
 
@@ -452,11 +475,32 @@ pub fn Ledger.customers(self) -> Size { @shards.sum(shard => shard.books.custome
 
 pub data Customer { shard: u8, place: Place }
 
+pub spec fn Ledger.has(self, customer: Customer) -> Bool {
+  customer.shard < shard_count and @shards[customer.shard].names.known.has(customer.place)
+}
+
+// They've ordered by today.
+pub spec fn Ledger.is_customer(self, customer: Customer) -> Bool {
+  @has(customer) and @shards[customer.shard].has_history(customer.place)
+}
+
+pub spec fn Ledger.name_of(self, customer: Customer) -> [u8] {
+  if @has(customer) { @shards[customer.shard].names.known[customer.place] } else { [] }
+}
+
+pub spec fn Ledger.history_of(self, customer: Customer) -> History {
+  @shards[min(customer.shard, shard_count - 1)].history_at(customer.place)
+}
+
 pub inline fn Ledger.name(self, customer: Customer) -> [u8] {
+  claim if @has(customer) { result == @name_of(customer) }
+
   @shards[customer.shard].names.name(customer.place)
 }
 
 pub inline fn Ledger.history(self, customer: Customer) -> History {
+  claim result == @history_of(customer)
+
   @shards[customer.shard].history(customer.place)
 }
 

@@ -1,0 +1,77 @@
+// Why the shortlist is the top of the whole ranking.
+part of drift
+
+spec fn Prospect.is_right(self, ledger: Ledger, model: Model, campaign: Campaign) -> Bool {
+  is_prospect(@customer, ledger, model, campaign)
+    and identical(@at_risk, at_risk(@customer, ledger, model, campaign))
+}
+
+spec fn is_among(customer: Customer, prospects: [Prospect]) -> Bool {
+  any prospect in prospects { prospect.customer == customer }
+}
+
+spec fn is_covered(
+  customer: Customer,
+  found: [Prospect],
+  ledger: Ledger,
+  model: Model,
+  campaign: Campaign,
+) -> Bool {
+  not is_prospect(customer, ledger, model, campaign) or is_among(customer, found)
+}
+
+spec fn those_above(prospects: [Prospect], floor: F64) -> [Prospect] {
+  prospects.filter(prospect => prospect.at_risk >= floor)
+}
+
+spec fn Part.is_top_of(self, shard: u8, ledger: Ledger, model: Model, campaign: Campaign) -> Bool {
+  @top.size <= @qualified
+    and (every prospect in @top { prospect.is_right(ledger, model, campaign) })
+    and every customer: Customer {
+      if customer.shard == shard and not is_covered(customer, @top, ledger, model, campaign) {
+        @top.size < @qualified and at_risk(customer, ledger, model, campaign) < @floor
+      }
+    }
+}
+
+proof fn tops_joined(parts: [Part], floor: F64, ledger: Ledger, model: Model, campaign: Campaign) {
+  require parts.size == ledger.shards.size
+  require every shard, part in parts {
+    part.is_top_of(u8(shard), ledger, model, campaign) and part.floor <= floor
+  }
+
+  spec top = parts.flat_map(part => those_above(part.top, floor))
+  claim every prospect in top {
+    prospect.is_right(ledger, model, campaign) and prospect.at_risk >= floor
+  }
+
+  claim every customer: Customer {
+    if not is_covered(customer, top, ledger, model, campaign) {
+      top.size < parts.sum(part => part.qualified)
+        and at_risk(customer, ledger, model, campaign) < floor
+    }
+  } by {
+    if is_prospect(customer, ledger, model, campaign) {
+      own = parts[customer.shard]
+      prove every prospect in those_above(own.top, floor) { top.has(prospect) }
+      prove is_among(customer, top)
+        or (those_above(own.top, floor).size < own.qualified
+          and at_risk(customer, ledger, model, campaign) < floor)
+      some_left_out(parts, floor)
+    }
+  }
+}
+
+proof fn some_left_out(parts: [Part], floor: F64) {
+  require every part in parts { part.top.size <= part.qualified }
+  decreases parts.size
+
+  spec (kept, qualified) =
+    (parts.flat_map(part => those_above(part.top, floor)).size, parts.sum(part => part.qualified))
+  claim kept <= qualified
+  claim every part in parts {
+    if those_above(part.top, floor).size < part.qualified { kept < qualified }
+  }
+
+  if parts.size > 0 { some_left_out(parts[..parts.size - 1], floor) }
+}
