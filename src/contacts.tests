@@ -1,3 +1,5 @@
+import sim
+import time { Date }
 import ./by_name { Runs }
 import ./input { InvalidRow }
 import ./samples { TextFile, contacts_of, shop_of }
@@ -40,4 +42,29 @@ test "an answer that's unclear is never taken for consent" {
   expect contacts_of("ann,no,last week") fails InvalidRow { line: 2, problem: :bad_date }
   expect contacts_of(",yes,") fails InvalidRow { line: 2, problem: :blank_customer }
   expect read_contacts(TextFile { text: "" }) fails InvalidRow { problem: :missing_column(_), .. }
+}
+
+type PieceBytes = Int where 1 <= it <= 200
+
+// The proofs start from the rows that reach a Roll, so this is what shows that they all do.
+test "wherever the file is cut, every row about a person counts" (
+  count: u8,
+  piece_bytes: PieceBytes,
+) {
+  spellings = [["ann", "\" ANN \""], ["bo", "Bo\u{a0}"], ["c\"y", "C\"Y"], ["zoë", "ZOE\u{308}"]]
+  var text = "note,last_contacted,customer,opted_out\n", expected = List.filled(4, Standing {})
+  for _ in 0..count % 16 {
+    (who, opted_out, day) = (Sim.below(4), Sim.below(5) == 0, Sim.below(400))
+    spelling = sim.one_of(spellings[who])
+    cell = if who == 2 { "\"{spelling.replace("\"", "\"\"")}\"" } else { spelling }
+    text.add("{sim.one_of(["", "\"a,\nb\""])},{Date.from_day_number(day)},{cell},{opted_out}")
+    text.add(sim.one_of(["\n", "\r\n", "\n\n"]))
+    expected[who].opted_out |= opted_out
+    expected[who].last_contacted = max(expected[who].last_contacted else day, day)
+  }
+
+  ledger = shop_of(["ann", "bo", "\"c\"\"y\"", "zoë"])
+  var contacts = read_contacts(TextFile { text }, piece_bytes)
+  found = contacts.identify(Runs.of(ledger, 100).customers(0, ledger), ledger)
+  expect found.map(one => one.1) == expected
 }

@@ -128,6 +128,10 @@ fn stream<T: Owned>(
   }
 }
 
+fn read_contacts(source: cli.File) -> contacts.Contacts {
+  read_file(source, opened => contacts.read_contacts(opened))
+}
+
 fn refuse_to_replace(source: cli.File, out: cli.File) {
   is_same = io.is_same_file(source.path(), out.path()) catch e { fail Failure.bad_files("{e}") }
   if is_same {
@@ -189,12 +193,12 @@ fn score(take ledger: Ledger, options: Score, out: cli.File?) {
 fn remind(take ledger: Ledger, options: Remind, out: cli.File?) {
   // The fit comes first so that its memory is free again, but a bad file is the thing to report.
   fitted = fit(ledger) catch failure {
-    _ = read_file(options.contacts, contacts.read_contacts)
+    _ = read_contacts(options.contacts)
     fail failure
   }
 
   ledger.drop_snapshots()
-  contacted = read_file(options.contacts, contacts.read_contacts)
+  contacted = read_contacts(options.contacts)
   warn(warnings.about_contacts(contacted, ledger))
 
   Remind { budget, cost, rest, active_below, horizon, .. } = options

@@ -214,7 +214,7 @@ pub inline fn Table.name_span<n>(self, place: Place) -> (Size, Size) {
   claim if @known.get(place) is some(name) {
     result.1 == name.size
       and result.0 == name_start(place, name.size, n)
-      and appears_at(@records, name, result.0)
+      and appears_at(@text(), name, result.0)
   }
 
   at = unit * Int(place) + n
