@@ -3,10 +3,11 @@ import parallel
 import time { DayNumber }
 import sorted/numbers
 import ./by_name
-import ./contacts { Contacts }
+import ./contacts { Contact, Contacts, person_of }
 import ./forecast { Forecast }
 import ./ledger { Customer, History, Ledger }
 import ./model { Model }
+import ./people { person }
 import ./reminders { Candidate, Policy }
 import ./rhythm { Days }
 
@@ -51,26 +52,122 @@ pub data Outcome { list: List<Customer>, qualified: Size }
 // The list is filled from the top of the ranking, so only the top is ranked and looked up. If too
 // many of those turn out to be off limits, it starts again with more.
 pub fn plan(ledger: Ledger, model: Model, take contacts: Contacts, campaign: Campaign) -> Outcome {
-  Policy { budget, cost, .. } = campaign.policy
-  affordable = min(budget.units.checked_div(cost.units) else ledger.customers(), ledger.customers())
-  var per_shard = (affordable + affordable / 2) / ledger.shards.size + 1
-  loop {
-    (top, qualified) = top_prospects(ledger, model, campaign, per_shard)
-    found = contacts.identify(top.map(prospect => prospect.customer), ledger)
-    candidates = List.filled_by(top.size, i => Candidate {
-      customer: top[i].customer,
-      at_risk: top[i].at_risk,
-      person: found[i].0,
-      standing: found[i].1,
-    })
+  spec rows = (old contacts).rows()
+  spec policy = campaign.policy
 
-    list = reminders.choose(candidates, campaign.policy)
+  // The list stays within its budget.
+  claim result.list.size * policy.cost.units <= policy.budget.units
+
+  // Nobody on it has opted out, or was contacted too recently, in any row and under any spelling.
+  // - That each row of the file is read is only tested.
+  claim every chosen in result.list {
+    every row in rows {
+      if person(row.customer) == person_of(chosen, ledger) {
+        not row.standing.opted_out
+          and if row.standing.last_contacted is some(day) { day + policy.rest_days <= policy.today }
+      }
+    }
+  }
+
+  // It has only customers who qualify, and no person twice.
+  claim every chosen in result.list { is_prospect(chosen, ledger, model, campaign) }
+  claim every i, chosen in result.list {
+    every j in 0..i {
+      person_of(result.list[j], ledger) != person_of(chosen, ledger)
+    }
+  }
+
+  // Anyone else who qualifies is left off only for an opt-out or a recent contact of their own, or
+  // because the money ran out on people who have at least as much at risk.
+  claim every customer: Customer {
+    if is_prospect(customer, ledger, model, campaign) {
+      is_listed(customer, result.list, ledger)
+        or is_barred(person_of(customer, ledger), rows, policy)
+        or ((result.list.size + 1) * policy.cost.units > policy.budget.units
+          and every chosen in result.list {
+            at_risk(chosen, ledger, model, campaign) >= at_risk(customer, ledger, model, campaign)
+          })
+    }
+  }
+
+  affordable = campaign.policy.budget.units.checked_div(campaign.policy.cost.units)
+  wanted = min(affordable else ledger.customers(), ledger.customers())
+  var per_shard = (wanted + wanted / 2) / ledger.shards.size + 1
+  loop {
+    invariant contacts.rows() == rows
+
+    (top, qualified) = top_prospects(ledger, model, campaign, per_shard)
+    list = choose_from(top, edit contacts, ledger, campaign.policy)
     if list.size == affordable or top.size == qualified {
-      return Outcome { list: list.map(chosen => chosen.customer), qualified }
+      customers = list.map(chosen => chosen.customer)
+      proof list_is_right(top, list, rows, ledger, model, campaign)
+      prove every chosen in customers {
+        every row in rows {
+          person(row.customer) != person_of(chosen, ledger) or not forbids(row, policy)
+        }
+      }
+
+      return Outcome { list: customers, qualified }
     }
 
     per_shard *= 4
   }
+}
+
+spec fn is_listed(customer: Customer, list: [Customer], ledger: Ledger) -> Bool {
+  any chosen in list { person_of(chosen, ledger) == person_of(customer, ledger) }
+}
+
+spec fn is_barred(key: [u8], rows: [Contact], policy: Policy) -> Bool {
+  any row in rows { person(row.customer) == key and forbids(row, policy) }
+}
+
+spec fn forbids(row: Contact, policy: Policy) -> Bool {
+  row.standing.opted_out
+    or (row.standing.last_contacted is some(day) and day + policy.rest_days > policy.today)
+}
+
+// Looks each prospect up, and chooses among them.
+fn choose_from(
+  top: [Prospect],
+  edit contacts: Contacts,
+  ledger: Ledger,
+  policy: Policy,
+) -> List<Candidate> {
+  proved require every prospect in top { ledger.has(prospect.customer) }
+  claim contacts.rows() == (old contacts).rows()
+  claim is_chosen_from(top, result, contacts.rows(), ledger, policy)
+
+  found = contacts.identify(top.map(prospect => prospect.customer), ledger)
+  candidates = List.filled_by(top.size, i => Candidate {
+    customer: top[i].customer,
+    at_risk: top[i].at_risk,
+    person: found[i].0,
+    standing: found[i].1,
+  })
+
+  spec rows = contacts.rows()
+  prove every one in candidates {
+    reminders.is_off_limits(one.standing, policy)
+      == is_barred(person_of(one.customer, ledger), rows, policy)
+  } by {
+    unfold one.standing.sums_up(rows, person_of(one.customer, ledger))
+  }
+
+  prove every one in candidates {
+    every other in candidates {
+      (one.person == other.person)
+        == (person_of(one.customer, ledger) == person_of(other.customer, ledger))
+    }
+  }
+
+  list = reminders.choose(candidates, policy)
+  prove every i, prospect in top {
+    candidates[i].customer == prospect.customer and candidates[i].at_risk == prospect.at_risk
+  }
+
+  proof unfold is_chosen_from(top, list, rows, ledger, policy)
+  list
 }
 
 // A customer who qualifies.

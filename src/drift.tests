@@ -1,7 +1,7 @@
 import sim
 import time { Date }
 import ./input { SignedMoney }
-import ./plain { Contact, Order }
+import ./plain { Order }
 import ./samples { contacts_of, ledger_of, true_rhythm }
 
 // The customer usually buys every 20 days, and a reminder costs 2.
@@ -32,7 +32,7 @@ test "the list is the plain one, however far down the ranking it has to go" (row
     amount: sim.one_of([SignedMoney.units(100), SignedMoney.units(9000)]),
   })
 
-  contacted = List.filled_by(2 * Int(rows), _ => Contact {
+  contacted = List.filled_by(2 * Int(rows), _ => plain.Contact {
     customer: any_spelling(),
     opted_out: Sim.below(3) == 0,
     day: sim.one_of([0, 370, 371]),

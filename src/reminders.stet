@@ -86,7 +86,7 @@ spec fn is_listed(person: Person, list: [Candidate]) -> Bool {
   any chosen in list { chosen.person == person }
 }
 
-spec fn is_off_limits(standing: Standing, policy: Policy) -> Bool {
+pub spec fn is_off_limits(standing: Standing, policy: Policy) -> Bool {
   standing.opted_out
     or (standing.last_contacted is some(day) and day + policy.rest_days > policy.today)
 }

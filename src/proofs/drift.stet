@@ -1,4 +1,4 @@
-// Why the shortlist is the top of the whole ranking.
+// Why the shortlist is the top of the whole ranking, and choosing from it is enough.
 part of drift
 
 spec fn Prospect.is_right(self, ledger: Ledger, model: Model, campaign: Campaign) -> Bool {
@@ -74,4 +74,73 @@ proof fn some_left_out(parts: [Part], floor: F64) {
   }
 
   if parts.size > 0 { some_left_out(parts[..parts.size - 1], floor) }
+}
+
+// The claims of `reminders.choose`, in terms of the contact rows.
+spec fn is_chosen_from(
+  top: [Prospect],
+  list: [Candidate],
+  rows: [Contact],
+  ledger: Ledger,
+  policy: Policy,
+) -> Bool {
+  opaque
+
+  claim if result { list.size * policy.cost.units <= policy.budget.units }
+
+  list.size * policy.cost.units <= policy.budget.units
+    and (every chosen in list {
+      not is_barred(person_of(chosen.customer, ledger), rows, policy)
+    })
+    and (every chosen in list {
+      any prospect in top {
+        prospect.customer == chosen.customer and prospect.at_risk == chosen.at_risk
+      }
+    })
+    and list.all_distinct(chosen => person_of(chosen.customer, ledger))
+    and every prospect in top {
+      (any chosen in list {
+        person_of(chosen.customer, ledger) == person_of(prospect.customer, ledger)
+      })
+        or is_barred(person_of(prospect.customer, ledger), rows, policy)
+        or ((list.size + 1) * policy.cost.units > policy.budget.units
+          and every chosen in list { chosen.at_risk >= prospect.at_risk })
+    }
+}
+
+proof fn list_is_right(
+  top: [Prospect],
+  list: [Candidate],
+  rows: [Contact],
+  ledger: Ledger,
+  model: Model,
+  campaign: Campaign,
+) {
+  spec (policy, customers) = (campaign.policy, list.map(chosen => chosen.customer))
+
+  require is_chosen_from(top, list, rows, ledger, policy)
+  require every prospect in top { prospect.is_right(ledger, model, campaign) }
+
+  claim every chosen in customers {
+    is_prospect(chosen, ledger, model, campaign)
+      and is_among(chosen, top)
+      and not is_barred(person_of(chosen, ledger), rows, policy)
+  }
+
+  claim customers.all_distinct(chosen => person_of(chosen, ledger))
+  claim every customer: Customer {
+    if is_among(customer, top) {
+      is_listed(customer, customers, ledger)
+        or is_barred(person_of(customer, ledger), rows, policy)
+        or ((list.size + 1) * policy.cost.units > policy.budget.units
+          and every chosen in customers {
+            at_risk(chosen, ledger, model, campaign) >= at_risk(customer, ledger, model, campaign)
+          })
+    }
+  }
+
+  unfold is_chosen_from(top, list, rows, ledger, policy)
+  prove every chosen in list {
+    chosen.at_risk == at_risk(chosen.customer, ledger, model, campaign)
+  }
 }
