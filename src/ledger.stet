@@ -492,6 +492,28 @@ pub spec fn Ledger.history_of(self, customer: Customer) -> History {
   @shards[min(customer.shard, shard_count - 1)].history_at(customer.place)
 }
 
+// The customers are just those who had ordered by today, each with the history of all those orders.
+pub proof fn histories_have_every_order(ledger: Ledger, customer: Customer) {
+  spec orders = through(ledger.orders(), ledger.dates.today)
+  claim every order in orders {
+    any other: Customer {
+      ledger.is_customer(other) and ledger.name_of(other) == order.customer
+    }
+  } by {
+    order_has_customer(ledger, order)
+  }
+
+  claim if ledger.is_customer(customer) and ledger.history(customer) returns history {
+    history.summary().sums_up(placed_by(orders, ledger.name_of(customer)))
+  }
+
+  if ledger.has(customer) {
+    own_shard_has_all(ledger, customer, shard_count)
+    customer_today(ledger.shards[customer.shard], customer.place)
+    prove ledger.shards[..shard_count] == ledger.shards
+  }
+}
+
 pub inline fn Ledger.name(self, customer: Customer) -> [u8] {
   claim if @has(customer) { result == @name_of(customer) }
 
@@ -513,10 +535,15 @@ pub inline fn Ledger.prefetch(self, customers: [Customer], i: Int) {
 
 // Frees what only `at_cutoff` needs, which can't be called after this.
 pub fn Ledger.drop_snapshots(edit self) {
+  claim @orders() == (old self).orders() and @dates == old @dates
+
   for edit shard in @shards { shard.drop_snapshots() }
+  proof same_orders(@shards, old @shards)
 }
 
 fn Shard.drop_snapshots(edit self) {
+  claim identical(self, Shard { ..old self, books: @books }) and @books.dates == old @books.dates
+
   spec books = @books
   (@books.snapshots, @books.are_snapshots_dropped) = ([], true)
   proof nothing_changed(@names, books, @names, @books, @entered)

@@ -592,3 +592,90 @@ proof fn first_shards_accounts(ledger: Ledger, count: Int) {
     )
   }
 }
+
+proof fn same_orders(shards: [Shard], earlier: [Shard]) {
+  require shards.size == earlier.size,
+    every i, shard in shards { shard.orders() == earlier[i].orders() }
+  decreases shards.size
+  claim shards.flat_map(shard => shard.orders()) == earlier.flat_map(shard => shard.orders())
+
+  if shards.size > 0 {
+    same_orders(shards[..shards.size - 1], earlier[..shards.size - 1])
+  }
+}
+
+proof fn customer_today(shard: Shard, place: Place) {
+  require shard.names.known.has(place), shard.pending.is_empty()
+
+  spec own = placed_by(through(shard.orders(), shard.books.dates.today), shard.names.known[place])
+  claim if shard.has_history(place) {
+    summary_at(shard.names, shard.books, place).sums_up(own)
+  } else {
+    own.is_empty()
+  }
+
+  prove shard.orders() == shard.entered
+  unfold are_histories_kept(shard.names, shard.books, shard.entered)
+  unfold is_history(
+    summary_at(shard.names, shard.books, place),
+    shard.entered,
+    shard.names.known[place],
+    shard.books.dates.today,
+  )
+}
+
+proof fn orders_are_known(shard: Shard) {
+  require shard.pending.is_empty()
+  claim every order in shard.orders() {
+    is_known(shard.names.known, order.customer)
+      and shard.names.hasher.shard_for(order.customer) == shard.names.shard
+  }
+
+  prove shard.orders() == shard.entered
+
+  unfold are_histories_kept(shard.names, shard.books, shard.entered)
+}
+
+proof fn order_has_customer(ledger: Ledger, order: Placed) {
+  require ledger.orders().has(order), order.day <= ledger.dates.today
+  claim any other: Customer {
+    ledger.is_customer(other) and ledger.name_of(other) == order.customer
+  }
+
+  if ledger.shards.find_where(shard => shard.orders().has(order)) is some(number) {
+    shard = ledger.shards[number]
+    orders_are_known(shard)
+    prove every place, name in shard.names.known {
+      if name == order.customer {
+        found = Customer { shard: u8(number), place }
+        ledger.is_customer(found) and ledger.name_of(found) == order.customer
+      }
+    } by {
+      customer_today(shard, place)
+      prove placed_by(through(shard.orders(), ledger.dates.today), order.customer).has(order)
+    }
+  }
+}
+
+// Of the first `count` shards, only the customer's own has any of their orders.
+proof fn own_shard_has_all(ledger: Ledger, customer: Customer, count: Int) {
+  require ledger.has(customer), 0 <= count <= shard_count
+  decreases count
+
+  spec (name, today) = (ledger.name_of(customer), ledger.dates.today)
+  claim placed_by(through(ledger.shards[..count].flat_map(shard => shard.orders()), today), name)
+    == if customer.shard < count {
+      placed_by(through(ledger.shards[customer.shard].orders(), today), name)
+    } else {
+      []
+    }
+
+  if count > 0 {
+    (earlier, newest) = (ledger.shards[..count - 1], ledger.shards[count - 1])
+    own_shard_has_all(ledger, customer, count - 1)
+    orders_are_known(newest)
+    prove ledger.shards[..count] == earlier + [newest]
+    prove newest.names.hasher.shard_for(name) == customer.shard
+    prove customer.shard == count - 1 or placed_by(through(newest.orders(), today), name).is_empty()
+  }
+}
