@@ -11,7 +11,7 @@ import ./drift { Campaign, Outcome }
 import ./forecast
 import ./holdout
 import ./input { InvalidRow, Money }
-import ./ledger { Dates, Ledger }
+import ./ledger { Customer, Dates, Ledger }
 import ./model
 import ./orders
 import ./pieces { Source, Unreadable }
@@ -191,6 +191,28 @@ fn score(take ledger: Ledger, options: Score, out: cli.File?) {
 }
 
 fn remind(take ledger: Ledger, options: Remind, out: cli.File?) {
+  // The one list that's written is the plan for this contact file and these options.
+  // - Turning it into rows of text is only tested.
+  claim before write_list(_, _, list) {
+    any drift.plan(planned_for, _, contacted, campaign) returned outcome {
+      outcome.list == list
+        and planned_for.orders() == (old ledger).orders()
+        and campaign.policy == Policy {
+          today: (old ledger).dates.today,
+          budget: options.budget,
+          cost: options.cost,
+          rest_days: options.rest,
+        }
+        and any read_contacts(source) returned found {
+          source == options.contacts and identical(found, contacted)
+        }
+    }
+  }
+
+  claim write_list.calls.size <= 1
+  claim if succeeds { write_list returned _ }
+  claim never uses write except [write_list]
+
   // The fit comes first so that its memory is free again, but a bad file is the thing to report.
   fitted = fit(ledger) catch failure {
     _ = read_contacts(options.contacts)
@@ -206,7 +228,10 @@ fn remind(take ledger: Ledger, options: Remind, out: cli.File?) {
   Outcome { list, qualified } =
     drift.plan(ledger, fitted, contacted, Campaign { policy, active_below, horizon })
   io.print_error(report.campaign(ledger.customers(), qualified, list.size, policy))
-  sheet = Sheet.new(ledger, fitted, horizon)
+  write_list(out, Sheet.new(ledger, fitted, horizon), list)
+}
+
+fn write_list(out: cli.File?, sheet: Sheet, list: [Customer]) {
   pages = list.chunks(forecast.batch_size).list()
   write_scores(out, pages.size, number => sheet.page(pages[number]))
 }
