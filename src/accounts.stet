@@ -67,39 +67,11 @@ pub spec fn Summary.followed_by(self, order: Placed) -> Summary {
   }
 }
 
-pub proof fn first_order(order: Placed) {
-  claim Summary.of(order).sums_up([order])
-
-  unfold Summary.of(order).sums_up([order])
-}
-
 pub proof fn next_order(summary: Summary, orders: [Placed], order: Placed) {
   require summary.sums_up(orders), summary.latest <= order.day
   claim summary.followed_by(order).sums_up(orders + [order])
 
-  unfold summary.sums_up(orders)
-  unfold summary.followed_by(order).sums_up(orders + [order])
   prove has_day(orders + [order], order.day)
-  same_days(orders, orders + [order], summary.first, order.day - 1)
-  if summary.latest < order.day {
-    no_more_days(orders, summary.first, summary.latest, order.day - 1)
-  }
-}
-
-proof fn same_days(a: [Placed], b: [Placed], first: Int, last: Int) {
-  require every day in first..last + 1 { has_day(a, day) == has_day(b, day) }
-  decreases last - first + 1
-  claim days_with_orders(a, first, last) == days_with_orders(b, first, last)
-
-  if first <= last { same_days(a, b, first, last - 1) }
-}
-
-proof fn no_more_days(orders: [Placed], first: Int, latest: Int, last: Int) {
-  require first <= latest <= last, every order in orders { order.day <= latest }
-  decreases last - latest
-  claim days_with_orders(orders, first, last) == days_with_orders(orders, first, latest)
-
-  if latest < last { no_more_days(orders, first, latest, last - 1) }
 }
 
 // The cutoff changes nothing for a customer who hasn't ordered since, and a newcomer has no orders
@@ -118,7 +90,6 @@ pub proof fn as_of_cutoff(
   claim (summary.first <= cutoff) == (then.size > 0)
 
   now = placed_by(through(orders, today), customer)
-  unfold summary.sums_up(now)
   earlier_part(orders, customer, cutoff, today)
   prove if summary.latest <= cutoff { then == now }
 }
@@ -146,8 +117,6 @@ pub proof fn two_kinds(a: [Account], b: [Account], orders: [Placed]) {
   }
 
   claim are_accounts_of(a + b, orders)
-
-  unfold are_accounts_of(a + b, orders)
 }
 
 pub proof fn two_shops(a: [Account], a_orders: [Placed], b: [Account], b_orders: [Placed]) {
@@ -158,37 +127,12 @@ pub proof fn two_shops(a: [Account], a_orders: [Placed], b: [Account], b_orders:
 
   claim are_accounts_of(a + b, a_orders + b_orders)
 
-  unfold are_accounts_of(a, a_orders)
-  unfold are_accounts_of(b, b_orders)
-  prove every account in a { placed_by(b_orders, account.customer).is_empty() } by {
-    prove any order in a_orders { order.customer == account.customer }
-  }
-
-  prove every account in b { placed_by(a_orders, account.customer).is_empty() } by {
-    prove any order in b_orders { order.customer == account.customer }
-  }
-
-  prove every account in a {
-    placed_by(a_orders + b_orders, account.customer) == placed_by(a_orders, account.customer)
-  }
-
-  prove every account in b {
-    placed_by(a_orders + b_orders, account.customer) == placed_by(b_orders, account.customer)
-  }
-
-  two_kinds(a, b, a_orders + b_orders)
+  prove every account in b { placed_by(a_orders, account.customer).is_empty() }
 }
 
 proof fn same_orders_same_summary(a: Summary, a_orders: [Placed], b: Summary, b_orders: [Placed]) {
   require a.sums_up(a_orders), b.sums_up(b_orders), is_permutation(a_orders, b_orders)
   claim a == b
-
-  unfold a.sums_up(a_orders)
-  unfold b.sums_up(b_orders)
-  permutation_has_same_items(a_orders, b_orders)
-  prove a.first == b.first and a.latest == b.latest
-  same_days(a_orders, b_orders, a.first, a.latest)
-  permutation_sum(a_orders, b_orders, order => order.cents)
 }
 
 proof fn account_is_in_both(
@@ -204,23 +148,10 @@ proof fn account_is_in_both(
   require a.has(account)
   claim b.has(account)
 
-  unfold are_accounts_of(a, a_orders)
-  unfold are_accounts_of(b, b_orders)
   (a_own, b_own) = (placed_by(a_orders, account.customer), placed_by(b_orders, account.customer))
-  permutation_filter(a_orders, b_orders, order => order.customer == account.customer)
-  prove account.summary.sums_up(a_own) and b_own.size > 0
-  prove any order in b_orders { order.customer == account.customer }
   if b.first_where(other => other.customer == account.customer) is some(other) {
     same_orders_same_summary(account.summary, a_own, other.summary, b_own)
   }
-}
-
-proof fn is_there_once(accounts: [Account], account: Account) {
-  require accounts.all_distinct(one => one.customer)
-  decreases accounts.size
-  claim accounts.count_of(account) == if accounts.has(account) { 1 } else { 0 }
-
-  if accounts.size > 0 { is_there_once(accounts[..accounts.size - 1], account) }
 }
 
 pub proof fn same_orders_same_accounts(
@@ -234,12 +165,7 @@ pub proof fn same_orders_same_accounts(
     is_permutation(a_orders, b_orders)
   claim is_permutation(a, b)
 
-  unfold are_accounts_of(a, a_orders)
-  unfold are_accounts_of(b, b_orders)
   prove every account in a + b { a.count_of(account) == b.count_of(account) } by {
-    is_there_once(a, account)
-    is_there_once(b, account)
-    if a.has(account) { account_is_in_both(a, a_orders, b, b_orders, account) }
     if b.has(account) { account_is_in_both(b, b_orders, a, a_orders, account) }
   }
 }

@@ -207,7 +207,6 @@ inline fn sort_by_keys(
 
   numbers.sort_u64s(edit keys)
   for i, key in keys { sorted[i] = customers[Int(key & positions)] }
-  proof permutation_map(keys, old keys, key => customer_at(customers, key & positions))
   prove sorted == keys.map(key => customer_at(customers, key & positions))
   prove customers == (old keys).map(key => customer_at(customers, key & positions))
 }

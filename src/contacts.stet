@@ -225,11 +225,9 @@ pub fn Contacts.identify(
       still_knows(before, self, one, keys[i])
     }
 
-    prove every i, one in more { @knows(one, keys[found.size + i]) }
     found.append(more)
   }
 
-  proof same_rows(old self, self)
   prove every i, one in found { one.1.sums_up(@rows(), keys[i]) } by {
     no_rows_elsewhere(self, one, keys[i])
   }
@@ -288,8 +286,6 @@ fn Contacts.identify_batch(
 
   var found = List.filled(count, (0, Standing {}))
   for shard in 0..shard_count {
-    invariant found.size == count and @has_all_of(old self)
-    invariant every later in shard..shard_count { identical(@rolls[later], (old @rolls)[later]) }
     invariant every i, row in dealt {
       if shard_of(row.hash) < shard {
         @rolls[shard_of(row.hash)].knows(found[i], person(row.value.spelling))
@@ -335,16 +331,8 @@ simd fn Roll.identify(
       @knows(found[rows[j].value.value], person(rows[j].value.spelling))
     }
 
-    invariant every i, other in dealt {
-      shard_of(other.hash) == shard or found[i] == (old found)[i]
-    }
-
     (place, standing) = @look_up(people.keys, rows, k, edit guesses)
     found[row.value.value] = (Int(place) * shard_count + shard, standing)
-  }
-
-  prove every other in dealt {
-    shard_of(other.hash) != shard or any row in rows { identical(row, other) }
   }
 }
 

@@ -101,12 +101,6 @@ pub fn plan(ledger: Ledger, model: Model, take contacts: Contacts, campaign: Cam
     if list.size == affordable or top.size == qualified {
       customers = list.map(chosen => chosen.customer)
       proof list_is_right(top, list, rows, ledger, model, campaign)
-      prove every chosen in customers {
-        every row in rows {
-          person(row.customer) != person_of(chosen, ledger) or not forbids(row, policy)
-        }
-      }
-
       return Outcome { list: customers, qualified }
     }
 
@@ -166,7 +160,6 @@ fn choose_from(
     candidates[i].customer == prospect.customer and candidates[i].at_risk == prospect.at_risk
   }
 
-  proof unfold is_chosen_from(top, list, rows, ledger, policy)
   list
 }
 
@@ -243,11 +236,6 @@ fn rank(edit prospects: [Prospect], ledger: Ledger) {
   parallel.sort_by_int(edit prospects, prospect => -Int(prospect.at_risk.bits()))
   var start = 0
   for end in 1..prospects.size + 1 {
-    invariant is_permutation(prospects, old prospects) and 0 <= start < end
-    invariant every i in start..min(end, prospects.size) {
-      prospects[i].at_risk == prospects[start].at_risk
-    }
-
     if prospects.get(end)?.at_risk == prospects[start].at_risk { continue }
     if end - start > 1 { settle_tie(edit prospects[start..end], ledger) }
     start = end
@@ -262,7 +250,6 @@ fn settle_tie(edit tied: [Prospect], ledger: Ledger) {
   spec (unsorted, amount) = (customers, tied[0].at_risk)
   by_name.sort(edit customers, ledger)
   for i, customer in customers { tied[i].customer = customer }
-  proof permutation_map(customers, unsorted, customer => Prospect { customer, at_risk: amount })
   prove identical(old tied, unsorted.map(customer => Prospect { customer, at_risk: amount }))
   prove identical(tied, customers.map(customer => Prospect { customer, at_risk: amount }))
 }
@@ -281,7 +268,6 @@ fn prospects_in(ledger: Ledger, number: u8, model: Model, campaign: Campaign) ->
   found.reserve_exact(shard.books.customers)
   places = shard.customers()
   for start in 0..places.size by forecast.batch_size {
-    invariant every prospect in found { prospect.is_right(ledger, model, campaign) }
     invariant every j in 0..min(start, places.size) {
       is_covered(Customer { shard: number, place: places[j] }, found, ledger, model, campaign)
     }

@@ -37,9 +37,6 @@ pub simd fn of_batch(
   outlooks = patterns.map(pattern => Outlook.after(pattern, days, model.rhythm))
   visits = purchases_if_active(outlooks, model.rhythm)
   active = chances_active(patterns, model.rhythm)
-  prove every i, history in histories {
-    has_pattern(history, today) and patterns[i] == pattern_for(history, today)
-  }
 
   List.filled_by(histories.size, i => Forecast.of(histories[i], active[i], visits[i], model))
 }
@@ -92,8 +89,6 @@ pub proof fn longer_silence_never_raises_the_chance(
     0.0 <= after[j].active <= before[i].active <= 1.0
   }
 
-  unfold of_one(model, histories[i], today, days)
-  unfold of_one(model, quieter[j], later, days)
   chance_falls(pattern_for(histories[i], today), pattern_for(quieter[j], later), model.rhythm)
 }
 
@@ -161,27 +156,17 @@ pub simd fn purchases_if_active(outlooks: [Outlook], model: Rhythm) -> List<F64>
   order = by_series_length(outlooks, model.r)
   var visits = List.filled(outlooks.size, 0.0)
   for start in 0..order.size by series_lanes {
-    invariant visits.size == outlooks.size
-    invariant every j in 0..min(start, order.size) { has_visits(visits, outlooks, order[j], model) }
-
     group = order[start..].first_items(series_lanes)
     var row = OutlookRow {}
     for k, i in group {
-      invariant every j in 0..k { identical(outlooks.get(group[j]), some(row.lane(j))) }
-
       (row.repeats[k], row.future_part[k]) = (outlooks[i].repeats, outlooks[i].future_part)
     }
 
     means = sum_series(row, model)
     for k, i in group {
-      invariant visits.size == outlooks.size
       invariant every j in 0..start + k { has_visits(visits, outlooks, order[j], model) }
 
       visits[i] = means[k]
-    }
-
-    prove if start + series_lanes >= order.size {
-      every i in order { has_visits(visits, outlooks, i, model) }
     }
   }
 
@@ -220,7 +205,6 @@ inline fn by_class(classes: [u8]) -> List<Size> {
     invariant every other in 0..class + 1 { starts[other] == count_below(classes, other) }
     invariant every other in class..256 { starts[other + 1] == count_at(classes, other) }
 
-    proof next_class(classes, class)
     starts[class + 1] += starts[class]
   }
 
@@ -232,17 +216,12 @@ inline fn by_class(classes: [u8]) -> List<Size> {
 
     invariant every j in 0..i { order.get(position(classes, j)) == j }
 
-    prove starts[class] == position(classes, i)
     prove every j in 0..i { position(classes, j) != position(classes, i) } by {
       positions_differ(classes, j, i)
     }
 
     order[starts[class]] = i
     starts[class] += 1
-  }
-
-  prove every j in 0..classes.size { order.has(j) } by {
-    prove order.get(position(classes, j)) == j
   }
 
   order
@@ -261,8 +240,6 @@ inline fn sum_series(outlooks: OutlookRow, model: Rhythm) -> SeriesRow {
 
   var terms = TermRow {}
   for n in 0..max_terms {
-    invariant every k in 0..series_lanes { is_on_course(terms.lane(k), n, outlooks.lane(k), model) }
-
     for k in 0..series_lanes {
       invariant every j in 0..series_lanes {
         is_on_course(terms.lane(j), if j < k { n + 1 } else { n }, outlooks.lane(j), model)

@@ -156,23 +156,13 @@ pub inline fn Index.look_in(self, at: Size, hash: u32) -> (u16, Bool) {
   (bucket, tag) = (@slots[at..at + bucket_slots], @tag(hash))
   empty = masks.bitmask_x16(k => bucket[k] == 0)
   matches = masks.bitmask_x16(k => bucket[k] ^ tag <= @place_mask) & ~empty
-  prove every k in 0..bucket_slots {
-    has_bit(matches, k) == (@slots[at + k] != 0 and @slots[at + k] ^ tag <= @place_mask)
-  }
 
-  prove empty == 0 or any k in 0..bucket_slots { @slots[at + k] == 0 }
   prove every place, spot in @spots {
     if spot.hash == hash and at <= spot.slot < at + bucket_slots {
       has_bit(matches, spot.slot - at) and @place_in(spot.slot) == place
     }
   } by {
     entry_matches(spot.hash, place, @place_mask)
-  }
-
-  prove every place, spot in @spots {
-    if @is_on_the_way(at, place) and not (at <= spot.slot < at + bucket_slots) {
-      @is_on_the_way(@after(at), place) and every k in 0..bucket_slots { @slots[at + k] != 0 }
-    }
   }
 
   (matches, empty == 0)
@@ -209,7 +199,6 @@ inline fn Index.free_slot(self, hash: u32) -> Size {
 
   var at = @home(hash)
   loop {
-    invariant at % bucket_slots == 0
     invariant every i, slot in @slots {
       if is_between(home_in(@slots.size, hash), i, at) { slot != 0 }
     }

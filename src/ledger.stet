@@ -160,7 +160,6 @@ pub simd fn Shard.add(edit self, text: [u8], rows: [Row<Order>]) {
 
   var guesses = @names.start_loads(text, rows)
   for i, row in rows {
-    invariant @names.could_have(guesses)
     invariant @orders() == (old self).orders() + rows[..i].map(done => placed(done, text))
 
     spec names = @names
@@ -204,9 +203,6 @@ fn Shard.close(edit self) {
   pending.sort_by_int(order => order.day)
   proof permutation_map(pending, old @pending, order => order.placed())
   for i, order in pending {
-    invariant @pending.is_empty()
-      and @names.has_same_names(names)
-      and @books.dates == old @books.dates
     invariant @entered == old @entered + pending[..i].map(done => done.placed())
 
     @enter(Order { day: order.day, cents: order.cents }, order.place) catch _ {
@@ -229,10 +225,7 @@ inline fn Shard.enter(edit self, order: Order, place: Place) {
 
   spec (names, books) = (@names, @books)
   proof is_in_range(names, books, @entered, place)
-  packed = @books.enter(order, place, @packed(place)) catch e {
-    proof nothing_changed(names, books, names, @books, @entered)
-    fail e
-  }
+  packed = @books.enter(order, place, @packed(place))
 
   @names.edit_value(place, (edit bytes) => packed.write(edit bytes))
   prove packed_at(@names, place) == packed
@@ -468,7 +461,6 @@ pub proof fn accounts_stop_at_the_cutoff(ledger: Ledger) {
   claim are_accounts_of(ledger.accounts(), through(ledger.orders(), ledger.dates.cutoff))
 
   first_shards_accounts(ledger, shard_count)
-  prove ledger.shards[..shard_count] == ledger.shards
 }
 
 pub fn Ledger.customers(self) -> Size { @shards.sum(shard => shard.books.customers) }
@@ -544,7 +536,5 @@ pub fn Ledger.drop_snapshots(edit self) {
 fn Shard.drop_snapshots(edit self) {
   claim identical(self, Shard { ..old self, books: @books }) and @books.dates == old @books.dates
 
-  spec books = @books
   (@books.snapshots, @books.are_snapshots_dropped) = ([], true)
-  proof nothing_changed(@names, books, @names, @books, @entered)
 }

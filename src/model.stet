@@ -34,6 +34,8 @@ pub proof fn later_orders_never_influence_the_fit(one: Ledger, other: Ledger) {
 
   claim if fit(one) fails reason and gather(other) returns _ { fit(other) fails reason }
 
+  // Each ledger's histories at the cutoff sum up just those orders. So the two have the same ones,
+  // in some order, and gathering them undoes that order.
   ledger.accounts_stop_at_the_cutoff(one)
   ledger.accounts_stop_at_the_cutoff(other)
   accounts.same_orders_same_accounts(

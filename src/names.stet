@@ -53,14 +53,7 @@ pub fn Batches.clear<T>(edit self) {
 pub simd fn Batches.deal<T: Plain>(edit self, rows: [Row<T>]) {
   claim @dealt == old @dealt + rows
 
-  for i, row in rows {
-    invariant @by_shard.size == shard_count
-    invariant every shard, own in @by_shard {
-      own == rows_for(shard, @dealt) + rows_for(shard, rows[..i])
-    }
-
-    @by_shard[shard_of(row.hash)].push(row)
-  }
+  for row in rows { @by_shard[shard_of(row.hash)].push(row) }
 
   @dealt = proof_only(@dealt + rows)
 }
@@ -90,7 +83,6 @@ pub inline fn Hasher.hash(self, text: [u8], start: Size, size: Size) -> u32 {
 
   var hash = u64(size), at = start, left = size
   while left > 64 {
-    invariant at + left == start + size and start <= at
     invariant if start + size <= text.size {
       @mixed(hash, text[at..at + left]) == @mixed(u64(size), text[start..start + size])
     }
@@ -123,7 +115,6 @@ inline fn Hasher.with_block(self, hash: u64, block: [u8], size: Size) -> u64 {
     words[k] = block.load_le64(8 * k) & kept.load_le64(8 * k)
   }
 
-  prove words == words_of(block[..size])
   @with_words(hash, words)
 }
 

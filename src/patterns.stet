@@ -38,7 +38,6 @@ pub fn Sorted.of(take parts: List<Patterns>) -> Sorted {
 
   size = parts.map(part => part.by_repeats.size).max() else 0
   by_repeats = parallel.filled_by(size, repeats => sorted_group(parts, repeats))
-  proof parts_merged(parts, by_repeats)
   Sorted { by_repeats }
 }
 
@@ -57,8 +56,6 @@ fn sorted_group(parts: [Patterns], repeats: Size) -> List<u64> {
     spec before = timings
     if part.by_repeats.get(repeats) is some(more) { timings.extend(more) }
     proof part_added(before, timings, parts[..i].flat_map(done => done.added), part, repeats)
-    prove parts[..i + 1].flat_map(done => done.added)
-      == parts[..i].flat_map(done => done.added) + part.added
   }
 
   numbers.sort_u64s(edit timings)
@@ -76,10 +73,6 @@ pub proof fn order_is_ignored(a: Sorted, a_patterns: [Pattern], b: Sorted, b_pat
   require a.has_just(a_patterns), b.has_just(b_patterns), is_permutation(a_patterns, b_patterns)
   claim identical(a, b)
 
-  unfold a.has_just(a_patterns)
-  unfold b.has_just(b_patterns)
-  permutation_has_same_items(a_patterns, b_patterns)
-  prove a.by_repeats.size == b.by_repeats.size
   prove every repeats in 0..a.by_repeats.size {
     a.by_repeats[repeats] == b.by_repeats[repeats]
   } by {
@@ -107,13 +100,6 @@ spec fn is_ascending(timings: [u64]) -> Bool {
 proof fn same_timings(a: [Pattern], b: [Pattern], repeats: Int) {
   require is_permutation(a, b)
   claim is_permutation(timings_with(a, repeats), timings_with(b, repeats))
-
-  permutation_filter(a, b, pattern => pattern.repeats == repeats)
-  permutation_map(
-    a.filter(pattern => pattern.repeats == repeats),
-    b.filter(pattern => pattern.repeats == repeats),
-    pattern => timing(pattern),
-  )
 }
 
 proof fn timings_joined(a: [Pattern], b: [Pattern], repeats: Int) {
@@ -148,18 +134,4 @@ proof fn part_added(before: [u64], after: [u64], added: [Pattern], part: Pattern
 
   timings_joined(added, part.added, repeats)
   prove is_permutation(part.by_repeats.get(repeats) else [], timings_with(part.added, repeats))
-}
-
-proof fn parts_merged(parts: [Patterns], by_repeats: [List<u64>]) {
-  spec all = parts.flat_map(part => part.added)
-
-  require every repeats, group in by_repeats { is_permutation(group, timings_with(all, repeats)) }
-  require every part in parts { part.by_repeats.size <= by_repeats.size }
-  require by_repeats.is_empty() or any part in parts { part.by_repeats.size == by_repeats.size }
-
-  claim are_grouped(by_repeats, all)
-
-  prove every part in parts {
-    every pattern in part.added { all.has(pattern) }
-  }
 }

@@ -76,9 +76,7 @@ pub inline fn People.add<T: Plain>(
   claim start + size <= text.size
     and @entries() == (old self).entries() + [Entry { spelling: text[start..start + size], value }]
 
-  spec keys = @keys
   key_size = write_key(edit @keys, @end, text, start, size)
-  proof keys_kept(@rows.dealt + @undealt, keys, @keys, @end)
   @undealt.push(Row {
     start: @end,
     size: key_size,
@@ -99,15 +97,12 @@ inline fn write_key(edit keys: List<u8>, at: Size, text: [u8], start: Size, size
   if at + 64 + margin > keys.size { keys.grow_to(at + 4096, 0) }
   block = text[start..start + 64]
   ascii = masks.bitmask_x64(k => block[k] >= 128).trailing_zeros()
-  prove (every k in 0..ascii { text[start + k] < 128 })
-    and (ascii == 64 or text[start + ascii] >= 128)
   if ascii < size {
     return write_any_key(edit keys, at, text[start..start + size])
   }
 
   edit key = keys[at..at + 64]
   for k in 0..64 { key[k] = block[k].lower_ascii() }
-  proof unfold person(text[start..start + size])
   size
 }
 
@@ -119,17 +114,9 @@ fn write_any_key(edit keys: List<u8>, at: Size, name: [u8]) -> Size {
   key = unicode_key(name) else panic("the reader has checked that it's UTF-8")
   keys.grow_to(at + key.size + margin, 0)
   keys[at..at + key.size].copy_from(key)
-  proof unfold person(name)
   key.size
 }
 
 spec fn starts_the_same(before: [u8], keys: [u8], end: Int) -> Bool {
   before.size <= keys.size and every i, byte in before { i >= end or keys[i] == byte }
-}
-
-proof fn keys_kept<T>(rows: [Row<Entry<T>>], before: [u8], keys: [u8], end: Int) {
-  require have_keys(rows, before, end), starts_the_same(before, keys, end)
-  claim have_keys(rows, keys, end)
-
-  prove every row in rows { row.name_in(keys) == row.name_in(before) }
 }

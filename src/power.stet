@@ -32,11 +32,7 @@ pub fn Fraction.of(exponent: F64) -> Fraction {
   }
 
   // The binomial series of (1 - t) ^ -rest.
-  for n in 1..term_count {
-    invariant every term in terms { 0.0 <= term <= 1.0 }
-
-    terms[n] = next_term(terms[n - 1], rest, n)
-  }
+  for n in 1..term_count { terms[n] = next_term(terms[n - 1], rest, n) }
 
   Fraction { digits, terms }
 }
@@ -62,7 +58,6 @@ pub simd fn raise_all(bases: [F64], wholes: [Size], fraction: Fraction) -> List<
   var powers = fraction.raise_all(bases), squares = copy bases
   var left: List<Size> = copy wholes, most = wholes.max() else 0
   while most > 0 {
-    invariant powers.size == bases.size and squares.size == bases.size and left.size == bases.size
     invariant every i, base in bases {
       left[i] <= most
         and identical(with_whole(powers[i], squares[i], left[i]), raised(base, wholes[i], fraction))
@@ -86,20 +81,6 @@ inline fn use_last_digit(edit powers: [F64], edit squares: [F64], edit left: [Si
   }
 
   for i in 0..powers.size {
-    invariant every j in i..powers.size {
-      identical(powers[j], (old powers)[j])
-        and identical(squares[j], (old squares)[j])
-        and left[j] == (old left)[j]
-    }
-
-    invariant every j in 0..i {
-      left[j] == (old left)[j] / 2
-        and identical(
-          with_whole(powers[j], squares[j], left[j]),
-          with_whole((old powers)[j], (old squares)[j], (old left)[j]),
-        )
-    }
-
     powers[i] = if left[i] % 2 == 1 { times(powers[i], squares[i]) } else { powers[i] }
     squares[i] = times(squares[i], squares[i])
     left[i] /= 2
@@ -113,7 +94,6 @@ inline fn Fraction.raise_all(self, bases: [F64]) -> List<F64> {
 
   var roots = copy bases, powers = List.filled(bases.size, 1.0), sums = List.filled(bases.size, 0.0)
   for n, digit in @digits {
-    invariant roots.size == bases.size and powers.size == bases.size
     invariant every i, base in bases {
       identical(roots[i], nth_root(base, n)) and identical(powers[i], @with_roots(base, n))
     }
@@ -126,7 +106,6 @@ inline fn Fraction.raise_all(self, bases: [F64]) -> List<F64> {
 
   ts = roots.map(root => 1.0 - 1.0 / root)
   for n in 0..term_count {
-    invariant sums.size == bases.size
     invariant every i, t in ts { identical(sums[i], @last_terms(t, n)) }
 
     term = @terms[term_count - 1 - n]
@@ -157,8 +136,6 @@ pub proof fn never_falls(low: F64, high: F64, whole: Size, fraction: Fraction) {
     fraction.last_terms(1.0 - 1.0 / high_root, term_count),
   )
   whole_rises(fraction.power_of(low), fraction.power_of(high), low, high, whole)
-  unfold raised(low, whole, fraction)
-  unfold raised(high, whole, fraction)
 }
 
 pub spec fn is_rise(low: F64, high: F64) -> Bool { 0.0 <= low <= high <= max_power }

@@ -60,17 +60,6 @@ proof fn still_knows(earlier: Contacts, contacts: Contacts, found: (Person, Stan
   claim contacts.knows(found, key)
 }
 
-proof fn same_rows(earlier: Contacts, contacts: Contacts) {
-  require contacts.has_rows_of(earlier)
-  claim contacts.rows() == earlier.rows()
-
-  prove contacts.rolls.map(roll => roll.rows) == earlier.rolls.map(roll => roll.rows)
-  prove every n in 0..shard_count + 1 {
-    contacts.rolls[..n].flat_map(roll => roll.rows)
-      == earlier.rolls[..n].flat_map(roll => roll.rows)
-  }
-}
-
 proof fn one_number_each(
   contacts: Contacts,
   one: (Person, Standing),
@@ -80,9 +69,6 @@ proof fn one_number_each(
 ) {
   require contacts.knows(one, key), contacts.knows(other, other_key)
   claim (one.0 == other.0) == (key == other_key)
-
-  prove contacts.hasher.shard_for(key) == one.0 % shard_count
-  prove contacts.hasher.shard_for(other_key) == other.0 % shard_count
 }
 
 // A person's rows are all in their own shard's roll.
@@ -90,18 +76,9 @@ proof fn no_rows_elsewhere(contacts: Contacts, found: (Person, Standing), key: [
   require contacts.knows(found, key)
   claim found.1.sums_up(contacts.rows(), key)
 
-  own = contacts.rolls[found.0 % shard_count]
-  prove contacts.hasher.shard_for(key) == found.0 % shard_count
   prove every shard, roll in contacts.rolls {
     every row in roll.rows { contacts.hasher.shard_for(person(row.customer)) == shard }
-  } by {
-    unfold are_standings_kept(roll.table, roll.rows)
   }
-
-  prove every row in contacts.rows() { person(row.customer) != key or own.rows.has(row) }
-  prove every row in own.rows { contacts.rows().has(row) }
-  unfold found.1.sums_up(own.rows, key)
-  unfold found.1.sums_up(contacts.rows(), key)
 }
 
 proof fn person_added(
@@ -138,9 +115,6 @@ proof fn one_more_row(was: Standing, now: Standing, rows: [Contact], row: Contac
   require was.sums_up(rows, key)
   require now == if person(row.customer) == key { was.merged(row.standing) } else { was }
   claim now.sums_up(rows + [row], key)
-
-  unfold was.sums_up(rows, key)
-  unfold now.sums_up(rows + [row], key)
 }
 
 proof fn row_merged(
@@ -161,14 +135,9 @@ proof fn row_merged(
 
   claim are_standings_kept(table, rows + [row])
 
-  unfold are_standings_kept(earlier, rows)
   prove every other, key in table.known {
     standing_at(table, other).sums_up(rows + [row], key)
   } by {
-    unfold standing_at(table, other)
-    unfold standing_at(earlier, other)
     one_more_row(standing_at(earlier, other), standing_at(table, other), rows, row, key)
   }
-
-  unfold are_standings_kept(table, rows + [row])
 }

@@ -138,9 +138,4 @@ proof fn list_is_right(
           })
     }
   }
-
-  unfold is_chosen_from(top, list, rows, ledger, policy)
-  prove every chosen in list {
-    chosen.at_risk == at_risk(chosen.customer, ledger, model, campaign)
-  }
 }

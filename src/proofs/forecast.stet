@@ -63,7 +63,6 @@ proof fn chance_falls(one: Pattern, other: Pattern, model: Rhythm) {
       Fraction.of(model.r),
     )
     chance_given_falls(surprise(one, model), surprise(other, model), one.repeats, model)
-    unfold chance(one, model)
     unfold chance(other, model)
   }
 }
@@ -108,10 +107,6 @@ spec fn position(classes: [u8], i: Int) -> Int {
   }
 }
 
-proof fn next_class(classes: [u8], class: Int) {
-  claim count_below(classes, class + 1) == count_below(classes, class) + count_at(classes, class)
-}
-
 proof fn lower_class(classes: [u8], low: Int, high: Int) {
   require low < high
   claim count_below(classes, low) + count_at(classes, low) <= count_below(classes, high)
@@ -120,11 +115,6 @@ proof fn lower_class(classes: [u8], low: Int, high: Int) {
 proof fn positions_differ(classes: [u8], j: Int, i: Int) {
   require 0 <= j < i < classes.size
   claim position(classes, j) != position(classes, i)
-
-  prove count_at(classes[..j], classes[j])
-    < count_at(classes[..i], classes[j])
-    <= count_at(classes, classes[j])
-  prove count_at(classes[..i], classes[i]) < count_at(classes, classes[i])
 
   if classes[j] < classes[i] { lower_class(classes, classes[j], classes[i]) }
   if classes[i] < classes[j] { lower_class(classes, classes[i], classes[j]) }

@@ -159,9 +159,6 @@ spec fn Books.is_after(
 proof fn is_in_range(names: Names, books: Books, entered: [Placed], place: Place) {
   require are_histories_kept(names, books, entered), names.known.has(place)
   claim is_possible(books.summary(place, packed_at(names, place)))
-
-  unfold summary_at(names, books, place)
-  unfold is_history(summary_at(names, books, place), entered, names.known[place], books.dates.today)
 }
 
 proof fn same_summary(
@@ -174,9 +171,6 @@ proof fn same_summary(
   require names.value_at(place) == old_names.value_at(place)
   require books.high_cents.get(place) == old_books.high_cents.get(place)
   claim summary_at(names, books, place) == summary_at(old_names, old_books, place)
-
-  unfold packed_at(names, place)
-  unfold packed_at(old_names, place)
 }
 
 proof fn nothing_changed(
@@ -197,8 +191,6 @@ proof fn nothing_changed(
 
   prove every place, _ in names.known {
     summary_at(names, books, place) == summary_at(old_names, old_books, place)
-  } by {
-    same_summary(old_names, old_books, names, books, place)
   }
 }
 
@@ -259,13 +251,9 @@ proof fn history_follows(
   require if order.customer == name { is_next(was, now, order, today) } else { now == was }
   claim is_history(now, entered + [order], name, today)
 
-  unfold is_history(was, entered, name, today)
-  unfold is_history(now, entered + [order], name, today)
   accounts.one_more(entered, order, name, today)
   if order.customer == name and order.day <= today {
-    if was.purchases == 0 {
-      accounts.first_order(order)
-    } else {
+    if was.purchases > 0 {
       accounts.next_order(was, placed_by(through(entered, today), name), order)
     }
   }
@@ -285,9 +273,6 @@ proof fn snapshot_stays(
   require if order.customer == name { is_next(was, now, order, dates.today) } else { now == was }
   claim is_snapshot(then, now, entered + [order], name, dates.cutoff)
   claim needs_snapshot(was, dates.cutoff)
-
-  unfold is_snapshot(then, was, entered, name, dates.cutoff)
-  accounts.one_more(entered, order, name, dates.cutoff)
 }
 
 proof fn snapshot_taken(
@@ -303,9 +288,7 @@ proof fn snapshot_taken(
   require takes_snapshot(was, order.day, dates), then.summary(was.first) == was
   claim is_snapshot(then, now, entered + [order], order.customer, dates.cutoff)
 
-  unfold is_history(was, entered, order.customer, dates.today)
   accounts.as_of_cutoff(was, entered, order.customer, dates.cutoff, dates.today)
-  accounts.one_more(entered, order, order.customer, dates.cutoff)
 }
 
 proof fn order_entered(
@@ -442,8 +425,6 @@ proof fn first_place(shard: Shard, places: [Place]) {
   claim quiet_summaries(shard, places)
     == (if is_quiet(shard, places[0]) { [summary] } else { [] })
       + quiet_summaries(shard, places[1..])
-
-  prove places == [places[0]] + places[1..]
 }
 
 // What the shard's claims say of one customer at the cutoff.
@@ -456,9 +437,6 @@ proof fn customer_at_cutoff(shard: Shard, place: Place) {
 
   (summary, name) = (summary_at(shard.names, shard.books, place), shard.names.known[place])
   Dates { cutoff, today } = shard.books.dates
-  unfold are_histories_kept(shard.names, shard.books, shard.entered)
-  unfold are_snapshots_kept(shard.names, shard.books, shard.entered)
-  unfold is_history(summary, shard.entered, name, today)
   accounts.earlier_part(shard.entered, name, cutoff, today)
   if summary.purchases > 0 {
     accounts.as_of_cutoff(summary, shard.entered, name, cutoff, today)
@@ -485,7 +463,6 @@ proof fn quiet_accounts_are_right(shard: Shard, places: [Place]) {
   if places.last() is some(place) {
     earlier = places[..places.size - 1]
     quiet_accounts_are_right(shard, earlier)
-    prove places == earlier + [place]
     if is_quiet(shard, place) {
       prove found == quiet_accounts(shard, earlier) + [quiet_account(shard, place)]
       distinct_push(
@@ -493,8 +470,6 @@ proof fn quiet_accounts_are_right(shard: Shard, places: [Place]) {
         quiet_account(shard, place),
         account => account.customer,
       )
-    } else {
-      prove found == quiet_accounts(shard, earlier)
     }
   }
 }
@@ -511,18 +486,6 @@ proof fn snapshot_accounts_are_right(shard: Shard) {
   }
 
   unfold are_snapshots_kept(shard.names, shard.books, shard.entered)
-  prove every then in shard.books.snapshots {
-    account = snapshot_account(shard, then)
-    not is_quiet(shard, then.place) and account.summary.sums_up(placed_by(orders, account.customer))
-  } by {
-    unfold is_snapshot(
-      then,
-      summary_at(shard.names, shard.books, then.place),
-      shard.entered,
-      shard.names.known[then.place],
-      shard.books.dates.cutoff,
-    )
-  }
 }
 
 proof fn shard_accounts(shard: Shard) {
@@ -581,9 +544,7 @@ proof fn first_shards_accounts(ledger: Ledger, count: Int) {
     (earlier, newest) = (ledger.shards[..count - 1], ledger.shards[count - 1])
     first_shards_accounts(ledger, count - 1)
     shard_accounts(newest)
-    prove ledger.shards[..count] == earlier + [newest]
     earlier_orders = through(earlier.flat_map(shard => shard.orders()), ledger.dates.cutoff)
-    prove orders == earlier_orders + through(newest.orders(), ledger.dates.cutoff)
     accounts.two_shops(
       earlier.flat_map(shard => shard.accounts()),
       earlier_orders,
@@ -613,15 +574,6 @@ proof fn customer_today(shard: Shard, place: Place) {
   } else {
     own.is_empty()
   }
-
-  prove shard.orders() == shard.entered
-  unfold are_histories_kept(shard.names, shard.books, shard.entered)
-  unfold is_history(
-    summary_at(shard.names, shard.books, place),
-    shard.entered,
-    shard.names.known[place],
-    shard.books.dates.today,
-  )
 }
 
 proof fn orders_are_known(shard: Shard) {
@@ -630,10 +582,6 @@ proof fn orders_are_known(shard: Shard) {
     is_known(shard.names.known, order.customer)
       and shard.names.hasher.shard_for(order.customer) == shard.names.shard
   }
-
-  prove shard.orders() == shard.entered
-
-  unfold are_histories_kept(shard.names, shard.books, shard.entered)
 }
 
 proof fn order_has_customer(ledger: Ledger, order: Placed) {
@@ -674,7 +622,6 @@ proof fn own_shard_has_all(ledger: Ledger, customer: Customer, count: Int) {
     (earlier, newest) = (ledger.shards[..count - 1], ledger.shards[count - 1])
     own_shard_has_all(ledger, customer, count - 1)
     orders_are_known(newest)
-    prove ledger.shards[..count] == earlier + [newest]
     prove newest.names.hasher.shard_for(name) == customer.shard
     prove customer.shard == count - 1 or placed_by(through(newest.orders(), today), name).is_empty()
   }

@@ -42,11 +42,6 @@ proof fn same_evidence(
   claim identical(a, b)
 
   (one, other) = (summaries(a_known), summaries(b_known))
-  permutation_map(a_known, b_known, account => account.summary)
-  permutation_map(one, other, summary => pattern_of(summary, cutoff))
-  permutation_size(one, other)
-  permutation_sum(one, other, summary => summary.purchases)
-  permutation_sum(one, other, summary => summary.cents)
   patterns.order_is_ignored(
     a.patterns,
     patterns_of(one, cutoff),
@@ -76,5 +71,4 @@ proof fn next_summaries(ledger: Ledger, i: Int) {
 
   unfold first_summaries(ledger, i + 1)
   unfold first_summaries(ledger, i)
-  prove ledger.shards[..i + 1] == ledger.shards[..i] + [ledger.shards[i]]
 }

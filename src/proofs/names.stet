@@ -49,10 +49,6 @@ proof fn masked_word(block: [u8], kept: [u8], size: Size, k: Int) {
   }
 
   claim block.load_le64(8 * k) & kept.load_le64(8 * k) == word_of(block[..size], k)
-
-  prove every i in 0..64 { byte_of(block[..size], i) == block[i] & kept[i] }
-
-  unfold word_of(block[..size], k)
 }
 
 spec fn are_distinct(known: Names) -> Bool {
@@ -128,22 +124,12 @@ spec fn are_end_to_end(order: [Place], known: Names, end: Int, n: Size) -> Bool 
     }
 }
 
-proof fn record_kept(before: [u8], records: [u8], place: Int, name: [u8], n: Size) {
-  require is_record(before, place, name, n), before.size <= records.size <= Size.largest()
-  require every i in unit * place + n..record_end(place, name.size, n) { records[i] == before[i] }
-  claim is_record(records, place, name, n)
-}
-
 proof fn value_changed(known: Names, before: [u8], records: [u8], end: Int, n: Size, place: Place) {
   require are_stored(known, before, end, n), known.has(place), records.size == before.size
   require every i, byte in records { unit * place <= i < unit * place + n or byte == before[i] }
   claim are_stored(known, records, end, n)
   claim every other, _ in known {
     other == place or value_in(records, other, n) == value_in(before, other, n)
-  }
-
-  prove every other, name in known { is_record(records, other, name, n) } by {
-    record_kept(before, records, other, name, n)
   }
 }
 
@@ -168,8 +154,4 @@ proof fn record_added(
   claim are_stored(known.with_entry(place, name), records, end, n)
   claim are_end_to_end(order + [place], known.with_entry(place, name), end, n)
   claim every other, _ in known { value_in(records, other, n) == value_in(before, other, n) }
-
-  prove every other, kept in known { is_record(records, other, kept, n) } by {
-    record_kept(before, records, other, kept, n)
-  }
 }

@@ -47,7 +47,7 @@ spec fn are_apart(low: F64, high: F64, n: Int) -> Bool {
 
 proof fn roots_stay_apart(low: F64, high: F64, n: Int) {
   require are_apart(low, high, n), n < root_count
-  claim are_apart(low.sqrt(), high.sqrt(), n + 1) by { cases n }
+  claim are_apart(low.sqrt(), high.sqrt(), n + 1)
 }
 
 proof fn roots_rise(fraction: Fraction, low: F64, high: F64, n: Int) {
@@ -98,8 +98,6 @@ proof fn whole_rises(low: F64, high: F64, low_base: F64, high_base: F64, whole: 
   claim is_rise(with_whole(low, low_base, whole), with_whole(high, high_base, whole))
 
   if whole > 0 {
-    times_rises(low, high, low_base, high_base)
-    times_rises(low_base, high_base, low_base, high_base)
     (low_square, high_square) = (times(low_base, low_base), times(high_base, high_base))
     if whole % 2 == 1 {
       whole_rises(times(low, low_base), times(high, high_base), low_square, high_square, whole / 2)
