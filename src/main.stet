@@ -203,6 +203,8 @@ fn remind(take ledger: Ledger, options: Remind, out: cli.File?) {
           cost: options.cost,
           rest_days: options.rest,
         }
+        and identical(campaign.active_below, options.active_below)
+        and campaign.horizon == options.horizon
         and any read_contacts(source) returned found {
           source == options.contacts and identical(found, contacted)
         }
@@ -237,6 +239,12 @@ fn write_list(out: cli.File?, sheet: Sheet, list: [Customer]) {
 }
 
 fn run(options: Options) {
+  // The orders are divided at the dates that were given.
+  claim before orders.read_ledger(_, given_dates, _) {
+    given_dates.cutoff == options.cutoff.day_number()
+      and given_dates.today == options.as_of.day_number()
+  }
+
   dates = Dates { cutoff: options.cutoff.day_number(), today: options.as_of.day_number() }
   :check(file) | :score(file, _) | :remind(file, _) = options.command
   if options.out is some(out) {
