@@ -21,6 +21,7 @@
   for 0.00 counts.
 - Orders on the cutoff day are in the fit. Orders after `--as-of` are left out, with a warning.
 - Rule 2 holds under one fit. Moving the cutoff fits a new model, which can move anyone's chance.
+- A chance of under 1e-16 may be taken as 0.
 - There's no fit unless somebody bought on two different days by the cutoff.
 - Spaces around a cell, and the case of a column's name, are ignored.
 - In the order file, `Ann` and `ann` are two customers. For opt-outs, earlier contacts and "nobody

@@ -70,29 +70,47 @@ that runs all three commands, and reads some quoted and unsorted files too.
 
 ## What's proved and what's tested
 
-The list is chosen from a shortlist of those with the most at risk, each with what the contact file
-was found to say of them. For that shortlist, it's proved that:
+The proofs start from the rows that the reader hands over, and end at the fit, the forecasts and the
+list of customers. They're about runs that finish. The longer ones are in src/proofs/, and
+src/accounts.stet says what a history has to be.
 
-- The list costs no more than the budget, to the cent.
-- Nobody on it was found to have opted out or to have been contacted too recently, and nobody is on
-  it twice.
-- Anyone else on the shortlist is left off only for one of those reasons, or because the money ran
-  out on people with at least as much at risk.
+**Proved:**
 
-It's also proved that when two of a person's rows in the contact file are combined, an opt-out and
-the later contact both stand, and that packing the result for storage loses nothing.
+- Orders after the cutoff never influence the fit. Two sets of orders that agree through the cutoff
+  get the same fit to the last bit, or the same refusal, whatever the size of their files and the
+  order of their rows (`later_orders_never_influence_the_fit` in src/model.stet).
+- Each customer's history, at the cutoff and at `--as-of`, is that of all their orders by then, and
+  of no others.
+- Longer silence never raises a customer's chance of being active, under one fit and after rounding
+  (`longer_silence_never_raises_the_chance` in src/forecast.stet). Nobody's forecast depends on who
+  else is scored with them.
+- The list costs no more than the budget, to the cent (`plan` in src/drift.stet, as are the next
+  two).
+- No row of the contact file says that someone on the list opted out or was contacted too recently.
+  Everyone on it qualifies, and no person is on it twice.
+- Any other customer who qualifies is left off only because they're on it under another spelling,
+  because one of their own rows forbids it, or because the money ran out on people with at least as
+  much at risk.
+- The orders are divided at the dates that were given. `remind` writes one list, which is the plan
+  for the contact file and the options that it was given.
 
-Only tested:
+**Checked as the program runs,** which stops if one fails. The proofs rely on these:
 
-- Adding, changing or removing orders after the cutoff changes no bit of the fit.
-- Longer silence never raises a customer's chance of being active, under one fit. This is tried on
-  generated models and at the ends of every range.
-- Finding all of a person's rows in the contact file, and matching two spellings of a customer.
-- Deciding who qualifies, and that the shortlist is the top of the ranking and is long enough. The
-  list is compared with one that's made plainly from every customer.
-- The vector loops agree with the published formulas, and the fit recovers a simulated shop's
-  parameters and forecasts its held-back months. It hasn't been tried on a real shop's orders.
-- Reading the files and refusing bad rows, keeping the histories, and writing the results. Each is
-  compared with a plain version, and a large shop gets the same answers on one core or many.
+- A new name comes with its own hash, and goes to the table that the hash picks.
+- The 16 tables of a file were set up alike, and nothing is fitted after the histories at the cutoff
+  have been freed.
+- Indexes, sums and ranges that the compiler can't prove safe.
 
-Indexes, sums and ranges that the compiler can't prove safe are checked as the program runs.
+**Only tested:**
+
+- Reading the files: that each row is handed over once, with what its cells say, and that a bad row
+  stops the run. It's compared with a plain reader, with the file cut anywhere, and a large shop
+  gets the same answers on one core or many.
+- Which spellings are one person. The proofs go by a key for each name, and it's only tested that an
+  ASCII name's key is the unicode library's.
+- That the formulas are the right ones, including the test of who qualifies, which the proofs take
+  as written. The vector loops agree with the published formulas, and the fit recovers a simulated
+  shop's parameters and forecasts its held-back months. It hasn't been tried on a real shop's
+  orders.
+- The order of the list and of `score`, how a tie is broken, and turning each row into text.
+- The figures of `check`, the warnings and the list's summary.
