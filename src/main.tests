@@ -143,6 +143,15 @@ test "no list is written without a sound contact file, budget and cost" with sce
   })
 }
 
+test "a second contact file never takes the place of the first" with scenarios {
+  with_tool(() => {
+    write_file("opt-outs.csv", "customer,opted_out,last_contacted\nC0068,yes,\n")
+    both = "--contacts opt-outs.csv --contacts contacts.csv"
+    expect run_command("remind orders.csv {dates} {both} --cost 1 --budget 1")
+      == CommandResult { exit_code: 2, stderr: "drift: --contacts was given twice (see --help)\n" }
+  })
+}
+
 const small_campaign = "remind few.csv {dates} --contacts contacts.csv --cost 0.01 --budget 5"
 
 test "--out saves what would be printed, and never over an input" with scenarios {
