@@ -38,4 +38,5 @@
   billions can differ between two files that have the same orders.
 - There's a warning if the newest order is over a week before `--as-of`, or if the contact file
   names customers who have no orders. Warnings and the list's summary go to standard error.
+- An option that's given twice is refused, so there's just one contact file.
 - `--out` saves all of a result or none of it, and never replaces an input.

@@ -266,7 +266,7 @@ fn report_error(exit_code: u8, message: Str) -> u8 {
 }
 
 fn main() -> u8 {
-  options = cli.read<Options>("drift") catch e { return cli.report(e) }
+  options = cli.read<Options>("drift", reject_repeats: true) catch e { return cli.report(e) }
   run(options) catch failure {
     return match failure {
       :bad_data(message) => report_error(1, message)
