@@ -1,5 +1,6 @@
 import random
 import ./input { Money }
+import ./ledger { History }
 import ./plain { Order }
 import ./samples { is_close, ledger_of, sample_of, simulated_orders, true_rhythm }
 
@@ -29,6 +30,19 @@ test "no nearby model fits better" (seed: u8) {
       expect misfit(sample, known.size, near).value > misfit(sample, known.size, best).value
     }
   }
+}
+
+test "those who tried a shop of fortnightly regulars once, long ago, have left" {
+  var orders = List<Order>()
+  for customer in 0..365 {
+    for day in customer..(if customer % 5 == 0 { 365 } else { customer + 1 }) by 14 {
+      orders.push(Order { customer: "{customer}", day, amount: 9 })
+    }
+  }
+
+  once = History { purchases: 1, first: 100, latest: 100, cents: 900 }
+  expected = plain.forecast(fit_through(orders, 365), once, 365, 180)
+  expect expected.active < 0.01 and 13.0 < expected.usual_gap < 15.0
 }
 
 test "later orders change no bit of the fit, even if they reorder the customers" (seed: u8) {
