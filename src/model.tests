@@ -32,6 +32,50 @@ test "no nearby model fits better" (seed: u8) {
   }
 }
 
+// Some share of the customers buy once. The rest come back at random, or like clockwork.
+fn mixed_shop(seed: Int) -> List<Order> {
+  var rng = random.new(seed), orders = List<Order>()
+  (once, leaves, gap) = (rng.float(), 0.2 * rng.float().powi(2), F64(rng.between(3, 60)))
+  is_clockwork = rng.chance(0.5)
+  for customer in 0..rng.between(20, 200) {
+    dropout = if rng.chance(once) { 1.0 } else { leaves }
+    var moment = F64(rng.below(365))
+    while moment.floor().to_int() is some(day) and day <= 365 {
+      orders.push(Order { customer: "{customer}", day, amount: 9 })
+      if rng.chance(dropout) { break }
+      moment += if is_clockwork { gap } else { -gap * (1.0 - rng.float()).ln() }
+    }
+  }
+
+  orders + [0, 1].map(day => Order { customer: "sure to repeat", day, amount: 9 })
+}
+
+test "no distant model fits better, whoever the shop's customers are" {
+  orders = mixed_shop(each(0..64))
+  known = plain.histories(orders, 365).values()
+  sample = sample_of(known.map(history => Pattern.of(history, 365)))
+  total_misfit = F64(known.size)
+    * misfit(sample, known.size, coordinates_of(fit_through(orders, 365).rhythm)).value
+
+  for corner in 0..16 {
+    start = minimize.plus(guess(), 1.0, map_axes([1, 2, 4, 8], bit => if corner & bit == 0 {
+      -3.0
+    } else {
+      3.0
+    }))
+
+    rival = minimize.minimum(start, at => misfit(sample, known.size, at)) else panic("it settles")
+    expect total_misfit <= F64(known.size) * misfit(sample, known.size, rival).value + 1e-6
+  }
+}
+
+fn coordinates_of(rhythm: Rhythm) -> Vector {
+  map_axes(
+    [rhythm.r, rhythm.alpha, rhythm.a, rhythm.b],
+    value => max_log * (value.ln() / max_log).atanh(),
+  )
+}
+
 test "those who tried a shop of fortnightly regulars once, long ago, have left" {
   var orders = List<Order>()
   for customer in 0..365 {
