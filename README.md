@@ -46,8 +46,10 @@ The contact file is only read, so add to it whoever you remind.
 
 It's the MBG/NBD model. Each customer buys at random at a rate of their own, and may drop out for
 good after any purchase. It's fitted by maximum likelihood, with a weak prior that steadies small
-shops. A customer's next basket is taken to be the average of their own and one typical one. The
-model knows nothing of seasons or price changes, or of whether a reminder works.
+shops. The likelihood often has two peaks, since those who bought once may be slow or may have left,
+so the search is made from both sides. A customer's next basket is taken to be the average of their
+own and one typical one. The model knows nothing of seasons or price changes, or of whether a
+reminder works.
 
 ## Speed
 
@@ -112,5 +114,6 @@ src/accounts.stet says what a history has to be.
   as written. The vector loops agree with the published formulas, and the fit recovers a simulated
   shop's parameters and forecasts its held-back months. It hasn't been tried on a real shop's
   orders.
+- That the fit is the best one. It's compared with searches from 16 other points, in made-up shops.
 - The order of the list and of `score`, how a tie is broken, and turning each row into text.
 - The figures of `check`, the warnings and the list's summary.

@@ -100,7 +100,11 @@ fn fit_to(take evidence: Evidence) -> Model {
   if sales.purchases == customers { fail Unfit.no_repeats }
 
   sample = Sample.of(patterns)
-  best = minimize.minimum(guess(), at => misfit(sample, customers, at)) else fail Unfit.unsettled
+  peaks = starts().map(start => {
+    minimize.minimum(start, at => misfit(sample, customers, at)) else fail Unfit.unsettled
+  })
+
+  best = peaks.min_by(peak => misfit(sample, customers, peak).value) else panic("there are two")
   Model {
     rhythm: rhythm_at(best),
     mean_purchase: F64(sales.cents) / 100.0 / F64(sales.purchases),
@@ -109,7 +113,14 @@ fn fit_to(take evidence: Evidence) -> Model {
   }
 }
 
-// The search starts at a purchase a month, and one chance in four of dropping out.
+// Those who bought just once may be slow buyers who are still there, or may have left at once. The
+// likelihood often has a peak for each, so one search starts with few leaving, and one with most.
+fn starts() -> List<Vector> {
+  month = F64(30.0).ln()
+  [[0.0, month, 2.0, 4.0], [2.0, 2.0 + month, -1.0, -3.0]]
+}
+
+// A purchase a month, and one chance in four of dropping out.
 fn guess() -> Vector { [0.0, F64(30.0).ln(), 0.0, F64(3.0).ln()] }
 
 // A weak pull toward the guess settles whatever the data leaves open, as in a tiny shop, or one
