@@ -36,6 +36,10 @@ test "an opt-out and the latest contact stand, whatever their spelling or a late
   expect found[0].0 == found[2].0 and Set.of(found.map(one => one.0)).size == 3
 }
 
+test "an opt-out in capitals stands for a Turkish name too" {
+  expect standings(["Yılmaz", "ipek"], "YILMAZ,yes,\nİPEK,yes,\n").all(found => found.opted_out)
+}
+
 test "an answer that's unclear is never taken for consent" {
   expect contacts_of("ann,,") fails InvalidRow { line: 2, problem: :not_yes_or_no }
   expect contacts_of("ann,stop,") fails InvalidRow { line: 2, problem: :not_yes_or_no }
