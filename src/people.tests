@@ -1,6 +1,6 @@
 import ./names { shard_count }
 
-fn expect_library_keys(spellings: [Text]) {
+fn keys_of(spellings: [Text]) -> List<Text> {
   var people = People<Int>.new(), found = List<Text>.filled(spellings.size, "")
   for i, name in spellings {
     people.add(concat([name, "É".repeat(32)]), 0, name.size, Hasher.new(1), i)
@@ -13,7 +13,11 @@ fn expect_library_keys(spellings: [Text]) {
     }
   }
 
-  expect found == spellings.map(name => unicode.name_key(name))
+  found
+}
+
+fn expect_library_keys(spellings: [Text]) {
+  expect keys_of(spellings) == spellings.map(name => unicode.name_key(name))
 }
 
 test "a key is the unicode library's" (spellings: [Text]) {
@@ -27,4 +31,24 @@ test "for every ASCII character, and on both sides of a vector's size" {
   }
 
   expect_library_keys(["A".repeat(64), "A".repeat(65), "A".repeat(63) + "É", "İ".repeat(3000), "B"])
+}
+
+test "no change of case makes someone another person, in any alphabet" {
+  for code in 0..0x11_0000 {
+    char = Char.of(u32(code)) else continue
+    if unicode.upper_char(char) == unicode.lower_char(char) and not unicode.is_lower(char) {
+      continue
+    }
+
+    for name in ["{char}", "a{char}", "{char}\u{301}a"] {
+      keys = keys_of([
+        name,
+        unicode.upper(name),
+        unicode.lower(name),
+        unicode.lower_simple(name),
+        unicode.nfd(name),
+      ])
+      expect keys == List.filled(keys.size, keys[0])
+    }
+  }
 }
