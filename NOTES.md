@@ -25,7 +25,8 @@
 - There's no fit unless somebody bought on two different days by the cutoff.
 - Spaces around a cell, and the case of a column's name, are ignored.
 - In the order file, `Ann` and `ann` are two customers. For opt-outs, earlier contacts and "nobody
-  twice" they're one person, since a missed reminder does less harm than a missed opt-out.
+  twice" they're one person, since a missed reminder does less harm than a missed opt-out. For
+  the same reason, Turkish's I, ı, İ and i are all one letter there.
 - A customer may have many rows in the contact file. One opt-out stands whatever the others say, and
   a contact dated after `--as-of` is too recent. Someone with no row may be contacted.
 - `opted_out` may also be true, false, 1 or 0, in any case. A blank one is refused.

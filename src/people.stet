@@ -17,7 +17,13 @@ pub spec fn person(name: [u8]) -> [u8] {
   }
 }
 
-fn unicode_key(name: [u8]) -> Text? { unicode.name_key(try name.utf8()) }
+// Turkish pairs I with ı and İ with i, and other languages pair I with i, so all four are one
+// letter here. In the library's key, İ has become an i and a combining dot.
+fn unicode_key(name: [u8]) -> Text? {
+  key = unicode.name_key(try name.utf8())
+  if not key.contains("ı") and not key.contains("i\u{307}") { return key }
+  unicode.nfc(key.replace("ı", "i").replace("i\u{307}", "i"))
+}
 
 pub data Entry<T> { spelling: ProofOnly<List<u8>>, value: T }
 

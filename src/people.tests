@@ -1,4 +1,5 @@
 import ./names { shard_count }
+import ./plain
 
 fn keys_of(spellings: [Text]) -> List<Text> {
   var people = People<Int>.new(), found = List<Text>.filled(spellings.size, "")
@@ -16,21 +17,21 @@ fn keys_of(spellings: [Text]) -> List<Text> {
   found
 }
 
-fn expect_library_keys(spellings: [Text]) {
-  expect keys_of(spellings) == spellings.map(name => unicode.name_key(name))
+fn expect_plain_keys(spellings: [Text]) {
+  expect keys_of(spellings) == spellings.map(name => plain.person(name))
 }
 
-test "a key is the unicode library's" (spellings: [Text]) {
-  expect_library_keys(spellings.map(name => copy unicode.trim(name)))
+test "a key is the plain one" (spellings: [Text]) {
+  expect_plain_keys(spellings.map(name => copy unicode.trim(name)))
 }
 
 test "for every ASCII character, and on both sides of a vector's size" {
   for byte in 0..128 {
     char = Char(u8(byte))
-    expect_library_keys(["{char}A{char}", "A{char}b"].map(name => copy unicode.trim(name)))
+    expect_plain_keys(["{char}A{char}", "A{char}b"].map(name => copy unicode.trim(name)))
   }
 
-  expect_library_keys(["A".repeat(64), "A".repeat(65), "A".repeat(63) + "É", "İ".repeat(3000), "B"])
+  expect_plain_keys(["A".repeat(64), "A".repeat(65), "A".repeat(63) + "É", "İ".repeat(3000), "B"])
 }
 
 test "no change of case makes someone another person, in any alphabet" {
@@ -40,13 +41,15 @@ test "no change of case makes someone another person, in any alphabet" {
       continue
     }
 
-    for name in ["{char}", "a{char}", "{char}\u{301}a"] {
+    // NFD puts the accent before a Greek iota subscript, whose capital would otherwise take it.
+    for name in ["{char}", "a{char}", unicode.nfd("{char}\u{301}a")] {
       keys = keys_of([
         name,
         unicode.upper(name),
         unicode.lower(name),
         unicode.lower_simple(name),
         unicode.nfd(name),
+        unicode.nfc(name),
       ])
       expect keys == List.filled(keys.size, keys[0])
     }

@@ -117,15 +117,20 @@ pub fn score_row(name: Str, history: History, forecast: Forecast) -> Text {
   out.take_text()
 }
 
+// The library's key, with one letter for Turkish's two kinds of i.
+pub fn person(name: Str) -> Text {
+  unicode.nfc(unicode.name_key(name).replace("ı", "i").replace("i\u{307}", "i"))
+}
+
 pub data Contact { customer: Text, opted_out: Bool, day: DayNumber }
 
 // Each candidate is a name and an amount at risk.
 pub fn contact_list(candidates: [(Text, F64)], contacts: [Contact], policy: Policy) -> List<Text> {
   barring = contacts.filter(row => row.opted_out or policy.today - row.day < policy.rest_days)
-  var passed_over = Set.of(barring.map(row => unicode.name_key(row.customer))), list = List<Text>()
+  var passed_over = Set.of(barring.map(row => person(row.customer))), list = List<Text>()
   for (name, _) in candidates.sorted_by(candidate => (-candidate.1, candidate.0[..])) {
     if (list.size + 1) * policy.cost.units > policy.budget.units { break }
-    if passed_over.add(unicode.name_key(name)) { list.push(name) }
+    if passed_over.add(person(name)) { list.push(name) }
   }
 
   list
