@@ -72,6 +72,10 @@ test "a row that can't be read is refused with its line" {
   }
 }
 
+test "two other columns may have the same name" {
+  expect histories("id,customer,date,amount,ID\n1,ann,2026-01-01,1,2\n").keys() == ["ann"]
+}
+
 test "the header has to name each column once" {
   expect histories("") fails InvalidRow { line: 1, problem: :missing_column("customer") }
   expect histories("customer,date\n") fails InvalidRow {
