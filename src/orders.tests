@@ -1,5 +1,7 @@
+import csv
 import sim
 import time
+import unicode
 import ./input { InvalidRow }
 import ./ledger { History }
 import ./plain
@@ -74,6 +76,21 @@ test "a row that can't be read is refused with its line" {
 
 test "two other columns may have the same name" {
   expect histories("id,customer,date,amount,ID\n1,ann,2026-01-01,1,2\n").keys() == ["ann"]
+}
+
+test "other columns make no difference, whatever they're called and wherever they are" (
+  others: [(Text, u8)],
+) {
+  var columns: List<(Text, Text)> = [("customer", "ann"), ("date", "1970-01-02"), ("amount", "3")]
+  for (name, at) in others + others {
+    if unicode.name_key(name) is "customer" | "date" | "amount" { continue }
+    columns.insert(at % (columns.size + 1), (name, "x"))
+  }
+
+  var text = ""
+  csv.add_exact_row(edit text, columns.map(column => column.0), ',')
+  csv.add_exact_row(edit text, columns.map(column => column.1), ',')
+  expect histories(text) == histories("customer,date,amount\nann,1970-01-02,3\n")
 }
 
 test "the header has to name each column once" {
