@@ -50,16 +50,21 @@ pub fn each_row(text: Str, layout: Layout, handle: fn(Str, Str, Str) fails Probl
   }
 }
 
-// Finds the named columns in the text's first row.
+// Finds the named columns in the text's first row. Only those need names of their own.
 pub fn read_header(text: Str, columns: [Str; 3]) -> Layout {
-  var reader = csv.named_reader(text, ',') catch e { fail invalid_csv(e) }
-  reader.rename_columns(name => unicode.name_key(name)) catch e { fail invalid_csv(e) }
+  var reader = csv.reader(text, ',')
+  _ = reader.next() catch e { fail invalid_csv(e) }
+  names = reader.row.map(cell => unicode.name_key(cell))
   at = columns.map(name => {
-    reader.names.find_where(found => found == name)
+    if names.count(found => found == name) > 1 {
+      fail InvalidRow { line: reader.line, problem: :not_csv(:duplicate_column) }
+    }
+
+    names.find_where(found => found == name)
       else fail InvalidRow { line: reader.line, problem: :missing_column(name) }
   })
 
-  Layout { width: reader.names.size, columns: [at[0], at[1], at[2]] }
+  Layout { width: names.size, columns: [at[0], at[1], at[2]] }
 }
 
 fn invalid_csv(error: csv.ParseError) -> InvalidRow {
