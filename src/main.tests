@@ -186,6 +186,16 @@ test "remind sums up the list, and warns of files that don't match" with scenari
   })
 }
 
+test "an order that's dated far ahead doesn't hide an export that's out of date" with scenarios {
+  with_tool(() => {
+    write_file("x", "{few_orders}\nann,2062-01-01,1\n")
+    expect run_command("score x {dates}").stderr.lines() == [
+      "drift: warning: left out 1 order from after --as-of",
+      "drift: warning: the newest order is from 2026-04-01, over a week before --as-of",
+    ]
+  })
+}
+
 // Returns the sample's orders, with a spare column that makes them too large to be read whole.
 fn padded_orders() -> Text {
   note = "x".repeat(pieces.default_piece_bytes / 400)
