@@ -196,6 +196,19 @@ test "an order that's dated far ahead doesn't hide an export that's out of date"
   })
 }
 
+test "each warning is given just when it's true, whichever others are" with scenarios {
+  (quiet_days, later_orders, strangers) = (each(7, 8), each(0, 1), each(0, 1))
+  with_tool(() => {
+    write_file("x", few_orders + "\nann,2026-05-01,1".repeat(later_orders))
+    write_file("y", "customer,opted_out,last_contacted" + "\nzed,no,".repeat(strangers))
+    days = "--cutoff 2026-03-01 --as-of 2026-04-{(1 + quiet_days).zero_pad(2)}"
+    said = run_command("remind x {days} --contacts y --cost 1 --budget 5").stderr
+    expect said.contains("over a week before") == (quiet_days > 7)
+    expect said.contains("from after --as-of") == (later_orders > 0)
+    expect said.contains("with no orders") == (strangers > 0)
+  })
+}
+
 // Returns the sample's orders, with a spare column that makes them too large to be read whole.
 fn padded_orders() -> Text {
   note = "x".repeat(pieces.default_piece_bytes / 400)
