@@ -37,7 +37,8 @@
   held-back day, and a poor forecast doesn't change its exit code or stop `remind`.
 - `check` adds up its forecasts as floats, in no set order. So the last cent of a total in the
   billions can differ between two files that have the same orders.
-- There's a warning if the newest order is over a week before `--as-of`, or if the contact file
-  names customers who have no orders. Warnings and the list's summary go to standard error.
+- There's a warning if the newest order through `--as-of` is over a week before it, or if the
+  contact file names customers who have no orders. Warnings and the list's summary go to standard
+  error.
 - An option that's given twice is refused, so there's just one contact file.
 - `--out` saves all of a result or none of it, and never replaces an input.

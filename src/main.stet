@@ -253,7 +253,8 @@ fn run(options: Options) {
   }
 
   ledger = read_file(file, opened => orders.read_ledger(opened, dates))
-  warn(warnings.about_dates(ledger))
+  warn(warnings.about_later_orders(ledger))
+  warn(warnings.about_newest_order(ledger))
   match options.command {
     :check(_) => check(ledger, options.out)
     :score(_, given) => score(ledger, given, options.out)

@@ -1,13 +1,17 @@
 import ./plain { Order }
 import ./samples { contacts_of, ledger_of, shop_of }
 
+fn about_dates(ledger: Ledger) -> List<Text> {
+  [about_later_orders(ledger), about_newest_order(ledger)].filter_map(warning => warning)
+}
+
 test "orders that end too early or too late" {
   orders = [3, 10, 0].map(day => Order { customer: "ann", day, amount: 1 })
-  expect about_dates(ledger_of(orders, 0, 2)) == "left out 2 orders from after --as-of"
-  expect about_dates(ledger_of(orders, 0, 10)) is none
-    and about_dates(ledger_of(orders, 0, 17)) is none
+  expect about_dates(ledger_of(orders, 0, 2)) == ["left out 2 orders from after --as-of"]
+  expect about_dates(ledger_of(orders, 0, 10)).is_empty()
+    and about_dates(ledger_of(orders, 0, 17)).is_empty()
   expect about_dates(ledger_of(orders, 0, 18))
-    == "the newest order is from 1970-01-11, over a week before --as-of"
+    == ["the newest order is from 1970-01-11, over a week before --as-of"]
 }
 
 test "contacts that match nobody" {
