@@ -245,6 +245,28 @@ fn run(options: Options) {
       and given_dates.today == options.as_of.day_number()
   }
 
+  claim before model.fit(fitted_to) { fitted_to.dates.cutoff == options.cutoff.day_number() }
+
+  // Each command forecasts with the model that was fitted, and with no other.
+  claim before holdout.check(used, _) {
+    any model.fit(_) returned fitted { identical(used, fitted) }
+  }
+
+  claim before Sheet.new(_, used, _) {
+    any model.fit(_) returned fitted { identical(used, fitted) }
+  }
+
+  claim before drift.plan(_, used, _, _) {
+    any model.fit(_) returned fitted { identical(used, fitted) }
+  }
+
+  // The campaign has the day and the options that were given.
+  claim before remind(known, asked, _) {
+    known.dates.today == options.as_of.day_number()
+      and options.command is :remind(_, typed)
+      and identical(asked, typed)
+  }
+
   dates = Dates { cutoff: options.cutoff.day_number(), today: options.as_of.day_number() }
   :check(file) | :score(file, _) | :remind(file, _) = options.command
   if options.out is some(out) {

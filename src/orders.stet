@@ -23,6 +23,8 @@ pub fn read_ledger(
   dates: Dates,
   piece_bytes: Size = pieces.default_piece_bytes,
 ) -> Ledger {
+  claim if succeeds { result.dates == dates }
+
   read_by(:as_they_come, file, dates, piece_bytes) catch OutOfOrder {} {
     read_by(:sort_first, file, dates, piece_bytes) catch OutOfOrder {} {
       panic("any order will do")
@@ -31,6 +33,8 @@ pub fn read_ledger(
 }
 
 fn read_by(method: Method, file: any Source, dates: Dates, piece_bytes: Size) -> Ledger {
+  claim if succeeds { result.dates == dates }
+
   // Whoever chooses a name can't know the file's size, so can't choose names whose hashes collide.
   // And unlike a random seed, it has the same file give the same order of customers in every run.
   hasher = Hasher.new(file.size())
