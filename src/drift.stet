@@ -94,7 +94,8 @@ pub fn plan(ledger: Ledger, model: Model, take contacts: Contacts, campaign: Cam
   wanted = min(affordable else ledger.customers(), ledger.customers())
   var per_shard = (wanted + wanted / 2) / ledger.shards.size + 1
   loop {
-    invariant contacts.rows() == rows
+    invariant contacts.rows() == rows and per_shard > 0
+    decreases Size.largest() - per_shard
 
     (top, qualified) = top_prospects(ledger, model, campaign, per_shard)
     list = choose_from(top, edit contacts, ledger, campaign.policy)
@@ -104,6 +105,8 @@ pub fn plan(ledger: Ledger, model: Model, take contacts: Contacts, campaign: Cam
       return Outcome { list: customers, qualified }
     }
 
+    // It's over by the time that one shard could hold all who qualify.
+    prove per_shard < qualified
     per_shard *= 4
   }
 }
@@ -176,6 +179,7 @@ fn top_prospects(
   campaign: Campaign,
   per_shard: Size,
 ) -> (List<Prospect>, Size) {
+  claim if result.1 <= per_shard { result.0.size == result.1 }
   claim every prospect in result.0 { prospect.is_right(ledger, model, campaign) }
   claim every customer: Customer {
     if is_prospect(customer, ledger, model, campaign) and not is_among(customer, result.0) {
@@ -196,6 +200,13 @@ fn top_prospects(
   var top = parts.flat_map(part => above(part.top, floor))
   qualified = parts.sum(part => part.qualified)
   prove every part in parts { part.floor <= floor }
+  prove if qualified <= per_shard { top.size == qualified } by {
+    prove every part in parts { part.qualified <= per_shard }
+    prove every part in parts { part.is_whole() }
+    prove floor == 0.0
+    none_left_out(parts, floor)
+  }
+
   proof tops_joined(parts, floor, ledger, model, campaign)
   spec unranked = top
   rank(edit top, ledger)
@@ -208,6 +219,7 @@ data Part { top: List<Prospect>, floor: Floor, qualified: Size }
 
 fn top_of_shard(ledger: Ledger, shard: u8, model: Model, campaign: Campaign, count: Size) -> Part {
   claim result.is_top_of(shard, ledger, model, campaign)
+  claim if result.qualified <= count { result.is_whole() }
 
   all = prospects_in(ledger, shard, model, campaign)
   floor = least_of_top(all, count)

@@ -76,6 +76,17 @@ proof fn some_left_out(parts: [Part], floor: F64) {
   if parts.size > 0 { some_left_out(parts[..parts.size - 1], floor) }
 }
 
+spec fn Part.is_whole(self) -> Bool { @floor == 0.0 and @top.size == @qualified }
+
+proof fn none_left_out(parts: [Part], floor: F64) {
+  require floor == 0.0, every part in parts { part.is_whole() }
+  decreases parts.size
+  claim parts.flat_map(part => those_above(part.top, floor)).size
+    == parts.sum(part => part.qualified)
+
+  if parts.size > 0 { none_left_out(parts[..parts.size - 1], floor) }
+}
+
 // The claims of `reminders.choose`, in terms of the contact rows.
 spec fn is_chosen_from(
   top: [Prospect],
