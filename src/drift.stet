@@ -296,7 +296,6 @@ fn prospects_in(ledger: Ledger, number: u8, model: Model, campaign: Campaign) ->
 
       customer = Customer { shard: number, place: batch[i] }
       prove ledger.is_customer(customer) and histories[i] == ledger.history_of(customer)
-      proof unfold is_prospect(customer, ledger, model, campaign)
       if qualifies(histories[i], expected, campaign) {
         found.push(Prospect { customer, at_risk: expected.at_risk })
       }

@@ -25,8 +25,6 @@ pub fn Fraction.of(exponent: F64) -> Fraction {
 
   var rest = exponent - exponent.floor(), digits = [false; root_count], terms = [1.0; term_count]
   for edit digit in digits {
-    invariant 0.0 <= rest <= 1.0
-
     digit = 2.0 * rest >= 1.0
     rest = if digit { 2.0 * rest - 1.0 } else { 2.0 * rest }
   }

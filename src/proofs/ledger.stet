@@ -465,11 +465,6 @@ proof fn quiet_accounts_are_right(shard: Shard, places: [Place]) {
     quiet_accounts_are_right(shard, earlier)
     if is_quiet(shard, place) {
       prove found == quiet_accounts(shard, earlier) + [quiet_account(shard, place)]
-      distinct_push(
-        quiet_accounts(shard, earlier),
-        quiet_account(shard, place),
-        account => account.customer,
-      )
     }
   }
 }
