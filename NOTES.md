@@ -7,6 +7,17 @@
 - **What about refunds?** A negative amount is refused, since a refund isn't a purchase and the file
   doesn't say which order it undoes. Analysts net them off first.
 - **Does every reminder cost the same?** It's taken to.
+- **Does "longer silence never raises the chance" reach across fits?** It's taken to be about one
+  fit. Moving the cutoff fits a new model, which can move anyone's chance: refitting the sample each
+  day takes a silent customer from 0.27 to 0.32 overnight. Capping that would need saved scores.
+- **Are `Ann` and `ann` one shopper?** In the order file they're two, so `Ann` can get a reminder
+  though `ann` bought yesterday. Merging them would be wrong for ids in which case matters.
+- **Should an opt-out that matches nobody stop the list?** It only gives a warning, with a count. So
+  one with a typo, or with an invisible character pasted into it, doesn't keep that person off.
+  Stopping would refuse any contact file that has people who never ordered.
+- **Will the output be opened in a spreadsheet?** Names are written as they were read, for a mailing
+  program, and a spreadsheet would run one that starts with `=` as a formula. Escaping it would
+  change the name that the mailing program gets.
 
 ## Rules that must always hold
 1. Orders after the cutoff never influence the fit.
@@ -20,19 +31,15 @@
 - A purchase is a day on which the customer ordered. That day's amounts are added up, and an order
   for 0.00 counts.
 - Orders on the cutoff day are in the fit. Orders after `--as-of` are left out, with a warning.
-- Rule 2 holds under one fit. Moving the cutoff fits a new model, which can move anyone's chance.
 - A chance of under 1e-16 may be taken as 0.
 - There's no fit unless somebody bought on two different days by the cutoff.
 - Spaces around a cell, and the case of a column's name, are ignored.
-- In the order file, `Ann` and `ann` are two customers. For opt-outs, earlier contacts and "nobody
-  twice" they're one person, since a missed reminder does less harm than a missed opt-out. For
-  the same reason, Turkish's I, ı, İ and i are all one letter there.
+- For opt-outs, earlier contacts and "nobody twice", `Ann` and `ann` are one person, and Turkish's
+  I, ı, İ and i are one letter, since a missed reminder does less harm than a missed opt-out.
 - A customer may have many rows in the contact file. One opt-out stands whatever the others say, and
   a contact dated after `--as-of` is too recent. Someone with no row may be contacted.
 - `opted_out` may also be true, false, 1 or 0, in any case. A blank one is refused.
 - `score` lists customers by the bytes of their names, and that order breaks a tie on the list.
-- Names are written as they were read, for a mailing program. A spreadsheet would run one that
-  starts with `=` as a formula.
 - `check` leaves out, and counts, those who first bought after the cutoff. It needs at least one
   held-back day, and a poor forecast doesn't change its exit code or stop `remind`.
 - `check` adds up its forecasts as floats, in no set order. So the last cent of a total in the

@@ -28,7 +28,7 @@ the last day that the order file covers, from all that they've bought by then.
   Anyone who opted out, or was contacted fewer than `--rest` days (30) before `--as-of`, is left off.
 
 It exits with 1 for a bad row or orders that can't be fitted, 2 for a wrong option or a file that
-can't be read, and 3 if the output couldn't be written.
+can't be read, and 3 if the output couldn't be written. A closed pipe ends it quietly, with 141.
 
 ## The files
 
@@ -55,7 +55,7 @@ reminder works.
 
 Reading the files, the likelihood and the forecasts are vector loops that run on all cores. The
 order file is read a piece at a time, and only each customer's running history is kept. On four
-cores, each command takes about 0.35 seconds and under 120 MB for 22 million orders (1.3 GB, already
+cores, each command takes under 0.4 seconds and 120 MB for 22 million orders (1.3 GB, already
 in the system's cache) from 1.5 million customers.
 
 These take longer, or more memory:
@@ -63,7 +63,8 @@ These take longer, or more memory:
 - A file in which some customer's orders aren't in date order. It's read a second time, and sorted,
   which takes about 16 more bytes for each order.
 - A pipe, or a file that changes while it's being read. It's read whole into memory.
-- Forecasts of many years.
+- A stray quote. The rest of the file may be read into memory before the row is refused.
+- Forecasts of many years. On that shop, `check` takes 12 seconds to hold back 37 of them.
 
 `slow/compare.py FOLDER PROGRAM...` makes up a shop of that size, times builds on it, and checks
 that they print the same. `src/main.counts` tells the compiler which branches are usual, and saves
@@ -93,8 +94,10 @@ src/accounts.stet says what a history has to be.
 - Any other customer who qualifies is left off only because they're on it under another spelling,
   because one of their own rows forbids it, or because the money ran out on people with at least as
   much at risk.
-- The orders are divided at the dates that were given. `remind` writes one list, which is the plan
-  for the contact file and the options that it was given.
+- The orders are divided at the dates that were given. `remind` sends one list to be written, which
+  is the plan for the contact file and the options that it was given.
+- Each command hands its forecasts the model that was fitted at the cutoff, and no other.
+- The plan doesn't keep widening its search of the ranking for ever.
 
 **Checked as the program runs,** which stops if one fails. The proofs rely on these:
 
@@ -108,12 +111,14 @@ src/accounts.stet says what a history has to be.
 - Reading the files: that each row is handed over once, with what its cells say, and that a bad row
   stops the run. It's compared with a plain reader, with the file cut anywhere, and a large shop
   gets the same answers on one core or many.
-- Which spellings are one person. The proofs go by a key for each name, and it's only tested that an
-  ASCII name's key is the unicode library's.
+- Which spellings are one person. The proofs go by a key for each name. It's only tested that a
+  change of case keeps the key, for each letter, and that ASCII's shortcut gives the same key.
 - That the formulas are the right ones, including the test of who qualifies, which the proofs take
   as written. The vector loops agree with the published formulas, and the fit recovers a simulated
   shop's parameters and forecasts its held-back months. It hasn't been tried on a real shop's
   orders.
 - That the fit is the best one. It's compared with searches from 16 other points, in made-up shops.
-- The order of the list and of `score`, how a tie is broken, and turning each row into text.
+- Reading the command line.
+- The order of the list and of `score`, how a tie is broken, and writing each customer's row once,
+  as text.
 - The figures of `check`, the warnings and the list's summary.
