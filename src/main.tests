@@ -152,6 +152,87 @@ test "a second contact file never takes the place of the first" with scenarios {
   })
 }
 
+// Returns a row for each of the days.
+fn orders_of(customer: Str, amount: Int, days: Str) -> Text {
+  days.words().map(day => "{customer},{day},{amount}.00\n").join("")
+}
+
+const january = "2026-01-05 2026-01-12 2026-01-19 2026-01-26"
+const february = "2026-02-02 2026-02-12 2026-02-22"
+
+// Runs a command on these orders, and those of bob, who has drifted away, and cy, who hasn't.
+fn run_with_bob_and_cy(arguments: Str, more: [Text]) -> CommandResult {
+  monthly = List.filled_by(12, i => "2026-{(i + 1).zero_pad(2)}-28").join(" ")
+  usual = orders_of("bob", 20, february) + orders_of("cy", 15, monthly)
+  write_file("x", "customer,date,amount\n" + usual + more.join(""))
+  run_command("{arguments} x {dates}")
+}
+
+// A reminder costs 1.
+fn remind_of(more: [Text], contact_rows: Str, budget: Int) -> CommandResult {
+  write_file("y", "customer,opted_out,last_contacted\n{contact_rows}")
+  run_with_bob_and_cy("remind --contacts y --cost 1 --budget {budget}", more)
+}
+
+fn printing(rows: [Str], messages: [Str]) -> CommandResult {
+  CommandResult {
+    exit_code: 0,
+    stdout: scores.header + rows.map(row => "{row}\n").join(""),
+    stderr: messages.map(message => "{message}\n").join(""),
+  }
+}
+
+const bob_beside_ann = "bob,3,2026-02-02,2026-02-22,11.9,0.0009,0.002,0.04,41.83"
+const bob_beside_two = "bob,3,2026-02-02,2026-02-22,10.7,0.0004,0.001,0.02,44.79"
+
+test "an opt-out or a recent contact stands, with invisible characters in either file"
+    with scenarios {
+  with_tool(() => {
+    expect remind_of([orders_of("ann@x.example", 50, january)], "ann@x.example\u{200b},yes,\n", 1)
+      == printing(
+        [bob_beside_ann],
+        ["customers: 3, drifted and worth a reminder: 2, listed: 1, cost: 1.00 of 1.00"],
+      )
+
+    both = [orders_of("\u{200e}Ann Lee", 50, january), orders_of("Di\u{ad}ane", 40, january)]
+    expect remind_of(both, "ann\u{a0}lee \u{2060},no,2026-12-15\n\u{feff}diane,yes,\n", 5)
+      == printing(
+        [bob_beside_two],
+        ["customers: 4, drifted and worth a reminder: 3, listed: 1, cost: 1.00 of 5.00"],
+      )
+  })
+}
+
+test "an invisible character isn't a space" with scenarios {
+  with_tool(() => {
+    expect remind_of([orders_of("Ann Lee", 50, january)], "AnnLee,yes,\nAnn\u{200b}Lee,yes,\n", 5)
+      == printing(
+        ["Ann Lee,4,2026-01-05,2026-01-26,9.9,0.0001,0.000,0.01,98.78", bob_beside_ann],
+        [
+          "drift: warning: the contact file has 1 customer with no orders",
+          "customers: 3, drifted and worth a reminder: 2, listed: 2, cost: 2.00 of 5.00",
+        ],
+      )
+  })
+}
+
+test "an invisible character gets nobody a second reminder, and is written as it was read"
+    with scenarios {
+  with_tool(() => {
+    both = [
+      orders_of("ann@x.example\u{200b}", 50, january),
+      orders_of("ann@x.example", 40, january),
+    ]
+    expect remind_of(both, "", 5) == printing(
+      [
+        "ann@x.example\u{200b},4,2026-01-05,2026-01-26,9.1,0.0000,0.000,0.00,102.23",
+        bob_beside_two,
+      ],
+      ["customers: 4, drifted and worth a reminder: 3, listed: 2, cost: 2.00 of 5.00"],
+    )
+  })
+}
+
 const small_campaign = "remind few.csv {dates} --contacts contacts.csv --cost 0.01 --budget 5"
 
 test "--out saves what would be printed, and never over an input" with scenarios {
