@@ -26,3 +26,10 @@ test "contacts that match nobody" {
   later = ["ann", "7"].map(customer => Order { customer, day: 5, amount: 1 })
   expect about_contacts(contacts, ledger_of(later, 0, 0)) is none
 }
+
+test "an invisible character makes nobody a stranger, even if it's their whole name" {
+  shop = shop_of(["ann", "\u{2060}", "b\u{ad}o"])
+  expect about_contacts(contacts_of("ann\u{200b},yes,\n\u{200b},yes,\nbo,no,\n"), shop) is none
+  expect about_contacts(contacts_of("\u{200b},yes,\n\u{200e} \u{ad},no,\n"), shop_of(["ann"]))
+    == "the contact file has 1 customer with no orders"
+}
