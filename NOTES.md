@@ -1,6 +1,9 @@
 # Notes
 
 ## Open questions about the spec
+- **Does an invisible character count between a Greek iota subscript and an accent?** It doesn't, so
+  `ᾳ`, U+200B, U+0301 is the same person as `ᾴ`. That parts it from `αι`, U+200B, U+0301, though
+  only case divides those two. Keeping both matches would make `άι` and `αί` one person.
 - **Who should get a reminder?** The spec doesn't say. It goes to customers who have probably
   drifted away, starting with those whose loss costs most. Order histories can't show whom a
   reminder would actually bring back.
@@ -13,7 +16,7 @@
 - **Are `Ann` and `ann` one shopper?** In the order file they're two, so `Ann` can get a reminder
   though `ann` bought yesterday. Merging them would be wrong for ids in which case matters.
 - **Should an opt-out that matches nobody stop the list?** It only gives a warning, with a count. So
-  one with a typo, or with an invisible character pasted into it, doesn't keep that person off.
+  one with a typo doesn't keep that person off.
   Stopping would refuse any contact file that has people who never ordered.
 - **Will the output be opened in a spreadsheet?** Names are written as they were read, for a mailing
   program, and a spreadsheet would run one that starts with `=` as a formula. Escaping it would
@@ -23,8 +26,9 @@
 1. Orders after the cutoff never influence the fit.
 2. Longer silence never raises a customer's chance of being active.
 3. The contact list never costs more than the budget, to the cent.
-4. Nobody who opted out is on the list.
-5. Nobody who was contacted too recently is on the list, and nobody is on it twice.
+4. Nobody who opted out or was contacted too recently is on the list, whatever invisible characters
+   their name has in either file.
+5. Nobody is on the list twice.
 6. A row that can't be read stops the run. It's never skipped or guessed at.
 
 ## Other rules that a user would notice
@@ -34,8 +38,13 @@
 - A chance of under 1e-16 may be taken as 0.
 - There's no fit unless somebody bought on two different days by the cutoff.
 - Spaces around a cell, and the case of a column's name, are ignored.
-- For opt-outs, earlier contacts and "nobody twice", `Ann` and `ann` are one person, and Turkish's
-  I, ı, İ and i are one letter, since a missed reminder does less harm than a missed opt-out.
+- Some spellings are one person for opt-outs, earlier contacts, "nobody twice" and the warning of
+  customers with no orders, since a missed reminder does less harm than a missed opt-out:
+  - Case doesn't count. Turkish's I, ı, İ and i are one letter, so no dot above an i counts.
+  - Invisible characters (Unicode's default ignorable code points) count for nothing. Names that
+    have nothing else are accepted, and are all one person.
+  - Each of Unicode's space separators is an ordinary space. Spaces at the ends are ignored, even
+    behind an invisible character, but `Ann Lee` and `AnnLee` are two people.
 - A customer may have many rows in the contact file. One opt-out stands whatever the others say, and
   a contact dated after `--as-of` is too recent. Someone with no row may be contacted.
 - `opted_out` may also be true, false, 1 or 0, in any case. A blank one is refused.

@@ -22,7 +22,9 @@ test is_candidate {
 
 const fitted = Model { rhythm: true_rhythm, mean_purchase: 30.0, customers: 0, log_likelihood: 0.0 }
 
-fn any_spelling() -> Text { "{sim.one_of(["c", "C", "é", "E\u{301}"])}{Sim.below(60)}" }
+fn any_spelling() -> Text {
+  "{sim.one_of(["c", "C", "\u{200e}c", "é", "E\u{301}"])}{Sim.below(60)}"
+}
 
 // There are many ties, many people have two spellings, and sometimes most are off limits.
 test "the list is the plain one, however far down the ranking it has to go" (rows: u8) {

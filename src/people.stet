@@ -1,5 +1,6 @@
 // Two files may spell a customer differently, and it's better to miss a reminder than an opt-out.
-// So spellings that differ only in case or in spaces at the ends are taken for one person.
+// So spellings are taken for one person if they differ only in case, in invisible characters, in
+// the kind of a space or in spaces at the ends.
 import masks
 import unicode
 import ./names { Batches, Hasher, Row, margin, rows_for }
@@ -17,12 +18,33 @@ pub spec fn person(name: [u8]) -> [u8] {
   }
 }
 
+fn unicode_key(name: [u8]) -> Text? { with_one_i(unicode.name_key(as_seen(try name.utf8()))) }
+
+// This comes first, since an invisible character can hide a space at the end, or part a letter from
+// its accent.
+fn as_seen(name: Str) -> Text {
+  var seen = ""
+  for char in name.chars {
+    if unicode.is_default_ignorable(char) { continue }
+    seen.push_char(if unicode.category(char) is :space_separator { ' ' } else { char })
+  }
+
+  seen
+}
+
 // Turkish pairs I with ı and İ with i, and other languages pair I with i, so all four are one
-// letter here. In the library's key, İ has become an i and a combining dot.
-fn unicode_key(name: [u8]) -> Text? {
-  key = unicode.name_key(try name.utf8())
-  if not key.contains("ı") and not key.contains("i\u{307}") { return key }
-  unicode.nfc(key.replace("ı", "i").replace("i\u{307}", "i"))
+// letter here. In the library's key, İ has become an i and a combining dot, which may be among
+// other accents.
+fn with_one_i(take key: Text) -> Text {
+  if not key.contains("ı") and not key.contains("\u{307}") { return key }
+  var plain = "", is_on_i = false
+  for char in unicode.nfd(key.replace("ı", "i")).chars {
+    is_accent = unicode.category(char) is :nonspacing_mark | :spacing_mark
+    is_on_i = char == 'i' or (is_on_i and is_accent)
+    if not (is_on_i and char == '\u{307}') { plain.push_char(char) }
+  }
+
+  unicode.nfc(plain)
 }
 
 pub data Entry<T> { spelling: ProofOnly<List<u8>>, value: T }

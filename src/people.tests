@@ -106,3 +106,9 @@ test "spellings that match with their invisible characters left in are one perso
     expect (names[i], key) == (names[i], key_of_match.get_or_insert(literal, key))
   }
 }
+
+// The first and last would match with their invisible characters left in. NOTES.md has why not.
+test "an accent's place still counts beside a Greek iota" {
+  expect keys_of(["ᾳ\u{200b}\u{301}", "ᾴ", "άι", "αί", "αι\u{200b}\u{301}"])
+    == ["άι", "άι", "άι", "αί", "αί"]
+}

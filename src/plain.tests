@@ -117,10 +117,20 @@ pub fn score_row(name: Str, history: History, forecast: Forecast) -> Text {
   out.take_text()
 }
 
-// The library's key, with one letter for Turkish's two kinds of i.
+// The library's key of what can be seen, with one letter for Turkish's two kinds of i.
 pub fn person(name: Str) -> Text {
-  unicode.nfc(unicode.name_key(name).replace("ı", "i").replace("i\u{307}", "i"))
+  visible = name.char_list().filter(char => not unicode.is_default_ignorable(char))
+  spaced = visible.map(char => if unicode.category(char).label == "Zs" { " " } else { "{char}" })
+  var kept = List<Char>()
+  for char in unicode.nfd(unicode.name_key(spaced.join("")).replace("ı", "i")).chars {
+    if char == '\u{307}' and kept.last_where(other => not is_accent(other)) == 'i' { continue }
+    kept.push(char)
+  }
+
+  unicode.nfc(kept.map(char => "{char}").join(""))
 }
+
+fn is_accent(char: Char) -> Bool { unicode.category(char).label is "Mn" | "Mc" }
 
 pub data Contact { customer: Text, opted_out: Bool, day: DayNumber }
 
