@@ -2,6 +2,7 @@
 import parallel
 import time { DayNumber }
 import sorted/numbers
+import ./accounts { through }
 import ./by_name
 import ./contacts { Contact, Contacts, person_of }
 import ./forecast { Forecast }
@@ -69,6 +70,9 @@ pub fn plan(ledger: Ledger, model: Model, take contacts: Contacts, campaign: Cam
     }
   }
 
+  // Nobody on it has ordered since the latest date in their row, under any spelling.
+  claim every chosen in result.list { not has_ordered_since(chosen, ledger) }
+
   // It has only customers who qualify, and no person twice.
   claim every chosen in result.list { is_prospect(chosen, ledger, model, campaign) }
   claim every i, chosen in result.list {
@@ -113,6 +117,13 @@ pub fn plan(ledger: Ledger, model: Model, take contacts: Contacts, campaign: Cam
 
 spec fn is_listed(customer: Customer, list: [Customer], ledger: Ledger) -> Bool {
   any chosen in list { person_of(chosen, ledger) == person_of(customer, ledger) }
+}
+
+spec fn has_ordered_since(customer: Customer, ledger: Ledger) -> Bool {
+  any order in through(ledger.orders(), ledger.dates.today) {
+    person(order.customer) == person_of(customer, ledger)
+      and order.day > ledger.history_of(customer).latest
+  }
 }
 
 spec fn is_barred(key: [u8], rows: [Contact], policy: Policy) -> Bool {

@@ -26,11 +26,12 @@ fn any_spelling() -> Text {
   "{sim.one_of(["c", "C", "\u{200e}c", "é", "E\u{301}"])}{Sim.below(60)}"
 }
 
-// There are many ties, many people have two spellings, and sometimes most are off limits.
+// There are many ties, many people have several spellings, and sometimes most are off limits. Some
+// have just come back, or only do so tomorrow.
 test "the list is the plain one, however far down the ranking it has to go" (rows: u8) {
   orders = List.filled_by(300, _ => Order {
     customer: any_spelling(),
-    day: 40 * Sim.below(4),
+    day: if Sim.below(10) == 0 { 399 + Sim.below(3) } else { 40 * Sim.below(4) },
     amount: sim.one_of([SignedMoney.units(100), SignedMoney.units(9000)]),
   })
 
@@ -42,6 +43,7 @@ test "the list is the plain one, however far down the ranking it has to go" (row
 
   lines = contacted.map(row => "{row.customer},{row.opted_out},{Date.from_day_number(row.day)}\n")
   ledger = ledger_of(orders, 100, 400)
+  current = plain.last_spellings(orders, 400)
   for _ in 0..4 {
     budget = SignedMoney.units(Sim.below(sim.one_of([500, 2000, 20_000])))
     policy = Policy { today: 400, budget, cost: sim.one_of([0, 0.85, 0.85]), rest_days: 30 }
@@ -54,6 +56,6 @@ test "the list is the plain one, however far down the ranking it has to go" (row
     found = plan(ledger, fitted, contacts_of(lines.join("")), campaign)
     expect found.qualified == candidates.size
     expect found.list.map(customer => ledger.name(customer).utf8_lossy())
-      == plain.contact_list(candidates, contacted, policy)
+      == plain.contact_list(candidates.filter(one => current.has(one.0)), contacted, policy)
   }
 }

@@ -132,6 +132,18 @@ pub fn person(name: Str) -> Text {
 
 fn is_accent(char: Char) -> Bool { unicode.category(char).label is "Mn" | "Mc" }
 
+// Returns the spellings that each person used on the last day that they ordered, through `day`.
+pub fn last_spellings(orders: [Order], day: DayNumber) -> Set<Text> {
+  var found = Set<Text>()
+  for _, own in orders.filter(order => order.day <= day).group_by(order => person(order.customer)) {
+    for order in own {
+      if own.all(other => other.day <= order.day) { found.add(order.customer) }
+    }
+  }
+
+  found
+}
+
 pub data Contact { customer: Text, opted_out: Bool, day: DayNumber }
 
 // Each candidate is a name and an amount at risk.
