@@ -13,8 +13,6 @@
 - **Does "longer silence never raises the chance" reach across fits?** It's taken to be about one
   fit. Moving the cutoff fits a new model, which can move anyone's chance: refitting the sample each
   day takes a silent customer from 0.27 to 0.32 overnight. Capping that would need saved scores.
-- **Are `Ann` and `ann` one shopper?** In the order file they're two, so `Ann` can get a reminder
-  though `ann` bought yesterday. Merging them would be wrong for ids in which case matters.
 - **Should an opt-out that matches nobody stop the list?** It only gives a warning, with a count. So
   one with a typo doesn't keep that person off.
   Stopping would refuse any contact file that has people who never ordered.
@@ -29,7 +27,10 @@
 4. Nobody who opted out or was contacted too recently is on the list, whatever invisible characters
    their name has in either file.
 5. Nobody is on the list twice.
-6. A row that can't be read stops the run. It's never skipped or guessed at.
+6. Nobody is listed under one spelling who has bought later, through `--as-of`, under another.
+7. Nobody else who qualifies is left off while the budget could pay for them, unless they're already
+   listed under another spelling.
+8. A row that can't be read stops the run. It's never skipped or guessed at.
 
 ## Other rules that a user would notice
 - A purchase is a day on which the customer ordered. That day's amounts are added up, and an order
@@ -38,13 +39,18 @@
 - A chance of under 1e-16 may be taken as 0.
 - There's no fit unless somebody bought on two different days by the cutoff.
 - Spaces around a cell, and the case of a column's name, are ignored.
-- Some spellings are one person for opt-outs, earlier contacts, "nobody twice" and the warning of
-  customers with no orders, since a missed reminder does less harm than a missed opt-out:
+- Some spellings are one person for opt-outs, earlier contacts, later purchases, "nobody twice" and
+  the warning of customers with no orders:
   - Case doesn't count. Turkish's I, ı, İ and i are one letter, so no dot above an i counts.
   - Invisible characters (Unicode's default ignorable code points) count for nothing. Names that
     have nothing else are accepted, and are all one person.
   - Each of Unicode's space separators is an ordinary space. Spaces at the ends are ignored, even
     behind an invisible character, but `Ann Lee` and `AnnLee` are two people.
+- Spellings' histories are never merged, since case matters in some shops' ids. The one that bought
+  last is judged by its own figures, and bars the others whether or not it qualifies. If several
+  share that day, none bars another.
+- The summary's "drifted and worth a reminder" counts every spelling that qualifies, including those
+  left off for an opt-out, a recent contact or a later purchase.
 - A customer may have many rows in the contact file. One opt-out stands whatever the others say, and
   a contact dated after `--as-of` is too recent. Someone with no row may be contacted.
 - `opted_out` may also be true, false, 1 or 0, in any case. A blank one is refused.

@@ -2,7 +2,6 @@
 import parallel
 import time { DayNumber }
 import sorted/numbers
-import ./accounts { through }
 import ./by_name
 import ./contacts { Contact, Contacts, person_of }
 import ./forecast { Forecast }
@@ -11,6 +10,7 @@ import ./model { Model }
 import ./people { person }
 import ./reminders { Candidate, Policy }
 import ./rhythm { Days }
+import ./spellings { are_superseded, has_ordered_since }
 
 part proofs/drift
 
@@ -52,9 +52,17 @@ pub data Outcome { list: List<Customer>, qualified: Size }
 
 // The list is filled from the top of the ranking, so only the top is ranked and looked up. If too
 // many of those turn out to be off limits, it starts again with more.
-pub fn plan(ledger: Ledger, model: Model, take contacts: Contacts, campaign: Campaign) -> Outcome {
+pub fn plan(
+  ledger: Ledger,
+  model: Model,
+  take contacts: Contacts,
+  campaign: Campaign,
+  superseded: Set<Customer>,
+) -> Outcome {
   spec rows = (old contacts).rows()
   spec policy = campaign.policy
+
+  proved require are_superseded(superseded, ledger)
 
   // The list stays within its budget.
   claim result.list.size * policy.cost.units <= policy.budget.units
@@ -81,12 +89,13 @@ pub fn plan(ledger: Ledger, model: Model, take contacts: Contacts, campaign: Cam
     }
   }
 
-  // Anyone else who qualifies is left off only for an opt-out or a recent contact of their own, or
-  // because the money ran out on people who have at least as much at risk.
+  // Anyone else who qualifies is left off only for an opt-out, a recent contact or a later order of
+  // their own, or because the money ran out on people who have at least as much at risk.
   claim every customer: Customer {
     if is_prospect(customer, ledger, model, campaign) {
       is_listed(customer, result.list, ledger)
         or is_barred(person_of(customer, ledger), rows, policy)
+        or has_ordered_since(customer, ledger)
         or ((result.list.size + 1) * policy.cost.units > policy.budget.units
           and every chosen in result.list {
             at_risk(chosen, ledger, model, campaign) >= at_risk(customer, ledger, model, campaign)
@@ -101,9 +110,11 @@ pub fn plan(ledger: Ledger, model: Model, take contacts: Contacts, campaign: Cam
     invariant contacts.rows() == rows and per_shard > 0
     decreases Size.largest() - per_shard
 
-    (top, qualified) = top_prospects(ledger, model, campaign, per_shard)
+    var (top, qualified) = top_prospects(ledger, model, campaign, per_shard)
+    has_everyone = top.size == qualified
+    top.retain(prospect => not superseded.has(prospect.customer))
     list = choose_from(top, edit contacts, ledger, campaign.policy)
-    if list.size == affordable or top.size == qualified {
+    if list.size == affordable or has_everyone {
       customers = list.map(chosen => chosen.customer)
       proof list_is_right(top, list, rows, ledger, model, campaign)
       return Outcome { list: customers, qualified }
@@ -117,13 +128,6 @@ pub fn plan(ledger: Ledger, model: Model, take contacts: Contacts, campaign: Cam
 
 spec fn is_listed(customer: Customer, list: [Customer], ledger: Ledger) -> Bool {
   any chosen in list { person_of(chosen, ledger) == person_of(customer, ledger) }
-}
-
-spec fn has_ordered_since(customer: Customer, ledger: Ledger) -> Bool {
-  any order in through(ledger.orders(), ledger.dates.today) {
-    person(order.customer) == person_of(customer, ledger)
-      and order.day > ledger.history_of(customer).latest
-  }
 }
 
 spec fn is_barred(key: [u8], rows: [Contact], policy: Policy) -> Bool {

@@ -3,6 +3,7 @@ import time { Date }
 import ./input { SignedMoney }
 import ./plain { Order }
 import ./samples { contacts_of, ledger_of, true_rhythm }
+import ./spellings
 
 // The customer usually buys every 20 days, and a reminder costs 2.
 fn is_candidate(silence: Int, active: F64, at_risk: F64) -> Bool {
@@ -53,7 +54,8 @@ test "the list is the plain one, however far down the ranking it has to go" (row
       if qualifies(history, expected, campaign) { (name, expected.at_risk) } else { none }
     })
 
-    found = plan(ledger, fitted, contacts_of(lines.join("")), campaign)
+    found =
+      plan(ledger, fitted, contacts_of(lines.join("")), campaign, spellings.superseded(ledger))
     expect found.qualified == candidates.size
     expect found.list.map(customer => ledger.name(customer).utf8_lossy())
       == plain.contact_list(candidates.filter(one => current.has(one.0)), contacted, policy)

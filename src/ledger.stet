@@ -506,6 +506,24 @@ pub proof fn histories_have_every_order(ledger: Ledger, customer: Customer) {
   }
 }
 
+pub proof fn latest_is_the_last_order(ledger: Ledger, customer: Customer) {
+  require ledger.is_customer(customer)
+
+  spec own = placed_by(through(ledger.orders(), ledger.dates.today), ledger.name_of(customer))
+  claim every order in own { order.day <= ledger.history_of(customer).latest }
+  claim any order in own { order.day == ledger.history_of(customer).latest }
+
+  shard = ledger.shards[customer.shard]
+  summary = summary_at(shard.names, shard.books, customer.place)
+  own_shard_has_all(ledger, customer, shard_count)
+  customer_today(shard, customer.place)
+  prove ledger.shards[..shard_count] == ledger.shards
+  prove summary.sums_up(own)
+  is_in_range(shard.names, shard.books, shard.entered, customer.place)
+  prove no_day < summary.latest <= ledger.dates.today
+  prove ledger.history_of(customer).latest == summary.latest
+}
+
 pub inline fn Ledger.name(self, customer: Customer) -> [u8] {
   claim if @has(customer) { result == @name_of(customer) }
 

@@ -19,6 +19,7 @@ import ./reminders { Policy }
 import ./report
 import ./rhythm { max_days }
 import ./scores { Sheet }
+import ./spellings
 import ./warnings
 
 // Finds the customers who have drifted away, and chooses who should get a reminder.
@@ -194,7 +195,7 @@ fn remind(take ledger: Ledger, options: Remind, out: cli.File?) {
   // The one list that's written is the plan for this contact file and these options.
   // - Turning it into rows of text is only tested.
   claim before write_list(_, _, list) {
-    any drift.plan(planned_for, _, contacted, campaign) returned outcome {
+    any drift.plan(planned_for, _, contacted, campaign, _) returned outcome {
       outcome.list == list
         and planned_for.orders() == (old ledger).orders()
         and campaign.policy == Policy {
@@ -222,13 +223,14 @@ fn remind(take ledger: Ledger, options: Remind, out: cli.File?) {
   }
 
   ledger.drop_snapshots()
+  superseded = spellings.superseded(ledger)
   contacted = read_contacts(options.contacts)
   warn(warnings.about_contacts(contacted, ledger))
 
   Remind { budget, cost, rest, active_below, horizon, .. } = options
   policy = Policy { today: ledger.dates.today, budget, cost, rest_days: rest }
   Outcome { list, qualified } =
-    drift.plan(ledger, fitted, contacted, Campaign { policy, active_below, horizon })
+    drift.plan(ledger, fitted, contacted, Campaign { policy, active_below, horizon }, superseded)
   io.print_error(report.campaign(ledger.customers(), qualified, list.size, policy))
   write_list(out, Sheet.new(ledger, fitted, horizon), list)
 }
@@ -256,7 +258,7 @@ fn run(options: Options) {
     any model.fit(_) returned fitted { identical(used, fitted) }
   }
 
-  claim before drift.plan(_, used, _, _) {
+  claim before drift.plan(_, used, _, _, _) {
     any model.fit(_) returned fitted { identical(used, fitted) }
   }
 

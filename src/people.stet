@@ -115,6 +115,27 @@ pub inline fn People.add<T: Plain>(
   @end += key_size
 }
 
+// One person's key at a time, in a buffer that's used again for the next.
+pub type PersonKey { buffer: List<u8> = [], size: Size = 0 }
+  claim @size <= @buffer.size
+
+pub fn PersonKey.new() -> PersonKey { PersonKey {} }
+
+// The name is given as it is to `People.add`.
+pub inline fn PersonKey.set(edit self, text: [u8], start: Size, size: Size) {
+  claim start + size <= text.size and @bytes() == person(text[start..start + size])
+
+  @size = write_key(edit @buffer, 0, text, start, size)
+}
+
+pub inline fn PersonKey.bytes(self) -> [u8] { @buffer[..@size] }
+
+pub inline fn PersonKey.hash(self, hasher: Hasher) -> u32 {
+  claim result == hasher.hash_of(@bytes())
+
+  hasher.hash(@buffer, 0, @size)
+}
+
 // Writes the name's key at `at`, with a margin after it, and returns its size.
 inline fn write_key(edit keys: List<u8>, at: Size, text: [u8], start: Size, size: Size) -> Size {
   claim start + size <= text.size
