@@ -516,8 +516,6 @@ pub proof fn latest_is_the_last_order(ledger: Ledger, customer: Customer) {
   shard = ledger.shards[customer.shard]
   summary = summary_at(shard.names, shard.books, customer.place)
   own_shard_has_all(ledger, customer, shard_count)
-  customer_today(shard, customer.place)
-  prove ledger.shards[..shard_count] == ledger.shards
   prove summary.sums_up(own)
   is_in_range(shard.names, shard.books, shard.entered, customer.place)
   prove no_day < summary.latest <= ledger.dates.today

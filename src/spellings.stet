@@ -35,7 +35,6 @@ pub fn superseded(ledger: Ledger) -> Set<Customer> {
 
   hasher = ledger.shards[0].names.hasher
   dealt = parallel.filled_by(shard_count, shard => deal(ledger, u8(shard), hasher))
-  prove every shard, parts in dealt { is_dealt(parts, shard, ledger, hasher) }
   found = parallel.filled_by(shard_count, part => superseded_in(dealt, part, ledger, hasher))
   prove every part, customers in found { is_found(customers, part, ledger, hasher) }
   all = Set.of(found.flat_map(customers => customers))
@@ -90,7 +89,6 @@ fn superseded_in(dealt: [Parts], part: Size, ledger: Ledger, hasher: Hasher) -> 
 
   proof part_is_enough(dealt, part, ledger, hasher)
   alike = sharing_a_hash(dealt.flat_map(parts => parts[part]))
-  prove every customer in alike { ledger.is_customer(customer) }
   prove every customer: Customer {
     every other: Customer {
       if ledger.is_customer(customer)

@@ -82,7 +82,6 @@ proof fn part_is_enough(dealt: [Parts], part: Int, ledger: Ledger, hasher: Hashe
   } by {
     if ledger.is_customer(customer) {
       prove is_in_its_part(customer, dealt[customer.shard], ledger, hasher)
-      prove every one in dealt[customer.shard][part] { all.has(one) }
     }
   }
 }
