@@ -7,6 +7,7 @@ import csv
 import os
 import random
 import re
+import shutil
 import subprocess
 import sys
 import time
@@ -73,6 +74,20 @@ with open("list.csv") as saved, open("contacts.csv") as contacts:
     }
 assert len(listed) == len(set(listed)) == wanted
 assert barred.isdisjoint(listed)
+
+# Some of them come back under another spelling, and some opt out under one. The rest move up.
+ample = ["--cost", "0.85", "--budget", str(customers)]
+ranking = run("remind", "orders.csv", "--contacts", "contacts.csv", *ample)
+came_back, opted_out = listed[::20], listed[1::20]
+shutil.copy("orders.csv", "respelled.csv")
+shutil.copy("contacts.csv", "pasted.csv")
+with open("respelled.csv", "a", encoding="utf-8") as orders:
+    orders.writelines(f"{name.lower()},2026-12-30,5.00\n" for name in came_back)
+with open("pasted.csv", "a", encoding="utf-8") as contacts:
+    contacts.writelines(f"\u200e{name}\u00a0\u200b,yes,\n" for name in opted_out)
+left_off = {*came_back, *opted_out}
+rest = [row for row in ranking if row.split(",")[0] not in left_off]
+assert run("remind", "respelled.csv", "--contacts", "pasted.csv", *money) == rest[: 1 + wanted]
 
 
 # Every answer is the same on one core or many, from a pipe, and with the rows in any order.
