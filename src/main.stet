@@ -222,6 +222,7 @@ fn remind(take ledger: Ledger, options: Remind, out: cli.File?) {
     fail failure
   }
 
+  // The search for other spellings also frees its memory before the contact file needs any.
   ledger.drop_snapshots()
   superseded = spellings.superseded(ledger)
   contacted = read_contacts(options.contacts)

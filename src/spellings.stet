@@ -42,13 +42,9 @@ pub fn superseded(ledger: Ledger) -> Set<Customer> {
     if ledger.is_customer(customer) { all.has(customer) == has_ordered_since(customer, ledger) }
   } by {
     if ledger.is_customer(customer) {
+      part = part_of(customer, ledger, hasher)
       later_order_is_a_later_spelling(customer, ledger)
-      prove is_found(
-        found[part_of(customer, ledger, hasher)],
-        part_of(customer, ledger, hasher),
-        ledger,
-        hasher,
-      )
+      prove is_found(found[part], part, ledger, hasher)
     }
   }
 
