@@ -4,25 +4,10 @@
 - **Does an invisible character count between a Greek iota subscript and an accent?** It doesn't, so
   `ᾳ`, U+200B, U+0301 is the same person as `ᾴ`. That parts it from `αι`, U+200B, U+0301, though
   only case divides those two. Keeping both matches would make `άι` and `αί` one person.
-- **Who should get a reminder?** The spec doesn't say. It goes to customers who have probably
-  drifted away, starting with those whose loss costs most. Order histories can't show whom a
-  reminder would actually bring back.
-- **What about refunds?** A negative amount is refused, since a refund isn't a purchase and the file
-  doesn't say which order it undoes. Analysts net them off first.
-- **Does every reminder cost the same?** It's taken to.
-- **Does "longer silence never raises the chance" reach across fits?** It's taken to be about one
-  fit. Moving the cutoff fits a new model, which can move anyone's chance: refitting the sample each
-  day takes a silent customer from 0.27 to 0.32 overnight. Capping that would need saved scores.
-- **Should an opt-out that matches nobody stop the list?** It only gives a warning, with a count. So
-  one with a typo doesn't keep that person off.
-  Stopping would refuse any contact file that has people who never ordered.
-- **Will the output be opened in a spreadsheet?** Names are written as they were read, for a mailing
-  program, and a spreadsheet would run one that starts with `=` as a formula. Escaping it would
-  change the name that the mailing program gets.
 
 ## Rules that must always hold
 1. Orders after the cutoff never influence the fit.
-2. Longer silence never raises a customer's chance of being active.
+2. Longer silence never raises a customer's chance of being active, under one fit.
 3. The contact list never costs more than the budget, to the cent.
 4. Nobody who opted out or was contacted too recently is on the list, whatever invisible characters
    their name has in either file.

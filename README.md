@@ -26,6 +26,11 @@ the last day that the order file covers, from all that they've bought by then.
   as far as the budget goes. A customer qualifies if their chance is below `--active-below` (0.5),
   they've been silent for longer than their usual gap, and more is at risk than a reminder costs.
   Anyone who opted out, or was contacted fewer than `--rest` days (30) before `--as-of`, is left off.
+  So is a customer who has bought since, through `--as-of`, under another spelling. Every reminder
+  costs the same.
+
+Spellings are one person to `remind` if they differ only in case, in invisible characters, in the
+kind of a space or in spaces at the ends. Each keeps its own history, and is written as it was read.
 
 It exits with 1 for a bad row or orders that can't be fitted, 2 for a wrong option or a file that
 can't be read, and 3 if the output couldn't be written. A closed pipe ends it quietly, with 141.
@@ -42,6 +47,16 @@ ignored. Dates are written as 2026-03-31.
 
 The contact file is only read, so add to it whoever you remind.
 
+## Limits
+
+- "Longer silence never raises the chance" is about one fit. A new cutoff may move anyone's chance,
+  up or down.
+- An opt-out that matches nobody, as with a typo, gives a warning with a count, and doesn't stop the
+  list. It protects nobody until it's corrected.
+- The output is for a mailing program. Names aren't escaped for a spreadsheet, which would run one
+  that starts with `=` as a formula.
+- A negative amount is refused, so net refunds off first.
+
 ## The model
 
 It's the MBG/NBD model. Each customer buys at random at a rate of their own, and may drop out for
@@ -55,7 +70,7 @@ reminder works.
 
 Reading the files, the likelihood and the forecasts are vector loops that run on all cores. The
 order file is read a piece at a time, and only each customer's running history is kept. On four
-cores, each command takes under 0.4 seconds and 120 MB for 22 million orders (1.3 GB, already
+cores, each command takes about 0.4 seconds and 120 MB for 22 million orders (1.3 GB, already
 in the system's cache) from 1.5 million customers.
 
 These take longer, or more memory:
@@ -64,6 +79,8 @@ These take longer, or more memory:
   which takes about 16 more bytes for each order.
 - A pipe, or a file that changes while it's being read. It's read whole into memory.
 - A stray quote. The rest of the file may be read into memory before the row is refused.
+- Names that aren't ASCII. If none of that shop's is, `remind` takes nearly twice as long.
+- A long list. With a million reminders, `remind` takes about twice as long, and 290 MB.
 - Forecasts of many years. On that shop, `check` takes 12 seconds to hold back 37 of them.
 
 `slow/compare.py FOLDER PROGRAM...` makes up a shop of that size, times builds on it, and checks
@@ -88,12 +105,14 @@ src/accounts.stet says what a history has to be.
   (`longer_silence_never_raises_the_chance` in src/forecast.stet). Nobody's forecast depends on who
   else is scored with them.
 - The list costs no more than the budget, to the cent (`plan` in src/drift.stet, as are the next
-  two).
+  three).
 - No row of the contact file says that someone on the list opted out or was contacted too recently.
   Everyone on it qualifies, and no person is on it twice.
+- Nobody on the list has an order under another spelling that's later than their own latest, through
+  `--as-of`.
 - Any other customer who qualifies is left off only because they're on it under another spelling,
-  because one of their own rows forbids it, or because the money ran out on people with at least as
-  much at risk.
+  because they've ordered since under one, because one of their own contact rows forbids it, or
+  because the money ran out on people with at least as much at risk.
 - The orders are divided at the dates that were given. `remind` sends one list to be written, which
   is the plan for the contact file and the options that it was given.
 - Each command hands its forecasts the model that was fitted at the cutoff, and no other.
@@ -112,7 +131,8 @@ src/accounts.stet says what a history has to be.
   stops the run. It's compared with a plain reader, with the file cut anywhere, and a large shop
   gets the same answers on one core or many.
 - Which spellings are one person. The proofs go by a key for each name. It's only tested that a
-  change of case keeps the key, for each letter, and that ASCII's shortcut gives the same key.
+  change of case, an invisible character or another kind of space keeps the key, for each character,
+  and that ASCII's shortcut gives the same key.
 - That the formulas are the right ones, including the test of who qualifies, which the proofs take
   as written. The vector loops agree with the published formulas, and the fit recovers a simulated
   shop's parameters and forecasts its held-back months. It hasn't been tried on a real shop's
