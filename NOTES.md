@@ -1,21 +1,23 @@
 # Notes
 
 ## Open questions about the spec
-- **Does an invisible character count between a Greek iota subscript and an accent?** It doesn't, so
-  `ᾳ`, U+200B, U+0301 is the same person as `ᾴ`. That parts it from `αι`, U+200B, U+0301, though
-  only case divides those two. Keeping both matches would make `άι` and `αί` one person.
+None.
 
 ## Rules that must always hold
 1. Orders after the cutoff never influence the fit.
 2. Longer silence never raises a customer's chance of being active, under one fit.
 3. The contact list never costs more than the budget, to the cent.
-4. Nobody who opted out or was contacted too recently is on the list, whatever invisible characters
-   their name has in either file.
-5. Nobody is on the list twice.
-6. Nobody is listed under one spelling who has bought later, through `--as-of`, under another.
-7. Nobody else who qualifies is left off while the budget could pay for them, unless they're already
-   listed under another spelling.
-8. A row that can't be read stops the run. It's never skipped or guessed at.
+4. Nobody who opted out or was contacted too recently is listed or held out, whatever invisible
+   characters their name has in any file. Every row of the log is a contact.
+5. Nobody is in a campaign twice, whether listed or held out.
+6. Nobody is listed or held out under one spelling who has bought later, through `--as-of`, under
+   another.
+7. Nobody who has used up their tries is listed or held out.
+8. Anyone else who qualifies is listed or held out while the budget can pay for another reminder,
+   unless they're already in the campaign under another spelling.
+9. With `--record`, no list goes out unrecorded. The log gains exactly those listed and held out,
+   and loses nothing. Nothing else changes the log.
+10. A row that can't be read stops the run. It's never skipped or guessed at.
 
 ## Other rules that a user would notice
 - A purchase is a day on which the customer ordered. That day's amounts are added up, and an order
@@ -23,19 +25,20 @@
 - Orders on the cutoff day are in the fit. Orders after `--as-of` are left out, with a warning.
 - A chance of under 1e-16 may be taken as 0.
 - There's no fit unless somebody bought on two different days by the cutoff.
-- Spaces around a cell, and the case of a column's name, are ignored.
-- Some spellings are one person for opt-outs, earlier contacts, later purchases, "nobody twice" and
-  the warning of customers with no orders:
+- Spaces around a cell, and the case of a column's name, are ignored, except in the log's header.
+- Some spellings are one person for opt-outs, earlier contacts, later purchases, "nobody twice", the
+  log, `results` and the warning of customers with no orders:
   - Case doesn't count. Turkish's I, ı, İ and i are one letter, so no dot above an i counts.
   - Invisible characters (Unicode's default ignorable code points) count for nothing. Names that
-    have nothing else are accepted, and are all one person.
+    have nothing else are accepted, and are all one person. One between a Greek iota subscript and
+    an accent counts for nothing too, so `ᾳ`, U+200B, U+0301 is `ᾴ`.
   - Each of Unicode's space separators is an ordinary space. Spaces at the ends are ignored, even
     behind an invisible character, but `Ann Lee` and `AnnLee` are two people.
 - Spellings' histories are never merged, since case matters in some shops' ids. The one that bought
   last is judged by its own figures, and bars the others whether or not it qualifies. If several
   share that day, none bars another.
 - The summary's "drifted and worth a reminder" counts every spelling that qualifies, including those
-  left off for an opt-out, a recent contact or a later purchase.
+  held out, or left off for an opt-out, a recent contact, their tries or a later purchase.
 - A customer may have many rows in the contact file. One opt-out stands whatever the others say, and
   a contact dated after `--as-of` is too recent. Someone with no row may be contacted.
 - `opted_out` may also be true, false, 1 or 0, in any case. A blank one is refused.
@@ -49,3 +52,14 @@
   error.
 - An option that's given twice is refused, so there's just one contact file.
 - `--out` saves all of a result or none of it, and never replaces an input.
+- The log may have a byte-order mark, CR LF, quotes and blank lines, and its rows may be in any
+  order. One with nothing but blank lines is new. A group is in lower case.
+- A logged row that's dated after `--as-of` is too recent a contact, and `results` leaves it out.
+  It still has to be sound. Logged people who have no orders give no warning.
+- `--record` keeps the log's bytes as they are, and adds rows that end in LF. A campaign with nobody
+  in it adds no row, so its date stays free.
+- If the log changes while `--record` is at work, as when two run at once, it exits with 3, and
+  neither records nor lists anybody.
+- Once a campaign is recorded, a closed pipe is an error like any other failure to write the list.
+- `results` adds up the costs that the log gives, even one in a `held_out` row. It doesn't compare
+  `--cutoff` with `--as-of`.
