@@ -14,6 +14,9 @@ pub type Problem =
   | bad_date
   | bad_amount
   | not_yes_or_no
+  | wrong_header(Text)
+  | bad_group
+  | logged_twice
 
 fn Problem.message(self) -> Text {
   match self {
@@ -23,6 +26,9 @@ fn Problem.message(self) -> Text {
     :bad_date => "expected a date such as 2026-03-31"
     :bad_amount => "expected an amount such as 12.50, in whole cents and not negative"
     :not_yes_or_no => "expected yes or no"
+    :wrong_header(header) => "the header has to be exactly {header}"
+    :bad_group => "expected reminded or held_out"
+    :logged_twice => "this person is already logged on this date"
   }
 }
 
@@ -67,7 +73,7 @@ pub fn read_header(text: Str, columns: [Str; 3]) -> Layout {
   Layout { width: names.size, columns: [at[0], at[1], at[2]] }
 }
 
-fn invalid_csv(error: csv.ParseError) -> InvalidRow {
+pub fn invalid_csv(error: csv.ParseError) -> InvalidRow {
   InvalidRow { line: error.line, problem: :not_csv(error.kind) }
 }
 

@@ -1,0 +1,85 @@
+// The log of earlier campaigns: who was reminded or held out, and when.
+import csv
+import time { DayNumber }
+import unicode
+import ./input { InvalidRow, Money, Problem }
+import ./names { margin }
+import ./people { PersonKey, person }
+
+const header = "customer,date,group,cost"
+
+pub type Group = reminded | held_out
+
+// One person's part in one campaign. `number` is its position among the log's rows.
+pub data Row {
+  number: Size,
+  customer: ProofOnly<List<u8>>,
+  day: DayNumber,
+  group: Group,
+  cost: Money,
+}
+
+pub type Log { pub readonly rows: List<Row> = [], by_person: Map<List<u8>, List<Row>> = Map() }
+  claim every key: List<u8> { (@by_person.get(key) else []) == rows_about(key, @rows) }
+
+pub spec fn rows_about(key: [u8], rows: [Row]) -> [Row] {
+  rows.filter(row => person(row.customer) == key)
+}
+
+pub fn Log.new() -> Log {
+  claim result.rows.is_empty()
+
+  Log {}
+}
+
+// Returns the rows of the person with this key, however they spell the name.
+pub fn Log.of(self, key: [u8]) -> [Row] {
+  claim result == rows_about(key, @rows)
+
+  if @by_person.get(key) is some(own) { own[..] } else { @rows[..0] }
+}
+
+// Returns a number that only this person has.
+fn Log.add(edit self, key: [u8], row: Row) -> Int {
+  proved require key == person(row.customer)
+  claim @rows == old @rows + [row]
+
+  at = @by_person.position_or_insert(key, [])
+  @by_person.value_at(at).push(row)
+  @rows.push(row)
+  at
+}
+
+pub fn parse(text: Str) -> Log {
+  var reader = csv.reader(text, ','), log = Log.new(), seen = Set<(Int, DayNumber)>()
+  var padded = List<u8>(), key = PersonKey.new()
+  {
+    if reader.next() and reader.row != header.split(',').map(name => copy name) {
+      fail Problem.wrong_header(header)
+    }
+
+    while reader.next() {
+      [customer, date, group, cost] = reader.row else fail Problem.not_csv(:wrong_cell_count)
+      name = input.customer(unicode.trim(customer))
+      row = Row {
+        number: log.rows.size,
+        customer: proof_only(name.bytes),
+        day: input.date(unicode.trim(date)).day_number(),
+        group: Group.from_name(unicode.trim(group)) else fail Problem.bad_group,
+        cost: input.amount(unicode.trim(cost)),
+      }
+
+      padded.grow_to(name.size + margin, 0)
+      padded[..name.size].copy_from(name)
+      key.set(padded, 0, name.size)
+      if not seen.add((log.add(key.bytes(), row), row.day)) { fail Problem.logged_twice }
+    }
+  } catch e {
+    fail match e {
+      csv.ParseError(error) => input.invalid_csv(error)
+      Problem(problem) => InvalidRow { line: reader.line, problem }
+    }
+  }
+
+  log
+}
