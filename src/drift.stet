@@ -3,14 +3,15 @@ import parallel
 import time { DayNumber }
 import sorted/numbers
 import ./by_name
+import ./campaign_log { Log, rows_about }
 import ./contacts { Contact, Contacts, person_of }
 import ./forecast { Forecast }
 import ./ledger { Customer, History, Ledger }
 import ./model { Model }
-import ./people { person }
+import ./people { PersonKey, person }
 import ./reminders { Candidate, Policy }
 import ./rhythm { Days }
-import ./spellings { are_superseded, has_ordered_since }
+import ./spellings { are_superseded, has_ordered_since, read_key }
 
 part proofs/drift
 
@@ -58,6 +59,7 @@ pub fn plan(
   take contacts: Contacts,
   campaign: Campaign,
   superseded: Set<Customer>,
+  log: Log,
 ) -> Outcome {
   spec rows = (old contacts).rows()
   spec policy = campaign.policy
@@ -81,6 +83,11 @@ pub fn plan(
   // Nobody on it has ordered since the latest date in their row, under any spelling.
   claim every chosen in result.list { not has_ordered_since(chosen, ledger) }
 
+  // Nobody on it is resting after a logged campaign, or has used up their tries.
+  claim every chosen in result.list {
+    not is_resting(chosen, ledger, log, policy) and ignored_by(chosen, ledger, log) < policy.tries
+  }
+
   // It has only customers who qualify, and no person twice.
   claim every chosen in result.list { is_prospect(chosen, ledger, model, campaign) }
   claim every i, chosen in result.list {
@@ -89,13 +96,15 @@ pub fn plan(
     }
   }
 
-  // Anyone else who qualifies is left off only for an opt-out, a recent contact or a later order of
-  // their own, or because the money ran out on people who have at least as much at risk.
+  // Anyone else who qualifies is left off only for an opt-out, a recent contact, the tries or a
+  // later order of their own, or because the money ran out on people with at least as much at risk.
   claim every customer: Customer {
     if is_prospect(customer, ledger, model, campaign) {
       is_listed(customer, result.list, ledger)
         or is_barred(person_of(customer, ledger), rows, policy)
         or has_ordered_since(customer, ledger)
+        or is_resting(customer, ledger, log, policy)
+        or ignored_by(customer, ledger, log) >= policy.tries
         or ((result.list.size + 1) * policy.cost.units > policy.budget.units
           and every chosen in result.list {
             at_risk(chosen, ledger, model, campaign) >= at_risk(customer, ledger, model, campaign)
@@ -112,7 +121,11 @@ pub fn plan(
 
     var (top, qualified) = top_prospects(ledger, model, campaign, per_shard)
     has_everyone = top.size == qualified
-    top.retain(prospect => not superseded.has(prospect.customer))
+    top.retain(prospect => {
+      not superseded.has(prospect.customer)
+        and not log_forbids(prospect.customer, ledger, log, campaign.policy)
+    })
+
     list = choose_from(top, edit contacts, ledger, campaign.policy)
     if list.size == affordable or has_everyone {
       customers = list.map(chosen => chosen.customer)
@@ -137,6 +150,31 @@ spec fn is_barred(key: [u8], rows: [Contact], policy: Policy) -> Bool {
 spec fn forbids(row: Contact, policy: Policy) -> Bool {
   row.standing.opted_out
     or (row.standing.last_contacted is some(day) and day + policy.rest_days > policy.today)
+}
+
+spec fn is_resting(customer: Customer, ledger: Ledger, log: Log, policy: Policy) -> Bool {
+  any row in log.rows {
+    person(row.customer) == person_of(customer, ledger)
+      and row.day + policy.rest_days > policy.today
+  }
+}
+
+// Counts the person's reminders from the day of this spelling's latest purchase on.
+spec fn ignored_by(customer: Customer, ledger: Ledger, log: Log) -> Int {
+  rows_about(person_of(customer, ledger), log.rows)
+    .count(row => row.group is :reminded and row.day >= ledger.history_of(customer).latest)
+}
+
+fn log_forbids(customer: Customer, ledger: Ledger, log: Log, policy: Policy) -> Bool {
+  proved require ledger.has(customer)
+  claim result
+    == (is_resting(customer, ledger, log, policy)
+      or ignored_by(customer, ledger, log) >= policy.tries)
+
+  if log.rows.is_empty() { return false }  // This saves working out the key.
+  var key = PersonKey.new()
+  read_key(edit key, customer, ledger)
+  reminders.log_forbids(log.of(key.bytes()), ledger.history(customer).latest, policy)
 }
 
 // Looks each prospect up, and chooses among them.

@@ -2,7 +2,7 @@ import sim
 import time { Date }
 import ./input { SignedMoney }
 import ./plain { Order }
-import ./samples { contacts_of, ledger_of, true_rhythm }
+import ./samples { contacts_of, ledger_of, log_of, once_a_day, true_rhythm }
 import ./spellings
 
 // The customer usually buys every 20 days, and a reminder costs 2.
@@ -28,7 +28,7 @@ fn any_spelling() -> Text {
 }
 
 // There are many ties, many people have several spellings, and sometimes most are off limits. Some
-// have just come back, or only do so tomorrow.
+// have just come back, or only do so tomorrow. Some were reminded on the very day that they bought.
 test "the list is the plain one, however far down the ranking it has to go" (rows: u8) {
   orders = List.filled_by(300, _ => Order {
     customer: any_spelling(),
@@ -43,21 +43,41 @@ test "the list is the plain one, however far down the ranking it has to go" (row
   })
 
   lines = contacted.map(row => "{row.customer},{row.opted_out},{Date.from_day_number(row.day)}\n")
+  logged = once_a_day(List.filled_by(sim.one_of([0, 30, 300]), _ => plain.Logged {
+    customer: any_spelling(),
+    day: if Sim.below(10) == 0 {
+      sim.one_of([371, 400, 401])
+    } else {
+      sim.one_of([0, 80, 119, 120, 121, 370])
+    },
+    is_held_out: Sim.below(4) == 0,
+    cost: 1,
+  }))
+
   ledger = ledger_of(orders, 100, 400)
   current = plain.last_spellings(orders, 400)
   for _ in 0..4 {
     budget = SignedMoney.units(Sim.below(sim.one_of([500, 2000, 20_000])))
-    policy = Policy { today: 400, budget, cost: sim.one_of([0, 0.85, 0.85]), rest_days: 30 }
+    policy = Policy {
+      today: 400,
+      budget,
+      cost: sim.one_of([0, 0.85, 0.85]),
+      rest_days: 30,
+      tries: 1 + Sim.below(3),
+    }
+
     campaign = Campaign { policy, active_below: sim.one_of([0.1, 0.5]), horizon: 180 }
     candidates = plain.histories(orders, 400).filter_map((name, history) => {
       expected = plain.forecast(fitted, history, 400, campaign.horizon)
       if qualifies(history, expected, campaign) { (name, expected.at_risk) } else { none }
     })
 
-    found =
-      plan(ledger, fitted, contacts_of(lines.join("")), campaign, spellings.superseded(ledger))
+    superseded = spellings.superseded(ledger)
+    found = plan(ledger, fitted, contacts_of(lines.join("")), campaign, superseded, log_of(logged))
+    barred = plain.barred_by_log(logged, orders, policy)
+    allowed = candidates.filter(one => current.has(one.0) and not barred.has(plain.person(one.0)))
     expect found.qualified == candidates.size
     expect found.list.map(customer => ledger.name(customer).utf8_lossy())
-      == plain.contact_list(candidates.filter(one => current.has(one.0)), contacted, policy)
+      == plain.contact_list(allowed, contacted, policy)
   }
 }

@@ -6,6 +6,7 @@ import parallel
 import system
 import time { Date }
 import ./by_name
+import ./campaign_log
 import ./contacts
 import ./drift { Campaign, Outcome }
 import ./forecast
@@ -15,7 +16,7 @@ import ./ledger { Customer, Dates, Ledger }
 import ./model
 import ./orders
 import ./pieces { Source, Unreadable }
-import ./reminders { Policy }
+import ./reminders { Policy, Tries, default_tries }
 import ./report
 import ./rhythm { max_days }
 import ./scores { Sheet }
@@ -59,7 +60,9 @@ data Remind {
   rest: Size = 30,  // the fewest days between two contacts
   active_below: Chance = 0.5,  // a customer may have drifted once their chance is below this
   horizon: Horizon = default_horizon,  // how many days of spending are at risk
-}
+  log: cli.File?,  // who was reminded or held out in earlier campaigns
+  tries: Tries?,  // leave off anyone who has ignored this many logged reminders, or else 2
+} where tries is none or log is not none, "--tries needs --log"
 
 Remind is cli.Cli {
   budget as "--budget AMOUNT"
@@ -67,6 +70,8 @@ Remind is cli.Cli {
   rest as "--rest DAYS"
   active_below as "--active-below CHANCE"
   horizon as "--horizon DAYS"
+  log as "--log FILE"
+  tries as "--tries N"
 }
 
 // Each case holds the message for the user.
@@ -133,6 +138,11 @@ fn read_contacts(source: cli.File) -> contacts.Contacts {
   read_file(source, opened => contacts.read_contacts(opened))
 }
 
+fn read_log(source: cli.File) -> campaign_log.Log {
+  text = io.read_text(source.path()) catch e { fail Failure.bad_files("{e}") }
+  campaign_log.parse(text) catch row { fail Failure.bad_data("{source.text()}: {row}") }
+}
+
 fn refuse_to_replace(source: cli.File, out: cli.File) {
   is_same = io.is_same_file(source.path(), out.path()) catch e { fail Failure.bad_files("{e}") }
   if is_same {
@@ -192,10 +202,10 @@ fn score(take ledger: Ledger, options: Score, out: cli.File?) {
 }
 
 fn remind(take ledger: Ledger, options: Remind, out: cli.File?) {
-  // The one list that's written is the plan for this contact file and these options.
+  // The one list that's written is the plan for this contact file, this log and these options.
   // - Turning it into rows of text is only tested.
   claim before write_list(_, _, list) {
-    any drift.plan(planned_for, _, contacted, campaign, _) returned outcome {
+    any drift.plan(planned_for, _, contacted, campaign, _, log) returned outcome {
       outcome.list == list
         and planned_for.orders() == (old ledger).orders()
         and campaign.policy == Policy {
@@ -203,11 +213,17 @@ fn remind(take ledger: Ledger, options: Remind, out: cli.File?) {
           budget: options.budget,
           cost: options.cost,
           rest_days: options.rest,
+          tries: options.tries else 2,
         }
         and identical(campaign.active_below, options.active_below)
         and campaign.horizon == options.horizon
         and any read_contacts(source) returned found {
           source == options.contacts and identical(found, contacted)
+        }
+        and if options.log is some(file) {
+          any read_log(source) returned found { source == file and identical(found, log) }
+        } else {
+          log.rows.is_empty()
         }
     }
   }
@@ -215,6 +231,8 @@ fn remind(take ledger: Ledger, options: Remind, out: cli.File?) {
   claim write_list.calls.size <= 1
   claim if succeeds { write_list returned _ }
   claim never uses write except [write_list]
+
+  log = if options.log is some(file) { read_log(file) } else { campaign_log.Log.new() }
 
   // The fit comes first so that its memory is free again, but a bad file is the thing to report.
   fitted = fit(ledger) catch failure {
@@ -229,9 +247,10 @@ fn remind(take ledger: Ledger, options: Remind, out: cli.File?) {
   warn(warnings.about_contacts(contacted, ledger))
 
   Remind { budget, cost, rest, active_below, horizon, .. } = options
-  policy = Policy { today: ledger.dates.today, budget, cost, rest_days: rest }
-  Outcome { list, qualified } =
-    drift.plan(ledger, fitted, contacted, Campaign { policy, active_below, horizon }, superseded)
+  tries = options.tries else default_tries
+  policy = Policy { today: ledger.dates.today, budget, cost, rest_days: rest, tries }
+  campaign = Campaign { policy, active_below, horizon }
+  Outcome { list, qualified } = drift.plan(ledger, fitted, contacted, campaign, superseded, log)
   io.print_error(report.campaign(ledger.customers(), qualified, list.size, policy))
   write_list(out, Sheet.new(ledger, fitted, horizon), list)
 }
@@ -259,7 +278,7 @@ fn run(options: Options) {
     any model.fit(_) returned fitted { identical(used, fitted) }
   }
 
-  claim before drift.plan(_, used, _, _, _) {
+  claim before drift.plan(_, used, _, _, _, _) {
     any model.fit(_) returned fitted { identical(used, fitted) }
   }
 
@@ -274,7 +293,10 @@ fn run(options: Options) {
   :check(file) | :score(file, _) | :remind(file, _) = options.command
   if options.out is some(out) {
     refuse_to_replace(file, out)
-    if options.command is :remind(_, given) { refuse_to_replace(given.contacts, out) }
+    if options.command is :remind(_, given) {
+      refuse_to_replace(given.contacts, out)
+      if given.log is some(log) { refuse_to_replace(log, out) }
+    }
   }
 
   ledger = read_file(file, opened => orders.read_ledger(opened, dates))

@@ -146,6 +146,27 @@ pub fn last_spellings(orders: [Order], day: DayNumber) -> Set<Text> {
 
 pub data Contact { customer: Text, opted_out: Bool, day: DayNumber }
 
+pub data Logged { customer: Text, day: DayNumber, is_held_out: Bool, cost: Money }
+
+// Returns the people who are resting after a campaign, or have used up their tries.
+pub fn barred_by_log(log: [Logged], orders: [Order], policy: Policy) -> Set<Text> {
+  bought =
+    orders.filter(order => order.day <= policy.today).group_by(order => person(order.customer))
+  var barred = Set<Text>()
+  for key, own in log.group_by(row => person(row.customer)) {
+    later = if bought.get(key) is some(placed) {
+      own.filter(row => placed.all(order => order.day <= row.day))
+    } else {
+      own
+    }
+
+    if later.count(row => not row.is_held_out) >= policy.tries { barred.add(key) }
+    if own.any(row => policy.today - row.day < policy.rest_days) { barred.add(key) }
+  }
+
+  barred
+}
+
 // Each candidate is a name and an amount at risk.
 pub fn contact_list(candidates: [(Text, F64)], contacts: [Contact], policy: Policy) -> List<Text> {
   barring = contacts.filter(row => row.opted_out or policy.today - row.day < policy.rest_days)

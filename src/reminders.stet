@@ -1,14 +1,19 @@
 // Decides who gets a reminder.
 import time { DayNumber }
+import ./campaign_log { Row }
 import ./contacts { Person, Standing }
 import ./input { Money }
 import ./ledger { Customer }
 
+pub type Tries = Int where it >= 1
+pub const default_tries = 2
+
 pub data Policy {
   today: DayNumber,
   budget: Money,
-  cost: Money,      // Of one reminder.
-  rest_days: Size,  // The fewest days between two contacts.
+  cost: Money,                   // Of one reminder.
+  rest_days: Size,               // The fewest days between two contacts.
+  tries: Tries = default_tries,  // The most reminders that someone may ignore.
 }
 
 // Two customers may be one person. `standing` is what the contact file says of that person.
@@ -22,6 +27,12 @@ pub data Candidate {
 fn forbids(standing: Standing, policy: Policy) -> Bool {
   standing.opted_out
     or (standing.last_contacted is some(day) and policy.today - day < policy.rest_days)
+}
+
+// `own` are all of one person's rows in the log, and `latest` is the day of their latest purchase.
+pub fn log_forbids(own: [Row], latest: DayNumber, policy: Policy) -> Bool {
+  own.any(row => policy.today - row.day < policy.rest_days)
+    or own.count(row => row.group is :reminded and row.day >= latest) >= policy.tries
 }
 
 // Returns as many candidates as the budget pays for, starting with the most spending at risk.

@@ -1,6 +1,7 @@
 // Inputs that several modules' tests share.
 import random
 import time { Date, DayNumber }
+import ./campaign_log { Log }
 import ./contacts { Contacts }
 import ./input { SignedMoney }
 import ./ledger { Dates, History, Ledger }
@@ -8,7 +9,7 @@ import ./likelihood { Sample }
 import ./patterns { Patterns, Sorted }
 import ./orders
 import ./pieces { Source }
-import ./plain { Order }
+import ./plain { Logged, Order }
 import ./rhythm { Pattern, Rhythm }
 
 pub data TextFile { text: Str }
@@ -24,6 +25,21 @@ pub fn read_text(text: Str, dates: Dates, piece_bytes: Size = 1 << 16) -> Ledger
 
 pub fn contacts_of(rows: Str) -> Contacts {
   contacts.read_contacts(TextFile { text: "customer,opted_out,last_contacted\n{rows}" })
+}
+
+pub fn log_of(rows: [Logged]) -> Log {
+  lines = rows.map(row => {
+    group = if row.is_held_out { "held_out" } else { "reminded" }
+    "{row.customer},{Date.from_day_number(row.day)},{group},{row.cost}\n"
+  })
+
+  campaign_log.parse("customer,date,group,cost\n" + lines.join(""))
+}
+
+// Leaves out the rows that would log a person twice on one date.
+pub fn once_a_day(rows: [Logged]) -> List<Logged> {
+  var seen = Set<(Text, DayNumber)>()
+  rows.filter(row => seen.add((plain.person(row.customer), row.day)))
 }
 
 // A shop in which each of these has bought once.

@@ -166,7 +166,7 @@ fn superseded_among(customers: [Customer], ledger: Ledger) -> List<Customer> {
   found
 }
 
-inline fn read_key(edit key: PersonKey, customer: Customer, ledger: Ledger) {
+pub inline fn read_key(edit key: PersonKey, customer: Customer, ledger: Ledger) {
   proved require ledger.has(customer)
   claim key.bytes() == person_of(customer, ledger)
 
