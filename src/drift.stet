@@ -3,13 +3,13 @@ import parallel
 import time { DayNumber }
 import sorted/numbers
 import ./by_name
-import ./campaign_log { Log, rows_about }
+import ./campaign_log { Group, Log, rows_about }
 import ./contacts { Contact, Contacts, person_of }
 import ./forecast { Forecast }
 import ./ledger { Customer, History, Ledger }
 import ./model { Model }
 import ./people { PersonKey, person }
-import ./reminders { Candidate, Policy }
+import ./reminders { Candidate, Chosen, Policy, is_nth, reminded_in }
 import ./rhythm { Days }
 import ./spellings { are_superseded, has_ordered_since, read_key }
 
@@ -49,10 +49,24 @@ spec fn at_risk(customer: Customer, ledger: Ledger, model: Model, campaign: Camp
   ).at_risk
 }
 
-pub data Outcome { list: List<Customer>, qualified: Size }
+pub data Member { customer: Customer, group: Group }
 
-// The list is filled from the top of the ranking, so only the top is ranked and looked up. If too
-// many of those turn out to be off limits, it starts again with more.
+// `members` are those who are listed or held out.
+pub data Outcome { members: List<Member>, qualified: Size }
+
+// Returns those who get a reminder.
+pub fn Outcome.list(self) -> List<Customer> {
+  claim result == listed_of(@members)
+
+  @members.filter(member => member.group is :reminded).map(member => member.customer)
+}
+
+pub spec fn listed_of(members: [Member]) -> [Customer] {
+  members.filter(member => member.group is :reminded).map(member => member.customer)
+}
+
+// The campaign is filled from the top of the ranking, so only the top is ranked and looked up. If
+// too many of those turn out to be off limits, it starts again with more.
 pub fn plan(
   ledger: Ledger,
   model: Model,
@@ -67,54 +81,61 @@ pub fn plan(
   proved require are_superseded(superseded, ledger)
 
   // The list stays within its budget.
-  claim result.list.size * policy.cost.units <= policy.budget.units
+  claim listed_of(result.members).size * policy.cost.units <= policy.budget.units
 
-  // Nobody on it has opted out, or was contacted too recently, in any row and under any spelling.
+  // No member has opted out, or was contacted too recently, in any row and under any spelling.
   // - That each row of the file is read is only tested.
-  claim every chosen in result.list {
+  claim every member in result.members {
     every row in rows {
-      if person(row.customer) == person_of(chosen, ledger) {
+      if person(row.customer) == person_of(member.customer, ledger) {
         not row.standing.opted_out
           and if row.standing.last_contacted is some(day) { day + policy.rest_days <= policy.today }
       }
     }
   }
 
-  // Nobody on it has ordered since the latest date in their row, under any spelling.
-  claim every chosen in result.list { not has_ordered_since(chosen, ledger) }
+  // No member has ordered since the latest date in their row, under any spelling.
+  claim every member in result.members { not has_ordered_since(member.customer, ledger) }
 
-  // Nobody on it is resting after a logged campaign, or has used up their tries.
-  claim every chosen in result.list {
-    not is_resting(chosen, ledger, log, policy) and ignored_by(chosen, ledger, log) < policy.tries
+  // No member is resting after a logged campaign, or has used up their tries.
+  claim every member in result.members {
+    not is_resting(member.customer, ledger, log, policy)
+      and ignored_by(member.customer, ledger, log) < policy.tries
   }
 
   // It has only customers who qualify, and no person twice.
-  claim every chosen in result.list { is_prospect(chosen, ledger, model, campaign) }
-  claim every i, chosen in result.list {
+  claim every member in result.members { is_prospect(member.customer, ledger, model, campaign) }
+  claim every i, member in result.members {
     every j in 0..i {
-      person_of(result.list[j], ledger) != person_of(chosen, ledger)
+      person_of(result.members[j].customer, ledger) != person_of(member.customer, ledger)
     }
   }
 
-  // Anyone else who qualifies is left off only for an opt-out, a recent contact, the tries or a
+  // Those with the most at risk come first, and just every Nth is held out.
+  claim is_ranked(result.members, ledger, model, campaign)
+  claim every i, member in result.members { (member.group is :held_out) == is_nth(i, policy) }
+
+  // Anyone else who qualifies is left out only for an opt-out, a recent contact, the tries or a
   // later order of their own, or because the money ran out on people with at least as much at risk.
   claim every customer: Customer {
     if is_prospect(customer, ledger, model, campaign) {
-      is_listed(customer, result.list, ledger)
+      is_member(customer, result.members, ledger)
         or is_barred(person_of(customer, ledger), rows, policy)
         or has_ordered_since(customer, ledger)
         or is_resting(customer, ledger, log, policy)
         or ignored_by(customer, ledger, log) >= policy.tries
-        or ((result.list.size + 1) * policy.cost.units > policy.budget.units
-          and every chosen in result.list {
-            at_risk(chosen, ledger, model, campaign) >= at_risk(customer, ledger, model, campaign)
+        or ((listed_of(result.members).size + 1) * policy.cost.units > policy.budget.units
+          and every member in result.members {
+            at_risk(member.customer, ledger, model, campaign)
+              >= at_risk(customer, ledger, model, campaign)
           })
     }
   }
 
   affordable = campaign.policy.budget.units.checked_div(campaign.policy.cost.units)
   wanted = min(affordable else ledger.customers(), ledger.customers())
-  var per_shard = (wanted + wanted / 2) / ledger.shards.size + 1
+  held_out = if campaign.policy.hold_out is some(n) { wanted / (n - 1) } else { 0 }
+  var per_shard = (wanted + held_out) * 3 / 2 / ledger.shards.size + 1
   loop {
     invariant contacts.rows() == rows and per_shard > 0
     decreases Size.largest() - per_shard
@@ -127,10 +148,11 @@ pub fn plan(
     })
 
     list = choose_from(top, edit contacts, ledger, campaign.policy)
-    if list.size == affordable or has_everyone {
-      customers = list.map(chosen => chosen.customer)
+    if list.count(chosen => chosen.group is :reminded) == affordable or has_everyone {
+      members =
+        list.map(chosen => Member { customer: chosen.candidate.customer, group: chosen.group })
       proof list_is_right(top, list, rows, ledger, model, campaign)
-      return Outcome { list: customers, qualified }
+      return Outcome { members, qualified }
     }
 
     // It's over by the time that one shard could hold all who qualify.
@@ -139,8 +161,19 @@ pub fn plan(
   }
 }
 
-spec fn is_listed(customer: Customer, list: [Customer], ledger: Ledger) -> Bool {
-  any chosen in list { person_of(chosen, ledger) == person_of(customer, ledger) }
+spec fn is_member(customer: Customer, members: [Member], ledger: Ledger) -> Bool {
+  any member in members {
+    person_of(member.customer, ledger) == person_of(customer, ledger)
+  }
+}
+
+spec fn is_ranked(members: [Member], ledger: Ledger, model: Model, campaign: Campaign) -> Bool {
+  every i, member in members {
+    every j in 0..i {
+      at_risk(members[j].customer, ledger, model, campaign)
+        >= at_risk(member.customer, ledger, model, campaign)
+    }
+  }
 }
 
 spec fn is_barred(key: [u8], rows: [Contact], policy: Policy) -> Bool {
@@ -183,7 +216,7 @@ fn choose_from(
   edit contacts: Contacts,
   ledger: Ledger,
   policy: Policy,
-) -> List<Candidate> {
+) -> List<Chosen> {
   proved require every prospect in top { ledger.has(prospect.customer) }
   claim contacts.rows() == (old contacts).rows()
   claim is_chosen_from(top, result, contacts.rows(), ledger, policy)

@@ -64,6 +64,7 @@ test "the list is the plain one, however far down the ranking it has to go" (row
       cost: sim.one_of([0, 0.85, 0.85]),
       rest_days: 30,
       tries: 1 + Sim.below(3),
+      hold_out: if Sim.below(2) == 0 { none } else { 2 + Sim.below(4) },
     }
 
     campaign = Campaign { policy, active_below: sim.one_of([0.1, 0.5]), horizon: 180 }
@@ -77,7 +78,11 @@ test "the list is the plain one, however far down the ranking it has to go" (row
     barred = plain.barred_by_log(logged, orders, policy)
     allowed = candidates.filter(one => current.has(one.0) and not barred.has(plain.person(one.0)))
     expect found.qualified == candidates.size
-    expect found.list.map(customer => ledger.name(customer).utf8_lossy())
-      == plain.contact_list(allowed, contacted, policy)
+    members = plain.campaign(allowed, contacted, policy)
+    expect found.members.map(
+      one => (ledger.name(one.customer).utf8_lossy(), one.group is :held_out)
+    ) == members
+    expect found.list().map(customer => ledger.name(customer).utf8_lossy())
+      == members.filter(one => not one.1).map(one => one.0)
   }
 }

@@ -8,7 +8,7 @@ import time { Date }
 import ./by_name
 import ./campaign_log
 import ./contacts
-import ./drift { Campaign, Outcome }
+import ./drift { Campaign }
 import ./forecast
 import ./holdout
 import ./input { InvalidRow, Money }
@@ -16,7 +16,7 @@ import ./ledger { Customer, Dates, Ledger }
 import ./model
 import ./orders
 import ./pieces { Source, Unreadable }
-import ./reminders { Policy, Tries, default_tries }
+import ./reminders { HoldOut, Policy, Tries, default_tries }
 import ./report
 import ./rhythm { max_days }
 import ./scores { Sheet }
@@ -62,7 +62,10 @@ data Remind {
   horizon: Horizon = default_horizon,  // how many days of spending are at risk
   log: cli.File?,  // who was reminded or held out in earlier campaigns
   tries: Tries?,  // leave off anyone who has ignored this many logged reminders, or else 2
-} where tries is none or log is not none, "--tries needs --log"
+  hold_out: HoldOut?,  // send nothing to every Nth person, to have a control group
+}
+  where tries is none or log is not none, "--tries needs --log",
+    hold_out is none or log is not none, "--hold-out needs --log"
 
 Remind is cli.Cli {
   budget as "--budget AMOUNT"
@@ -72,6 +75,7 @@ Remind is cli.Cli {
   horizon as "--horizon DAYS"
   log as "--log FILE"
   tries as "--tries N"
+  hold_out as "--hold-out N"
 }
 
 // Each case holds the message for the user.
@@ -206,7 +210,7 @@ fn remind(take ledger: Ledger, options: Remind, out: cli.File?) {
   // - Turning it into rows of text is only tested.
   claim before write_list(_, _, list) {
     any drift.plan(planned_for, _, contacted, campaign, _, log) returned outcome {
-      outcome.list == list
+      drift.listed_of(outcome.members) == list
         and planned_for.orders() == (old ledger).orders()
         and campaign.policy == Policy {
           today: (old ledger).dates.today,
@@ -214,6 +218,7 @@ fn remind(take ledger: Ledger, options: Remind, out: cli.File?) {
           cost: options.cost,
           rest_days: options.rest,
           tries: options.tries else 2,
+          hold_out: options.hold_out,
         }
         and identical(campaign.active_below, options.active_below)
         and campaign.horizon == options.horizon
@@ -246,13 +251,13 @@ fn remind(take ledger: Ledger, options: Remind, out: cli.File?) {
   contacted = read_contacts(options.contacts)
   warn(warnings.about_contacts(contacted, ledger))
 
-  Remind { budget, cost, rest, active_below, horizon, .. } = options
+  Remind { budget, cost, rest, active_below, horizon, hold_out, .. } = options
   tries = options.tries else default_tries
-  policy = Policy { today: ledger.dates.today, budget, cost, rest_days: rest, tries }
+  policy = Policy { today: ledger.dates.today, budget, cost, rest_days: rest, tries, hold_out }
   campaign = Campaign { policy, active_below, horizon }
-  Outcome { list, qualified } = drift.plan(ledger, fitted, contacted, campaign, superseded, log)
-  io.print_error(report.campaign(ledger.customers(), qualified, list.size, policy))
-  write_list(out, Sheet.new(ledger, fitted, horizon), list)
+  outcome = drift.plan(ledger, fitted, contacted, campaign, superseded, log)
+  io.print_error(report.campaign(ledger.customers(), outcome, policy))
+  write_list(out, Sheet.new(ledger, fitted, horizon), outcome.list())
 }
 
 fn write_list(out: cli.File?, sheet: Sheet, list: [Customer]) {

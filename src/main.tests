@@ -448,6 +448,26 @@ test "the log keeps off those who are resting, or have used up their tries" with
   })
 }
 
+test "every Nth who could be listed is held out, and the summary counts them" with scenarios {
+  with_tool(() => {
+    write_drifted_shop("dan,2026-02-02,60.00\n", "", earlier_campaigns)
+    december = remind_with_log("2026-12-31", "--cost 1.00 --tries 3")
+    expect run_command("{december} --budget 4.99 --hold-out 3") == printing(
+      [
+        "ann,4,2026-01-05,2026-01-26,7.8,0.0000,0.000,0.00,209.65",
+        bob_in_december,
+        dan_in_december,
+        eve_in_december,
+      ],
+      ["customers: 9, drifted and worth a reminder: 8, listed: 4, cost: 4.00 of 4.99, held out: 1"],
+    )
+
+    expect run_command("{december} --budget 1 --hold-out 2").stderr.ends_with(", held out: 0\n")
+    expect run_command("{december} --budget 1 --hold-out 1").exit_code == 2
+    expect scenarios.read_file("log.csv") == earlier_campaigns
+  })
+}
+
 test "no list is written without a sound log, and --out never replaces it" with scenarios {
   with_tool(() => {
     write_drifted_shop("", "", "")
@@ -469,7 +489,7 @@ test "no list is written without a sound log, and --out never replaces it" with 
 }
 
 test "the options that need a log are refused without one" with scenarios {
-  option = each("--tries 2", "--tries 1")
+  option = each("--tries 2", "--hold-out 2")
   with_tool(() => {
     expect run_command("{remind_sample} --cost 1 --budget 5 {option}") == CommandResult {
       exit_code: 2,

@@ -167,14 +167,22 @@ pub fn barred_by_log(log: [Logged], orders: [Order], policy: Policy) -> Set<Text
   barred
 }
 
-// Each candidate is a name and an amount at risk.
-pub fn contact_list(candidates: [(Text, F64)], contacts: [Contact], policy: Policy) -> List<Text> {
+// Each candidate is a name and an amount at risk. Returns names, each with whether it's held out.
+pub fn campaign(
+  candidates: [(Text, F64)],
+  contacts: [Contact],
+  policy: Policy,
+) -> List<(Text, Bool)> {
   barring = contacts.filter(row => row.opted_out or policy.today - row.day < policy.rest_days)
-  var passed_over = Set.of(barring.map(row => person(row.customer))), list = List<Text>()
+  var passed_over = Set.of(barring.map(row => person(row.customer))), members = List<(Text, Bool)>()
+  var listed = 0, in_a_row = 0
   for (name, _) in candidates.sorted_by(candidate => (-candidate.1, candidate.0[..])) {
-    if (list.size + 1) * policy.cost.units > policy.budget.units { break }
-    if passed_over.add(person(name)) { list.push(name) }
+    if (listed + 1) * policy.cost.units > policy.budget.units { break }
+    if not passed_over.add(person(name)) { continue }
+    is_held_out = policy.hold_out == in_a_row + 1
+    members.push((name, is_held_out))
+    (listed, in_a_row) = if is_held_out { (listed, 0) } else { (listed + 1, in_a_row + 1) }
   }
 
-  list
+  members
 }

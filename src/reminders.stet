@@ -1,12 +1,13 @@
 // Decides who gets a reminder.
 import time { DayNumber }
-import ./campaign_log { Row }
+import ./campaign_log { Group, Row }
 import ./contacts { Person, Standing }
 import ./input { Money }
 import ./ledger { Customer }
 
 pub type Tries = Int where it >= 1
 pub const default_tries = 2
+pub type HoldOut = Int where it >= 2
 
 pub data Policy {
   today: DayNumber,
@@ -14,6 +15,7 @@ pub data Policy {
   cost: Money,                   // Of one reminder.
   rest_days: Size,               // The fewest days between two contacts.
   tries: Tries = default_tries,  // The most reminders that someone may ignore.
+  hold_out: HoldOut? = none,     // One in this many is held out.
 }
 
 // Two customers may be one person. `standing` is what the contact file says of that person.
@@ -35,49 +37,64 @@ pub fn log_forbids(own: [Row], latest: DayNumber, policy: Policy) -> Bool {
     or own.count(row => row.group is :reminded and row.day >= latest) >= policy.tries
 }
 
-// Returns as many candidates as the budget pays for, starting with the most spending at risk.
-pub fn choose(candidates: [Candidate], policy: Policy) -> List<Candidate> {
-  // The list stays within its budget.
-  claim result.size * policy.cost.units <= policy.budget.units
+pub data Chosen { candidate: Candidate, group: Group }
 
-  // Nobody on it has opted out, or was contacted too recently.
-  claim every chosen in result { not is_off_limits(chosen.standing, policy) }
+// The first place in a campaign is 1.
+fn group_at(place: Size, policy: Policy) -> Group {
+  if policy.hold_out is some(n) and place % n == 0 { :held_out } else { :reminded }
+}
+
+// Goes down the ranking, from the most spending at risk, while the budget can pay for a reminder.
+pub fn choose(candidates: [Candidate], policy: Policy) -> List<Chosen> {
+  // The reminders stay within their budget.
+  claim reminded_in(result) * policy.cost.units <= policy.budget.units
+
+  // Nobody who's chosen has opted out, or was contacted too recently.
+  claim every chosen in result { not is_off_limits(chosen.candidate.standing, policy) }
 
   // It has only candidates, and nobody twice.
-  claim every chosen in result { candidates.has(chosen) }
+  claim every chosen in result { candidates.has(chosen.candidate) }
   claim every i in 0..result.size {
-    every j in 0..i { result[j].person != result[i].person }
+    every j in 0..i { result[j].candidate.person != result[i].candidate.person }
   }
+
+  // They're in the order of the ranking, and just every Nth is held out.
+  claim every i in 0..result.size {
+    every j in 0..i { result[j].candidate.at_risk >= result[i].candidate.at_risk }
+  }
+
+  claim every i, chosen in result { (chosen.group is :held_out) == is_nth(i, policy) }
 
   // Anyone else who may be contacted is left out only because the money ran out on people who have
   // at least as much at risk.
   claim every candidate in candidates {
-    is_listed(candidate.person, result)
+    is_chosen(candidate.person, result)
       or is_off_limits(candidate.standing, policy)
-      or ((result.size + 1) * policy.cost.units > policy.budget.units
-        and every chosen in result { chosen.at_risk >= candidate.at_risk })
+      or ((reminded_in(result) + 1) * policy.cost.units > policy.budget.units
+        and every chosen in result { chosen.candidate.at_risk >= candidate.at_risk })
   }
 
   ranked = rank(candidates)
-  var list = List<Candidate>(), listed = Set<Person>(), left = policy.budget.units
+  var list = List<Chosen>(), listed = Set<Person>(), left = policy.budget.units
   for at, candidate in ranked {
-    invariant left == policy.budget.units - list.size * policy.cost.units and left >= 0
-    invariant every chosen in list { ranked[..at].has(chosen) }
-    invariant every chosen in list { listed.has(chosen.person) }
-    invariant every person in listed { is_listed(person, list) }
+    invariant left == policy.budget.units - reminded_in(list) * policy.cost.units and left >= 0
+    invariant every chosen in list { ranked[..at].has(chosen.candidate) }
+    invariant every chosen in list { listed.has(chosen.candidate.person) }
+    invariant every person in listed { is_chosen(person, list) }
 
     invariant every i in 0..at {
       forbids(ranked[i].standing, policy) or listed.has(ranked[i].person)
     }
 
     invariant every chosen in list {
-      every i in at..ranked.size { chosen.at_risk >= ranked[i].at_risk }
+      every i in at..ranked.size { chosen.candidate.at_risk >= ranked[i].at_risk }
     }
 
     if left < policy.cost.units { break }
     if forbids(candidate.standing, policy) or not listed.add(candidate.person) { continue }
-    list.push(candidate)
-    left -= policy.cost.units
+    group = group_at(list.size + 1, policy)
+    list.push(Chosen { candidate, group })
+    if group is :reminded { left -= policy.cost.units }
   }
 
   list
@@ -93,8 +110,14 @@ fn rank(candidates: [Candidate]) -> List<Candidate> {
   candidates.sorted_by(candidate => -candidate.at_risk)
 }
 
-spec fn is_listed(person: Person, list: [Candidate]) -> Bool {
-  any chosen in list { chosen.person == person }
+spec fn is_chosen(person: Person, list: [Chosen]) -> Bool {
+  any chosen in list { chosen.candidate.person == person }
+}
+
+pub spec fn reminded_in(list: [Chosen]) -> Int { list.count(chosen => chosen.group is :reminded) }
+
+pub spec fn is_nth(index: Int, policy: Policy) -> Bool {
+  policy.hold_out is some(n) and index % n == n - 1
 }
 
 pub spec fn is_off_limits(standing: Standing, policy: Policy) -> Bool {

@@ -1,6 +1,7 @@
 // Formats what the commands print.
 import time { Date, DayNumber }
 import unicode
+import ./drift { Outcome }
 import ./holdout { Check, Totals, band_count }
 import ./model { Model }
 import ./reminders { Policy }
@@ -62,7 +63,9 @@ fn aligned(rows: [List<Text>]) -> Text {
   }))
 }
 
-pub fn campaign(customers: Size, candidates: Size, listed: Size, policy: Policy) -> Text {
-  "customers: {customers}, drifted and worth a reminder: {candidates}, listed: {listed}, "
+pub fn campaign(customers: Size, outcome: Outcome, policy: Policy) -> Text {
+  listed = outcome.members.count(member => member.group is :reminded)
+  "customers: {customers}, drifted and worth a reminder: {outcome.qualified}, listed: {listed}, "
     + "cost: {policy.cost * listed} of {policy.budget}"
+    + if policy.hold_out is none { "" } else { ", held out: {outcome.members.size - listed}" }
 }

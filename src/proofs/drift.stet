@@ -90,62 +90,73 @@ proof fn none_left_out(parts: [Part], floor: F64) {
 // The claims of `reminders.choose`, in terms of the contact rows.
 spec fn is_chosen_from(
   top: [Prospect],
-  list: [Candidate],
+  list: [Chosen],
   rows: [Contact],
   ledger: Ledger,
   policy: Policy,
 ) -> Bool {
   opaque
 
-  claim if result { list.size * policy.cost.units <= policy.budget.units }
+  claim if result { reminded_in(list) * policy.cost.units <= policy.budget.units }
 
-  list.size * policy.cost.units <= policy.budget.units
+  reminded_in(list) * policy.cost.units <= policy.budget.units
     and (every chosen in list {
-      not is_barred(person_of(chosen.customer, ledger), rows, policy)
+      not is_barred(person_of(chosen.candidate.customer, ledger), rows, policy)
     })
     and (every chosen in list {
       any prospect in top {
-        prospect.customer == chosen.customer and prospect.at_risk == chosen.at_risk
+        prospect.customer == chosen.candidate.customer
+          and prospect.at_risk == chosen.candidate.at_risk
       }
     })
-    and list.all_distinct(chosen => person_of(chosen.customer, ledger))
+    and list.all_distinct(chosen => person_of(chosen.candidate.customer, ledger))
+    and (every i, chosen in list {
+      every j in 0..i { list[j].candidate.at_risk >= chosen.candidate.at_risk }
+    })
+    and (every i, chosen in list { (chosen.group is :held_out) == is_nth(i, policy) })
     and every prospect in top {
       (any chosen in list {
-        person_of(chosen.customer, ledger) == person_of(prospect.customer, ledger)
+        person_of(chosen.candidate.customer, ledger) == person_of(prospect.customer, ledger)
       })
         or is_barred(person_of(prospect.customer, ledger), rows, policy)
-        or ((list.size + 1) * policy.cost.units > policy.budget.units
-          and every chosen in list { chosen.at_risk >= prospect.at_risk })
+        or ((reminded_in(list) + 1) * policy.cost.units > policy.budget.units
+          and every chosen in list { chosen.candidate.at_risk >= prospect.at_risk })
     }
 }
 
 proof fn list_is_right(
   top: [Prospect],
-  list: [Candidate],
+  list: [Chosen],
   rows: [Contact],
   ledger: Ledger,
   model: Model,
   campaign: Campaign,
 ) {
-  spec (policy, customers) = (campaign.policy, list.map(chosen => chosen.customer))
+  spec policy = campaign.policy
+  spec members =
+    list.map(chosen => Member { customer: chosen.candidate.customer, group: chosen.group })
 
   require is_chosen_from(top, list, rows, ledger, policy)
   require every prospect in top { prospect.is_right(ledger, model, campaign) }
 
-  claim every chosen in customers {
-    is_prospect(chosen, ledger, model, campaign)
-      and is_among(chosen, top)
-      and not is_barred(person_of(chosen, ledger), rows, policy)
+  claim listed_of(members).size == reminded_in(list)
+  claim every member in members {
+    is_prospect(member.customer, ledger, model, campaign)
+      and is_among(member.customer, top)
+      and not is_barred(person_of(member.customer, ledger), rows, policy)
   }
 
-  claim customers.all_distinct(chosen => person_of(chosen, ledger))
+  claim members.all_distinct(member => person_of(member.customer, ledger))
+  claim is_ranked(members, ledger, model, campaign)
+  claim every i, member in members { (member.group is :held_out) == is_nth(i, policy) }
   claim every customer: Customer {
     if is_among(customer, top) {
-      is_listed(customer, customers, ledger)
+      is_member(customer, members, ledger)
         or is_barred(person_of(customer, ledger), rows, policy)
-        or ((list.size + 1) * policy.cost.units > policy.budget.units
-          and every chosen in customers {
-            at_risk(chosen, ledger, model, campaign) >= at_risk(customer, ledger, model, campaign)
+        or ((reminded_in(list) + 1) * policy.cost.units > policy.budget.units
+          and every member in members {
+            at_risk(member.customer, ledger, model, campaign)
+              >= at_risk(customer, ledger, model, campaign)
           })
     }
   }
