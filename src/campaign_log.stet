@@ -1,6 +1,6 @@
 // The log of earlier campaigns: who was reminded or held out, and when.
 import csv
-import time { DayNumber }
+import time { Date, DayNumber }
 import unicode
 import ./input { InvalidRow, Money, Problem }
 import ./names { margin }
@@ -19,7 +19,12 @@ pub data Row {
   cost: Money,
 }
 
-pub type Log { pub readonly rows: List<Row> = [], by_person: Map<List<u8>, List<Row>> = Map() }
+pub type Log {
+  pub readonly text: Text = "",  // The file, as it was read.
+  pub readonly rows: List<Row> = [],
+  by_person: Map<List<u8>, List<Row>> = Map(),
+  has_header: Bool = false,
+}
   claim every key: List<u8> { (@by_person.get(key) else []) == rows_about(key, @rows) }
 
 pub spec fn rows_about(key: [u8], rows: [Row]) -> [Row] {
@@ -50,11 +55,14 @@ fn Log.add(edit self, key: [u8], row: Row) -> Int {
   at
 }
 
-pub fn parse(text: Str) -> Log {
+pub fn parse(take text: Text) -> Log {
+  claim if succeeds { result.text == old text }
+
   var reader = csv.reader(text, ','), log = Log.new(), seen = Set<(Int, DayNumber)>()
   var padded = List<u8>(), key = PersonKey.new()
   {
-    if reader.next() and reader.row != header.split(',').map(name => copy name) {
+    log.has_header = reader.next()
+    if log.has_header and reader.row != header.split(',').map(name => copy name) {
       fail Problem.wrong_header(header)
     }
 
@@ -81,5 +89,30 @@ pub fn parse(text: Str) -> Log {
     }
   }
 
+  log.text = text
   log
+}
+
+// Someone who's about to be logged.
+pub data Entry { name: Str, group: Group }
+
+// Returns the file with a campaign added. `cost` is that of one reminder.
+pub fn Log.with_campaign(self, day: DayNumber, cost: Money, entries: [Entry]) -> List<u8> {
+  claim result.starts_with(@text)
+
+  var added = ""
+  if @has_header {
+    if not @text.ends_with("\n") { added.add("\n") }
+  } else {
+    added.add("{header}\n")
+  }
+
+  date = "{Date.from_day_number(day)}"
+  for entry in entries {
+    paid: Money = if entry.group is :reminded { cost } else { 0 }
+    cells: [Text; 4] = [entry.name, date, entry.group.name, "{paid}"]
+    csv.add_exact_row(edit added, cells, ',', line_ending: :lf)
+  }
+
+  concat([@text, added])
 }

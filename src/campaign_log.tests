@@ -1,3 +1,6 @@
+import sim
+import ./plain
+
 fn log_of(rows: Str) -> Log { parse("customer,date,group,cost\n{rows}") }
 
 fn facts(rows: [Row]) -> List<(Int, Int, Group, Int)> {
@@ -65,4 +68,34 @@ test "a bad row is refused, with its line" {
     line: 4,
     problem: expected,
   }
+}
+
+fn with_ann_and_bo(text: Str) -> Text {
+  entries = [Entry { name: "Ann", group: :reminded }, Entry { name: "Bo, Jr", group: :held_out }]
+  parse(text).with_campaign(1, 2, entries).utf8_lossy()
+}
+
+test "a campaign goes after all that's there, and starts on a line of its own" {
+  rows = "Ann,1970-01-02,reminded,2.00\n\"Bo, Jr\",1970-01-02,held_out,0.00\n"
+  for blank in ["", "\u{feff}", "\r\n"] {
+    expect with_ann_and_bo(blank) == "{blank}{header}\n{rows}"
+  }
+
+  for unended in [header, "{header}\r\n cy ,1970-01-01,reminded,\"1\""] {
+    expect with_ann_and_bo(unended) == "{unended}\n{rows}"
+    expect with_ann_and_bo("{unended}\r\n") == "{unended}\r\n{rows}"
+  }
+}
+
+test "a campaign reads back as it was recorded, whatever the names have in them" (
+  name: Text,
+  cost: Money,
+  group: Group,
+) {
+  odd = sim.one_of(["", "\u{feff}", "\"", ",", "a\r", "a\r\n", "=", "É"])
+  customer = "{odd}x{name}x"
+  saved = Log.new().with_campaign(-3, cost, [Entry { name: customer, group }]).utf8_lossy()
+  expect csv.rows(saved, ',')[1][0] == customer
+  expect facts(parse(saved).of(plain.person(customer)))
+    == [(0, -3, group, if group is :reminded { cost.units } else { 0 })]
 }

@@ -1,14 +1,15 @@
 // The command line, and all reading and writing of files.
 import cli
 import cores
+import file_changes
 import io
 import parallel
 import system
-import time { Date }
+import time { Date, DayNumber }
 import ./by_name
 import ./campaign_log
 import ./contacts
-import ./drift { Campaign }
+import ./drift { Campaign, Member }
 import ./forecast
 import ./holdout
 import ./input { InvalidRow, Money }
@@ -63,9 +64,11 @@ data Remind {
   log: cli.File?,  // who was reminded or held out in earlier campaigns
   tries: Tries?,  // leave off anyone who has ignored this many logged reminders, or else 2
   hold_out: HoldOut?,  // send nothing to every Nth person, to have a control group
+  record: Bool,  // add this campaign to the log
 }
   where tries is none or log is not none, "--tries needs --log",
-    hold_out is none or log is not none, "--hold-out needs --log"
+    hold_out is none or log is not none, "--hold-out needs --log",
+    not record or log is not none, "--record needs --log"
 
 Remind is cli.Cli {
   budget as "--budget AMOUNT"
@@ -80,6 +83,15 @@ Remind is cli.Cli {
 
 // Each case holds the message for the user.
 type Failure = bad_data(Text) | bad_files(Text) | write_failed(Text)
+
+// Nothing that's in the log is ever changed or lost, and no other file is written but the result.
+claim before file_changes.Snapshot.replace_if_unchanged(seen, _, bytes) {
+  seen.bytes is some(saved) and bytes.starts_with(saved)
+}
+
+claim never uses files except [files.read, write, file_changes.Snapshot.replace_if_unchanged]
+claim never uses file_changes.Snapshot.replace_if_unchanged except [record]
+claim never uses record except [remind]
 
 type Input = on_disk(read io.File, Size) | in_memory([u8])
 
@@ -208,7 +220,7 @@ fn score(take ledger: Ledger, options: Score, out: cli.File?) {
 fn remind(take ledger: Ledger, options: Remind, out: cli.File?) {
   // The one list that's written is the plan for this contact file, this log and these options.
   // - Turning it into rows of text is only tested.
-  claim before write_list(_, _, list) {
+  claim before write_list(_, _, list, _) {
     any drift.plan(planned_for, _, contacted, campaign, _, log) returned outcome {
       drift.listed_of(outcome.members) == list
         and planned_for.orders() == (old ledger).orders()
@@ -233,11 +245,26 @@ fn remind(take ledger: Ledger, options: Remind, out: cli.File?) {
     }
   }
 
+  // With --record, those who are listed and held out are in the log before any of the list is out.
+  // They're added to the very log that the plan went by. Turning them into rows is only tested.
+  claim before write_list(_, _, _, _) { not options.record or record returned _ }
+  claim before record(file, earlier, members, known, paid) {
+    options.record
+      and options.log == file
+      and paid == options.cost
+      and any drift.plan(planned_for, _, _, _, _, log) returned outcome {
+        outcome.members == members and identical(log, earlier) and identical(planned_for, known)
+      }
+  }
+
+  claim drift.plan.calls.size <= 1 and record.calls.size <= 1
   claim write_list.calls.size <= 1
   claim if succeeds { write_list returned _ }
   claim never uses write except [write_list]
+  claim never uses print_pages except [write_list]
 
   log = if options.log is some(file) { read_log(file) } else { campaign_log.Log.new() }
+  if options.record { refuse_to_backdate(log, ledger.dates.today) }
 
   // The fit comes first so that its memory is free again, but a bad file is the thing to report.
   fitted = fit(ledger) catch failure {
@@ -256,13 +283,74 @@ fn remind(take ledger: Ledger, options: Remind, out: cli.File?) {
   policy = Policy { today: ledger.dates.today, budget, cost, rest_days: rest, tries, hold_out }
   campaign = Campaign { policy, active_below, horizon }
   outcome = drift.plan(ledger, fitted, contacted, campaign, superseded, log)
+  if options.record {
+    file = options.log else panic("--record needs --log")
+    record(file, log, outcome.members, ledger, cost)
+  }
+
   io.print_error(report.campaign(ledger.customers(), outcome, policy))
-  write_list(out, Sheet.new(ledger, fitted, horizon), outcome.list())
+  write_list(out, Sheet.new(ledger, fitted, horizon), outcome.list(), options.record)
 }
 
-fn write_list(out: cli.File?, sheet: Sheet, list: [Customer]) {
+fn refuse_to_backdate(log: campaign_log.Log, today: DayNumber) {
+  claim succeeds == every row in log.rows { row.day < today }
+
+  if log.rows.map(row => row.day).max() is some(last) and last >= today {
+    date = Date.from_day_number(last)
+    fail Failure.bad_files("--record needs --as-of to be after the log's last campaign, on {date}")
+  }
+}
+
+// A log that has changed since it was read is left alone, since the plan may no longer be right.
+fn record(file: cli.File, log: campaign_log.Log, members: [Member], ledger: Ledger, cost: Money) {
+  claim if succeeds { file_changes.Snapshot.replace_if_unchanged returned _ }
+
+  entries = members.map(member => campaign_log.Entry {
+    name: ledger.name(member.customer).utf8() else panic("the reader has checked that it's UTF-8"),
+    group: member.group,
+  })
+
+  seen = file_changes.Snapshot { bytes: copy log.text.bytes }
+  seen.replace_if_unchanged(
+    file.path(),
+    log.with_campaign(ledger.dates.today, cost, entries),
+  ) catch e {
+    fail Failure.write_failed("the log couldn't be saved, so there's no list: {e}")
+  }
+}
+
+fn write_list(out: cli.File?, sheet: Sheet, list: [Customer], is_recorded: Bool) {
   pages = list.chunks(forecast.batch_size).list()
-  write_scores(out, pages.size, number => sheet.page(pages[number]))
+  {
+    if is_recorded and is_printed(out) {
+      print_pages(sheet, pages)
+    } else {
+      write_scores(out, pages.size, number => sheet.page(pages[number]))
+    }
+  } catch Failure.write_failed(reason) {
+    note = if is_recorded {
+      "the campaign is recorded, but its list couldn't be written: "
+    } else {
+      ""
+    }
+
+    fail Failure.write_failed(note + reason)
+  }
+}
+
+fn is_printed(out: cli.File?) -> Bool {
+  file = out else return true
+  file.text() is "/dev/stdout" | "/dev/fd/1"
+}
+
+// Unlike a buffered print, this fails if the pipe is closed, and doesn't end the program quietly.
+fn print_pages(sheet: Sheet, pages: [[Customer]]) {
+  {
+    io.write_stdout(scores.header)
+    for page in pages { io.write_stdout(sheet.page(page)) }
+  } catch e {
+    fail Failure.write_failed("{e}")
+  }
 }
 
 fn run(options: Options) {

@@ -1,7 +1,9 @@
 // These tests run the real main on a simulated machine.
 import csv
 import time
-import server/scenarios { CommandResult, check_all_or_nothing, run_command, write_file }
+import server/scenarios {
+  CommandResult, check_all_or_nothing, check_concurrent, run_command, write_file,
+}
 
 const few_orders = """
   customer,date,amount
@@ -489,11 +491,122 @@ test "no list is written without a sound log, and --out never replaces it" with 
 }
 
 test "the options that need a log are refused without one" with scenarios {
-  option = each("--tries 2", "--hold-out 2")
+  option = each("--tries 2", "--hold-out 2", "--record")
   with_tool(() => {
     expect run_command("{remind_sample} --cost 1 --budget 5 {option}") == CommandResult {
       exit_code: 2,
       stderr: "drift: {option.cut(' ').0} needs --log (see --help)\n",
     }
+  })
+}
+
+const comebacks = """
+  ann,2026-11-10,42.00
+  ANN,2026-11-30,8.00
+  cat,2026-11-20,10.00
+  dan,2026-12-01,25.00
+
+  """
+
+const october_log = """
+  customer,date,group,cost
+  ann,2026-10-31,reminded,0.85
+  cat,2026-10-31,held_out,0.00
+  dan,2026-10-31,reminded,0.85
+  eve,2026-10-31,held_out,0.00
+  fay,2026-10-31,reminded,0.85
+
+  """
+
+fn record_on(as_of: Str) -> Text {
+  remind_with_log(as_of, "--budget 3.00 --cost 0.85 --hold-out 2 --record")
+}
+
+test "a campaign is recorded once, and its people then rest" with scenarios {
+  with_tool(() => {
+    write_drifted_shop(comebacks, "Bob,yes,\n", "")
+    expect run_command(record_on("2026-10-31")) == printing(
+      [
+        "ann,4,2026-01-05,2026-01-26,7.9,0.0000,0.000,0.00,232.73",
+        "dan,4,2026-01-05,2026-01-26,7.9,0.0000,0.000,0.00,164.39",
+        "fay,4,2026-01-05,2026-01-26,7.9,0.0000,0.000,0.00,118.84",
+      ],
+      [
+        "drift: warning: left out 6 orders from after --as-of",
+        "customers: 9, drifted and worth a reminder: 8, listed: 3, cost: 2.55 of 3.00, held out: 2",
+      ],
+    )
+
+    expect scenarios.read_file("log.csv") == october_log
+    for as_of in ["2026-10-31", "2026-10-30"] {
+      again = run_command(record_on(as_of))
+      expect again.exit_code == 2 and again.stdout == ""
+      expect again.stderr.ends_with("after the log's last campaign, on 2026-10-31\n")
+    }
+
+    expect run_command(remind_with_log("2026-11-29", "--budget 5.00 --cost 0.85")) == printing(
+      [
+        "gus,4,2026-01-05,2026-01-26,7.9,0.0000,0.000,0.00,90.75",
+        "hal,4,2026-01-05,2026-01-26,7.9,0.0000,0.000,0.00,69.23",
+      ],
+      [
+        "drift: warning: left out 3 orders from after --as-of",
+        "customers: 9, drifted and worth a reminder: 6, listed: 2, cost: 1.70 of 5.00",
+      ],
+    )
+
+    expect scenarios.read_file("log.csv") == october_log
+    expect names_listed(record_on("2026-11-01")) == "gus"
+    expect scenarios.read_file("log.csv")
+      == "{october_log}gus,2026-11-01,reminded,0.85\nhal,2026-11-01,held_out,0.00\n"
+  })
+}
+
+test "a campaign with nobody in it adds no row" with scenarios {
+  with_tool(() => {
+    write_drifted_shop("", "", october_log)
+    expect names_listed(remind_with_log("2026-12-31", "--budget 0 --cost 1 --record")) == ""
+    expect scenarios.read_file("log.csv") == october_log
+  })
+}
+
+test "there's no list if the log can't be saved" with scenarios {
+  out = each("", "--out list.csv")
+  with_tool(() => {
+    write_drifted_shop("", "", october_log)
+    scenarios.main_host().edit_disk((edit disk) => { disk.free_bytes = 0 })
+    ran = run_command("{record_on("2026-12-31")} {out}")
+    expect ran.exit_code == 3 and ran.stdout == ""
+    expect ran.stderr.starts_with("drift: the log couldn't be saved, so there's no list: ")
+    expect scenarios.read_file("log.csv") == october_log and scenarios.read_file("list.csv") is none
+  })
+}
+
+test "if the list can't be written, the error says whether the campaign is recorded"
+    with scenarios {
+  with_tool(() => {
+    write_drifted_shop(comebacks, "Bob,yes,\n", "")
+    unwritable = "{record_on("2026-10-31")} --out nowhere/list.csv"
+    trial = run_command(unwritable.replace("--record", ""))
+    expect trial.exit_code == 3 and not trial.stderr.contains("recorded")
+
+    ran = run_command(unwritable)
+    expect ran.exit_code == 3 and ran.stderr.contains("drift: the campaign is recorded, but ")
+    expect scenarios.read_file("log.csv") == october_log
+  })
+}
+
+test "whatever fails, the log has all of a campaign or none" with scenarios {
+  with_tool(() => {
+    write_drifted_shop("", "", october_log)
+    check_all_or_nothing(record_on("2026-12-31"))
+  })
+}
+
+test "two campaigns that are recorded at once lose no row, and reach nobody twice" with scenarios {
+  second = each("2026-12-30", "2026-12-31")
+  with_tool(() => {
+    write_drifted_shop("", "", october_log)
+    check_concurrent(record_on("2026-12-30"), record_on(second), busy: ["changed"])
   })
 }
