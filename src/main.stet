@@ -22,7 +22,7 @@ import ./report
 import ./rhythm { max_days }
 import ./scores { Sheet }
 import ./spellings
-import ./warnings
+import ./warnings { Coverage }
 
 // Finds the customers who have drifted away, and chooses who should get a reminder.
 data Options {
@@ -168,6 +168,11 @@ fn refuse_to_replace(source: cli.File, out: cli.File) {
 
 fn warn(warning: Text?) {
   if warning is some(message) { io.print_error("drift: warning: {message}") }
+}
+
+fn warn_about_orders(coverage: Coverage) {
+  warn(warnings.about_later_orders(coverage))
+  warn(warnings.about_newest_order(coverage))
 }
 
 fn fit(ledger: Ledger) -> model.Model {
@@ -393,8 +398,7 @@ fn run(options: Options) {
   }
 
   ledger = read_file(file, opened => orders.read_ledger(opened, dates))
-  warn(warnings.about_later_orders(ledger))
-  warn(warnings.about_newest_order(ledger))
+  warn_about_orders(Coverage.of(ledger))
   match options.command {
     :check(_) => check(ledger, options.out)
     :score(_, given) => score(ledger, given, options.out)

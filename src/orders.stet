@@ -35,34 +35,41 @@ pub fn read_ledger(
 fn read_by(method: Method, file: any Source, dates: Dates, piece_bytes: Size) -> Ledger {
   claim if succeeds { result.dates == dates }
 
-  // Whoever chooses a name can't know the file's size, so can't choose names whose hashes collide.
-  // And unlike a random seed, it has the same file give the same order of customers in every run.
-  hasher = Hasher.new(file.size())
+  hasher = hasher_for(file)
   var open = List.filled_by(shard_count, number => LockedShard {
     shard: Shard.new(hasher, number, dates, method),
   })
 
   with Shards = edit open {
-    pieces.read_all(
-      file,
-      ["customer", "date", "amount"],
-      piece_bytes,
-      Batches<Order>.new(),
-      (edit batches, edit text, rows, layout) => parse(
-        edit batches,
-        edit text,
-        rows,
-        layout,
-        hasher,
-      ),
-      (edit batches, text, shard) => Shards.add(shard, text, batches.of(shard)),
-      check_cells,
-    )
+    read_orders(file, piece_bytes, (shard, text, rows) => Shards.add(shard, text, rows))
   }
 
   var shards = List<Shard>()
   for one in take open { shards.push(take one.shard) }
   Ledger.of(shards, dates)
+}
+
+// Whoever chooses a name can't know the file's size, so can't choose names whose hashes collide.
+// And unlike a random seed, it has the same file give the same order of customers in every run.
+fn hasher_for(file: any Source) -> Hasher { Hasher.new(file.size()) }
+
+// Hands over each order once, to the shard that its spelling belongs to, with the text that has the
+// names. Different shards get theirs at the same time.
+pub fn read_orders<E: Copy>(
+  file: any Source,
+  piece_bytes: Size,
+  deliver: concurrent fn(Size, [u8], [Row<Order>]) fails E,
+) {
+  hasher = hasher_for(file)
+  pieces.read_all(
+    file,
+    ["customer", "date", "amount"],
+    piece_bytes,
+    Batches<Order>.new(),
+    (edit batches, edit text, rows, layout) => parse(edit batches, edit text, rows, layout, hasher),
+    (edit batches, text, shard) => deliver(shard, text, batches.of(shard)),
+    check_cells,
+  )
 }
 
 fn check_cells(customer: Str, date: Str, amount: Str) {

@@ -1,21 +1,35 @@
 // Signs that the files and the dates don't belong together. None of them is sure to be a mistake,
 // but each could send reminders to the wrong people.
-import time { Date }
+import time { Date, DayNumber }
 import ./contacts { Contacts }
 import ./ledger { Ledger }
 
+// How the dates of the orders lie around today.
+pub data Coverage {
+  today: DayNumber,
+  newest: DayNumber? = none,  // The last day with an order, through today.
+  later_orders: Size = 0,
+}
+
+pub fn Coverage.of(ledger: Ledger) -> Coverage {
+  Coverage {
+    today: ledger.dates.today,
+    newest: ledger.shards.filter_map(shard => DayNumber.of(shard.books.newest)).max(),
+    later_orders: ledger.shards.sum(shard => shard.books.later_orders),
+  }
+}
+
 // An early --as-of hides who came back.
-pub fn about_later_orders(ledger: Ledger) -> Text? {
-  later = ledger.shards.sum(shard => shard.books.later_orders)
-  if later == 0 { return none }
-  "left out {later.with_noun("order", "orders")} from after --as-of"
+pub fn about_later_orders(coverage: Coverage) -> Text? {
+  if coverage.later_orders == 0 { return none }
+  "left out {coverage.later_orders.with_noun("order", "orders")} from after --as-of"
 }
 
 // An export that's out of date makes everyone look silent. Orders that were left out don't count,
 // since their dates may be mistakes.
-pub fn about_newest_order(ledger: Ledger) -> Text? {
-  newest = try ledger.shards.map(shard => shard.books.newest).max()
-  if ledger.customers() == 0 or ledger.dates.today - newest <= 7 { return none }
+pub fn about_newest_order(coverage: Coverage) -> Text? {
+  newest = try coverage.newest
+  if coverage.today - newest <= 7 { return none }
   "the newest order is from {Date.from_day_number(newest)}, over a week before --as-of"
 }
 

@@ -2,11 +2,13 @@ import ./plain { Order }
 import ./samples { contacts_of, ledger_of, shop_of }
 
 fn about_dates(ledger: Ledger) -> List<Text> {
-  [about_later_orders(ledger), about_newest_order(ledger)].filter_map(warning => warning)
+  coverage = Coverage.of(ledger)
+  [about_later_orders(coverage), about_newest_order(coverage)].filter_map(warning => warning)
 }
 
 test "orders that end too early or too late" {
   orders = [3, 10, 0].map(day => Order { customer: "ann", day, amount: 1 })
+  expect about_dates(ledger_of(orders, -1, -1)) == ["left out 3 orders from after --as-of"]
   expect about_dates(ledger_of(orders, 0, 2)) == ["left out 2 orders from after --as-of"]
   expect about_dates(ledger_of(orders, 0, 10)).is_empty()
     and about_dates(ledger_of(orders, 0, 17)).is_empty()
