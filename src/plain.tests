@@ -186,3 +186,11 @@ pub fn campaign(
 
   members
 }
+
+// Returns the person's orders that count for this row's campaign.
+pub fn orders_after(row: Logged, orders: [Order], today: DayNumber, days: Int) -> List<Order> {
+  last = row.day + min(days, today - row.day)
+  orders.filter(
+    order => person(order.customer) == person(row.customer) and row.day < order.day <= last
+  )
+}

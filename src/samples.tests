@@ -47,9 +47,13 @@ pub fn shop_of(customers: [Str]) -> Ledger {
   ledger_of(customers.map(customer => Order { customer, day: 0, amount: 1 }), 0, 0)
 }
 
-pub fn ledger_of(rows: [Order], cutoff: DayNumber, today: DayNumber) -> Ledger {
+pub fn order_file(rows: [Order]) -> Text {
   lines = rows.map(order => "{order.customer},{Date.from_day_number(order.day)},{order.amount}\n")
-  read_text("customer,date,amount\n" + lines.join(""), Dates { cutoff, today })
+  "customer,date,amount\n" + lines.join("")
+}
+
+pub fn ledger_of(rows: [Order], cutoff: DayNumber, today: DayNumber) -> Ledger {
+  read_text(order_file(rows), Dates { cutoff, today })
 }
 
 pub fn histories_in(ledger: Ledger) -> Map<Text, History> {
