@@ -19,6 +19,8 @@ import ./orders
 import ./pieces { Source, Unreadable }
 import ./reminders { HoldOut, Policy, Tries, default_tries }
 import ./report
+import ./responses { Window }
+import ./results
 import ./rhythm { max_days }
 import ./scores { Sheet }
 import ./spellings
@@ -26,22 +28,24 @@ import ./warnings { Coverage }
 
 // Finds the customers who have drifted away, and chooses who should get a reminder.
 data Options {
-  cutoff: Date,    // the last day whose orders the model is fitted to
+  cutoff: Date?,   // the last day whose orders the model is fitted to (required, except by results)
   as_of: Date,     // the last day that the order file covers
   out: cli.File?,  // save the result here instead of printing it
   command: Command,
 }
-  where cutoff <= as_of, "--cutoff is after --as-of",
-    cutoff < as_of or command is not :check(_), "check needs --as-of to be after --cutoff"
+  where cutoff is not none or command is :results(_, _), "--cutoff is needed",
+    (cutoff else as_of) <= as_of or command is :results(_, _), "--cutoff is after --as-of",
+    cutoff != as_of or command is not :check(_), "check needs --as-of to be after --cutoff"
 
 Options is cli.Cli {
   cutoff as "--cutoff DATE", as_of as "--as-of DATE", out as "-o --out FILE", command as "COMMAND"
 }
 
 type Command =
-  | check(orders: cli.File)           // compare the forecast with the months after the cutoff
-  | score(orders: cli.File, Score)    // list every customer's chance of being active
-  | remind(orders: cli.File, Remind)  // list who should get a reminder
+  | check(orders: cli.File)             // compare the forecast with the months after the cutoff
+  | score(orders: cli.File, Score)      // list every customer's chance of being active
+  | remind(orders: cli.File, Remind)    // list who should get a reminder
+  | results(orders: cli.File, Results)  // compare those who were reminded with those held out
 
 type Horizon = Int where 1 <= it <= max_days
 const default_horizon = 180
@@ -80,6 +84,13 @@ Remind is cli.Cli {
   tries as "--tries N"
   hold_out as "--hold-out N"
 }
+
+data Results {
+  log: cli.File,      // who was reminded or held out in each campaign
+  days: Window = 30,  // how many days of orders count for a campaign
+}
+
+Results is cli.Cli { log as "--log FILE", days as "--days N" }
 
 // Each case holds the message for the user.
 type Failure = bad_data(Text) | bad_files(Text) | write_failed(Text)
@@ -358,14 +369,21 @@ fn print_pages(sheet: Sheet, pages: [[Customer]]) {
   }
 }
 
+fn write_results(file: cli.File, options: Results, today: DayNumber, out: cli.File?) {
+  log = read_log(options.log)
+  found = read_file(file, opened => responses.read_responses(opened, log, today, options.days))
+  warn_about_orders(found.coverage)
+  write(out, add => add(results.report(log, found, options.days)))
+}
+
 fn run(options: Options) {
   // The orders are divided at the dates that were given.
   claim before orders.read_ledger(_, given_dates, _) {
-    given_dates.cutoff == options.cutoff.day_number()
+    options.cutoff?.day_number() == given_dates.cutoff
       and given_dates.today == options.as_of.day_number()
   }
 
-  claim before model.fit(fitted_to) { fitted_to.dates.cutoff == options.cutoff.day_number() }
+  claim before model.fit(fitted_to) { options.cutoff?.day_number() == fitted_to.dates.cutoff }
 
   // Each command forecasts with the model that was fitted, and with no other.
   claim before holdout.check(used, _) {
@@ -387,23 +405,36 @@ fn run(options: Options) {
       and identical(asked, typed)
   }
 
-  dates = Dates { cutoff: options.cutoff.day_number(), today: options.as_of.day_number() }
-  :check(file) | :score(file, _) | :remind(file, _) = options.command
   if options.out is some(out) {
-    refuse_to_replace(file, out)
-    if options.command is :remind(_, given) {
-      refuse_to_replace(given.contacts, out)
-      if given.log is some(log) { refuse_to_replace(log, out) }
-    }
+    for source in inputs(options.command) { refuse_to_replace(source, out) }
   }
 
+  match options.command {
+    :check(file) => check(read_ledger(file, options), options.out)
+    :score(file, given) => score(read_ledger(file, options), given, options.out)
+    :remind(file, given) => remind(read_ledger(file, options), given, options.out)
+    :results(file, given) => write_results(file, given, options.as_of.day_number(), options.out)
+  }
+}
+
+fn inputs(command: Command) -> List<cli.File> {
+  match command {
+    :check(file) | :score(file, _) => [file]
+    :remind(file, given) => if given.log is some(log) {
+      [file, given.contacts, log]
+    } else {
+      [file, given.contacts]
+    }
+    :results(file, given) => [file, given.log]
+  }
+}
+
+fn read_ledger(file: cli.File, options: Options) -> Ledger {
+  cutoff = options.cutoff else panic("only results can do without --cutoff")
+  dates = Dates { cutoff: cutoff.day_number(), today: options.as_of.day_number() }
   ledger = read_file(file, opened => orders.read_ledger(opened, dates))
   warn_about_orders(Coverage.of(ledger))
-  match options.command {
-    :check(_) => check(ledger, options.out)
-    :score(_, given) => score(ledger, given, options.out)
-    :remind(_, given) => remind(ledger, given, options.out)
-  }
+  ledger
 }
 
 fn report_error(exit_code: u8, message: Str) -> u8 {

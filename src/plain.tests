@@ -194,3 +194,12 @@ pub fn orders_after(row: Logged, orders: [Order], today: DayNumber, days: Int) -
     order => person(order.customer) == person(row.customer) and row.day < order.day <= last
   )
 }
+
+// Each group has every person's spending.
+pub fn margin(reminded: [Int], held_out: [Int]) -> F64 {
+  all = (reminded + held_out).map(cents => F64(cents))
+  mean = all.sum() / F64(all.size)
+  deviation = (all.sum(cents => (cents - mean).powi(2)) / F64(all.size - 1)).sqrt()
+  (r, h) = (F64(reminded.size), F64(held_out.size))
+  1.96 * r * deviation * (1.0 / r + 1.0 / h).sqrt()
+}
