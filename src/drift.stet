@@ -142,11 +142,7 @@ pub fn plan(
 
     var (top, qualified) = top_prospects(ledger, model, campaign, per_shard)
     has_everyone = top.size == qualified
-    top.retain(prospect => {
-      not superseded.has(prospect.customer)
-        and not log_forbids(prospect.customer, ledger, log, campaign.policy)
-    })
-
+    top = not_ruled_out(top, superseded, ledger, log, campaign.policy)
     list = choose_from(top, edit contacts, ledger, campaign.policy)
     if list.count(chosen => chosen.group is :reminded) == affordable or has_everyone {
       members =
@@ -186,6 +182,7 @@ spec fn forbids(row: Contact, policy: Policy) -> Bool {
 }
 
 spec fn is_resting(customer: Customer, ledger: Ledger, log: Log, policy: Policy) -> Bool {
+  opaque
   any row in log.rows {
     person(row.customer) == person_of(customer, ledger)
       and row.day + policy.rest_days > policy.today
@@ -194,8 +191,39 @@ spec fn is_resting(customer: Customer, ledger: Ledger, log: Log, policy: Policy)
 
 // Counts the person's reminders from the day of this spelling's latest purchase on.
 spec fn ignored_by(customer: Customer, ledger: Ledger, log: Log) -> Int {
+  opaque
   rows_about(person_of(customer, ledger), log.rows)
     .count(row => row.group is :reminded and row.day >= ledger.history_of(customer).latest)
+}
+
+spec fn is_ruled_out(customer: Customer, ledger: Ledger, log: Log, policy: Policy) -> Bool {
+  has_ordered_since(customer, ledger)
+    or is_resting(customer, ledger, log, policy)
+    or ignored_by(customer, ledger, log) >= policy.tries
+}
+
+// Returns those whom neither a later order nor the log keeps out of the campaign.
+fn not_ruled_out(
+  top: [Prospect],
+  superseded: Set<Customer>,
+  ledger: Ledger,
+  log: Log,
+  policy: Policy,
+) -> List<Prospect> {
+  proved require are_superseded(superseded, ledger)
+  proved require every prospect in top { ledger.is_customer(prospect.customer) }
+  claim result == top.filter(prospect => not is_ruled_out(prospect.customer, ledger, log, policy))
+
+  var kept = List<Prospect>()
+  for done, prospect in top {
+    invariant kept == top[..done].filter(one => not is_ruled_out(one.customer, ledger, log, policy))
+
+    customer = prospect.customer
+    if superseded.has(customer) or log_forbids(customer, ledger, log, policy) { continue }
+    kept.push(prospect)
+  }
+
+  kept
 }
 
 fn log_forbids(customer: Customer, ledger: Ledger, log: Log, policy: Policy) -> Bool {

@@ -268,6 +268,7 @@ fn remind(take ledger: Ledger, options: Remind, out: cli.File?) {
     options.record
       and options.log == file
       and paid == options.cost
+      and (every row in earlier.rows { row.day < known.dates.today })
       and any drift.plan(planned_for, _, _, _, _, log) returned outcome {
         outcome.members == members and identical(log, earlier) and identical(planned_for, known)
       }
@@ -320,6 +321,20 @@ fn refuse_to_backdate(log: campaign_log.Log, today: DayNumber) {
 // A log that has changed since it was read is left alone, since the plan may no longer be right.
 fn record(file: cli.File, log: campaign_log.Log, members: [Member], ledger: Ledger, cost: Money) {
   claim if succeeds { file_changes.Snapshot.replace_if_unchanged returned _ }
+
+  // What's saved is the log with an entry for each member, in their order, and no other.
+  claim before file_changes.Snapshot.replace_if_unchanged(_, _, bytes) {
+    any campaign_log.Log.with_campaign(earlier, day, paid, added) returned made {
+      made == bytes
+        and earlier.text == log.text
+        and day == ledger.dates.today
+        and paid == cost
+        and added.size == members.size
+        and every i, member in members {
+          added[i].group == member.group and added[i].name.bytes == ledger.name(member.customer)
+        }
+    }
+  }
 
   entries = members.map(member => campaign_log.Entry {
     name: ledger.name(member.customer).utf8() else panic("the reader has checked that it's UTF-8"),
