@@ -28,24 +28,80 @@ the last day that the order file covers, from all that they've bought by then.
   Anyone who opted out, or was contacted fewer than `--rest` days (30) before `--as-of`, is left off.
   So is a customer who has bought since, through `--as-of`, under another spelling. Every reminder
   costs the same.
+- **results** shows whether the campaigns in a log paid, as below. It fits nothing, so it needs no
+  `--cutoff`.
 
-Spellings are one person to `remind` if they differ only in case, in invisible characters, in the
-kind of a space or in spaces at the ends. Each keeps its own history, and is written as it was read.
+Spellings are one person to `remind` and `results` if they differ only in case, in invisible
+characters, in the kind of a space or in spaces at the ends. Each keeps its own history, and is
+written as it was read.
 
-It exits with 1 for a bad row or orders that can't be fitted, 2 for a wrong option or a file that
-can't be read, and 3 if the output couldn't be written. A closed pipe ends it quietly, with 141.
+It exits with 1 for a bad row or header, or orders that can't be fitted, 2 for a wrong option or a
+file that can't be read, and 3 if the output or the log couldn't be written. A closed pipe ends it
+quietly, with 141, unless a campaign has just been recorded.
+
+## A month of reminders
+
+Start a log, once. An empty file will do, and a missing one is refused, so a typo can't start
+another.
+
+    touch tmp/log.csv
+
+At the end of the month, make the list and record it. Leave out `--record` for a trial.
+
+    tmp/drift remind sample/orders.csv --cutoff 2026-10-31 --as-of 2026-10-31 \
+      --contacts sample/contacts.csv --budget 20.00 --cost 0.85 \
+      --log tmp/log.csv --hold-out 4 --record --out tmp/list.csv
+
+That lists 23 people and holds out 7. Send the reminders in tmp/list.csv, and nothing to the rest.
+
+- `--log` counts every logged row as a contact for `--rest`, even of someone who was held out.
+- `--tries N` (2) leaves off anyone with N or more logged reminders on or after the day of their
+  latest purchase. Buying again starts the count afresh.
+- `--hold-out N` keeps a control group. Going down the ranking of those who could be listed, every
+  Nth person is held out at no cost, until the budget can't pay for another reminder.
+- `--record` adds both groups to the log, in ranking order and dated `--as-of`, which has to be
+  later than any date that's there. The log is saved whole or not at all, before any of the list is
+  written. If the list then can't be, the error says that the campaign is recorded, and the log's
+  `reminded` rows for that date are whom to remind.
+
+A month later, with newer orders, see what happened:
+
+    tmp/drift results sample/orders.csv --log tmp/log.csv --as-of 2026-11-30
+
+    date,days,reminded,came_back,spending,held_out,held_came_back,held_spending,cost,extra_spending,margin
+    2026-10-31,30,23,1,27.92,7,0,0.00,19.55,27.92,99.19
+
+There's a row for each logged date through `--as-of`. It counts the orders after that date, for
+`--days` days (30) or through `--as-of` if that's sooner, so one order may count for two campaigns.
+Each group has its size, how many ordered and what they spent.
+
+- `extra_spending` is spending − held_spending × reminded ÷ held_out. Set it beside `cost`, but mind
+  that it's sales and not profit.
+- `margin` is how far chance alone might move that: 1.96 × reminded × s × √(1/reminded +
+  1/held_out), where s is the sample standard deviation of each person's spending, over both groups.
+
+Both are rounded to the cent, and are blank if a group is empty. Here the margin is far larger than
+the extra spending, so this small campaign shows nothing either way. Then run `remind` again, with
+the new dates and the same log.
+
+**The control group is chosen by rank, not at random.** Each person who's held out ranks just below
+some who were reminded, and the top one is always reminded. So the reminded tend to have a little
+more at risk, which can flatter the reminders, most of all in a short list. The margin doesn't allow
+for that.
 
 ## The files
 
-Both are CSV in UTF-8, with a header. Rows and columns may be in any order, and other columns are
-ignored. Dates are written as 2026-03-31.
+All are CSV in UTF-8, with a header, and rows in any order. In the first two, columns may be in any
+order too, and other columns are ignored. Dates are written as 2026-03-31.
 
 | File | Columns |
 |-|-|
 | orders | `customer`, `date`, `amount` (whole cents and not negative, as in 12.50) |
 | contacts | `customer`, `opted_out` (yes or no), `last_contacted` (a date, or blank) |
+| log | exactly `customer,date,group,cost`, where a group is `reminded` or `held_out` |
 
-The contact file is only read, so add to it whoever you remind.
+A person can be in the log only once on each date. Only `--record` changes it. The contact file is
+only read, so add to it whoever you remind without recording them.
 
 ## Limits
 
@@ -82,6 +138,8 @@ These take longer, or more memory:
 - Names that aren't ASCII. If none of that shop's is, `remind` takes nearly twice as long.
 - A long list. With a million reminders, `remind` takes about twice as long, and 290 MB.
 - Forecasts of many years. On that shop, `check` takes 12 seconds to hold back 37 of them.
+- A log, which is read whole. With a million rows, `remind` and `results` take 2 to 4 seconds, and up
+  to 500 MB. If none of that shop's names is ASCII, `results` takes about 12.
 
 `slow/compare.py FOLDER PROGRAM...` makes up a shop of that size, times builds on it, and checks
 that they print the same. `src/main.counts` tells the compiler which branches are usual, and saves
@@ -91,7 +149,7 @@ that runs all three commands, and reads some quoted and unsorted files too.
 ## What's proved and what's tested
 
 The proofs start from the rows that the reader hands over, and end at the fit, the forecasts and the
-list of customers. They're about runs that finish. The longer ones are in src/proofs/, and
+campaign's people. They're about runs that finish. The longer ones are in src/proofs/, and
 src/accounts.stet says what a history has to be.
 
 **Proved:**
@@ -105,16 +163,23 @@ src/accounts.stet says what a history has to be.
   (`longer_silence_never_raises_the_chance` in src/forecast.stet). Nobody's forecast depends on who
   else is scored with them.
 - The list costs no more than the budget, to the cent (`plan` in src/drift.stet, as are the next
-  three).
-- No row of the contact file says that someone on the list opted out or was contacted too recently.
-  Everyone on it qualifies, and no person is on it twice.
-- Nobody on the list has an order under another spelling that's later than their own latest, through
+  five, where a campaign is those who are listed or held out).
+- No row of the contact file says that someone in the campaign opted out or was contacted too
+  recently. Everyone in it qualifies, and no person is in it twice.
+- No row of the log is too recent for anyone in it, and none of them has used up their tries, under
+  all their spellings together.
+- Nobody in it has an order under another spelling that's later than their own latest, through
   `--as-of`.
-- Any other customer who qualifies is left off only because they're on it under another spelling,
-  because they've ordered since under one, because one of their own contact rows forbids it, or
-  because the money ran out on people with at least as much at risk.
+- Those with the most at risk come first in it, and just every Nth is held out.
+- Any other customer who qualifies is left out only because they're in it under another spelling,
+  because they've ordered since under one, because their own rows in the contact file or the log
+  forbid it, or because the money ran out on people with at least as much at risk.
 - The orders are divided at the dates that were given. `remind` sends one list to be written, which
-  is the plan for the contact file and the options that it was given.
+  is the plan for the contact file, the log and the options that it was given.
+- With `--record`, the log has been saved before any of the list is written. What's saved starts
+  with every byte that was there, and what's added is made from just that plan's people, with their
+  groups, on a date later than the log's. Turning them into rows is only tested.
+- Nothing is recorded without `--record`. That `--out` never replaces the log is only tested.
 - Each command hands its forecasts the model that was fitted at the cutoff, and no other.
 - The plan doesn't keep widening its search of the ranking for ever.
 
@@ -138,7 +203,12 @@ src/accounts.stet says what a history has to be.
   shop's parameters and forecasts its held-back months. It hasn't been tried on a real shop's
   orders.
 - That the fit is the best one. It's compared with searches from 16 other points, in made-up shops.
+- Reading the log: that its rows are what the file says, and that a wrong header, a bad row or a
+  person logged twice stops the run.
+- That the log is saved whole or not at all, through kills, power cuts and a failing disk, and that
+  two runs at once lose no row.
+- The figures of `results`. They're compared with plain versions, also on a million logged rows.
 - Reading the command line.
-- The order of the list and of `score`, how a tie is broken, and writing each customer's row once,
-  as text.
+- The order of `score`, how a tie on the list is broken, and writing each customer's row once, as
+  text.
 - The figures of `check`, the warnings and the list's summary.
