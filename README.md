@@ -138,8 +138,8 @@ These take longer, or more memory:
 - Names that aren't ASCII. If none of that shop's is, `remind` takes nearly twice as long.
 - A long list. With a million reminders, `remind` takes about twice as long, and 290 MB.
 - Forecasts of many years. On that shop, `check` takes 12 seconds to hold back 37 of them.
-- A log, which is read whole. With a million rows, `remind` and `results` take 2 to 4 seconds, and up
-  to 500 MB. If none of that shop's names is ASCII, `results` takes about 12.
+- A log, which is read whole. With a million rows, `remind` and `results` take 2 to 4 seconds, and
+  up to 500 MB. If none of that shop's names is ASCII, `results` takes about 12.
 
 `slow/compare.py FOLDER PROGRAM...` makes up a shop of that size, times builds on it, and checks
 that they print the same. `src/main.counts` tells the compiler which branches are usual, and saves
