@@ -1,7 +1,16 @@
 # Notes
 
 ## Open questions about the spec
-None.
+The ticket for `--trade-over` leaves trade accounts out "as though their orders weren't in the
+file". On some inputs that would break a rule below, so there the rule is kept.
+
+- **May later orders decide who is in the fit?** A trade account is judged through `--as-of`, so one
+  order after the cutoff could take a customer out of the fit, or put them in, against rule 1. So
+  the fit alone judges each average through the cutoff. Someone who only goes over AMOUNT later is
+  in the fit, and nowhere else. Someone who is over it at the cutoff, but not by `--as-of`, is
+  everywhere but in the fit. Whether there's anything to fit goes by the cutoff too.
+- **May someone be reminded who has since bought under a spelling that's a trade account?** Rule 6
+  says no, so that purchase still bars their other spellings.
 
 ## Rules that must always hold
 1. Orders after the cutoff never influence the fit.
@@ -13,11 +22,13 @@ None.
 6. Nobody is listed or held out under one spelling who has bought later, through `--as-of`, under
    another.
 7. Nobody who has used up their tries is listed or held out.
-8. Anyone else who qualifies is listed or held out while the budget can pay for another reminder,
+8. With `--trade-over`, no trade account is scored, listed or held out, and nobody is taken for one
+   who isn't.
+9. Anyone else who qualifies is listed or held out while the budget can pay for another reminder,
    unless they're already in the campaign under another spelling.
-9. With `--record`, no list goes out unrecorded. The log gains exactly those listed and held out,
-   and loses nothing. Nothing else changes the log.
-10. A row that can't be read stops the run. It's never skipped or guessed at.
+10. With `--record`, no list goes out unrecorded. The log gains exactly those listed and held out,
+    and loses nothing. Nothing else changes the log.
+11. A row that can't be read stops the run. It's never skipped or guessed at.
 
 ## Other rules that a user would notice
 - A purchase is a day on which the customer ordered. That day's amounts are added up, and an order
@@ -38,13 +49,20 @@ None.
   last is judged by its own figures, and bars the others whether or not it qualifies. If several
   share that day, none bars another.
 - The summary's "drifted and worth a reminder" counts every spelling that qualifies, including those
-  held out, or left off for an opt-out, a recent contact, their tries or a later purchase.
+  held out, or left off for an opt-out, a recent contact, their tries or a later purchase. A trade
+  account doesn't qualify.
+- The warning of trade accounts counts spellings, by their averages through `--as-of`. It follows
+  the other warnings about the orders, and is given even if the rest can't be fitted.
+- An opt-out, a contact or a logged row under a trade account's spelling still counts for the
+  person.
 - A customer may have many rows in the contact file. One opt-out stands whatever the others say, and
   a contact dated after `--as-of` is too recent. Someone with no row may be contacted.
 - `opted_out` may also be true, false, 1 or 0, in any case. A blank one is refused.
 - `score` lists customers by the bytes of their names, and that order breaks a tie on the list.
 - `check` leaves out, and counts, those who first bought after the cutoff. It needs at least one
   held-back day, and a poor forecast doesn't change its exit code or stop `remind`.
+- If all who had bought by the cutoff are trade accounts by `--as-of`, and there's still a fit,
+  `check` prints it, with totals of 0, and `n/a` for both errors.
 - `check` adds up its forecasts as floats, in no set order. So the last cent of a total in the
   billions can differ between two files that have the same orders.
 - There's a warning if the newest order through `--as-of` is over a week before it, or if the
