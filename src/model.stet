@@ -2,11 +2,13 @@
 import parallel
 import time { DayNumber }
 import ./accounts { Account, Summary, through }
+import ./input { Money }
 import ./ledger { Ledger, Sales, Shard }
 import ./likelihood { Sample }
 import ./patterns { Patterns, Sorted }
 import ./minimize { Reading, Vector, map_axes }
 import ./rhythm { Days, Pattern, Rhythm, max_days, max_parameter }
+import ./trade
 
 part proofs/model
 
@@ -17,22 +19,28 @@ pub table Unfit | message: Str {
   unsettled     | "the fit didn't settle"
 }
 
-pub fn fit(ledger: Ledger) -> Model { fit_to(gather(ledger)) }
+// It leaves out those who were trade accounts at the cutoff. Going by who is one today would let
+// later orders influence it.
+pub fn fit(ledger: Ledger, trade_over: Money? = none) -> Model {
+  fit_to(gather(ledger, trade_over))
+}
 
 // Two ledgers with the same orders through the cutoff get the same fit, to the last bit. It doesn't
 // matter what else is in them, in what order the rows came, or how the names were hashed.
 // - That a ledger is given each row of its file is only tested.
-pub proof fn later_orders_never_influence_the_fit(one: Ledger, other: Ledger) {
+pub proof fn later_orders_never_influence_the_fit(one: Ledger, other: Ledger, trade_over: Money?) {
   spec cutoff = one.dates.cutoff
 
   require other.dates.cutoff == cutoff, one.has_snapshots(), other.has_snapshots()
   require is_permutation(through(one.orders(), cutoff), through(other.orders(), cutoff))
 
-  claim if fit(one) returns model and fit(other) returns other_model {
+  claim if fit(one, trade_over) returns model and fit(other, trade_over) returns other_model {
     identical(model, other_model)
   }
 
-  claim if fit(one) fails reason and gather(other) returns _ { fit(other) fails reason }
+  claim if fit(one, trade_over) fails reason and gather(other, trade_over) returns _ {
+    fit(other, trade_over) fails reason
+  }
 
   // Each ledger's histories at the cutoff sum up just those orders. So the two have the same ones,
   // in some order, and gathering them undoes that order.
@@ -44,27 +52,38 @@ pub proof fn later_orders_never_influence_the_fit(one: Ledger, other: Ledger) {
     other.accounts(),
     through(other.orders(), cutoff),
   )
-  same_evidence(gather(one), one.accounts(), gather(other), other.accounts(), cutoff)
+  same_evidence(
+    gather(one, trade_over),
+    one.accounts(),
+    gather(other, trade_over),
+    other.accounts(),
+    cutoff,
+    trade_over,
+  )
 }
 
 // All that the fit is given.
 data Evidence { patterns: Sorted, customers: Size, sales: Sales }
 
-fn gather(ledger: Ledger) -> Evidence {
-  claim result.is_from(summaries(ledger.accounts()), ledger.dates.cutoff)
+fn gather(ledger: Ledger, trade_over: Money?) -> Evidence {
+  claim result.is_from(summaries(ledger.accounts(), trade_over), ledger.dates.cutoff)
 
   cutoff = ledger.dates.cutoff
-  found = parallel.filled_by(ledger.shards.size, i => known_in(ledger.shards[i], cutoff))
+  found =
+    parallel.filled_by(ledger.shards.size, i => known_in(ledger.shards[i], cutoff, trade_over))
   spec all = found
-  prove every i, part in all { part.is_from(summaries(ledger.shards[i].accounts()), cutoff) }
+  prove every i, part in all {
+    part.is_from(summaries(ledger.shards[i].accounts(), trade_over), cutoff)
+  }
+
   var parts = List<Patterns>(), customers: Size = 0, sales = Sales {}
   for i, part in take found {
-    spec done = first_summaries(ledger, i)
+    spec done = first_summaries(ledger, i, trade_over)
 
     invariant parts.flat_map(one => one.added) == patterns_of(done, cutoff)
     invariant are_totals(customers, sales, done)
 
-    proof next_summaries(ledger, i)
+    proof next_summaries(ledger, i, trade_over)
     customers += part.customers
     sales.add(part.sales)
     parts.push(take part.patterns)
@@ -77,19 +96,22 @@ fn gather(ledger: Ledger) -> Evidence {
 // The same, of one shard's customers.
 data Known { patterns: Patterns, customers: Size, sales: Sales }
 
-fn known_in(shard: Shard, cutoff: DayNumber) -> Known {
-  claim result.is_from(summaries(shard.accounts()), cutoff)
+fn known_in(shard: Shard, cutoff: DayNumber, trade_over: Money?) -> Known {
+  claim result.is_from(summaries(shard.accounts(), trade_over), cutoff)
 
   var patterns = Patterns.new(), customers: Size = 0, sales = Sales {}
   spec var done: List<Summary> = []
   for (history, _) in shard.at_cutoff() {
-    invariant done + _rest.remaining() == summaries(shard.accounts())
-    invariant patterns.added == patterns_of(done, cutoff) and are_totals(customers, sales, done)
+    spec kept = without_trade(done, trade_over)
 
+    invariant done + _rest.remaining() == shard.accounts().map(account => account.summary)
+    invariant patterns.added == patterns_of(kept, cutoff) and are_totals(customers, sales, kept)
+
+    spec done = done + [history.summary()]
+    if trade.is_trade(history, trade_over) { continue }
     patterns.add(Pattern.of(history, cutoff))
     customers += 1
     sales.add(Sales { purchases: history.purchases, cents: history.cents })
-    spec done = done + [history.summary()]
   }
 
   Known { patterns, customers, sales }

@@ -100,6 +100,25 @@ test "later orders change no bit of the fit, even if they reorder the customers"
   expect fit_through(mixed, 150) == fit_through(earlier, 150)
 }
 
+test "the fit leaves out the cutoff's trade accounts, whatever anyone spends later" (seed: u8) {
+  all = simulated_orders(seed, 60, 400)
+  early = [
+    Order { customer: "big", day: 0, amount: 90 },
+    Order { customer: "small", day: 0, amount: 9 },
+  ]
+  late = [
+    Order { customer: "big", day: 301, amount: 0 },
+    Order { customer: "big", day: 302, amount: 0 },
+    Order { customer: "small", day: 301, amount: 9000 },
+  ]
+
+  earlier = all.filter(order => order.day <= 300) + early
+  expected = fit_through(plain.without_trade(earlier, 300, 35), 300)
+  expect fit(ledger_of(earlier, 300, 400), 35) == expected
+  expect fit(ledger_of(all + early + late, 300, 400), 35) == expected
+  expect fit(ledger_of(all + early + late, 300, 400), 0) fails :no_repeats
+}
+
 test "an order on the day of the cutoff counts" {
   orders = [0, 0, 10].map(day => Order { customer: "x0", day, amount: 4 })
   expect fit_through(orders, 10).mean_purchase == 6.0

@@ -52,6 +52,15 @@ pub fn histories(orders: [Order], day: DayNumber) -> Map<Text, History> {
   found
 }
 
+// Returns the orders of all but those whose average purchase, through `day`, is over the limit.
+pub fn without_trade(orders: [Order], day: DayNumber, limit: Money) -> List<Order> {
+  known = histories(orders, day)
+  orders.filter(order => {
+    own = known.get(order.customer) else return true
+    (own.cents + own.purchases - 1) / own.purchases <= limit.units
+  })
+}
+
 pub fn forecast(model: Model, history: History, today: DayNumber, days: Int) -> Forecast {
   Rhythm { r, alpha, a, b } = model.rhythm
   x = F64(history.purchases - 1)

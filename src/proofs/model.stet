@@ -1,7 +1,14 @@
 // Why the same accounts, in any order, give the fit the same evidence.
 part of model
 
-spec fn summaries(known: [Account]) -> [Summary] { known.map(account => account.summary) }
+// Those that the model is fitted to.
+spec fn summaries(known: [Account], trade_over: Money?) -> [Summary] {
+  without_trade(known.map(account => account.summary), trade_over)
+}
+
+spec fn without_trade(known: [Summary], trade_over: Money?) -> [Summary] {
+  known.filter(summary => not trade.is_over(summary, trade_over))
+}
 
 spec fn patterns_of(known: [Summary], cutoff: Int) -> [Pattern] {
   known.map(summary => pattern_of(summary, cutoff))
@@ -36,12 +43,14 @@ proof fn same_evidence(
   b: Evidence,
   b_known: [Account],
   cutoff: Int,
+  trade_over: Money?,
 ) {
-  require a.is_from(summaries(a_known), cutoff), b.is_from(summaries(b_known), cutoff)
+  require a.is_from(summaries(a_known, trade_over), cutoff),
+    b.is_from(summaries(b_known, trade_over), cutoff)
   require is_permutation(a_known, b_known)
   claim identical(a, b)
 
-  (one, other) = (summaries(a_known), summaries(b_known))
+  (one, other) = (summaries(a_known, trade_over), summaries(b_known, trade_over))
   patterns.order_is_ignored(
     a.patterns,
     patterns_of(one, cutoff),
@@ -55,20 +64,23 @@ spec fn Known.is_from(self, known: [Summary], cutoff: Int) -> Bool {
 }
 
 // Those of the first `count` shards.
-spec fn first_summaries(ledger: Ledger, count: Int) -> [Summary] {
+spec fn first_summaries(ledger: Ledger, count: Int, trade_over: Money?) -> [Summary] {
   opaque
 
   claim if count <= 0 { result.is_empty() }
-  claim if count == ledger.shards.size { result == summaries(ledger.accounts()) }
+  claim if count == ledger.shards.size { result == summaries(ledger.accounts(), trade_over) }
 
-  summaries(ledger.shards[..count.clamp(0, ledger.shards.size)].flat_map(shard => shard.accounts()))
+  summaries(
+    ledger.shards[..count.clamp(0, ledger.shards.size)].flat_map(shard => shard.accounts()),
+    trade_over,
+  )
 }
 
-proof fn next_summaries(ledger: Ledger, i: Int) {
+proof fn next_summaries(ledger: Ledger, i: Int, trade_over: Money?) {
   require 0 <= i < ledger.shards.size
-  claim first_summaries(ledger, i + 1)
-    == first_summaries(ledger, i) + summaries(ledger.shards[i].accounts())
+  claim first_summaries(ledger, i + 1, trade_over)
+    == first_summaries(ledger, i, trade_over) + summaries(ledger.shards[i].accounts(), trade_over)
 
-  unfold first_summaries(ledger, i + 1)
-  unfold first_summaries(ledger, i)
+  unfold first_summaries(ledger, i + 1, trade_over)
+  unfold first_summaries(ledger, i, trade_over)
 }
