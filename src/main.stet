@@ -24,6 +24,7 @@ import ./results
 import ./rhythm { max_days }
 import ./scores { Sheet }
 import ./spellings
+import ./trade
 import ./warnings { Coverage }
 
 // Finds the customers who have drifted away, and chooses who should get a reminder.
@@ -52,9 +53,12 @@ const default_horizon = 180
 
 data Score {
   horizon: Horizon = default_horizon,  // how many days ahead to forecast
+  trade_over: Money?,  // leave out customers whose average purchase is more than this
 }
 
-Score is cli.Cli { horizon as "--horizon DAYS" }
+Score is cli.Cli {
+  horizon as "--horizon DAYS", trade_over as "--trade-over AMOUNT"
+}
 
 type Chance = F64 where 0.0 <= it <= 1.0
 
@@ -186,8 +190,8 @@ fn warn_about_orders(coverage: Coverage) {
   warn(warnings.about_newest_order(coverage))
 }
 
-fn fit(ledger: Ledger) -> model.Model {
-  model.fit(ledger) catch e { fail Failure.bad_data(e.message) }
+fn fit(ledger: Ledger, trade_over: Money?) -> model.Model {
+  model.fit(ledger, trade_over) catch e { fail Failure.bad_data(e.message) }
 }
 
 fn write(out: cli.File?, fill: fn(fn([u8]) fails io.Error) fails io.Error) {
@@ -195,7 +199,7 @@ fn write(out: cli.File?, fill: fn(fn([u8]) fails io.Error) fails io.Error) {
 }
 
 fn check(ledger: Ledger, out: cli.File?) {
-  fitted = fit(ledger)
+  fitted = fit(ledger, none)
   checked = holdout.check(fitted, ledger)
   write(
     out,
@@ -226,11 +230,14 @@ fn write_scores(out: cli.File?, page_count: Size, make_page: pure fn(Size) -> Li
 }
 
 fn score(take ledger: Ledger, options: Score, out: cli.File?) {
-  fitted = fit(ledger)
+  warn(warnings.about_trade_accounts(trade.accounts_in(ledger, options.trade_over).size))
+  fitted = fit(ledger, options.trade_over)
   ledger.drop_snapshots()
   sheet = Sheet.new(ledger, fitted, options.horizon)
   runs = by_name.Runs.of(ledger, forecast.batch_size)
-  write_scores(out, runs.count, run => sheet.page(runs.customers(run, ledger)))
+  write_scores(out, runs.count, run => {
+    sheet.page(trade.others(runs.customers(run, ledger), ledger, options.trade_over))
+  })
 }
 
 fn remind(take ledger: Ledger, options: Remind, out: cli.File?) {
@@ -284,7 +291,7 @@ fn remind(take ledger: Ledger, options: Remind, out: cli.File?) {
   if options.record { refuse_to_backdate(log, ledger.dates.today) }
 
   // The fit comes first so that its memory is free again, but a bad file is the thing to report.
-  fitted = fit(ledger) catch failure {
+  fitted = fit(ledger, none) catch failure {
     _ = read_contacts(options.contacts)
     fail failure
   }
@@ -398,19 +405,19 @@ fn run(options: Options) {
       and given_dates.today == options.as_of.day_number()
   }
 
-  claim before model.fit(fitted_to) { options.cutoff?.day_number() == fitted_to.dates.cutoff }
+  claim before model.fit(fitted_to, _) { options.cutoff?.day_number() == fitted_to.dates.cutoff }
 
   // Each command forecasts with the model that was fitted, and with no other.
   claim before holdout.check(used, _) {
-    any model.fit(_) returned fitted { identical(used, fitted) }
+    any model.fit(_, _) returned fitted { identical(used, fitted) }
   }
 
   claim before Sheet.new(_, used, _) {
-    any model.fit(_) returned fitted { identical(used, fitted) }
+    any model.fit(_, _) returned fitted { identical(used, fitted) }
   }
 
   claim before drift.plan(_, used, _, _, _, _) {
-    any model.fit(_) returned fitted { identical(used, fitted) }
+    any model.fit(_, _) returned fitted { identical(used, fitted) }
   }
 
   // The campaign has the day and the options that were given.

@@ -707,3 +707,117 @@ test "every other command still needs --cutoff" with scenarios {
       == CommandResult { exit_code: 2, stderr: "drift: --cutoff is needed (see --help)\n" }
   })
 }
+
+// Over 200.00 are acme, mill and newco, penny by a third of a cent, and split by the day.
+fn write_trade_shop(more: Str) {
+  rows = [
+    orders_of("acme", 900, january),
+    orders_of("ann", 90, january),
+    orders_of("bob", 80, january),
+    orders_of("cat", 70, january),
+    "edge,2026-01-05,199.99\nedge,2026-01-12,200.01\nedge,2026-01-19,200.00\n",
+    "penny,2026-01-05,200.00\npenny,2026-01-12,200.01\npenny,2026-01-19,200.00\n",
+    orders_of("split", 150, "2026-01-05 2026-01-05 2026-01-12 2026-01-12"),
+    orders_of("treat", 20, "2026-01-05 2026-01-19 2026-01-26"),
+    orders_of("treat", 500, "2026-01-12"),
+    orders_of("mill", 750, "2026-03-02 2026-04-20 2026-06-15 2026-07-20 2026-08-31"),
+    orders_of("ivy", 25, "2026-02-02 2026-03-09 2026-04-13 2026-05-18 2026-06-22"),
+    orders_of("ivy", 25, "2026-07-27 2026-08-28"),
+    orders_of("new", 30, "2026-08-10"),
+    orders_of("newco", 1200, "2026-08-11"),
+  ]
+
+  write_file("x", "customer,date,amount\n" + rows.join("") + more)
+}
+
+const summer = "x --cutoff 2026-06-30 --as-of 2026-08-31"
+const five_left_out = "drift: warning: left out 5 trade accounts"
+
+test "score leaves out those whose average purchase is more than --trade-over" with scenarios {
+  with_tool(() => {
+    write_trade_shop("")
+    expect run_command("score {summer} --trade-over 200.00") == printing(
+      [
+        "ann,4,2026-01-05,2026-01-26,8.1,0.0001,0.000,0.04,264.21",
+        "bob,4,2026-01-05,2026-01-26,8.1,0.0001,0.000,0.03,240.91",
+        "cat,4,2026-01-05,2026-01-26,8.1,0.0001,0.000,0.03,217.61",
+        "edge,3,2026-01-05,2026-01-19,8.3,0.0003,0.001,0.14,435.09",
+        "ivy,7,2026-02-02,2026-08-28,25.7,0.8278,3.605,121.00,25.16",
+        "new,1,2026-08-10,2026-08-10,9.2,0.3745,1.651,101.98,170.33",
+        "treat,4,2026-01-05,2026-01-26,8.1,0.0001,0.000,0.05,380.72",
+      ],
+      [five_left_out],
+    )
+
+    expect run_command("score {summer} --trade-over 900") == printing(
+      [
+        "acme,4,2026-01-05,2026-01-26,8.4,0.0002,0.001,0.46,2035.45",
+        "ann,4,2026-01-05,2026-01-26,8.4,0.0002,0.001,0.07,326.14",
+        "bob,4,2026-01-05,2026-01-26,8.4,0.0002,0.001,0.07,305.04",
+        "cat,4,2026-01-05,2026-01-26,8.4,0.0002,0.001,0.06,283.93",
+        "edge,3,2026-01-05,2026-01-19,8.7,0.0006,0.001,0.27,483.41",
+        "ivy,7,2026-02-02,2026-08-28,26.9,0.8039,3.176,171.97,41.96",
+        "mill,5,2026-03-02,2026-08-31,31.2,0.8027,2.794,1866.38,458.66",
+        "new,1,2026-08-10,2026-08-10,9.9,0.3913,1.496,215.56,335.30",
+        "penny,3,2026-01-05,2026-01-19,8.7,0.0006,0.001,0.27,483.42",
+        "split,2,2026-01-05,2026-01-12,9.1,0.0017,0.003,0.89,527.60",
+        "treat,4,2026-01-05,2026-01-26,8.4,0.0002,0.001,0.10,431.65",
+      ],
+      ["drift: warning: left out 1 trade account"],
+    )
+
+    expect run_command("score {summer} --trade-over 1200") == run_command("score {summer}")
+  })
+}
+
+// With a limit of 200.00, ann goes over it after the cutoff, and penny comes back under it.
+const crossings = "ann,2026-07-01,5000.00\npenny,2026-07-01,1.00\n"
+
+test "a row goes by the average through --as-of, but the fit by the one at the cutoff"
+    with scenarios {
+  with_tool(() => {
+    write_trade_shop("")
+    before = printed_rows("score {summer} --trade-over 200")
+    write_trade_shop("{crossings}bob,2026-09-01,5000.00\n")
+    after = printed_rows("score {summer} --trade-over 200")
+    expect after.map(row => row[0]).join(" ") == "bob cat edge ivy new penny treat"
+    expect after.filter(row => row[0] != "penny") == before.filter(row => row[0] != "ann")
+  })
+}
+
+test "there's no fit if only trade accounts have come back, and their bad rows still count"
+    with scenarios {
+  with_tool(() => {
+    shop = "customer,date,amount\n"
+      + orders_of("acme", 900, "2026-01-05 2026-02-05")
+      + "ann,2026-03-01,10.00\nbob,2026-08-30,10.00\n"
+    write_file("x", shop)
+    for (limit, left_out) in [("100.00", "1 trade account"), ("0", "3 trade accounts")] {
+      expect run_command("score {summer} --trade-over {limit}") == CommandResult {
+        exit_code: 1,
+        stderr: "drift: warning: left out {left_out}\ndrift: {model.Unfit.no_repeats.message}\n",
+      }
+    }
+
+    write_file("x", "{shop}acme,soon,900.00\n")
+    expect run_command("score {summer} --trade-over 100") == CommandResult {
+      exit_code: 1,
+      stderr: "drift: x: line 6: expected a date such as 2026-03-31\n",
+    }
+  })
+}
+
+test "--trade-over has to be an amount, and isn't for results" with scenarios {
+  arguments = each(
+    "score {summer} --trade-over 200.005",
+    "score {summer} --trade-over -1",
+    "score {summer} --trade-over lots",
+    "results x --log log.csv --as-of 2026-08-31 --trade-over 200.00",
+  )
+  with_tool(() => {
+    write_trade_shop("")
+    write_file("log.csv", "")
+    ran = run_command(arguments)
+    expect ran.exit_code == 2 and ran.stdout == "" and ran.stderr.contains("--trade-over")
+  })
+}

@@ -1,7 +1,8 @@
 // Trade accounts: the businesses among a shop's customers, which need no reminder.
+import parallel
 import ./accounts { Summary }
 import ./input { Money }
-import ./ledger { History }
+import ./ledger { Customer, History, Ledger }
 
 // The average purchase is more than the limit: by whole cents, or else by a part of one.
 pub spec fn is_over(summary: Summary, limit: Money?) -> Bool {
@@ -17,4 +18,29 @@ pub inline fn is_trade(history: History, limit: Money?) -> Bool {
   claim result == is_over(history.summary(), limit)
 
   limit is some(amount) and history.cents > i128(amount.units) * history.purchases
+}
+
+// It goes by all that this spelling has bought through today.
+pub spec fn is_account(customer: Customer, ledger: Ledger, limit: Money?) -> Bool {
+  is_over(ledger.history_of(customer).summary(), limit)
+}
+
+// Returns all of the shop's trade accounts.
+pub fn accounts_in(ledger: Ledger, limit: Money?) -> List<Customer> {
+  if limit is none { return [] }  // This saves going through the customers.
+  found = parallel.filled_by(ledger.shards.size, shard => {
+    ledger.shards[shard].customers()
+      .map(place => Customer { shard: u8(shard), place })
+      .filter(customer => is_trade(ledger.history(customer), limit))
+  })
+
+  found.flat_map(customers => customers)
+}
+
+// Returns the customers who aren't trade accounts.
+pub fn others(take customers: List<Customer>, ledger: Ledger, limit: Money?) -> List<Customer> {
+  claim result == (old customers).filter(customer => not is_account(customer, ledger, limit))
+
+  if limit is none { return customers }
+  customers.filter(customer => not is_trade(ledger.history(customer), limit))
 }

@@ -39,3 +39,8 @@ pub fn about_contacts(contacts: Contacts, ledger: Ledger) -> Text? {
   if strangers == 0 { return none }
   "the contact file has {strangers.with_noun("customer", "customers")} with no orders"
 }
+
+pub fn about_trade_accounts(count: Size) -> Text? {
+  if count == 0 { return none }
+  "left out {count.with_noun("trade account", "trade accounts")}"
+}
