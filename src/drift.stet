@@ -6,16 +6,18 @@ import ./by_name
 import ./campaign_log { Group, Log, rows_about }
 import ./contacts { Contact, Contacts, person_of }
 import ./forecast { Forecast }
+import ./input { Money }
 import ./ledger { Customer, History, Ledger }
 import ./model { Model }
 import ./people { PersonKey, person }
 import ./reminders { Candidate, Chosen, Policy, is_nth, reminded_in }
 import ./rhythm { Days }
 import ./spellings { are_superseded, has_ordered_since, read_key }
+import ./trade
 
 part proofs/drift
 
-pub data Campaign { policy: Policy, active_below: F64, horizon: Days }
+pub data Campaign { policy: Policy, active_below: F64, horizon: Days, trade_over: Money? = none }
 
 // A newcomer's chance can be low on the very day that they buy, in a shop where most never come
 // back. So they also have to be overdue by their own rhythm.
@@ -25,7 +27,7 @@ inline fn qualifies(history: History, forecast: Forecast, campaign: Campaign) ->
     & (forecast.at_risk > F64(campaign.policy.cost.units) / 100.0)
 }
 
-// The customer qualifies, by their own history and its forecast.
+// The customer qualifies, by their own history and its forecast, and isn't a trade account.
 spec fn is_prospect(customer: Customer, ledger: Ledger, model: Model, campaign: Campaign) -> Bool {
   opaque
 
@@ -33,6 +35,7 @@ spec fn is_prospect(customer: Customer, ledger: Ledger, model: Model, campaign: 
 
   history = ledger.history_of(customer)
   ledger.is_customer(customer)
+    and not trade.is_account(customer, ledger, campaign.trade_over)
     and qualifies(
       history,
       forecast.of_one(model, history, campaign.policy.today, campaign.horizon),
@@ -101,6 +104,11 @@ pub fn plan(
   claim every member in result.members {
     not is_resting(member.customer, ledger, log, policy)
       and ignored_by(member.customer, ledger, log) < policy.tries
+  }
+
+  // No member is a trade account.
+  claim every member in result.members {
+    not trade.is_account(member.customer, ledger, campaign.trade_over)
   }
 
   // It has only customers who qualify, and no person twice.
@@ -410,7 +418,8 @@ fn prospects_in(ledger: Ledger, number: u8, model: Model, campaign: Campaign) ->
 
       customer = Customer { shard: number, place: batch[i] }
       prove ledger.is_customer(customer) and histories[i] == ledger.history_of(customer)
-      if qualifies(histories[i], expected, campaign) {
+      if qualifies(histories[i], expected, campaign)
+          and not trade.is_trade(histories[i], campaign.trade_over) {
         found.push(Prospect { customer, at_risk: expected.at_risk })
       }
     }

@@ -67,8 +67,10 @@ test "the list is the plain one, however far down the ranking it has to go" (row
       hold_out: if Sim.below(2) == 0 { none } else { 2 + Sim.below(4) },
     }
 
-    campaign = Campaign { policy, active_below: sim.one_of([0.1, 0.5]), horizon: 180 }
-    candidates = plain.histories(orders, 400).filter_map((name, history) => {
+    trade_over: Money? = if Sim.below(2) == 0 { none } else { sim.one_of([1, 45.50, 90]) }
+    campaign = Campaign { policy, active_below: sim.one_of([0.1, 0.5]), horizon: 180, trade_over }
+    kept = if trade_over is some(limit) { plain.without_trade(orders, 400, limit) } else { orders }
+    candidates = plain.histories(kept, 400).filter_map((name, history) => {
       expected = plain.forecast(fitted, history, 400, campaign.horizon)
       if qualifies(history, expected, campaign) { (name, expected.at_risk) } else { none }
     })

@@ -73,6 +73,7 @@ data Remind {
   tries: Tries?,  // leave off anyone who has ignored this many logged reminders, or else 2
   hold_out: HoldOut?,  // send nothing to every Nth person, to have a control group
   record: Bool,  // add this campaign to the log
+  trade_over: Money?,  // leave out customers whose average purchase is more than this
 }
   where tries is none or log is not none, "--tries needs --log",
     hold_out is none or log is not none, "--hold-out needs --log",
@@ -87,6 +88,7 @@ Remind is cli.Cli {
   log as "--log FILE"
   tries as "--tries N"
   hold_out as "--hold-out N"
+  trade_over as "--trade-over AMOUNT"
 }
 
 data Results {
@@ -257,6 +259,7 @@ fn remind(take ledger: Ledger, options: Remind, out: cli.File?) {
         }
         and identical(campaign.active_below, options.active_below)
         and campaign.horizon == options.horizon
+        and campaign.trade_over == options.trade_over
         and any read_contacts(source) returned found {
           source == options.contacts and identical(found, contacted)
         }
@@ -290,8 +293,11 @@ fn remind(take ledger: Ledger, options: Remind, out: cli.File?) {
   log = if options.log is some(file) { read_log(file) } else { campaign_log.Log.new() }
   if options.record { refuse_to_backdate(log, ledger.dates.today) }
 
+  trade_accounts = trade.accounts_in(ledger, options.trade_over).size
+  warn(warnings.about_trade_accounts(trade_accounts))
+
   // The fit comes first so that its memory is free again, but a bad file is the thing to report.
-  fitted = fit(ledger, none) catch failure {
+  fitted = fit(ledger, options.trade_over) catch failure {
     _ = read_contacts(options.contacts)
     fail failure
   }
@@ -302,17 +308,17 @@ fn remind(take ledger: Ledger, options: Remind, out: cli.File?) {
   contacted = read_contacts(options.contacts)
   warn(warnings.about_contacts(contacted, ledger))
 
-  Remind { budget, cost, rest, active_below, horizon, hold_out, .. } = options
+  Remind { budget, cost, rest, active_below, horizon, hold_out, trade_over, .. } = options
   tries = options.tries else default_tries
   policy = Policy { today: ledger.dates.today, budget, cost, rest_days: rest, tries, hold_out }
-  campaign = Campaign { policy, active_below, horizon }
+  campaign = Campaign { policy, active_below, horizon, trade_over }
   outcome = drift.plan(ledger, fitted, contacted, campaign, superseded, log)
   if options.record {
     file = options.log else panic("--record needs --log")
     record(file, log, outcome.members, ledger, cost)
   }
 
-  io.print_error(report.campaign(ledger.customers(), outcome, policy))
+  io.print_error(report.campaign(ledger.customers() - trade_accounts, outcome, policy))
   write_list(out, Sheet.new(ledger, fitted, horizon), outcome.list(), options.record)
 }
 

@@ -812,6 +812,7 @@ test "--trade-over has to be an amount, and isn't for results" with scenarios {
     "score {summer} --trade-over 200.005",
     "score {summer} --trade-over -1",
     "score {summer} --trade-over lots",
+    "{summer_campaign} --trade-over -0.01",
     "results x --log log.csv --as-of 2026-08-31 --trade-over 200.00",
   )
   with_tool(() => {
@@ -819,5 +820,58 @@ test "--trade-over has to be an amount, and isn't for results" with scenarios {
     write_file("log.csv", "")
     ran = run_command(arguments)
     expect ran.exit_code == 2 and ran.stdout == "" and ran.stderr.contains("--trade-over")
+  })
+}
+
+const summer_campaign = "remind {summer} --contacts y --budget 1.70 --cost 0.85"
+
+test "trade accounts take no place in a campaign, and aren't recorded" with scenarios {
+  with_tool(() => {
+    write_trade_shop("")
+    write_file("y", "{no_contacts}acme,no,\nbob,yes,\n")
+    write_file("log.csv", "")
+    expect run_command("{summer_campaign} --log log.csv --hold-out 2 --record --trade-over 200.00")
+      == printing(
+        [
+          "edge,3,2026-01-05,2026-01-19,8.3,0.0003,0.001,0.14,435.09",
+          "ann,4,2026-01-05,2026-01-26,8.1,0.0001,0.000,0.04,264.21",
+        ],
+        [
+          five_left_out,
+          "customers: 7, drifted and worth a reminder: 6, listed: 2, cost: 1.70 of 1.70, held out: 1",
+        ],
+      )
+
+    expect scenarios.read_file("log.csv") == log_header + """
+      edge,2026-08-31,reminded,0.85
+      treat,2026-08-31,held_out,0.00
+      ann,2026-08-31,reminded,0.85
+
+      """
+    expect run_command("results x --log log.csv --as-of 2026-08-31")
+      == CommandResult { stdout: "{results_header}2026-08-31,0,2,0,0.00,1,0,0.00,1.70,0.00,0.00\n" }
+  })
+}
+
+test "a later purchase bars the other spellings, even if it's a trade account's" with scenarios {
+  with_tool(() => {
+    write_file("y", no_contacts)
+    for (day, listed) in [("2026-01-19", "edge treat"), ("2026-01-20", "treat ann")] {
+      write_trade_shop("EDGE,{day},900.00\n")
+      expect names_listed("{summer_campaign} --trade-over 200") == listed
+    }
+  })
+}
+
+test "the other warnings still go by trade accounts' orders" with scenarios {
+  with_tool(() => {
+    write_trade_shop("mill,2026-09-10,750.00\nacme,2026-09-11,900.00\n")
+    write_file("y", "{no_contacts}acme,yes,\nzed,no,\n")
+    ran = run_command("{summer_campaign.replace("08-31", "09-10")} --trade-over 200")
+    expect ran.stderr.lines()[..3] == [
+      "drift: warning: left out 1 order from after --as-of",
+      five_left_out,
+      "drift: warning: the contact file has 1 customer with no orders",
+    ]
   })
 }
