@@ -27,7 +27,7 @@ pub data Check {
   bands: [Band; band_count],
   totals: Totals,
   newcomers: Size,       // They first bought after the cutoff, so they're in no other figure.
-  model_error: F64,      // The root mean square error in a customer's purchases.
+  model_error: F64,      // The root mean square error in a customer's purchases, or NaN for nobody.
   same_pace_error: F64,  // The same, if each was expected to keep up their average pace so far.
 }
 

@@ -36,17 +36,23 @@ data Options {
 }
   where cutoff is not none or command is :results(_, _), "--cutoff is needed",
     (cutoff else as_of) <= as_of or command is :results(_, _), "--cutoff is after --as-of",
-    cutoff != as_of or command is not :check(_), "check needs --as-of to be after --cutoff"
+    cutoff != as_of or command is not :check(_, _), "check needs --as-of to be after --cutoff"
 
 Options is cli.Cli {
   cutoff as "--cutoff DATE", as_of as "--as-of DATE", out as "-o --out FILE", command as "COMMAND"
 }
 
 type Command =
-  | check(orders: cli.File)             // compare the forecast with the months after the cutoff
+  | check(orders: cli.File, Check)      // compare the forecast with the months after the cutoff
   | score(orders: cli.File, Score)      // list every customer's chance of being active
   | remind(orders: cli.File, Remind)    // list who should get a reminder
   | results(orders: cli.File, Results)  // compare those who were reminded with those held out
+
+data Check {
+  trade_over: Money?,  // leave out customers whose average purchase is more than this
+}
+
+Check is cli.Cli { trade_over as "--trade-over AMOUNT" }
 
 type Horizon = Int where 1 <= it <= max_days
 const default_horizon = 180
@@ -200,13 +206,26 @@ fn write(out: cli.File?, fill: fn(fn([u8]) fails io.Error) fails io.Error) {
   io.save_or_print(out?.path(), fill) catch e { fail Failure.write_failed("{e}") }
 }
 
-fn check(ledger: Ledger, out: cli.File?) {
-  fitted = fit(ledger, none)
-  checked = holdout.check(fitted, ledger)
-  write(
-    out,
-    add => add("{report.fitted(fitted, ledger.dates.cutoff)}\n{report.held_back(checked)}"),
-  )
+// A ledger adds up each day's sales before it's known who is a trade account. So if there are any,
+// the file is read again without them.
+fn check(file: cli.File, dates: Dates, options: Check, out: cli.File?) {
+  (ledger, trade_accounts, others) = read_file(file, opened => {
+    whole = orders.read_ledger(opened, dates)
+    left_out = Set.of(trade.accounts_in(whole, options.trade_over).map(one => copy whole.name(one)))
+    rest = if left_out.is_empty() {
+      none
+    } else {
+      orders.read_ledger(opened, dates, left_out: left_out)
+    }
+
+    (whole, left_out.size, rest)
+  })
+
+  warn_about_orders(Coverage.of(ledger))
+  warn(warnings.about_trade_accounts(trade_accounts))
+  fitted = fit(ledger, options.trade_over)
+  checked = holdout.check(fitted, others else ledger)
+  write(out, add => add("{report.fitted(fitted, dates.cutoff)}\n{report.held_back(checked)}"))
 }
 
 // Pages are made on all cores. A printed one is written by whichever core is free, but only this
@@ -406,7 +425,7 @@ fn write_results(file: cli.File, options: Results, today: DayNumber, out: cli.Fi
 
 fn run(options: Options) {
   // The orders are divided at the dates that were given.
-  claim before orders.read_ledger(_, given_dates, _) {
+  claim before orders.read_ledger(_, given_dates, _, _) {
     options.cutoff?.day_number() == given_dates.cutoff
       and given_dates.today == options.as_of.day_number()
   }
@@ -438,7 +457,7 @@ fn run(options: Options) {
   }
 
   match options.command {
-    :check(file) => check(read_ledger(file, options), options.out)
+    :check(file, given) => check(file, dates_of(options), given, options.out)
     :score(file, given) => score(read_ledger(file, options), given, options.out)
     :remind(file, given) => remind(read_ledger(file, options), given, options.out)
     :results(file, given) => write_results(file, given, options.as_of.day_number(), options.out)
@@ -447,7 +466,7 @@ fn run(options: Options) {
 
 fn inputs(command: Command) -> List<cli.File> {
   match command {
-    :check(file) | :score(file, _) => [file]
+    :check(file, _) | :score(file, _) => [file]
     :remind(file, given) => if given.log is some(log) {
       [file, given.contacts, log]
     } else {
@@ -457,9 +476,13 @@ fn inputs(command: Command) -> List<cli.File> {
   }
 }
 
-fn read_ledger(file: cli.File, options: Options) -> Ledger {
+fn dates_of(options: Options) -> Dates {
   cutoff = options.cutoff else panic("only results can do without --cutoff")
-  dates = Dates { cutoff: cutoff.day_number(), today: options.as_of.day_number() }
+  Dates { cutoff: cutoff.day_number(), today: options.as_of.day_number() }
+}
+
+fn read_ledger(file: cli.File, options: Options) -> Ledger {
+  dates = dates_of(options)
   ledger = read_file(file, opened => orders.read_ledger(opened, dates))
   warn_about_orders(Coverage.of(ledger))
   ledger

@@ -813,6 +813,7 @@ test "--trade-over has to be an amount, and isn't for results" with scenarios {
     "score {summer} --trade-over -1",
     "score {summer} --trade-over lots",
     "{summer_campaign} --trade-over -0.01",
+    "check {summer} --trade-over 200.005",
     "results x --log log.csv --as-of 2026-08-31 --trade-over 200.00",
   )
   with_tool(() => {
@@ -873,5 +874,76 @@ test "the other warnings still go by trade accounts' orders" with scenarios {
       five_left_out,
       "drift: warning: the contact file has 1 customer with no orders",
     ]
+  })
+}
+
+const summer_check = """
+  Fitted to 6 customers, with orders through 2026-06-30
+    buying          r 3.1855, alpha 29.2679 days
+    dropping out    a 2.9325, b 9.8339
+    mean purchase   93.54
+    log-likelihood  -76.13
+
+  Held back                 purchases  forecast  spending  forecast
+  2026-07-01 to 2026-07-31          1       0.9     25.00     31.97
+  2026-08-01 to 2026-08-31          1       0.7     25.00     25.79
+  all                               2       1.6     50.00     57.76
+
+  Chance active  customers  came back  purchases  forecast  spending  forecast
+  0% to 20%              5          0          0       0.0      0.00      0.72
+  20% to 40%             0          0          0       0.0      0.00      0.00
+  40% to 60%             0          0          0       0.0      0.00      0.00
+  60% to 80%             1          1          2       1.6     50.00     57.03
+  80% to 100%            0          0          0       0.0      0.00      0.00
+
+  Error in a customer's purchases (root mean square)
+    with this model         0.177
+    if each kept their pace 0.919
+  Left out: 1 customer who first bought after the cutoff
+
+  """
+
+test "trade accounts are in none of check's figures" with scenarios {
+  with_tool(() => {
+    write_trade_shop("")
+    expect run_command("check {summer} --trade-over 200.00")
+      == CommandResult { stdout: summer_check, stderr: "{five_left_out}\n" }
+    expect run_command("check {summer} --trade-over 1200") == run_command("check {summer}")
+
+    write_file("large.csv", padded_orders())
+    streamed = run_command("check large.csv {dates} --trade-over 40")
+    expect streamed == run_command("check orders.csv {dates} --trade-over 40")
+    expect streamed.exit_code == 0 and streamed.stderr.ends_with(" trade accounts\n")
+  })
+}
+
+test "crossing the limit after the cutoff changes whom check compares, but not its fit"
+    with scenarios {
+  with_tool(() => {
+    write_trade_shop(crossings)
+    printed = run_command("check {summer} --trade-over 200").stdout
+    expect printed.lines()[..5] == summer_check.lines()[..5]
+
+    // Ivy spent 25.00 in each month, and penny 1.00 in July.
+    totals =
+      printed.lines()[7..10].map(line => line.words().list().last_items(4).map(word => copy word))
+    expect totals.map(cells => "{cells[0]} {cells[2]}") == ["2 26.00", "1 25.00", "3 51.00"]
+    expect printed.ends_with("Left out: 1 customer who first bought after the cutoff\n")
+  })
+}
+
+test "the fit stands even if everyone in it has since become a trade account" with scenarios {
+  with_tool(() => {
+    shop = "customer,date,amount\n" + orders_of("ann", 90, january)
+    write_file("x", shop)
+    fit_lines = run_command("check {summer}").stdout.lines()[..5].join("\n")
+
+    write_file("x", "{shop}ann,2026-08-31,5000.00\n")
+    ran = run_command("check {summer} --trade-over 200")
+    expect ran.exit_code == 0 and ran.stdout.starts_with(fit_lines)
+    expect ran.stdout.lines()[9].words().list() == ["all", "0", "0.0", "0.00", "0.00"]
+    expect ran.stdout.contains("with this model         n/a\n  if each kept their pace n/a\n")
+    expect run_command("score {summer} --trade-over 200")
+      == printing([], ["drift: warning: left out 1 trade account"])
   })
 }

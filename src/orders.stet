@@ -18,21 +18,29 @@ LockedShard is Shards {
   }
 }
 
+// The rows of those who are named in `left_out` have to be sound, but count for nothing.
 pub fn read_ledger(
   file: any Source,
   dates: Dates,
   piece_bytes: Size = pieces.default_piece_bytes,
+  left_out: Set<List<u8>> = Set(),
 ) -> Ledger {
   claim if succeeds { result.dates == dates }
 
-  read_by(:as_they_come, file, dates, piece_bytes) catch OutOfOrder {} {
-    read_by(:sort_first, file, dates, piece_bytes) catch OutOfOrder {} {
+  read_by(:as_they_come, file, dates, piece_bytes, left_out) catch OutOfOrder {} {
+    read_by(:sort_first, file, dates, piece_bytes, left_out) catch OutOfOrder {} {
       panic("any order will do")
     }
   }
 }
 
-fn read_by(method: Method, file: any Source, dates: Dates, piece_bytes: Size) -> Ledger {
+fn read_by(
+  method: Method,
+  file: any Source,
+  dates: Dates,
+  piece_bytes: Size,
+  left_out: Set<List<u8>>,
+) -> Ledger {
   claim if succeeds { result.dates == dates }
 
   hasher = hasher_for(file)
@@ -41,7 +49,11 @@ fn read_by(method: Method, file: any Source, dates: Dates, piece_bytes: Size) ->
   })
 
   with Shards = edit open {
-    read_orders(file, piece_bytes, (shard, text, rows) => Shards.add(shard, text, rows))
+    read_orders(file, piece_bytes, (shard, text, rows) => {
+      if left_out.is_empty() { return Shards.add(shard, text, rows) }  // This saves a copy.
+      kept = rows.filter(row => not left_out.has(text[row.start..row.start + row.size]))
+      Shards.add(shard, text, kept)
+    })
   }
 
   var shards = List<Shard>()

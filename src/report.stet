@@ -36,11 +36,16 @@ pub fn held_back(check: Check) -> Text {
     {aligned(months)}
     {aligned(bands)}
     Error in a customer's purchases (root mean square)
-      with this model         {check.model_error.to_fixed(3)}
-      if each kept their pace {check.same_pace_error.to_fixed(3)}
+      with this model         {error_cell(check.model_error)}
+      if each kept their pace {error_cell(check.same_pace_error)}
     Left out: {check.newcomers.with_noun("customer", "customers")} who first bought after the cutoff
 
     """
+}
+
+// There's nobody to compare if all who had bought by the cutoff are trade accounts by now.
+fn error_cell(error: F64) -> Text {
+  if error.is_nan() { "n/a" } else { error.to_fixed(3) }
 }
 
 const totals_columns: List<Text> = ["purchases", "forecast", "spending", "forecast"]
