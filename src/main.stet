@@ -432,6 +432,15 @@ fn run(options: Options) {
 
   claim before model.fit(fitted_to, _) { options.cutoff?.day_number() == fitted_to.dates.cutoff }
 
+  // The fit gets the limit that was given, and orders from which nobody has been left out, since
+  // whom to leave out would depend on later ones.
+  claim before model.fit(fitted_to, limit) {
+    limit == trade_limit(options.command)
+      and any orders.read_ledger(_, _, _, left_out) returned whole {
+        left_out.is_empty() and whole.orders() == fitted_to.orders()
+      }
+  }
+
   // Each command forecasts with the model that was fitted, and with no other.
   claim before holdout.check(used, _) {
     any model.fit(_, _) returned fitted { identical(used, fitted) }
@@ -461,6 +470,15 @@ fn run(options: Options) {
     :score(file, given) => score(read_ledger(file, options), given, options.out)
     :remind(file, given) => remind(read_ledger(file, options), given, options.out)
     :results(file, given) => write_results(file, given, options.as_of.day_number(), options.out)
+  }
+}
+
+spec fn trade_limit(command: Command) -> Money? {
+  match command {
+    :check(_, given) => given.trade_over
+    :score(_, given) => given.trade_over
+    :remind(_, given) => given.trade_over
+    :results(_, _) => none
   }
 }
 

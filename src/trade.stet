@@ -27,14 +27,53 @@ pub spec fn is_account(customer: Customer, ledger: Ledger, limit: Money?) -> Boo
 
 // Returns all of the shop's trade accounts.
 pub fn accounts_in(ledger: Ledger, limit: Money?) -> List<Customer> {
-  if limit is none { return [] }  // This saves going through the customers.
-  found = parallel.filled_by(ledger.shards.size, shard => {
-    ledger.shards[shard].customers()
-      .map(place => Customer { shard: u8(shard), place })
-      .filter(customer => is_trade(ledger.history(customer), limit))
-  })
+  claim every customer: Customer {
+    result.has(customer) == (ledger.is_customer(customer) and is_account(customer, ledger, limit))
+  }
 
-  found.flat_map(customers => customers)
+  if limit is none { return [] }  // This saves going through the customers.
+  found = parallel.filled_by(ledger.shards.size, shard => in_shard(u8(shard), ledger, limit))
+  prove every shard, part in found { are_accounts_in(part, shard, ledger, limit) }
+  all = found.flat_map(part => part)
+  prove every customer: Customer {
+    if ledger.is_customer(customer) and is_account(customer, ledger, limit) { all.has(customer) }
+  } by {
+    if ledger.is_customer(customer) and is_account(customer, ledger, limit) {
+      prove found[customer.shard].has(customer)
+    }
+  }
+
+  all
+}
+
+fn in_shard(shard: u8, ledger: Ledger, limit: Money?) -> List<Customer> {
+  claim are_accounts_in(result, shard, ledger, limit)
+
+  places = ledger.shards[shard].customers()
+  var found = List<Customer>()
+  for done, place in places {
+    invariant every one in found { ledger.is_customer(one) and is_account(one, ledger, limit) }
+    invariant every i in 0..done {
+      one = Customer { shard, place: places[i] }
+      if is_account(one, ledger, limit) { found.has(one) }
+    }
+
+    customer = Customer { shard, place }
+    prove ledger.is_customer(customer)
+    if is_trade(ledger.history(customer), limit) { found.push(customer) }
+  }
+
+  found
+}
+
+// They're all trade accounts, and none of this shard's is missing.
+spec fn are_accounts_in(found: [Customer], shard: Int, ledger: Ledger, limit: Money?) -> Bool {
+  (every one in found { ledger.is_customer(one) and is_account(one, ledger, limit) })
+    and every one: Customer {
+      if one.shard == shard and ledger.is_customer(one) and is_account(one, ledger, limit) {
+        found.has(one)
+      }
+    }
 }
 
 // Returns the customers who aren't trade accounts.
