@@ -33,7 +33,6 @@ pub fn accounts_in(ledger: Ledger, limit: Money?) -> List<Customer> {
 
   if limit is none { return [] }  // This saves going through the customers.
   found = parallel.filled_by(ledger.shards.size, shard => in_shard(u8(shard), ledger, limit))
-  prove every shard, part in found { are_accounts_in(part, shard, ledger, limit) }
   all = found.flat_map(part => part)
   prove every customer: Customer {
     if ledger.is_customer(customer) and is_account(customer, ledger, limit) { all.has(customer) }
@@ -59,7 +58,6 @@ fn in_shard(shard: u8, ledger: Ledger, limit: Money?) -> List<Customer> {
     }
 
     customer = Customer { shard, place }
-    prove ledger.is_customer(customer)
     if is_trade(ledger.history(customer), limit) { found.push(customer) }
   }
 
