@@ -52,7 +52,8 @@ file". On some inputs that would break a rule below, so there the rule is kept.
   held out, or left off for an opt-out, a recent contact, their tries or a later purchase. A trade
   account doesn't qualify.
 - The warning of trade accounts counts spellings, by their averages through `--as-of`. It follows
-  the other warnings about the orders, and is given even if the rest can't be fitted.
+  the other warnings about the orders, has commas in a large count as they do, and is given even if
+  the rest can't be fitted.
 - An opt-out, a contact or a logged row under a trade account's spelling still counts for the
   person.
 - A customer may have many rows in the contact file. One opt-out stands whatever the others say, and

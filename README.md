@@ -25,9 +25,9 @@ the last day that the order file covers, from all that they've bought by then.
 - **remind** writes the same rows for those who should get a reminder, with the most at risk first,
   as far as the budget goes. A customer qualifies if their chance is below `--active-below` (0.5),
   they've been silent for longer than their usual gap, and more is at risk than a reminder costs.
-  Anyone who opted out, or was contacted fewer than `--rest` days (30) before `--as-of`, is left off.
-  So is a customer who has bought since, through `--as-of`, under another spelling. Every reminder
-  costs the same.
+  Anyone who opted out, or was contacted fewer than `--rest` days (30) before `--as-of`, is left
+  off. So is a customer who has bought since, through `--as-of`, under another spelling. Every
+  reminder costs the same.
 - **results** shows whether the campaigns in a log paid, as below. It fits nothing, so it needs no
   `--cutoff`.
 
@@ -38,6 +38,32 @@ written as it was read.
 It exits with 1 for a bad row or header, or orders that can't be fitted, 2 for a wrong option or a
 file that can't be read, and 3 if the output or the log couldn't be written. A closed pipe ends it
 quietly, with 141, unless a campaign has just been recorded.
+
+## Trade accounts
+
+A few businesses among the customers can swamp the figures, and need no reminder. To leave them out,
+give `check`, `score` or `remind` the option `--trade-over AMOUNT`:
+
+    tmp/drift remind sample/orders.csv $dates --contacts sample/contacts.csv \
+      --budget 10.00 --cost 0.85 --trade-over 60.00 --out tmp/list.csv
+
+    drift: warning: left out 5 trade accounts
+    customers: 95, drifted and worth a reminder: 45, listed: 11, cost: 9.35 of 10.00
+
+A trade account is a customer whose average purchase is more than AMOUNT. That's their spending
+divided by their purchases, through `--as-of`, where a purchase is a day's orders. Nothing is
+rounded, and each spelling is judged by its own history. AMOUNT is written as `--cost` is, and may
+be 0. `results` doesn't take the option.
+
+Trade accounts get no row, take no place in a campaign, aren't recorded, and aren't counted by
+`check` or in the list's summary. It's as though their orders weren't in the file, except that:
+
+- **The fit judges each average through `--cutoff`,** since later orders must never influence it. So
+  someone who only goes over AMOUNT afterwards is still in the fit, and someone who comes back under
+  it is still left out of the fit. The first five lines of `check` describe that fit.
+- **A trade account's purchase still counts as buying since.** It keeps the person's earlier
+  spellings off the list.
+- The other warnings go by the whole file, and a trade account's bad row still stops the run.
 
 ## A month of reminders
 
@@ -138,6 +164,8 @@ These take longer, or more memory:
 - Names that aren't ASCII. If none of that shop's is, `remind` takes nearly twice as long.
 - A long list. With a million reminders, `remind` takes about twice as long, and 290 MB.
 - Forecasts of many years. On that shop, `check` takes 12 seconds to hold back 37 of them.
+- `check` with trade accounts. It reads the file again without them, which takes two or three times
+  as long in all, and about twice the memory.
 - A log, which is read whole. With a million rows, `remind` and `results` take 2 to 4 seconds, and
   up to 500 MB. If none of that shop's names is ASCII, `results` takes about 12.
 
@@ -156,24 +184,29 @@ src/accounts.stet says what a history has to be.
 
 - Orders after the cutoff never influence the fit. Two sets of orders that agree through the cutoff
   get the same fit to the last bit, or the same refusal, whatever the size of their files and the
-  order of their rows (`later_orders_never_influence_the_fit` in src/model.stet).
+  order of their rows, and with any one `--trade-over` (`later_orders_never_influence_the_fit` in
+  src/model.stet).
 - Each customer's history, at the cutoff and at `--as-of`, is that of all their orders by then, and
   of no others.
+- The trade accounts that are found are just the customers whose average purchase through `--as-of`
+  is more than the limit (src/trade.stet). The fit is given the history of everyone whose average at
+  the cutoff isn't, and of nobody else.
 - Longer silence never raises a customer's chance of being active, under one fit and after rounding
   (`longer_silence_never_raises_the_chance` in src/forecast.stet). Nobody's forecast depends on who
   else is scored with them.
 - The list costs no more than the budget, to the cent (`plan` in src/drift.stet, as are the next
   five, where a campaign is those who are listed or held out).
 - No row of the contact file says that someone in the campaign opted out or was contacted too
-  recently. Everyone in it qualifies, and no person is in it twice.
+  recently. Everyone in it qualifies, none is a trade account, and no person is in it twice.
 - No row of the log is too recent for anyone in it, and none of them has used up their tries, under
   all their spellings together.
 - Nobody in it has an order under another spelling that's later than their own latest, through
   `--as-of`.
 - Those with the most at risk come first in it, and just every Nth is held out.
-- Any other customer who qualifies is left out only because they're in it under another spelling,
-  because they've ordered since under one, because their own rows in the contact file or the log
-  forbid it, or because the money ran out on people with at least as much at risk.
+- Any other customer who qualifies is left out only because they're a trade account, because they're
+  in it under another spelling, because they've ordered since under one, because their own rows in
+  the contact file or the log forbid it, or because the money ran out on people with at least as
+  much at risk.
 - The orders are divided at the dates that were given. `remind` sends one list to be written, which
   is the plan for the contact file, the log and the options that it was given.
 - With `--record`, the log has been saved before any of the list is written. What's saved starts
@@ -211,4 +244,6 @@ src/accounts.stet says what a history has to be.
 - Reading the command line.
 - The order of `score`, how a tie on the list is broken, and writing each customer's row once, as
   text.
+- That `score`'s rows, `check`'s held-back figures and the summary leave out just the trade
+  accounts. On a large shop, each command is compared with a run on a file that lacks their orders.
 - The figures of `check`, the warnings and the list's summary.
