@@ -176,74 +176,78 @@ that runs all three commands, and reads some quoted and unsorted files too.
 
 ## What's proved and what's tested
 
-The proofs start from the rows that the reader hands over, and end at the fit, the forecasts and the
-campaign's people. They're about runs that finish. The longer ones are in src/proofs/, and
-src/accounts.stet says what a history has to be.
+The proofs are about runs that finish. They start from the rows that have been read, and end at the
+fit, the forecasts and the campaign, which is those who are listed or held out. So every rule below
+relies on four things that are only tested: reading the files and the command line, telling which
+spellings are one person, the formulas (including the one for who qualifies), and writing the answer
+as text.
 
-**Proved:**
+**Proved of the fit and the forecasts:**
 
-- Orders after the cutoff never influence the fit. Two sets of orders that agree through the cutoff
-  get the same fit to the last bit, or the same refusal, whatever the size of their files and the
-  order of their rows, and with any one `--trade-over` (`later_orders_never_influence_the_fit` in
-  src/model.stet).
-- Each customer's history, at the cutoff and at `--as-of`, is that of all their orders by then, and
-  of no others.
-- The trade accounts that are found are just the customers whose average purchase through `--as-of`
-  is more than the limit (src/trade.stet). The fit is given the history of everyone whose average at
-  the cutoff isn't, and of nobody else.
-- Longer silence never raises a customer's chance of being active, under one fit and after rounding
-  (`longer_silence_never_raises_the_chance` in src/forecast.stet). Nobody's forecast depends on who
-  else is scored with them.
-- The list costs no more than the budget, to the cent (`plan` in src/drift.stet, as are the next
-  five, where a campaign is those who are listed or held out).
-- No row of the contact file says that someone in the campaign opted out or was contacted too
-  recently. Everyone in it qualifies, none is a trade account, and no person is in it twice.
-- No row of the log is too recent for anyone in it, and none of them has used up their tries, under
-  all their spellings together.
-- Nobody in it has an order under another spelling that's later than their own latest, through
-  `--as-of`.
-- Those with the most at risk come first in it, and just every Nth is held out.
-- Any other customer who qualifies is left out only because they're a trade account, because they're
-  in it under another spelling, because they've ordered since under one, because their own rows in
-  the contact file or the log forbid it, or because the money ran out on people with at least as
-  much at risk.
-- The orders are divided at the dates that were given. `remind` sends one list to be written, which
-  is the plan for the contact file, the log and the options that it was given.
-- With `--record`, the log has been saved before any of the list is written. What's saved starts
-  with every byte that was there, and what's added is made from just that plan's people, with their
-  groups, on a date later than the log's. Turning them into rows is only tested.
+- The orders are divided at the dates that were given. Each customer's history, at the cutoff and at
+  `--as-of`, comes from all of that spelling's orders by then, and no others (src/ledger.stet).
+- Orders after the cutoff never influence the fit. With the same `--trade-over`, two files whose
+  orders agree through the cutoff get exactly the same fit, or the same refusal, however their rows
+  are ordered (src/model.stet).
+- The fit leaves out just those whose average purchase through the cutoff is over `--trade-over`.
+- Outside the fit, the trade accounts are just those whose average through `--as-of` is over it
+  (src/trade.stet). That `score` and `check` then leave them out is only tested.
+- Each command gives its forecasts the model that was fitted at the cutoff, and no other.
+- Under one fit, longer silence never raises a customer's chance of being active, even by a rounding
+  error in the arithmetic (src/forecast.stet).
+- Under one fit, nobody's forecast depends on who else is scored with them.
+
+**Proved of a campaign** (`plan` in src/drift.stet):
+
+- The list costs no more than the budget, to the cent.
+- Everyone in the campaign qualifies, and no person is in it twice.
+- Nobody in it has opted out, was contacted too recently or has used up their tries, by any row of
+  the contact file or the log, under any spelling.
+- Nobody in it has bought later, through `--as-of`, under another spelling.
+- No spelling in it is a trade account, though another spelling of the same person may be one.
+- Those with the most at risk come first, and just every Nth is held out. That nobody more is held
+  out once the money has run out is only tested.
+- Anyone else who qualifies is left out only by one of those rules, or because the money ran out on
+  people with at least as much at risk.
+- `remind` doesn't keep looking further down the ranking for ever.
+
+**Proved of what `remind` does with it** (src/main.stet):
+
+- It writes one list, which is that of the campaign for the contact file, the log and the options
+  that it was given.
+- With `--record`, the log is saved before any of the list is written, and keeps every byte that it
+  had.
+- Just the campaign's people are sent to the log, each with their group, and a date later than any
+  that's there. Turning them into rows is only tested.
 - Nothing is recorded without `--record`. That `--out` never replaces the log is only tested.
-- Each command hands its forecasts the model that was fitted at the cutoff, and no other.
-- The plan doesn't keep widening its search of the ranking for ever.
+
+The longer proofs are in src/proofs/, and src/accounts.stet says what a history has to be.
 
 **Checked as the program runs,** which stops if one fails. The proofs rely on these:
 
-- A new name comes with its own hash, and goes to the table that the hash picks.
-- The 16 tables of a file were set up alike, and nothing is fitted after the histories at the cutoff
-  have been freed.
+- Each new name is filed where it will be looked for, in tables that were all set up alike.
+- Nothing is fitted after the histories at the cutoff have been freed.
 - Indexes, sums and ranges that the compiler can't prove safe.
 
 **Only tested:**
 
-- Reading the files: that each row is handed over once, with what its cells say, and that a bad row
-  stops the run. It's compared with a plain reader, with the file cut anywhere, and a large shop
-  gets the same answers on one core or many.
-- Which spellings are one person. The proofs go by a key for each name. It's only tested that a
-  change of case, an invisible character or another kind of space keeps the key, for each character,
-  and that ASCII's shortcut gives the same key.
-- That the formulas are the right ones, including the test of who qualifies, which the proofs take
-  as written. The vector loops agree with the published formulas, and the fit recovers a simulated
-  shop's parameters and forecasts its held-back months. It hasn't been tried on a real shop's
-  orders.
-- That the fit is the best one. It's compared with searches from 16 other points, in made-up shops.
+- Reading the orders and the contacts: that each row counts once, with what its cells say, and that
+  a bad row stops the run. It's compared with a plain reader, with the file cut anywhere, and a
+  large shop gets the same answers on one core or many.
 - Reading the log: that its rows are what the file says, and that a wrong header, a bad row or a
   person logged twice stops the run.
+- Reading the command line.
+- Which spellings are one person. For each character, it's tested that a change of case, an
+  invisible character or another kind of space doesn't make someone another person.
+- That the formulas are the right ones. The vector loops agree with the published formulas, and the
+  fit recovers a simulated shop's parameters and forecasts its held-back months. It hasn't been
+  tried on a real shop's orders.
+- That the fit is the best one. It's compared with searches from 16 other points, in made-up shops.
+- Writing the answers: each customer's row and its rounded figures, the rows that are added to the
+  log, the order of `score`, and how a tie on the list is broken.
 - That the log is saved whole or not at all, through kills, power cuts and a failing disk, and that
   two runs at once lose no row.
-- The figures of `results`. They're compared with plain versions, also on a million logged rows.
-- Reading the command line.
-- The order of `score`, how a tie on the list is broken, and writing each customer's row once, as
-  text.
 - That `score`'s rows, `check`'s held-back figures and the summary leave out just the trade
   accounts. On a large shop, each command is compared with a run on a file that lacks their orders.
+- The figures of `results`. They're compared with plain versions, also on a million logged rows.
 - The figures of `check`, the warnings and the list's summary.
