@@ -947,3 +947,23 @@ test "the fit stands even if everyone in it has since become a trade account" wi
       == printing([], ["drift: warning: left out 1 trade account"])
   })
 }
+
+// A made-up shop in which some buy once and leave, and the rest never do.
+const regulars: Str = embed "../sample/regulars.csv"
+
+test "those who bought once and left are reminded, though the regulars stay" with scenarios {
+  with_tool(() => {
+    write_file("x", regulars)
+    write_file("y", no_contacts)
+    october = "--cutoff 2026-10-02 --as-of 2026-10-02"
+    expect run_command("remind x {october} --contacts y --budget 3.40 --cost 0.85") == printing(
+      [
+        "c43,1,2026-08-14,2026-08-14,31.4,0.4980,0.786,31.43,31.69",
+        "c466,1,2026-08-14,2026-08-14,31.4,0.4980,0.786,31.43,31.69",
+        "c491,1,2026-08-12,2026-08-12,31.4,0.4936,0.757,30.27,31.05",
+        "c731,1,2026-08-12,2026-08-12,31.4,0.4936,0.757,30.27,31.05",
+      ],
+      ["customers: 783, drifted and worth a reminder: 330, listed: 4, cost: 3.40 of 3.40"],
+    )
+  })
+}
