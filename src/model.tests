@@ -51,22 +51,54 @@ fn mixed_shop(seed: Int) -> List<Order> {
 }
 
 test "no distant model fits better, whoever the shop's customers are" {
-  orders = mixed_shop(each(0..64))
+  expect_best_fit(mixed_shop(each(0..64)))
+}
+
+// Some share of the customers buy once. The rest hardly ever leave, and each has their own rate. It
+// takes a shop of about this size for that to outweigh the prior.
+fn loyal_shop(seed: Int) -> List<Order> {
+  var rng = random.new(seed), orders = List<Order>()
+  (once, leaves) = (0.05 + 0.25 * rng.float(), 0.001 * F64(rng.below(2)))
+  usual_gap = F64(rng.between(10, 40))
+  for customer in 0..rng.between(1000, 4000) {
+    dropout = if rng.chance(once) { 1.0 } else { leaves }
+    gap = usual_gap / rng.normal().powi(2)
+    var moment = F64(rng.below(365))
+    while moment.floor().to_int() is some(day) and day <= 365 {
+      orders.push(Order { customer: "{customer}", day, amount: 9 })
+      if rng.chance(dropout) { break }
+      moment += -gap * (1.0 - rng.float()).ln()
+    }
+  }
+
+  orders
+}
+
+test "no distant model fits better, however loyal the regulars are" {
+  expect_best_fit(loyal_shop(each(0..24)))
+}
+
+// Counting the prior, no search ends at a better fit. They start from the corners of a box around
+// the guess, and of one that reaches to nearly certain staying or leaving, and from two points that
+// have always been searched from.
+fn expect_best_fit(orders: [Order]) {
   known = plain.histories(orders, 365).values()
   sample = sample_of(known.map(history => Pattern.of(history, 365)))
   total_misfit = F64(known.size)
     * misfit(sample, known.size, coordinates_of(fit_through(orders, 365).rhythm)).value
 
-  for corner in 0..16 {
-    start = minimize.plus(guess(), 1.0, map_axes([1, 2, 4, 8], bit => if corner & bit == 0 {
-      -3.0
-    } else {
-      3.0
-    }))
-
+  month = F64(30.0).ln()
+  usual: List<Vector> = [[0.0, month, 2.0, 4.0], [2.0, 2.0 + month, -1.0, -3.0]]
+  for start in corners([3.0, 3.0, 3.0, 3.0]) + corners([1.0, 1.0, 7.0, 7.0]) + usual {
     rival = minimize.minimum(start, at => misfit(sample, known.size, at)) else panic("it settles")
     expect total_misfit <= F64(known.size) * misfit(sample, known.size, rival).value + 1e-6
   }
+}
+
+fn corners(reach: Vector) -> List<Vector> {
+  List.filled_by(16, corner => map_axes([0, 1, 2, 3], i => {
+    guess()[i] + if corner & (1 << i) == 0 { -reach[i] } else { reach[i] }
+  }))
 }
 
 fn coordinates_of(rhythm: Rhythm) -> Vector {
