@@ -143,10 +143,12 @@ only read, so add to it whoever you remind without recording them.
 
 It's the MBG/NBD model. Each customer buys at random at a rate of their own, and may drop out for
 good after any purchase. It's fitted by maximum likelihood, with a weak prior that steadies small
-shops. The likelihood often has two peaks, since those who bought once may be slow or may have left,
-so the search is made from both sides. A customer's next basket is taken to be the average of their
-own and one typical one. The model knows nothing of seasons or price changes, or of whether a
-reminder works.
+shops. A customer's next basket is taken to be the average of their own and one typical one. The
+model knows nothing of seasons or price changes, or of whether a reminder works.
+
+The likelihood often has several peaks, since those who bought once may be slow or may have left. So
+the fit is the best of three searches. They start from a shop where few leave, one where most do,
+and one where some leave at once and the rest stay for good, as in sample/regulars.csv.
 
 ## Speed
 
@@ -242,7 +244,7 @@ The longer proofs are in src/proofs/, and src/accounts.stet says what a history 
 - That the formulas are the right ones. The vector loops agree with the published formulas, and the
   fit recovers a simulated shop's parameters and forecasts its held-back months. It hasn't been
   tried on a real shop's orders.
-- That the fit is the best one. It's compared with searches from 16 other points, in made-up shops.
+- That the fit is the best one. It's compared with searches from 32 other points, in made-up shops.
 - Writing the answers: each customer's row and its rounded figures, the rows that are added to the
   log, the order of `score`, and how a tie on the list is broken.
 - That the log is saved whole or not at all, through kills, power cuts and a failing disk, and that

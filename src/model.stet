@@ -126,7 +126,14 @@ fn fit_to(take evidence: Evidence) -> Model {
     minimize.minimum(start, at => misfit(sample, customers, at)) else fail Unfit.unsettled
   })
 
-  best = peaks.min_by(peak => misfit(sample, customers, peak).value) else panic("there are two")
+  var best = peaks.min_by(peak => misfit(sample, customers, peak).value) else panic("there are two")
+
+  // The last search can only improve on the fit, so it doesn't matter if it fails to settle.
+  if minimize.minimum(loyal_start(), at => misfit(sample, customers, at)) is some(peak) {
+    gain = misfit(sample, customers, best).value - misfit(sample, customers, peak).value
+    if gain > rounding_gain { best = peak }
+  }
+
   Model {
     rhythm: rhythm_at(best),
     mean_purchase: F64(sales.cents) / 100.0 / F64(sales.purchases),
@@ -141,6 +148,13 @@ fn starts() -> List<Vector> {
   month = F64(30.0).ln()
   [[0.0, month, 2.0, 4.0], [2.0, 2.0 + month, -1.0, -3.0]]
 }
+
+// Or some may have left at once while all the rest stay for good. That peak has a and b both near
+// 0, and a valley parts it from the others.
+fn loyal_start() -> Vector { [-2.0, F64(30.0).ln() - 4.0, -8.0, -7.0] }
+
+// Two searches that end on the same peak differ by less than this, in misfit per customer.
+const rounding_gain = 1e-10
 
 // A purchase a month, and one chance in four of dropping out.
 fn guess() -> Vector { [0.0, F64(30.0).ln(), 0.0, F64(3.0).ln()] }
