@@ -1,26 +1,18 @@
 # Notes
 
 ## Open questions about the spec
-The ticket for `--trade-over` leaves trade accounts out "as though their orders weren't in the
-file". On some inputs that would break a rule below, so there the rule is kept.
-
-- **May later orders decide who is in the fit?** A trade account is judged through `--as-of`, so one
-  order after the cutoff could take a customer out of the fit, or put them in, against rule 1. So
-  the fit alone judges each average through the cutoff. Someone who only goes over AMOUNT later is
-  in the fit, and nowhere else. Someone who is over it at the cutoff, but not by `--as-of`, is
-  everywhere but in the fit. Whether there's anything to fit goes by the cutoff too.
-- **May someone be reminded who has since bought under a spelling that's a trade account?** Rule 6
-  says no, so that purchase still bars their other spellings.
+None.
 
 ## Rules that must always hold
-1. Orders after the cutoff never influence the fit.
+1. Orders after the cutoff never influence the fit, or who is in it. So the fit judges each average
+   for `--trade-over` through the cutoff, and so does the test of whether there's anything to fit.
 2. Longer silence never raises a customer's chance of being active, under one fit.
 3. The contact list never costs more than the budget, to the cent.
 4. Nobody who opted out or was contacted too recently is listed or held out, whatever invisible
    characters their name has in any file. Every row of the log is a contact.
 5. Nobody is in a campaign twice, whether listed or held out.
 6. Nobody is listed or held out under one spelling who has bought later, through `--as-of`, under
-   another.
+   another, even one that's a trade account.
 7. Nobody who has used up their tries is listed or held out.
 8. With `--trade-over`, no trade account is scored, listed or held out, and nobody is taken for one
    who isn't.
@@ -29,11 +21,25 @@ file". On some inputs that would break a rule below, so there the rule is kept.
 10. With `--record`, no list goes out unrecorded. The log gains exactly those listed and held out,
     and loses nothing. Nothing else changes the log.
 11. A row that can't be read stops the run. It's never skipped or guessed at.
+12. Counting the prior, no fit is worse than the better of the searches from the two `starts` in
+    src/model.stet.
+13. No campaign is recorded more than 31 days after the newest order through its date.
+14. Each of these warnings is given exactly when its rule says, and changes no figure, list or exit
+    code:
+    - `remind` and `results` count each person who has a logged row through `--as-of`, and no order
+      by then under any spelling. A trade account's orders count.
+    - `results` names each campaign, oldest first, in which someone who was held out has a
+      `reminded` row that's dated after it, and before its last counted day. Each person counts
+      once, under any spelling.
+    - `check`, `score` and `remind` name the spelling that has more than half of the spending in a
+      fit of at least 20 customers.
 
 ## Other rules that a user would notice
 - A purchase is a day on which the customer ordered. That day's amounts are added up, and an order
   for 0.00 counts.
 - Orders on the cutoff day are in the fit. Orders after `--as-of` are left out, with a warning.
+- Someone who only goes over `--trade-over` after the cutoff is in the fit, and nowhere else.
+  Someone who is over it at the cutoff, but not by `--as-of`, is everywhere but in the fit.
 - A chance of under 1e-16 may be taken as 0.
 - There's no fit unless somebody bought on two different days by the cutoff.
 - Spaces around a cell, and the case of a column's name, are ignored, except in the log's header.
@@ -52,8 +58,11 @@ file". On some inputs that would break a rule below, so there the rule is kept.
   held out, or left off for an opt-out, a recent contact, their tries or a later purchase. A trade
   account doesn't qualify.
 - The warning of trade accounts counts spellings, by their averages through `--as-of`. It follows
-  the other warnings about the orders, has commas in a large count as they do, and is given even if
-  the rest can't be fitted.
+  the warnings about the orders' dates, and is given even if the rest can't be fitted.
+- The warning of over half of the spending is only given if there's a fit. It escapes any line
+  break, control character or direction mark in the name.
+- `remind` warns of logged people with no orders as soon as it has read the log, even if it then
+  stops. A count in any warning has commas.
 - An opt-out, a contact or a logged row under a trade account's spelling still counts for the
   person.
 - A customer may have many rows in the contact file. One opt-out stands whatever the others say, and
@@ -74,7 +83,9 @@ file". On some inputs that would break a rule below, so there the rule is kept.
 - The log may have a byte-order mark, CR LF, quotes and blank lines, and its rows may be in any
   order. One with nothing but blank lines is new. A group is in lower case.
 - A logged row that's dated after `--as-of` is too recent a contact, and `results` leaves it out.
-  It still has to be sound. Logged people who have no orders give no warning.
+  It still has to be sound.
+- A trade account's order can be the newest one for `--record`, which refuses a late `--as-of` even
+  if the campaign would have nobody in it. With no order by then, there's no fit, so it exits with 1.
 - `--record` keeps the log's bytes as they are, and adds rows that end in LF. A campaign with nobody
   in it adds no row, so its date stays free.
 - If the log changes while `--record` is at work, as when two run at once, it exits with 3, and
