@@ -85,7 +85,7 @@ None.
 - A logged row that's dated after `--as-of` is too recent a contact, and `results` leaves it out.
   It still has to be sound.
 - A trade account's order can be the newest one for `--record`, which refuses a late `--as-of` even
-  if the campaign would have nobody in it. With no order by then, there's no fit, so it exits with 1.
+  if the campaign would have nobody in it. With no order by then there's no fit, so it exits with 1.
 - `--record` keeps the log's bytes as they are, and adds rows that end in LF. A campaign with nobody
   in it adds no row, so its date stays free.
 - If the log changes while `--record` is at work, as when two run at once, it exits with 3, and

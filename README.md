@@ -135,6 +135,9 @@ only read, so add to it whoever you remind without recording them.
   up or down.
 - An opt-out that matches nobody, as with a typo, gives a warning with a count, and doesn't stop the
   list. It protects nobody until it's corrected.
+- A logged person with no orders through `--as-of`, as when a new export calls C0068 just 68, gives
+  a warning with a count from `remind` and `results`. Until the names match, the log doesn't keep
+  her off a list, and she never seems to come back.
 - The output is for a mailing program. Names aren't escaped for a spreadsheet, which would run one
   that starts with `=` as a formula.
 - A negative amount is refused, so net refunds off first.

@@ -310,6 +310,7 @@ fn remind(take ledger: Ledger, options: Remind, out: cli.File?) {
   claim never uses print_pages except [write_list]
 
   log = if options.log is some(file) { read_log(file) } else { campaign_log.Log.new() }
+  warn(warnings.about_log(log, warnings.buyers_in(ledger, log), ledger.dates.today))
   if options.record { refuse_to_backdate(log, ledger.dates.today) }
 
   trade_accounts = trade.accounts_in(ledger, options.trade_over).size
@@ -420,6 +421,7 @@ fn write_results(file: cli.File, options: Results, today: DayNumber, out: cli.Fi
   log = read_log(options.log)
   found = read_file(file, opened => responses.read_responses(opened, log, today, options.days))
   warn_about_orders(found.coverage)
+  warn(warnings.about_log(log, found.buyers, today))
   write(out, add => add(results.report(log, found, options.days)))
 }
 

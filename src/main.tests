@@ -672,7 +672,8 @@ test "results has each date through --as-of in order, though their days overlap 
         2026-12-31,0,1,0,0.00,1,0,0.00,1.00,0.00,0.00
 
         """,
-      stderr: "drift: warning: left out 1 order from after --as-of\n",
+      stderr: "drift: warning: left out 1 order from after --as-of\n"
+        + "drift: warning: the log has 1 customer with no orders\n",
     }
   })
 }
@@ -965,5 +966,63 @@ test "those who bought once and left are reminded, though the regulars stay" wit
       ],
       ["customers: 783, drifted and worth a reminder: 330, listed: 4, cost: 3.40 of 3.40"],
     )
+  })
+}
+
+// These three bought in January and no more. Zoe bought monthly, and last on 2026-10-28.
+fn write_autumn_shop(names: [Str; 3], more: Str, log: Str) {
+  drifted = List.filled_by(3, i => orders_of(names[i], 90 - 10 * i, january)).join("")
+  monthly = List.filled_by(10, i => "2026-{(i + 1).zero_pad(2)}-28").join(" ")
+  write_file("x", "customer,date,amount\n{drifted}{orders_of("zoe", 15, monthly)}{more}")
+  write_file("y", no_contacts)
+  write_file("log.csv", log)
+}
+
+test "results warns of logged people who have no orders by --as-of" with scenarios {
+  with_tool(() => {
+    more = "68,2026-10-20,42.00\ncat,2026-10-22,10.00\nlate,2026-11-02,5.00\n"
+    write_autumn_shop(
+      ["68", "35", "cat"],
+      more,
+      log_header + """
+        C0068,2026-10-15,reminded,0.85
+        C0035,2026-10-15,reminded,0.85
+        CAT,2026-10-15,held_out,0.00
+        c0068,2026-08-01,reminded,0.85
+        late,2026-08-01,held_out,0.00
+        next,2026-11-30,reminded,0.85
+        """,
+    )
+    expect run_command("results x --log log.csv --as-of 2026-10-31") == CommandResult {
+      stdout: results_header + """
+        2026-08-01,30,1,0,0.00,1,0,0.00,0.85,0.00,0.00
+        2026-10-15,16,2,0,0.00,1,1,10.00,1.70,-20.00,27.72
+
+        """,
+      stderr: "drift: warning: left out 1 order from after --as-of\n"
+        + "drift: warning: the log has 3 customers with no orders\n",
+    }
+  })
+}
+
+test "remind warns of them too, and a trade account isn't one" with scenarios {
+  with_tool(() => {
+    logged = "C0035,2026-10-15,reminded,0.85\nCAT,2026-10-15,held_out,0.00\n"
+    write_autumn_shop(["68", "35", "cat"], "", log_header + logged)
+    october = remind_with_log("2026-10-31", "--budget 5.00 --cost 0.85")
+    one_stranger = "drift: warning: the log has 1 customer with no orders"
+    expect run_command(october) == printing(
+      [
+        "68,4,2026-01-05,2026-01-26,8.5,0.0001,0.000,0.02,215.03",
+        "35,4,2026-01-05,2026-01-26,8.5,0.0001,0.000,0.02,194.47",
+      ],
+      [
+        one_stranger,
+        "customers: 4, drifted and worth a reminder: 3, listed: 2, cost: 1.70 of 5.00",
+      ],
+    )
+
+    expect run_command("{october} --trade-over 60").stderr.lines()[..2]
+      == [one_stranger, "drift: warning: left out 3 trade accounts"]
   })
 }

@@ -204,6 +204,12 @@ pub fn orders_after(row: Logged, orders: [Order], today: DayNumber, days: Int) -
   )
 }
 
+// Counts the people who have a logged row through `today`, and no order by then.
+pub fn strangers(log: [Logged], orders: [Order], today: DayNumber) -> Size {
+  logged = Set.of(log.filter(row => row.day <= today).map(row => person(row.customer)))
+  logged.count(key => not orders.any(order => order.day <= today and person(order.customer) == key))
+}
+
 // Each group has every person's spending.
 pub fn margin(reminded: [Int], held_out: [Int]) -> F64 {
   all = (reminded + held_out).map(cents => F64(cents))

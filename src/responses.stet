@@ -1,6 +1,6 @@
 // What each logged person spent in the days after each of their campaigns.
 import time { DayNumber }
-import ./campaign_log { Log }
+import ./campaign_log { Buyers, Log }
 import ./ledger { Order }
 import ./names { Row, shard_count }
 import ./orders
@@ -12,7 +12,11 @@ import ./warnings { Coverage }
 pub type Window = Int where it >= 1
 
 // `cents` goes by a row's number in the log. It has just those who ordered, if only for 0.00.
-pub data Responses { cents: Map<Size, i128> = Map(), coverage: Coverage }
+pub data Responses {
+  cents: Map<Size, i128> = Map(),
+  buyers: Buyers,  // Those with any order through today, whether or not it counts for a campaign.
+  coverage: Coverage,
+}
 
 simd fn Responses.add(edit self, text: [u8], rows: [Row<Order>], log: Log, window: Window) {
   var key = PersonKey.new()
@@ -25,7 +29,9 @@ simd fn Responses.add(edit self, text: [u8], rows: [Row<Order>], log: Log, windo
 
     @coverage.newest = max(@coverage.newest else day, day)
     key.set(text, row.start, row.size)
-    for logged in log.of(key.bytes()) {
+    own = log.of(key.bytes())
+    @buyers.add(own)
+    for logged in own {
       if 0 < day - logged.day <= window { @cents.get_or_insert(logged.number, 0) += cents }
     }
   }
@@ -51,7 +57,7 @@ pub fn read_responses(
   piece_bytes: Size = pieces.default_piece_bytes,
 ) -> Responses {
   var tallies = List.filled_by(shard_count, _ => Tally {
-    responses: Responses { coverage: Coverage { today } },
+    responses: Responses { buyers: Buyers.new(), coverage: Coverage { today } },
   })
 
   with Tallies = edit tallies {
@@ -74,7 +80,8 @@ fn joined(parts: [Responses], today: DayNumber) -> Responses {
     for number, spent in part.cents { cents.get_or_insert(number, 0) += spent }
   }
 
+  buyers = Buyers.joined(parts.map(part => part.buyers))
   newest = parts.filter_map(part => part.coverage.newest).max()
   later_orders = parts.sum(part => part.coverage.later_orders)
-  Responses { cents, coverage: Coverage { today, newest, later_orders } }
+  Responses { cents, buyers, coverage: Coverage { today, newest, later_orders } }
 }

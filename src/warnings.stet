@@ -1,8 +1,12 @@
 // Signs that the files and the dates don't belong together. None of them is sure to be a mistake,
 // but each could send reminders to the wrong people.
+import parallel
 import time { Date, DayNumber }
+import ./campaign_log { Buyers, Log }
 import ./contacts { Contacts }
-import ./ledger { Ledger }
+import ./ledger { Customer, Ledger }
+import ./people { PersonKey }
+import ./spellings { read_key }
 
 // How the dates of the orders lie around today.
 pub data Coverage {
@@ -38,6 +42,29 @@ pub fn about_contacts(contacts: Contacts, ledger: Ledger) -> Text? {
   strangers = contacts.strangers(ledger)
   if strangers == 0 { return none }
   "the contact file has {strangers.with_noun("customer", "customers")} with no orders"
+}
+
+// If an export renames people, they seem never to come back, and get no rest between reminders.
+pub fn about_log(log: Log, buyers: Buyers, today: DayNumber) -> Text? {
+  strangers = log.strangers(buyers, today)
+  if strangers == 0 { return none }
+  "the log has {strangers.with_noun("customer", "customers")} with no orders"
+}
+
+// Returns the logged people who have ordered by today, if only as a trade account.
+pub fn buyers_in(ledger: Ledger, log: Log) -> Buyers {
+  if log.rows.is_empty() { return Buyers.new() }  // This saves working out the keys.
+  Buyers.joined(parallel.filled_by(ledger.shards.size, shard => buyers_of(u8(shard), ledger, log)))
+}
+
+simd fn buyers_of(shard: u8, ledger: Ledger, log: Log) -> Buyers {
+  var buyers = Buyers.new(), key = PersonKey.new()
+  for place in ledger.shards[shard].customers() {
+    read_key(edit key, Customer { shard, place }, ledger)
+    buyers.add(log.of(key.bytes()))
+  }
+
+  buyers
 }
 
 pub fn about_trade_accounts(count: Size) -> Text? {

@@ -1,5 +1,6 @@
-import ./plain { Order }
-import ./samples { contacts_of, ledger_of, shop_of }
+import ./plain { Logged, Order }
+import ./responses { read_responses }
+import ./samples { TextFile, contacts_of, ledger_of, log_of, once_a_day, order_file, shop_of }
 
 fn about_dates(ledger: Ledger) -> List<Text> {
   coverage = Coverage.of(ledger)
@@ -34,4 +35,48 @@ test "an invisible character makes nobody a stranger, even if it's their whole n
   expect about_contacts(contacts_of("ann\u{200b},yes,\n\u{200b},yes,\nbo,no,\n"), shop) is none
   expect about_contacts(contacts_of("\u{200b},yes,\n\u{200e} \u{ad},no,\n"), shop_of(["ann"]))
     == "the contact file has 1 customer with no orders"
+}
+
+type Spelling = Int where 0 <= it < 7
+type Day = Int where 0 <= it <= 6
+const few_names: List<Text> = ["ann", "ANN", "\u{200e}ann", "é", "E\u{301}", "bo", "b o"]
+
+// Each row is a spelling, a day and whether they're held out.
+fn logged_of(rows: [(Spelling, Day, Bool)]) -> List<Logged> {
+  once_a_day(rows.map(((spelling, day, is_held_out)) => Logged {
+    customer: few_names[spelling],
+    day,
+    is_held_out,
+    cost: 1,
+  }))
+}
+
+// Returns what `remind` says of the log, which `results` has to agree with.
+fn about_strangers(logged: [Logged], placed: [Order], today: DayNumber) -> Text? {
+  log = log_of(logged)
+  warning = about_log(log, buyers_in(ledger_of(placed, 0, today), log), today)
+  text = order_file(placed)
+  expect about_log(log, read_responses(TextFile { text }, log, today, 1).buyers, today) == warning
+  warning
+}
+
+test "just the logged people with no order by today are counted, once each" (
+  rows: [(Spelling, Day, Bool)],
+  bought: [(Spelling, Day)],
+  today: Day,
+) {
+  logged = logged_of(rows)
+  placed = bought.map(((spelling, day)) => Order { customer: few_names[spelling], day, amount: 0 })
+  expect about_strangers(logged, placed, today) == match plain.strangers(logged, placed, today) {
+    0 => none
+    1 => "the log has 1 customer with no orders"
+    count => "the log has {count} customers with no orders"
+  }
+}
+
+test "a large count of logged people with no orders has commas" {
+  logged =
+    List.filled_by(1500, i => Logged { customer: "C{i}", day: 0, is_held_out: false, cost: 1 })
+  placed = List.filled_by(400, i => Order { customer: "c{3 * i}", day: 0, amount: 1 })
+  expect about_strangers(logged, placed, 0) == "the log has 1,100 customers with no orders"
 }
