@@ -90,6 +90,12 @@ That lists 23 people and holds out 7. Send the reminders in tmp/list.csv, and no
   written. If the list then can't be, the error says that the campaign is recorded, and the log's
   `reminded` rows for that date are whom to remind.
 
+`--record` is refused, with exit code 2, if the newest order through `--as-of` is more than 31 days
+before it. That catches a mistyped year, but **not a smaller slip,** such as a date that's a few
+weeks late, or any that's too early. To take a campaign that you haven't sent out of the log, keep a
+copy of the file, and delete every row with that date in a text editor, both `reminded` and
+`held_out`. Leave the header, and throw the list away. The date is then free again.
+
 A month later, with newer orders, see what happened:
 
     tmp/drift results sample/orders.csv --log tmp/log.csv --as-of 2026-11-30

@@ -311,7 +311,10 @@ fn remind(take ledger: Ledger, options: Remind, out: cli.File?) {
 
   log = if options.log is some(file) { read_log(file) } else { campaign_log.Log.new() }
   warn(warnings.about_log(log, warnings.buyers_in(ledger, log), ledger.dates.today))
-  if options.record { refuse_to_backdate(log, ledger.dates.today) }
+  if options.record {
+    refuse_to_backdate(log, ledger.dates.today)
+    refuse_to_postdate(Coverage.of(ledger))
+  }
 
   trade_accounts = trade.accounts_in(ledger, options.trade_over).size
   warn(warnings.about_trade_accounts(trade_accounts))
@@ -348,6 +351,19 @@ fn refuse_to_backdate(log: campaign_log.Log, today: DayNumber) {
   if log.rows.map(row => row.day).max() is some(last) and last >= today {
     date = Date.from_day_number(last)
     fail Failure.bad_files("--record needs --as-of to be after the log's last campaign, on {date}")
+  }
+}
+
+const max_days_without_orders = 31
+
+// A date that's typed too late makes everyone look silent, and would keep every true date out of
+// the log. If there's no order at all, it's the fit that refuses.
+fn refuse_to_postdate(coverage: Coverage) {
+  if coverage.newest is some(newest) and coverage.today - newest > max_days_without_orders {
+    fail Failure.bad_files(
+      "--record needs --as-of to be at most {max_days_without_orders} days after the newest order, "
+        + "on {Date.from_day_number(newest)}"
+    )
   }
 }
 

@@ -1026,3 +1026,62 @@ test "remind warns of them too, and a trade account isn't one" with scenarios {
       == [one_stranger, "drift: warning: left out 3 trade accounts"]
   })
 }
+
+const autumn_campaign = "--budget 1.70 --cost 0.85"
+
+const stale_export =
+  "drift: warning: the newest order is from 2026-10-28, over a week before --as-of"
+
+test "--record refuses an --as-of that's over 31 days after the newest order" with scenarios {
+  with_tool(() => {
+    write_autumn_shop(["ann", "bob", "cat"], "", "")
+    write_file("list.csv", "an old list")
+    for as_of in ["2027-10-31", "2026-11-29"] {
+      trial = remind_with_log(as_of, autumn_campaign)
+      for out in ["", "--out list.csv"] {
+        expect run_command("{trial} --record {out}") == CommandResult {
+          exit_code: 2,
+          stderr: "{stale_export}\n"
+            + "drift: --record needs --as-of to be at most 31 days after the newest order, on 2026-10-28\n",
+        }
+      }
+
+      expect scenarios.read_file("log.csv") == ""
+        and scenarios.read_file("list.csv") == "an old list"
+      expect names_listed(trial).starts_with("ann bob")
+    }
+
+    expect run_command(remind_with_log("2026-11-28", "{autumn_campaign} --record")) == printing(
+      [
+        "ann,4,2026-01-05,2026-01-26,8.5,0.0001,0.000,0.01,201.29",
+        "bob,4,2026-01-05,2026-01-26,8.5,0.0001,0.000,0.01,182.04",
+      ],
+      [
+        stale_export,
+        "customers: 4, drifted and worth a reminder: 3, listed: 2, cost: 1.70 of 1.70",
+      ],
+    )
+
+    expect scenarios.read_file("log.csv")
+      == "{log_header}ann,2026-11-28,reminded,0.85\nbob,2026-11-28,reminded,0.85\n"
+  })
+}
+
+test "for --record, the newest order may be a trade account's, but not a later one" with scenarios {
+  (day, exit_code) =
+    each(("2026-12-31", 0), ("2026-11-30", 0), ("2026-11-29", 2), ("2027-01-01", 2))
+  with_tool(() => {
+    write_autumn_shop(["ann", "bob", "cat"], "acme,{day},900.00\n", "")
+    ran = run_command(remind_with_log("2026-12-31", "{autumn_campaign} --record --trade-over 200"))
+    expect ran.exit_code == exit_code
+    expect (scenarios.read_file("log.csv") == "") == (exit_code == 2)
+  })
+}
+
+test "nothing is recorded if there's no order by --as-of" with scenarios {
+  with_tool(() => {
+    write_autumn_shop(["ann", "bob", "cat"], "", "")
+    early = remind_with_log("2026-10-31", "{autumn_campaign} --record").replace("2026", "2025")
+    expect run_command(early).exit_code == 1 and scenarios.read_file("log.csv") == ""
+  })
+}
