@@ -116,6 +116,16 @@ Both are rounded to the cent, and are blank if a group is empty. Here the margin
 the extra spending, so this small campaign shows nothing either way. Then run `remind` again, with
 the new dates and the same log.
 
+**A control group has to go unreminded while it's counted.** `results` warns of each campaign in
+which someone who was held out has a logged reminder after its date, and before its last counted
+day. The figures still count them as held out, so the reminders may seem to do less than they did:
+
+    drift: warning: the control group of 2026-10-31 had 2 of its 7 reminded within the days counted
+
+To keep it clean, give every later `remind` the log, and a `--rest` that's at least the `--days` you
+mean to count. The defaults of 30 and 30 do that, and `--days 60` needs `--rest 60`. Once it has
+happened, lower `--days` until the warning goes. A reminder that wasn't recorded isn't noticed.
+
 **The control group is chosen by rank, not at random.** Each person who's held out ranks just below
 some who were reminded, and the top one is always reminded. So the reminded tend to have a little
 more at risk, which can flatter the reminders, most of all in a short list. The margin doesn't allow

@@ -23,7 +23,7 @@ pub data Row {
 pub type Log {
   pub readonly text: Text = "",  // The file, as it was read.
   pub readonly rows: List<Row> = [],
-  by_person: Map<List<u8>, List<Row>> = Map(),
+  pub readonly by_person: Map<List<u8>, List<Row>> = Map(),
   has_header: Bool = false,
 }
   claim every key: List<u8> { (@by_person.get(key) else []) == rows_about(key, @rows) }

@@ -438,6 +438,7 @@ fn write_results(file: cli.File, options: Results, today: DayNumber, out: cli.Fi
   found = read_file(file, opened => responses.read_responses(opened, log, today, options.days))
   warn_about_orders(found.coverage)
   warn(warnings.about_log(log, found.buyers, today))
+  for warning in warnings.about_control_groups(log, today, options.days) { warn(warning) }
   write(out, add => add(results.report(log, found, options.days)))
 }
 

@@ -1085,3 +1085,58 @@ test "nothing is recorded if there's no order by --as-of" with scenarios {
     expect run_command(early).exit_code == 1 and scenarios.read_file("log.csv") == ""
   })
 }
+
+// Bob counts once, and dan's reminder came on the last counted day.
+test "results warns of a control group that was reminded" with scenarios {
+  with_tool(() => {
+    write_file(
+      "x",
+      "customer,date,amount\nann,2026-11-10,20.00\nbob,2026-12-05,30.00\ndan,2026-12-31,5.00\n",
+    )
+    write_file(
+      "log.csv",
+      log_header + """
+        ann,2026-10-31,reminded,0.85
+        bob,2026-10-31,held_out,0.00
+        cat,2026-10-31,held_out,0.00
+        dan,2026-10-31,held_out,0.00
+        Bob,2026-11-30,reminded,0.85
+        cat,2026-11-30,held_out,0.00
+        bob,2026-12-29,reminded,0.85
+        dan,2026-12-30,reminded,0.85
+        """,
+    )
+    expect run_command("{year_end_results} --days 60") == CommandResult {
+      stdout: results_header + """
+        2026-10-31,60,1,1,20.00,3,1,30.00,0.85,10.00,33.95
+        2026-11-30,31,1,1,30.00,1,0,0.00,0.85,30.00,58.80
+        2026-12-29,2,1,0,0.00,0,0,0.00,0.85,,
+        2026-12-30,1,1,1,5.00,0,0,0.00,0.85,,
+
+        """,
+      stderr: "drift: warning: the log has 1 customer with no orders\n"
+        + "drift: warning: the control group of 2026-10-31 had 1 of its 3 reminded within the days counted\n",
+    }
+  })
+}
+
+test "a --rest of at least --days keeps the sample's control group clean" with scenarios {
+  (rest, days, is_clean) = each((30, 30, true), (30, 31, false), (30, 60, false), (60, 60, true))
+  with_tool(() => {
+    write_file("log.csv", "")
+    for day in ["2026-10-31", "2026-11-30"] {
+      campaign = "--budget 20.00 --cost 0.85 --log log.csv --hold-out 4 --rest {rest} --record"
+      _ = printed_rows(
+        "remind orders.csv --cutoff {day} --as-of {day} --contacts contacts.csv {campaign}"
+      )
+    }
+
+    said = run_command("results orders.csv --log log.csv --as-of 2026-12-31 --days {days}").stderr
+    expect said
+      == if is_clean {
+        ""
+      } else {
+        "drift: warning: the control group of 2026-10-31 had 2 of its 7 reminded within the days counted\n"
+      }
+  })
+}

@@ -210,6 +210,16 @@ pub fn strangers(log: [Logged], orders: [Order], today: DayNumber) -> Size {
   logged.count(key => not orders.any(order => order.day <= today and person(order.customer) == key))
 }
 
+// Returns how many of those who were held out on `day` were reminded within its days, and of how
+// many.
+pub fn control_group(log: [Logged], day: DayNumber, today: DayNumber, days: Int) -> (Size, Size) {
+  last = day + min(days, today - day)
+  held_out = log.filter(row => row.day == day and row.is_held_out).map(row => person(row.customer))
+  reminded =
+    log.filter(row => not row.is_held_out and day < row.day < last).map(row => person(row.customer))
+  (held_out.count(key => reminded.has(key)), held_out.size)
+}
+
 // Each group has every person's spending.
 pub fn margin(reminded: [Int], held_out: [Int]) -> F64 {
   all = (reminded + held_out).map(cents => F64(cents))

@@ -11,6 +11,11 @@ import ./warnings { Coverage }
 // How long a campaign's orders are counted for.
 pub type Window = Int where it >= 1
 
+// A campaign's days start on the one after it, and are cut short by today.
+pub fn days_counted(campaign: DayNumber, today: DayNumber, window: Window) -> Int {
+  min(window, today - campaign)
+}
+
 // `cents` goes by a row's number in the log. It has just those who ordered, if only for 0.00.
 pub data Responses {
   cents: Map<Size, i128> = Map(),

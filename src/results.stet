@@ -2,7 +2,7 @@
 import big { Integer }
 import time { Date, DayNumber }
 import ./campaign_log { Log, Row }
-import ./responses { Responses, Window }
+import ./responses { Responses, Window, days_counted }
 
 const header = "date,days,reminded,came_back,spending,held_out,held_came_back,held_spending,"
   + "cost,extra_spending,margin\n"
@@ -35,7 +35,7 @@ pub fn report(log: Log, responses: Responses, window: Window) -> Text {
 
   for day in campaigns.keys().sorted() {
     Campaign { reminded, held_out, cost } = campaigns[day]
-    text.add("{Date.from_day_number(day)},{min(window, today - day)},")
+    text.add("{Date.from_day_number(day)},{days_counted(day, today, window)},")
     text.add("{cells(reminded)},{cells(held_out)},{money(cost)},{comparison(reminded, held_out)}\n")
   }
 

@@ -6,6 +6,7 @@ import ./campaign_log { Buyers, Log }
 import ./contacts { Contacts }
 import ./ledger { Customer, Ledger }
 import ./people { PersonKey }
+import ./responses { Window, days_counted }
 import ./spellings { read_key }
 
 // How the dates of the orders lie around today.
@@ -65,6 +66,37 @@ simd fn buyers_of(shard: u8, ledger: Ledger, log: Log) -> Buyers {
   }
 
   buyers
+}
+
+data ControlGroup { people: Size = 0, reminded: Size = 0 }
+
+// A control group that was reminded hides what reminders do. A reminder on the last counted day is
+// harmless, since only the orders after its date are put down to it.
+pub fn about_control_groups(log: Log, today: DayNumber, window: Window) -> List<Text> {
+  var groups = Map<DayNumber, ControlGroup>(), reminders = List<DayNumber>()
+  for _, own in log.by_person {
+    reminders.clear()
+    for row in own {
+      if row.group is :reminded { reminders.push(row.day) }
+    }
+
+    reminders.sort()
+    for row in own {
+      if row.group is :reminded { continue }
+      edit group = groups.get_or_insert(row.day, ControlGroup {})
+      group.people += 1
+      if reminders.get(reminders.partition_point(day => day <= row.day)) is some(next)
+          and next - row.day < days_counted(row.day, today, window) {
+        group.reminded += 1
+      }
+    }
+  }
+
+  groups.keys().sorted().filter(day => groups[day].reminded > 0).map(day => {
+    ControlGroup { people, reminded } = groups[day]
+    "the control group of {Date.from_day_number(day)} had {reminded.with_commas()} of its "
+      + "{people.with_commas()} reminded within the days counted"
+  })
 }
 
 pub fn about_trade_accounts(count: Size) -> Text? {

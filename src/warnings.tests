@@ -80,3 +80,20 @@ test "a large count of logged people with no orders has commas" {
   placed = List.filled_by(400, i => Order { customer: "c{3 * i}", day: 0, amount: 1 })
   expect about_strangers(logged, placed, 0) == "the log has 1,100 customers with no orders"
 }
+
+test "just those who were held out, and reminded within the days counted, are counted" (
+  rows: [(Spelling, Day, Bool)],
+  today: Day,
+) {
+  (logged, window) = (logged_of(rows), each(1, 2, 4, Int.max_value()))
+  var expected = List<Text>()
+  for day in 0..=today {
+    (reminded, people) = plain.control_group(logged, day, today, window)
+    if reminded == 0 { continue }
+    expected.push(
+      "the control group of 1970-01-0{day + 1} had {reminded} of its {people} reminded within the days counted"
+    )
+  }
+
+  expect about_control_groups(log_of(logged), today, window) == expected
+}

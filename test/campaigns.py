@@ -22,14 +22,14 @@ TRIES, HOLD_OUT, REMINDERS = 4, 5, 2000
 def run(command, as_of, *options):
     start = time.monotonic()
     words = [os.environ["PROGRAM"], command, "orders.csv", "--as-of", as_of, *options]
-    output = subprocess.run(words, check=True, stdout=subprocess.PIPE, text=True).stdout
+    ran = subprocess.run(words, check=True, capture_output=True, text=True)
     print(f"{command} took {time.monotonic() - start:.2f} s")
-    return list(csv.reader(output.splitlines()[1:]))
+    return list(csv.reader(ran.stdout.splitlines()[1:])), ran.stderr.splitlines()
 
 
 def remind(as_of, cents, *options):
     campaign = ["--contacts", "contacts.csv", "--cost", "0.85", "--budget", money(cents)]
-    return run("remind", as_of, "--cutoff", "2026-06-30", *campaign, *options)
+    return run("remind", as_of, "--cutoff", "2026-06-30", *campaign, *options)[0]
 
 
 def days_after(date, days):
@@ -99,7 +99,7 @@ campaigns = collections.defaultdict(list)
 for name, date, group, cost in rows_of("log.csv"):
     campaigns[date].append((name.upper(), group, int(100 * decimal.Decimal(cost))))
 
-expected = []
+expected, warnings = [], []
 for date, rows in sorted(campaigns.items()):
     days = min(DAYS, shop.DATES.index(AS_OF) - shop.DATES.index(date))
     last, bought = days_after(date, days), {"reminded": [], "held_out": []}
@@ -116,4 +116,12 @@ for date, rows in sorted(campaigns.items()):
     cells += [money(sum(cost for _, _, cost in rows)), money(extra), money(margin)]
     expected.append([str(cell) for cell in cells])
 
-assert run("results", AS_OF, "--log", "log.csv", "--days", str(DAYS)) == expected
+    control = [name for name, group, _ in rows if group == "held_out"]
+    if reached := sum(any(date < day < last for day in reminded_on[name]) for name in control):
+        warnings.append(
+            f"drift: warning: the control group of {date} had {reached:,} of its {len(control):,} "
+            "reminded within the days counted"
+        )
+
+assert warnings
+assert run("results", AS_OF, "--log", "log.csv", "--days", str(DAYS)) == (expected, warnings)
