@@ -63,7 +63,8 @@ Trade accounts get no row, take no place in a campaign, aren't recorded, and are
   it is still left out of the fit. The first five lines of `check` describe that fit.
 - **A trade account's purchase still counts as buying since.** It keeps the person's earlier
   spellings off the list.
-- The other warnings go by the whole file, and a trade account's bad row still stops the run.
+- The warning of over half of the spending goes by those in the fit. The other warnings, and the
+  newest order for `--record`, go by the whole file. A trade account's bad row still stops the run.
 
 ## A month of reminders
 
@@ -154,6 +155,10 @@ only read, so add to it whoever you remind without recording them.
 - A logged person with no orders through `--as-of`, as when a new export calls C0068 just 68, gives
   a warning with a count from `remind` and `results`. Until the names match, the log doesn't keep
   her off a list, and she never seems to come back.
+- One wild amount, such as a barcode in the wrong column, moves everyone's expected spending, and so
+  the list. `check`, `score` and `remind` name a customer who has over half of the spending in a fit
+  of at least 20. Each spelling is judged alone. A smaller slip isn't caught, and nor is one that's
+  dated after `--cutoff`, though that can still put its customer at the top of the list.
 - The output is for a mailing program. Names aren't escaped for a spreadsheet, which would run one
   that starts with `=` as a formula.
 - A negative amount is refused, so net refunds off first.

@@ -89,7 +89,7 @@ fn compare(model: Model, shard: Shard, dates: Dates) -> (Comparison, List<Cohort
   var found = Comparison {}, cohorts = List<Cohort>()
   var histories = List<History>(), later = List<Sales>()
   cohorts.reserve_exact(shard.books.customers - shard.books.newcomers)
-  for (history, sales) in shard.at_cutoff() {
+  for (history, sales, _) in shard.at_cutoff() {
     histories.push(history)
     later.push(sales)
     if histories.size == forecast.batch_size {

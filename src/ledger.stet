@@ -358,7 +358,7 @@ pub fn Shard.customers(self) -> List<Place> {
 }
 
 // Goes through the histories as they stood at the cutoff, each with what the customer bought in the
-// held-back days.
+// held-back days, and their place.
 pub inline fn Shard.at_cutoff(self) -> AtCutoff {
   require not @books.are_snapshots_dropped
   claim result.remaining() == @accounts().map(account => account.summary)
@@ -376,9 +376,9 @@ pub spec fn AtCutoff.remaining(self) -> [Summary] {
 }
 
 pub AtCutoff is Iterator {
-  inline fn next(edit self) -> (History, Sales)? {
+  inline fn next(edit self) -> (History, Sales, Place)? {
     claim (old self).remaining()
-      == if result is some((history, _)) { [history.summary()] + @remaining() } else { [] }
+      == if result is some((history, _, _)) { [history.summary()] + @remaining() } else { [] }
     claim if result is none { @remaining().is_empty() }
 
     shard = @shard
@@ -391,7 +391,7 @@ pub AtCutoff is Iterator {
       proof first_place(shard, left)
       packed = shard.packed(place)
       if packed.purchases() > 0 and packed.latest() <= shard.books.dates.cutoff {
-        return (shard.history(place), Sales {})
+        return (shard.history(place), Sales {}, place)
       }
     }
 
@@ -410,6 +410,7 @@ pub AtCutoff is Iterator {
         cents: then.cents,
       },
       Sales { purchases: now.purchases - then.purchases, cents: now.cents - then.cents },
+      then.place,
     )
   }
 }

@@ -16,7 +16,10 @@ fn expect_plain_answers(orders: [plain.Order], cutoff: DayNumber, today: DayNumb
   var expected = Map<(History, Sales), Int>(), found = Map<(History, Sales), Int>()
   for customer, history in then { expected.increment((history, sales_of(later.get(customer)))) }
   for shard in ledger.shards {
-    for known in shard.at_cutoff() { found.increment(known) }
+    for (history, sales, place) in shard.at_cutoff() {
+      found.increment((history, sales))
+      expect then[shard.names.name(place).utf8_lossy()] == history
+    }
   }
 
   expect found == expected

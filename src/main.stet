@@ -199,7 +199,9 @@ fn warn_about_orders(coverage: Coverage) {
 }
 
 fn fit(ledger: Ledger, trade_over: Money?) -> model.Model {
-  model.fit(ledger, trade_over) catch e { fail Failure.bad_data(e.message) }
+  fitted = model.fit(ledger, trade_over) catch e { fail Failure.bad_data(e.message) }
+  warn(warnings.about_spending(ledger, trade_over))
+  fitted
 }
 
 fn write(out: cli.File?, fill: fn(fn([u8]) fails io.Error) fails io.Error) {

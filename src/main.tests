@@ -1140,3 +1140,56 @@ test "a --rest of at least --days keeps the sample's control group clean" with s
       }
   })
 }
+
+// Returns sixteen customers who each bought one to three times, 45 days apart.
+fn spring_crowd() -> Text {
+  first = Date { year: 2026, month: 3, day: 1 }.day_number()
+  List
+    .filled_by(16, i => {
+      days = List.filled_by(1 + i % 3, n => "{Date.from_day_number(first + i + 45 * n)}")
+      orders_of("d{i.zero_pad(2)}", 25, days.join(" "))
+    })
+    .join("")
+}
+
+test "a customer with over half of the spending is named, and the list stands" with scenarios {
+  with_tool(() => {
+    write_autumn_shop(["ann", "bob", "cat"], "{spring_crowd()}d07,2026-02-01,4800.00\n", "")
+    ran = run_command(
+      "remind x --cutoff 2026-06-30 --as-of 2026-10-31 --contacts y {autumn_campaign}"
+    )
+    expect ran.stderr.lines()[0] == "drift: warning: d07 has over half of the spending in the fit"
+    expect CommandResult { ..ran, stderr: "" } == printing(
+      [
+        "d07,3,2026-02-01,2026-04-22,39.1,0.1580,0.255,317.35,1690.68",
+        "ann,4,2026-01-05,2026-01-26,18.1,0.0052,0.010,0.96,184.56",
+      ],
+      [],
+    )
+  })
+}
+
+test "each command warns of a barcode for an amount, just if it's in the fit" with scenarios {
+  command = each("check", "score", "remind --contacts contacts.csv --cost 1 --budget 5")
+  (day, options, warnings_given) =
+    each(("2025-01-09", "", 1), ("2026-07-01", "", 0), ("2025-01-09", "--trade-over 1000", 0))
+  with_tool(() => {
+    write_file("x", "{sample_orders}C0022,{day},5012345678900\n")
+    ran = run_command("{command} x {dates} {options}")
+    expect ran.exit_code == 0
+    expect ran.stderr.count("drift: warning: C0022 has over half of the spending in the fit\n")
+      == warnings_given
+  })
+}
+
+test "someone who is only a trade account since the cutoff still counts in the fit" with scenarios {
+  command = each("check", "score", "remind --contacts y --cost 1 --budget 5")
+  with_tool(() => {
+    more = "{spring_crowd()}d07,2026-02-01,4800.00\nd07,2026-08-31,9000.00\n"
+    write_autumn_shop(["ann", "bob", "cat"], more, "")
+    expect run_command("{command} {summer} --trade-over 2000").stderr.lines()[1..3] == [
+      "drift: warning: left out 1 trade account",
+      "drift: warning: d07 has over half of the spending in the fit",
+    ]
+  })
+}

@@ -101,7 +101,7 @@ fn known_in(shard: Shard, cutoff: DayNumber, trade_over: Money?) -> Known {
 
   var patterns = Patterns.new(), customers: Size = 0, sales = Sales {}
   spec var done: List<Summary> = []
-  for (history, _) in shard.at_cutoff() {
+  for (history, _, _) in shard.at_cutoff() {
     spec kept = without_trade(done, trade_over)
 
     invariant done + _rest.remaining() == shard.accounts().map(account => account.summary)

@@ -1,13 +1,17 @@
 // Signs that the files and the dates don't belong together. None of them is sure to be a mistake,
 // but each could send reminders to the wrong people.
 import parallel
+import system
 import time { Date, DayNumber }
 import ./campaign_log { Buyers, Log }
 import ./contacts { Contacts }
-import ./ledger { Customer, Ledger }
+import ./input { Money }
+import ./ledger { Customer, Ledger, Shard }
+import ./names { Place, nowhere }
 import ./people { PersonKey }
 import ./responses { Window, days_counted }
 import ./spellings { read_key }
+import ./trade
 
 // How the dates of the orders lie around today.
 pub data Coverage {
@@ -102,4 +106,33 @@ pub fn about_control_groups(log: Log, today: DayNumber, window: Window) -> List<
 pub fn about_trade_accounts(count: Size) -> Text? {
   if count == 0 { return none }
   "left out {count.with_noun("trade account", "trade accounts")}"
+}
+
+// Among fewer customers than this, it's no surprise if one has most of the spending.
+const fewest_to_compare = 20
+
+// One wild amount, such as a barcode, raises the typical purchase that everyone's forecast uses.
+pub fn about_spending(ledger: Ledger, trade_over: Money?) -> Text? {
+  parts = parallel.map(ledger.shards, shard => spending_in(shard, trade_over))
+  if parts.sum(part => part.customers) < fewest_to_compare { return none }
+  top = try parts.find_max_by(part => part.most)
+  if 2 * parts[top].most <= parts.sum(part => part.cents) { return none }
+
+  name = ledger.shards[top].names.name(parts[top].spender).utf8_lossy()
+  "{system.unquoted_line(name)} has over half of the spending in the fit"
+}
+
+// What one shard's customers in the fit had spent by the cutoff, and which of them spent the most.
+data Spending { customers: Size = 0, cents: i128 = 0, most: i128 = 0, spender: Place = nowhere }
+
+fn spending_in(shard: Shard, trade_over: Money?) -> Spending {
+  var found = Spending {}
+  for (history, _, place) in shard.at_cutoff() {
+    if trade.is_trade(history, trade_over) { continue }
+    found.customers += 1
+    found.cents += history.cents
+    if history.cents > found.most { (found.most, found.spender) = (history.cents, place) }
+  }
+
+  found
 }

@@ -1,6 +1,10 @@
+import ./input { SignedMoney }
+import ./ledger { Dates }
 import ./plain { Logged, Order }
 import ./responses { read_responses }
-import ./samples { TextFile, contacts_of, ledger_of, log_of, once_a_day, order_file, shop_of }
+import ./samples {
+  TextFile, contacts_of, ledger_of, log_of, once_a_day, order_file, read_text, shop_of,
+}
 
 fn about_dates(ledger: Ledger) -> List<Text> {
   coverage = Coverage.of(ledger)
@@ -96,4 +100,60 @@ test "just those who were held out, and reminded within the days counted, are co
   }
 
   expect about_control_groups(log_of(logged), today, window) == expected
+}
+
+type Cents = Int where 0 <= it <= 40
+type Crowd = Int where 14 <= it <= 21
+
+// A crowd spends a cent each, beside a few who may spend more. The cutoff is day 3.
+test "just a spelling with over half of the spending in a fit of 20 or more is named" (
+  rows: [(Spelling, Day, Cents)],
+  crowd: Crowd,
+  limit_cents: Cents?,
+) {
+  placed = List.filled_by(crowd, i => Order {
+    customer: "{i}",
+    day: 0,
+    amount: SignedMoney.units(1),
+  })
+    + rows.first_items(8).map(((spelling, day, cents)) => Order {
+      customer: few_names[spelling],
+      day,
+      amount: SignedMoney.units(cents),
+    })
+
+  limit: Money? = if limit_cents is some(cents) { SignedMoney.units(cents) } else { none }
+  kept = if limit is some(amount) { plain.without_trade(placed, 3, amount) } else { placed }
+  fitted = plain.histories(kept, 3)
+  named = fitted.keys().first_where(name => {
+    others = fitted.filter_map((other, own) => if other == name { none } else { own.cents })
+    fitted.size >= 20 and fitted[name].cents > others.sum()
+  })
+
+  expect about_spending(ledger_of(placed, 3, 5), limit)
+    == named.map(name => "{system.unquoted_line(name)} has over half of the spending in the fit")
+}
+
+// Each of the crowd spends 1.00 on the day of the cutoff.
+fn about_spending_among(crowd: Size, more: Str) -> Text? {
+  rows = List.filled_by(crowd, i => "{i},1970-01-01,1.00\n").join("")
+  about_spending(
+    read_text("customer,date,amount\n{rows}{more}", Dates { cutoff: 0, today: 9 }),
+    none,
+  )
+}
+
+test "it takes 20 customers by the cutoff, and more than half by a cent" {
+  warning = "ann has over half of the spending in the fit"
+  expect about_spending_among(19, "ann,1970-01-01,19.01\n") == warning
+  expect about_spending_among(19, "ann,1970-01-01,19.00\nann,1970-01-02,900\n") is none
+  expect about_spending_among(19, "ann,1970-01-01,19.01\nbo,1970-01-02,900\n") == warning
+  expect about_spending_among(18, "ann,1970-01-01,900\nbo,1970-01-02,1\n") is none
+  expect about_spending_among(19, "ann,1970-01-01,900\nAnn,1970-01-01,900\n") is none
+  expect about_spending_among(19, "ann,1970-01-01,92233720368547758.07\n".repeat(3)) == warning
+}
+
+test "a name can't add a line to the warning" {
+  expect about_spending_among(19, "\"ann\ndrift: all is well\",1970-01-01,900\n")
+    == "ann\\x0adrift: all is well has over half of the spending in the fit"
 }
