@@ -245,6 +245,8 @@ as text.
   had.
 - Just the campaign's people are sent to the log, each with their group, and a date later than any
   that's there. Turning them into rows is only tested.
+- No campaign is recorded more than 31 days after the newest order through its date. That none is
+  recorded when there's no such order is only tested.
 - Nothing is recorded without `--record`. That `--out` never replaces the log is only tested.
 
 The longer proofs are in src/proofs/, and src/accounts.stet says what a history has to be.
@@ -276,4 +278,5 @@ The longer proofs are in src/proofs/, and src/accounts.stet says what a history 
 - That `score`'s rows, `check`'s held-back figures and the summary leave out just the trade
   accounts. On a large shop, each command is compared with a run on a file that lacks their orders.
 - The figures of `results`. They're compared with plain versions, also on a million logged rows.
-- The figures of `check`, the warnings and the list's summary.
+- The figures of `check`, the warnings and the list's summary. The warnings about the log, control
+  groups and over half of the spending are compared with plain versions, on generated inputs.

@@ -31,6 +31,10 @@ spec fn has_day(orders: [Placed], day: Int) -> Bool {
   any order in orders { order.day == day }
 }
 
+pub spec fn is_last_day(day: Int, orders: [Placed]) -> Bool {
+  has_day(orders, day) and every order in orders { order.day <= day }
+}
+
 spec fn days_with_orders(orders: [Placed], first: Int, last: Int) -> Int {
   decreases last - first + 1
   claim 0 <= result <= max(last - first + 1, 0)

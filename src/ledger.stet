@@ -1,6 +1,6 @@
 // Each customer's history, which is kept up as their orders come in. The orders aren't stored.
 import time { DayNumber }
-import ./accounts { Account, Placed, Summary, are_accounts_of, placed_by, through }
+import ./accounts { Account, Placed, Summary, are_accounts_of, is_last_day, placed_by, through }
 import ./names { Hasher, Place, Places, Row, Table, shard_count }
 
 part proofs/ledger
@@ -115,6 +115,7 @@ pub type Shard {
   // cutoff and since, they have one snapshot, which is that of their orders through the cutoff.
   claim are_histories_kept(@names, @books, @entered)
   claim @books.are_snapshots_dropped or are_snapshots_kept(@names, @books, @entered)
+  claim is_newest(@books.newest, through(@entered, @books.dates.today))
   claim every order in @pending { @names.known.get(order.place) == order.customer }
   claim @method is :sort_first or @pending.is_empty()
 
@@ -144,6 +145,7 @@ pub type Books {
   usual_from: Int = no_day,
 }
   claim @open_day == no_day or @usual_from == earliest_usual(@open_day, @dates)
+  claim @newest >= no_day and (@open_day <= @newest or @open_day > @dates.today)
   claim every _, high in @high_cents { high >= 0 }
 
 pub fn Shard.new(hasher: Hasher, number: Size, dates: Dates, method: Method) -> Shard {
@@ -225,6 +227,7 @@ inline fn Shard.enter(edit self, order: Order, place: Place) {
 
   spec (names, books) = (@names, @books)
   proof is_in_range(names, books, @entered, place)
+  proof is_no_later_than_newest(names, books, @entered, place)
   packed = @books.enter(order, place, @packed(place))
 
   @names.edit_value(place, (edit bytes) => packed.write(edit bytes))
@@ -241,8 +244,9 @@ inline fn Shard.packed(self, place: Place) -> Packed {
 
 // Returns the customer's history with the order added.
 inline fn Books.enter(edit self, order: Order, place: Place, before: Packed) -> Packed {
-  proved require is_possible(@summary(place, before))
-  claim if fails { @has_same_histories(old self) }
+  proved require is_possible(@summary(place, before)) and before.latest() <= @newest
+  claim @newest == if order.day <= @dates.today { max(old @newest, order.day) } else { old @newest }
+  claim if fails { @has_same_histories(old self) and @newest == old @newest }
   claim if succeeds { @is_after(old self, order, place, before, result) }
 
   if order.day != @open_day { @open(order.day) }
@@ -269,6 +273,7 @@ inline fn Books.enter(edit self, order: Order, place: Place, before: Packed) -> 
 
 fn Books.open(edit self, day: DayNumber) {
   claim @has_same_histories(old self) and @open_day == day
+  claim @newest == if day <= @dates.today { max(old @newest, day) } else { old @newest }
 
   @close_day()
   @open_day = day
@@ -278,7 +283,7 @@ fn Books.open(edit self, day: DayNumber) {
 }
 
 fn Books.close_day(edit self) {
-  claim @has_same_histories(old self)
+  claim @has_same_histories(old self) and @newest == old @newest
 
   if @open_sales == Sales {} { return }
   @held_back.get_or_insert(@open_day, Sales {}).add(replace(edit @open_sales, Sales {}))
@@ -465,6 +470,15 @@ pub proof fn accounts_stop_at_the_cutoff(ledger: Ledger) {
 }
 
 pub fn Ledger.customers(self) -> Size { @shards.sum(shard => shard.books.customers) }
+
+// Returns the last day with an order, through today.
+pub fn Ledger.newest(self) -> DayNumber? {
+  spec orders = through(@orders(), @dates.today)
+  claim if result is some(day) { is_last_day(day, orders) } else { orders.is_empty() }
+
+  proof newest_of_shards(self)
+  @shards.filter_map(shard => DayNumber.of(shard.books.newest)).max()
+}
 
 pub data Customer { shard: u8, place: Place }
 

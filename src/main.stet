@@ -6,6 +6,7 @@ import io
 import parallel
 import system
 import time { Date, DayNumber }
+import ./accounts { through }
 import ./by_name
 import ./campaign_log
 import ./contacts
@@ -305,6 +306,13 @@ fn remind(take ledger: Ledger, options: Remind, out: cli.File?) {
       }
   }
 
+  // No campaign is recorded more than 31 days after the newest order through its date.
+  // - That it isn't recorded if there's no such order is only tested.
+  claim before record(_, _, _, known, _) {
+    so_far = through((old ledger).orders(), known.dates.today)
+    so_far.is_empty() or any order in so_far { known.dates.today - order.day <= 31 }
+  }
+
   claim drift.plan.calls.size <= 1 and record.calls.size <= 1
   claim write_list.calls.size <= 1
   claim if succeeds { write_list returned _ }
@@ -315,7 +323,7 @@ fn remind(take ledger: Ledger, options: Remind, out: cli.File?) {
   warn(warnings.about_log(log, warnings.buyers_in(ledger, log), ledger.dates.today))
   if options.record {
     refuse_to_backdate(log, ledger.dates.today)
-    refuse_to_postdate(Coverage.of(ledger))
+    refuse_to_postdate(ledger)
   }
 
   trade_accounts = trade.accounts_in(ledger, options.trade_over).size
@@ -360,8 +368,12 @@ const max_days_without_orders = 31
 
 // A date that's typed too late makes everyone look silent, and would keep every true date out of
 // the log. If there's no order at all, it's the fit that refuses.
-fn refuse_to_postdate(coverage: Coverage) {
-  if coverage.newest is some(newest) and coverage.today - newest > max_days_without_orders {
+fn refuse_to_postdate(ledger: Ledger) {
+  spec today = ledger.dates.today
+  spec so_far = through(ledger.orders(), today)
+  claim fails == (so_far.size > 0 and every order in so_far { today - order.day > 31 })
+
+  if ledger.newest() is some(newest) and ledger.dates.today - newest > max_days_without_orders {
     fail Failure.bad_files(
       "--record needs --as-of to be at most {max_days_without_orders} days after the newest order, "
         + "on {Date.from_day_number(newest)}"

@@ -23,7 +23,7 @@ pub data Coverage {
 pub fn Coverage.of(ledger: Ledger) -> Coverage {
   Coverage {
     today: ledger.dates.today,
-    newest: ledger.shards.filter_map(shard => DayNumber.of(shard.books.newest)).max(),
+    newest: ledger.newest(),
     later_orders: ledger.shards.sum(shard => shard.books.later_orders),
   }
 }

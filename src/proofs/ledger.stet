@@ -63,6 +63,14 @@ spec fn are_histories_kept(names: Names, books: Books, entered: [Placed]) -> Boo
     }
 }
 
+spec fn is_newest(day: Int, orders: [Placed]) -> Bool {
+  if day == no_day {
+    orders.is_empty()
+  } else {
+    DayNumber.of(day) is not none and is_last_day(day, orders)
+  }
+}
+
 spec fn needs_snapshot(summary: Summary, cutoff: Int) -> Bool {
   summary.purchases > 0 and summary.first <= cutoff < summary.latest
 }
@@ -159,6 +167,18 @@ spec fn Books.is_after(
 proof fn is_in_range(names: Names, books: Books, entered: [Placed], place: Place) {
   require are_histories_kept(names, books, entered), names.known.has(place)
   claim is_possible(books.summary(place, packed_at(names, place)))
+}
+
+proof fn is_no_later_than_newest(names: Names, books: Books, entered: [Placed], place: Place) {
+  require are_histories_kept(names, books, entered), names.known.has(place)
+  require is_newest(books.newest, through(entered, books.dates.today))
+  claim packed_at(names, place).latest() <= books.newest
+
+  (summary, name) = (summary_at(names, books, place), names.known[place])
+  unfold are_histories_kept(names, books, entered)
+  unfold summary_at(names, books, place)
+  unfold is_history(summary, entered, name, books.dates.today)
+  unfold summary.sums_up(placed_by(through(entered, books.dates.today), name))
 }
 
 proof fn same_summary(
@@ -619,5 +639,32 @@ proof fn own_shard_has_all(ledger: Ledger, customer: Customer, count: Int) {
     orders_are_known(newest)
     prove newest.names.hasher.shard_for(name) == customer.shard
     prove customer.shard == count - 1 or placed_by(through(newest.orders(), today), name).is_empty()
+  }
+}
+
+// Each shard's newest day is the last of its own orders.
+proof fn newest_of_shards(ledger: Ledger) {
+  spec orders = through(ledger.orders(), ledger.dates.today)
+  claim every shard in ledger.shards {
+    shard.books.newest == no_day or any order in orders { order.day == shard.books.newest }
+  } by {
+    prove shard.orders() == shard.entered
+    own = through(shard.orders(), ledger.dates.today)
+    prove is_newest(shard.books.newest, own)
+    if own.first_where(order => order.day == shard.books.newest) is some(order) {
+      prove ledger.orders().has(order)
+      prove orders.has(order)
+    }
+  }
+
+  claim every order in orders {
+    any shard in ledger.shards {
+      DayNumber.of(shard.books.newest) is some(day) and order.day <= day
+    }
+  } by {
+    if ledger.shards.first_where(shard => shard.orders().has(order)) is some(shard) {
+      prove shard.orders() == shard.entered
+      prove through(shard.entered, ledger.dates.today).has(order)
+    }
   }
 }
