@@ -226,6 +226,9 @@ inline fn Shard.enter(edit self, order: Order, place: Place) {
   }
 
   spec (names, books) = (@names, @books)
+
+  // The history has room for another purchase. An order that's refused is older than its latest, so
+  // can't have become the newest.
   proof is_in_range(names, books, @entered, place)
   proof is_no_later_than_newest(names, books, @entered, place)
   packed = @books.enter(order, place, @packed(place))

@@ -178,7 +178,6 @@ proof fn is_no_later_than_newest(names: Names, books: Books, entered: [Placed], 
   unfold are_histories_kept(names, books, entered)
   unfold summary_at(names, books, place)
   unfold is_history(summary, entered, name, books.dates.today)
-  unfold summary.sums_up(placed_by(through(entered, books.dates.today), name))
 }
 
 proof fn same_summary(
@@ -653,7 +652,6 @@ proof fn newest_of_shards(ledger: Ledger) {
     prove is_newest(shard.books.newest, own)
     if own.first_where(order => order.day == shard.books.newest) is some(order) {
       prove ledger.orders().has(order)
-      prove orders.has(order)
     }
   }
 
@@ -663,7 +661,6 @@ proof fn newest_of_shards(ledger: Ledger) {
     }
   } by {
     if ledger.shards.first_where(shard => shard.orders().has(order)) is some(shard) {
-      prove shard.orders() == shard.entered
       prove through(shard.entered, ledger.dates.today).has(order)
     }
   }
