@@ -174,6 +174,15 @@ The likelihood often has several peaks, since those who bought once may be slow 
 the fit is the best of three searches. They start from a shop where few leave, one where most do,
 and one where some leave at once and the rest stay for good, as in sample/regulars.csv.
 
+**The search isn't sure to find the best fit,** and there's no warning if it doesn't. All that's
+known comes from made-up shops:
+
+- The tests compare it with searches from 32 other points, in 88 shops, and none does better.
+- In a trial on 20,000 more, of 10 to 300,000 customers and of mixed kinds, it matched the best of
+  110 searches every time. Only 500 of those had over 30,000 customers.
+- A copy of the search did miss in 16 of the 208,000 shops that were used to choose the third start.
+  Twelve of the misses were under 11 in log-likelihood, counting the prior, and the worst was 87.
+
 ## Speed
 
 Reading the files, the likelihood and the forecasts are vector loops that run on all cores. The
@@ -270,7 +279,7 @@ The longer proofs are in src/proofs/, and src/accounts.stet says what a history 
 - That the formulas are the right ones. The vector loops agree with the published formulas, and the
   fit recovers a simulated shop's parameters and forecasts its held-back months. It hasn't been
   tried on a real shop's orders.
-- That the fit is the best one. It's compared with searches from 32 other points, in made-up shops.
+- That the fit is the best one. "The model" says how far that's known.
 - Writing the answers: each customer's row and its rounded figures, the rows that are added to the
   log, the order of `score`, and how a tie on the list is broken.
 - That the log is saved whole or not at all, through kills, power cuts and a failing disk, and that
