@@ -4,38 +4,15 @@ import time
 import server/scenarios {
   CommandResult, check_all_or_nothing, check_concurrent, run_command, write_file,
 }
-
-const few_orders = """
-  customer,date,amount
-  ann,2026-03-01,10
-  "Bo, Jr",2026-02-01,5
-  ann,2026-01-01,10
-  ann,2026-01-01,2.50
-  ann,2026-04-01,10
-  """
-
-const sample_orders: Str = embed "../sample/orders.csv"
-const sample_contacts: Str = embed "../sample/contacts.csv"
-const dates = "--cutoff 2026-06-30 --as-of 2026-12-31"
-const remind_sample = "remind orders.csv {dates} --contacts contacts.csv"
-
-fn with_tool(scene: fn()) {
-  files = [
-    ("few.csv", few_orders),
-    ("orders.csv", sample_orders),
-    ("contacts.csv", sample_contacts),
-  ]
-  scenarios.run(main, autostart: false, files: files.map(x => (x.0, x.1.bytes)), scene)
+import ./end_to_end/shops {
+  comebacks, december_shop_of_2, december_shop_of_9, february, few_orders, gone_since_january,
+  january, log_header, no_contacts, october_log, october_shop_of_4, orders_of, padded_orders,
+  regular_through, sample_contacts, sample_orders, write_shop,
 }
-
-// Returns the rows that a command prints, without the header.
-fn printed_rows(arguments: Str) -> List<List<Text>> {
-  ran = run_command(arguments)
-  expect ran.exit_code == 0
-  copy csv.rows(ran.stdout, ',')[1..]
+import ./end_to_end/tool {
+  dates, names_listed, number, printed_rows, printing, remind_sample, remind_with_log,
+  results_header, with_tool, year_end_results,
 }
-
-fn number(cell: Str) -> F64 { cell.to_float() else panic("it's a number") }
 
 test "score lists each customer's history, in order of their names" with scenarios {
   with_tool(() => {
@@ -154,34 +131,11 @@ test "a second contact file never takes the place of the first" with scenarios {
   })
 }
 
-// Returns a row for each of the days.
-fn orders_of(customer: Str, amount: Int, days: Str) -> Text {
-  days.words().map(day => "{customer},{day},{amount}.00\n").join("")
-}
-
-const january = "2026-01-05 2026-01-12 2026-01-19 2026-01-26"
-const february = "2026-02-02 2026-02-12 2026-02-22"
-
-// Runs a command on these orders, and those of bob, who has drifted away, and cy, who hasn't.
-fn run_with_bob_and_cy(arguments: Str, more: [Text]) -> CommandResult {
-  monthly = List.filled_by(12, i => "2026-{(i + 1).zero_pad(2)}-28").join(" ")
-  usual = orders_of("bob", 20, february) + orders_of("cy", 15, monthly)
-  write_file("x", "customer,date,amount\n" + usual + more.join(""))
-  run_command("{arguments} x {dates}")
-}
-
-// A reminder costs 1.
+// Adds these orders to the shop of bob, who has drifted away, and cy, who hasn't. A reminder
+// costs 1.
 fn remind_of(more: [Text], contact_rows: Str, budget: Int) -> CommandResult {
-  write_file("y", "customer,opted_out,last_contacted\n{contact_rows}")
-  run_with_bob_and_cy("remind --contacts y --cost 1 --budget {budget}", more)
-}
-
-fn printing(rows: [Str], messages: [Str]) -> CommandResult {
-  CommandResult {
-    exit_code: 0,
-    stdout: scores.header + rows.map(row => "{row}\n").join(""),
-    stderr: messages.map(message => "{message}\n").join(""),
-  }
+  write_shop(december_shop_of_2 + more.join(""), contact_rows)
+  run_command("remind x {dates} --contacts y --cost 1 --budget {budget}")
 }
 
 const bob_beside_ann = "bob,3,2026-02-02,2026-02-22,11.9,0.0009,0.002,0.04,41.83"
@@ -276,21 +230,22 @@ test "an order after --as-of keeps no other spelling off the list" with scenario
 
 test "score keeps each spelling's history apart" with scenarios {
   with_tool(() => {
-    expect run_with_bob_and_cy("score", [
-      capital_ann(),
-      orders_of("ann@x.example", 5, "2026-12-30"),
-      orders_of("ann@x.example\u{200b}", 10, february),
-    ])
-      == printing(
-        [
-          "Ann@x.example,4,2026-01-05,2026-01-26,9.8,0.0001,0.000,0.01,99.27",
-          "ann@x.example,1,2026-12-30,2026-12-30,12.6,0.7679,4.103,58.98,17.83",
-          "ann@x.example\u{200b},3,2026-02-02,2026-02-22,11.6,0.0004,0.001,0.01,26.74",
-          "bob,3,2026-02-02,2026-02-22,11.6,0.0004,0.001,0.02,41.67",
-          "cy,12,2026-01-28,2026-12-28,26.5,0.8954,4.568,71.60,8.36",
-        ],
-        [],
-      )
+    write_shop(
+      december_shop_of_2
+        + capital_ann()
+        + orders_of("ann@x.example", 5, "2026-12-30")
+        + orders_of("ann@x.example\u{200b}", 10, february)
+    )
+    expect run_command("score x {dates}") == printing(
+      [
+        "Ann@x.example,4,2026-01-05,2026-01-26,9.8,0.0001,0.000,0.01,99.27",
+        "ann@x.example,1,2026-12-30,2026-12-30,12.6,0.7679,4.103,58.98,17.83",
+        "ann@x.example\u{200b},3,2026-02-02,2026-02-22,11.6,0.0004,0.001,0.01,26.74",
+        "bob,3,2026-02-02,2026-02-22,11.6,0.0004,0.001,0.02,41.67",
+        "cy,12,2026-01-28,2026-12-28,26.5,0.8954,4.568,71.60,8.36",
+      ],
+      [],
+    )
   })
 }
 
@@ -351,12 +306,6 @@ test "each warning is given just when it's true, whichever others are" with scen
   })
 }
 
-// Returns the sample's orders, with a spare column that makes them too large to be read whole.
-fn padded_orders() -> Text {
-  note = "x".repeat(pieces.default_piece_bytes / 400)
-  sample_orders.replace("\n", ",{note}\n")
-}
-
 test "a large file gives the same answers, and the same mistakes" with scenarios {
   with_tool(() => {
     write_file("large.csv", padded_orders())
@@ -391,23 +340,6 @@ test "streaming gives up on a file that grows or shrinks meanwhile" {
   }
 }
 
-const log_header = "customer,date,group,cost\n"
-const no_contacts = "customer,opted_out,last_contacted\n"
-
-// Eight customers bought in January and no more, but for the rows that are given. Zoe buys monthly.
-fn write_drifted_shop(more: Str, contact_rows: Str, log: Str) {
-  names = ["ann", "bob", "cat", "dan", "eve", "fay", "gus", "hal"]
-  drifted = List.filled_by(names.size, i => orders_of(names[i], 90 - 10 * i, january)).join("")
-  monthly = List.filled_by(12, i => "2026-{(i + 1).zero_pad(2)}-28").join(" ")
-  write_file("x", "customer,date,amount\n{drifted}{orders_of("zoe", 15, monthly)}{more}")
-  write_file("y", no_contacts + contact_rows)
-  write_file("log.csv", log)
-}
-
-fn remind_with_log(as_of: Str, options: Str) -> Text {
-  "remind x --cutoff 2026-06-30 --as-of {as_of} --contacts y --log log.csv {options}"
-}
-
 const earlier_campaigns = """
   customer,date,group,cost
   ann,2026-08-01,reminded,1.00
@@ -428,11 +360,9 @@ const bob_in_december = "bob,4,2026-01-05,2026-01-26,7.8,0.0000,0.000,0.00,189.1
 const dan_in_december = "dan,5,2026-01-05,2026-02-02,7.8,0.0000,0.000,0.00,165.17"
 const eve_in_december = "eve,4,2026-01-05,2026-01-26,7.8,0.0000,0.000,0.00,127.63"
 
-fn names_listed(arguments: Str) -> Text { printed_rows(arguments).map(row => row[0]).join(" ") }
-
 test "the log keeps off those who are resting, or have used up their tries" with scenarios {
   with_tool(() => {
-    write_drifted_shop("dan,2026-02-02,60.00\n", "", earlier_campaigns)
+    write_shop(december_shop_of_9 + "dan,2026-02-02,60.00\n", log: earlier_campaigns)
     december = remind_with_log("2026-12-31", "--budget 10.00 --cost 1.00")
     expect run_command(december) == printing(
       [
@@ -452,7 +382,7 @@ test "the log keeps off those who are resting, or have used up their tries" with
 
 test "every Nth who could be listed is held out, and the summary counts them" with scenarios {
   with_tool(() => {
-    write_drifted_shop("dan,2026-02-02,60.00\n", "", earlier_campaigns)
+    write_shop(december_shop_of_9 + "dan,2026-02-02,60.00\n", log: earlier_campaigns)
     december = remind_with_log("2026-12-31", "--cost 1.00 --tries 3")
     expect run_command("{december} --budget 4.99 --hold-out 3") == printing(
       [
@@ -472,7 +402,7 @@ test "every Nth who could be listed is held out, and the summary counts them" wi
 
 test "no list is written without a sound log, and --out never replaces it" with scenarios {
   with_tool(() => {
-    write_drifted_shop("", "", "")
+    write_shop(december_shop_of_9)
     december = remind_with_log("2026-12-31", "--budget 2 --cost 1")
     expect names_listed(december) == "ann bob"
     expect run_command("{december} --tries 0").exit_code == 2
@@ -500,31 +430,13 @@ test "the options that need a log are refused without one" with scenarios {
   })
 }
 
-const comebacks = """
-  ann,2026-11-10,42.00
-  ANN,2026-11-30,8.00
-  cat,2026-11-20,10.00
-  dan,2026-12-01,25.00
-
-  """
-
-const october_log = """
-  customer,date,group,cost
-  ann,2026-10-31,reminded,0.85
-  cat,2026-10-31,held_out,0.00
-  dan,2026-10-31,reminded,0.85
-  eve,2026-10-31,held_out,0.00
-  fay,2026-10-31,reminded,0.85
-
-  """
-
 fn record_on(as_of: Str) -> Text {
   remind_with_log(as_of, "--budget 3.00 --cost 0.85 --hold-out 2 --record")
 }
 
 test "a campaign is recorded once, and its people then rest" with scenarios {
   with_tool(() => {
-    write_drifted_shop(comebacks, "Bob,yes,\n", "")
+    write_shop(december_shop_of_9 + comebacks, contact_rows: "Bob,yes,\n")
     expect run_command(record_on("2026-10-31")) == printing(
       [
         "ann,4,2026-01-05,2026-01-26,7.9,0.0000,0.000,0.00,232.73",
@@ -564,7 +476,7 @@ test "a campaign is recorded once, and its people then rest" with scenarios {
 
 test "a campaign with nobody in it adds no row" with scenarios {
   with_tool(() => {
-    write_drifted_shop("", "", october_log)
+    write_shop(december_shop_of_9, log: october_log)
     expect names_listed(remind_with_log("2026-12-31", "--budget 0 --cost 1 --record")) == ""
     expect scenarios.read_file("log.csv") == october_log
   })
@@ -573,7 +485,7 @@ test "a campaign with nobody in it adds no row" with scenarios {
 test "there's no list if the log can't be saved" with scenarios {
   out = each("", "--out list.csv")
   with_tool(() => {
-    write_drifted_shop("", "", october_log)
+    write_shop(december_shop_of_9, log: october_log)
     scenarios.main_host().edit_disk((edit disk) => { disk.free_bytes = 0 })
     ran = run_command("{record_on("2026-12-31")} {out}")
     expect ran.exit_code == 3 and ran.stdout == ""
@@ -585,7 +497,7 @@ test "there's no list if the log can't be saved" with scenarios {
 test "if the list can't be written, the error says whether the campaign is recorded"
     with scenarios {
   with_tool(() => {
-    write_drifted_shop(comebacks, "Bob,yes,\n", "")
+    write_shop(december_shop_of_9 + comebacks, contact_rows: "Bob,yes,\n")
     unwritable = "{record_on("2026-10-31")} --out nowhere/list.csv"
     trial = run_command(unwritable.replace("--record", ""))
     expect trial.exit_code == 3 and not trial.stderr.contains("recorded")
@@ -598,7 +510,7 @@ test "if the list can't be written, the error says whether the campaign is recor
 
 test "whatever fails, the log has all of a campaign or none" with scenarios {
   with_tool(() => {
-    write_drifted_shop("", "", october_log)
+    write_shop(december_shop_of_9, log: october_log)
     check_all_or_nothing(record_on("2026-12-31"))
   })
 }
@@ -606,17 +518,14 @@ test "whatever fails, the log has all of a campaign or none" with scenarios {
 test "two campaigns that are recorded at once lose no row, and reach nobody twice" with scenarios {
   second = each("2026-12-30", "2026-12-31")
   with_tool(() => {
-    write_drifted_shop("", "", october_log)
+    write_shop(december_shop_of_9, log: october_log)
     check_concurrent(record_on("2026-12-30"), record_on(second), busy: ["changed"])
   })
 }
 
-const results_header = "date,days,reminded,came_back,spending,held_out,held_came_back,held_spending,cost,extra_spending,margin\n"
-const year_end_results = "results x --log log.csv --as-of 2026-12-31"
-
 test "results compares a campaign's two groups over the next 30 days" with scenarios {
   with_tool(() => {
-    write_drifted_shop(comebacks, "", october_log)
+    write_shop(december_shop_of_9 + comebacks, log: october_log)
     printed = "{results_header}2026-10-31,30,3,1,50.00,2,1,10.00,2.55,35.00,116.37\n"
     for cutoff in ["", "--cutoff 2020-01-01", "--cutoff 2027-01-01"] {
       expect run_command("{year_end_results} {cutoff}") == CommandResult { stdout: printed }
@@ -969,22 +878,15 @@ test "those who bought once and left are reminded, though the regulars stay" wit
   })
 }
 
-// These three bought in January and no more. Zoe bought monthly, and last on 2026-10-28.
-fn write_autumn_shop(names: [Str; 3], more: Str, log: Str) {
-  drifted = List.filled_by(3, i => orders_of(names[i], 90 - 10 * i, january)).join("")
-  monthly = List.filled_by(10, i => "2026-{(i + 1).zero_pad(2)}-28").join(" ")
-  write_file("x", "customer,date,amount\n{drifted}{orders_of("zoe", 15, monthly)}{more}")
-  write_file("y", no_contacts)
-  write_file("log.csv", log)
-}
+// The log knows the first two as C0068 and C0035.
+const renamed_shop = gone_since_january(["68", "35", "cat"]) + regular_through(10, "zoe")
 
 test "results warns of logged people who have no orders by --as-of" with scenarios {
   with_tool(() => {
     more = "68,2026-10-20,42.00\ncat,2026-10-22,10.00\nlate,2026-11-02,5.00\n"
-    write_autumn_shop(
-      ["68", "35", "cat"],
-      more,
-      log_header + """
+    write_shop(
+      renamed_shop + more,
+      log: log_header + """
         C0068,2026-10-15,reminded,0.85
         C0035,2026-10-15,reminded,0.85
         CAT,2026-10-15,held_out,0.00
@@ -1008,7 +910,7 @@ test "results warns of logged people who have no orders by --as-of" with scenari
 test "remind warns of them too, and a trade account isn't one" with scenarios {
   with_tool(() => {
     logged = "C0035,2026-10-15,reminded,0.85\nCAT,2026-10-15,held_out,0.00\n"
-    write_autumn_shop(["68", "35", "cat"], "", log_header + logged)
+    write_shop(renamed_shop, log: log_header + logged)
     october = remind_with_log("2026-10-31", "--budget 5.00 --cost 0.85")
     one_stranger = "drift: warning: the log has 1 customer with no orders"
     expect run_command(october) == printing(
@@ -1034,7 +936,7 @@ const stale_export =
 
 test "--record refuses an --as-of that's over 31 days after the newest order" with scenarios {
   with_tool(() => {
-    write_autumn_shop(["ann", "bob", "cat"], "", "")
+    write_shop(october_shop_of_4)
     write_file("list.csv", "an old list")
     for as_of in ["2027-10-31", "2026-11-29"] {
       trial = remind_with_log(as_of, autumn_campaign)
@@ -1071,7 +973,7 @@ test "for --record, the newest order may be a trade account's, but not a later o
   (day, exit_code) =
     each(("2026-12-31", 0), ("2026-11-30", 0), ("2026-11-29", 2), ("2027-01-01", 2))
   with_tool(() => {
-    write_autumn_shop(["ann", "bob", "cat"], "acme,{day},900.00\n", "")
+    write_shop(october_shop_of_4 + "acme,{day},900.00\n")
     ran = run_command(remind_with_log("2026-12-31", "{autumn_campaign} --record --trade-over 200"))
     expect ran.exit_code == exit_code
     expect (scenarios.read_file("log.csv") == "") == (exit_code == 2)
@@ -1080,7 +982,7 @@ test "for --record, the newest order may be a trade account's, but not a later o
 
 test "nothing is recorded if there's no order by --as-of" with scenarios {
   with_tool(() => {
-    write_autumn_shop(["ann", "bob", "cat"], "", "")
+    write_shop(october_shop_of_4)
     early = remind_with_log("2026-10-31", "{autumn_campaign} --record").replace("2026", "2025")
     expect run_command(early).exit_code == 1 and scenarios.read_file("log.csv") == ""
   })
@@ -1154,7 +1056,7 @@ fn spring_crowd() -> Text {
 
 test "a customer with over half of the spending is named, and the list stands" with scenarios {
   with_tool(() => {
-    write_autumn_shop(["ann", "bob", "cat"], "{spring_crowd()}d07,2026-02-01,4800.00\n", "")
+    write_shop(october_shop_of_4 + "{spring_crowd()}d07,2026-02-01,4800.00\n")
     ran = run_command(
       "remind x --cutoff 2026-06-30 --as-of 2026-10-31 --contacts y {autumn_campaign}"
     )
@@ -1186,7 +1088,7 @@ test "someone who is only a trade account since the cutoff still counts in the f
   command = each("check", "score", "remind --contacts y --cost 1 --budget 5")
   with_tool(() => {
     more = "{spring_crowd()}d07,2026-02-01,4800.00\nd07,2026-08-31,9000.00\n"
-    write_autumn_shop(["ann", "bob", "cat"], more, "")
+    write_shop(october_shop_of_4 + more)
     expect run_command("{command} {summer} --trade-over 2000").stderr.lines()[1..3] == [
       "drift: warning: left out 1 trade account",
       "drift: warning: d07 has over half of the spending in the fit",
