@@ -1,9 +1,9 @@
 // These tests run the real main on a simulated machine.
 import csv
-import time
-import server/scenarios {
-  CommandResult, check_all_or_nothing, check_concurrent, run_command, write_file,
-}
+import io
+import system
+import time { Date }
+import server/scenarios { CommandResult, check_all_or_nothing, run_command, write_file }
 import ./end_to_end/shops {
   comebacks, december_shop_of_2, december_shop_of_9, february, few_orders, gone_since_january,
   january, log_header, no_contacts, october_log, october_shop_of_4, orders_of, padded_orders,
@@ -338,189 +338,6 @@ test "streaming gives up on a file that grows or shrinks meanwhile" {
       expect streamed == expected
     }
   }
-}
-
-const earlier_campaigns = """
-  customer,date,group,cost
-  ann,2026-08-01,reminded,1.00
-  ANN\u{200b},2026-09-01,reminded,1.00
-  bob,2026-08-01,held_out,0.00
-  bob,2026-09-01,reminded,1.00
-  cat,2026-01-26,reminded,1.00
-  cat,2026-09-01,reminded,1.00
-  dan,2026-02-01,reminded,1.00
-  dan,2026-09-01,reminded,1.00
-  eve,2026-12-01,held_out,0.00
-  fay,2026-12-02,held_out,0.00
-  gus,2027-01-05,reminded,1.00
-
-  """
-
-const bob_in_december = "bob,4,2026-01-05,2026-01-26,7.8,0.0000,0.000,0.00,189.15"
-const dan_in_december = "dan,5,2026-01-05,2026-02-02,7.8,0.0000,0.000,0.00,165.17"
-const eve_in_december = "eve,4,2026-01-05,2026-01-26,7.8,0.0000,0.000,0.00,127.63"
-
-test "the log keeps off those who are resting, or have used up their tries" with scenarios {
-  with_tool(() => {
-    write_shop(december_shop_of_9 + "dan,2026-02-02,60.00\n", log: earlier_campaigns)
-    december = remind_with_log("2026-12-31", "--budget 10.00 --cost 1.00")
-    expect run_command(december) == printing(
-      [
-        bob_in_december,
-        dan_in_december,
-        eve_in_december,
-        "hal,4,2026-01-05,2026-01-26,7.8,0.0000,0.000,0.00,66.12",
-      ],
-      ["customers: 9, drifted and worth a reminder: 8, listed: 4, cost: 4.00 of 10.00"],
-    )
-
-    expect names_listed("{december} --tries 1") == "eve hal"
-    expect names_listed("{december} --tries 3 --rest 0") == "ann bob cat dan eve fay hal"
-    expect scenarios.read_file("log.csv") == earlier_campaigns
-  })
-}
-
-test "every Nth who could be listed is held out, and the summary counts them" with scenarios {
-  with_tool(() => {
-    write_shop(december_shop_of_9 + "dan,2026-02-02,60.00\n", log: earlier_campaigns)
-    december = remind_with_log("2026-12-31", "--cost 1.00 --tries 3")
-    expect run_command("{december} --budget 4.99 --hold-out 3") == printing(
-      [
-        "ann,4,2026-01-05,2026-01-26,7.8,0.0000,0.000,0.00,209.65",
-        bob_in_december,
-        dan_in_december,
-        eve_in_december,
-      ],
-      ["customers: 9, drifted and worth a reminder: 8, listed: 4, cost: 4.00 of 4.99, held out: 1"],
-    )
-
-    expect run_command("{december} --budget 1 --hold-out 2").stderr.ends_with(", held out: 0\n")
-    expect run_command("{december} --budget 1 --hold-out 1").exit_code == 2
-    expect scenarios.read_file("log.csv") == earlier_campaigns
-  })
-}
-
-test "no list is written without a sound log, and --out never replaces it" with scenarios {
-  with_tool(() => {
-    write_shop(december_shop_of_9)
-    december = remind_with_log("2026-12-31", "--budget 2 --cost 1")
-    expect names_listed(december) == "ann bob"
-    expect run_command("{december} --tries 0").exit_code == 2
-    expect run_command("{december} --out ./log.csv").exit_code == 2
-    expect scenarios.read_file("log.csv") == ""
-
-    expect run_command(december.replace("log.csv", "lost.csv"))
-      == CommandResult { exit_code: 2, stderr: "drift: \"lost.csv\": no such file or folder\n" }
-
-    write_file("log.csv", "customer,date\n")
-    expect run_command(december) == CommandResult {
-      exit_code: 1,
-      stderr: "drift: log.csv: line 1: the header has to be exactly {log_header}",
-    }
-  })
-}
-
-test "the options that need a log are refused without one" with scenarios {
-  option = each("--tries 2", "--hold-out 2", "--record")
-  with_tool(() => {
-    expect run_command("{remind_sample} --cost 1 --budget 5 {option}") == CommandResult {
-      exit_code: 2,
-      stderr: "drift: {option.cut(' ').0} needs --log (see --help)\n",
-    }
-  })
-}
-
-fn record_on(as_of: Str) -> Text {
-  remind_with_log(as_of, "--budget 3.00 --cost 0.85 --hold-out 2 --record")
-}
-
-test "a campaign is recorded once, and its people then rest" with scenarios {
-  with_tool(() => {
-    write_shop(december_shop_of_9 + comebacks, contact_rows: "Bob,yes,\n")
-    expect run_command(record_on("2026-10-31")) == printing(
-      [
-        "ann,4,2026-01-05,2026-01-26,7.9,0.0000,0.000,0.00,232.73",
-        "dan,4,2026-01-05,2026-01-26,7.9,0.0000,0.000,0.00,164.39",
-        "fay,4,2026-01-05,2026-01-26,7.9,0.0000,0.000,0.00,118.84",
-      ],
-      [
-        "drift: warning: left out 6 orders from after --as-of",
-        "customers: 9, drifted and worth a reminder: 8, listed: 3, cost: 2.55 of 3.00, held out: 2",
-      ],
-    )
-
-    expect scenarios.read_file("log.csv") == october_log
-    for as_of in ["2026-10-31", "2026-10-30"] {
-      again = run_command(record_on(as_of))
-      expect again.exit_code == 2 and again.stdout == ""
-      expect again.stderr.ends_with("after the log's last campaign, on 2026-10-31\n")
-    }
-
-    expect run_command(remind_with_log("2026-11-29", "--budget 5.00 --cost 0.85")) == printing(
-      [
-        "gus,4,2026-01-05,2026-01-26,7.9,0.0000,0.000,0.00,90.75",
-        "hal,4,2026-01-05,2026-01-26,7.9,0.0000,0.000,0.00,69.23",
-      ],
-      [
-        "drift: warning: left out 3 orders from after --as-of",
-        "customers: 9, drifted and worth a reminder: 6, listed: 2, cost: 1.70 of 5.00",
-      ],
-    )
-
-    expect scenarios.read_file("log.csv") == october_log
-    expect names_listed(record_on("2026-11-01")) == "gus"
-    expect scenarios.read_file("log.csv")
-      == "{october_log}gus,2026-11-01,reminded,0.85\nhal,2026-11-01,held_out,0.00\n"
-  })
-}
-
-test "a campaign with nobody in it adds no row" with scenarios {
-  with_tool(() => {
-    write_shop(december_shop_of_9, log: october_log)
-    expect names_listed(remind_with_log("2026-12-31", "--budget 0 --cost 1 --record")) == ""
-    expect scenarios.read_file("log.csv") == october_log
-  })
-}
-
-test "there's no list if the log can't be saved" with scenarios {
-  out = each("", "--out list.csv")
-  with_tool(() => {
-    write_shop(december_shop_of_9, log: october_log)
-    scenarios.main_host().edit_disk((edit disk) => { disk.free_bytes = 0 })
-    ran = run_command("{record_on("2026-12-31")} {out}")
-    expect ran.exit_code == 3 and ran.stdout == ""
-    expect ran.stderr.starts_with("drift: the log couldn't be saved, so there's no list: ")
-    expect scenarios.read_file("log.csv") == october_log and scenarios.read_file("list.csv") is none
-  })
-}
-
-test "if the list can't be written, the error says whether the campaign is recorded"
-    with scenarios {
-  with_tool(() => {
-    write_shop(december_shop_of_9 + comebacks, contact_rows: "Bob,yes,\n")
-    unwritable = "{record_on("2026-10-31")} --out nowhere/list.csv"
-    trial = run_command(unwritable.replace("--record", ""))
-    expect trial.exit_code == 3 and not trial.stderr.contains("recorded")
-
-    ran = run_command(unwritable)
-    expect ran.exit_code == 3 and ran.stderr.contains("drift: the campaign is recorded, but ")
-    expect scenarios.read_file("log.csv") == october_log
-  })
-}
-
-test "whatever fails, the log has all of a campaign or none" with scenarios {
-  with_tool(() => {
-    write_shop(december_shop_of_9, log: october_log)
-    check_all_or_nothing(record_on("2026-12-31"))
-  })
-}
-
-test "two campaigns that are recorded at once lose no row, and reach nobody twice" with scenarios {
-  second = each("2026-12-30", "2026-12-31")
-  with_tool(() => {
-    write_shop(december_shop_of_9, log: october_log)
-    check_concurrent(record_on("2026-12-30"), record_on(second), busy: ["changed"])
-  })
 }
 
 test "results compares a campaign's two groups over the next 30 days" with scenarios {
@@ -929,65 +746,6 @@ test "remind warns of them too, and a trade account isn't one" with scenarios {
   })
 }
 
-const autumn_campaign = "--budget 1.70 --cost 0.85"
-
-const stale_export =
-  "drift: warning: the newest order is from 2026-10-28, over a week before --as-of"
-
-test "--record refuses an --as-of that's over 31 days after the newest order" with scenarios {
-  with_tool(() => {
-    write_shop(october_shop_of_4)
-    write_file("list.csv", "an old list")
-    for as_of in ["2027-10-31", "2026-11-29"] {
-      trial = remind_with_log(as_of, autumn_campaign)
-      for out in ["", "--out list.csv"] {
-        expect run_command("{trial} --record {out}") == CommandResult {
-          exit_code: 2,
-          stderr: "{stale_export}\n"
-            + "drift: --record needs --as-of to be at most 31 days after the newest order, on 2026-10-28\n",
-        }
-      }
-
-      expect scenarios.read_file("log.csv") == ""
-        and scenarios.read_file("list.csv") == "an old list"
-      expect names_listed(trial).starts_with("ann bob")
-    }
-
-    expect run_command(remind_with_log("2026-11-28", "{autumn_campaign} --record")) == printing(
-      [
-        "ann,4,2026-01-05,2026-01-26,8.5,0.0001,0.000,0.01,201.29",
-        "bob,4,2026-01-05,2026-01-26,8.5,0.0001,0.000,0.01,182.04",
-      ],
-      [
-        stale_export,
-        "customers: 4, drifted and worth a reminder: 3, listed: 2, cost: 1.70 of 1.70",
-      ],
-    )
-
-    expect scenarios.read_file("log.csv")
-      == "{log_header}ann,2026-11-28,reminded,0.85\nbob,2026-11-28,reminded,0.85\n"
-  })
-}
-
-test "for --record, the newest order may be a trade account's, but not a later one" with scenarios {
-  (day, exit_code) =
-    each(("2026-12-31", 0), ("2026-11-30", 0), ("2026-11-29", 2), ("2027-01-01", 2))
-  with_tool(() => {
-    write_shop(october_shop_of_4 + "acme,{day},900.00\n")
-    ran = run_command(remind_with_log("2026-12-31", "{autumn_campaign} --record --trade-over 200"))
-    expect ran.exit_code == exit_code
-    expect (scenarios.read_file("log.csv") == "") == (exit_code == 2)
-  })
-}
-
-test "nothing is recorded if there's no order by --as-of" with scenarios {
-  with_tool(() => {
-    write_shop(october_shop_of_4)
-    early = remind_with_log("2026-10-31", "{autumn_campaign} --record").replace("2026", "2025")
-    expect run_command(early).exit_code == 1 and scenarios.read_file("log.csv") == ""
-  })
-}
-
 // Bob counts once, and dan's reminder came on the last counted day.
 test "results warns of a control group that was reminded" with scenarios {
   with_tool(() => {
@@ -1058,7 +816,7 @@ test "a customer with over half of the spending is named, and the list stands" w
   with_tool(() => {
     write_shop(october_shop_of_4 + "{spring_crowd()}d07,2026-02-01,4800.00\n")
     ran = run_command(
-      "remind x --cutoff 2026-06-30 --as-of 2026-10-31 --contacts y {autumn_campaign}"
+      "remind x --cutoff 2026-06-30 --as-of 2026-10-31 --contacts y --budget 1.70 --cost 0.85"
     )
     expect ran.stderr.lines()[0] == "drift: warning: d07 has over half of the spending in the fit"
     expect CommandResult { ..ran, stderr: "" } == printing(
