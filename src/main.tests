@@ -5,13 +5,12 @@ import system
 import time { Date }
 import server/scenarios { CommandResult, check_all_or_nothing, run_command, write_file }
 import ./end_to_end/shops {
-  comebacks, december_shop_of_2, december_shop_of_9, february, few_orders, gone_since_january,
-  january, log_header, no_contacts, october_log, october_shop_of_4, orders_of, padded_orders,
-  regular_through, sample_contacts, sample_orders, write_shop,
+  december_shop_of_2, february, few_orders, january, log_header, no_contacts, orders_of,
+  padded_orders, sample_contacts, sample_orders, write_shop,
 }
 import ./end_to_end/tool {
-  dates, names_listed, number, printed_rows, printing, remind_sample, remind_with_log,
-  results_header, with_tool, year_end_results,
+  small_campaign, summer, dates, names_listed, number, printed_rows, printing, remind_sample,
+  results_header, with_tool,
 }
 
 test "score lists each customer's history, in order of their names" with scenarios {
@@ -249,8 +248,6 @@ test "score keeps each spelling's history apart" with scenarios {
   })
 }
 
-const small_campaign = "remind few.csv {dates} --contacts contacts.csv --cost 0.01 --budget 5"
-
 test "--out saves what would be printed, and never over an input" with scenarios {
   with_tool(() => {
     printed = run_command(small_campaign)
@@ -269,40 +266,6 @@ test "whatever fails, the saved list is the old one or the new one" with scenari
   with_tool(() => {
     write_file("list.csv", "an old list")
     check_all_or_nothing("{small_campaign} --out list.csv")
-  })
-}
-
-test "remind sums up the list, and warns of files that don't match" with scenarios {
-  with_tool(() => {
-    expect run_command("{remind_sample} --cost 0.85 --budget 10").stderr
-      == "customers: 100, drifted and worth a reminder: 49, listed: 11, cost: 9.35 of 10.00\n"
-    expect run_command(small_campaign).stderr.lines()[..2] == [
-      "drift: warning: the newest order is from 2026-04-01, over a week before --as-of",
-      "drift: warning: the contact file has 39 customers with no orders",
-    ]
-  })
-}
-
-test "an order that's dated far ahead doesn't hide an export that's out of date" with scenarios {
-  with_tool(() => {
-    write_file("x", "{few_orders}\nann,2062-01-01,1\n")
-    expect run_command("score x {dates}").stderr.lines() == [
-      "drift: warning: left out 1 order from after --as-of",
-      "drift: warning: the newest order is from 2026-04-01, over a week before --as-of",
-    ]
-  })
-}
-
-test "each warning is given just when it's true, whichever others are" with scenarios {
-  (quiet_days, later_orders, strangers) = (each(7, 8), each(0, 1), each(0, 1))
-  with_tool(() => {
-    write_file("x", few_orders + "\nann,2026-05-01,1".repeat(later_orders))
-    write_file("y", "customer,opted_out,last_contacted" + "\nzed,no,".repeat(strangers))
-    days = "--cutoff 2026-03-01 --as-of 2026-04-{(1 + quiet_days).zero_pad(2)}"
-    said = run_command("remind x {days} --contacts y --cost 1 --budget 5").stderr
-    expect said.contains("over a week before") == (quiet_days > 7)
-    expect said.contains("from after --as-of") == (later_orders > 0)
-    expect said.contains("with no orders") == (strangers > 0)
   })
 }
 
@@ -340,93 +303,6 @@ test "streaming gives up on a file that grows or shrinks meanwhile" {
   }
 }
 
-test "results compares a campaign's two groups over the next 30 days" with scenarios {
-  with_tool(() => {
-    write_shop(december_shop_of_9 + comebacks, log: october_log)
-    printed = "{results_header}2026-10-31,30,3,1,50.00,2,1,10.00,2.55,35.00,116.37\n"
-    for cutoff in ["", "--cutoff 2020-01-01", "--cutoff 2027-01-01"] {
-      expect run_command("{year_end_results} {cutoff}") == CommandResult { stdout: printed }
-    }
-
-    expect run_command("{year_end_results} --out saved.csv") == CommandResult {}
-    expect scenarios.read_file("saved.csv") == printed
-    expect run_command("{year_end_results} --out ./log.csv").exit_code == 2
-    expect run_command("{year_end_results} --out x").exit_code == 2
-    expect scenarios.read_file("log.csv") == october_log
-  })
-}
-
-test "results has each date through --as-of in order, though their days overlap or are cut short"
-    with scenarios {
-  with_tool(() => {
-    write_file(
-      "x",
-      """
-        customer,date,amount
-        ann,2026-10-01,99.00
-        Ann,2026-10-02,3.00
-        ann,2026-10-11,2.00
-        ann,2026-10-12,7.00
-        bob,2026-10-05,0.00
-        cat,2026-10-06,10.01
-        dan,2026-12-31,4.00
-        dan,2027-01-01,50.00
-        """,
-    )
-    write_file(
-      "log.csv",
-      """
-        customer,date,group,cost
-        dan,2026-12-28,reminded,1.00
-        ann,2026-10-01,reminded,0.85
-        bob,2026-10-01,reminded,0.85
-        nobody,2026-10-01,reminded,0.85
-        cat,2026-10-01,held_out,0.00
-        dan,2026-10-01,held_out,0.00
-        ann,2026-10-10,reminded,0.50
-        bob,2026-10-10,held_out,0.00
-        cat,2026-12-31,reminded,1.00
-        ann,2026-12-31,held_out,0.00
-        bob,2027-01-01,reminded,1.00
-        """,
-    )
-    expect run_command("{year_end_results} --days 10") == CommandResult {
-      stdout: results_header + """
-        2026-10-01,10,3,2,5.00,2,1,10.01,2.55,-10.02,24.03
-        2026-10-10,10,1,1,9.00,1,0,0.00,0.50,9.00,17.64
-        2026-12-28,3,1,1,4.00,0,0,0.00,1.00,,
-        2026-12-31,0,1,0,0.00,1,0,0.00,1.00,0.00,0.00
-
-        """,
-      stderr: "drift: warning: left out 1 order from after --as-of\n"
-        + "drift: warning: the log has 1 customer with no orders\n",
-    }
-  })
-}
-
-test "results needs a sound log, but no orders that could be fitted" with scenarios {
-  with_tool(() => {
-    write_file("x", "customer,date,amount\nann,2026-12-30,5.00\n")
-    expect run_command(year_end_results).exit_code == 2
-
-    twice =
-      "ann,2026-12-01,reminded,0.85\nbob,2026-12-01,reminded,0.85\nAnn,2026-12-01,held_out,0.00\n"
-    write_file("log.csv", log_header + twice)
-    expect run_command(year_end_results) == CommandResult {
-      exit_code: 1,
-      stderr: "drift: log.csv: line 4: this person is already logged on this date\n",
-    }
-
-    write_file("log.csv", "")
-    expect run_command("results x --as-of 2026-12-31").exit_code == 2
-    expect run_command("{year_end_results} --days 0").exit_code == 2
-    expect run_command("results x --log log.csv --as-of 2027-01-07") == CommandResult {
-      stdout: results_header,
-      stderr: "drift: warning: the newest order is from 2026-12-30, over a week before --as-of\n",
-    }
-  })
-}
-
 test "every other command still needs --cutoff" with scenarios {
   command = each("check", "score", "remind --contacts contacts.csv --cost 1 --budget 5")
   with_tool(() => {
@@ -457,7 +333,6 @@ fn write_trade_shop(more: Str) {
   write_file("x", "customer,date,amount\n" + rows.join("") + more)
 }
 
-const summer = "x --cutoff 2026-06-30 --as-of 2026-08-31"
 const five_left_out = "drift: warning: left out 5 trade accounts"
 
 test "score leaves out those whose average purchase is more than --trade-over" with scenarios {
@@ -692,164 +567,5 @@ test "those who bought once and left are reminded, though the regulars stay" wit
       ],
       ["customers: 783, drifted and worth a reminder: 330, listed: 4, cost: 3.40 of 3.40"],
     )
-  })
-}
-
-// The log knows the first two as C0068 and C0035.
-const renamed_shop = gone_since_january(["68", "35", "cat"]) + regular_through(10, "zoe")
-
-test "results warns of logged people who have no orders by --as-of" with scenarios {
-  with_tool(() => {
-    more = "68,2026-10-20,42.00\ncat,2026-10-22,10.00\nlate,2026-11-02,5.00\n"
-    write_shop(
-      renamed_shop + more,
-      log: log_header + """
-        C0068,2026-10-15,reminded,0.85
-        C0035,2026-10-15,reminded,0.85
-        CAT,2026-10-15,held_out,0.00
-        c0068,2026-08-01,reminded,0.85
-        late,2026-08-01,held_out,0.00
-        next,2026-11-30,reminded,0.85
-        """,
-    )
-    expect run_command("results x --log log.csv --as-of 2026-10-31") == CommandResult {
-      stdout: results_header + """
-        2026-08-01,30,1,0,0.00,1,0,0.00,0.85,0.00,0.00
-        2026-10-15,16,2,0,0.00,1,1,10.00,1.70,-20.00,27.72
-
-        """,
-      stderr: "drift: warning: left out 1 order from after --as-of\n"
-        + "drift: warning: the log has 3 customers with no orders\n",
-    }
-  })
-}
-
-test "remind warns of them too, and a trade account isn't one" with scenarios {
-  with_tool(() => {
-    logged = "C0035,2026-10-15,reminded,0.85\nCAT,2026-10-15,held_out,0.00\n"
-    write_shop(renamed_shop, log: log_header + logged)
-    october = remind_with_log("2026-10-31", "--budget 5.00 --cost 0.85")
-    one_stranger = "drift: warning: the log has 1 customer with no orders"
-    expect run_command(october) == printing(
-      [
-        "68,4,2026-01-05,2026-01-26,8.5,0.0001,0.000,0.02,215.03",
-        "35,4,2026-01-05,2026-01-26,8.5,0.0001,0.000,0.02,194.47",
-      ],
-      [
-        one_stranger,
-        "customers: 4, drifted and worth a reminder: 3, listed: 2, cost: 1.70 of 5.00",
-      ],
-    )
-
-    expect run_command("{october} --trade-over 60").stderr.lines()[..2]
-      == [one_stranger, "drift: warning: left out 3 trade accounts"]
-  })
-}
-
-// Bob counts once, and dan's reminder came on the last counted day.
-test "results warns of a control group that was reminded" with scenarios {
-  with_tool(() => {
-    write_file(
-      "x",
-      "customer,date,amount\nann,2026-11-10,20.00\nbob,2026-12-05,30.00\ndan,2026-12-31,5.00\n",
-    )
-    write_file(
-      "log.csv",
-      log_header + """
-        ann,2026-10-31,reminded,0.85
-        bob,2026-10-31,held_out,0.00
-        cat,2026-10-31,held_out,0.00
-        dan,2026-10-31,held_out,0.00
-        Bob,2026-11-30,reminded,0.85
-        cat,2026-11-30,held_out,0.00
-        bob,2026-12-29,reminded,0.85
-        dan,2026-12-30,reminded,0.85
-        """,
-    )
-    expect run_command("{year_end_results} --days 60") == CommandResult {
-      stdout: results_header + """
-        2026-10-31,60,1,1,20.00,3,1,30.00,0.85,10.00,33.95
-        2026-11-30,31,1,1,30.00,1,0,0.00,0.85,30.00,58.80
-        2026-12-29,2,1,0,0.00,0,0,0.00,0.85,,
-        2026-12-30,1,1,1,5.00,0,0,0.00,0.85,,
-
-        """,
-      stderr: "drift: warning: the log has 1 customer with no orders\n"
-        + "drift: warning: the control group of 2026-10-31 had 1 of its 3 reminded within the days counted\n",
-    }
-  })
-}
-
-test "a --rest of at least --days keeps the sample's control group clean" with scenarios {
-  (rest, days, is_clean) = each((30, 30, true), (30, 31, false), (30, 60, false), (60, 60, true))
-  with_tool(() => {
-    write_file("log.csv", "")
-    for day in ["2026-10-31", "2026-11-30"] {
-      campaign = "--budget 20.00 --cost 0.85 --log log.csv --hold-out 4 --rest {rest} --record"
-      _ = printed_rows(
-        "remind orders.csv --cutoff {day} --as-of {day} --contacts contacts.csv {campaign}"
-      )
-    }
-
-    said = run_command("results orders.csv --log log.csv --as-of 2026-12-31 --days {days}").stderr
-    expect said
-      == if is_clean {
-        ""
-      } else {
-        "drift: warning: the control group of 2026-10-31 had 2 of its 7 reminded within the days counted\n"
-      }
-  })
-}
-
-// Returns sixteen customers who each bought one to three times, 45 days apart.
-fn spring_crowd() -> Text {
-  first = Date { year: 2026, month: 3, day: 1 }.day_number()
-  List
-    .filled_by(16, i => {
-      days = List.filled_by(1 + i % 3, n => "{Date.from_day_number(first + i + 45 * n)}")
-      orders_of("d{i.zero_pad(2)}", 25, days.join(" "))
-    })
-    .join("")
-}
-
-test "a customer with over half of the spending is named, and the list stands" with scenarios {
-  with_tool(() => {
-    write_shop(october_shop_of_4 + "{spring_crowd()}d07,2026-02-01,4800.00\n")
-    ran = run_command(
-      "remind x --cutoff 2026-06-30 --as-of 2026-10-31 --contacts y --budget 1.70 --cost 0.85"
-    )
-    expect ran.stderr.lines()[0] == "drift: warning: d07 has over half of the spending in the fit"
-    expect CommandResult { ..ran, stderr: "" } == printing(
-      [
-        "d07,3,2026-02-01,2026-04-22,39.1,0.1580,0.255,317.35,1690.68",
-        "ann,4,2026-01-05,2026-01-26,18.1,0.0052,0.010,0.96,184.56",
-      ],
-      [],
-    )
-  })
-}
-
-test "each command warns of a barcode for an amount, just if it's in the fit" with scenarios {
-  command = each("check", "score", "remind --contacts contacts.csv --cost 1 --budget 5")
-  (day, options, warnings_given) =
-    each(("2025-01-09", "", 1), ("2026-07-01", "", 0), ("2025-01-09", "--trade-over 1000", 0))
-  with_tool(() => {
-    write_file("x", "{sample_orders}C0022,{day},5012345678900\n")
-    ran = run_command("{command} x {dates} {options}")
-    expect ran.exit_code == 0
-    expect ran.stderr.count("drift: warning: C0022 has over half of the spending in the fit\n")
-      == warnings_given
-  })
-}
-
-test "someone who is only a trade account since the cutoff still counts in the fit" with scenarios {
-  command = each("check", "score", "remind --contacts y --cost 1 --budget 5")
-  with_tool(() => {
-    more = "{spring_crowd()}d07,2026-02-01,4800.00\nd07,2026-08-31,9000.00\n"
-    write_shop(october_shop_of_4 + more)
-    expect run_command("{command} {summer} --trade-over 2000").stderr.lines()[1..3] == [
-      "drift: warning: left out 1 trade account",
-      "drift: warning: d07 has over half of the spending in the fit",
-    ]
   })
 }
