@@ -3,9 +3,10 @@ import server/scenarios {
   CommandResult, check_all_or_nothing, check_concurrent, run_command, write_file,
 }
 import ./shops {
-  comebacks, december_shop_of_9, log_header, october_log, october_shop_of_4, write_shop,
+  august_shop_of_10, comebacks, december_shop_of_9, log_header, october_log, october_shop_of_4,
+  write_shop,
 }
-import ./tool { names_listed, printing, remind_with_log, with_tool }
+import ./tool { mid_august, names_listed, printing, remind_with_log, results_header, with_tool }
 
 fn record_on(as_of: Str) -> Text {
   remind_with_log(as_of, "--budget 3.00 --cost 0.85 --hold-out 2 --record")
@@ -156,5 +157,42 @@ test "two campaigns that are recorded at once lose no row, and reach nobody twic
   with_tool(() => {
     write_shop(december_shop_of_9, log: october_log)
     check_concurrent(record_on("2026-12-30"), record_on(second), busy: ["changed"])
+  })
+}
+
+const august_campaign = "remind {mid_august} --contacts y --log log.csv {two_reminders} --record"
+
+test "nothing is recorded if --out would replace the log" with scenarios {
+  with_tool(() => {
+    write_shop(august_shop_of_10)
+    expect run_command("{august_campaign} --out ./log.csv") == CommandResult {
+      exit_code: 2,
+      stderr: "drift: --out would replace log.csv, which is an input\n",
+    }
+
+    expect scenarios.read_file("log.csv") == ""
+  })
+}
+
+test "a campaign whose list couldn't be written still counts for results" with scenarios {
+  with_tool(() => {
+    write_shop(august_shop_of_10)
+    expect run_command("{august_campaign} --hold-out 2 --out nowhere/list.csv") == CommandResult {
+      exit_code: 3,
+      stderr: """
+        customers: 10, drifted and worth a reminder: 7, listed: 2, cost: 1.70 of 1.70, held out: 1
+        drift: the campaign is recorded, but its list couldn't be written: "nowhere/list.csv": no such file or folder
+
+        """,
+    }
+
+    expect scenarios.read_file("log.csv") == log_header + """
+      ann,2026-08-10,reminded,0.85
+      bob,2026-08-10,held_out,0.00
+      cat,2026-08-10,reminded,0.85
+
+      """
+    expect run_command("results x --log log.csv --as-of 2026-08-15")
+      == CommandResult { stdout: "{results_header}2026-08-10,5,2,0,0.00,1,0,0.00,1.70,0.00,0.00\n" }
   })
 }

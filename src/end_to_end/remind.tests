@@ -2,8 +2,8 @@
 import csv
 import time { Date }
 import server/scenarios { CommandResult, run_command, write_file }
-import ./shops { no_contacts, sample_contacts }
-import ./tool { dates, number, printed_rows, printing, remind_sample, with_tool }
+import ./shops { august_shop_of_10, no_contacts, sample_contacts, write_shop }
+import ./tool { dates, mid_august, number, printed_rows, printing, remind_sample, with_tool }
 
 // Works the list out from what `score` prints. The last day that's long enough ago is `rested_by`.
 fn plain_list(rested_by: Str, active_below: F64, cost: F64) -> List<List<Text>> {
@@ -74,5 +74,29 @@ test "a second contact file never takes the place of the first" with scenarios {
     both = "--contacts opt-outs.csv --contacts contacts.csv"
     expect run_command("remind orders.csv {dates} {both} --cost 1 --budget 1")
       == CommandResult { exit_code: 2, stderr: "drift: --contacts was given twice (see --help)\n" }
+  })
+}
+
+test "remind goes by --rest, --active-below and --horizon, and breaks a tie by name"
+    with scenarios {
+  with_tool(() => {
+    contact_rows = "ann,false,2026-07-27\nbob,0,2026-07-28\ncat,TRUE,\ncat,no,2026-01-01\n"
+    write_shop(august_shop_of_10, contact_rows)
+    options = "--budget 2.54 --cost 0.85 --rest 14 --active-below 0.1 --horizon 90"
+    expect run_command("remind {mid_august} --contacts y {options}") == printing(
+      [
+        "ann,4,2026-01-05,2026-01-26,8.8,0.0006,0.001,0.08,135.76",
+        "dan,4,2026-01-05,2026-01-26,8.8,0.0006,0.001,0.06,96.75",
+      ],
+      ["customers: 10, drifted and worth a reminder: 5, listed: 2, cost: 1.70 of 2.54"],
+    )
+  })
+}
+
+test "a bad contact file is the thing to report, even if there's no fit either" with scenarios {
+  with_tool(() => {
+    write_shop("ann,2026-08-09,5.00\n", "ann,maybe,\n")
+    expect run_command("remind {mid_august} --contacts y --budget 1.70 --cost 0.85")
+      == CommandResult { exit_code: 1, stderr: "drift: y: line 2: expected yes or no\n" }
   })
 }

@@ -58,6 +58,16 @@ pub const december_shop_of_9 = gone_since_january([
   "ann", "bob", "cat", "dan", "eve", "fay", "gus", "hal",
 ]) + regular_through(12, "zoe")
 
+// Here dan and eve are tied, gus first buys on the cutoff of 2026-06-15, and new only after it.
+pub const august_shop_of_10 = gone_since_january(["ann", "bob", "cat", "eve"])
+  + orders_of("dan", 60, january)
+  + "fay,2026-02-10,45.50\nfay,2026-03-20,45.50\nfay,2026-05-01,45.50\nfay,2026-07-04,45.50\n"
+  + orders_of("gus", 12, "2026-06-15")
+  + orders_of("hal", 33, "2026-04-02 2026-04-02 2026-06-16")
+  + regular_through(7, "zoe")
+  + orders_of("zoe", 15, "2026-08-10")
+  + orders_of("new", 20, "2026-07-20 2026-08-01")
+
 // Three people in the shop of 9 come back after October's campaign.
 pub const comebacks = """
   ann,2026-11-10,42.00

@@ -19,6 +19,7 @@ pub const dates = "--cutoff 2026-06-30 --as-of 2026-12-31"
 pub const remind_sample = "remind orders.csv {dates} --contacts contacts.csv"
 pub const small_campaign = "remind few.csv {dates} --contacts contacts.csv --cost 0.01 --budget 5"
 pub const summer = "x --cutoff 2026-06-30 --as-of 2026-08-31"
+pub const mid_august = "x --cutoff 2026-06-15 --as-of 2026-08-10"
 pub const year_end_results = "results x --log log.csv --as-of 2026-12-31"
 
 // This is for the files that `write_shop` writes.

@@ -1,8 +1,12 @@
 // `--trade-over`, in each command that takes it.
 import server/scenarios { CommandResult, run_command, write_file }
 import ../model
-import ./shops { january, log_header, no_contacts, orders_of, padded_orders, write_shop }
-import ./tool { dates, names_listed, printed_rows, printing, results_header, summer, with_tool }
+import ./shops {
+  august_shop_of_10, january, log_header, no_contacts, orders_of, padded_orders, write_shop,
+}
+import ./tool {
+  dates, mid_august, names_listed, printed_rows, printing, results_header, summer, with_tool,
+}
 
 // Over 200.00 are acme, mill and newco, penny by a third of a cent, and split by the day.
 fn write_trade_shop(more: Str) {
@@ -236,5 +240,45 @@ test "the fit stands even if everyone in it has since become a trade account" wi
     expect ran.stdout.contains("with this model         n/a\n  if each kept their pace n/a\n")
     expect run_command("score {summer} --trade-over 200")
       == printing([], ["drift: warning: left out 1 trade account"])
+  })
+}
+
+const crossed_check = """
+  Fitted to 9 customers, with orders through 2026-06-15
+    buying          r 2.3879, alpha 26.2003 days
+    dropping out    a 3.2596, b 9.9624
+    mean purchase   57.65
+    log-likelihood  -92.66
+
+  Held back                 purchases  forecast  spending  forecast
+  2026-06-16 to 2026-06-30          1       1.1     33.00     43.34
+  2026-07-01 to 2026-07-31          2       1.5     55.50     61.30
+  2026-08-01 to 2026-08-10          0       0.3      0.00     14.97
+  all                               3       2.9     88.50    119.62
+
+  Chance active  customers  came back  purchases  forecast  spending  forecast
+  0% to 20%              7          2          2       0.2     43.00     17.06
+  20% to 40%             0          0          0       0.0      0.00      0.00
+  40% to 60%             1          1          1       0.6     45.50     28.74
+  60% to 80%             1          0          0       2.1      0.00     73.82
+  80% to 100%            0          0          0       0.0      0.00      0.00
+
+  Error in a customer's purchases (root mean square)
+    with this model         0.838
+    if each kept their pace 0.910
+  Left out: 1 customer who first bought after the cutoff
+
+  """
+
+// After the cutoff, zoe goes over the limit, and kit comes back under it.
+test "check fits one who has since gone over the limit, and compares one who came back under it"
+    with scenarios {
+  with_tool(() => {
+    more = "zoe,2026-08-03,5000.00\nkit,2026-03-03,250.00\nkit,2026-07-07,10.00\n"
+    write_shop(august_shop_of_10 + more)
+    expect run_command("check {mid_august} --trade-over 200") == CommandResult {
+      stdout: crossed_check,
+      stderr: "drift: warning: left out 1 trade account\n",
+    }
   })
 }
