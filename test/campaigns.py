@@ -5,31 +5,22 @@ import csv
 import datetime
 import decimal
 import fractions
-import os
 import random
 import statistics
-import subprocess
 import sys
-import time
 
 sys.dont_write_bytecode = True
 import shop
+from program import run
 
 CUSTOMERS, EARLIER_CAMPAIGNS, CAMPAIGN_SIZE = 60_000, 25, 40_000
 TRIES, HOLD_OUT, REMINDERS = 4, 5, 2000
 
 
-def run(command, as_of, *options):
-    start = time.monotonic()
-    words = [os.environ["PROGRAM"], command, "orders.csv", "--as-of", as_of, *options]
-    ran = subprocess.run(words, check=True, capture_output=True, text=True)
-    print(f"{command} took {time.monotonic() - start:.2f} s")
-    return list(csv.reader(ran.stdout.splitlines()[1:])), ran.stderr.splitlines()
-
-
 def remind(as_of, cents, *options):
     campaign = ["--contacts", "contacts.csv", "--cost", "0.85", "--budget", money(cents)]
-    return run("remind", as_of, "--cutoff", "2026-06-30", *campaign, *options)[0]
+    dates = ["--cutoff", "2026-06-30", "--as-of", as_of]
+    return list(csv.reader(run("remind", "orders.csv", *dates, *campaign, *options).printed[1:]))
 
 
 def days_after(date, days):
@@ -124,4 +115,5 @@ for date, rows in sorted(campaigns.items()):
         )
 
 assert warnings
-assert run("results", AS_OF, "--log", "log.csv", "--days", str(DAYS)) == (expected, warnings)
+found = run("results", "orders.csv", "--as-of", AS_OF, "--log", "log.csv", "--days", str(DAYS))
+assert list(csv.reader(found.printed[1:])) == expected and found.said == warnings

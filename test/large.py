@@ -8,22 +8,14 @@ import os
 import random
 import re
 import shutil
-import subprocess
 import sys
-import time
 
 sys.dont_write_bytecode = True
 import shop
+from program import run
 
-CUTOFF, AS_OF = "2026-06-30", "2026-12-31"
-
-
-def run(command, orders, *options, as_of=AS_OF, **process):
-    start = time.monotonic()
-    words = [os.environ["PROGRAM"], command, orders, "--cutoff", CUTOFF, "--as-of", as_of, *options]
-    output = subprocess.run(words, check=True, stdout=subprocess.PIPE, text=True, **process).stdout
-    print(f"{command} took {time.monotonic() - start:.2f} s")
-    return output.splitlines()
+CUTOFF = "2026-06-30"
+DATES = ["--cutoff", CUTOFF, "--as-of", "2026-12-31"]
 
 
 def is_near(found, expected, tolerance):
@@ -43,28 +35,28 @@ with open("orders.csv") as orders, open("earlier.csv", "w") as earlier:
 
 # The fit finds the shop's own parameters, and forecasts the held-back months. Counting each day
 # once hides a few purchases, which moves the parameters by up to a tenth.
-report = run("check", "orders.csv")
+report = run("check", "orders.csv", *DATES).printed
 fitted = re.findall(r"\b(?:r|alpha|a|b) ([\d.]+)", "\n".join(report[:5]))
 for found, true in zip(fitted, [shop.R, shop.ALPHA, shop.A, shop.B], strict=True):
     assert is_near(found, true, 0.15), report
 total = next(line for line in report if line.startswith("all ")).split()
 assert is_near(total[2], total[1], 0.02) and is_near(total[4], total[3], 0.02), total
-assert run("check", "earlier.csv")[:5] == report[:5]
+assert run("check", "earlier.csv", *DATES).printed[:5] == report[:5]
 
 # Every history is right, and nobody's chance is higher after another day of silence.
-scores = list(csv.reader(run("score", "orders.csv")[1:]))
+scores = list(csv.reader(run("score", "orders.csv", *DATES).printed[1:]))
 assert [row[:4] for row in scores] == [
     [name, str(len(own)), min(own), max(own)] for name, own in sorted(days.items())
 ]
-next_day = csv.reader(run("score", "orders.csv", as_of="2027-01-01")[1:])
-for before, after in zip(scores, next_day, strict=True):
+next_day = run("score", "orders.csv", "--cutoff", CUTOFF, "--as-of", "2027-01-01").printed[1:]
+for before, after in zip(scores, csv.reader(next_day), strict=True):
     assert float(after[5]) <= float(before[5]), (before, after)
 
 # The budget is a cent short of one more reminder.
 wanted = customers // 10
 cents = (wanted + 1) * 85 - 1
 money = ["--cost", "0.85", "--budget", f"{cents // 100}.{cents % 100:02}"]
-run("remind", "orders.csv", "--contacts", "contacts.csv", "--out", "list.csv", *money)
+run("remind", "orders.csv", *DATES, "--contacts", "contacts.csv", "--out", "list.csv", *money)
 with open("list.csv") as saved, open("contacts.csv") as contacts:
     listed = [row["customer"] for row in csv.DictReader(saved)]
     barred = {
@@ -77,7 +69,7 @@ assert barred.isdisjoint(listed)
 
 # Some of them come back under another spelling, and some opt out under one. The rest move up.
 ample = ["--cost", "0.85", "--budget", str(customers)]
-ranking = run("remind", "orders.csv", "--contacts", "contacts.csv", *ample)
+ranking = run("remind", "orders.csv", *DATES, "--contacts", "contacts.csv", *ample).printed
 came_back, opted_out = listed[::20], listed[1::20]
 shutil.copy("orders.csv", "respelled.csv")
 shutil.copy("contacts.csv", "pasted.csv")
@@ -87,15 +79,16 @@ with open("pasted.csv", "a", encoding="utf-8") as contacts:
     contacts.writelines(f"\u200e{name}\u00a0\u200b,yes,\n" for name in opted_out)
 left_off = {*came_back, *opted_out}
 rest = [row for row in ranking if row.split(",")[0] not in left_off]
-assert run("remind", "respelled.csv", "--contacts", "pasted.csv", *money) == rest[: 1 + wanted]
+moved_up = run("remind", "respelled.csv", *DATES, "--contacts", "pasted.csv", *money).printed
+assert moved_up == rest[: 1 + wanted]
 
 
 # Every answer is the same on one core or many, from a pipe, and with the rows in any order.
 def answers(orders, **process):
     return [
-        run("check", orders, **process),
-        run("score", orders, **process),
-        run("remind", orders, "--contacts", "contacts.csv", *money, **process),
+        run("check", orders, *DATES, **process).printed,
+        run("score", orders, *DATES, **process).printed,
+        run("remind", orders, *DATES, "--contacts", "contacts.csv", *money, **process).printed,
     ]
 
 

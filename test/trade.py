@@ -2,30 +2,21 @@
 """Compares --trade-over, on a large made-up shop, with taking those orders out of the file."""
 import collections
 import fractions
-import os
-import subprocess
 import sys
 
 sys.dont_write_bytecode = True
 import shop
+from program import run
 
 CUTOFF, AS_OF, LIMIT = "2026-06-30", "2026-12-31", "60.00"
-COMMANDS = [
-    ["check"],
-    ["score"],
-    ["remind", "--contacts", "contacts.csv", "--cost", "0.85", "--budget", "5000"],
-]
-
-
-def run(command, orders, *options, **process):
-    dates = ["--cutoff", CUTOFF, "--as-of", AS_OF]
-    words = [os.environ["PROGRAM"], *command, orders, *dates, *options]
-    ran = subprocess.run(words, check=True, capture_output=True, text=True, **process)
-    return ran.stdout.splitlines(), ran.stderr.splitlines()
+DATES = ["--cutoff", CUTOFF, "--as-of", AS_OF]
+CHECK, SCORE = ["check", *DATES], ["score", *DATES]
+REMIND = ["remind", *DATES, "--contacts", "contacts.csv", "--cost", "0.85", "--budget", "5000"]
+COMMANDS = [CHECK, SCORE, REMIND]
 
 
 def run_with_limit(command, orders, **process):
-    return run(command, orders, "--trade-over", LIMIT, **process)
+    return run(*command, orders, "--trade-over", LIMIT, **process)
 
 
 def trade_accounts(through):
@@ -58,24 +49,24 @@ assert then - now and now - then
 # If nobody crosses the limit after the cutoff, it's as though their orders weren't in the file.
 steady, others = saved("steady.csv", without(crossed)), saved("others.csv", without(then | now))
 for command in COMMANDS:
-    (printed, said), (expected, summary) = run_with_limit(command, steady), run(command, others)
+    (printed, said), (expected, summary) = run_with_limit(command, steady), run(*command, others)
     assert printed == expected
     assert said[0] == f"drift: warning: left out {len(then & now):,} trade accounts"
-    assert command[0] != "remind" or said[-1] == summary[-1]
+    assert command != REMIND or said[-1] == summary[-1]
 
 # Those who do cross it change who is compared, scored and listed, but never the fit.
 answers = [run_with_limit(command, "orders.csv") for command in COMMANDS]
 report, scores, listed = (printed for printed, _ in answers)
 earlier = saved("earlier.csv", [row for row in without(then) if row.split(",")[1] <= CUTOFF])
-assert report[:5] == run(["check"], earlier)[0][:5]
+assert report[:5] == run(*CHECK, earlier).printed[:5]
 
 rest = saved("rest.csv", without(now))
-for found, row in zip(scores, run(["score"], rest)[0], strict=True):
+for found, row in zip(scores, run(*SCORE, rest).printed, strict=True):
     assert found.split(",")[:4] == row.split(",")[:4]
 assert set(listed) < set(scores) and len(listed) == 1 + 5000_00 // 85
 
 # The held-back purchases and spending are facts, so they don't depend on the fit.
-expected = run(["check"], rest)[0]
+expected = run(*CHECK, rest).printed
 for found, month in zip(report[7:14], expected[7:14], strict=True):
     assert found.split()[-4::2] == month.split()[-4::2]
 assert report[-1] == expected[-1]
