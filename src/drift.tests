@@ -2,7 +2,7 @@ import sim
 import time { Date }
 import ./input { SignedMoney }
 import ./plain { Order }
-import ./samples { contacts_of, ledger_of, log_of, once_a_day, true_rhythm }
+import ./samples { any_spelling, contacts_of, ledger_of, log_of, once_a_day, true_rhythm }
 import ./spellings
 
 // The customer usually buys every 20 days, and a reminder costs 2.
@@ -23,28 +23,24 @@ test is_candidate {
 
 const fitted = Model { rhythm: true_rhythm, mean_purchase: 30.0, customers: 0, log_likelihood: 0.0 }
 
-fn any_spelling() -> Text {
-  "{sim.one_of(["c", "C", "\u{200e}c", "é", "E\u{301}"])}{Sim.below(60)}"
-}
-
 // There are many ties, many people have several spellings, and sometimes most are off limits. Some
 // have just come back, or only do so tomorrow. Some were reminded on the very day that they bought.
 test "the list is the plain one, however far down the ranking it has to go" (rows: u8) {
   orders = List.filled_by(300, _ => Order {
-    customer: any_spelling(),
+    customer: any_spelling(60),
     day: if Sim.below(10) == 0 { 399 + Sim.below(3) } else { 40 * Sim.below(4) },
     amount: sim.one_of([SignedMoney.units(100), SignedMoney.units(9000)]),
   })
 
   contacted = List.filled_by(2 * Int(rows), _ => plain.Contact {
-    customer: any_spelling(),
+    customer: any_spelling(60),
     opted_out: Sim.below(3) == 0,
     day: sim.one_of([0, 370, 371]),
   })
 
   lines = contacted.map(row => "{row.customer},{row.opted_out},{Date.from_day_number(row.day)}\n")
   logged = once_a_day(List.filled_by(sim.one_of([0, 30, 300]), _ => plain.Logged {
-    customer: any_spelling(),
+    customer: any_spelling(60),
     day: if Sim.below(10) == 0 {
       sim.one_of([371, 400, 401])
     } else {

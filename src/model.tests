@@ -32,6 +32,25 @@ test "no nearby model fits better" (seed: u8) {
   }
 }
 
+// One customer arrives on any day of the year. After each order they leave with the chance
+// `dropout`, or else come back in `gap` days, exactly or on average.
+fn year_of_orders(
+  edit rng: random.Rng,
+  customer: Int,
+  dropout: F64,
+  gap: F64,
+  is_clockwork: Bool,
+) -> List<Order> {
+  var orders = List<Order>(), moment = F64(rng.below(365))
+  while moment.floor().to_int() is some(day) and day <= 365 {
+    orders.push(Order { customer: "{customer}", day, amount: 9 })
+    if rng.chance(dropout) { break }
+    moment += if is_clockwork { gap } else { -gap * (1.0 - rng.float()).ln() }
+  }
+
+  orders
+}
+
 // Some share of the customers buy once. The rest come back at random, or like clockwork.
 fn mixed_shop(seed: Int) -> List<Order> {
   var rng = random.new(seed), orders = List<Order>()
@@ -39,12 +58,7 @@ fn mixed_shop(seed: Int) -> List<Order> {
   is_clockwork = rng.chance(0.5)
   for customer in 0..rng.between(20, 200) {
     dropout = if rng.chance(once) { 1.0 } else { leaves }
-    var moment = F64(rng.below(365))
-    while moment.floor().to_int() is some(day) and day <= 365 {
-      orders.push(Order { customer: "{customer}", day, amount: 9 })
-      if rng.chance(dropout) { break }
-      moment += if is_clockwork { gap } else { -gap * (1.0 - rng.float()).ln() }
-    }
+    orders.append(year_of_orders(edit rng, customer, dropout, gap, is_clockwork))
   }
 
   orders + [0, 1].map(day => Order { customer: "sure to repeat", day, amount: 9 })
@@ -63,12 +77,7 @@ fn loyal_shop(seed: Int) -> List<Order> {
   for customer in 0..rng.between(1000, 4000) {
     dropout = if rng.chance(once) { 1.0 } else { leaves }
     gap = usual_gap / rng.normal().powi(2)
-    var moment = F64(rng.below(365))
-    while moment.floor().to_int() is some(day) and day <= 365 {
-      orders.push(Order { customer: "{customer}", day, amount: 9 })
-      if rng.chance(dropout) { break }
-      moment += -gap * (1.0 - rng.float()).ln()
-    }
+    orders.append(year_of_orders(edit rng, customer, dropout, gap, is_clockwork: false))
   }
 
   orders

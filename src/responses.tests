@@ -1,24 +1,20 @@
 import sim
 import ./input { InvalidRow, SignedMoney }
 import ./plain { Logged }
-import ./samples { TextFile, ledger_of, log_of, once_a_day, order_file }
-
-fn any_spelling() -> Text {
-  "{sim.one_of(["c", "C", "\u{200e}c", "é", "E\u{301}"])}{Sim.below(4)}"
-}
+import ./samples { TextFile, any_spelling, ledger_of, log_of, once_a_day, order_file }
 
 // The orders are in no order, and the windows overlap.
 test "each row has the orders of its own days, under any spelling, wherever the file is cut" (
   count: u8,
 ) {
   placed = List.filled_by(count % 64, _ => plain.Order {
-    customer: any_spelling(),
+    customer: any_spelling(4),
     day: Sim.below(20),
     amount: SignedMoney.units(sim.one_of([0, 1, 250, Int.max_value()])),
   })
 
   logged = once_a_day(List.filled_by(12, _ => Logged {
-    customer: any_spelling(),
+    customer: any_spelling(4),
     day: Sim.below(20),
     is_held_out: false,
     cost: 1,

@@ -1,5 +1,6 @@
 // Inputs that several modules' tests share.
 import random
+import sim
 import time { Date, DayNumber }
 import ./campaign_log { Log }
 import ./contacts { Contacts }
@@ -40,6 +41,11 @@ pub fn log_of(rows: [Logged]) -> Log {
 pub fn once_a_day(rows: [Logged]) -> List<Logged> {
   var seen = Set<(Text, DayNumber)>()
   rows.filter(row => seen.add((plain.person(row.customer), row.day)))
+}
+
+// Each of the numbers is shared by two people, who have three spellings and two.
+pub fn any_spelling(numbers: Size) -> Text {
+  "{sim.one_of(["c", "C", "\u{200e}c", "é", "E\u{301}"])}{Sim.below(numbers)}"
 }
 
 // A shop in which each of these has bought once.
