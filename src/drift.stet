@@ -6,50 +6,37 @@ import ./by_name
 import ./campaign_log { Group, Log, rows_about }
 import ./contacts { Contact, Contacts, person_of }
 import ./forecast { Forecast }
-import ./input { Money }
 import ./ledger { Customer, History, Ledger }
 import ./model { Model }
 import ./people { PersonKey, person }
 import ./reminders { Candidate, Chosen, Policy, is_nth, reminded_in }
-import ./rhythm { Days }
 import ./spellings { are_superseded, has_ordered_since, read_key }
 import ./trade
 
 part proofs/drift
 
-pub data Campaign { policy: Policy, active_below: F64, horizon: Days, trade_over: Money? = none }
-
 // A newcomer's chance can be low on the very day that they buy, in a shop where most never come
 // back. So they also have to be overdue by their own rhythm.
-inline fn qualifies(history: History, forecast: Forecast, campaign: Campaign) -> Bool {
-  (forecast.active < campaign.active_below)
-    & (F64(campaign.policy.today - history.latest) > forecast.usual_gap)
-    & (forecast.at_risk > F64(campaign.policy.cost.units) / 100.0)
+inline fn qualifies(history: History, forecast: Forecast, policy: Policy) -> Bool {
+  (forecast.active < policy.active_below)
+    & (F64(policy.today - history.latest) > forecast.usual_gap)
+    & (forecast.at_risk > F64(policy.cost.units) / 100.0)
 }
 
 // The customer qualifies, by their own history and its forecast, and isn't a trade account.
-spec fn is_prospect(customer: Customer, ledger: Ledger, model: Model, campaign: Campaign) -> Bool {
+spec fn is_prospect(customer: Customer, ledger: Ledger, model: Model, policy: Policy) -> Bool {
   opaque
 
   claim if result { ledger.is_customer(customer) }
 
   history = ledger.history_of(customer)
   ledger.is_customer(customer)
-    and not trade.is_account(customer, ledger, campaign.trade_over)
-    and qualifies(
-      history,
-      forecast.of_one(model, history, campaign.policy.today, campaign.horizon),
-      campaign,
-    )
+    and not trade.is_account(customer, ledger, policy.trade_over)
+    and qualifies(history, forecast.of_one(model, history, policy.today, policy.horizon), policy)
 }
 
-spec fn at_risk(customer: Customer, ledger: Ledger, model: Model, campaign: Campaign) -> F64 {
-  forecast.of_one(
-    model,
-    ledger.history_of(customer),
-    campaign.policy.today,
-    campaign.horizon,
-  ).at_risk
+spec fn at_risk(customer: Customer, ledger: Ledger, model: Model, policy: Policy) -> F64 {
+  forecast.of_one(model, ledger.history_of(customer), policy.today, policy.horizon).at_risk
 }
 
 pub data Member { customer: Customer, group: Group }
@@ -74,12 +61,11 @@ pub fn plan(
   ledger: Ledger,
   model: Model,
   take contacts: Contacts,
-  campaign: Campaign,
+  policy: Policy,
   superseded: Set<Customer>,
   log: Log,
 ) -> Outcome {
   spec rows = (old contacts).rows()
-  spec policy = campaign.policy
 
   proved require are_superseded(superseded, ledger)
 
@@ -108,11 +94,11 @@ pub fn plan(
 
   // No member is a trade account.
   claim every member in result.members {
-    not trade.is_account(member.customer, ledger, campaign.trade_over)
+    not trade.is_account(member.customer, ledger, policy.trade_over)
   }
 
   // It has only customers who qualify, and no person twice.
-  claim every member in result.members { is_prospect(member.customer, ledger, model, campaign) }
+  claim every member in result.members { is_prospect(member.customer, ledger, model, policy) }
   claim every i, member in result.members {
     every j in 0..i {
       person_of(result.members[j].customer, ledger) != person_of(member.customer, ledger)
@@ -120,13 +106,13 @@ pub fn plan(
   }
 
   // Those with the most at risk come first, and just every Nth is held out.
-  claim is_ranked(result.members, ledger, model, campaign)
+  claim is_ranked(result.members, ledger, model, policy)
   claim every i, member in result.members { (member.group is :held_out) == is_nth(i, policy) }
 
   // Anyone else who qualifies is left out only for an opt-out, a recent contact, the tries or a
   // later order of their own, or because the money ran out on people with at least as much at risk.
   claim every customer: Customer {
-    if is_prospect(customer, ledger, model, campaign) {
+    if is_prospect(customer, ledger, model, policy) {
       is_member(customer, result.members, ledger)
         or is_barred(person_of(customer, ledger), rows, policy)
         or has_ordered_since(customer, ledger)
@@ -134,28 +120,28 @@ pub fn plan(
         or ignored_by(customer, ledger, log) >= policy.tries
         or ((listed_of(result.members).size + 1) * policy.cost.units > policy.budget.units
           and every member in result.members {
-            at_risk(member.customer, ledger, model, campaign)
-              >= at_risk(customer, ledger, model, campaign)
+            at_risk(member.customer, ledger, model, policy)
+              >= at_risk(customer, ledger, model, policy)
           })
     }
   }
 
-  affordable = campaign.policy.budget.units.checked_div(campaign.policy.cost.units)
+  affordable = policy.budget.units.checked_div(policy.cost.units)
   wanted = min(affordable else ledger.customers(), ledger.customers())
-  held_out = if campaign.policy.hold_out is some(n) { wanted / (n - 1) } else { 0 }
+  held_out = if policy.hold_out is some(n) { wanted / (n - 1) } else { 0 }
   var per_shard = (wanted + held_out) * 3 / 2 / ledger.shards.size + 1
   loop {
     invariant contacts.rows() == rows and per_shard > 0
     decreases Size.largest() - per_shard
 
-    var (top, qualified) = top_prospects(ledger, model, campaign, per_shard)
+    var (top, qualified) = top_prospects(ledger, model, policy, per_shard)
     has_everyone = top.size == qualified
-    top = not_ruled_out(top, superseded, ledger, log, campaign.policy)
-    list = choose_from(top, edit contacts, ledger, campaign.policy)
+    top = not_ruled_out(top, superseded, ledger, log, policy)
+    list = choose_from(top, edit contacts, ledger, policy)
     if list.count(chosen => chosen.group is :reminded) == affordable or has_everyone {
       members =
         list.map(chosen => Member { customer: chosen.candidate.customer, group: chosen.group })
-      proof list_is_right(top, list, rows, ledger, model, campaign)
+      proof list_is_right(top, list, rows, ledger, model, policy)
       return Outcome { members, qualified }
     }
 
@@ -171,11 +157,11 @@ spec fn is_member(customer: Customer, members: [Member], ledger: Ledger) -> Bool
   }
 }
 
-spec fn is_ranked(members: [Member], ledger: Ledger, model: Model, campaign: Campaign) -> Bool {
+spec fn is_ranked(members: [Member], ledger: Ledger, model: Model, policy: Policy) -> Bool {
   every i, member in members {
     every j in 0..i {
-      at_risk(members[j].customer, ledger, model, campaign)
-        >= at_risk(member.customer, ledger, model, campaign)
+      at_risk(members[j].customer, ledger, model, policy)
+        >= at_risk(member.customer, ledger, model, policy)
     }
   }
 }
@@ -298,24 +284,24 @@ type Floor = F64 where it >= 0.0
 fn top_prospects(
   ledger: Ledger,
   model: Model,
-  campaign: Campaign,
+  policy: Policy,
   per_shard: Size,
 ) -> (List<Prospect>, Size) {
   claim if result.1 <= per_shard { result.0.size == result.1 }
-  claim every prospect in result.0 { prospect.is_right(ledger, model, campaign) }
+  claim every prospect in result.0 { prospect.is_right(ledger, model, policy) }
   claim every customer: Customer {
-    if is_prospect(customer, ledger, model, campaign) and not is_among(customer, result.0) {
+    if is_prospect(customer, ledger, model, policy) and not is_among(customer, result.0) {
       result.0.size < result.1 and every prospect in result.0 {
-        prospect.at_risk >= at_risk(customer, ledger, model, campaign)
+        prospect.at_risk >= at_risk(customer, ledger, model, policy)
       }
     }
   }
 
   parts = parallel.filled_by(
     ledger.shards.size,
-    shard => top_of_shard(ledger, u8(shard), model, campaign, per_shard),
+    shard => top_of_shard(ledger, u8(shard), model, policy, per_shard),
   )
-  prove every shard, part in parts { part.is_top_of(u8(shard), ledger, model, campaign) }
+  prove every shard, part in parts { part.is_top_of(u8(shard), ledger, model, policy) }
 
   // Below the highest floor, some shard has left people out.
   floor = parts.map(part => part.floor).max() else 0.0
@@ -329,7 +315,7 @@ fn top_prospects(
     none_left_out(parts, floor)
   }
 
-  proof tops_joined(parts, floor, ledger, model, campaign)
+  proof tops_joined(parts, floor, ledger, model, policy)
   spec unranked = top
   rank(edit top, ledger)
   proof permutation_has_same_items(top, unranked)
@@ -339,11 +325,11 @@ fn top_prospects(
 // One shard's prospects from some floor up, and the number that it has in all.
 data Part { top: List<Prospect>, floor: Floor, qualified: Size }
 
-fn top_of_shard(ledger: Ledger, shard: u8, model: Model, campaign: Campaign, count: Size) -> Part {
-  claim result.is_top_of(shard, ledger, model, campaign)
+fn top_of_shard(ledger: Ledger, shard: u8, model: Model, policy: Policy, count: Size) -> Part {
+  claim result.is_top_of(shard, ledger, model, policy)
   claim if result.qualified <= count { result.is_whole() }
 
-  all = prospects_in(ledger, shard, model, campaign)
+  all = prospects_in(ledger, shard, model, policy)
   floor = least_of_top(all, count)
   Part { top: above(all, floor), floor, qualified: all.size }
 }
@@ -389,10 +375,10 @@ fn settle_tie(edit tied: [Prospect], ledger: Ledger) {
 }
 
 // Returns all of the shard's customers who qualify.
-fn prospects_in(ledger: Ledger, number: u8, model: Model, campaign: Campaign) -> List<Prospect> {
-  claim every prospect in result { prospect.is_right(ledger, model, campaign) }
+fn prospects_in(ledger: Ledger, number: u8, model: Model, policy: Policy) -> List<Prospect> {
+  claim every prospect in result { prospect.is_right(ledger, model, policy) }
   claim every customer: Customer {
-    if customer.shard == number and is_prospect(customer, ledger, model, campaign) {
+    if customer.shard == number and is_prospect(customer, ledger, model, policy) {
       is_among(customer, result)
     }
   }
@@ -403,30 +389,28 @@ fn prospects_in(ledger: Ledger, number: u8, model: Model, campaign: Campaign) ->
   places = shard.customers()
   for start in 0..places.size by forecast.batch_size {
     invariant every j in 0..min(start, places.size) {
-      is_covered(Customer { shard: number, place: places[j] }, found, ledger, model, campaign)
+      is_covered(Customer { shard: number, place: places[j] }, found, ledger, model, policy)
     }
 
     batch = places[start..].first_items(forecast.batch_size)
     histories = batch.map(place => shard.history(place))
-    for i, expected in forecast.of_batch(
-      model, histories, campaign.policy.today, campaign.horizon,
-    ) {
-      invariant every prospect in found { prospect.is_right(ledger, model, campaign) }
+    for i, expected in forecast.of_batch(model, histories, policy.today, policy.horizon) {
+      invariant every prospect in found { prospect.is_right(ledger, model, policy) }
       invariant every j in 0..start + i {
-        is_covered(Customer { shard: number, place: places[j] }, found, ledger, model, campaign)
+        is_covered(Customer { shard: number, place: places[j] }, found, ledger, model, policy)
       }
 
       customer = Customer { shard: number, place: batch[i] }
       prove ledger.is_customer(customer) and histories[i] == ledger.history_of(customer)
-      if qualifies(histories[i], expected, campaign)
-          and not trade.is_trade(histories[i], campaign.trade_over) {
+      if qualifies(histories[i], expected, policy)
+          and not trade.is_trade(histories[i], policy.trade_over) {
         found.push(Prospect { customer, at_risk: expected.at_risk })
       }
     }
 
     prove if start + forecast.batch_size >= places.size {
       every place in places {
-        is_covered(Customer { shard: number, place }, found, ledger, model, campaign)
+        is_covered(Customer { shard: number, place }, found, ledger, model, policy)
       }
     }
   }

@@ -9,8 +9,16 @@ import ./spellings
 fn is_candidate(silence: Int, active: F64, at_risk: F64) -> Bool {
   history = History { purchases: 3, first: -40, latest: 0, cents: 100 }
   forecast = Forecast { usual_gap: 20.0, active, purchases: 0.0, spending: 0.0, at_risk }
-  policy = Policy { today: silence, budget: 10, cost: 2, rest_days: 30 }
-  qualifies(history, forecast, Campaign { policy, active_below: 0.5, horizon: 180 })
+  policy = Policy {
+    today: silence,
+    active_below: 0.5,
+    horizon: 180,
+    budget: 10,
+    cost: 2,
+    rest_days: 30,
+  }
+
+  qualifies(history, forecast, policy)
 }
 
 test is_candidate {
@@ -61,18 +69,24 @@ test "the list is the plain one, however far down the ranking it has to go" (row
       rest_days: 30,
       tries: 1 + Sim.below(3),
       hold_out: if Sim.below(2) == 0 { none } else { 2 + Sim.below(4) },
+      trade_over: if Sim.below(2) == 0 { none } else { sim.one_of([1, 45.50, 90]) },
+      active_below: sim.one_of([0.1, 0.5]),
+      horizon: 180,
     }
 
-    trade_over: Money? = if Sim.below(2) == 0 { none } else { sim.one_of([1, 45.50, 90]) }
-    campaign = Campaign { policy, active_below: sim.one_of([0.1, 0.5]), horizon: 180, trade_over }
-    kept = if trade_over is some(limit) { plain.without_trade(orders, 400, limit) } else { orders }
+    kept = if policy.trade_over is some(limit) {
+      plain.without_trade(orders, 400, limit)
+    } else {
+      orders
+    }
+
     candidates = plain.histories(kept, 400).filter_map((name, history) => {
-      expected = plain.forecast(fitted, history, 400, campaign.horizon)
-      if qualifies(history, expected, campaign) { (name, expected.at_risk) } else { none }
+      expected = plain.forecast(fitted, history, 400, policy.horizon)
+      if qualifies(history, expected, policy) { (name, expected.at_risk) } else { none }
     })
 
     superseded = spellings.superseded(ledger)
-    found = plan(ledger, fitted, contacts_of(lines.join("")), campaign, superseded, log_of(logged))
+    found = plan(ledger, fitted, contacts_of(lines.join("")), policy, superseded, log_of(logged))
     barred = plain.barred_by_log(logged, orders, policy)
     allowed = candidates.filter(one => current.has(one.0) and not barred.has(plain.person(one.0)))
     expect found.qualified == candidates.size

@@ -10,7 +10,7 @@ import ./accounts { through }
 import ./by_name
 import ./campaign_log
 import ./contacts
-import ./drift { Campaign, Member }
+import ./drift { Member }
 import ./forecast
 import ./holdout
 import ./input { InvalidRow, Money }
@@ -96,6 +96,20 @@ Remind is cli.Cli {
   tries as "--tries N"
   hold_out as "--hold-out N"
   trade_over as "--trade-over AMOUNT"
+}
+
+fn Remind.policy(self, today: DayNumber) -> Policy {
+  Policy {
+    today,
+    active_below: @active_below,
+    horizon: @horizon,
+    trade_over: @trade_over,
+    budget: @budget,
+    cost: @cost,
+    rest_days: @rest,
+    tries: @tries else default_tries,
+    hold_out: @hold_out,
+  }
 }
 
 data Results {
@@ -268,20 +282,20 @@ fn remind(take ledger: Ledger, options: Remind, out: cli.File?) {
   // The one list that's written is the plan for this contact file, this log and these options.
   // - Turning it into rows of text is only tested.
   claim before write_list(_, _, list, _) {
-    any drift.plan(planned_for, _, contacted, campaign, _, log) returned outcome {
+    any drift.plan(planned_for, _, contacted, policy, _, log) returned outcome {
       drift.listed_of(outcome.members) == list
         and planned_for.orders() == (old ledger).orders()
-        and campaign.policy == Policy {
+        and identical(policy, Policy {
           today: (old ledger).dates.today,
+          active_below: options.active_below,
+          horizon: options.horizon,
+          trade_over: options.trade_over,
           budget: options.budget,
           cost: options.cost,
           rest_days: options.rest,
           tries: options.tries else 2,
           hold_out: options.hold_out,
-        }
-        and identical(campaign.active_below, options.active_below)
-        and campaign.horizon == options.horizon
-        and campaign.trade_over == options.trade_over
+        })
         and any read_contacts(source) returned found {
           source == options.contacts and identical(found, contacted)
         }
@@ -341,18 +355,15 @@ fn remind(take ledger: Ledger, options: Remind, out: cli.File?) {
   contacted = read_contacts(options.contacts)
   warn(warnings.about_contacts(contacted, ledger))
 
-  Remind { budget, cost, rest, active_below, horizon, hold_out, trade_over, .. } = options
-  tries = options.tries else default_tries
-  policy = Policy { today: ledger.dates.today, budget, cost, rest_days: rest, tries, hold_out }
-  campaign = Campaign { policy, active_below, horizon, trade_over }
-  outcome = drift.plan(ledger, fitted, contacted, campaign, superseded, log)
+  policy = options.policy(ledger.dates.today)
+  outcome = drift.plan(ledger, fitted, contacted, policy, superseded, log)
   if options.record {
     file = options.log else panic("--record needs --log")
-    record(file, log, outcome.members, ledger, cost)
+    record(file, log, outcome.members, ledger, policy.cost)
   }
 
   io.print_error(report.campaign(ledger.customers() - trade_accounts, outcome, policy))
-  write_list(out, Sheet.new(ledger, fitted, horizon), outcome.list(), options.record)
+  write_list(out, Sheet.new(ledger, fitted, policy.horizon), outcome.list(), options.record)
 }
 
 fn refuse_to_backdate(log: campaign_log.Log, today: DayNumber) {

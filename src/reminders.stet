@@ -4,13 +4,18 @@ import ./campaign_log { Group, Row }
 import ./contacts { Person, Standing }
 import ./input { Money }
 import ./ledger { Customer }
+import ./rhythm { Days }
 
 pub type Tries = Int where it >= 1
 pub const default_tries = 2
 pub type HoldOut = Int where it >= 2
 
+// All the settings that a campaign is chosen by.
 pub data Policy {
   today: DayNumber,
+  active_below: F64,          // Someone may have drifted once their chance is below this.
+  horizon: Days,              // The days whose spending is at risk.
+  trade_over: Money? = none,  // Those whose average purchase is over this are left out.
   budget: Money,
   cost: Money,                   // Of one reminder.
   rest_days: Size,               // The fewest days between two contacts.

@@ -14,7 +14,15 @@ fn chosen_from(
     .map(chosen => Int(chosen.candidate.customer.place))
 }
 
-const ample = Policy { today: 100, budget: 100, cost: 0.10, rest_days: 30 }
+const ample = Policy {
+  today: 100,
+  active_below: 0.5,
+  horizon: 180,
+  budget: 100,
+  cost: 0.10,
+  rest_days: 30,
+}
+
 const unknown = Standing {}
 
 test "the budget is spent to the cent, and a tie keeps its order" {

@@ -1,9 +1,9 @@
 // Why the shortlist is the top of the whole ranking, and choosing from it is enough.
 part of drift
 
-spec fn Prospect.is_right(self, ledger: Ledger, model: Model, campaign: Campaign) -> Bool {
-  is_prospect(@customer, ledger, model, campaign)
-    and identical(@at_risk, at_risk(@customer, ledger, model, campaign))
+spec fn Prospect.is_right(self, ledger: Ledger, model: Model, policy: Policy) -> Bool {
+  is_prospect(@customer, ledger, model, policy)
+    and identical(@at_risk, at_risk(@customer, ledger, model, policy))
 }
 
 spec fn is_among(customer: Customer, prospects: [Prospect]) -> Bool {
@@ -15,48 +15,48 @@ spec fn is_covered(
   found: [Prospect],
   ledger: Ledger,
   model: Model,
-  campaign: Campaign,
+  policy: Policy,
 ) -> Bool {
-  not is_prospect(customer, ledger, model, campaign) or is_among(customer, found)
+  not is_prospect(customer, ledger, model, policy) or is_among(customer, found)
 }
 
 spec fn those_above(prospects: [Prospect], floor: F64) -> [Prospect] {
   prospects.filter(prospect => prospect.at_risk >= floor)
 }
 
-spec fn Part.is_top_of(self, shard: u8, ledger: Ledger, model: Model, campaign: Campaign) -> Bool {
+spec fn Part.is_top_of(self, shard: u8, ledger: Ledger, model: Model, policy: Policy) -> Bool {
   @top.size <= @qualified
-    and (every prospect in @top { prospect.is_right(ledger, model, campaign) })
+    and (every prospect in @top { prospect.is_right(ledger, model, policy) })
     and every customer: Customer {
-      if customer.shard == shard and not is_covered(customer, @top, ledger, model, campaign) {
-        @top.size < @qualified and at_risk(customer, ledger, model, campaign) < @floor
+      if customer.shard == shard and not is_covered(customer, @top, ledger, model, policy) {
+        @top.size < @qualified and at_risk(customer, ledger, model, policy) < @floor
       }
     }
 }
 
-proof fn tops_joined(parts: [Part], floor: F64, ledger: Ledger, model: Model, campaign: Campaign) {
+proof fn tops_joined(parts: [Part], floor: F64, ledger: Ledger, model: Model, policy: Policy) {
   require parts.size == ledger.shards.size
   require every shard, part in parts {
-    part.is_top_of(u8(shard), ledger, model, campaign) and part.floor <= floor
+    part.is_top_of(u8(shard), ledger, model, policy) and part.floor <= floor
   }
 
   spec top = parts.flat_map(part => those_above(part.top, floor))
   claim every prospect in top {
-    prospect.is_right(ledger, model, campaign) and prospect.at_risk >= floor
+    prospect.is_right(ledger, model, policy) and prospect.at_risk >= floor
   }
 
   claim every customer: Customer {
-    if not is_covered(customer, top, ledger, model, campaign) {
+    if not is_covered(customer, top, ledger, model, policy) {
       top.size < parts.sum(part => part.qualified)
-        and at_risk(customer, ledger, model, campaign) < floor
+        and at_risk(customer, ledger, model, policy) < floor
     }
   } by {
-    if is_prospect(customer, ledger, model, campaign) {
+    if is_prospect(customer, ledger, model, policy) {
       own = parts[customer.shard]
       prove every prospect in those_above(own.top, floor) { top.has(prospect) }
       prove is_among(customer, top)
         or (those_above(own.top, floor).size < own.qualified
-          and at_risk(customer, ledger, model, campaign) < floor)
+          and at_risk(customer, ledger, model, policy) < floor)
       some_left_out(parts, floor)
     }
   }
@@ -130,24 +130,23 @@ proof fn list_is_right(
   rows: [Contact],
   ledger: Ledger,
   model: Model,
-  campaign: Campaign,
+  policy: Policy,
 ) {
-  spec policy = campaign.policy
   spec members =
     list.map(chosen => Member { customer: chosen.candidate.customer, group: chosen.group })
 
   require is_chosen_from(top, list, rows, ledger, policy)
-  require every prospect in top { prospect.is_right(ledger, model, campaign) }
+  require every prospect in top { prospect.is_right(ledger, model, policy) }
 
   claim listed_of(members).size == reminded_in(list)
   claim every member in members {
-    is_prospect(member.customer, ledger, model, campaign)
+    is_prospect(member.customer, ledger, model, policy)
       and is_among(member.customer, top)
       and not is_barred(person_of(member.customer, ledger), rows, policy)
   }
 
   claim members.all_distinct(member => person_of(member.customer, ledger))
-  claim is_ranked(members, ledger, model, campaign)
+  claim is_ranked(members, ledger, model, policy)
   claim every i, member in members { (member.group is :held_out) == is_nth(i, policy) }
   claim every customer: Customer {
     if is_among(customer, top) {
@@ -155,8 +154,8 @@ proof fn list_is_right(
         or is_barred(person_of(customer, ledger), rows, policy)
         or ((reminded_in(list) + 1) * policy.cost.units > policy.budget.units
           and every member in members {
-            at_risk(member.customer, ledger, model, campaign)
-              >= at_risk(customer, ledger, model, campaign)
+            at_risk(member.customer, ledger, model, policy)
+              >= at_risk(customer, ledger, model, policy)
           })
     }
   }
