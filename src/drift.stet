@@ -41,11 +41,11 @@ spec fn at_risk(customer: Customer, ledger: Ledger, model: Model, policy: Policy
 
 pub data Member { customer: Customer, group: Group }
 
-// `members` are those who are listed or held out.
-pub data Outcome { members: List<Member>, qualified: Size }
+// `members` are those who are listed or held out. `qualified` counts all who qualify.
+pub data Campaign { members: List<Member>, qualified: Size }
 
 // Returns those who get a reminder.
-pub fn Outcome.list(self) -> List<Customer> {
+pub fn Campaign.list(self) -> List<Customer> {
   claim result == listed_of(@members)
 
   @members.filter(member => member.group is :reminded).map(member => member.customer)
@@ -64,7 +64,7 @@ pub fn plan(
   policy: Policy,
   superseded: Set<Customer>,
   log: Log,
-) -> Outcome {
+) -> Campaign {
   spec rows = (old contacts).rows()
 
   proved require are_superseded(superseded, ledger)
@@ -142,7 +142,7 @@ pub fn plan(
       members =
         list.map(chosen => Member { customer: chosen.candidate.customer, group: chosen.group })
       proof list_is_right(top, list, rows, ledger, model, policy)
-      return Outcome { members, qualified }
+      return Campaign { members, qualified }
     }
 
     // It's over by the time that one shard could hold all who qualify.

@@ -282,8 +282,8 @@ fn remind(take ledger: Ledger, options: Remind, out: cli.File?) {
   // The one list that's written is the plan for this contact file, this log and these options.
   // - Turning it into rows of text is only tested.
   claim before write_list(_, _, list, _) {
-    any drift.plan(planned_for, _, contacted, policy, _, log) returned outcome {
-      drift.listed_of(outcome.members) == list
+    any drift.plan(planned_for, _, contacted, policy, _, log) returned campaign {
+      drift.listed_of(campaign.members) == list
         and planned_for.orders() == (old ledger).orders()
         and identical(policy, Policy {
           today: (old ledger).dates.today,
@@ -315,8 +315,8 @@ fn remind(take ledger: Ledger, options: Remind, out: cli.File?) {
       and options.log == file
       and paid == options.cost
       and (every row in earlier.rows { row.day < known.dates.today })
-      and any drift.plan(planned_for, _, _, _, _, log) returned outcome {
-        outcome.members == members and identical(log, earlier) and identical(planned_for, known)
+      and any drift.plan(planned_for, _, _, _, _, log) returned campaign {
+        campaign.members == members and identical(log, earlier) and identical(planned_for, known)
       }
   }
 
@@ -356,14 +356,14 @@ fn remind(take ledger: Ledger, options: Remind, out: cli.File?) {
   warn(warnings.about_contacts(contacted, ledger))
 
   policy = options.policy(ledger.dates.today)
-  outcome = drift.plan(ledger, fitted, contacted, policy, superseded, log)
+  campaign = drift.plan(ledger, fitted, contacted, policy, superseded, log)
   if options.record {
     file = options.log else panic("--record needs --log")
-    record(file, log, outcome.members, ledger, policy.cost)
+    record(file, log, campaign.members, ledger, policy.cost)
   }
 
-  io.print_error(report.campaign(ledger.customers() - trade_accounts, outcome, policy))
-  write_list(out, Sheet.new(ledger, fitted, policy.horizon), outcome.list(), options.record)
+  io.print_error(report.summary(ledger.customers() - trade_accounts, campaign, policy))
+  write_list(out, Sheet.new(ledger, fitted, policy.horizon), campaign.list(), options.record)
 }
 
 fn refuse_to_backdate(log: campaign_log.Log, today: DayNumber) {

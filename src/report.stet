@@ -1,7 +1,7 @@
 // Formats what the commands print.
 import time { Date, DayNumber }
 import unicode
-import ./drift { Outcome }
+import ./drift { Campaign }
 import ./holdout { Check, Totals, band_count }
 import ./model { Model }
 import ./reminders { Policy }
@@ -68,9 +68,9 @@ fn aligned(rows: [List<Text>]) -> Text {
   }))
 }
 
-pub fn campaign(customers: Size, outcome: Outcome, policy: Policy) -> Text {
-  listed = outcome.members.count(member => member.group is :reminded)
-  "customers: {customers}, drifted and worth a reminder: {outcome.qualified}, listed: {listed}, "
+pub fn summary(customers: Size, campaign: Campaign, policy: Policy) -> Text {
+  listed = campaign.members.count(member => member.group is :reminded)
+  "customers: {customers}, drifted and worth a reminder: {campaign.qualified}, listed: {listed}, "
     + "cost: {policy.cost * listed} of {policy.budget}"
-    + if policy.hold_out is none { "" } else { ", held out: {outcome.members.size - listed}" }
+    + if policy.hold_out is none { "" } else { ", held out: {campaign.members.size - listed}" }
 }

@@ -8,11 +8,15 @@ const header = "date,days,reminded,came_back,spending,held_out,held_came_back,he
   + "cost,extra_spending,margin\n"
 
 // One group of a campaign. `spent` has the cents of each person in it who ordered.
-data Spending { people: Size = 0, spent: List<i128> = [] }
+data GroupTotals { people: Size = 0, spent: List<i128> = [] }
 
-data Campaign { reminded: Spending = Spending {}, held_out: Spending = Spending {}, cost: i128 = 0 }
+data CampaignTotals {
+  reminded: GroupTotals = GroupTotals {},
+  held_out: GroupTotals = GroupTotals {},
+  cost: i128 = 0,
+}
 
-fn Campaign.add(edit self, row: Row, spent: i128?) {
+fn CampaignTotals.add(edit self, row: Row, spent: i128?) {
   edit group = match row.group {
     :reminded => @reminded
     :held_out => @held_out
@@ -26,15 +30,15 @@ fn Campaign.add(edit self, row: Row, spent: i128?) {
 // Returns a CSV with a row for each logged date through today, oldest first.
 pub fn report(log: Log, responses: Responses, window: Window) -> Text {
   today = responses.coverage.today
-  var campaigns = Map<DayNumber, Campaign>(), text = copy header
+  var campaigns = Map<DayNumber, CampaignTotals>(), text = copy header
   for row in log.rows {
     if row.day <= today {
-      campaigns.get_or_insert(row.day, Campaign {}).add(row, responses.cents.get(row.number))
+      campaigns.get_or_insert(row.day, CampaignTotals {}).add(row, responses.cents.get(row.number))
     }
   }
 
   for day in campaigns.keys().sorted() {
-    Campaign { reminded, held_out, cost } = campaigns[day]
+    CampaignTotals { reminded, held_out, cost } = campaigns[day]
     text.add("{Date.from_day_number(day)},{days_counted(day, today, window)},")
     text.add("{cells(reminded)},{cells(held_out)},{money(cost)},{comparison(reminded, held_out)}\n")
   }
@@ -42,11 +46,11 @@ pub fn report(log: Log, responses: Responses, window: Window) -> Text {
   text
 }
 
-fn cells(group: Spending) -> Text {
+fn cells(group: GroupTotals) -> Text {
   "{group.people},{group.spent.size},{money(group.spent.sum())}"
 }
 
-fn comparison(reminded: Spending, held_out: Spending) -> Text {
+fn comparison(reminded: GroupTotals, held_out: GroupTotals) -> Text {
   if reminded.people == 0 or held_out.people == 0 { return "," }
   extra =
     extra_spending(reminded.spent.sum(), reminded.people, held_out.spent.sum(), held_out.people)
@@ -67,7 +71,7 @@ fn extra_spending(spending: i128, reminded: Size, held_spending: i128, held_out:
 //
 // A float could round it the wrong way, so it's worked out in whole numbers. With n = r + h, s² is
 // spread ÷ (n × (n - 1)), and so (2 × margin)² is 3.92² × r × spread ÷ (h × (n - 1)).
-fn margin(reminded: Spending, held_out: Spending) -> i128 {
+fn margin(reminded: GroupTotals, held_out: GroupTotals) -> i128 {
   require reminded.people > 0, held_out.people > 0
 
   everyone = reminded.people + held_out.people

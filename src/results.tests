@@ -1,8 +1,8 @@
 import ./plain
 
 // Each person's spending is in cents, and is 0 if they didn't order.
-fn group_of(cents: [Int]) -> Spending {
-  Spending { people: cents.size, spent: cents.filter(one => one > 0).map(one => i128(one)) }
+fn group_of(cents: [Int]) -> GroupTotals {
+  GroupTotals { people: cents.size, spent: cents.filter(one => one > 0).map(one => i128(one)) }
 }
 
 fn compared(reminded: [Int], held_out: [Int]) -> Text {
