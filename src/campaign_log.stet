@@ -11,7 +11,11 @@ const header = "customer,date,group,cost"
 
 pub type Group = reminded | held_out
 
-// One person's part in one campaign. `number` is its position among the log's rows.
+// A person in a campaign. `who` is a candidate while they're being chosen, then a customer of the
+// ledger, and at last the name that's logged.
+pub data Member<Who> { who: Who, group: Group }
+
+// What the log says of one member of one campaign. `number` is its position among the log's rows.
 pub data Row {
   number: Size,
   customer: ProofOnly<List<u8>>,
@@ -117,11 +121,8 @@ pub fn parse(take text: Text) -> Log {
   log
 }
 
-// Someone who's about to be logged.
-pub data Entry { name: Str, group: Group }
-
 // Returns the file with a campaign added. `cost` is that of one reminder.
-pub fn Log.with_campaign(self, day: DayNumber, cost: Money, entries: [Entry]) -> List<u8> {
+pub fn Log.with_campaign(self, day: DayNumber, cost: Money, members: [Member<Str>]) -> List<u8> {
   claim result.starts_with(@text)
 
   var added = ""
@@ -132,9 +133,9 @@ pub fn Log.with_campaign(self, day: DayNumber, cost: Money, entries: [Entry]) ->
   }
 
   date = "{Date.from_day_number(day)}"
-  for entry in entries {
-    paid: Money = if entry.group is :reminded { cost } else { 0 }
-    cells: [Text; 4] = [entry.name, date, entry.group.name, "{paid}"]
+  for member in members {
+    paid: Money = if member.group is :reminded { cost } else { 0 }
+    cells: [Text; 4] = [member.who, date, member.group.name, "{paid}"]
     csv.add_exact_row(edit added, cells, ',', line_ending: :lf)
   }
 

@@ -71,8 +71,11 @@ test "a bad row is refused, with its line" {
 }
 
 fn with_ann_and_bo(text: Str) -> Text {
-  entries = [Entry { name: "Ann", group: :reminded }, Entry { name: "Bo, Jr", group: :held_out }]
-  parse(text).with_campaign(1, 2, entries).utf8_lossy()
+  members: [Member<Str>; 2] = [
+    Member { who: "Ann", group: :reminded },
+    Member { who: "Bo, Jr", group: :held_out },
+  ]
+  parse(text).with_campaign(1, 2, members).utf8_lossy()
 }
 
 test "a campaign goes after all that's there, and starts on a line of its own" {
@@ -94,7 +97,7 @@ test "a campaign reads back as it was recorded, whatever the names have in them"
 ) {
   odd = sim.one_of(["", "\u{feff}", "\"", ",", "a\r", "a\r\n", "=", "É"])
   customer = "{odd}x{name}x"
-  saved = Log.new().with_campaign(-3, cost, [Entry { name: customer, group }]).utf8_lossy()
+  saved = Log.new().with_campaign(-3, cost, [Member { who: customer[..], group }]).utf8_lossy()
   expect csv.rows(saved, ',')[1][0] == customer
   expect facts(parse(saved).of(plain.person(customer)))
     == [(0, -3, group, if group is :reminded { cost.units } else { 0 })]

@@ -3,13 +3,13 @@ import parallel
 import time { DayNumber }
 import sorted/numbers
 import ./by_name
-import ./campaign_log { Group, Log, rows_about }
+import ./campaign_log { Log, Member, rows_about }
 import ./contacts { Contact, Contacts, person_of }
 import ./forecast { Forecast }
 import ./ledger { Customer, History, Ledger }
 import ./model { Model }
 import ./people { PersonKey, person }
-import ./reminders { Candidate, Chosen, Policy, is_nth, reminded_in }
+import ./reminders { Candidate, Policy, is_nth, reminded_in }
 import ./spellings { are_superseded, has_ordered_since, read_key }
 import ./trade
 
@@ -39,20 +39,18 @@ spec fn at_risk(customer: Customer, ledger: Ledger, model: Model, policy: Policy
   forecast.of_one(model, ledger.history_of(customer), policy.today, policy.horizon).at_risk
 }
 
-pub data Member { customer: Customer, group: Group }
-
 // `members` are those who are listed or held out. `qualified` counts all who qualify.
-pub data Campaign { members: List<Member>, qualified: Size }
+pub data Campaign { members: List<Member<Customer>>, qualified: Size }
 
 // Returns those who get a reminder.
 pub fn Campaign.list(self) -> List<Customer> {
   claim result == listed_of(@members)
 
-  @members.filter(member => member.group is :reminded).map(member => member.customer)
+  @members.filter(member => member.group is :reminded).map(member => member.who)
 }
 
-pub spec fn listed_of(members: [Member]) -> [Customer] {
-  members.filter(member => member.group is :reminded).map(member => member.customer)
+pub spec fn listed_of(members: [Member<Customer>]) -> [Customer] {
+  members.filter(member => member.group is :reminded).map(member => member.who)
 }
 
 // The campaign is filled from the top of the ranking, so only the top is ranked and looked up. If
@@ -76,7 +74,7 @@ pub fn plan(
   // - That each row of the file is read is only tested.
   claim every member in result.members {
     every row in rows {
-      if person(row.customer) == person_of(member.customer, ledger) {
+      if person(row.customer) == person_of(member.who, ledger) {
         not row.standing.opted_out
           and if row.standing.last_contacted is some(day) { day + policy.rest_days <= policy.today }
       }
@@ -84,24 +82,24 @@ pub fn plan(
   }
 
   // No member has ordered since the latest date in their row, under any spelling.
-  claim every member in result.members { not has_ordered_since(member.customer, ledger) }
+  claim every member in result.members { not has_ordered_since(member.who, ledger) }
 
   // No member is resting after a logged campaign, or has used up their tries.
   claim every member in result.members {
-    not is_resting(member.customer, ledger, log, policy)
-      and ignored_by(member.customer, ledger, log) < policy.tries
+    not is_resting(member.who, ledger, log, policy)
+      and ignored_by(member.who, ledger, log) < policy.tries
   }
 
   // No member is a trade account.
   claim every member in result.members {
-    not trade.is_account(member.customer, ledger, policy.trade_over)
+    not trade.is_account(member.who, ledger, policy.trade_over)
   }
 
   // It has only customers who qualify, and no person twice.
-  claim every member in result.members { is_prospect(member.customer, ledger, model, policy) }
+  claim every member in result.members { is_prospect(member.who, ledger, model, policy) }
   claim every i, member in result.members {
     every j in 0..i {
-      person_of(result.members[j].customer, ledger) != person_of(member.customer, ledger)
+      person_of(result.members[j].who, ledger) != person_of(member.who, ledger)
     }
   }
 
@@ -120,8 +118,7 @@ pub fn plan(
         or ignored_by(customer, ledger, log) >= policy.tries
         or ((listed_of(result.members).size + 1) * policy.cost.units > policy.budget.units
           and every member in result.members {
-            at_risk(member.customer, ledger, model, policy)
-              >= at_risk(customer, ledger, model, policy)
+            at_risk(member.who, ledger, model, policy) >= at_risk(customer, ledger, model, policy)
           })
     }
   }
@@ -138,9 +135,8 @@ pub fn plan(
     has_everyone = top.size == qualified
     top = not_ruled_out(top, superseded, ledger, log, policy)
     list = choose_from(top, edit contacts, ledger, policy)
-    if list.count(chosen => chosen.group is :reminded) == affordable or has_everyone {
-      members =
-        list.map(chosen => Member { customer: chosen.candidate.customer, group: chosen.group })
+    if list.count(member => member.group is :reminded) == affordable or has_everyone {
+      members = list.map(member => Member { who: member.who.customer, group: member.group })
       proof list_is_right(top, list, rows, ledger, model, policy)
       return Campaign { members, qualified }
     }
@@ -151,17 +147,19 @@ pub fn plan(
   }
 }
 
-spec fn is_member(customer: Customer, members: [Member], ledger: Ledger) -> Bool {
-  any member in members {
-    person_of(member.customer, ledger) == person_of(customer, ledger)
-  }
+spec fn is_member(customer: Customer, members: [Member<Customer>], ledger: Ledger) -> Bool {
+  any member in members { person_of(member.who, ledger) == person_of(customer, ledger) }
 }
 
-spec fn is_ranked(members: [Member], ledger: Ledger, model: Model, policy: Policy) -> Bool {
+spec fn is_ranked(
+  members: [Member<Customer>],
+  ledger: Ledger,
+  model: Model,
+  policy: Policy,
+) -> Bool {
   every i, member in members {
     every j in 0..i {
-      at_risk(members[j].customer, ledger, model, policy)
-        >= at_risk(member.customer, ledger, model, policy)
+      at_risk(members[j].who, ledger, model, policy) >= at_risk(member.who, ledger, model, policy)
     }
   }
 }
@@ -238,7 +236,7 @@ fn choose_from(
   edit contacts: Contacts,
   ledger: Ledger,
   policy: Policy,
-) -> List<Chosen> {
+) -> List<Member<Candidate>> {
   proved require every prospect in top { ledger.has(prospect.customer) }
   claim contacts.rows() == (old contacts).rows()
   claim is_chosen_from(top, result, contacts.rows(), ledger, policy)

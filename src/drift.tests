@@ -91,9 +91,8 @@ test "the list is the plain one, however far down the ranking it has to go" (row
     allowed = candidates.filter(one => current.has(one.0) and not barred.has(plain.person(one.0)))
     expect found.qualified == candidates.size
     members = plain.campaign(allowed, contacted, policy)
-    expect found.members.map(
-      one => (ledger.name(one.customer).utf8_lossy(), one.group is :held_out)
-    ) == members
+    expect found.members.map(one => (ledger.name(one.who).utf8_lossy(), one.group is :held_out))
+      == members
     expect found.list().map(customer => ledger.name(customer).utf8_lossy())
       == members.filter(one => not one.1).map(one => one.0)
   }

@@ -8,9 +8,9 @@ import system
 import time { Date, DayNumber }
 import ./accounts { through }
 import ./by_name
-import ./campaign_log
+import ./campaign_log { Member }
 import ./contacts
-import ./drift { Member }
+import ./drift
 import ./forecast
 import ./holdout
 import ./input { InvalidRow, Money }
@@ -393,10 +393,16 @@ fn refuse_to_postdate(ledger: Ledger) {
 }
 
 // A log that has changed since it was read is left alone, since the plan may no longer be right.
-fn record(file: cli.File, log: campaign_log.Log, members: [Member], ledger: Ledger, cost: Money) {
+fn record(
+  file: cli.File,
+  log: campaign_log.Log,
+  members: [Member<Customer>],
+  ledger: Ledger,
+  cost: Money,
+) {
   claim if succeeds { file_changes.Snapshot.replace_if_unchanged returned _ }
 
-  // What's saved is the log with an entry for each member, in their order, and no other.
+  // What's saved is the log with a row for each member, in their order, and no other.
   claim before file_changes.Snapshot.replace_if_unchanged(_, _, bytes) {
     any campaign_log.Log.with_campaign(earlier, day, paid, added) returned made {
       made == bytes
@@ -405,20 +411,20 @@ fn record(file: cli.File, log: campaign_log.Log, members: [Member], ledger: Ledg
         and paid == cost
         and added.size == members.size
         and every i, member in members {
-          added[i].group == member.group and added[i].name.bytes == ledger.name(member.customer)
+          added[i].group == member.group and added[i].who.bytes == ledger.name(member.who)
         }
     }
   }
 
-  entries = members.map(member => campaign_log.Entry {
-    name: ledger.name(member.customer).utf8() else panic("the reader has checked that it's UTF-8"),
+  named = members.map(member => Member {
+    who: ledger.name(member.who).utf8() else panic("the reader has checked that it's UTF-8"),
     group: member.group,
   })
 
   seen = file_changes.Snapshot { bytes: copy log.text.bytes }
   seen.replace_if_unchanged(
     file.path(),
-    log.with_campaign(ledger.dates.today, cost, entries),
+    log.with_campaign(ledger.dates.today, cost, named),
   ) catch e {
     fail Failure.write_failed("the log couldn't be saved, so there's no list: {e}")
   }

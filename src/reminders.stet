@@ -1,6 +1,6 @@
 // Decides who gets a reminder.
 import time { DayNumber }
-import ./campaign_log { Group, Row }
+import ./campaign_log { Group, Member, Row }
 import ./contacts { Person, Standing }
 import ./input { Money }
 import ./ledger { Customer }
@@ -42,33 +42,31 @@ pub fn log_forbids(own: [Row], latest: DayNumber, policy: Policy) -> Bool {
     or own.count(row => row.group is :reminded and row.day >= latest) >= policy.tries
 }
 
-pub data Chosen { candidate: Candidate, group: Group }
-
 // The first place in a campaign is 1.
 fn group_at(place: Size, policy: Policy) -> Group {
   if policy.hold_out is some(n) and place % n == 0 { :held_out } else { :reminded }
 }
 
 // Goes down the ranking, from the most spending at risk, while the budget can pay for a reminder.
-pub fn choose(candidates: [Candidate], policy: Policy) -> List<Chosen> {
+pub fn choose(candidates: [Candidate], policy: Policy) -> List<Member<Candidate>> {
   // The reminders stay within their budget.
   claim reminded_in(result) * policy.cost.units <= policy.budget.units
 
   // Nobody who's chosen has opted out, or was contacted too recently.
-  claim every chosen in result { not is_off_limits(chosen.candidate.standing, policy) }
+  claim every member in result { not is_off_limits(member.who.standing, policy) }
 
   // It has only candidates, and nobody twice.
-  claim every chosen in result { candidates.has(chosen.candidate) }
+  claim every member in result { candidates.has(member.who) }
   claim every i in 0..result.size {
-    every j in 0..i { result[j].candidate.person != result[i].candidate.person }
+    every j in 0..i { result[j].who.person != result[i].who.person }
   }
 
   // They're in the order of the ranking, and just every Nth is held out.
   claim every i in 0..result.size {
-    every j in 0..i { result[j].candidate.at_risk >= result[i].candidate.at_risk }
+    every j in 0..i { result[j].who.at_risk >= result[i].who.at_risk }
   }
 
-  claim every i, chosen in result { (chosen.group is :held_out) == is_nth(i, policy) }
+  claim every i, member in result { (member.group is :held_out) == is_nth(i, policy) }
 
   // Anyone else who may be contacted is left out only because the money ran out on people who have
   // at least as much at risk.
@@ -76,29 +74,29 @@ pub fn choose(candidates: [Candidate], policy: Policy) -> List<Chosen> {
     is_chosen(candidate.person, result)
       or is_off_limits(candidate.standing, policy)
       or ((reminded_in(result) + 1) * policy.cost.units > policy.budget.units
-        and every chosen in result { chosen.candidate.at_risk >= candidate.at_risk })
+        and every member in result { member.who.at_risk >= candidate.at_risk })
   }
 
   ranked = rank(candidates)
-  var list = List<Chosen>(), listed = Set<Person>(), left = policy.budget.units
+  var list = List<Member<Candidate>>(), listed = Set<Person>(), left = policy.budget.units
   for at, candidate in ranked {
     invariant left == policy.budget.units - reminded_in(list) * policy.cost.units and left >= 0
-    invariant every chosen in list { ranked[..at].has(chosen.candidate) }
-    invariant every chosen in list { listed.has(chosen.candidate.person) }
+    invariant every member in list { ranked[..at].has(member.who) }
+    invariant every member in list { listed.has(member.who.person) }
     invariant every person in listed { is_chosen(person, list) }
 
     invariant every i in 0..at {
       forbids(ranked[i].standing, policy) or listed.has(ranked[i].person)
     }
 
-    invariant every chosen in list {
-      every i in at..ranked.size { chosen.candidate.at_risk >= ranked[i].at_risk }
+    invariant every member in list {
+      every i in at..ranked.size { member.who.at_risk >= ranked[i].at_risk }
     }
 
     if left < policy.cost.units { break }
     if forbids(candidate.standing, policy) or not listed.add(candidate.person) { continue }
     group = group_at(list.size + 1, policy)
-    list.push(Chosen { candidate, group })
+    list.push(Member { who: candidate, group })
     if group is :reminded { left -= policy.cost.units }
   }
 
@@ -115,11 +113,13 @@ fn rank(candidates: [Candidate]) -> List<Candidate> {
   candidates.sorted_by(candidate => -candidate.at_risk)
 }
 
-spec fn is_chosen(person: Person, list: [Chosen]) -> Bool {
-  any chosen in list { chosen.candidate.person == person }
+spec fn is_chosen(person: Person, list: [Member<Candidate>]) -> Bool {
+  any member in list { member.who.person == person }
 }
 
-pub spec fn reminded_in(list: [Chosen]) -> Int { list.count(chosen => chosen.group is :reminded) }
+pub spec fn reminded_in(list: [Member<Candidate>]) -> Int {
+  list.count(member => member.group is :reminded)
+}
 
 pub spec fn is_nth(index: Int, policy: Policy) -> Bool {
   policy.hold_out is some(n) and index % n == n - 1

@@ -10,8 +10,8 @@ fn chosen_from(
   })
 
   choose(candidates, policy)
-    .filter(chosen => chosen.group == group)
-    .map(chosen => Int(chosen.candidate.customer.place))
+    .filter(member => member.group == group)
+    .map(member => Int(member.who.customer.place))
 }
 
 const ample = Policy {

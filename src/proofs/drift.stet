@@ -90,7 +90,7 @@ proof fn none_left_out(parts: [Part], floor: F64) {
 // The claims of `reminders.choose`, in terms of the contact rows.
 spec fn is_chosen_from(
   top: [Prospect],
-  list: [Chosen],
+  list: [Member<Candidate>],
   rows: [Contact],
   ledger: Ledger,
   policy: Policy,
@@ -100,52 +100,50 @@ spec fn is_chosen_from(
   claim if result { reminded_in(list) * policy.cost.units <= policy.budget.units }
 
   reminded_in(list) * policy.cost.units <= policy.budget.units
-    and (every chosen in list {
-      not is_barred(person_of(chosen.candidate.customer, ledger), rows, policy)
+    and (every member in list {
+      not is_barred(person_of(member.who.customer, ledger), rows, policy)
     })
-    and (every chosen in list {
+    and (every member in list {
       any prospect in top {
-        prospect.customer == chosen.candidate.customer
-          and prospect.at_risk == chosen.candidate.at_risk
+        prospect.customer == member.who.customer and prospect.at_risk == member.who.at_risk
       }
     })
-    and list.all_distinct(chosen => person_of(chosen.candidate.customer, ledger))
-    and (every i, chosen in list {
-      every j in 0..i { list[j].candidate.at_risk >= chosen.candidate.at_risk }
+    and list.all_distinct(member => person_of(member.who.customer, ledger))
+    and (every i, member in list {
+      every j in 0..i { list[j].who.at_risk >= member.who.at_risk }
     })
-    and (every i, chosen in list { (chosen.group is :held_out) == is_nth(i, policy) })
+    and (every i, member in list { (member.group is :held_out) == is_nth(i, policy) })
     and every prospect in top {
-      (any chosen in list {
-        person_of(chosen.candidate.customer, ledger) == person_of(prospect.customer, ledger)
+      (any member in list {
+        person_of(member.who.customer, ledger) == person_of(prospect.customer, ledger)
       })
         or is_barred(person_of(prospect.customer, ledger), rows, policy)
         or ((reminded_in(list) + 1) * policy.cost.units > policy.budget.units
-          and every chosen in list { chosen.candidate.at_risk >= prospect.at_risk })
+          and every member in list { member.who.at_risk >= prospect.at_risk })
     }
 }
 
 proof fn list_is_right(
   top: [Prospect],
-  list: [Chosen],
+  list: [Member<Candidate>],
   rows: [Contact],
   ledger: Ledger,
   model: Model,
   policy: Policy,
 ) {
-  spec members =
-    list.map(chosen => Member { customer: chosen.candidate.customer, group: chosen.group })
+  spec members = list.map(member => Member { who: member.who.customer, group: member.group })
 
   require is_chosen_from(top, list, rows, ledger, policy)
   require every prospect in top { prospect.is_right(ledger, model, policy) }
 
   claim listed_of(members).size == reminded_in(list)
   claim every member in members {
-    is_prospect(member.customer, ledger, model, policy)
-      and is_among(member.customer, top)
-      and not is_barred(person_of(member.customer, ledger), rows, policy)
+    is_prospect(member.who, ledger, model, policy)
+      and is_among(member.who, top)
+      and not is_barred(person_of(member.who, ledger), rows, policy)
   }
 
-  claim members.all_distinct(member => person_of(member.customer, ledger))
+  claim members.all_distinct(member => person_of(member.who, ledger))
   claim is_ranked(members, ledger, model, policy)
   claim every i, member in members { (member.group is :held_out) == is_nth(i, policy) }
   claim every customer: Customer {
@@ -154,8 +152,7 @@ proof fn list_is_right(
         or is_barred(person_of(customer, ledger), rows, policy)
         or ((reminded_in(list) + 1) * policy.cost.units > policy.budget.units
           and every member in members {
-            at_risk(member.customer, ledger, model, policy)
-              >= at_risk(customer, ledger, model, policy)
+            at_risk(member.who, ledger, model, policy) >= at_risk(customer, ledger, model, policy)
           })
     }
   }
