@@ -4,7 +4,6 @@ import csv
 import time { Date, DayNumber }
 import unicode
 import ./input { InvalidRow, Money, Problem }
-import ./names { margin }
 import ./people { PersonKey, person }
 
 const header = "customer,date,group,cost"
@@ -87,7 +86,7 @@ pub fn parse(take text: Text) -> Log {
   claim if succeeds { result.text == old text }
 
   var reader = csv.reader(text, ','), log = Log.new(), seen = Set<(Int, DayNumber)>()
-  var padded = List<u8>(), key = PersonKey.new()
+  var key = PersonKey.new()
   {
     log.has_header = reader.next()
     if log.has_header and reader.row != header.split(',').map(name => copy name) {
@@ -105,9 +104,7 @@ pub fn parse(take text: Text) -> Log {
         cost: input.amount(unicode.trim(cost)),
       }
 
-      padded.grow_to(name.size + margin, 0)
-      padded[..name.size].copy_from(name)
-      key.set(padded, 0, name.size)
+      key.set_name(name)
       if not seen.add((log.add(key.bytes(), row), row.day)) { fail Problem.logged_twice }
     }
   } catch e {

@@ -6,7 +6,7 @@ import ./cells { Layout, Span }
 import ./input { Problem }
 import ./ledger { Customer, Ledger, Shard }
 import ./names { Guesses, Hasher, Place, Row, Table, rows_for, shard_count, shard_of }
-import ./people { Entry, People, person }
+import ./people { Entry, People, person, person_of }
 import ./pieces { Source }
 
 part proofs/contacts
@@ -239,10 +239,6 @@ pub fn Contacts.identify(
   }
 
   found
-}
-
-pub spec fn person_of(customer: Customer, ledger: Ledger) -> [u8] {
-  person(ledger.name_of(customer))
 }
 
 // Each entry's value is the customer's position.

@@ -4,13 +4,13 @@ import time { DayNumber }
 import sorted/numbers
 import ./by_name
 import ./campaign_log { Log, Member, rows_about }
-import ./contacts { Contact, Contacts, person_of }
+import ./contacts { Contact, Contacts }
 import ./forecast { Forecast }
 import ./ledger { Customer, History, Ledger }
 import ./model { Model }
-import ./people { PersonKey, person }
+import ./people { PersonKey, person, person_of }
 import ./reminders { Candidate, Policy, is_nth, reminded_in }
-import ./spellings { are_superseded, has_ordered_since, read_key }
+import ./spellings { are_superseded, has_ordered_since }
 import ./trade
 
 part proofs/drift
@@ -226,7 +226,7 @@ fn log_forbids(customer: Customer, ledger: Ledger, log: Log, policy: Policy) -> 
 
   if log.rows.is_empty() { return false }  // This saves working out the key.
   var key = PersonKey.new()
-  read_key(edit key, customer, ledger)
+  key.set_customer(customer, ledger)
   reminders.log_forbids(log.of(key.bytes()), ledger.history(customer).latest, policy)
 }
 

@@ -3,6 +3,7 @@
 // the kind of a space or in spaces at the ends.
 import masks
 import unicode
+import ./ledger { Customer, Ledger }
 import ./names { Batches, Hasher, Row, margin, rows_for }
 
 // The key that all of a person's spellings share, given one that has been trimmed.
@@ -16,6 +17,11 @@ pub spec fn person(name: [u8]) -> [u8] {
   } else {
     []
   }
+}
+
+// The same key, for one of the ledger's customers.
+pub spec fn person_of(customer: Customer, ledger: Ledger) -> [u8] {
+  person(ledger.name_of(customer))
 }
 
 fn unicode_key(name: [u8]) -> Text? { with_one_i(unicode.name_key(as_seen(try name.utf8()))) }
@@ -116,7 +122,7 @@ pub inline fn People.add<T: Plain>(
 }
 
 // One person's key at a time, in a buffer that's used again for the next.
-pub type PersonKey { buffer: List<u8> = [], size: Size = 0 }
+pub type PersonKey { buffer: List<u8> = [], size: Size = 0, padded_name: List<u8> = [] }
   claim @size <= @buffer.size
 
 pub fn PersonKey.new() -> PersonKey { PersonKey {} }
@@ -126,6 +132,25 @@ pub inline fn PersonKey.set(edit self, text: [u8], start: Size, size: Size) {
   claim start + size <= text.size and @bytes() == person(text[start..start + size])
 
   @size = write_key(edit @buffer, 0, text, start, size)
+}
+
+pub inline fn PersonKey.set_customer(edit self, customer: Customer, ledger: Ledger) {
+  proved require ledger.has(customer)
+  claim @bytes() == person_of(customer, ledger)
+
+  table = ledger.shards[customer.shard].names
+  (start, size) = table.name_span(customer.place)
+  @set(table.text(), start, size)
+}
+
+// This is for a trimmed name that stands alone. A name is read as one whole vector, which may reach
+// past its end, so it's first copied to where it has a margin.
+pub inline fn PersonKey.set_name(edit self, name: [u8]) {
+  claim @bytes() == person(name)
+
+  @padded_name.grow_to(name.size + margin, 0)
+  @padded_name[..name.size].copy_from(name)
+  @size = write_key(edit @buffer, 0, @padded_name, 0, name.size)
 }
 
 pub inline fn PersonKey.bytes(self) -> [u8] { @buffer[..@size] }

@@ -5,10 +5,9 @@
 import parallel
 import time { DayNumber }
 import ./accounts { placed_by, through }
-import ./contacts { person_of }
 import ./ledger { Customer, Ledger, histories_have_every_order, latest_is_the_last_order }
 import ./names { Hasher, shard_count, shard_of }
-import ./people { PersonKey, person }
+import ./people { PersonKey, person, person_of }
 
 part proofs/spellings
 
@@ -70,7 +69,7 @@ simd fn deal(ledger: Ledger, shard: u8, hasher: Hasher) -> Parts {
 
     customer = Customer { shard, place }
     prove ledger.is_customer(customer)
-    read_key(edit key, customer, ledger)
+    key.set_customer(customer, ledger)
     hash = key.hash(hasher)
     parts[shard_of(hash)].push(Hashed { customer, hash })
   }
@@ -142,7 +141,7 @@ fn superseded_among(customers: [Customer], ledger: Ledger) -> List<Customer> {
   for done, customer in customers {
     invariant are_last_days(last, customers[..done], ledger)
 
-    read_key(edit key, customer, ledger)
+    key.set_customer(customer, ledger)
     latest = ledger.history(customer).latest
     last[key.bytes()] = max(last.get(key.bytes()) else latest, latest)
   }
@@ -159,18 +158,9 @@ fn superseded_among(customers: [Customer], ledger: Ledger) -> List<Customer> {
       }
     }
 
-    read_key(edit key, customer, ledger)
+    key.set_customer(customer, ledger)
     if last[key.bytes()] > ledger.history(customer).latest { found.push(customer) }
   }
 
   found
-}
-
-pub inline fn read_key(edit key: PersonKey, customer: Customer, ledger: Ledger) {
-  proved require ledger.has(customer)
-  claim key.bytes() == person_of(customer, ledger)
-
-  table = ledger.shards[customer.shard].names
-  (start, size) = table.name_span(customer.place)
-  key.set(table.text(), start, size)
 }

@@ -10,7 +10,6 @@ import ./ledger { Customer, Ledger, Shard }
 import ./names { Place, nowhere }
 import ./people { PersonKey }
 import ./responses { Window, days_counted }
-import ./spellings { read_key }
 import ./trade
 
 // How the dates of the orders lie around today.
@@ -65,7 +64,7 @@ pub fn buyers_in(ledger: Ledger, log: Log) -> Buyers {
 simd fn buyers_of(shard: u8, ledger: Ledger, log: Log) -> Buyers {
   var buyers = Buyers.new(), key = PersonKey.new()
   for place in ledger.shards[shard].customers() {
-    read_key(edit key, Customer { shard, place }, ledger)
+    key.set_customer(Customer { shard, place }, ledger)
     buyers.add(log.of(key.bytes()))
   }
 
