@@ -3,7 +3,7 @@ import parallel
 import time { DayNumber }
 import sorted/numbers
 import ./cells { Layout, Span }
-import ./input { Problem }
+import ./input { Problem, no_day }
 import ./ledger { Customer, Ledger, Shard }
 import ./names { Guesses, Hasher, Place, Row, Table, rows_for, shard_count, shard_of }
 import ./people { Entry, People, person, person_of }
@@ -31,7 +31,6 @@ fn Standing.merged(self, other: Standing) -> Standing {
 
 // A standing is packed into one number, which is 0 for someone with no row.
 const standing_bytes = 4
-const no_day = -719_529
 
 fn Standing.packed(self) -> u32 {
   claim Standing.unpack(result) == self

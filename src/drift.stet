@@ -126,6 +126,9 @@ pub fn plan(
   affordable = policy.budget.units.checked_div(policy.cost.units)
   wanted = min(affordable else ledger.customers(), ledger.customers())
   held_out = if policy.hold_out is some(n) { wanted / (n - 1) } else { 0 }
+
+  // The shortlist starts half as long again as the campaign, since some on it will be off limits,
+  // and the top of the ranking isn't spread evenly over the shards. Its size only affects speed.
   var per_shard = (wanted + held_out) * 3 / 2 / ledger.shards.size + 1
   loop {
     invariant contacts.rows() == rows and per_shard > 0
@@ -143,6 +146,8 @@ pub fn plan(
 
     // It's over by the time that one shard could hold all who qualify.
     prove per_shard < qualified
+
+    // Each round forecasts every customer again, so the shortlist grows fast, to need few rounds.
     per_shard *= 4
   }
 }

@@ -7,6 +7,12 @@ import ./cells { Layout }
 pub type SignedMoney = Decimal(2)
 pub type Money = SignedMoney where it >= 0
 
+// The day before 0000-01-01, which is the earliest date that a cell can hold. No real day has this
+// number, so it can stand for none, and every real day is a positive distance from it.
+pub const no_day = -719_529
+
+expect Date { year: 0, month: 1, day: 1 }.day_number() == no_day + 1
+
 pub type Problem =
   | not_csv(csv.ErrorKind)
   | missing_column(Text)

@@ -1,6 +1,7 @@
 // Each customer's history, which is kept up as their orders come in. The orders aren't stored.
 import time { DayNumber }
 import ./accounts { Account, Placed, Summary, are_accounts_of, is_last_day, placed_by, through }
+import ./input { no_day }
 import ./names { Hasher, Place, Places, Row, Table, shard_count }
 
 part proofs/ledger
@@ -34,7 +35,6 @@ pub data Order { day: DayNumber, cents: Int where it >= 0 }
 // bits of the cents, 3 for the purchases and 3 for the first day. A day is stored as its distance
 // from `no_day`, so all zeros is a customer with no purchase yet.
 const history_bytes = 14
-const no_day = -719_529
 const low_24_bits = (1 << 24) - 1
 const cents_limit = 1 << 40
 

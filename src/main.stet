@@ -470,7 +470,7 @@ fn write_results(file: cli.File, options: Results, today: DayNumber, out: cli.Fi
   warn_about_orders(found.coverage)
   warn(warnings.about_log(log, found.buyers, today))
   for warning in warnings.about_control_groups(log, today, options.days) { warn(warning) }
-  write(out, add => add(results.report(log, found, options.days)))
+  write(out, add => add(results.as_csv(log, found, options.days)))
 }
 
 fn run(options: Options) {

@@ -54,9 +54,14 @@ fn totals_cells(totals: Totals) -> List<Text> {
   [
     "{totals.purchases}",
     totals.forecast_purchases.to_fixed(1),
-    "{totals.cents / 100}.{Int(totals.cents % 100).zero_pad(2)}",
+    money(totals.cents),
     totals.forecast_spending.to_fixed(2),
   ]
+}
+
+// Writes cents as an amount such as 12.50. A sum may be too large for a Money.
+pub fn money(cents: i128) -> Text {
+  "{if cents < 0 { "-" } else { "" }}{cents.abs() / 100}.{Int(cents.abs() % 100).zero_pad(2)}"
 }
 
 // Lines up a column of labels, and columns of numbers after it.

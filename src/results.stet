@@ -2,6 +2,7 @@
 import big { Integer }
 import time { Date, DayNumber }
 import ./campaign_log { Log, Row }
+import ./report { money }
 import ./responses { Responses, Window, days_counted }
 
 const header = "date,days,reminded,came_back,spending,held_out,held_came_back,held_spending,"
@@ -28,7 +29,7 @@ fn CampaignTotals.add(edit self, row: Row, spent: i128?) {
 }
 
 // Returns a CSV with a row for each logged date through today, oldest first.
-pub fn report(log: Log, responses: Responses, window: Window) -> Text {
+pub fn as_csv(log: Log, responses: Responses, window: Window) -> Text {
   today = responses.coverage.today
   var campaigns = Map<DayNumber, CampaignTotals>(), text = copy header
   for row in log.rows {
@@ -88,9 +89,4 @@ fn margin(reminded: GroupTotals, held_out: GroupTotals) -> i128 {
   half_cents =
     square.magnitude.sqrt().to_integer().to_i128() else panic("it's about the size of the spending")
   (half_cents + 1) / 2
-}
-
-// A sum may be too large for a Money.
-fn money(cents: i128) -> Text {
-  "{if cents < 0 { "-" } else { "" }}{cents.abs() / 100}.{Int(cents.abs() % 100).zero_pad(2)}"
 }
