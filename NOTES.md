@@ -22,8 +22,8 @@ None.
 10. With `--record`, no list goes out unrecorded. The log gains exactly those listed and held out,
     and loses nothing. Nothing else changes the log.
 11. A row that can't be read stops the run. It's never skipped or guessed at.
-12. Counting the prior, no fit is worse than the better of the first two searches in src/model.stet,
-    which start from a shop where few leave and from one where most do.
+12. Counting the prior, no fit is worse than the better of the searches from the first two starts,
+    `few_leave` and `most_leave` in src/model.stet.
 13. No campaign is recorded more than 31 days after the newest order through its date.
 14. Each of these warnings is given exactly when its rule says, and changes no figure, list or exit
     code:

@@ -122,18 +122,7 @@ fn fit_to(take evidence: Evidence) -> Model {
   if sales.purchases == customers { fail Unfit.no_repeats }
 
   sample = Sample.of(patterns)
-  peaks = starts().map(start => {
-    minimize.minimum(start, at => misfit(sample, customers, at)) else fail Unfit.unsettled
-  })
-
-  var best = peaks.min_by(peak => misfit(sample, customers, peak).value) else panic("there are two")
-
-  // The last search can only improve on the fit, so it doesn't matter if it fails to settle.
-  if minimize.minimum(loyal_start(), at => misfit(sample, customers, at)) is some(peak) {
-    gain = misfit(sample, customers, best).value - misfit(sample, customers, peak).value
-    if gain > rounding_gain { best = peak }
-  }
-
+  best = best_peak(sample, customers)
   Model {
     rhythm: rhythm_at(best),
     mean_purchase: F64(sales.cents) / 100.0 / F64(sales.purchases),
@@ -142,22 +131,41 @@ fn fit_to(take evidence: Evidence) -> Model {
   }
 }
 
-// Those who bought just once may be slow buyers who are still there, or may have left at once. The
-// likelihood often has a peak for each, so one search starts with few leaving, and one with most.
-fn starts() -> List<Vector> {
-  month = F64(30.0).ln()
-  [[0.0, month, 2.0, 4.0], [2.0, 2.0 + month, -1.0, -3.0]]
+// Those who bought just once may be slow buyers who are still there, or may have left at once. Or
+// some may have left at once while the rest stay for good, so that a and b are both near 0. The
+// likelihood often has a peak for each of the three, with valleys between, so each gets a search.
+table Start      | at: Vector {
+  few_leave      | [0.0, log_month, 2.0, 4.0]
+  most_leave     | [2.0, 2.0 + log_month, -1.0, -3.0]
+  loyal_regulars | [-2.0, log_month - 4.0, -8.0, -7.0]
 }
 
-// Or some may have left at once while all the rest stay for good. That peak has a and b both near
-// 0, and a valley parts it from the others.
-fn loyal_start() -> Vector { [-2.0, F64(30.0).ln() - 4.0, -8.0, -7.0] }
+const log_month = F64(30.0).ln()
+
+data Peak { at: Vector, misfit: F64 }
+
+// The first two searches have to settle, and the better of them stands unless the third clearly
+// beats it. So the third can only improve on the fit, and it doesn't matter if it fails to settle.
+fn best_peak(sample: Sample, customers: Size) -> Vector {
+  first = search(:few_leave, sample, customers) else fail Unfit.unsettled
+  second = search(:most_leave, sample, customers) else fail Unfit.unsettled
+  third = search(:loyal_regulars, sample, customers)
+
+  best = if second.misfit < first.misfit { second } else { first }
+  if third is some(peak) and best.misfit - peak.misfit > rounding_gain { peak.at } else { best.at }
+}
+
+// Returns none if the search doesn't settle.
+fn search(start: Start, sample: Sample, customers: Size) -> Peak? {
+  at = try minimize.minimum(start.at, point => misfit(sample, customers, point))
+  Peak { at, misfit: misfit(sample, customers, at).value }
+}
 
 // Two searches that end on the same peak differ by less than this, in misfit per customer.
 const rounding_gain = 1e-10
 
 // A purchase a month, and one chance in four of dropping out.
-fn guess() -> Vector { [0.0, F64(30.0).ln(), 0.0, F64(3.0).ln()] }
+fn guess() -> Vector { [0.0, log_month, 0.0, F64(3.0).ln()] }
 
 // A weak pull toward the guess settles whatever the data leaves open, as in a tiny shop, or one
 // whose customers are all alike. It's a normal prior with this variance on each coordinate.

@@ -22,7 +22,7 @@ test "no nearby model fits better" (seed: u8) {
   orders = simulated_orders(seed, 40, 400)
   known = plain.histories(orders, 400).values()
   sample = sample_of(known.map(history => Pattern.of(history, 400)))
-  best = minimize.minimum(guess(), at => misfit(sample, known.size, at)) else panic("it settles")
+  best = coordinates_of(fit_through(orders, 400).rhythm)
   for i in 0..4 {
     for step in [-1e-4, 1e-4] {
       var near = copy best
@@ -88,8 +88,8 @@ test "no distant model fits better, however loyal the regulars are" {
 }
 
 // Counting the prior, no search ends at a better fit. They start from the corners of a box around
-// the guess, and of one that reaches to nearly certain staying or leaving, and from two points that
-// have always been searched from.
+// the guess, and of one that reaches to nearly certain staying or leaving, and from the fit's first
+// two starts. Those are written out here, so that a change to them can't make the fit worse unseen.
 fn expect_best_fit(orders: [Order]) {
   known = plain.histories(orders, 365).values()
   sample = sample_of(known.map(history => Pattern.of(history, 365)))
