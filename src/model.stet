@@ -3,10 +3,11 @@ import parallel
 import time { DayNumber }
 import ./accounts { Account, Summary, through }
 import ./input { Money }
-import ./ledger { Ledger, Sales, Shard }
+import ./ledger { AtCutoff, History, Ledger, Sales, Shard }
 import ./likelihood { Sample }
 import ./patterns { Patterns, Sorted }
 import ./minimize { Reading, Vector, map_axes }
+import ./names { Place }
 import ./rhythm { Days, Pattern, Rhythm, max_days, max_parameter }
 import ./trade
 
@@ -62,8 +63,41 @@ pub proof fn later_orders_never_influence_the_fit(one: Ledger, other: Ledger, tr
   )
 }
 
+// Goes through those of a shard's customers who are in the fit, each with their history at the
+// cutoff and their place.
+pub type InFit { everyone: AtCutoff, trade_over: Money? }
+
+pub inline fn InFit.of(shard: Shard, trade_over: Money?) -> InFit {
+  claim result.remaining() == summaries(shard.accounts(), trade_over)
+
+  InFit { everyone: shard.at_cutoff(), trade_over }
+}
+
+pub InFit is Iterator {
+  inline fn next(edit self) -> (History, Place)? {
+    claim (old self).remaining()
+      == if result is some((history, _)) { [history.summary()] + @remaining() } else { [] }
+    claim if result is none { @remaining().is_empty() }
+
+    loop {
+      invariant @remaining() == (old self).remaining()
+
+      (history, _, place) = try @everyone.next()
+      if not trade.is_trade(history, @trade_over) { return (history, place) }
+    }
+  }
+}
+
+// How many customers there are, and all that they had bought.
+data Census { customers: Size = 0, sales: Sales = Sales {} }
+
+inline fn Census.add(edit self, customers: Size, sales: Sales) {
+  @customers += customers
+  @sales.add(sales)
+}
+
 // All that the fit is given.
-data Evidence { patterns: Sorted, customers: Size, sales: Sales }
+data Evidence { patterns: Sorted, census: Census }
 
 fn gather(ledger: Ledger, trade_over: Money?) -> Evidence {
   claim result.is_from(summaries(ledger.accounts(), trade_over), ledger.dates.cutoff)
@@ -72,53 +106,46 @@ fn gather(ledger: Ledger, trade_over: Money?) -> Evidence {
   found =
     parallel.filled_by(ledger.shards.size, i => known_in(ledger.shards[i], cutoff, trade_over))
   spec all = found
-  prove every i, part in all {
-    part.is_from(summaries(ledger.shards[i].accounts(), trade_over), cutoff)
+  prove every i, (patterns, counted) in all {
+    are_from(patterns, counted, summaries(ledger.shards[i].accounts(), trade_over), cutoff)
   }
 
-  var parts = List<Patterns>(), customers: Size = 0, sales = Sales {}
-  for i, part in take found {
+  var parts = List<Patterns>(), census = Census {}
+  for i, (patterns, counted) in take found {
     spec done = first_summaries(ledger, i, trade_over)
 
-    invariant parts.flat_map(one => one.added) == patterns_of(done, cutoff)
-    invariant are_totals(customers, sales, done)
+    invariant parts.flat_map(one => one.added) == patterns_of(done, cutoff) and census.counts(done)
 
     proof next_summaries(ledger, i, trade_over)
-    customers += part.customers
-    sales.add(part.sales)
-    parts.push(take part.patterns)
+    census.add(counted.customers, counted.sales)
+    parts.push(patterns)
   }
 
   prove ledger.shards[..ledger.shards.size] == ledger.shards
-  Evidence { patterns: Sorted.of(parts), customers, sales }
+  Evidence { patterns: Sorted.of(parts), census }
 }
 
-// The same, of one shard's customers.
-data Known { patterns: Patterns, customers: Size, sales: Sales }
+// Returns one shard's part of the evidence.
+fn known_in(shard: Shard, cutoff: DayNumber, trade_over: Money?) -> (Patterns, Census) {
+  claim are_from(result.0, result.1, summaries(shard.accounts(), trade_over), cutoff)
 
-fn known_in(shard: Shard, cutoff: DayNumber, trade_over: Money?) -> Known {
-  claim result.is_from(summaries(shard.accounts(), trade_over), cutoff)
-
-  var patterns = Patterns.new(), customers: Size = 0, sales = Sales {}
+  var patterns = Patterns.new(), census = Census {}
   spec var done: List<Summary> = []
-  for (history, _, _) in shard.at_cutoff() {
-    spec kept = without_trade(done, trade_over)
-
-    invariant done + _rest.remaining() == shard.accounts().map(account => account.summary)
-    invariant patterns.added == patterns_of(kept, cutoff) and are_totals(customers, sales, kept)
+  for (history, _) in InFit.of(shard, trade_over) {
+    invariant done + _rest.remaining() == summaries(shard.accounts(), trade_over)
+    invariant are_from(patterns, census, done, cutoff)
 
     spec done = done + [history.summary()]
-    if trade.is_trade(history, trade_over) { continue }
     patterns.add(Pattern.of(history, cutoff))
-    customers += 1
-    sales.add(Sales { purchases: history.purchases, cents: history.cents })
+    census.add(1, Sales { purchases: history.purchases, cents: history.cents })
   }
 
-  Known { patterns, customers, sales }
+  (patterns, census)
 }
 
 fn fit_to(take evidence: Evidence) -> Model {
-  Evidence { patterns, customers, sales } = take evidence
+  Evidence { patterns, census } = take evidence
+  Census { customers, sales } = census
   if sales.purchases == customers { fail Unfit.no_repeats }
 
   sample = Sample.of(patterns)

@@ -7,10 +7,10 @@ import ./campaign_log { Buyers, Log }
 import ./contacts { Contacts }
 import ./input { Money }
 import ./ledger { Customer, Ledger, Shard }
+import ./model { InFit }
 import ./names { Place, nowhere }
 import ./people { PersonKey }
 import ./responses { Window, days_counted }
-import ./trade
 
 // How the dates of the orders lie around today.
 pub data Coverage {
@@ -126,8 +126,7 @@ data Spending { customers: Size = 0, cents: i128 = 0, most: i128 = 0, spender: P
 
 fn spending_in(shard: Shard, trade_over: Money?) -> Spending {
   var found = Spending {}
-  for (history, _, place) in shard.at_cutoff() {
-    if trade.is_trade(history, trade_over) { continue }
+  for (history, place) in InFit.of(shard, trade_over) {
     found.customers += 1
     found.cents += history.cents
     if history.cents > found.most { (found.most, found.spender) = (history.cents, place) }

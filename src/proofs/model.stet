@@ -10,6 +10,8 @@ spec fn without_trade(known: [Summary], trade_over: Money?) -> [Summary] {
   known.filter(summary => not trade.is_over(summary, trade_over))
 }
 
+spec fn InFit.remaining(self) -> [Summary] { without_trade(@everyone.remaining(), @trade_over) }
+
 spec fn patterns_of(known: [Summary], cutoff: Int) -> [Pattern] {
   known.map(summary => pattern_of(summary, cutoff))
 }
@@ -27,14 +29,14 @@ spec fn days(count: Int) -> Days {
   if 0 <= count <= max_days { count } else { 0 }
 }
 
-spec fn are_totals(customers: Int, sales: Sales, known: [Summary]) -> Bool {
-  customers == known.size
-    and sales.purchases == known.sum(summary => summary.purchases)
-    and sales.cents == known.sum(summary => summary.cents)
+spec fn Census.counts(self, known: [Summary]) -> Bool {
+  @customers == known.size
+    and @sales.purchases == known.sum(summary => summary.purchases)
+    and @sales.cents == known.sum(summary => summary.cents)
 }
 
 spec fn Evidence.is_from(self, known: [Summary], cutoff: Int) -> Bool {
-  @patterns.has_just(patterns_of(known, cutoff)) and are_totals(@customers, @sales, known)
+  @patterns.has_just(patterns_of(known, cutoff)) and @census.counts(known)
 }
 
 proof fn same_evidence(
@@ -59,8 +61,8 @@ proof fn same_evidence(
   )
 }
 
-spec fn Known.is_from(self, known: [Summary], cutoff: Int) -> Bool {
-  @patterns.added == patterns_of(known, cutoff) and are_totals(@customers, @sales, known)
+spec fn are_from(patterns: Patterns, census: Census, known: [Summary], cutoff: Int) -> Bool {
+  patterns.added == patterns_of(known, cutoff) and census.counts(known)
 }
 
 // Those of the first `count` shards.
