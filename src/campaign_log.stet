@@ -1,5 +1,4 @@
 // The log of earlier campaigns: who was reminded or held out, and when.
-import bitset { BitSet }
 import csv
 import time { Date, DayNumber }
 import unicode
@@ -57,29 +56,6 @@ fn Log.add(edit self, key: [u8], row: Row) -> Int {
   @by_person.value_at(at).push(row)
   @rows.push(row)
   at
-}
-
-// The logged people who have ordered, each by the number of their first row.
-pub type Buyers { first_rows: BitSet }
-
-pub fn Buyers.new() -> Buyers { Buyers { first_rows: BitSet.new() } }
-
-// `own` is what `Log.of` gives for the person, which is empty if they aren't logged.
-pub inline fn Buyers.add(edit self, own: [Row]) {
-  if own.first() is some(first) { @first_rows.add(first.number) }
-}
-
-pub fn Buyers.joined(parts: [Buyers]) -> Buyers {
-  var all = Buyers.new()
-  for part in parts { all.first_rows.add_all(part.first_rows) }
-  all
-}
-
-// Counts the people who have a row through today, and aren't among the buyers.
-pub fn Log.strangers(self, buyers: Buyers, today: DayNumber) -> Size {
-  @by_person.count((_, own) => {
-    own.any(row => row.day <= today) and not buyers.first_rows.has(own[0].number)
-  })
 }
 
 pub fn parse(take text: Text) -> Log {

@@ -7,9 +7,11 @@ import parallel
 import system
 import time { Date, DayNumber }
 import ./accounts { through }
+import ./buyers { Buyers }
 import ./by_name
 import ./campaign_log { Member }
 import ./contacts
+import ./coverage { Coverage }
 import ./drift
 import ./forecast
 import ./holdout
@@ -26,7 +28,7 @@ import ./rhythm { max_days }
 import ./scores { Sheet }
 import ./spellings
 import ./trade
-import ./warnings { Coverage }
+import ./warnings
 
 // Finds the customers who have drifted away, and chooses who should get a reminder.
 data Options {
@@ -334,7 +336,7 @@ fn remind(take ledger: Ledger, options: Remind, out: cli.File?) {
   claim never uses print_pages except [write_list]
 
   log = if options.log is some(file) { read_log(file) } else { campaign_log.Log.new() }
-  warn(warnings.about_log(log, warnings.buyers_in(ledger, log), ledger.dates.today))
+  warn(warnings.about_log(log, Buyers.of(ledger, log), ledger.dates.today))
   if options.record {
     refuse_to_backdate(log, ledger.dates.today)
     refuse_to_postdate(ledger)

@@ -1,12 +1,13 @@
 // What each logged person spent in the days after each of their campaigns.
 import time { DayNumber }
-import ./campaign_log { Buyers, Log }
+import ./buyers { Buyers }
+import ./campaign_log { Log }
+import ./coverage { Coverage }
 import ./ledger { Order }
 import ./names { Row, shard_count }
 import ./orders
 import ./people { PersonKey }
 import ./pieces { Source }
-import ./warnings { Coverage }
 
 // How long a campaign's orders are counted for.
 pub type Window = Int where it >= 1

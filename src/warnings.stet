@@ -3,29 +3,15 @@
 import parallel
 import system
 import time { Date, DayNumber }
-import ./campaign_log { Buyers, Log }
+import ./buyers { Buyers }
+import ./campaign_log { Log }
 import ./contacts { Contacts }
+import ./coverage { Coverage }
 import ./input { Money }
-import ./ledger { Customer, Ledger, Shard }
+import ./ledger { Ledger, Shard }
 import ./model { InFit }
 import ./names { Place, nowhere }
-import ./people { PersonKey }
 import ./responses { Window, days_counted }
-
-// How the dates of the orders lie around today.
-pub data Coverage {
-  today: DayNumber,
-  newest: DayNumber? = none,  // The last day with an order, through today.
-  later_orders: Size = 0,
-}
-
-pub fn Coverage.of(ledger: Ledger) -> Coverage {
-  Coverage {
-    today: ledger.dates.today,
-    newest: ledger.newest(),
-    later_orders: ledger.shards.sum(shard => shard.books.later_orders),
-  }
-}
 
 // An early --as-of hides who came back.
 pub fn about_later_orders(coverage: Coverage) -> Text? {
@@ -50,25 +36,9 @@ pub fn about_contacts(contacts: Contacts, ledger: Ledger) -> Text? {
 
 // If an export renames people, they seem never to come back, and get no rest between reminders.
 pub fn about_log(log: Log, buyers: Buyers, today: DayNumber) -> Text? {
-  strangers = log.strangers(buyers, today)
+  strangers = buyers.strangers(log, today)
   if strangers == 0 { return none }
   "the log has {strangers.with_noun("customer", "customers")} with no orders"
-}
-
-// Returns the logged people who have ordered by today, if only as a trade account.
-pub fn buyers_in(ledger: Ledger, log: Log) -> Buyers {
-  if log.rows.is_empty() { return Buyers.new() }  // This saves working out the keys.
-  Buyers.joined(parallel.filled_by(ledger.shards.size, shard => buyers_of(u8(shard), ledger, log)))
-}
-
-simd fn buyers_of(shard: u8, ledger: Ledger, log: Log) -> Buyers {
-  var buyers = Buyers.new(), key = PersonKey.new()
-  for place in ledger.shards[shard].customers() {
-    key.set_customer(Customer { shard, place }, ledger)
-    buyers.add(log.of(key.bytes()))
-  }
-
-  buyers
 }
 
 data ControlGroup { people: Size = 0, reminded: Size = 0 }

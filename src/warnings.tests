@@ -58,7 +58,7 @@ fn logged_of(rows: [(Spelling, Day, Bool)]) -> List<Logged> {
 // Returns what `remind` says of the log, which `results` has to agree with.
 fn about_strangers(logged: [Logged], placed: [Order], today: DayNumber) -> Text? {
   log = log_of(logged)
-  warning = about_log(log, buyers_in(ledger_of(placed, 0, today), log), today)
+  warning = about_log(log, Buyers.of(ledger_of(placed, 0, today), log), today)
   text = order_file(placed)
   expect about_log(log, read_responses(TextFile { text }, log, today, 1).buyers, today) == warning
   warning
