@@ -13,116 +13,23 @@ import ./campaign_log { Member }
 import ./contacts
 import ./coverage { Coverage }
 import ./drift
+import ./failure { Failure }
 import ./forecast
 import ./holdout
 import ./input { InvalidRow, Money }
 import ./ledger { Customer, Dates, Ledger }
 import ./model
+import ./options { Check, Command, Options, Remind, Results, Score }
 import ./orders
 import ./pieces { Source, Unreadable }
-import ./reminders { HoldOut, Policy, Tries, default_tries }
+import ./reminders { Policy }
 import ./report
-import ./responses { Window }
+import ./responses
 import ./results
-import ./rhythm { max_days }
 import ./scores { Sheet }
 import ./spellings
 import ./trade
 import ./warnings
-
-// Finds the customers who have drifted away, and chooses who should get a reminder.
-data Options {
-  cutoff: Date?,   // the last day whose orders the model is fitted to (required, except by results)
-  as_of: Date,     // the last day that the order file covers
-  out: cli.File?,  // save the result here instead of printing it
-  command: Command,
-}
-  where cutoff is not none or command is :results(_, _), "--cutoff is needed",
-    (cutoff else as_of) <= as_of or command is :results(_, _), "--cutoff is after --as-of",
-    cutoff != as_of or command is not :check(_, _), "check needs --as-of to be after --cutoff"
-
-Options is cli.Cli {
-  cutoff as "--cutoff DATE", as_of as "--as-of DATE", out as "-o --out FILE", command as "COMMAND"
-}
-
-type Command =
-  | check(orders: cli.File, Check)      // compare the forecast with the months after the cutoff
-  | score(orders: cli.File, Score)      // list every customer's chance of being active
-  | remind(orders: cli.File, Remind)    // list who should get a reminder
-  | results(orders: cli.File, Results)  // compare those who were reminded with those held out
-
-data Check {
-  trade_over: Money?,  // leave out customers whose average purchase is more than this
-}
-
-Check is cli.Cli { trade_over as "--trade-over AMOUNT" }
-
-type Horizon = Int where 1 <= it <= max_days
-const default_horizon = 180
-
-data Score {
-  horizon: Horizon = default_horizon,  // how many days ahead to forecast
-  trade_over: Money?,  // leave out customers whose average purchase is more than this
-}
-
-Score is cli.Cli {
-  horizon as "--horizon DAYS", trade_over as "--trade-over AMOUNT"
-}
-
-type Chance = F64 where 0.0 <= it <= 1.0
-
-data Remind {
-  contacts: cli.File,  // who has opted out, and when each customer was contacted
-  budget: Money,  // the most that the reminders may cost in all
-  cost: Money,  // what one reminder costs
-  rest: Size = 30,  // the fewest days between two contacts
-  active_below: Chance = 0.5,  // a customer may have drifted once their chance is below this
-  horizon: Horizon = default_horizon,  // how many days of spending are at risk
-  log: cli.File?,  // who was reminded or held out in earlier campaigns
-  tries: Tries?,  // leave off anyone who has ignored this many logged reminders, or else 2
-  hold_out: HoldOut?,  // send nothing to every Nth person, to have a control group
-  record: Bool,  // add this campaign to the log
-  trade_over: Money?,  // leave out customers whose average purchase is more than this
-}
-  where tries is none or log is not none, "--tries needs --log",
-    hold_out is none or log is not none, "--hold-out needs --log",
-    not record or log is not none, "--record needs --log"
-
-Remind is cli.Cli {
-  budget as "--budget AMOUNT"
-  cost as "--cost AMOUNT"
-  rest as "--rest DAYS"
-  active_below as "--active-below CHANCE"
-  horizon as "--horizon DAYS"
-  log as "--log FILE"
-  tries as "--tries N"
-  hold_out as "--hold-out N"
-  trade_over as "--trade-over AMOUNT"
-}
-
-fn Remind.policy(self, today: DayNumber) -> Policy {
-  Policy {
-    today,
-    active_below: @active_below,
-    horizon: @horizon,
-    trade_over: @trade_over,
-    budget: @budget,
-    cost: @cost,
-    rest_days: @rest,
-    tries: @tries else default_tries,
-    hold_out: @hold_out,
-  }
-}
-
-data Results {
-  log: cli.File,      // who was reminded or held out in each campaign
-  days: Window = 30,  // how many days of orders count for a campaign
-}
-
-Results is cli.Cli { log as "--log FILE", days as "--days N" }
-
-// Each case holds the message for the user.
-type Failure = bad_data(Text) | bad_files(Text) | write_failed(Text)
 
 // Nothing that's in the log is ever changed or lost, and no other file is written but the result.
 claim before file_changes.Snapshot.replace_if_unchanged(seen, _, bytes) {
@@ -162,7 +69,7 @@ fn read_file<T: Owned>(
     parse(:in_memory(io.read_text(path)))
   } catch e {
     fail match e {
-      io.Error(error) => Failure.bad_files("{error}")
+      io.Error(error) => Failure.unreadable("{error}")
       InvalidRow(row) => Failure.bad_data("{source.text()}: {row}")
       Unreadable(_) => panic("the text is UTF-8, and doesn't change")
     }
@@ -195,14 +102,14 @@ fn read_contacts(source: cli.File) -> contacts.Contacts {
 }
 
 fn read_log(source: cli.File) -> campaign_log.Log {
-  text = io.read_text(source.path()) catch e { fail Failure.bad_files("{e}") }
+  text = io.read_text(source.path()) catch e { fail Failure.unreadable("{e}") }
   campaign_log.parse(text) catch row { fail Failure.bad_data("{source.text()}: {row}") }
 }
 
 fn refuse_to_replace(source: cli.File, out: cli.File) {
-  is_same = io.is_same_file(source.path(), out.path()) catch e { fail Failure.bad_files("{e}") }
+  is_same = io.is_same_file(source.path(), out.path()) catch e { fail Failure.unreadable("{e}") }
   if is_same {
-    fail Failure.bad_files("--out would replace {source.text()}, which is an input")
+    fail Failure.wrong_option("--out would replace {source.text()}, which is an input")
   }
 }
 
@@ -373,7 +280,9 @@ fn refuse_to_backdate(log: campaign_log.Log, today: DayNumber) {
 
   if log.rows.map(row => row.day).max() is some(last) and last >= today {
     date = Date.from_day_number(last)
-    fail Failure.bad_files("--record needs --as-of to be after the log's last campaign, on {date}")
+    fail Failure.wrong_option(
+      "--record needs --as-of to be after the log's last campaign, on {date}"
+    )
   }
 }
 
@@ -387,7 +296,7 @@ fn refuse_to_postdate(ledger: Ledger) {
   claim fails == (so_far.size > 0 and every order in so_far { today - order.day > 31 })
 
   if ledger.newest() is some(newest) and ledger.dates.today - newest > max_days_without_orders {
-    fail Failure.bad_files(
+    fail Failure.wrong_option(
       "--record needs --as-of to be at most {max_days_without_orders} days after the newest order, "
         + "on {Date.from_day_number(newest)}"
     )
@@ -514,11 +423,11 @@ fn run(options: Options) {
   }
 
   if options.out is some(out) {
-    for source in inputs(options.command) { refuse_to_replace(source, out) }
+    for source in options.command.inputs() { refuse_to_replace(source, out) }
   }
 
   match options.command {
-    :check(file, given) => check(file, dates_of(options), given, options.out)
+    :check(file, given) => check(file, options.dates(), given, options.out)
     :score(file, given) => score(read_ledger(file, options), given, options.out)
     :remind(file, given) => remind(read_ledger(file, options), given, options.out)
     :results(file, given) => write_results(file, given, options.as_of.day_number(), options.out)
@@ -534,25 +443,8 @@ spec fn trade_limit(command: Command) -> Money? {
   }
 }
 
-fn inputs(command: Command) -> List<cli.File> {
-  match command {
-    :check(file, _) | :score(file, _) => [file]
-    :remind(file, given) => if given.log is some(log) {
-      [file, given.contacts, log]
-    } else {
-      [file, given.contacts]
-    }
-    :results(file, given) => [file, given.log]
-  }
-}
-
-fn dates_of(options: Options) -> Dates {
-  cutoff = options.cutoff else panic("only results can do without --cutoff")
-  Dates { cutoff: cutoff.day_number(), today: options.as_of.day_number() }
-}
-
 fn read_ledger(file: cli.File, options: Options) -> Ledger {
-  dates = dates_of(options)
+  dates = options.dates()
   ledger = read_file(file, opened => orders.read_ledger(opened, dates))
   warn_about_orders(Coverage.of(ledger))
   ledger
@@ -567,7 +459,7 @@ fn main() -> u8 {
   run(options) catch failure {
     return match failure {
       :bad_data(message) => report_error(1, message)
-      :bad_files(message) => report_error(2, message)
+      :unreadable(message) | :wrong_option(message) => report_error(2, message)
       :write_failed(message) => report_error(3, message)
     }
   }
