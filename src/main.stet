@@ -1,9 +1,7 @@
 // The command line, and all reading and writing of files.
 import cli
-import cores
 import file_changes
 import io
-import parallel
 import system
 import time { Date, DayNumber }
 import ./accounts { through }
@@ -14,6 +12,7 @@ import ./contacts
 import ./coverage { Coverage }
 import ./drift
 import ./failure { Failure }
+import ./files/output { ClosedPipe, warn, warn_about_orders, write, write_pages }
 import ./forecast
 import ./holdout
 import ./input { InvalidRow, Money }
@@ -113,23 +112,10 @@ fn refuse_to_replace(source: cli.File, out: cli.File) {
   }
 }
 
-fn warn(warning: Text?) {
-  if warning is some(message) { io.print_error("drift: warning: {message}") }
-}
-
-fn warn_about_orders(coverage: Coverage) {
-  warn(warnings.about_later_orders(coverage))
-  warn(warnings.about_newest_order(coverage))
-}
-
 fn fit(ledger: Ledger, trade_over: Money?) -> model.Model {
   fitted = model.fit(ledger, trade_over) catch e { fail Failure.bad_data(e.message) }
   warn(warnings.about_spending(ledger, trade_over))
   fitted
-}
-
-fn write(out: cli.File?, fill: fn(fn([u8]) fails io.Error) fails io.Error) {
-  io.save_or_print(out?.path(), fill) catch e { fail Failure.write_failed("{e}") }
 }
 
 // A ledger adds up each day's sales before it's known who is a trade account. So if there are any,
@@ -154,35 +140,13 @@ fn check(file: cli.File, dates: Dates, options: Check, out: cli.File?) {
   write(out, add => add("{report.fitted(fitted, dates.cutoff)}\n{report.held_back(checked)}"))
 }
 
-// Pages are made on all cores. A printed one is written by whichever core is free, but only this
-// one can add to a save, so there the making and the writing take turns.
-fn write_scores(out: cli.File?, page_count: Size, make_page: pure fn(Size) -> List<u8>) {
-  numbers = List.filled_by(page_count, number => Size(number))
-  write(out, add => {
-    add(scores.header)
-    if out is none {
-      _ = cores.fold(
-        numbers,
-        :in_order,
-        (),
-        make_page,
-        (_, take page) => io.with_stdout(print => print(page)),
-      )
-    } else {
-      for wave in numbers.chunks(4 * cores.count()) {
-        for page in parallel.map(wave, make_page) { add(page) }
-      }
-    }
-  })
-}
-
 fn score(take ledger: Ledger, options: Score, out: cli.File?) {
   warn(warnings.about_trade_accounts(trade.accounts_in(ledger, options.trade_over).size))
   fitted = fit(ledger, options.trade_over)
   ledger.drop_snapshots()
   sheet = Sheet.new(ledger, fitted, options.horizon)
   runs = by_name.Runs.of(ledger, forecast.batch_size)
-  write_scores(out, runs.count, run => {
+  write_pages(out, :ends_quietly, runs.count, run => {
     sheet.page(trade.others(runs.customers(run, ledger), ledger, options.trade_over))
   })
 }
@@ -240,7 +204,7 @@ fn remind(take ledger: Ledger, options: Remind, out: cli.File?) {
   claim write_list.calls.size <= 1
   claim if succeeds { write_list returned _ }
   claim never uses write except [write_list]
-  claim never uses print_pages except [write_list]
+  claim never uses write_pages except [write_list]
 
   log = if options.log is some(file) { read_log(file) } else { campaign_log.Log.new() }
   warn(warnings.about_log(log, Buyers.of(ledger, log), ledger.dates.today))
@@ -341,37 +305,22 @@ fn record(
   }
 }
 
+// Once a campaign is recorded, the user has to be told if its list is lost, even to a closed pipe.
 fn write_list(out: cli.File?, sheet: Sheet, list: [Customer], is_recorded: Bool) {
-  pages = list.chunks(forecast.batch_size).list()
-  {
-    if is_recorded and is_printed(out) {
-      print_pages(sheet, pages)
-    } else {
-      write_scores(out, pages.size, number => sheet.page(pages[number]))
-    }
-  } catch Failure.write_failed(reason) {
-    note = if is_recorded {
-      "the campaign is recorded, but its list couldn't be written: "
-    } else {
-      ""
-    }
-
-    fail Failure.write_failed(note + reason)
+  (closed_pipe, note) = if is_recorded {
+    (ClosedPipe.is_a_failure, "the campaign is recorded, but its list couldn't be written: ")
+  } else {
+    (ClosedPipe.ends_quietly, "")
   }
-}
 
-fn is_printed(out: cli.File?) -> Bool {
-  file = out else return true
-  file.text() is "/dev/stdout" | "/dev/fd/1"
-}
-
-// Unlike a buffered print, this fails if the pipe is closed, and doesn't end the program quietly.
-fn print_pages(sheet: Sheet, pages: [[Customer]]) {
-  {
-    io.write_stdout(scores.header)
-    for page in pages { io.write_stdout(sheet.page(page)) }
-  } catch e {
-    fail Failure.write_failed("{e}")
+  pages = list.chunks(forecast.batch_size).list()
+  write_pages(
+    out,
+    closed_pipe,
+    pages.size,
+    number => sheet.page(pages[number]),
+  ) catch Failure.write_failed(reason) {
+    fail Failure.write_failed(note + reason)
   }
 }
 

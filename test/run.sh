@@ -43,7 +43,7 @@ sys.exit(code if code >= 0 else 128 - code)
     --budget 5 --cost 1 --log log.csv "$@"
 }
 
-for out in "" --out=/dev/stdout; do
+for out in "" --out=/dev/stdout --out=/dev/fd/1; do
   : > log.csv
   expect_exit 141 remind_into_closed_pipe $out
   expect_exit 3 remind_into_closed_pipe $out --record
