@@ -8,22 +8,19 @@ import ./accounts { through }
 import ./buyers { Buyers }
 import ./by_name
 import ./campaign_log { Member }
-import ./contacts
-import ./coverage { Coverage }
 import ./drift
 import ./failure { Failure }
-import ./files/output { ClosedPipe, warn, warn_about_orders, write, write_pages }
+import ./files/output { ClosedPipe, refuse_to_replace, warn, write, write_pages }
+import ./files/reading { Shop, read_contacts, read_log, read_responses, read_shop }
 import ./forecast
 import ./holdout
-import ./input { InvalidRow, Money }
-import ./ledger { Customer, Dates, Ledger }
+import ./input { Money }
+import ./ledger { Customer, Ledger }
 import ./model
 import ./options { Check, Command, Options, Remind, Results, Score }
 import ./orders
-import ./pieces { Source, Unreadable }
 import ./reminders { Policy }
 import ./report
-import ./responses
 import ./results
 import ./scores { Sheet }
 import ./spellings
@@ -39,110 +36,23 @@ claim never uses files except [files.read, write, file_changes.Snapshot.replace_
 claim never uses file_changes.Snapshot.replace_if_unchanged except [record]
 claim never uses record except [remind]
 
-type Input = on_disk(read io.File, Size) | in_memory([u8])
-
-Input is Source {
-  fn size(self) -> Size {
-    match self {
-      :on_disk(_, size) => size
-      :in_memory(bytes) => bytes.size
-    }
-  }
-
-  fn read(self, at: Size, edit into: [u8]) fails io.Error {
-    match self {
-      :on_disk(file, _) => if file.read_at(at, edit into) < into.size { fail file.error(:changed) }
-      :in_memory(bytes) => into.copy_from(bytes[at..at + into.size])
-    }
-  }
-}
-
-// A large file is read a piece at a time. If it changes meanwhile, it's read again whole.
-fn read_file<T: Owned>(
-  source: cli.File,
-  parse: fn(Input) -> T fails io.Error | InvalidRow | Unreadable,
-) -> T {
-  path = source.path()
-  {
-    if is_large_file(path) and stream(io.open(path), parse) is some(parsed) { return parsed }
-    parse(:in_memory(io.read_text(path)))
-  } catch e {
-    fail match e {
-      io.Error(error) => Failure.unreadable("{error}")
-      InvalidRow(row) => Failure.bad_data("{source.text()}: {row}")
-      Unreadable(_) => panic("the text is UTF-8, and doesn't change")
-    }
-  }
-}
-
-// A pipe can't be read out of order, and a small file's size may be made up, as it is in /proc.
-fn is_large_file(path: Path) -> Bool {
-  found = io.stat(path) catch _ { none }  // Reading it whole will say what's wrong.
-  found is some(stat) and stat.kind is :file and stat.size > pieces.default_piece_bytes
-}
-
-// Returns none if the file changed meanwhile.
-fn stream<T: Owned>(
-  file: io.File,
-  parse: fn(Input) -> T fails io.Error | InvalidRow | Unreadable,
-) -> T? {
-  file.fail_if_changed(() => parse(:on_disk(file, file.size()))) catch e {
-    match e {
-      io.Error(io.Error { reason: :changed, .. }) | Unreadable(:changed) => return none
-      Unreadable(:not_utf8) => fail file.error(:not_utf8)
-      io.Error(error) => fail error
-      InvalidRow(row) => fail row
-    }
-  }
-}
-
-fn read_contacts(source: cli.File) -> contacts.Contacts {
-  read_file(source, opened => contacts.read_contacts(opened))
-}
-
-fn read_log(source: cli.File) -> campaign_log.Log {
-  text = io.read_text(source.path()) catch e { fail Failure.unreadable("{e}") }
-  campaign_log.parse(text) catch row { fail Failure.bad_data("{source.text()}: {row}") }
-}
-
-fn refuse_to_replace(source: cli.File, out: cli.File) {
-  is_same = io.is_same_file(source.path(), out.path()) catch e { fail Failure.unreadable("{e}") }
-  if is_same {
-    fail Failure.wrong_option("--out would replace {source.text()}, which is an input")
-  }
-}
-
-fn fit(ledger: Ledger, trade_over: Money?) -> model.Model {
-  fitted = model.fit(ledger, trade_over) catch e { fail Failure.bad_data(e.message) }
-  warn(warnings.about_spending(ledger, trade_over))
+fn fit(shop: Shop, trade_over: Money?) -> model.Model {
+  warn(warnings.about_trade_accounts(shop.trade_accounts))
+  fitted = model.fit(shop.ledger, trade_over) catch e { fail Failure.bad_data(e.message) }
+  warn(warnings.about_spending(shop.ledger, trade_over))
   fitted
 }
 
-// A ledger adds up each day's sales before it's known who is a trade account. So if there are any,
-// the file is read again without them.
-fn check(file: cli.File, dates: Dates, options: Check, out: cli.File?) {
-  (ledger, trade_accounts, others) = read_file(file, opened => {
-    whole = orders.read_ledger(opened, dates)
-    left_out = Set.of(trade.accounts_in(whole, options.trade_over).map(one => copy whole.name(one)))
-    rest = if left_out.is_empty() {
-      none
-    } else {
-      orders.read_ledger(opened, dates, left_out: left_out)
-    }
-
-    (whole, left_out.size, rest)
-  })
-
-  warn_about_orders(Coverage.of(ledger))
-  warn(warnings.about_trade_accounts(trade_accounts))
-  fitted = fit(ledger, options.trade_over)
-  checked = holdout.check(fitted, others else ledger)
-  write(out, add => add("{report.fitted(fitted, dates.cutoff)}\n{report.held_back(checked)}"))
+fn check(shop: Shop, options: Check, out: cli.File?) {
+  fitted = fit(shop, options.trade_over)
+  checked = holdout.check(fitted, shop.without_trade else shop.ledger)
+  cutoff = shop.ledger.dates.cutoff
+  write(out, add => add("{report.fitted(fitted, cutoff)}\n{report.held_back(checked)}"))
 }
 
-fn score(take ledger: Ledger, options: Score, out: cli.File?) {
-  warn(warnings.about_trade_accounts(trade.accounts_in(ledger, options.trade_over).size))
-  fitted = fit(ledger, options.trade_over)
+fn score(take shop: Shop, options: Score, out: cli.File?) {
+  fitted = fit(shop, options.trade_over)
+  var ledger = take shop.ledger
   ledger.drop_snapshots()
   sheet = Sheet.new(ledger, fitted, options.horizon)
   runs = by_name.Runs.of(ledger, forecast.batch_size)
@@ -151,15 +61,15 @@ fn score(take ledger: Ledger, options: Score, out: cli.File?) {
   })
 }
 
-fn remind(take ledger: Ledger, options: Remind, out: cli.File?) {
+fn remind(take shop: Shop, options: Remind, out: cli.File?) {
   // The one list that's written is the plan for this contact file, this log and these options.
   // - Turning it into rows of text is only tested.
   claim before write_list(_, _, list, _) {
     any drift.plan(planned_for, _, contacted, policy, _, log) returned campaign {
       drift.listed_of(campaign.members) == list
-        and planned_for.orders() == (old ledger).orders()
+        and planned_for.orders() == (old shop).ledger.orders()
         and identical(policy, Policy {
-          today: (old ledger).dates.today,
+          today: (old shop).ledger.dates.today,
           active_below: options.active_below,
           horizon: options.horizon,
           trade_over: options.trade_over,
@@ -196,7 +106,7 @@ fn remind(take ledger: Ledger, options: Remind, out: cli.File?) {
   // No campaign is recorded more than 31 days after the newest order through its date.
   // - That it isn't recorded if there's no such order is only tested.
   claim before record(_, _, _, known, _) {
-    so_far = through((old ledger).orders(), known.dates.today)
+    so_far = through((old shop).ledger.orders(), known.dates.today)
     so_far.is_empty() or any order in so_far { known.dates.today - order.day <= 31 }
   }
 
@@ -207,35 +117,34 @@ fn remind(take ledger: Ledger, options: Remind, out: cli.File?) {
   claim never uses write_pages except [write_list]
 
   log = if options.log is some(file) { read_log(file) } else { campaign_log.Log.new() }
-  warn(warnings.about_log(log, Buyers.of(ledger, log), ledger.dates.today))
+  today = shop.ledger.dates.today
+  warn(warnings.about_log(log, Buyers.of(shop.ledger, log), today))
   if options.record {
-    refuse_to_backdate(log, ledger.dates.today)
-    refuse_to_postdate(ledger)
+    refuse_to_backdate(log, today)
+    refuse_to_postdate(shop.ledger)
   }
 
-  trade_accounts = trade.accounts_in(ledger, options.trade_over).size
-  warn(warnings.about_trade_accounts(trade_accounts))
-
   // The fit comes first so that its memory is free again, but a bad file is the thing to report.
-  fitted = fit(ledger, options.trade_over) catch failure {
+  fitted = fit(shop, options.trade_over) catch failure {
     _ = read_contacts(options.contacts)
     fail failure
   }
 
   // The search for other spellings also frees its memory before the contact file needs any.
+  var ledger = take shop.ledger
   ledger.drop_snapshots()
   superseded = spellings.superseded(ledger)
   contacted = read_contacts(options.contacts)
   warn(warnings.about_contacts(contacted, ledger))
 
-  policy = options.policy(ledger.dates.today)
+  policy = options.policy(today)
   campaign = drift.plan(ledger, fitted, contacted, policy, superseded, log)
   if options.record {
     file = options.log else panic("--record needs --log")
     record(file, log, campaign.members, ledger, policy.cost)
   }
 
-  io.print_error(report.summary(ledger.customers() - trade_accounts, campaign, policy))
+  io.print_error(report.summary(ledger.customers() - shop.trade_accounts, campaign, policy))
   write_list(out, Sheet.new(ledger, fitted, policy.horizon), campaign.list(), options.record)
 }
 
@@ -326,8 +235,7 @@ fn write_list(out: cli.File?, sheet: Sheet, list: [Customer], is_recorded: Bool)
 
 fn write_results(file: cli.File, options: Results, today: DayNumber, out: cli.File?) {
   log = read_log(options.log)
-  found = read_file(file, opened => responses.read_responses(opened, log, today, options.days))
-  warn_about_orders(found.coverage)
+  found = read_responses(file, log, today, options.days)
   warn(warnings.about_log(log, found.buyers, today))
   for warning in warnings.about_control_groups(log, today, options.days) { warn(warning) }
   write(out, add => add(results.as_csv(log, found, options.days)))
@@ -366,7 +274,7 @@ fn run(options: Options) {
 
   // The campaign has the day and the options that were given.
   claim before remind(known, asked, _) {
-    known.dates.today == options.as_of.day_number()
+    known.ledger.dates.today == options.as_of.day_number()
       and options.command is :remind(_, typed)
       and identical(asked, typed)
   }
@@ -376,9 +284,16 @@ fn run(options: Options) {
   }
 
   match options.command {
-    :check(file, given) => check(file, options.dates(), given, options.out)
-    :score(file, given) => score(read_ledger(file, options), given, options.out)
-    :remind(file, given) => remind(read_ledger(file, options), given, options.out)
+    :check(file, given) => {
+      shop = read_shop(file, options.dates(), given.trade_over, also_without_trade: true)
+      check(shop, given, options.out)
+    }
+    :score(file, given) => {
+      score(read_shop(file, options.dates(), given.trade_over), given, options.out)
+    }
+    :remind(file, given) => {
+      remind(read_shop(file, options.dates(), given.trade_over), given, options.out)
+    }
     :results(file, given) => write_results(file, given, options.as_of.day_number(), options.out)
   }
 }
@@ -390,13 +305,6 @@ spec fn trade_limit(command: Command) -> Money? {
     :remind(_, given) => given.trade_over
     :results(_, _) => none
   }
-}
-
-fn read_ledger(file: cli.File, options: Options) -> Ledger {
-  dates = options.dates()
-  ledger = read_file(file, opened => orders.read_ledger(opened, dates))
-  warn_about_orders(Coverage.of(ledger))
-  ledger
 }
 
 fn report_error(exit_code: u8, message: Str) -> u8 {

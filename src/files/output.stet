@@ -17,6 +17,13 @@ pub fn warn_about_orders(coverage: Coverage) {
   warn(warnings.about_newest_order(coverage))
 }
 
+pub fn refuse_to_replace(source: cli.File, out: cli.File) {
+  is_same = io.is_same_file(source.path(), out.path()) catch e { fail Failure.unreadable("{e}") }
+  if is_same {
+    fail Failure.wrong_option("--out would replace {source.text()}, which is an input")
+  }
+}
+
 pub fn write(out: cli.File?, fill: fn(fn([u8]) fails io.Error) fails io.Error) {
   io.save_or_print(out?.path(), fill) catch e { fail Failure.write_failed("{e}") }
 }

@@ -1,4 +1,3 @@
-// The tests that run the whole program are in src/end_to_end/.
 import io
 import system
 
