@@ -4,5 +4,5 @@ stet 55 sha384:26ddffcae810c9e652173bd82c143449b901fbec22662ef3d37be99e9c436ea6b
 limits src/main.stet
   may read args
   may edit $--out, $--log
-  only src/main, src/files/ may use files
-  only src/main, src/files/ may use src/files/
+  only src/files/ may use files
+  only src/main, src/commands, src/files/ may use src/files/
