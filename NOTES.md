@@ -40,7 +40,6 @@ None.
 ## Other rules that a user would notice
 - An order for 0.00 counts as a purchase.
 - A chance of under 1e-16 may be taken as 0.
-- There's no fit unless somebody bought on two different days by the cutoff.
 - Spaces around a cell, and the case of a column's name, are ignored, except in the log's header.
 - Where spellings are one person, as README.md describes, these are the fine points:
   - Turkish's I, ı, İ and i are one letter, so no dot above an i counts.
@@ -49,8 +48,7 @@ None.
     counts for nothing too, so `ᾳ`, U+200B, U+0301 is `ᾴ`.
   - Each of Unicode's space separators is an ordinary space. Spaces at the ends are ignored, even
     behind an invisible character, but `Ann Lee` and `AnnLee` are two people.
-- Warnings and the list's summary go to standard error, and a count in a warning has commas. Besides
-  those of rule 14, there's a warning:
+- A count in any warning has commas. Besides those of rule 14, there's a warning:
   - if there are orders after `--as-of`, which are left out.
   - if the newest order through `--as-of` is over a week before it.
   - after those two, of how many spellings are trade accounts, even if the rest can't be fitted.

@@ -5,6 +5,19 @@ import server/scenarios { CommandResult, run_command, write_file }
 import ./shops { august_shop_of_10, no_contacts, sample_contacts, write_shop }
 import ./tool { dates, mid_august, number, printed_rows, printing, remind_sample, with_tool }
 
+test "README.md's first list is as it shows" with scenarios {
+  with_tool(() => {
+    expect run_command("{remind_sample} --budget 2.55 --cost 0.85") == printing(
+      [
+        "C0068,13,2025-06-15,2025-12-10,16.6,0.0000,0.000,0.01,302.96",
+        "C0035,8,2026-01-05,2026-05-04,19.4,0.0058,0.019,0.60,102.24",
+        "C0013,4,2025-12-24,2026-01-31,18.7,0.0073,0.013,0.72,98.21",
+      ],
+      ["customers: 100, drifted and worth a reminder: 49, listed: 3, cost: 2.55 of 2.55"],
+    )
+  })
+}
+
 // Works the list out from what `score` prints. The last day that's long enough ago is `rested_by`.
 fn plain_list(rested_by: Str, active_below: F64, cost: F64) -> List<List<Text>> {
   barred = csv.rows(sample_contacts, ',')
