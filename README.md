@@ -5,9 +5,9 @@ are most worth a reminder, within a budget. It judges each customer by their own
 since three quiet months mean little for a yearly shopper and a lot for a weekly one.
 
 It's proved that a list stays within its budget, and leaves off everyone who opted out or was
-contacted too recently. The reading of the files and the forecasts' formulas are only tested, and it
-hasn't been tried on a real shop's orders. [The last section](#whats-proved-and-whats-tested) says
-just where the proofs stop.
+contacted too recently. Reading the files and the options, matching the names in them and the
+model's formulas are only tested, and drift hasn't been tried on a real shop's orders.
+[The last section](#whats-proved-and-whats-tested) says just where the proofs stop.
 
 ## A first list
 
@@ -80,9 +80,9 @@ as it was read.
 
 `tmp/drift remind --help` lists that command's options, and so on for the others.
 
-A command exits with 1 for a bad row or header, or orders that can't be fitted, 2 for a wrong option or a
-file that can't be read, and 3 if the output or the log couldn't be written. A closed pipe ends it
-quietly, with 141, unless a campaign has just been recorded.
+A command exits with 1 for a bad row or header, or orders that can't be fitted, 2 for a wrong option
+or a file that can't be read, and 3 if the output or the log couldn't be written. A closed pipe ends
+it quietly, with 141, unless a campaign has just been recorded.
 
 ## A month of reminders
 
