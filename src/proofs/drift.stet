@@ -54,6 +54,8 @@ proof fn tops_joined(parts: [Part], floor: F64, ledger: Ledger, model: Model, po
     if is_prospect(customer, ledger, model, policy) {
       own = parts[customer.shard]
       prove every prospect in those_above(own.top, floor) { top.has(prospect) }
+
+      // Someone who isn't in the top was left out by their own shard, and so is below the floor.
       prove is_among(customer, top)
         or (those_above(own.top, floor).size < own.qualified
           and at_risk(customer, ledger, model, policy) < floor)
